@@ -1,0 +1,19 @@
+# Notes
+
+## Open questions
+- SPEC.md gives no notation for rules. The one here is modeled on PuzzleScript's, but doesn't read
+  its files.
+- "One bit plane per object and intention" is read as a plane for each object, and a plane for each
+  direction that a layer's objects may intend to move in. A layer has one object in a cell, so that
+  says which object intends what.
+- Rules can run for an astronomical time before they repeat a position. So besides finding true
+  loops, a turn gives up after a number of rounds that the caller can set, and says which happened.
+
+## Rules that must always hold
+1. Two objects on the same layer never share a cell.
+2. A turn that's canceled, or whose rules never settle, leaves the board exactly as it was.
+3. When matches or moves compete, the winner is the one that README.md says, on a board of any size.
+4. Undo gives back exactly the board from before the turn, and stores only the words that changed.
+5. Moving never loses or copies an object, and nothing moves or matches across an edge of the board.
+6. A turn is reported as a win exactly when it changes the board to one that meets the goal.
+7. A mistake in the rules or in a level is refused with its line, and never crashes the caller.
