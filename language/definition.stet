@@ -1,0 +1,61 @@
+// Reads the text that defines a game, a line at a time.
+import ./names { Kind, Mistake, Names, check_layers_differ, mistake }
+
+pub const empty_symbol: Char = '.'
+
+// Drawn for a cell whose objects have no symbol.
+pub const unknown_symbol: Char = '?'
+
+// A mistake in the text of the rules or of a level. Lines are counted from 1.
+pub data TextError { line: Int, message: Text }
+
+TextError is Shown {
+  fn text(self) -> Text { "line {@line}: {@message}" }
+}
+
+pub data Definition {
+  names: Names,
+  // The objects that each character of a level stands for, in ascending order.
+  symbols: Map<Char, List<Int>>,
+  // What the input moves.
+  players: List<Kind> = [],
+}
+
+pub fn Definition.parse(text: Str) -> Definition fails TextError {
+  var definition = Definition { names: Names.new(), symbols: Map() }
+  definition.symbols[empty_symbol] = []
+  for index, line in text.lines() {
+    (code, _) = line.cut_text("//")
+    definition.add_line(code) catch Mistake(found) {
+      fail TextError { line: index + 1, message: found.message }
+    }
+  }
+
+  definition
+}
+
+fn Definition.add_line(edit self, line: Str) {
+  words = line.words().list()
+  match words[..] {
+    [] => {}
+    ["layer", ..] => @names.add_layer(words[1..])
+    ["group", name, "=", ..] => @names.add_group(name, words[3..])
+    ["group", ..] => fail mistake("write a group as: group Name = Member Member")
+    ["symbol", symbol, "=", ..] => @add_symbol(symbol, words[3..])
+    ["symbol", ..] => fail mistake("write a symbol as: symbol * = Object Object")
+    ["player", name] => @players.push(@names.kind(name))
+    ["player", ..] => fail mistake("write the player as: player Name")
+    else => fail mistake("a line can't begin with {words[0]}")
+  }
+}
+
+fn Definition.add_symbol(edit self, word: Str, names: [Str]) {
+  [symbol] = word.char_list()[..] else fail mistake("a symbol is one character, and not {word}")
+  if symbol == unknown_symbol or @symbols.has(symbol) {
+    fail mistake("the symbol {symbol} is already in use")
+  }
+
+  kinds = names.map(name => @names.kind(name))
+  check_layers_differ(kinds)
+  @symbols[symbol] = kinds.map(kind => kind.only_object()).sorted()
+}

@@ -1,0 +1,82 @@
+// The objects of a game, the layers that they're on, and the groups that they belong to.
+
+// A mistake in one line of a game's text. The code that reads the whole text adds the line's
+// number.
+pub data Mistake { message: Text }
+
+pub fn mistake(take message: Text) -> Mistake { Mistake { message } }
+
+// Objects are numbered as they're declared, so a layer's objects are `first..end`.
+pub data Layer { first: Int, end: Int }
+
+// What a name stands for: one object, or a group of objects from one layer.
+pub data Kind { name: Text, layer: Int, objects: List<Int> }
+
+pub type Names {
+  pub readonly objects: List<Text> = [],
+  pub readonly layers: List<Layer> = [],
+  kinds: Map<Text, Kind> = Map(),
+}
+
+pub fn Names.new() -> Names { Names {} }
+
+pub fn Names.add_layer(edit self, names: [Str]) {
+  if names.is_empty() { fail mistake("a layer needs at least one object") }
+
+  first = @objects.size
+  for name in names {
+    @declare(Kind { name, layer: @layers.size, objects: [@objects.size] })
+    @objects.push(name)
+  }
+
+  @layers.push(Layer { first, end: @objects.size })
+}
+
+pub fn Names.add_group(edit self, name: Str, members: [Str]) {
+  layer = @kind(members.first() else fail mistake("a group needs at least one member")).layer
+  var objects = List<Int>()
+  for member in members {
+    kind = @kind(member)
+    if kind.layer != layer {
+      fail mistake("{members[0]} and {member} are on different layers")
+    }
+
+    for object in kind.objects { objects.push_unique(object) }
+  }
+
+  @declare(Kind { name, layer, objects })
+}
+
+pub fn Names.kind(self, name: Str) -> Kind {
+  @kinds.get(name) else fail mistake("{name} isn't an object or a group that's declared above")
+}
+
+// Returns the object that a name stands for, where one has to be put on the board.
+pub fn Kind.only_object(self) -> Int {
+  [object] = @objects[..] else fail mistake("{@name} is a group, so it doesn't say which object")
+  object
+}
+
+// Refuses things that could never be in one cell together.
+pub fn check_layers_differ(kinds: [Kind]) {
+  for index, kind in kinds {
+    if kinds[..index].first_where(earlier => earlier.layer == kind.layer) is some(other) {
+      fail mistake("{other.name} and {kind.name} are on one layer, so they can't share a cell")
+    }
+  }
+}
+
+fn Names.declare(edit self, take kind: Kind) {
+  if not is_name(kind.name) {
+    fail mistake("{kind.name} isn't a name, which is a capital and then letters, digits or _")
+  }
+
+  if @kinds.has(kind.name) { fail mistake("{kind.name} is already declared") }
+  name = copy kind.name
+  @kinds[name] = kind
+}
+
+// The capital keeps a name from being mistaken for a word of the language.
+fn is_name(word: Str) -> Bool {
+  word.get(0) is some('A'..='Z') and word.bytes.all(c => c.is_letter() or c.is_digit() or c == '_')
+}
