@@ -3,7 +3,9 @@
 
 pub module
 
+import ./engine/grid { Grid }
 import ./language/definition { Definition }
+import ./language/level { Level }
 
 pub type TextError = definition.TextError
 
@@ -13,3 +15,26 @@ pub type Rules { definition: Definition }
 pub fn Rules.parse(text: Str) -> Rules fails TextError {
   Rules { definition: Definition.parse(text) }
 }
+
+// One level that's being played.
+pub type Game { definition: Definition, grid: Grid, words: List<u64> }
+
+// Starts a level, which is drawn with the rules' symbols, a row on each line.
+pub fn Game.new(rules: Rules, drawing: Str) -> Game fails TextError {
+  Level { grid, words } = Level.parse(rules.definition, drawing)
+  Game { definition: rules.definition, grid, words }
+}
+
+pub fn Game.width(self) -> Int { @grid.width }
+pub fn Game.height(self) -> Int { @grid.height }
+
+// Returns the names of a cell's objects, in the order of their layers. (0, 0) is the top left.
+pub fn Game.objects_at(self, x: Int, y: Int) -> List<Text> {
+  require 0 <= x < @width(), 0 <= y < @height()
+
+  level.objects_at(@definition, @grid, @words, x, y)
+    .map(object => @definition.names.objects[object])
+}
+
+// Draws each cell as the first symbol that stands for exactly its objects, or else as "?".
+pub fn Game.draw(self) -> Text { level.draw(@definition, @grid, @words) }

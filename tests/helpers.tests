@@ -1,0 +1,24 @@
+import gridrules { Game, Rules }
+
+pub const declarations = """
+  layer Target Ice
+  layer Player Crate Barrel Wall
+  group Load = Crate Barrel
+  player Player
+  symbol P = Player
+  symbol C = Crate
+  symbol B = Barrel
+  symbol # = Wall
+  symbol t = Target
+  symbol ~ = Ice
+  symbol p = Player Target
+  symbol c = Crate Target
+
+  """
+
+// Starts a game that has the declarations above. A level's rows are separated by spaces.
+pub fn start(rules: Str, rows: Str) -> Game {
+  Game.new(Rules.parse(declarations + rules), rows.replace(" ", "\n"))
+}
+
+pub fn rows(game: Game) -> Text { game.draw().replace("\n", " ") }

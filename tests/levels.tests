@@ -1,0 +1,29 @@
+import gridrules { Game, Rules, TextError }
+import ./helpers { declarations, rows, start }
+
+test "a level is drawn as it was read, whether or not it fills its words" {
+  width = each(1, 7, 8, 63, 64, 65, 130)
+  row = "#.Pc~Bt".repeat(20)
+  level = List.filled_by(8, y => row[y..y + width]).join(" ")
+  game = start("", level)
+  expect rows(game) == level and game.width() == width and game.height() == 8
+}
+
+test "blank lines and indentation aren't part of a level" {
+  expect rows(Game.new(Rules.parse(declarations), "\n  P.\r\n  .c \n\n")) == "P. .c"
+}
+
+test "a cell lists its objects by layer" {
+  game = start("", "P. .c")
+  expect game.objects_at(1, 1) == ["Target", "Crate"] and game.objects_at(1, 0).is_empty()
+}
+
+test "the first of two symbols for the same objects is drawn" {
+  expect rows(start("symbol W = Wall\nsymbol _ =", "W_")) == "#."
+}
+
+test "a bad level is refused, with its line" {
+  expect start("", "P. .x") fails TextError { line: 2, message: "x isn't a declared symbol" }
+  expect start("", "P.  ...") fails TextError { line: 3, .. }
+  expect start("", " ") fails TextError { line: 1, message: "a level needs at least one cell" }
+}
