@@ -3,7 +3,10 @@
 
 pub module
 
-import ./engine/grid { Grid }
+import ./engine/board { Board }
+import ./engine/grid { Direction, Grid }
+import ./engine/turn { Program }
+import ./engine/workspace { Workspace }
 import ./language/definition { Definition }
 import ./language/level { Level }
 
@@ -16,13 +19,45 @@ pub fn Rules.parse(text: Str) -> Rules fails TextError {
   Rules { definition: Definition.parse(text) }
 }
 
+pub type Input = up | down | left | right | wait
+
+pub type Outcome =
+  // The board changed.
+  | changed
+  // The turn ran to its end, and the board is as it was.
+  | unchanged
+
 // One level that's being played.
-pub type Game { definition: Definition, grid: Grid, words: List<u64> }
+pub type Game {
+  definition: Definition,
+  grid: Grid,
+  program: Program,
+  board: Board,
+  workspace: Workspace,
+}
 
 // Starts a level, which is drawn with the rules' symbols, a row on each line.
 pub fn Game.new(rules: Rules, drawing: Str) -> Game fails TextError {
   Level { grid, words } = Level.parse(rules.definition, drawing)
-  Game { definition: rules.definition, grid, words }
+  program = Program.compile(rules.definition, grid)
+  workspace = Workspace.new(program.layout, words)
+  Game { definition: rules.definition, grid, program, board: Board.new(words), workspace }
+}
+
+// Plays one turn.
+pub fn Game.step(edit self, input: Input) -> Outcome {
+  @program.play(edit @workspace, direction_of(input))
+  is_changed = @board.commit(@workspace.objects(), @workspace.touched)
+  @workspace.reset(@board.words)
+  if is_changed { :changed } else { :unchanged }
+}
+
+table direction_of(input: Input) -> Direction? {
+  :up    => :up
+  :down  => :down
+  :left  => :left
+  :right => :right
+  :wait  => none
 }
 
 pub fn Game.width(self) -> Int { @grid.width }
@@ -32,9 +67,9 @@ pub fn Game.height(self) -> Int { @grid.height }
 pub fn Game.objects_at(self, x: Int, y: Int) -> List<Text> {
   require 0 <= x < @width(), 0 <= y < @height()
 
-  level.objects_at(@definition, @grid, @words, x, y)
+  level.objects_at(@definition, @grid, @board.words, x, y)
     .map(object => @definition.names.objects[object])
 }
 
 // Draws each cell as the first symbol that stands for exactly its objects, or else as "?".
-pub fn Game.draw(self) -> Text { level.draw(@definition, @grid, @words) }
+pub fn Game.draw(self) -> Text { level.draw(@definition, @grid, @board.words) }

@@ -1,6 +1,14 @@
 // The shape of a level. A *plane* has one bit for each cell, in reading order with no gaps, so the
 // cell at (x, y) is bit `y * width + x`, and an 8 by 8 level takes one word.
 
+// Wherever directions compete, they do so in this order.
+pub table Direction | dx: Int | dy: Int {
+  up                | 0       | -1
+  down              | 0       | 1
+  left              | -1      | 0
+  right             | 1       | 0
+}
+
 pub data Grid { width: Size, height: Size }
 
 // Returns the number of words in a plane.
@@ -8,13 +16,53 @@ pub fn Grid.plane_size(self) -> Int { (@width * @height).ceil_div(64) }
 
 // Returns a cell's position in a row of planes, in bits.
 pub fn Grid.address(self, plane: Int, x: Int, y: Int) -> Int {
-  require 0 <= x < @width, 0 <= y < @height
+  require @has(x, y)
 
   plane * @plane_size() * 64 + y * @width + x
 }
+
+// Returns how many bits lie between a cell and its neighbor.
+pub fn Grid.stride(self, direction: Direction) -> Int { direction.dy * @width + direction.dx }
+
+// Returns a plane of the cells that have at least this many more behind them and ahead of them.
+// Masking by it is what keeps a shift from wrapping around an edge.
+pub fn Grid.cells_with_room(self, direction: Direction, behind: Int, ahead: Int) -> List<u64> {
+  var plane = List.filled(@plane_size(), u64(0))
+  for y in 0..@height {
+    for x in 0..@width {
+      if @has(x - behind * direction.dx, y - behind * direction.dy)
+          and @has(x + ahead * direction.dx, y + ahead * direction.dy) {
+        set_bit(edit plane, y * @width + x)
+      }
+    }
+  }
+
+  plane
+}
+
+pub fn Grid.has(self, x: Int, y: Int) -> Bool { 0 <= x < @width and 0 <= y < @height }
 
 pub fn has_bit(words: [u64], address: Int) -> Bool {
   (words[address >> 6] >> (address & 63)) & 1 == 1
 }
 
 pub fn set_bit(edit words: [u64], address: Int) { words[address >> 6] |= u64(1) << (address & 63) }
+
+// Returns the 64 bits that start at an address, which needn't be the start of a word.
+pub inline fn window(words: [u64], address: Int) -> u64 {
+  join(words[address >> 6], words[(address >> 6) + 1], address & 63)
+}
+
+// Returns the 64 bits that start partway through `low` and go on into `high`.
+inline fn join(low: u64, high: u64, shift: Int) -> u64 {
+  require 0 <= shift < 64
+
+  (low >> shift) | ((high <<% 1) <<% (63 - shift))
+}
+
+// Spreads 64 bits over two words, starting partway through the first.
+pub inline fn split(bits: u64, shift: Int) -> (u64, u64) {
+  require 0 <= shift < 64
+
+  (bits <<% shift, (bits >> 1) >> (63 - shift))
+}

@@ -1,4 +1,4 @@
-import gridrules { Game, Rules }
+import gridrules { Game, Input, Rules }
 
 pub const declarations = """
   layer Target Ice
@@ -22,3 +22,10 @@ pub fn start(rules: Str, rows: Str) -> Game {
 }
 
 pub fn rows(game: Game) -> Text { game.draw().replace("\n", " ") }
+
+// Returns a level as it is after one turn.
+pub fn after(rules: Str, level: Str, input: Input) -> Text {
+  var game = start(rules, level)
+  _ = game.step(input)
+  rows(game)
+}

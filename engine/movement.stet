@@ -1,0 +1,90 @@
+// Carries out the intentions that can be, and leaves the blocked objects where they are.
+import ../language/names { Layer }
+import ./grid { Direction, Grid }
+import ./workspace { Layout, Workspace, live_bit }
+
+// The objects of one layer that intend to go one way.
+type Lane {
+  live_bit: u64,
+  plane: Int,
+  stride: Int,
+  // The cells that don't face an edge.
+  can_leave: List<u64>,
+}
+
+// Layers don't block each other, so each has its own Movement.
+pub type Movement { object_planes: List<Int>, taken_plane: Int, lanes: List<Lane>, live_bits: u64 }
+
+pub fn Movement.compile(grid: Grid, layout: Layout, index: Int, layer: Layer) -> Movement {
+  lanes = Direction.all.map(direction => Lane {
+    live_bit: live_bit(index, direction),
+    plane: layout.intention_plane(index, direction),
+    stride: grid.stride(direction),
+    can_leave: grid.cells_with_room(direction, 0, 1),
+  })
+
+  Movement {
+    object_planes: List.filled_by(
+      layer.end - layer.first,
+      n => layout.object_plane(layer.first + n),
+    ),
+    taken_plane: layout.taken_plane(index),
+    live_bits: u64(lanes.sum(lane => lane.live_bit)),
+    lanes,
+  }
+}
+
+pub fn Movement.run(self, edit space: Workspace) {
+  live = space.live & @live_bits
+  if live == 0 { return }
+  if not live.is_power_of_two() { @stop_losers(edit space) }
+
+  // Each cell now has at most one taker, so the order of the moves makes no difference. The head of
+  // a line moves first, and makes room for the next.
+  loop {
+    var moved: u64 = 0, waiting: u64 = 0
+    for lane in @lanes {
+      if live & lane.live_bit == 0 { continue }
+      for word in space.active_from..space.active_to {
+        movers = space.word(lane.plane + word) & lane.can_leave[word]
+        if movers == 0 { continue }
+        going = movers & ~@occupied(space, word * 64 + lane.stride)
+        if going != 0 { @advance(edit space, lane, word, going) }
+        moved |= going
+        waiting |= movers & ~going
+      }
+    }
+
+    if moved == 0 or waiting == 0 { return }
+  }
+}
+
+// Where several objects aim at one cell, takes the intention from all but the first lane's.
+fn Movement.stop_losers(self, edit space: Workspace) {
+  for lane in @lanes {
+    if space.live & lane.live_bit == 0 { continue }
+    for word in space.active_from..space.active_to {
+      movers = space.word(lane.plane + word) & lane.can_leave[word]
+      if movers == 0 { continue }
+      targets = (@taken_plane + word) * 64 + lane.stride
+      space.write_word(lane.plane + word, movers & space.bits(targets), 0)
+      space.write_bits(targets, movers, true)
+    }
+  }
+}
+
+inline fn Movement.occupied(self, space: Workspace, cell: Int) -> u64 {
+  var occupied: u64 = 0
+  for plane in @object_planes { occupied |= space.bits(plane * 64 + cell) }
+  occupied
+}
+
+inline fn Movement.advance(self, edit space: Workspace, lane: Lane, word: Int, going: u64) {
+  space.write_word(lane.plane + word, going, 0)
+  for plane in @object_planes {
+    leaving = space.word(plane + word) & going
+    if leaving == 0 { continue }
+    space.write_word(plane + word, leaving, 0)
+    space.write_bits((plane + word) * 64 + lane.stride, leaving, true)
+  }
+}

@@ -1,0 +1,93 @@
+// The planes that a turn works on. They're a copy of the board, followed by the intentions, so a
+// turn that's given up never touches the board itself.
+import ./grid { Direction, split, window }
+
+// Where each plane is: one for each object, and then five for each layer.
+pub data Layout { plane_size: Int, object_count: Int, layer_count: Int }
+
+// Returns the index of a plane's first word.
+pub inline fn Layout.object_plane(self, object: Int) -> Int { object * @plane_size }
+
+pub inline fn Layout.intention_plane(self, layer: Int, direction: Direction) -> Int {
+  (@object_count + 5 * layer + Int(direction)) * @plane_size
+}
+
+// The cells that one of a layer's objects has already laid claim to.
+pub fn Layout.taken_plane(self, layer: Int) -> Int { (@object_count + 5 * layer + 4) * @plane_size }
+
+// Returns an intention plane's bit in `Workspace.live`. Layers that are 16 apart share their bits,
+// which only means that an empty plane may be looked at.
+pub inline fn live_bit(layer: Int, direction: Direction) -> u64 {
+  u64(1) << (4 * (layer & 15) + Int(direction))
+}
+
+pub type Workspace {
+  // The planes, with `margin` words on each side, so that a window can hang over an end.
+  words: List<u64>,
+  margin: Int,
+  object_words: Int,
+  // The index of each word that this turn has changed, once, even if it was then changed back.
+  pub readonly touched: List<Int> = [],
+  is_touched: List<Bool>,
+  // Most of the board is at rest in most turns, so these say where to look. An intention plane is
+  // empty unless its bit is in `live`, and then it's empty outside its words
+  // `active_from..active_to`.
+  pub readonly live: u64 = 0,
+  pub readonly active_from: Int = Int.max_value(),
+  pub readonly active_to: Int = 0,
+}
+
+pub fn Workspace.new(layout: Layout, board: [u64]) -> Workspace {
+  // Nothing looks farther than from one side of the board to the other.
+  margin = layout.plane_size + 1
+  size = (layout.object_count + 5 * layout.layer_count) * layout.plane_size
+  var words = List.filled(size + 2 * margin, u64(0))
+  words[margin..margin + board.size].copy_from(board)
+  Workspace { words, margin, object_words: board.size, is_touched: List.filled(size, false) }
+}
+
+pub inline fn Workspace.objects(self) -> [u64] { @words[@margin..@margin + @object_words] }
+
+pub inline fn Workspace.word(self, index: Int) -> u64 { @words[@margin + index] }
+
+// Returns the 64 bits at an address. Those that are outside the plane have to be masked off.
+pub inline fn Workspace.bits(self, address: Int) -> u64 { window(@words, @margin * 64 + address) }
+
+// Sets the bits of a word that `mask` selects to those of `value`.
+pub inline fn Workspace.write_word(edit self, index: Int, mask: u64, value: u64) {
+  flips = (@word(index) ^ value) & mask
+  if flips == 0 { return }
+  @words[@margin + index] ^= flips
+  if not @is_touched[index] {
+    @is_touched[index] = true
+    @touched.push(index)
+  }
+}
+
+// Sets or clears the bits that `mask` selects from the 64 at an address.
+pub inline fn Workspace.write_bits(edit self, address: Int, mask: u64, is_set: Bool) {
+  value = if is_set { u64.max_value() } else { 0 }
+  (low, high) = split(mask, address & 63)
+  @write_word(address >> 6, low, value)
+  if high != 0 { @write_word((address >> 6) + 1, high, value) }
+}
+
+// Records that intentions were written to some planes, between two cells, inclusive.
+pub inline fn Workspace.note_intentions(edit self, planes: u64, first_cell: Int, last_cell: Int) {
+  @live |= planes
+  @active_from = min(@active_from, first_cell >> 6)
+  @active_to = max(@active_to, (last_cell >> 6) + 1)
+}
+
+// Gets ready for the next turn: the objects are the board's again, and nothing intends to move.
+pub fn Workspace.reset(edit self, board: [u64]) {
+  for index in @touched {
+    @words[@margin + index] = if index < board.size { board[index] } else { 0 }
+    @is_touched[index] = false
+  }
+
+  @touched.clear()
+  @live = 0
+  @active_from = Int.max_value()
+  @active_to = 0
+}
