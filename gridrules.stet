@@ -52,6 +52,15 @@ pub fn Game.step(edit self, input: Input) -> Outcome {
   if is_changed { :changed } else { :unchanged }
 }
 
+// Takes back the last turn that changed the board. Returns false if there's none.
+pub fn Game.undo(edit self) -> Bool { @board.undo(edit @workspace.objects()) }
+
+// Returns how many turns can be undone.
+pub fn Game.undo_depth(self) -> Int { @board.turn_count() }
+
+// Returns how many of the board's words are stored for undo, over all of those turns.
+pub fn Game.undo_words(self) -> Int { @board.change_count() }
+
 table direction_of(input: Input) -> Direction? {
   :up    => :up
   :down  => :down

@@ -46,7 +46,8 @@ pub fn Workspace.new(layout: Layout, board: [u64]) -> Workspace {
   Workspace { words, margin, object_words: board.size, is_touched: List.filled(size, false) }
 }
 
-pub inline fn Workspace.objects(self) -> [u64] { @words[@margin..@margin + @object_words] }
+// An edit through this isn't recorded in `touched`, so it has to be made to the board too.
+pub inline fn Workspace.objects(self) -> edit [u64] { @words[@margin..@margin + @object_words] }
 
 pub inline fn Workspace.word(self, index: Int) -> u64 { @words[@margin + index] }
 
