@@ -1,5 +1,6 @@
 // Reads the text that defines a game, a line at a time.
 import ./names { Kind, Mistake, Names, check_layers_differ, mistake }
+import ./rule { Rule }
 
 pub const empty_symbol: Char = '.'
 
@@ -19,6 +20,8 @@ pub data Definition {
   symbols: Map<Char, List<Int>>,
   // What the input moves.
   players: List<Kind> = [],
+  // A block is a rule and those that are joined to it by "+". They're all late, or none is.
+  blocks: List<List<Rule>> = [],
 }
 
 pub fn Definition.parse(text: Str) -> Definition fails TextError {
@@ -45,8 +48,22 @@ fn Definition.add_line(edit self, line: Str) {
     ["symbol", ..] => fail mistake("write a symbol as: symbol * = Object Object")
     ["player", name] => @players.push(@names.kind(name))
     ["player", ..] => fail mistake("write the player as: player Name")
-    else => fail mistake("a line can't begin with {words[0]}")
+    _ if line.has('[') => @add_rule(line)
+    else => fail mistake("a line can't begin with {words[0]}, unless it's a rule with brackets")
   }
+}
+
+fn Definition.add_rule(edit self, line: Str) {
+  joined = line.trim().strip_prefix("+")
+  rule = Rule.parse(@names, joined else line)
+  if joined is none {
+    @blocks.push([rule])
+    return
+  }
+
+  edit block = @blocks.last() else fail mistake("there's no rule above for + to join")
+  if block[0].is_late != rule.is_late { fail mistake("+ can't join a late rule and an early one") }
+  block.push(rule)
 }
 
 fn Definition.add_symbol(edit self, word: Str, names: [Str]) {

@@ -29,7 +29,8 @@ test "a bad declaration is refused, with its line" {
   expect refusal("group Solid Wall").starts_with("line 3: write a group as")
   expect refusal("player Ghost").starts_with("line 3: Ghost isn't an object or a group")
   expect refusal("player").starts_with("line 3: write the player as")
-  expect refusal("sprite Wall") == "line 3: a line can't begin with sprite"
+  expect refusal("sprite Wall")
+    == "line 3: a line can't begin with sprite, unless it's a rule with brackets"
 }
 
 test "a bad symbol is refused" {
@@ -38,4 +39,43 @@ test "a bad symbol is refused" {
   expect refusal("symbol ? = Wall") == "line 3: the symbol ? is already in use"
   expect refusal("symbol x = Wall Crate").contains("Wall and Crate are on one layer")
   expect refusal("group Solid = Wall Crate\nsymbol x = Solid").contains("Solid is a group")
+}
+
+fn only_rule(line: Str) -> Rule { Definition.parse(layers + line).blocks[0][0] }
+
+test "a rule is read into cells, with or without spaces at the brackets" {
+  rule = only_rule("[> Player Target||no Wall]->cancel")
+  expect rule == only_rule("[ > Player Target | | no Wall ] -> cancel")
+  expect rule.before.map(cell => (cell.present.size, cell.absent.size)) == [(2, 0), (0, 0), (0, 1)]
+  expect rule.before[0].present.map(term => term.intention) == [:relative(0), :unstated]
+  expect rule.action == :cancel and not rule.is_late
+}
+
+test "a rule's directions are in a fixed order" {
+  expect only_rule("[ Wall ] -> [ ]").directions == [:up, :down, :left, :right]
+  expect only_rule("late right vertical [ Wall ] -> [ ]").directions == [:up, :down, :right]
+}
+
+test "a plus joins a rule to the one above" {
+  rule = "[ Wall ] -> [ ]\n"
+  expect Definition.parse("{layers}{rule}+{rule}{rule}").blocks.map(block => block.size) == [2, 1]
+  expect refusal("+ {rule}") == "line 3: there's no rule above for + to join"
+  expect refusal("{rule}+ late {rule}") == "line 4: + can't join a late rule and an early one"
+}
+
+test "a rule that can't be read is refused" {
+  expect refusal("[ Wall ]") == "line 3: a rule needs -> between its two sides"
+  expect refusal("sideways [ Wall ] -> [ ]") == "line 3: sideways isn't a direction"
+  expect refusal("[ Wall > ] -> [ ]") == "line 3: > needs a name after it"
+  expect refusal(each("[ Wall -> [ ]", "[ Wall ] [ Crate ] -> [ ]", "[ Wall ] -> win", "-> [ ]"))
+    .contains("one pair of brackets")
+}
+
+test "a rule that doesn't say exactly what to write is refused" {
+  expect refusal("[ Player ] -> [ Player Crate ]").contains("Player and Crate are on one layer")
+  expect refusal("[ Player | ] -> [ Player ]").contains("the same number of cells")
+  expect refusal("[ Player ] -> [ no Player ]").contains("only for the left side")
+  expect refusal("[ Player ] -> [ moving Player ]").contains("doesn't say which way")
+  expect refusal("late [ Player ] -> [ > Player ]").contains("can't name an intention")
+  expect refusal("group Solid = Wall Crate\n[ Solid | ] -> [ | Solid ]").contains("is a group")
 }

@@ -1,0 +1,121 @@
+// Reads one rule, such as `[ > Player | Crate ] -> [ > Player | > Crate ]`.
+import ../engine/grid { Direction }
+import ./names { Kind, Names, check_layers_differ, mistake }
+
+pub type Intention =
+  | unstated
+  | still
+  | moving
+  | toward(Direction)
+  // So many quarter turns clockwise from the direction that the rule is being tried in.
+  | relative(Int)
+
+pub data Term { kind: Kind, intention: Intention }
+
+// The terms in `present` are all on different layers.
+pub data Cell { present: List<Term> = [], absent: List<Kind> = [] }
+
+// A rewrite has a cell for each one in the rule's `before`.
+pub type Action = cancel | rewrite(List<Cell>)
+
+pub data Rule { is_late: Bool, directions: List<Direction>, before: List<Cell>, action: Action }
+
+pub fn Cell.term_on(self, layer: Int) -> read Term? {
+  @present.first_where(term => term.kind.layer == layer)
+}
+
+pub fn Rule.parse(names: Names, line: Str) -> Rule {
+  (left, right) = line.cut_text("->")
+  after = (right else fail mistake("a rule needs -> between its two sides")).trim()
+  bracket = left.find_or_end('[')
+  prefixes = left[..bracket].words().list()
+  is_late = prefixes.first() == "late"
+  rule = Rule {
+    is_late,
+    directions: parse_directions(prefixes[Int(is_late)..]),
+    before: parse_side(names, left[bracket..], is_late),
+    action: if after == "cancel" { :cancel } else { :rewrite(parse_side(names, after, is_late)) },
+  }
+
+  if rule.action is :rewrite(cells) { check_rewrite(rule.before, cells) }
+  rule
+}
+
+// Returns the directions in their fixed order, however they're written.
+fn parse_directions(words: [Str]) -> List<Direction> {
+  var chosen = List<Direction>()
+  for word in words {
+    match word {
+      "vertical" => chosen.extend([Direction.up, Direction.down])
+      "horizontal" => chosen.extend([Direction.left, Direction.right])
+      else => chosen.push(Direction.from_name(word) else fail mistake("{word} isn't a direction"))
+    }
+  }
+
+  Direction.all.filter(direction => words.is_empty() or chosen.has(direction))
+}
+
+fn parse_side(names: Names, text: Str, is_late: Bool) -> List<Cell> {
+  inside = between_brackets(text)
+    else fail mistake("write each side of a rule in one pair of brackets, as: [ Name | Name ]")
+  cells = inside.split('|').list().map(cell => parse_cell(names, cell))
+  if is_late and cells.any(cell => cell.present.any(term => term.intention != :unstated)) {
+    fail mistake("a late rule runs after movement, so it can't name an intention")
+  }
+
+  cells
+}
+
+fn between_brackets(text: Str) -> Str? {
+  inside = try (try text.trim().strip_prefix("[")).strip_suffix("]")
+  if inside.has('[') or inside.has(']') { none } else { inside }
+}
+
+fn parse_cell(names: Names, text: Str) -> Cell {
+  var cell = Cell {}, words = text.words()
+  while words.next() is some(word) {
+    intention = intention_named(word)
+    if word != "no" and intention == :unstated {
+      cell.present.push(Term { kind: names.kind(word), intention })
+      continue
+    }
+
+    kind = names.kind(words.next() else fail mistake("{word} needs a name after it"))
+    if word == "no" { cell.absent.push(kind) } else { cell.present.push(Term { kind, intention }) }
+  }
+
+  check_layers_differ(cell.present.map(term => term.kind))
+  cell
+}
+
+table intention_named(word: Str) -> Intention {
+  ">"      => :relative(0)
+  "v"      => :relative(1)
+  "<"      => :relative(2)
+  "^"      => :relative(3)
+  "up"     => :toward(:up)
+  "down"   => :toward(:down)
+  "left"   => :toward(:left)
+  "right"  => :toward(:right)
+  "moving" => :moving
+  "still"  => :still
+  else     => :unstated
+}
+
+// Refuses a right side that doesn't say exactly what to write.
+fn check_rewrite(before: [Cell], after: [Cell]) {
+  if after.size != before.size { fail mistake("the two sides need the same number of cells") }
+  for index, cell in after {
+    if not cell.absent.is_empty() {
+      fail mistake("\"no\" is only for the left side. To remove an object, leave it off the right")
+    }
+
+    for term in cell.present {
+      matched = before[index].term_on(term.kind.layer)
+      if matched?.kind != term.kind { _ = term.kind.only_object() }
+      if term.intention == :moving and matched?.intention != :moving {
+        fail mistake("\"moving\" doesn't say which way, unless the left side has it there too")
+      }
+    }
+  }
+}
