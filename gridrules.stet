@@ -22,8 +22,10 @@ pub fn Rules.parse(text: Str) -> Rules fails TextError {
 pub type Input = up | down | left | right | wait
 
 pub type Outcome =
-  // The board changed.
+  // The board changed, and doesn't meet the goal.
   | changed
+  // The board changed, and meets the goal.
+  | won
   // The turn ran to its end, and the board is as it was.
   | unchanged
 
@@ -49,8 +51,11 @@ pub fn Game.step(edit self, input: Input) -> Outcome {
   @program.play(edit @workspace, direction_of(input))
   is_changed = @board.commit(@workspace.objects(), @workspace.touched)
   @workspace.reset(@board.words)
-  if is_changed { :changed } else { :unchanged }
+  if not is_changed { :unchanged } else if @is_won() { :won } else { :changed }
 }
+
+// Returns whether the board meets the goal.
+pub fn Game.is_won(self) -> Bool { @program.is_won(@workspace) }
 
 // Takes back the last turn that changed the board. Returns false if there's none.
 pub fn Game.undo(edit self) -> Bool { @board.undo(edit @workspace.objects()) }

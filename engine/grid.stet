@@ -9,6 +9,13 @@ pub table Direction | dx: Int | dy: Int {
   right             | 1       | 0
 }
 
+const clockwise = [Direction.up, Direction.right, Direction.down, Direction.left]
+
+pub fn Direction.turned(self, quarters_clockwise: Int) -> Direction {
+  start = clockwise.find(self) else panic("every direction is listed")
+  clockwise[(start + quarters_clockwise).floor_mod(4)]
+}
+
 pub data Grid { width: Size, height: Size }
 
 // Returns the number of words in a plane.

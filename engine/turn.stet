@@ -1,13 +1,21 @@
 // A game that's compiled for one size of level, and the order of a turn.
-import ../language/definition { Definition }
+import ../language/definition { Condition, Definition }
 import ./grid { Direction, Grid }
 import ./movement { Movement }
+import ./search { Placement, Search }
 import ./workspace { Layout, Workspace, live_bit }
 
 // An object that the input moves.
 type Player { plane: Int, layer: Int }
 
-pub type Program { pub readonly layout: Layout, players: List<Player>, movements: List<Movement> }
+type GoalSearch { search: Search, is_wanted: Bool }
+
+pub type Program {
+  pub readonly layout: Layout,
+  players: List<Player>,
+  movements: List<Movement>,
+  goal: List<GoalSearch>,
+}
 
 pub fn Program.compile(definition: Definition, grid: Grid) -> Program {
   layers = definition.names.layers
@@ -23,7 +31,20 @@ pub fn Program.compile(definition: Definition, grid: Grid) -> Program {
       kind.objects.map(object => Player { plane: layout.object_plane(object), layer: kind.layer })
     }),
     movements: List.filled_by(layers.size, n => Movement.compile(grid, layout, n, layers[n])),
+    goal: definition.goal.map(condition => GoalSearch.compile(grid, layout, condition)),
   }
+}
+
+fn GoalSearch.compile(grid: Grid, layout: Layout, condition: Condition) -> GoalSearch {
+  cells = [condition.cell]
+  placement = Placement.new(grid, layout, :right, cells)
+  search = Search.compile(placement, cells, placement.clauses(cells))
+  GoalSearch { search, is_wanted: condition.is_wanted }
+}
+
+// A game with no goal is never won.
+pub fn Program.is_won(self, space: Workspace) -> Bool {
+  not @goal.is_empty() and @goal.all(part => part.search.has_match(space) == part.is_wanted)
 }
 
 pub fn Program.play(self, edit space: Workspace, input: Direction?) {

@@ -1,6 +1,6 @@
 // Reads the text that defines a game, a line at a time.
 import ./names { Kind, Mistake, Names, check_layers_differ, mistake }
-import ./rule { Rule }
+import ./rule { Cell, Rule, Term }
 
 pub const empty_symbol: Char = '.'
 
@@ -14,6 +14,9 @@ TextError is Shown {
   fn text(self) -> Text { "line {@line}: {@message}" }
 }
 
+// A part of the goal: some cell of the board has to match, or none may.
+pub data Condition { cell: Cell, is_wanted: Bool }
+
 pub data Definition {
   names: Names,
   // The objects that each character of a level stands for, in ascending order.
@@ -22,6 +25,7 @@ pub data Definition {
   players: List<Kind> = [],
   // A block is a rule and those that are joined to it by "+". They're all late, or none is.
   blocks: List<List<Rule>> = [],
+  goal: List<Condition> = [],
 }
 
 pub fn Definition.parse(text: Str) -> Definition fails TextError {
@@ -48,6 +52,11 @@ fn Definition.add_line(edit self, line: Str) {
     ["symbol", ..] => fail mistake("write a symbol as: symbol * = Object Object")
     ["player", name] => @players.push(@names.kind(name))
     ["player", ..] => fail mistake("write the player as: player Name")
+    ["goal", "all", name, "on", other] => @add_condition([name], [other], false)
+    ["goal", "some" | "no", name] => @add_condition([name], [], words[1] == "some")
+    ["goal", "some" | "no", name, "on", other] =>
+      @add_condition([name, other], [], words[1] == "some")
+    ["goal", ..] => fail mistake("a goal is: all A on B, some A, some A on B, no A, or no A on B")
     _ if line.has('[') => @add_rule(line)
     else => fail mistake("a line can't begin with {words[0]}, unless it's a rule with brackets")
   }
@@ -64,6 +73,17 @@ fn Definition.add_rule(edit self, line: Str) {
   edit block = @blocks.last() else fail mistake("there's no rule above for + to join")
   if block[0].is_late != rule.is_late { fail mistake("+ can't join a late rule and an early one") }
   block.push(rule)
+}
+
+fn Definition.add_condition(edit self, present: [Str], absent: [Str], is_wanted: Bool) {
+  kinds = present.map(name => @names.kind(name))
+  check_layers_differ(kinds)
+  cell = Cell {
+    present: kinds.map(kind => Term { kind, intention: :unstated }),
+    absent: absent.map(name => @names.kind(name)),
+  }
+
+  @goal.push(Condition { cell, is_wanted })
 }
 
 fn Definition.add_symbol(edit self, word: Str, names: [Str]) {

@@ -1,0 +1,36 @@
+import ./helpers { start }
+
+fn meets(goal: Str, level: Str) -> Bool { start(goal, level).is_won() }
+
+test "all" {
+  expect meets("goal all Target on Load", "cC.c") and not meets("goal all Target on Load", "cCtc")
+  expect meets("goal all Target on Load", "....")
+}
+
+test "some and no" {
+  expect meets("goal some Load", "..B") and not meets("goal some Load", "P.#")
+  expect meets("goal no Load", "P.#") and not meets("goal no Load", "..B")
+  expect meets("goal some Crate on Target", "Cc") and not meets("goal some Crate on Target", "Ct")
+  expect meets("goal no Crate on Target", "Ct") and not meets("goal no Crate on Target", "Cc")
+}
+
+test "every part of the goal has to hold, and there has to be one" {
+  goal = "goal some Player\ngoal no Crate"
+  expect meets(goal, "P.") and not meets(goal, "PC") and not meets(goal, "..")
+  expect not meets("", "P")
+}
+
+test "the last cell counts" {
+  expect meets("goal some Crate", ".".repeat(each(0, 62, 63, 64, 127)) + "C")
+}
+
+test "a turn wins if it changes the board to one that meets the goal" {
+  var game = start("goal all Player on Target", "P.t")
+  expect game.step(:right) == :changed and game.step(:right) == :won
+  expect game.step(:right) == :unchanged and game.is_won()
+  expect game.undo() and not game.is_won()
+}
+
+test "a bad goal is refused" {
+  expect start(each("goal all Crate", "goal some Crate on Wall", "goal no Ghost"), "P") fails _
+}
