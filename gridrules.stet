@@ -5,6 +5,7 @@ pub module
 
 import ./engine/board { Board }
 import ./engine/grid { Direction, Grid }
+import ./engine/pattern { Chosen }
 import ./engine/turn { Program }
 import ./engine/workspace { Workspace }
 import ./language/definition { Definition }
@@ -28,6 +29,12 @@ pub type Outcome =
   | won
   // The turn ran to its end, and the board is as it was.
   | unchanged
+  // A rule canceled the turn. In this case and those below, the board is as it was.
+  | canceled
+  // A rule was still changing the board after `max_rounds` rounds.
+  | out_of_rounds
+
+pub const default_max_rounds = 100_000
 
 // One level that's being played.
 pub type Game {
@@ -36,19 +43,30 @@ pub type Game {
   program: Program,
   board: Board,
   workspace: Workspace,
+  chosen: Chosen,
 }
 
-// Starts a level, which is drawn with the rules' symbols, a row on each line.
-pub fn Game.new(rules: Rules, drawing: Str) -> Game fails TextError {
+// Starts a level, which is drawn with the rules' symbols, a row on each line. In one turn, each
+// rule may change the board in up to `max_rounds` rounds.
+pub fn Game.new(rules: Rules, drawing: Str, max_rounds: Size = default_max_rounds) -> Game
+    fails TextError {
   Level { grid, words } = Level.parse(rules.definition, drawing)
-  program = Program.compile(rules.definition, grid)
+  program = Program.compile(rules.definition, grid, max_rounds)
   workspace = Workspace.new(program.layout, words)
-  Game { definition: rules.definition, grid, program, board: Board.new(words), workspace }
+  chosen = Chosen.new(program.layout)
+  Game { definition: rules.definition, grid, program, board: Board.new(words), workspace, chosen }
 }
 
 // Plays one turn.
 pub fn Game.step(edit self, input: Input) -> Outcome {
-  @program.play(edit @workspace, direction_of(input))
+  if @program.play(edit @workspace, edit @chosen, direction_of(input)) is some(stop) {
+    @workspace.reset(@board.words)
+    return match stop {
+      :canceled => :canceled
+      :out_of_rounds => :out_of_rounds
+    }
+  }
+
   is_changed = @board.commit(@workspace.objects(), @workspace.touched)
   @workspace.reset(@board.words)
   if not is_changed { :unchanged } else if @is_won() { :won } else { :changed }

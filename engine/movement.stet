@@ -1,5 +1,4 @@
 // Carries out the intentions that can be, and leaves the blocked objects where they are.
-import ../language/names { Layer }
 import ./grid { Direction, Grid }
 import ./workspace { Layout, Workspace, live_bit }
 
@@ -15,7 +14,8 @@ type Lane {
 // Layers don't block each other, so each has its own Movement.
 pub type Movement { object_planes: List<Int>, taken_plane: Int, lanes: List<Lane>, live_bits: u64 }
 
-pub fn Movement.compile(grid: Grid, layout: Layout, index: Int, layer: Layer) -> Movement {
+pub fn Movement.compile(grid: Grid, layout: Layout, index: Int) -> Movement {
+  layer = layout.layers[index]
   lanes = Direction.all.map(direction => Lane {
     live_bit: live_bit(index, direction),
     plane: layout.intention_plane(index, direction),

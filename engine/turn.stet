@@ -1,7 +1,9 @@
 // A game that's compiled for one size of level, and the order of a turn.
 import ../language/definition { Condition, Definition }
+import ./block { Block, Stop }
 import ./grid { Direction, Grid }
 import ./movement { Movement }
+import ./pattern { Chosen }
 import ./search { Placement, Search }
 import ./workspace { Layout, Workspace, live_bit }
 
@@ -13,16 +15,19 @@ type GoalSearch { search: Search, is_wanted: Bool }
 pub type Program {
   pub readonly layout: Layout,
   players: List<Player>,
+  early: List<Block>,
   movements: List<Movement>,
+  late: List<Block>,
+  max_rounds: Int,
   goal: List<GoalSearch>,
 }
 
-pub fn Program.compile(definition: Definition, grid: Grid) -> Program {
+pub fn Program.compile(definition: Definition, grid: Grid, max_rounds: Int) -> Program {
   layers = definition.names.layers
   layout = Layout {
     plane_size: grid.plane_size(),
     object_count: definition.names.objects.size,
-    layer_count: layers.size,
+    layers,
   }
 
   Program {
@@ -30,9 +35,22 @@ pub fn Program.compile(definition: Definition, grid: Grid) -> Program {
     players: definition.players.flat_map(kind => {
       kind.objects.map(object => Player { plane: layout.object_plane(object), layer: kind.layer })
     }),
-    movements: List.filled_by(layers.size, n => Movement.compile(grid, layout, n, layers[n])),
+    early: compile_blocks(definition, grid, layout, false),
+    movements: List.filled_by(layers.size, n => Movement.compile(grid, layout, n)),
+    late: compile_blocks(definition, grid, layout, true),
+    max_rounds,
     goal: definition.goal.map(condition => GoalSearch.compile(grid, layout, condition)),
   }
+}
+
+fn compile_blocks(
+  definition: Definition,
+  grid: Grid,
+  layout: Layout,
+  is_late: Bool,
+) -> List<Block> {
+  blocks = definition.blocks.filter(rules => rules[0].is_late == is_late)
+  blocks.map(rules => Block.compile(grid, layout, rules))
 }
 
 fn GoalSearch.compile(grid: Grid, layout: Layout, condition: Condition) -> GoalSearch {
@@ -47,9 +65,25 @@ pub fn Program.is_won(self, space: Workspace) -> Bool {
   not @goal.is_empty() and @goal.all(part => part.search.has_match(space) == part.is_wanted)
 }
 
-pub fn Program.play(self, edit space: Workspace, input: Direction?) {
+// Plays a turn in the workspace. Returns none if it ran to its end.
+pub fn Program.play(self, edit space: Workspace, edit chosen: Chosen, input: Direction?) -> Stop? {
   if input is some(direction) { @steer(edit space, direction) }
+  if @settle(@early, edit space, edit chosen) is some(stop) { return stop }
   for movement in @movements { movement.run(edit space) }
+  @settle(@late, edit space, edit chosen)
+}
+
+inline fn Program.settle(
+  self,
+  blocks: [Block],
+  edit space: Workspace,
+  edit chosen: Chosen,
+) -> Stop? {
+  for block in blocks {
+    if block.settle(edit space, edit chosen, @max_rounds) is some(stop) { return stop }
+  }
+
+  none
 }
 
 inline fn Program.steer(self, edit space: Workspace, direction: Direction) {

@@ -1,9 +1,10 @@
 // The planes that a turn works on. They're a copy of the board, followed by the intentions, so a
 // turn that's given up never touches the board itself.
+import ../language/names { Layer }
 import ./grid { Direction, split, window }
 
 // Where each plane is: one for each object, and then five for each layer.
-pub data Layout { plane_size: Int, object_count: Int, layer_count: Int }
+pub data Layout { plane_size: Int, object_count: Int, layers: List<Layer> }
 
 // Returns the index of a plane's first word.
 pub inline fn Layout.object_plane(self, object: Int) -> Int { object * @plane_size }
@@ -40,7 +41,7 @@ pub type Workspace {
 pub fn Workspace.new(layout: Layout, board: [u64]) -> Workspace {
   // Nothing looks farther than from one side of the board to the other.
   margin = layout.plane_size + 1
-  size = (layout.object_count + 5 * layout.layer_count) * layout.plane_size
+  size = (layout.object_count + 5 * layout.layers.size) * layout.plane_size
   var words = List.filled(size + 2 * margin, u64(0))
   words[margin..margin + board.size].copy_from(board)
   Workspace { words, margin, object_words: board.size, is_touched: List.filled(size, false) }

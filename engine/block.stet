@@ -1,0 +1,38 @@
+// A rule, with any that are joined to it, which repeats until it has nothing left to change.
+import ../language/rule { Rule }
+import ./grid { Grid }
+import ./pattern { Chosen, Pattern, expand }
+import ./workspace { Layout, Workspace }
+
+// Why a turn was given up.
+pub type Stop = canceled | out_of_rounds
+
+pub type Block { patterns: List<Pattern> }
+
+pub fn Block.compile(grid: Grid, layout: Layout, rules: [Rule]) -> Block {
+  Block { patterns: rules.flat_map(rule => expand(grid, layout, rule)) }
+}
+
+// A round runs each pattern once. Up to `max_rounds` of them may change something.
+pub inline fn Block.settle(
+  self,
+  edit space: Workspace,
+  edit chosen: Chosen,
+  max_rounds: Int,
+) -> Stop? {
+  var rounds = 0
+  loop {
+    var has_changed = false
+    for pattern in @patterns {
+      match pattern.run(edit space, edit chosen) {
+        :no_match => {}
+        :rewrote => has_changed = true
+        :canceled => return :canceled
+      }
+    }
+
+    if not has_changed { return none }
+    if rounds == max_rounds { return :out_of_rounds }
+    rounds += 1
+  }
+}

@@ -1,0 +1,175 @@
+// One rule in one direction: a search, and the bits to write at each match.
+import ../language/rule { Cell, Rule, Term }
+import ./grid { Direction, Grid, window }
+import ./search { Fact, Placement, Search }
+import ./workspace { Layout, Workspace }
+
+pub type Pattern {
+  search: Search,
+  cancels: Bool,
+  writes: List<Fact>,
+  // Two matches share a cell if their anchors are less than `size` times `spacing` bits apart, and
+  // a multiple of it. `shadow` has a bit for each such distance below 64, including 0.
+  size: Int,
+  spacing: Int,
+  shadow: u64,
+  // The intention planes that the writes may set, and the offsets of the outermost such cells.
+  gives: u64,
+  gives_from: Int,
+  gives_to: Int,
+}
+
+// The matches that a pass has chosen. It's empty between passes.
+pub type Chosen {
+  // A plane of anchors, after `margin` words of zeros that let a match look back past the top.
+  plane: List<u64>,
+  margin: Int,
+  words: List<Int> = [],
+}
+
+pub fn Chosen.new(layout: Layout) -> Chosen {
+  Chosen { plane: List.filled(2 * layout.plane_size + 1, u64(0)), margin: layout.plane_size }
+}
+
+pub type Pass = no_match | rewrote | canceled
+
+// Returns a rule's patterns, in the order that they run.
+pub fn expand(grid: Grid, layout: Layout, rule: Rule) -> List<Pattern> {
+  var patterns = List<Pattern>()
+  for direction in rule.directions {
+    pattern = Pattern.compile(Placement.new(grid, layout, direction, rule.before), rule)
+    has_effect = pattern.cancels or not pattern.writes.is_empty()
+
+    // A rule about one cell is often the same in every direction, and once is then enough.
+    is_repeat = pattern.size == 1 and patterns.last() == pattern
+    if has_effect and not is_repeat { patterns.push(pattern) }
+  }
+
+  patterns
+}
+
+fn Pattern.compile(placement: Placement, rule: Rule) -> Pattern {
+  after = match rule.action {
+    :rewrite(cells) => cells
+    :cancel => rule.before
+  }
+
+  var clauses = placement.clauses(rule.before), writes = List<Fact>(), given = List<Int>()
+  for index, cell in after {
+    writes.append(cell_writes(placement, index, rule.before[index], cell, rule.is_late))
+    if placement.named_intentions([cell]) != 0 { given.push(placement.offset(index)) }
+  }
+
+  // A match only counts if it changes a bit. That takes a clause, unless every match does.
+  cancels = rule.action is :cancel
+  writes.retain(write => not cancels and not clauses.has([write]))
+  if not writes.is_empty() and not writes.any(write => clauses.has([write.opposite()])) {
+    clauses.push(writes.map(write => write.opposite()))
+  }
+
+  spacing = if after.size == 1 { 1 } else { placement.grid.stride(placement.direction).abs() }
+  var shadow: u64 = 0
+  for distance in 0..min(after.size * spacing, 64) by spacing { shadow |= u64(1) << distance }
+  Pattern {
+    search: Search.compile(placement, rule.before, clauses),
+    cancels,
+    writes,
+    size: after.size,
+    spacing,
+    shadow,
+    gives: placement.named_intentions(after),
+    gives_from: given.min() else 0,
+    gives_to: given.max() else 0,
+  }
+}
+
+// Returns what to write to one cell. Placing an object clears whatever else could be on its layer,
+// which is what keeps two objects from sharing it.
+fn cell_writes(
+  placement: Placement,
+  index: Int,
+  before: Cell,
+  after: Cell,
+  is_late: Bool,
+) -> List<Fact> {
+  var writes = List<Fact>()
+  for layer_index, layer in placement.layout.layers {
+    was = before.term_on(layer_index)
+    now = after.term_on(layer_index)
+    if was is none and now is none { continue }
+    if now?.kind != was?.kind {
+      placed = now?.kind.objects[0]
+      for object in layer.first..layer.end {
+        could_be_there = was is not some(term) or term.kind.objects.has(object)
+        if object == placed or could_be_there {
+          writes.push(placement.object_fact(index, object, object == placed))
+        }
+      }
+    }
+
+    if not is_late and not keeps_intention(was, now) {
+      heading = if now is some(term) { placement.heading(term.intention) } else { none }
+      writes.append(placement.intention_facts(index, layer_index, heading))
+    }
+  }
+
+  writes
+}
+
+// An intention is left alone if both sides have an object and say the same about it.
+fn keeps_intention(was: read Term?, now: read Term?) -> Bool {
+  was is some(left) and now is some(right) and left.intention == right.intention
+}
+
+// Finds the matches on the board as it is, and then rewrites them all at once.
+pub inline fn Pattern.run(self, edit space: Workspace, edit chosen: Chosen) -> Pass {
+  (from, to) = @search.words(space)
+  for word in from..to {
+    matches = @search.matches(space, word)
+    if matches == 0 { continue }
+    if @cancels { return :canceled }
+    @choose(edit chosen, word, matches)
+  }
+
+  if chosen.words.is_empty() { return :no_match }
+  for word in chosen.words {
+    @rewrite(edit space, word, replace(edit chosen.plane[chosen.margin + word], 0))
+  }
+
+  chosen.words.clear()
+  :rewrote
+}
+
+// Goes through a word's matches in reading order, and keeps each that shares no cell with one that
+// was kept before it.
+inline fn Pattern.choose(self, edit chosen: Chosen, word: Int, matches: u64) {
+  var rest = matches, kept: u64 = 0
+  if not chosen.words.is_empty() {
+    for cell in 1..@size {
+      rest &= ~window(chosen.plane, (chosen.margin + word) * 64 - cell * @spacing)
+    }
+
+    if rest == 0 { return }
+  }
+
+  while rest != 0 {
+    first = rest.trailing_zeros()
+    kept |= u64(1) << first
+    rest &= ~(@shadow <<% first)
+  }
+
+  chosen.plane[chosen.margin + word] = kept
+  chosen.words.push(word)
+}
+
+inline fn Pattern.rewrite(self, edit space: Workspace, word: Int, anchors: u64) {
+  for write in @writes {
+    space.write_bits(write.address + word * 64, anchors, write.is_set)
+  }
+
+  if @gives != 0 {
+    first = word * 64 + anchors.trailing_zeros()
+    last = word * 64 + 63 - anchors.leading_zeros()
+    space.note_intentions(@gives, first + @gives_from, last + @gives_to)
+  }
+}

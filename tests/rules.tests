@@ -1,0 +1,75 @@
+import gridrules { Game, Rules }
+import ./helpers { after, declarations, rows, start }
+
+const push = "[ > Player | Load ] -> [ > Player | > Load ]\n"
+const chain = push + "[ > Load | Load ] -> [ > Load | > Load ]\n"
+
+test "a rule works in all four directions" {
+  expect after(push, ". C P", :up) == "C P ." and after(push, "P C .", :down) == ". P C"
+  expect after(push, ".CP", :left) == "CP." and after(push, "PC.", :right) == ".PC"
+}
+
+test "a push is passed down a line, and a wall stops the whole line" {
+  expect after(push, "PCB.", :right) == "PCB."
+  expect after(chain, "PCBC.", :right) == ".PCBC" and after(chain, "PCBC#", :right) == "PCBC#"
+  expect after(chain, "P{"CB".repeat(100)}.", :right) == ".P{"CB".repeat(100)}"
+}
+
+test "a rule can be limited to some directions" {
+  expect after("horizontal {push}", "P C .", :down) == "P C ."
+  expect after("horizontal {push}", ".CP", :left) == "CP."
+}
+
+test "arrows turn with the rule" {
+  expect after("[ < Player | Crate ] -> [ < Player | < Crate ]", ".PC", :left) == "PC."
+  expect after("[ > Player | Crate ] -> [ Player | ^ Crate ]", ".. PC ..", :right) == ".C P. .."
+  expect after("[ > Player | Crate ] -> [ Player | v Crate ]", ".P. .C.", :down) == ".P. C.."
+}
+
+test "a rule can remove, create and replace objects" {
+  expect after("[ > Player | Crate ] -> [ > Player | ]", "PC", :right) == ".P"
+  expect after("[ moving Player ] -> [ moving Player Target ]", "P.", :right) == "tP"
+  expect after("[ Target ] -> [ Wall ]", "tcC", :wait) == "##C"
+}
+
+test "a replacement keeps the intention, and a new object has none" {
+  expect after("[ Player ] -> [ Crate ]", "P.", :right) == ".C"
+  expect after("[ Target ] -> [ Crate ]", "p.", :right) == "C."
+}
+
+test "no and still match what isn't there, but never a cell off the board" {
+  expect after("right [ Crate | no Wall ] -> [ Barrel | ]", "C#C.C", :wait) == "C#B.C"
+  expect after("[ still Player ] -> [ Crate ]", "P.", :wait) == "C."
+  expect after("[ still Player ] -> [ Crate ]", "P.", :right) == ".P"
+}
+
+test "a match doesn't wrap around an edge" {
+  expect after("[ Crate | Barrel ] -> [ | ]", ".C B.", :wait) == ".C B."
+}
+
+test "a late rule sees the board after movement" {
+  expect after("late [ Player Target ] -> [ Player ]", "Pt", :right) == ".P"
+  expect after("[ Player Target ] -> [ Player ]", "Pt", :right) == ".p"
+}
+
+test "joined rules repeat together, and others don't" {
+  first = "[ Wall | Crate ] -> [ Wall | Wall ]\n"
+  second = "[ Wall | Barrel ] -> [ Wall | Wall ]"
+  expect after(first + second, "#CBCB", :wait) == "###CB"
+  expect after("{first}+ {second}", "#CBCB", :wait) == "#####"
+}
+
+test "a canceled turn leaves no trace" {
+  phase = each("[ > Player | Target ]", "late [ Player Target ]")
+  var game = start("[ right Player | Crate ] -> [ right Player | ]\n{phase} -> cancel", "Pt.PC")
+  expect game.step(:right) == :canceled and rows(game) == "Pt.PC" and game.undo_depth() == 0
+  expect game.step(:left) == :changed and rows(game) == "PtP.C"
+}
+
+test "a rule gets as many rounds as the caller allows" {
+  rules = Rules.parse(declarations + "right [ Crate | no Crate ] -> [ | Crate ]")
+  var enough = Game.new(rules, "C...", max_rounds: 3)
+  var short = Game.new(rules, "C...", max_rounds: 2)
+  expect enough.step(:wait) == :changed and rows(enough) == "...C"
+  expect short.step(:wait) == :out_of_rounds and rows(short) == "C..."
+}
