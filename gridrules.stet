@@ -31,6 +31,8 @@ pub type Outcome =
   | unchanged
   // A rule canceled the turn. In this case and those below, the board is as it was.
   | canceled
+  // A rule went round in a loop, and would never have settled.
+  | endless
   // A rule was still changing the board after `max_rounds` rounds.
   | out_of_rounds
 
@@ -63,6 +65,7 @@ pub fn Game.step(edit self, input: Input) -> Outcome {
     @workspace.reset(@board.words)
     return match stop {
       :canceled => :canceled
+      :endless => :endless
       :out_of_rounds => :out_of_rounds
     }
   }

@@ -5,7 +5,10 @@ import ./pattern { Chosen, Pattern, expand }
 import ./workspace { Layout, Workspace }
 
 // Why a turn was given up.
-pub type Stop = canceled | out_of_rounds
+pub type Stop = canceled | endless | out_of_rounds
+
+// Most rules settle in fewer rounds than this, and so pay nothing for the search for loops.
+const first_landmark = 4
 
 pub type Block { patterns: List<Pattern> }
 
@@ -20,7 +23,7 @@ pub inline fn Block.settle(
   edit chosen: Chosen,
   max_rounds: Int,
 ) -> Stop? {
-  var rounds = 0
+  var rounds = 0, landmark = List<u64>()
   loop {
     var has_changed = false
     for pattern in @patterns {
@@ -34,5 +37,12 @@ pub inline fn Block.settle(
     if not has_changed { return none }
     if rounds == max_rounds { return :out_of_rounds }
     rounds += 1
+
+    // This is Brent's algorithm. The landmarks get farther apart, so a loop of any length comes
+    // back to one of them.
+    if rounds >= first_landmark {
+      if space.is_at(landmark) { return :endless }
+      if rounds.is_power_of_two() { landmark = space.landmark() }
+    }
   }
 }

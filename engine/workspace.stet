@@ -81,6 +81,21 @@ pub inline fn Workspace.note_intentions(edit self, planes: u64, first_cell: Int,
   @active_to = max(@active_to, (last_cell >> 6) + 1)
 }
 
+// Returns enough to recognize this state later in the turn. Words that weren't touched can't
+// differ.
+pub fn Workspace.landmark(self) -> List<u64> { @touched.map(index => @word(index)) }
+
+// Returns true only if the planes are as they were at the landmark. It also returns false if more
+// words have been touched since, which in a loop soon stops happening.
+pub fn Workspace.is_at(self, landmark: [u64]) -> Bool {
+  if landmark.size != @touched.size { return false }
+  for position, index in @touched {
+    if @word(index) != landmark[position] { return false }
+  }
+
+  true
+}
+
 // Gets ready for the next turn: the objects are the board's again, and nothing intends to move.
 pub fn Workspace.reset(edit self, board: [u64]) {
   for index in @touched {

@@ -73,3 +73,35 @@ test "a rule gets as many rounds as the caller allows" {
   expect enough.step(:wait) == :changed and rows(enough) == "...C"
   expect short.step(:wait) == :out_of_rounds and rows(short) == "C..."
 }
+
+test "a turn whose rules never settle leaves no trace" {
+  late = each("", "late")
+  var game = start("{late} [ Player | Crate ] -> [ Crate | Player ]", "PC#.P")
+  expect game.step(:left) == :endless and rows(game) == "PC#.P" and game.undo_depth() == 0
+}
+
+test "a loop of intentions alone is endless" {
+  var game = start("[ > Player ] -> [ < Player ]", ".P.")
+  expect game.step(:left) == :endless and game.step(:wait) == :unchanged
+}
+
+// A crate goes right, and comes back as a barrel.
+const shuttle = """
+  right [ Crate | no Wall ] -> [ | Crate ]
+  + right [ Crate | Wall ] -> [ Barrel | Wall ]
+  + left [ Barrel | no Wall ] -> [ | Barrel ]
+  + left [ Barrel | Wall ] -> [ Crate | Wall ]
+  """
+
+test "a long loop is found, and a long run isn't taken for one" {
+  var looping = start(shuttle, "#C{".".repeat(300)}#")
+  var ending = start(shuttle, "C{".".repeat(300)}#")
+  expect looping.step(:wait) == :endless
+  expect ending.step(:wait) == :changed and rows(ending) == "B{".".repeat(300)}#"
+}
+
+test "a loop that's too long to find runs out of rounds" {
+  level = [7, 11, 13, 17, 19, 23, 29].map(length => "#C{".".repeat(length)}").join("") + "#"
+  var game = start(shuttle, level)
+  expect game.step(:wait) == :out_of_rounds and rows(game) == level
+}
