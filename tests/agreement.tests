@@ -1,0 +1,76 @@
+import gridrules { Game, Input, Outcome, Rules }
+import random
+import ./model { Way, World }
+import ./samples { any_puzzle, any_world, puzzle_text, world_text }
+
+const max_rounds = 24
+
+// Counts the pairs of an object and a word in which two worlds differ.
+fn changed_words(before: World, after: World) -> Int {
+  var words = Set<(Int, Int, Int)>()
+  for place in 0..before.squares.size {
+    for layer in 0..2 {
+      pair = [before.squares[place][layer], after.squares[place][layer]]
+      if pair[0] == pair[1] { continue }
+      for slot in pair {
+        if slot is some(piece) { words.add((layer, piece.object, place / 64)) }
+      }
+    }
+  }
+
+  words.size
+}
+
+// Plays a made-up game both ways, and returns the outcome of each turn. A cell with two objects on
+// one layer has no symbol, so it would be drawn as "?", which the model never draws.
+fn play_both(seed: Int) -> List<Outcome> {
+  var rng = random.new(seed), outcomes = List<Outcome>()
+  puzzle = any_puzzle(edit rng)
+  var world = any_world(edit rng), past = List<(World, Int)>()
+  rules = Rules.parse(puzzle_text(puzzle, [0, 15][rng.below(2)]))
+  var game = Game.new(rules, world_text(world), max_rounds)
+  for _ in 0..8 {
+    if rng.chance(0.2) {
+      expect game.undo() == not past.is_empty()
+      if past.pop() is some((earlier, _)) { world = earlier }
+    } else {
+      input = Input.all[rng.below(5)]
+      outcome = game.step(input)
+      outcomes.push(outcome)
+      {
+        next = world.after_turn(puzzle, Way.from_name(input.name), max_rounds)
+        expect outcome
+          == if next == world { :unchanged } else if next.is_won(puzzle) { :won } else { :changed }
+        if next != world { past.push((world, changed_words(world, next))) }
+        world = next
+      } catch stop {
+        match stop {
+          :canceled => expect outcome == :canceled
+          // A loop takes some rounds to notice, so the limit may come first.
+          :unsettled(has_repeated) =>
+            expect outcome == :out_of_rounds or (has_repeated and outcome == :endless)
+        }
+      }
+    }
+
+    expect game.draw() == world_text(world) and game.is_won() == world.is_won(puzzle)
+    expect game.undo_depth() == past.size and game.undo_words() == past.sum(turn => turn.1)
+  }
+
+  outcomes
+}
+
+test "any game plays as the plain model does" (seed: u64) {
+  set_time_limit(120s)
+  _ = play_both(Int.wrap(seed))
+}
+
+test "the made-up games reach every outcome, and agree with the model" {
+  set_time_limit(120s)
+  var counts = Map<Outcome, Int>()
+  for seed in 0..3000 {
+    for outcome in play_both(seed) { counts.increment(outcome) }
+  }
+
+  expect Outcome.all.all(outcome => counts.has(outcome))
+}

@@ -1,0 +1,201 @@
+// A slow, plain version of a turn, a cell at a time. It's written from README.md, and shares no
+// code or types with the package.
+
+pub table Way | dx: Int | dy: Int {
+  up          | 0       | -1
+  down        | 0       | 1
+  left        | -1      | 0
+  right       | 1       | 0
+}
+
+pub type Mark = plain | still | moving | fixed(Way) | forward | backward | to_left | to_right
+
+// Each layer has objects 0, 1 and 2. A name lists one of them, or the two that form its group.
+pub data Name { layer: Int, objects: List<Int> }
+pub data Term { name: Name, mark: Mark }
+pub data Cell { terms: List<Term>, without: List<Name> }
+
+// A rule with no `after` cancels the turn.
+pub data Rule { ways: List<Way>, before: List<Cell>, after: List<Cell>? }
+pub data Block { is_late: Bool, rules: List<Rule> }
+pub type Goal = all_on(Name, Name) | some_on(Name, Name) | no(Name)
+pub data Puzzle { players: List<Name>, blocks: List<Block>, goals: List<Goal> }
+
+pub data Piece { object: Int, intention: Way? = none }
+
+// A square has room for one piece on each of two layers.
+pub type Square = [Piece?; 2]
+pub data World { width: Int, height: Int, squares: List<Square> }
+
+pub type Stop = canceled | unsettled(Bool)  // The Bool says whether a position came up twice.
+
+fn World.index(self, from: Int, way: Way, steps: Int) -> Int? {
+  x = from % @width + way.dx * steps
+  y = from / @width + way.dy * steps
+  if 0 <= x < @width and 0 <= y < @height { y * @width + x } else { none }
+}
+
+fn holds(square: Square, name: Name) -> Bool {
+  square[name.layer] is some(piece) and name.objects.has(piece.object)
+}
+
+fn pointed(mark: Mark, way: Way) -> Way? {
+  step = match mark {
+    :plain | :still | :moving => return none
+    :fixed(other) => return other
+    :forward => (way.dx, way.dy)
+    :backward => (-way.dx, -way.dy)
+    :to_left => (way.dy, -way.dx)
+    :to_right => (-way.dy, way.dx)
+  }
+
+  Way.all.first_where(other => (other.dx, other.dy) == step)
+}
+
+fn fits(square: Square, cell: Cell, way: Way) -> Bool {
+  for term in cell.terms {
+    if not holds(square, term.name) { return false }
+    intention = square[term.name.layer]?.intention
+    agrees = match term.mark {
+      :plain => true
+      :moving => intention is not none
+      else => intention == pointed(term.mark, way)
+    }
+
+    if not agrees { return false }
+  }
+
+  not cell.without.any(name => holds(square, name))
+}
+
+fn rewritten(square: Square, before: Cell, after: Cell, way: Way) -> Square {
+  var next = square
+  for term in before.terms { next[term.name.layer] = none }
+  for term in after.terms {
+    layer = term.name.layer
+    var piece = Piece { object: term.name.objects[0], intention: pointed(term.mark, way) }
+    if before.terms.first_where(left => left.name.layer == layer) is some(left)
+        and square[layer] is some(found) {
+      if left.name == term.name { piece.object = found.object }
+      if term.mark == :moving or (term.mark == :plain and left.mark == :plain) {
+        piece.intention = found.intention
+      }
+    }
+
+    next[layer] = piece
+  }
+
+  next
+}
+
+// Returns the squares that a rule matches, if it does from this first one.
+fn World.matched(self, rule: Rule, way: Way, first: Int) -> List<Int>? {
+  var places = List<Int>()
+  for steps, cell in rule.before {
+    place = try @index(first, way, steps)
+    if not fits(@squares[place], cell, way) { return none }
+    places.push(place)
+  }
+
+  places
+}
+
+// Tries one rule in one direction, and returns whether it changed anything.
+fn World.apply(edit self, rule: Rule, way: Way) -> Bool {
+  var writes = Map<Int, Square>()
+  for first in 0..@squares.size {
+    places = @matched(rule, way, first) else continue
+    after = rule.after else fail Stop.canceled
+    results = List.filled_by(
+      places.size,
+      n => rewritten(@squares[places[n]], rule.before[n], after[n], way),
+    )
+    if results == places.map(place => @squares[place]) { continue }
+    if places.any(place => writes.has(place)) { continue }
+    for n, place in places { writes[place] = results[n] }
+  }
+
+  for place, square in writes { @squares[place] = square }
+  not writes.is_empty()
+}
+
+fn World.settle(edit self, block: Block, max_rounds: Int) {
+  var seen = List<List<Square>>(), has_repeated = false
+  for _ in 0..=max_rounds {
+    var has_changed = false
+    for rule in block.rules {
+      for way in rule.ways {
+        if @apply(rule, way) { has_changed = true }
+      }
+    }
+
+    if not has_changed { return }
+    if seen.has(@squares) { has_repeated = true }
+    seen.push(@squares)
+  }
+
+  fail Stop.unsettled(has_repeated)
+}
+
+// Follows the line ahead of a piece, which moves if that ends in an empty square.
+fn World.can_move(self, layer: Int, from: Int) -> Bool {
+  var place = from
+  for _ in 0..=@squares.size {
+    piece = @squares[place][layer] else return true
+    way = piece.intention else return false
+    place = @index(place, way, 1) else return false
+    for rival in Way.all[..Int(way)] {
+      if @index(place, rival, -1) is some(other) and @squares[other][layer]?.intention == rival {
+        return false
+      }
+    }
+  }
+
+  false
+}
+
+fn World.moved(self) -> World {
+  var next = World { ..self, squares: List.filled(@squares.size, [none, none]) }
+  for place, square in @squares {
+    for layer, slot in square {
+      piece = slot else continue
+      var to = place
+      if piece.intention is some(way) and @can_move(layer, place) {
+        to = @index(place, way, 1) else panic("can_move checks the edge")
+      }
+
+      if next.squares[to][layer] is not none { panic("two pieces in one square") }
+      next.squares[to][layer] = Piece { object: piece.object }
+    }
+  }
+
+  next
+}
+
+pub fn World.after_turn(self, puzzle: Puzzle, input: Way?, max_rounds: Int) -> World fails Stop {
+  var world = copy self
+  for edit square in world.squares {
+    for name in puzzle.players {
+      if holds(square, name) and edit square[name.layer] is some(piece) { piece.intention = input }
+    }
+  }
+
+  for block in puzzle.blocks {
+    if not block.is_late { world.settle(block, max_rounds) }
+  }
+
+  world = world.moved()
+  for block in puzzle.blocks {
+    if block.is_late { world.settle(block, max_rounds) }
+  }
+
+  world
+}
+
+pub fn World.is_won(self, puzzle: Puzzle) -> Bool {
+  not puzzle.goals.is_empty() and puzzle.goals.all(goal => match goal {
+    :all_on(a, b) => @squares.all(square => not holds(square, a) or holds(square, b))
+    :some_on(a, b) => @squares.any(square => holds(square, a) and holds(square, b))
+    :no(a) => not @squares.any(square => holds(square, a))
+  })
+}

@@ -1,0 +1,154 @@
+// Makes up games and levels for the model, and writes them out in the package's notation.
+import random { Rng }
+import ./model { Block, Cell, Goal, Mark, Name, Piece, Puzzle, Rule, Square, Term, Way, World }
+
+fn any_name(edit rng: Rng, layer: Int) -> Name {
+  Name { layer, objects: if rng.chance(0.4) { [0, 1] } else { [rng.below(3)] } }
+}
+
+fn any_mark(edit rng: Rng, is_late: Bool) -> Mark {
+  if is_late or rng.chance(0.4) { return :plain }
+  marks: List<Mark> = [:forward, :forward, :backward, :to_left, :to_right, :still, :moving]
+  if rng.chance(0.15) { :fixed(Way.all[rng.below(4)]) } else { marks[rng.below(marks.size)] }
+}
+
+// Returns a cell of a rule's left side, and one that could be its right side.
+fn any_cells(edit rng: Rng, is_late: Bool) -> (Cell, Cell) {
+  var before = Cell { terms: [], without: [] }, after = Cell { terms: [], without: [] }
+  for layer in 0..2 {
+    left = Term { name: any_name(edit rng, layer), mark: any_mark(edit rng, is_late) }
+    is_matched = rng.chance(0.4)
+    if is_matched { before.terms.push(left) }
+    if rng.chance(0.15) { before.without.push(any_name(edit rng, layer)) }
+    if not rng.chance(if is_matched { 0.85 } else { 0.15 }) { continue }
+    is_kept = is_matched and rng.chance(0.7)
+    var right = if is_kept {
+      left
+    } else {
+      Term { ..left, name: Name { layer, objects: [rng.below(3)] } }
+    }
+
+    if rng.chance(0.6) { right.mark = any_mark(edit rng, is_late) }
+    if right.mark == :moving and not (is_matched and left.mark == :moving) { right.mark = :plain }
+    after.terms.push(right)
+  }
+
+  (before, after)
+}
+
+fn any_rule(edit rng: Rng, is_late: Bool) -> Rule {
+  cancels = rng.chance(0.08)
+  cells =
+    List.filled_by(if cancels { 4 } else { 1 + rng.below(3) }, _ => any_cells(edit rng, is_late))
+  ways = Way.all.filter(_ => rng.chance(0.4))
+  Rule {
+    ways: if ways.is_empty() { copy Way.all } else { ways },
+    before: cells.map(pair => pair.0),
+    after: if cancels { none } else { cells.map(pair => pair.1) },
+  }
+}
+
+fn any_goal(edit rng: Rng) -> Goal {
+  layer = rng.below(2)
+  (first, second) = (any_name(edit rng, layer), any_name(edit rng, 1 - layer))
+  match rng.below(3) {
+    0 => :all_on(first, second)
+    1 => :some_on(first, second)
+    else => :no(first)
+  }
+}
+
+pub fn any_puzzle(edit rng: Rng) -> Puzzle {
+  Puzzle {
+    players: List.filled_by(1 + rng.below(2), layer => any_name(edit rng, layer)),
+    blocks: List.filled_by(rng.below(5), _ => {
+      is_late = rng.chance(0.25)
+      Block { is_late, rules: List.filled_by(1 + rng.below(2), _ => any_rule(edit rng, is_late)) }
+    }),
+    goals: List.filled_by(rng.below(3), _ => any_goal(edit rng)),
+  }
+}
+
+// Levels are both sparse and crowded, and their rows both shorter and longer than a word.
+pub fn any_world(edit rng: Rng) -> World {
+  width = if rng.chance(0.25) { 62 + rng.below(6) } else { 1 + rng.below(16) }
+  height = 1 + rng.below(200 / width + 1)
+  density = [0.02, 0.3, 0.6, 0.9][rng.below(4)]
+  var squares = List<Square>.filled(width * height, [none, none])
+  for edit square in squares {
+    for edit slot in square {
+      if rng.chance(density) { slot = Piece { object: rng.below(3) } }
+    }
+  }
+
+  World { width, height, squares }
+}
+
+fn name_text(name: Name) -> Text {
+  letter = ["A", "B"][name.layer]
+  if name.objects.size == 1 { "{letter}{name.objects[0]}" } else { "Group{letter}" }
+}
+
+fn mark_text(mark: Mark) -> Str {
+  match mark {
+    :plain => ""
+    :still => "still"
+    :moving => "moving"
+    :fixed(way) => way.name
+    :forward => ">"
+    :backward => "<"
+    :to_left => "^"
+    :to_right => "v"
+  }
+}
+
+fn side_text(cells: [Cell]) -> Text {
+  texts = cells.map(cell => {
+    terms = cell.terms.map(term => "{mark_text(term.mark)} {name_text(term.name)}")
+    (terms + cell.without.map(name => "no {name_text(name)}")).join(" ")
+  })
+
+  "[ {texts.join(" | ")} ]"
+}
+
+// A square's symbol is a hex digit, with two bits for each layer.
+fn symbol(square: Square) -> Text {
+  digits = square[..].map(slot => slot.map(piece => piece.object + 1) else 0)
+  (digits[0] * 4 + digits[1]).hex(1)
+}
+
+// `spare_layers` unused layers go between the two that are used.
+pub fn puzzle_text(puzzle: Puzzle, spare_layers: Int) -> Text {
+  var text = "layer A0 A1 A2\ngroup GroupA = A0 A1\n"
+  for n in 0..spare_layers { text.add("layer Spare{n}\n") }
+  text.add("layer B0 B1 B2\ngroup GroupB = B0 B1\n")
+  for digit in 0..16 {
+    text.add("symbol {digit.hex(1)} = {["", "A0", "A1", "A2"][digit / 4]} ")
+    text.add("{["", "B0", "B1", "B2"][digit % 4]}\n")
+  }
+
+  for name in puzzle.players { text.add("player {name_text(name)}\n") }
+  for block in puzzle.blocks {
+    for n, rule in block.rules {
+      if n > 0 { text.add("+ ") }
+      if block.is_late { text.add("late ") }
+      text.add("{rule.ways.map(way => way.name).join(" ")} {side_text(rule.before)} -> ")
+      text.add(if rule.after is some(cells) { "{side_text(cells)}\n" } else { "cancel\n" })
+    }
+  }
+
+  for goal in puzzle.goals {
+    text.add(match goal {
+      :all_on(a, b) => "goal all {name_text(a)} on {name_text(b)}\n"
+      :some_on(a, b) => "goal some {name_text(a)} on {name_text(b)}\n"
+      :no(a) => "goal no {name_text(a)}\n"
+    })
+  }
+
+  text
+}
+
+pub fn world_text(world: World) -> Text {
+  rows = world.squares.chunks(world.width).map(row => row.map(symbol).join(""))
+  rows.join("\n").replace("0", ".")
+}
