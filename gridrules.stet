@@ -7,7 +7,7 @@ import ./engine/board { Board }
 import ./engine/grid { Direction, Grid }
 import ./engine/pattern { Chosen }
 import ./engine/turn { Program }
-import ./engine/workspace { Workspace }
+import ./engine/workspace { Layout, Workspace }
 import ./language/definition { Definition }
 import ./language/level { Level }
 
@@ -35,6 +35,18 @@ pub type Outcome =
   | endless
   // A rule was still changing the board after `max_rounds` rounds.
   | out_of_rounds
+
+pub type BadPosition = wrong_size | off_board | shared_cell
+
+BadPosition is Shown {
+  fn text(self) -> Text {
+    match self {
+      :wrong_size => "the position has the wrong number of words for this level"
+      :off_board => "the position has an object beyond the last cell"
+      :shared_cell => "the position has two objects of one layer in the same cell"
+    }
+  }
+}
 
 pub const default_max_rounds = 100_000
 
@@ -86,6 +98,42 @@ pub fn Game.undo_depth(self) -> Int { @board.turn_count() }
 
 // Returns how many of the board's words are stored for undo, over all of those turns.
 pub fn Game.undo_words(self) -> Int { @board.change_count() }
+
+// Returns the board as a plane for each object, in the order that they're declared. A plane takes
+// ceil(width * height / 64) words, and the cell at (x, y) is its bit `y * width + x`. Two boards of
+// a level are the same exactly when their positions are equal, so a position can be a key in a Map.
+pub fn Game.position(self) -> [u64] { @board.words }
+
+// Returns one object's part of the position, or none if the rules declare no such object.
+pub fn Game.plane(self, object: Str) -> [u64]? {
+  start =
+    @program.layout.object_plane(try @definition.names.objects.find_where(name => name == object))
+  @board.words[start..start + @grid.plane_size()]
+}
+
+// Replaces the board with a position, and forgets the turns that could be undone. If the position
+// is refused, nothing changes.
+pub fn Game.load(edit self, position: [u64]) fails BadPosition {
+  if position.size != @board.words.size { fail BadPosition.wrong_size }
+  check_position(@grid, @program.layout, position)
+  @board.restart(position)
+  @workspace.objects().copy_from(position)
+}
+
+fn check_position(grid: Grid, layout: Layout, position: [u64]) fails BadPosition {
+  for layer in layout.layers {
+    for word in 0..layout.plane_size {
+      var occupied: u64 = 0
+      for object in layer.first..layer.end {
+        cells = position[layout.object_plane(object) + word]
+        if occupied & cells != 0 { fail BadPosition.shared_cell }
+        occupied |= cells
+      }
+
+      if word * 64 + occupied.bit_width() > grid.width * grid.height { fail BadPosition.off_board }
+    }
+  }
+}
 
 table direction_of(input: Input) -> Direction? {
   :up    => :up

@@ -15,6 +15,13 @@ pub fn Board.new(take words: List<u64>) -> Board { Board { words } }
 pub fn Board.turn_count(self) -> Int { @turn_starts.size }
 pub fn Board.change_count(self) -> Int { @changes.size }
 
+// Starts again from another position, with nothing to undo.
+pub fn Board.restart(edit self, words: [u64]) {
+  @words[..].copy_from(words)
+  @changes.clear()
+  @turn_starts.clear()
+}
+
 // Takes over the words of `edited` that `touched` lists. If any was different, it records a turn
 // and returns true. Indexes past the end are those of intentions, which don't outlast a turn.
 pub fn Board.commit(edit self, edited: [u64], touched: [Int]) -> Bool {
