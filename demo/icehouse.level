@@ -1,0 +1,6 @@
+#########
+#...#..o#
+#@$$~~~.#
+#.$.#.x.#
+#...xo.o#
+#########
