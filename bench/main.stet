@@ -35,6 +35,7 @@ fn room(width: Int, height: Int) -> Text {
 }
 
 // Tries every sequence of moves up to a length, and returns how many steps that took.
+// allow(deep-input): the depths are the small constants in main.
 fn explore(edit game: Game, depth: Int) -> Int {
   decreases depth
 

@@ -55,21 +55,24 @@ pub fn has_bit(words: [u64], address: Int) -> Bool {
 
 pub fn set_bit(edit words: [u64], address: Int) { words[address >> 6] |= u64(1) << (address & 63) }
 
-// Returns the 64 bits that start at an address, which needn't be the start of a word.
-pub inline fn window(words: [u64], address: Int) -> u64 {
-  join(words[address >> 6], words[(address >> 6) + 1], address & 63)
+pub type Shift = Int where 0 <= it < 64
+
+// A distance in bits, as whole words and a remainder, so that a turn needn't divide it up.
+pub data Offset { words: Int, shift: Shift }
+
+pub inline fn Offset.new(bits: Int) -> Offset { Offset { words: bits >> 6, shift: bits & 63 } }
+
+// Returns the 64 bits that start at an offset from a word.
+pub inline fn window(words: [u64], word: Int, offset: Offset) -> u64 {
+  join(words[word + offset.words], words[word + offset.words + 1], offset.shift)
 }
 
 // Returns the 64 bits that start partway through `low` and go on into `high`.
-inline fn join(low: u64, high: u64, shift: Int) -> u64 {
-  require 0 <= shift < 64
-
+pub inline fn join(low: u64, high: u64, shift: Shift) -> u64 {
   (low >> shift) | ((high <<% 1) <<% (63 - shift))
 }
 
 // Spreads 64 bits over two words, starting partway through the first.
-pub inline fn split(bits: u64, shift: Int) -> (u64, u64) {
-  require 0 <= shift < 64
-
+pub inline fn split(bits: u64, shift: Shift) -> (u64, u64) {
   (bits <<% shift, (bits >> 1) >> (63 - shift))
 }

@@ -1,12 +1,12 @@
 // Carries out the intentions that can be, and leaves the blocked objects where they are.
-import ./grid { Direction, Grid }
+import ./grid { Direction, Grid, Offset, join }
 import ./workspace { Layout, Workspace, live_bit }
 
 // The objects of one layer that intend to go one way.
 type Lane {
   live_bit: u64,
   plane: Int,
-  stride: Int,
+  stride: Offset,
   // The cells that don't face an edge.
   can_leave: List<u64>,
 }
@@ -19,7 +19,7 @@ pub fn Movement.compile(grid: Grid, layout: Layout, index: Int) -> Movement {
   lanes = Direction.all.map(direction => Lane {
     live_bit: live_bit(index, direction),
     plane: layout.intention_plane(index, direction),
-    stride: grid.stride(direction),
+    stride: Offset(grid.stride(direction)),
     can_leave: grid.cells_with_room(direction, 0, 1),
   })
 
@@ -48,7 +48,7 @@ pub fn Movement.run(self, edit space: Workspace) {
       for word in space.active_from..space.active_to {
         movers = space.word(lane.plane + word) & lane.can_leave[word]
         if movers == 0 { continue }
-        going = movers & ~@occupied(space, word * 64 + lane.stride)
+        going = movers & ~@occupied(space, word, lane.stride)
         if going != 0 { @advance(edit space, lane, word, going) }
         moved |= going
         waiting |= movers & ~going
@@ -66,17 +66,20 @@ fn Movement.stop_losers(self, edit space: Workspace) {
     for word in space.active_from..space.active_to {
       movers = space.word(lane.plane + word) & lane.can_leave[word]
       if movers == 0 { continue }
-      targets = (@taken_plane + word) * 64 + lane.stride
-      space.write_word(lane.plane + word, movers & space.bits(targets), 0)
-      space.write_bits(targets, movers, true)
+      space.write_word(lane.plane + word, movers & space.bits(@taken_plane + word, lane.stride), 0)
+      space.write_bits(@taken_plane + word, lane.stride, movers, true)
     }
   }
 }
 
-inline fn Movement.occupied(self, space: Workspace, cell: Int) -> u64 {
-  var occupied: u64 = 0
-  for plane in @object_planes { occupied |= space.bits(plane * 64 + cell) }
-  occupied
+inline fn Movement.occupied(self, space: Workspace, word: Int, offset: Offset) -> u64 {
+  var low: u64 = 0, high: u64 = 0
+  for plane in @object_planes {
+    low |= space.word(plane + word + offset.words)
+    high |= space.word(plane + word + offset.words + 1)
+  }
+
+  join(low, high, offset.shift)
 }
 
 inline fn Movement.advance(self, edit space: Workspace, lane: Lane, word: Int, going: u64) {
@@ -85,6 +88,6 @@ inline fn Movement.advance(self, edit space: Workspace, lane: Lane, word: Int, g
     leaving = space.word(plane + word) & going
     if leaving == 0 { continue }
     space.write_word(plane + word, leaving, 0)
-    space.write_bits((plane + word) * 64 + lane.stride, leaving, true)
+    space.write_bits(plane + word, lane.stride, leaving, true)
   }
 }

@@ -1,6 +1,6 @@
 // One rule in one direction: a search, and the bits to write at each match.
 import ../language/rule { Cell, Rule, Term }
-import ./grid { Direction, Grid, window }
+import ./grid { Direction, Grid, Offset, window }
 import ./search { Fact, Placement, Search }
 import ./workspace { Layout, Workspace }
 
@@ -13,7 +13,7 @@ pub type Pattern {
   size: Int,
   spacing: Int,
   shadow: u64,
-  // The intention planes that the writes may set, and the offsets of the outermost such cells.
+  // The intention planes that the writes may set, and the distances of the outermost such cells.
   gives: u64,
   gives_from: Int,
   gives_to: Int,
@@ -57,7 +57,7 @@ fn Pattern.compile(placement: Placement, rule: Rule) -> Pattern {
   var clauses = placement.clauses(rule.before), writes = List<Fact>(), given = List<Int>()
   for index, cell in after {
     writes.append(cell_writes(placement, index, rule.before[index], cell, rule.is_late))
-    if placement.named_intentions([cell]) != 0 { given.push(placement.offset(index)) }
+    if placement.named_intentions([cell]) != 0 { given.push(placement.distance(index)) }
   }
 
   // A match only counts if it changes a bit. That takes a clause, unless every match does.
@@ -146,7 +146,7 @@ inline fn Pattern.choose(self, edit chosen: Chosen, word: Int, matches: u64) {
   var rest = matches, kept: u64 = 0
   if not chosen.words.is_empty() {
     for cell in 1..@size {
-      rest &= ~window(chosen.plane, (chosen.margin + word) * 64 - cell * @spacing)
+      rest &= ~window(chosen.plane, chosen.margin + word, Offset(-cell * @spacing))
     }
 
     if rest == 0 { return }
@@ -163,9 +163,7 @@ inline fn Pattern.choose(self, edit chosen: Chosen, word: Int, matches: u64) {
 }
 
 inline fn Pattern.rewrite(self, edit space: Workspace, word: Int, anchors: u64) {
-  for write in @writes {
-    space.write_bits(write.address + word * 64, anchors, write.is_set)
-  }
+  for write in @writes { space.write_bits(word, write.offset, anchors, write.is_set) }
 
   if @gives != 0 {
     first = word * 64 + anchors.trailing_zeros()

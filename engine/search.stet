@@ -4,14 +4,14 @@
 // has to hold, and a fact is one bit of one plane. So a search is ORs and ANDs of shifted words.
 import ../language/names { Kind }
 import ../language/rule { Cell, Intention }
-import ./grid { Direction, Grid }
+import ./grid { Direction, Grid, Offset }
 import ./workspace { Layout, Workspace, live_bit }
 
-// Says that a bit is set or clear. The address is for a match that's anchored at cell 0.
-pub data Fact { address: Int, is_set: Bool }
+// Says that a bit is set or clear. The offset is for a match that's anchored at cell 0.
+pub data Fact { offset: Offset, is_set: Bool }
 
 // A fact, as part of a flat list of clauses. `flip` is all ones if the bit has to be clear.
-type Test { address: Int, flip: u64, ends_clause: Bool }
+type Test { offset: Offset, flip: u64, ends_clause: Bool }
 
 // A row of cells that's laid out in one direction. A match is known by where its anchor cell is.
 pub data Placement { grid: Grid, layout: Layout, direction: Direction, size: Int, anchor: Int }
@@ -37,7 +37,7 @@ pub fn Placement.new(grid: Grid, layout: Layout, direction: Direction, cells: [C
 }
 
 // Returns how many bits a cell of the row is from the anchor.
-pub fn Placement.offset(self, cell: Int) -> Int { (cell - @anchor) * @grid.stride(@direction) }
+pub fn Placement.distance(self, cell: Int) -> Int { (cell - @anchor) * @grid.stride(@direction) }
 
 // Returns the one direction that an intention names, if it names one.
 pub fn Placement.heading(self, intention: Intention) -> Direction? {
@@ -49,13 +49,13 @@ pub fn Placement.heading(self, intention: Intention) -> Direction? {
 }
 
 pub fn Placement.object_fact(self, cell: Int, object: Int, is_set: Bool) -> Fact {
-  Fact { address: @layout.object_plane(object) * 64 + @offset(cell), is_set }
+  Fact { offset: Offset(@layout.object_plane(object) * 64 + @distance(cell)), is_set }
 }
 
 // Returns a fact for each direction, which together say that a layer intends `heading` or nothing.
 pub fn Placement.intention_facts(self, cell: Int, layer: Int, heading: Direction?) -> List<Fact> {
   Direction.all.map(direction => Fact {
-    address: @layout.intention_plane(layer, direction) * 64 + @offset(cell),
+    offset: Offset(@layout.intention_plane(layer, direction) * 64 + @distance(cell)),
     is_set: heading == direction,
   })
 }
@@ -110,7 +110,7 @@ pub fn Search.compile(placement: Placement, cells: [Cell], clauses: [List<Fact>]
   for clause in clauses {
     for index, fact in clause {
       flip = if fact.is_set { 0 } else { u64.max_value() }
-      tests.push(Test { address: fact.address, flip, ends_clause: index == clause.size - 1 })
+      tests.push(Test { offset: fact.offset, flip, ends_clause: index == clause.size - 1 })
     }
   }
 
@@ -134,7 +134,7 @@ pub inline fn Search.matches(self, space: Workspace, word: Int) -> u64 {
   var found = @fits[word], clause: u64 = 0
   if found == 0 { return 0 }
   for check in @tests {
-    clause |= space.bits(check.address + word * 64) ^ check.flip
+    clause |= space.bits(word, check.offset) ^ check.flip
     if check.ends_clause {
       found &= clause
       if found == 0 { return 0 }

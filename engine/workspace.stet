@@ -1,7 +1,7 @@
 // The planes that a turn works on. They're a copy of the board, followed by the intentions, so a
 // turn that's given up never touches the board itself.
 import ../language/names { Layer }
-import ./grid { Direction, split, window }
+import ./grid { Direction, Offset, split, window }
 
 // Where each plane is: one for each object, and then five for each layer.
 pub data Layout { plane_size: Int, object_count: Int, layers: List<Layer> }
@@ -52,8 +52,11 @@ pub inline fn Workspace.objects(self) -> edit [u64] { @words[@margin..@margin + 
 
 pub inline fn Workspace.word(self, index: Int) -> u64 { @words[@margin + index] }
 
-// Returns the 64 bits at an address. Those that are outside the plane have to be masked off.
-pub inline fn Workspace.bits(self, address: Int) -> u64 { window(@words, @margin * 64 + address) }
+// Returns the 64 bits at an offset from a word. Those that are outside the plane have to be masked
+// off.
+pub inline fn Workspace.bits(self, word: Int, offset: Offset) -> u64 {
+  window(@words, @margin + word, offset)
+}
 
 // Sets the bits of a word that `mask` selects to those of `value`.
 pub inline fn Workspace.write_word(edit self, index: Int, mask: u64, value: u64) {
@@ -66,12 +69,12 @@ pub inline fn Workspace.write_word(edit self, index: Int, mask: u64, value: u64)
   }
 }
 
-// Sets or clears the bits that `mask` selects from the 64 at an address.
-pub inline fn Workspace.write_bits(edit self, address: Int, mask: u64, is_set: Bool) {
+// Sets or clears the bits that `mask` selects from the 64 at an offset from a word.
+pub inline fn Workspace.write_bits(edit self, word: Int, offset: Offset, mask: u64, is_set: Bool) {
   value = if is_set { u64.max_value() } else { 0 }
-  (low, high) = split(mask, address & 63)
-  @write_word(address >> 6, low, value)
-  if high != 0 { @write_word((address >> 6) + 1, high, value) }
+  (low, high) = split(mask, offset.shift)
+  @write_word(word + offset.words, low, value)
+  if high != 0 { @write_word(word + offset.words + 1, high, value) }
 }
 
 // Records that intentions were written to some planes, between two cells, inclusive.
