@@ -73,6 +73,8 @@ pub fn Game.new(rules: Rules, drawing: Str, max_rounds: Size = default_max_round
 
 // Plays one turn.
 pub fn Game.step(edit self, input: Input) -> Outcome {
+  claim if result is :changed | :won { @follows(old self) } else { @has_same_history(old self) }
+
   if @program.play(edit @workspace, edit @chosen, direction_of(input)) is some(stop) {
     @workspace.reset(@board.words)
     return match stop {
@@ -91,7 +93,13 @@ pub fn Game.step(edit self, input: Input) -> Outcome {
 pub fn Game.is_won(self) -> Bool { @program.is_won(@workspace) }
 
 // Takes back the last turn that changed the board. Returns false if there's none.
-pub fn Game.undo(edit self) -> Bool { @board.undo(edit @workspace.objects()) }
+pub fn Game.undo(edit self) -> Bool {
+  claim every earlier: Game {
+    if (old self).follows(earlier) { result and @has_same_history(earlier) }
+  }
+
+  @board.undo(edit @workspace.objects())
+}
 
 // Returns how many turns can be undone.
 pub fn Game.undo_depth(self) -> Int { @board.turn_count() }
@@ -156,3 +164,10 @@ pub fn Game.objects_at(self, x: Int, y: Int) -> List<Text> {
 
 // Draws each cell as the first symbol that stands for exactly its objects, or else as "?".
 pub fn Game.draw(self) -> Text { level.draw(@definition, @grid, @board.words) }
+
+// Whether two games have the same position, and the same turns to undo.
+pub spec fn Game.has_same_history(self, other: Game) -> Bool { identical(@board, other.board) }
+
+// Whether this is an earlier game with one more turn on record, which stores just the words that it
+// changed.
+pub spec fn Game.follows(self, earlier: Game) -> Bool { @board.follows(earlier.board) }

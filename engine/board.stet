@@ -25,8 +25,14 @@ pub fn Board.restart(edit self, words: [u64]) {
 // Takes over the words of `edited` that `touched` lists. If any was different, it records a turn
 // and returns true. Indexes past the end are those of intentions, which don't outlast a turn.
 pub fn Board.commit(edit self, edited: [u64], touched: [Int]) -> Bool {
+  claim if result { @follows(old self) } else { identical(self, old self) }
+
   start = @changes.size
   for index in touched {
+    invariant @changes.size >= start and @changes[..start] == old @changes
+    invariant records(@changes[start..], old @words, @words)
+    invariant every change in @changes[start..] { @words[change.index] == edited[change.index] }
+
     if index < @words.size and @words[index] != edited[index] {
       @changes.push(Change { index, word: @words[index] })
       @words[index] = edited[index]
@@ -40,12 +46,51 @@ pub fn Board.commit(edit self, edited: [u64], touched: [Int]) -> Bool {
 
 // Takes back the last turn, both here and in a copy of the words. Returns false if there's none.
 pub fn Board.undo(edit self, edit mirror: [u64]) -> Bool {
+  claim every earlier: Board {
+    if (old self).follows(earlier) { result and identical(self, earlier) }
+  }
+
   start = @turn_starts.pop() else return false
-  for change in reverse @changes[start..] {
+  for at in start..@changes.size {
+    invariant every earlier: Board {
+      if (old self).follows(earlier) {
+        (every done in start..at { @words[@changes[done].index] == @changes[done].word })
+          and every index in 0..@words.size {
+            @words[index] == (old @words)[index] or @words[index] == earlier.words[index]
+          }
+      }
+    }
+
+    change = @changes[at]
     @words[change.index] = change.word
     mirror[change.index] = change.word
   }
 
   @changes.truncate(start)
   true
+}
+
+// Whether this is an earlier board with one more turn on record.
+pub spec fn Board.follows(self, earlier: Board) -> Bool {
+  start = earlier.changes.size
+  @turn_starts == earlier.turn_starts + [start]
+    and @changes.size > start
+    and @changes[..start] == earlier.changes
+    and records(@changes[start..], earlier.words, @words)
+}
+
+// Whether the changes hold the old value of each word that differs, once, and nothing else.
+spec fn records(changes: [Change], before: [u64], after: [u64]) -> Bool {
+  before.size == after.size
+    and (every change in changes {
+      0 <= change.index < before.size
+        and change.word == before[change.index]
+        and change.word != after[change.index]
+    })
+    and (every index in 0..before.size {
+      before[index] == after[index] or any change in changes { change.index == index }
+    })
+    and every i in 0..changes.size {
+      every j in 0..i { changes[i].index != changes[j].index }
+    }
 }

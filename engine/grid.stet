@@ -69,10 +69,20 @@ pub inline fn window(words: [u64], word: Int, offset: Offset) -> u64 {
 
 // Returns the 64 bits that start partway through `low` and go on into `high`.
 pub inline fn join(low: u64, high: u64, shift: Shift) -> u64 {
+  claim every i in 0..64 {
+    bit(result, i) == (bit(low, shift + i) or bit(high, shift + i - 64))
+  } by bits
+
   (low >> shift) | ((high <<% 1) <<% (63 - shift))
 }
 
 // Spreads 64 bits over two words, starting partway through the first.
 pub inline fn split(bits: u64, shift: Shift) -> (u64, u64) {
+  claim every i in 0..64 {
+    bit(result.0, i) == bit(bits, i - shift) and bit(result.1, i) == bit(bits, 64 + i - shift)
+  } by bits
+
   (bits <<% shift, (bits >> 1) >> (63 - shift))
 }
+
+spec fn bit(word: u64, index: Int) -> Bool { 0 <= index < 64 and (word >> index) & 1 == 1 }
