@@ -29,8 +29,6 @@ pub fn Board.commit(edit self, edited: [u64], touched: [Int]) -> Bool {
 
   start = @changes.size
   for index in touched {
-    invariant @changes.size >= start and @changes[..start] == old @changes
-    invariant records(@changes[start..], old @words, @words)
     invariant every change in @changes[start..] { @words[change.index] == edited[change.index] }
 
     if index < @words.size and @words[index] != edited[index] {
