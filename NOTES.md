@@ -17,3 +17,14 @@
 5. Moving never loses or copies an object, and nothing moves or matches across an edge of the board.
 6. A turn is reported as a win exactly when it changes the board to one that meets the goal.
 7. A mistake in the rules or in a level is refused with its line, and never crashes the caller.
+
+## Other rules that a user would notice
+- A game with no goal line is never won, and `all A on B` holds if there's no A.
+- A game can be played on after a win. A turn that changes nothing is `:unchanged` even on a won board.
+- No rule runs when a level is started or loaded, and one that already meets the goal is won.
+- A match has to lie wholly on the board, so `no Wall` doesn't match the space beyond an edge.
+- A blocked player doesn't cancel the turn: what the rules did still stands.
+- Finding a loop takes some rounds, so a loop that's long for `max_rounds` is `:out_of_rounds`.
+- A level's rows have to be equally wide. Blank lines and whitespace around a row are ignored, so a
+  space can't be a symbol.
+- If two symbols stand for the same objects, the first is drawn.

@@ -1,3 +1,149 @@
 # gridrules
 
-Compiles picture-like rewrite rules for turn-based puzzle games into bitboard operations.
+Compiles picture-like rewrite rules for turn-based puzzle games into bitboard operations, with
+chained pushes, canceled turns and compact undo. A step and its undo take about 100 ns on a level of
+ordinary size, so a solver can try millions.
+
+Add it to a Stet program with `stet add DIR games/gridrules`, where DIR is this folder.
+
+```stet
+import games/gridrules { Game, Rules }
+
+const sokoban = """
+  layer Target
+  layer Player Crate Wall
+  player Player
+  symbol @ = Player
+  symbol $ = Crate
+  symbol o = Target
+  symbol * = Crate Target
+  symbol # = Wall
+  [ > Player | Crate ] -> [ > Player | > Crate ]
+  [ > Crate | Crate ] -> [ > Crate | > Crate ]
+  goal all Target on Crate
+  """
+
+fn main() {
+  var game = Game.new(Rules.parse(sokoban), "#@$$o#")
+  Console.print("{game.step(:right)} {game.draw()}")  // won #.@$*#
+  Console.print("{game.step(:right)} {game.draw()}")  // unchanged #.@$*#
+  _ = game.undo()
+  Console.print(game.draw())  // #@$$o#
+}
+```
+
+demo/ has a breadth-first solver and a game with ice. Give it two files to solve a game of your own.
+
+    stet build demo/main.stet -o tmp/demo
+    tmp/demo
+    tmp/demo demo/icehouse.rules demo/icehouse.level
+
+## Calls
+
+| Call | What it does |
+|-|-|
+| `Rules.parse(text)` | Reads a game, or fails with a `TextError` that has a line and a message. |
+| `Game.new(rules, drawing)` | Compiles the rules for a level, which has a row of symbols on each line. |
+| `step(input)` | Plays `:up`, `:down`, `:left`, `:right` or `:wait`, and returns the outcome. |
+| `undo()` | Takes back the last turn that changed the board. |
+| `undo_depth()`, `undo_words()` | How many turns and words are stored. A turn takes 8 bytes, and a word 16. |
+| `is_won()`, `draw()`, `objects_at(x, y)`, `width()`, `height()` | Read the board. |
+| `position()`, `plane(name)` | The board's bit planes, as a key for a solver's table or for a heuristic. |
+| `load(position)` | Goes to a position of the same level, and forgets what could be undone. |
+
+The outcomes `:changed` and `:won` mean that the board changed, and so there's a turn to undo. After
+`:unchanged`, `:canceled`, `:endless` or `:out_of_rounds`, it's as it was. A Game is a plain value,
+so give each thread a copy.
+
+## Writing a game
+
+Each line is one statement, and `//` starts a comment. A name begins with a capital, and is declared
+before it's used.
+
+| Statement | Meaning |
+|-|-|
+| `layer Player Crate Wall` | Declares objects that can't share a cell, and so block each other. |
+| `group Solid = Crate Wall` | A name for any one of some objects, from one layer. |
+| `player Player` | The input becomes the intention of all of these. There may be several such lines. |
+| `symbol * = Crate Target` | A character for levels. `.` is an empty cell, and `?` is drawn for a cell that has no symbol. |
+| `goal all A on B` | Also `some A`, `some A on B`, `no A` and `no A on B`. Every goal line has to hold. |
+| `[ A \| B ] -> [ B \| A ]` | A rule. It's a row of cells before and after, and is tried in all four directions. |
+| `[ A \| B ] -> cancel` | Cancels the turn if the row is found. |
+| `horizontal [ …` | Limits a rule's directions, as do `vertical`, `up`, `down`, `left` and `right`. |
+| `late [ …` | Runs after movement, and can't name intentions. `late` goes before any direction. |
+| `+ [ …` | Joins a rule to the one above, so that they repeat together. |
+
+A cell lists what it has to hold, and may hold more. `no Wall` says what it mustn't hold, on the left
+side only. A name may have an intention before it:
+
+- `>` is along the row, `<` is against it, `^` is a quarter turn counterclockwise from `>`, and `v`
+  is a quarter turn clockwise.
+- `up`, `down`, `left` and `right` don't turn with the rule.
+- `moving` is any intention, and `still` is none.
+
+The right side changes only the layers that the cell names, on either side.
+
+- An object that's left off is removed. One that's added replaces whatever was on its layer.
+- A group can stay in its cell, and is then the member that matched. So can `moving`, which keeps
+  the direction.
+- An intention on the right is set. If there's none, the object is still, unless the left side has
+  an object on that layer with no intention either, and then the intention is left alone.
+
+## The order of a turn
+
+1. The players get the input as their intention.
+2. The rules run, from top to bottom. Each repeats in *rounds* until one changes nothing.
+   - A round tries the rule **up, down, left and then right**, and then each rule that's joined to it.
+   - One try finds every match that would change something. It takes them in **reading order**, skips
+     any that shares a cell with one that it has taken, and rewrites those it took all at once. A
+     match that was skipped can be found again by a later try.
+3. Objects move by one cell, and all intentions are dropped.
+   - If several on a layer aim at one cell, the one going **up** beats **down**, then **left**, then
+     **right**. The losers stay.
+   - An object moves if that cell is on the board, and is empty on its layer or is being left. So a
+     line moves or waits as one. Two objects don't swap, and a closed ring doesn't turn.
+4. The late rules run, as in 2.
+5. If the board changed, the goal is checked.
+
+A rule that's found to be going round in a loop ends the turn as `:endless`. One that's still making
+changes after 100,000 rounds ends it as `:out_of_rounds`. Pass `max_rounds` to `Game.new` to change that.
+
+## How it works, and how fast
+
+Each object has a bit plane, and so does each direction of intention on each layer. A rule in one
+direction becomes ANDs and ORs of shifted words, which test 64 places at once, and a list of bits to
+write. A rule about something that's moving only looks at the words where things are. A turn works
+on a copy of the planes, and the words that differ at its end are what's stored for undo.
+
+These are from bench/main.stet, on one core of a Xeon server:
+
+| Level | A step and its undo |
+|-|-|
+| Sokoban, 8 by 8 or 20 by 15 | 105 ns |
+| The demo, with ice and late rules | 135 ns |
+| Sokoban, 1000 by 1000 | 6 µs |
+| One step that pushes 998,000 crates | 0.18 s |
+
+## What's proved, and what's tested
+
+Proved, for calls that return:
+
+- A turn that's reported as canceled, endless, out of rounds or unchanged leaves the position and
+  the undo history exactly as they were. One that's reported as changed or won has changed the position.
+- Undoing a turn gives back exactly the position and the history from before it.
+- A turn stores each word that it changed once, and no other word.
+- The shifts that read and write 64 bits across two words put every bit in the right place.
+
+The first two don't cover the working copy of the planes, which the next turn and `is_won` read.
+That it's put back too is only tested.
+
+Only tested, by playing thousands of made-up games beside a plain cell-by-cell model, and by examples:
+
+- Two objects on one layer never share a cell. `load` checks this at run time for what it's given.
+- Rules match and rewrite as described, and competing matches and moves are settled in the order above.
+- Nothing is lost, copied or carried across an edge by moving.
+- Cancels, loops and wins are noticed.
+- Bad text is refused with its line, and doesn't panic.
+
+Indexes and sums that the compiler can't prove safe are checked at run time. `objects_at` panics if
+the cell is off the board.
