@@ -1,7 +1,7 @@
 import gridrules { Game, Input, Outcome, Rules }
 import random
 import ./model { Way, World }
-import ./samples { any_puzzle, any_world, puzzle_text, world_text }
+import ./samples { any_puzzle, any_world, keep_one_player, puzzle_text, world_text }
 
 const max_rounds = 24
 
@@ -27,6 +27,7 @@ fn play_both(seed: Int) -> List<Outcome> {
   var rng = random.new(seed), outcomes = List<Outcome>()
   puzzle = any_puzzle(edit rng)
   var world = any_world(edit rng), past = List<(World, Int)>()
+  if rng.chance(0.4) { keep_one_player(edit rng, puzzle, edit world) }
   rules = Rules.parse(puzzle_text(puzzle, [0, 15][rng.below(2)]))
   var game = Game.new(rules, world_text(world), max_rounds)
   for _ in 0..8 {
@@ -68,7 +69,7 @@ test "any game plays as the plain model does" (seed: u64) {
 test "the made-up games reach every outcome, and agree with the model" {
   set_time_limit(120s)
   var counts = Map<Outcome, Int>()
-  for seed in 0..3000 {
+  for seed in 0..5000 {
     for outcome in play_both(seed) { counts.increment(outcome) }
   }
 

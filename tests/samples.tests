@@ -84,6 +84,20 @@ pub fn any_world(edit rng: Rng) -> World {
   World { width, height, squares }
 }
 
+// Removes the players from all but one square, so that a turn starts in one word and has to spread.
+pub fn keep_one_player(edit rng: Rng, puzzle: Puzzle, edit world: World) {
+  for name in puzzle.players {
+    for edit square in world.squares {
+      if square[name.layer] is some(piece) and name.objects.has(piece.object) {
+        square[name.layer] = none
+      }
+    }
+  }
+
+  name = puzzle.players[0]
+  world.squares[rng.below(world.squares.size)][name.layer] = Piece { object: name.objects[0] }
+}
+
 fn name_text(name: Name) -> Text {
   letter = ["A", "B"][name.layer]
   if name.objects.size == 1 { "{letter}{name.objects[0]}" } else { "Group{letter}" }
