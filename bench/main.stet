@@ -1,22 +1,29 @@
-// Times steps, as a solver takes them and on very large levels.
-import gridrules { Game, Input, Rules }
+// main [WORD]
+//
+// Times steps as a solver takes them, and on unusual levels. With a word, it only runs the loads
+// that have it in their titles. The counts that it prints are for comparing two builds' answers.
+import gridrules { Game, Input, Outcome, Rules }
 
-const sokoban = """
-  layer Target
-  layer Player Crate Wall
-  player Player
-  symbol # = Wall
-  symbol @ = Player
-  symbol $ = Crate
-  symbol o = Target
-  [ > Player | Crate ] -> [ > Player | > Crate ]
-  [ > Crate | Crate ] -> [ > Crate | > Crate ]
-  goal all Target on Crate
-  """
-
-const icehouse: Str = embed "../demo/icehouse.rules"
-const icehouse_level: Str = embed "../demo/icehouse.level"
+const sokoban: Str = embed "sokoban.rules"
+const ice: Str = embed "../demo/icehouse.rules"
+const vault: Str = embed "vault.rules"
+const levels = embed "levels/"
 const moves = [Input.up, Input.down, Input.left, Input.right]
+
+type Tally { steps: Int = 0, wins: Int = 0, cancels: Int = 0 }
+
+// Counts a step, and returns whether it changed the board.
+fn Tally.count(edit self, outcome: Outcome) -> Bool {
+  @steps += 1
+  @wins += Int(outcome == :won)
+  @cancels += Int(outcome == :canceled)
+  outcome is :changed | :won
+}
+
+fn level_named(name: Str) -> Text {
+  file = levels.first_where(file => file.0 == "{name}.level") else panic("it's in levels/")
+  file.1.utf8_lossy()
+}
 
 // A walled room, with the player in the middle of a field of crates and targets.
 fn room(width: Int, height: Int) -> Text {
@@ -34,27 +41,63 @@ fn room(width: Int, height: Int) -> Text {
   level
 }
 
-// Tries every sequence of moves up to a length, and returns how many steps that took.
-// allow(deep-input): the depths are the small constants in main.
-fn explore(edit game: Game, depth: Int) -> Int {
+// Tries every sequence of moves up to a length, or until it has taken enough steps.
+// allow(deep-input): the depth is at most some hundreds, for the levels in main.
+fn depth_first(edit game: Game, depth: Int, max_steps: Int, edit tally: Tally) {
   decreases depth
 
-  var steps = moves.size
   for input in moves {
-    if game.step(input) is not :changed | :won { continue }
-    if depth > 1 { steps += explore(edit game, depth - 1) }
+    if not tally.count(game.step(input)) { continue }
+    if depth > 1 and tally.steps < max_steps {
+      depth_first(edit game, depth - 1, max_steps, edit tally)
+    }
+
     _ = game.undo()
   }
-
-  steps
 }
 
-fn time_search(title: Str, rules: Str, level: Str, depth: Int) {
-  var game = Game.new(Rules.parse(rules), level)
+fn deepen(edit game: Game, max_steps: Int, edit tally: Tally) {
+  var depth = 0
+  while tally.steps < max_steps {
+    depth += 1
+    depth_first(edit game, depth, max_steps, edit tally)
+  }
+}
+
+fn breadth_first(edit game: Game, max_positions: Int, edit tally: Tally) {
+  var queue: List<List<u64>> = [copy game.position()], seen = Set.of(queue), next = 0
+  while next < queue.size < max_positions {
+    game.load(queue[next])
+    for input in moves {
+      if not tally.count(game.step(input)) { continue }
+      if not seen.has(game.position()) {
+        seen.add(copy game.position())
+        queue.push(copy game.position())
+      }
+
+      _ = game.undo()
+    }
+
+    next += 1
+  }
+}
+
+type Search = depth_first(Int) | breadth_first(Int)
+
+fn is_wanted(title: Str) -> Bool { Env.args().all(word => title.contains("{word}")) }
+
+fn time_search(title: Str, rules: Str, level: Str, search: Search) {
+  if not is_wanted(title) { return }
   start = Clock.monotonic()
-  steps = explore(edit game, depth)
-  nanoseconds = (Clock.monotonic() - start).micros() * 1000 / steps
-  Console.print("{title}: {steps.with_commas()} steps, {nanoseconds} ns each with its undo")
+  var game = Game.new(Rules.parse(rules), level), tally = Tally {}
+  match search {
+    :depth_first(steps) => deepen(edit game, steps, edit tally)
+    :breadth_first(positions) => breadth_first(edit game, positions, edit tally)
+  }
+
+  nanoseconds = F64((Clock.monotonic() - start).micros()) * 1000.0 / F64(tally.steps)
+  counts = "{tally.steps} steps, {tally.wins} wins, {tally.cancels} cancels"
+  Console.print("{title.pad_end(28)} {nanoseconds.to_fixed(1).pad_start(8)} ns a step ({counts})")
 }
 
 fn time_turn(title: Str, rules: Str, level: Str, input: Input) {
@@ -69,12 +112,22 @@ fn time_turn(title: Str, rules: Str, level: Str, input: Input) {
 }
 
 fn main() {
-  time_search("Sokoban, 8 by 8", sokoban, room(8, 8), 12)
-  time_search("Sokoban, 20 by 15", sokoban, room(20, 15), 12)
-  time_search("The demo, 9 by 6", icehouse, icehouse_level, 14)
-  time_search("Sokoban, 1000 by 1000", sokoban, room(1000, 1000), 7)
+  for (name, rules) in [("sokoban", sokoban), ("ice", ice), ("vault", vault)] {
+    for size in ["small", "large"] {
+      level = level_named("{name}-{size}")
+      time_search("depth {name} {size}", rules, level, :depth_first(10_000_000))
+      time_search("breadth {name} {size}", rules, level, :breadth_first(500_000))
+    }
+  }
+
+  time_search("unusual: 3 cells", sokoban, "@$.", :depth_first(1_000_000))
+  time_search("unusual: 200 steps", vault, level_named("vault-large"), :depth_first(200))
+  crowd = room(20, 15).replace("o", "@")
+  time_search("unusual: many players", sokoban, crowd, :depth_first(1_000_000))
+  if not is_wanted("unusual: a million cells") { return }
+  time_search("unusual: a million cells", sokoban, room(1000, 1000), :depth_first(20_000))
 
   rows = ["@", "$", "."].map(cell => cell.repeat(1000) + "\n")
   wall_of_crates = rows[0] + rows[1].repeat(998) + rows[2]
-  time_turn("Pushing 998,000 crates", sokoban, wall_of_crates, :down)
+  time_turn("unusual: a million cells, pushing 998,000 crates", sokoban, wall_of_crates, :down)
 }

@@ -1,0 +1,8 @@
+########
+#..o..x#
+#.$~~$o#
+#..$@~.#
+#ox#$~.#
+#.$~.o.#
+#...o..#
+########

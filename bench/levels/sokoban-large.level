@@ -1,0 +1,15 @@
+####################
+#.....#......o.....#
+#.$...#..$.....##..#
+#..o.....#...$..o..#
+#...##...#.........#
+#.$..o..$...o..#...#
+#......#..$....#.$.#
+#..#...$.@.$.......#
+#..#.o....#...o....#
+#.....$...#..$..##.#
+#.##....o..........#
+#...$.....##..$..o.#
+#.o....#.......#...#
+#......#...o...#.o.#
+####################

@@ -1,0 +1,8 @@
+########
+#k..g.o#
+#.$~~g.#
+#.@.$._#
+#m>>g#D#
+#.$..<o#
+#...G..#
+########
