@@ -4,6 +4,7 @@
 pub module
 
 import ./engine/board { Board }
+import ./engine/footprint { Footprint }
 import ./engine/grid { Direction, Grid }
 import ./engine/pattern { Chosen }
 import ./engine/turn { Program }
@@ -58,6 +59,7 @@ pub type Game {
   board: Board,
   workspace: Workspace,
   chosen: Chosen,
+  footprint: Footprint,
 }
 
 // Starts a level, which is drawn with the rules' symbols, a row on each line. In one turn, each
@@ -68,14 +70,24 @@ pub fn Game.new(rules: Rules, drawing: Str, max_rounds: Size = default_max_round
   program = Program.compile(rules.definition, grid, max_rounds)
   workspace = Workspace.new(program.layout, words)
   chosen = Chosen.new(program.layout)
-  Game { definition: rules.definition, grid, program, board: Board.new(words), workspace, chosen }
+  footprint = Footprint.new(program.layout)
+  Game {
+    definition: rules.definition,
+    grid,
+    program,
+    board: Board.new(words),
+    workspace,
+    chosen,
+    footprint,
+  }
 }
 
 // Plays one turn.
 pub fn Game.step(edit self, input: Input) -> Outcome {
   claim if result is :changed | :won { @follows(old self) } else { @has_same_history(old self) }
 
-  if @program.play(edit @workspace, edit @chosen, direction_of(input)) is some(stop) {
+  if @program.play(edit @workspace, edit @chosen, edit @footprint, direction_of(input))
+      is some(stop) {
     @workspace.reset(@board.words)
     return match stop {
       :canceled => :canceled

@@ -1,5 +1,6 @@
 // A rule, with any that are joined to it, which repeats until it has nothing left to change.
 import ../language/rule { Rule }
+import ./footprint { Footprint }
 import ./grid { Grid }
 import ./pattern { Chosen, Pattern, expand }
 import ./workspace { Layout, Workspace }
@@ -21,13 +22,14 @@ pub inline fn Block.settle(
   self,
   edit space: Workspace,
   edit chosen: Chosen,
+  edit footprint: Footprint,
   max_rounds: Int,
 ) -> Stop? {
   var rounds = 0, landmark = List<u64>()
   loop {
     var has_changed = false
     for pattern in @patterns {
-      match pattern.run(edit space, edit chosen) {
+      match pattern.run(edit space, edit chosen, edit footprint) {
         :no_match => {}
         :rewrote => has_changed = true
         :canceled => return :canceled

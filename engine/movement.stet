@@ -1,4 +1,5 @@
 // Carries out the intentions that can be, and leaves the blocked objects where they are.
+import ./footprint { Footprint }
 import ./grid { Direction, Grid, Offset, join }
 import ./workspace { Layout, Workspace, live_bit }
 
@@ -34,9 +35,10 @@ pub fn Movement.compile(grid: Grid, layout: Layout, index: Int) -> Movement {
   }
 }
 
-pub fn Movement.run(self, edit space: Workspace) {
+pub fn Movement.run(self, edit space: Workspace, edit footprint: Footprint) {
   live = space.live & @live_bits
   if live == 0 { return }
+  if footprint.is_recording { @explain(space, edit footprint) }
   if not live.is_power_of_two() { @stop_losers(edit space) }
 
   // Each cell now has at most one taker, so the order of the moves makes no difference. The head of
@@ -56,6 +58,25 @@ pub fn Movement.run(self, edit space: Workspace) {
     }
 
     if moved == 0 or waiting == 0 { return }
+  }
+}
+
+// Movement depends on what the layer has in the cells that are being left and aimed at.
+fn Movement.explain(self, space: Workspace, edit footprint: Footprint) {
+  for lane in @lanes {
+    if space.live & lane.live_bit == 0 { continue }
+    for word in space.active_from..space.active_to {
+      movers = space.word(lane.plane + word) & lane.can_leave[word]
+      if movers == 0 { continue }
+      for offset in [Offset(0), lane.stride] {
+        // Reading the objects that are there saves reading those that aren't.
+        for plane in @object_planes {
+          footprint.read_bits(plane + word, offset, movers & space.bits(plane + word, offset))
+        }
+
+        for plane in @object_planes { footprint.read_bits(plane + word, offset, movers) }
+      }
+    }
   }
 }
 

@@ -1,5 +1,6 @@
 // One rule in one direction: a search, and the bits to write at each match.
 import ../language/rule { Cell, Rule, Term }
+import ./footprint { Footprint }
 import ./grid { Direction, Grid, Offset, window }
 import ./search { Fact, Placement, Search }
 import ./workspace { Layout, Workspace }
@@ -122,7 +123,13 @@ fn keeps_intention(was: read Term?, now: read Term?) -> Bool {
 }
 
 // Finds the matches on the board as it is, and then rewrites them all at once.
-pub inline fn Pattern.run(self, edit space: Workspace, edit chosen: Chosen) -> Pass {
+pub inline fn Pattern.run(
+  self,
+  edit space: Workspace,
+  edit chosen: Chosen,
+  edit footprint: Footprint,
+) -> Pass {
+  if footprint.is_recording { @explain(space, edit footprint) }
   (from, to) = @search.words(space)
   for word in from..to {
     matches = @search.matches(space, word)
@@ -138,6 +145,22 @@ pub inline fn Pattern.run(self, edit space: Workspace, edit chosen: Chosen) -> P
 
   chosen.words.clear()
   :rewrote
+}
+
+// Records the bits that a run would depend on.
+fn Pattern.explain(self, space: Workspace, edit footprint: Footprint) {
+  if @cancels {
+    _ = @search.explain_any(space, edit footprint)
+    return
+  }
+
+  (from, to) = @search.words(space)
+  for word in from..to {
+    matches = @search.matches(space, word)
+    @search.explain(space, edit footprint, word, matches)
+    if matches == 0 { continue }
+    for write in @writes { footprint.read_bits(word, write.offset, matches) }
+  }
 }
 
 // Goes through a word's matches in reading order, and keeps each that shares no cell with one that

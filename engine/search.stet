@@ -4,6 +4,7 @@
 // has to hold, and a fact is one bit of one plane. So a search is ORs and ANDs of shifted words.
 import ../language/names { Kind }
 import ../language/rule { Cell, Intention }
+import ./footprint { Footprint }
 import ./grid { Direction, Grid, Offset }
 import ./workspace { Layout, Workspace, live_bit }
 
@@ -152,4 +153,69 @@ pub inline fn Search.has_match(self, space: Workspace) -> Bool {
   }
 
   false
+}
+
+// Records enough of the board to show that these are all of a word's matches.
+pub fn Search.explain(self, space: Workspace, edit footprint: Footprint, word: Int, matches: u64) {
+  @explain_misses(space, edit footprint, word, @fits[word] & ~matches)
+  if matches != 0 { @explain_matches(space, edit footprint, word, matches) }
+}
+
+// Records enough of the board to show whether there's a match, and returns whether there is.
+pub fn Search.explain_any(self, space: Workspace, edit footprint: Footprint) -> Bool {
+  (from, to) = @words(space)
+  for word in from..to {
+    matches = @matches(space, word)
+    if matches == 0 { continue }
+    @explain_matches(space, edit footprint, word, u64(1) << matches.trailing_zeros())
+    return true
+  }
+
+  for word in from..to { @explain(space, edit footprint, word, 0) }
+  false
+}
+
+// A match depends on the facts that hold.
+fn Search.explain_matches(
+  self,
+  space: Workspace,
+  edit footprint: Footprint,
+  word: Int,
+  anchors: u64,
+) {
+  for check in @tests {
+    footprint.read_bits(word, check.offset, anchors & (space.bits(word, check.offset) ^ check.flip))
+  }
+}
+
+// A place that doesn't match depends on one clause that fails, which is best if it's already known
+// to.
+fn Search.explain_misses(
+  self,
+  space: Workspace,
+  edit footprint: Footprint,
+  word: Int,
+  anchors: u64,
+) {
+  var unexplained = anchors, clause: u64 = 0
+  for check in @tests {
+    clause |= (space.bits(word, check.offset) ^ check.flip)
+      | ~footprint.known_bits(word, check.offset)
+    if check.ends_clause {
+      unexplained &= clause
+      if unexplained == 0 { return }
+      clause = 0
+    }
+  }
+
+  var first = 0
+  for index, check in @tests {
+    clause |= space.bits(word, check.offset) ^ check.flip
+    if not check.ends_clause { continue }
+    for failed in @tests[first..index + 1] {
+      footprint.read_bits(word, failed.offset, unexplained & ~clause)
+    }
+
+    (unexplained, clause, first) = (unexplained & clause, 0, index + 1)
+  }
 }

@@ -1,6 +1,7 @@
 // A game that's compiled for one size of level, and the order of a turn.
 import ../language/definition { Condition, Definition }
 import ./block { Block, Stop }
+import ./footprint { Footprint }
 import ./grid { Direction, Grid }
 import ./movement { Movement }
 import ./pattern { Chosen }
@@ -65,12 +66,25 @@ pub fn Program.is_won(self, space: Workspace) -> Bool {
   not @goal.is_empty() and @goal.all(part => part.search.has_match(space) == part.is_wanted)
 }
 
-// Plays a turn in the workspace. Returns none if it ran to its end.
-pub fn Program.play(self, edit space: Workspace, edit chosen: Chosen, input: Direction?) -> Stop? {
+// Plays a turn in the workspace. Returns none if it ran to its end. Every turn depends on where the
+// players are, so a footprint leaves their planes out.
+pub fn Program.play(
+  self,
+  edit space: Workspace,
+  edit chosen: Chosen,
+  edit footprint: Footprint,
+  input: Direction?,
+) -> Stop? {
+  if footprint.is_recording {
+    for player in @players {
+      for word in 0..@layout.plane_size { footprint.assume(player.plane + word, u64.max_value()) }
+    }
+  }
+
   if input is some(direction) { @steer(edit space, direction) }
-  if @settle(@early, edit space, edit chosen) is some(stop) { return stop }
-  for movement in @movements { movement.run(edit space) }
-  @settle(@late, edit space, edit chosen)
+  if @settle(@early, edit space, edit chosen, edit footprint) is some(stop) { return stop }
+  for movement in @movements { movement.run(edit space, edit footprint) }
+  @settle(@late, edit space, edit chosen, edit footprint)
 }
 
 inline fn Program.settle(
@@ -78,9 +92,12 @@ inline fn Program.settle(
   blocks: [Block],
   edit space: Workspace,
   edit chosen: Chosen,
+  edit footprint: Footprint,
 ) -> Stop? {
   for block in blocks {
-    if block.settle(edit space, edit chosen, @max_rounds) is some(stop) { return stop }
+    if block.settle(edit space, edit chosen, edit footprint, @max_rounds) is some(stop) {
+      return stop
+    }
   }
 
   none

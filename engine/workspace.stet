@@ -24,8 +24,8 @@ pub inline fn live_bit(layer: Int, direction: Direction) -> u64 {
 
 pub type Workspace {
   // The planes, with `margin` words on each side, so that a window can hang over an end.
-  words: List<u64>,
-  margin: Int,
+  pub readonly words: List<u64>,
+  pub readonly margin: Int,
   object_words: Int,
   // The index of each word that this turn has changed, once, even if it was then changed back.
   pub readonly touched: List<Int> = [],

@@ -1,0 +1,78 @@
+// Works out which bits of the board a turn depended on. The turn would have gone the same way, and
+// flipped the same bits, on any other board that has those bits in common with this one.
+//
+// A bit is *known* if it's the same on all of those boards at this point in the turn. Intentions
+// always are. An object's bit has to be read before it's written, so one that isn't known still has
+// the value that it started with.
+import ../language/names { Layer }
+import ./grid { Offset, split, window }
+import ./workspace { Layout, Workspace }
+
+pub type Footprint {
+  pub readonly is_recording: Bool = false,
+  plane_size: Int,
+  // The layer of each object.
+  layers: List<Layer>,
+  // These two are laid out like the workspace, with its margins.
+  margin: Int = 0,
+  start: List<u64> = [],
+  known: List<u64> = [],
+  // The bits that were read from each of the board's words, and those words in the order that they
+  // were first read.
+  pub readonly reads: List<u64> = [],
+  pub readonly read_order: List<Int> = [],
+}
+
+pub fn Footprint.new(layout: Layout) -> Footprint {
+  layers = layout.layers.flat_map(layer => List.filled(layer.end - layer.first, layer))
+  Footprint { plane_size: layout.plane_size, layers }
+}
+
+// Starts to record a turn that's about to be played in a workspace.
+pub fn Footprint.begin(edit self, space: Workspace) {
+  board_size = space.objects().size
+  @is_recording = true
+  @margin = space.margin
+  @start.clear()
+  @start.extend(space.words)
+  @known.grow_to(@start.size, u64.max_value())
+  @known[@margin..@margin + board_size].fill(0)
+  @reads.clear()
+  @reads.grow_to(board_size, 0)
+  @read_order.clear()
+}
+
+pub fn Footprint.end(edit self) { @is_recording = false }
+
+// Takes some bits of a word as given, because the caller has its own way to tell that they're the
+// same. Where they hold an object, the rest of its layer is then known to be absent.
+pub fn Footprint.assume(edit self, index: Int, mask: u64) {
+  @known[@margin + index] |= mask
+  present = @start[@margin + index] & mask
+  if present == 0 { return }
+  layer = @layers[index / @plane_size]
+  for object in layer.first..layer.end {
+    @known[@margin + object * @plane_size + index % @plane_size] |= present
+  }
+}
+
+// Returns which of the 64 bits at an offset from a word are known.
+pub inline fn Footprint.known_bits(self, word: Int, offset: Offset) -> u64 {
+  window(@known, @margin + word, offset)
+}
+
+// Records that the turn depends on the bits that `mask` selects from the 64 at an offset from a
+// word.
+pub inline fn Footprint.read_bits(edit self, word: Int, offset: Offset, mask: u64) {
+  unknown = mask & ~@known_bits(word, offset)
+  if unknown == 0 { return }
+  (low, high) = split(unknown, offset.shift)
+  if low != 0 { @read_word(word + offset.words, low) }
+  if high != 0 { @read_word(word + offset.words + 1, high) }
+}
+
+fn Footprint.read_word(edit self, index: Int, mask: u64) {
+  if @reads[index] == 0 { @read_order.push(index) }
+  @reads[index] |= mask
+  @assume(index, mask)
+}
