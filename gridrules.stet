@@ -3,12 +3,10 @@
 
 pub module
 
-import ./engine/board { Board }
-import ./engine/footprint { Footprint }
-import ./engine/grid { Direction, Grid }
-import ./engine/pattern { Chosen }
+import ./engine/grid { Grid }
+import ./engine/session { Session }
 import ./engine/turn { Program }
-import ./engine/workspace { Layout, Workspace }
+import ./engine/workspace { Layout }
 import ./language/definition { Definition }
 import ./language/level { Level }
 
@@ -21,21 +19,12 @@ pub fn Rules.parse(text: Str) -> Rules fails TextError {
   Rules { definition: Definition.parse(text) }
 }
 
-pub type Input = up | down | left | right | wait
+// One of :up, :down, :left, :right and :wait.
+pub type Input = turn.Input
 
-pub type Outcome =
-  // The board changed, and doesn't meet the goal.
-  | changed
-  // The board changed, and meets the goal.
-  | won
-  // The turn ran to its end, and the board is as it was.
-  | unchanged
-  // A rule canceled the turn. In this case and those below, the board is as it was.
-  | canceled
-  // A rule went round in a loop, and would never have settled.
-  | endless
-  // A rule was still changing the board after `max_rounds` rounds.
-  | out_of_rounds
+// After :changed or :won, there's a turn to undo. After :unchanged, :canceled, :endless or
+// :out_of_rounds, the board is as it was.
+pub type Outcome = turn.Outcome
 
 pub type BadPosition = wrong_size | off_board | shared_cell
 
@@ -52,15 +41,7 @@ BadPosition is Shown {
 pub const default_max_rounds = 100_000
 
 // One level that's being played.
-pub type Game {
-  definition: Definition,
-  grid: Grid,
-  program: Program,
-  board: Board,
-  workspace: Workspace,
-  chosen: Chosen,
-  footprint: Footprint,
-}
+pub type Game { session: Session, definition: Definition, grid: Grid }
 
 // Starts a level, which is drawn with the rules' symbols, a row on each line. In one turn, each
 // rule may change the board in up to `max_rounds` rounds.
@@ -68,76 +49,43 @@ pub fn Game.new(rules: Rules, drawing: Str, max_rounds: Size = default_max_round
     fails TextError {
   Level { grid, words } = Level.parse(rules.definition, drawing)
   program = Program.compile(rules.definition, grid, max_rounds)
-  workspace = Workspace.new(program.layout, words)
-  chosen = Chosen.new(program.layout)
-  footprint = Footprint.new(program.layout)
-  Game {
-    definition: rules.definition,
-    grid,
-    program,
-    board: Board.new(words),
-    workspace,
-    chosen,
-    footprint,
-  }
+  Game { session: Session.new(program, words), definition: rules.definition, grid }
 }
 
 // Plays one turn.
-pub fn Game.step(edit self, input: Input) -> Outcome {
-  claim if result is :changed | :won { @follows(old self) } else { @has_same_history(old self) }
-
-  if @program.play(edit @workspace, edit @chosen, edit @footprint, direction_of(input))
-      is some(stop) {
-    @workspace.reset(@board.words)
-    return match stop {
-      :canceled => :canceled
-      :endless => :endless
-      :out_of_rounds => :out_of_rounds
-    }
-  }
-
-  is_changed = @board.commit(@workspace.objects(), @workspace.touched)
-  @workspace.reset(@board.words)
-  if not is_changed { :unchanged } else if @is_won() { :won } else { :changed }
-}
+pub inline fn Game.step(edit self, input: Input) -> Outcome { @session.step(input) }
 
 // Returns whether the board meets the goal.
-pub fn Game.is_won(self) -> Bool { @program.is_won(@workspace) }
+pub fn Game.is_won(self) -> Bool { @session.is_won() }
 
 // Takes back the last turn that changed the board. Returns false if there's none.
-pub fn Game.undo(edit self) -> Bool {
-  claim every earlier: Game {
-    if (old self).follows(earlier) { result and @has_same_history(earlier) }
-  }
-
-  @board.undo(edit @workspace.objects())
-}
+pub inline fn Game.undo(edit self) -> Bool { @session.undo() }
 
 // Returns how many turns can be undone.
-pub fn Game.undo_depth(self) -> Int { @board.turn_count() }
+pub fn Game.undo_depth(self) -> Int { @session.turn_count() }
 
 // Returns how many of the board's words are stored for undo, over all of those turns.
-pub fn Game.undo_words(self) -> Int { @board.change_count() }
+pub fn Game.undo_words(self) -> Int { @session.change_count() }
 
 // Returns the board as a plane for each object, in the order that they're declared. A plane takes
 // ceil(width * height / 64) words, and the cell at (x, y) is its bit `y * width + x`. Two boards of
 // a level are the same exactly when their positions are equal, so a position can be a key in a Map.
-pub fn Game.position(self) -> [u64] { @board.words }
+pub fn Game.position(self) -> [u64] { @session.position() }
 
 // Returns one object's part of the position, or none if the rules declare no such object.
 pub fn Game.plane(self, object: Str) -> [u64]? {
-  start =
-    @program.layout.object_plane(try @definition.names.objects.find_where(name => name == object))
-  @board.words[start..start + @grid.plane_size()]
+  start = @session.program.layout.object_plane(
+    try @definition.names.objects.find_where(name => name == object)
+  )
+  @position()[start..start + @grid.plane_size()]
 }
 
 // Replaces the board with a position, and forgets the turns that could be undone. If the position
 // is refused, nothing changes.
 pub fn Game.load(edit self, position: [u64]) fails BadPosition {
-  if position.size != @board.words.size { fail BadPosition.wrong_size }
-  check_position(@grid, @program.layout, position)
-  @board.restart(position)
-  @workspace.objects().copy_from(position)
+  if position.size != @position().size { fail BadPosition.wrong_size }
+  check_position(@grid, @session.program.layout, position)
+  @session.restart(position)
 }
 
 fn check_position(grid: Grid, layout: Layout, position: [u64]) fails BadPosition {
@@ -155,14 +103,6 @@ fn check_position(grid: Grid, layout: Layout, position: [u64]) fails BadPosition
   }
 }
 
-table direction_of(input: Input) -> Direction? {
-  :up    => :up
-  :down  => :down
-  :left  => :left
-  :right => :right
-  :wait  => none
-}
-
 pub fn Game.width(self) -> Int { @grid.width }
 pub fn Game.height(self) -> Int { @grid.height }
 
@@ -170,16 +110,20 @@ pub fn Game.height(self) -> Int { @grid.height }
 pub fn Game.objects_at(self, x: Int, y: Int) -> List<Text> {
   require 0 <= x < @width(), 0 <= y < @height()
 
-  level.objects_at(@definition, @grid, @board.words, x, y)
+  level.objects_at(@definition, @grid, @position(), x, y)
     .map(object => @definition.names.objects[object])
 }
 
 // Draws each cell as the first symbol that stands for exactly its objects, or else as "?".
-pub fn Game.draw(self) -> Text { level.draw(@definition, @grid, @board.words) }
+pub fn Game.draw(self) -> Text { level.draw(@definition, @grid, @position()) }
 
 // Whether two games have the same position, and the same turns to undo.
-pub spec fn Game.has_same_history(self, other: Game) -> Bool { identical(@board, other.board) }
+pub spec fn Game.has_same_history(self, other: Game) -> Bool {
+  identical(@session.history(), other.session.history())
+}
 
 // Whether this is an earlier game with one more turn on record, which stores just the words that it
 // changed.
-pub spec fn Game.follows(self, earlier: Game) -> Bool { @board.follows(earlier.board) }
+pub spec fn Game.follows(self, earlier: Game) -> Bool {
+  @session.history().follows(earlier.session.history())
+}

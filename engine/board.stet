@@ -15,6 +15,10 @@ pub fn Board.new(take words: List<u64>) -> Board { Board { words } }
 pub fn Board.turn_count(self) -> Int { @turn_starts.size }
 pub fn Board.change_count(self) -> Int { @changes.size }
 
+// Changes a word without recording it. The caller has to flip it back before the board's own record
+// is used.
+pub inline fn Board.flip(edit self, index: Int, bits: u64) { @words[index] ^= bits }
+
 // Starts again from another position, with nothing to undo.
 pub fn Board.restart(edit self, words: [u64]) {
   @words[..].copy_from(words)

@@ -3,13 +3,12 @@ import ../language/definition { Definition }
 import ../language/level { Level }
 import ../tests/samples { any_puzzle, any_world, keep_one_player, puzzle_text, world_text }
 import ./block { Stop }
-import ./grid { Direction }
 import ./pattern { Chosen }
-import ./turn { Program }
+import ./turn { Input, Program }
 
 data Played { stop: Stop?, flips: List<u64>, reads: List<u64> }
 
-fn play(program: Program, board: [u64], input: Direction?) -> Played {
+fn play(program: Program, board: [u64], input: Input) -> Played {
   var space = Workspace.new(program.layout, board), footprint = Footprint.new(program.layout)
   var chosen = Chosen.new(program.layout)
   footprint.begin(space)
@@ -45,7 +44,7 @@ test "a turn goes the same way whatever is outside its footprint" {
     definition = Definition.parse(puzzle_text(puzzle, 0))
     level = Level.parse(definition, world_text(world))
     program = Program.compile(definition, level.grid, 24)
-    input = Direction.all.get(rng.below(5))
+    input = Input.all[rng.below(5)]
     first = play(program, level.words, input)
 
     var kept = copy first.reads

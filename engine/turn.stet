@@ -8,14 +8,44 @@ import ./pattern { Chosen }
 import ./search { Placement, Search }
 import ./workspace { Layout, Workspace, live_bit }
 
+pub type Input = up | down | left | right | wait
+
+pub type Outcome =
+  // The board changed, and doesn't meet the goal.
+  | changed
+  // The board changed, and meets the goal.
+  | won
+  // The turn ran to its end, and the board is as it was.
+  | unchanged
+  // A rule canceled the turn. In this case and those below, the board is as it was.
+  | canceled
+  // A rule went round in a loop, and would never have settled.
+  | endless
+  // A rule was still changing the board after `max_rounds` rounds.
+  | out_of_rounds
+
+table direction_of(input: Input) -> Direction? {
+  :up    => :up
+  :down  => :down
+  :left  => :left
+  :right => :right
+  :wait  => none
+}
+
+pub table outcome_of(stop: Stop) -> Outcome {
+  :canceled      => :canceled
+  :endless       => :endless
+  :out_of_rounds => :out_of_rounds
+}
+
 // An object that the input moves.
-type Player { plane: Int, layer: Int }
+pub data Player { plane: Int, layer: Int }
 
 type GoalSearch { search: Search, is_wanted: Bool }
 
 pub type Program {
   pub readonly layout: Layout,
-  players: List<Player>,
+  pub readonly players: List<Player>,
   early: List<Block>,
   movements: List<Movement>,
   late: List<Block>,
@@ -66,6 +96,13 @@ pub fn Program.is_won(self, space: Workspace) -> Bool {
   not @goal.is_empty() and @goal.all(part => part.search.has_match(space) == part.is_wanted)
 }
 
+// Records enough of the board to show whether it meets the goal.
+pub fn Program.explain_goal(self, space: Workspace, edit footprint: Footprint) {
+  for part in @goal {
+    if part.search.explain_any(space, edit footprint) != part.is_wanted { return }
+  }
+}
+
 // Plays a turn in the workspace. Returns none if it ran to its end. Every turn depends on where the
 // players are, so a footprint leaves their planes out.
 pub fn Program.play(
@@ -73,7 +110,7 @@ pub fn Program.play(
   edit space: Workspace,
   edit chosen: Chosen,
   edit footprint: Footprint,
-  input: Direction?,
+  input: Input,
 ) -> Stop? {
   if footprint.is_recording {
     for player in @players {
@@ -81,7 +118,7 @@ pub fn Program.play(
     }
   }
 
-  if input is some(direction) { @steer(edit space, direction) }
+  if direction_of(input) is some(direction) { @steer(edit space, direction) }
   if @settle(@early, edit space, edit chosen, edit footprint) is some(stop) { return stop }
   for movement in @movements { movement.run(edit space, edit footprint) }
   @settle(@late, edit space, edit chosen, edit footprint)

@@ -1,0 +1,230 @@
+// One level that's being played. A turn takes a shortcut if it has one. Otherwise the rules are
+// run, and a shortcut is made of what they did.
+import hint
+import ./board { Board }
+import ./footprint { Footprint }
+import ./pattern { Chosen }
+import ./shortcuts { Flip, ShortcutId, Shortcuts, Situation, unknown }
+import ./situations { Situations }
+import ./turn { Input, Outcome, Program }
+import ./workspace { Workspace }
+
+// How much to spend on shortcuts. None of this changes an answer.
+pub data Budget {
+  // The turns to play first, so that a short game doesn't pay for shortcuts that it won't use.
+  warm_up: Int = 32,
+  // When they take more than this, they're all forgotten.
+  bytes: Int = 1 << 20,
+  // Each time that this many have been made, they're set aside for a while if they seldom helped.
+  trial: Int = 4096,
+}
+
+// Making a shortcut takes a pass over the board, so a larger one than this goes without.
+const max_words = 4096
+
+pub type Session {
+  // Where the board is, for looking up shortcuts. While this is `unknown`, and only then, the
+  // workspace is kept the same as the board.
+  situation: Situation = unknown,
+  board: Board,
+  shortcuts: Shortcuts = Shortcuts.new(),
+  // The latest turns that can be undone, which come after the board's own. Each is a shortcut,
+  // which already has the words that it changed, and is undone by flipping them again.
+  taken: List<ShortcutId> = [],
+  taken_words: Int = 0,
+  // The turns in this trial that took a shortcut, and those of them that had to make it first.
+  hits: Int = 0,
+  misses: Int = 0,
+  // The turns to play without shortcuts, now and after the next trial that fails.
+  pause: Int,
+  next_pause: Int,
+  budget: Budget,
+  situations: Situations = Situations.new(),
+  pub readonly program: Program,
+  workspace: Workspace,
+  chosen: Chosen,
+  footprint: Footprint,
+}
+
+pub fn Session.new(
+  take program: Program,
+  take words: List<u64>,
+  budget: Budget = Budget {},
+) -> Session {
+  Session {
+    pause: if words.size > max_words { Int.max_value() } else { budget.warm_up },
+    next_pause: 8 * budget.trial,
+    budget,
+    workspace: Workspace.new(program.layout, words),
+    chosen: Chosen.new(program.layout),
+    footprint: Footprint.new(program.layout),
+    board: Board.new(words),
+    program,
+  }
+}
+
+pub inline fn Session.position(self) -> [u64] { @board.words }
+pub fn Session.turn_count(self) -> Int { @board.turn_count() + @taken.size }
+pub fn Session.change_count(self) -> Int { @board.change_count() + @taken_words }
+
+pub fn Session.is_won(self) -> Bool {
+  if @situation == unknown { @program.is_won(@workspace) } else { @situations.is_won(@situation) }
+}
+
+pub inline fn Session.step(edit self, input: Input) -> Outcome {
+  id = @shortcuts.find(@board.words, @situation, input) else return @step_slowly(input)
+  @take_shortcut(id)
+}
+
+inline fn Session.take_shortcut(edit self, id: ShortcutId) -> Outcome {
+  shortcut = @shortcuts.all[id]
+  @hits += 1
+  if shortcut.outcome is :changed | :won {
+    for flip in @shortcuts.flips_of(shortcut) { @board.flip(flip.index, flip.bits) }
+    @taken.push(id)
+    @taken_words += shortcut.flip_count
+    @situation = shortcut.to
+  }
+
+  shortcut.outcome
+}
+
+pub inline fn Session.undo(edit self) -> Bool {
+  id = @taken.pop() else return @undo_slowly()
+  shortcut = @shortcuts.all[id]
+  for flip in @shortcuts.flips_of(shortcut) { @board.flip(flip.index, flip.bits) }
+  @taken_words -= shortcut.flip_count
+  @situation = shortcut.from
+  true
+}
+
+fn Session.undo_slowly(edit self) -> Bool {
+  hint.no_inline()
+  @forget_situation()
+  @board.undo(edit @workspace.objects())
+}
+
+// Starts again from another position, with nothing to undo.
+pub fn Session.restart(edit self, position: [u64]) {
+  @board.restart(position)
+  @workspace.objects().copy_from(position)
+  @taken.clear()
+  @taken_words = 0
+  @situation = unknown
+}
+
+fn Session.step_slowly(edit self, input: Input) -> Outcome {
+  hint.no_inline()
+  if @misses >= @budget.trial { @end_trial() }
+  if @pause > 0 {
+    @pause -= 1
+    return @run_rules(input)
+  }
+
+  if @shortcuts.bytes() + @situations.bytes() > @budget.bytes { @forget_shortcuts() }
+  if @situation == unknown {
+    @situation = @locate()
+    if @shortcuts.find(@board.words, @situation, input) is some(id) { return @take_shortcut(id) }
+  }
+
+  @misses += 1
+  @take_shortcut(@make_shortcut(input))
+}
+
+fn Session.run_rules(edit self, input: Input) -> Outcome {
+  stop = @program.play(edit @workspace, edit @chosen, edit @footprint, input)
+  is_changed = stop is none and @board.commit(@workspace.objects(), @workspace.touched)
+  @workspace.reset(@board.words)
+  if stop is some(reason) { return turn.outcome_of(reason) }
+  if not is_changed { :unchanged } else if @is_won() { :won } else { :changed }
+}
+
+// Runs the rules to see what they'd do, and leaves the board as it is.
+fn Session.make_shortcut(edit self, input: Input) -> ShortcutId {
+  @workspace.objects().copy_from(@board.words)
+  @footprint.begin(@workspace)
+  parent = @shortcuts.retrace(@board.words, @situation, input, edit @footprint)
+  var outcome = Outcome.unchanged, to = @situation, flips = List<Flip>()
+  if @program.play(edit @workspace, edit @chosen, edit @footprint, input) is some(stop) {
+    outcome = turn.outcome_of(stop)
+  } else {
+    for index in @workspace.touched {
+      if index >= @board.words.size { continue }
+      bits = @workspace.word(index) ^ @board.words[index]
+      if bits != 0 { flips.push(Flip { index: u16(index), bits }) }
+    }
+  }
+
+  if not flips.is_empty() {
+    to = @locate()
+    outcome = if @situations.is_won(to) { :won } else { :changed }
+  }
+
+  @footprint.end()
+  @workspace.reset(@board.words)
+  @shortcuts.add(@board.words, input, parent, @footprint, outcome, @situation, to, flips)
+}
+
+// Returns the situation that the workspace is in.
+fn Session.locate(edit self) -> Situation {
+  situation = @situations.locate(@program, @workspace, edit @footprint)
+  @shortcuts.make_room(situation)
+  situation
+}
+
+// Making a shortcut costs a few turns, so a game that keeps needing new ones is better off without.
+fn Session.end_trial(edit self) {
+  if @hits < 2 * @misses {
+    @set_shortcuts_aside()
+    @pause = @next_pause
+    @next_pause *= 2
+  } else {
+    @next_pause = 8 * @budget.trial
+  }
+
+  (@hits, @misses) = (0, 0)
+}
+
+fn Session.forget_shortcuts(edit self) {
+  @set_shortcuts_aside()
+  @shortcuts.clear()
+  @situations.clear()
+}
+
+// Leaves nothing that refers to a shortcut or a situation.
+fn Session.set_shortcuts_aside(edit self) {
+  record_taken(edit @board, @shortcuts, @taken)
+  @taken.clear()
+  @taken_words = 0
+  @forget_situation()
+}
+
+fn Session.forget_situation(edit self) {
+  if @situation != unknown { @workspace.objects().copy_from(@board.words) }
+  @situation = unknown
+}
+
+// Has the board keep its own record of the shortcuts that led to it, by going back and forth.
+fn record_taken(edit board: Board, shortcuts: Shortcuts, taken: [ShortcutId]) {
+  for id in taken {
+    for flip in shortcuts.flips_of(shortcuts.all[id]) { board.flip(flip.index, flip.bits) }
+  }
+
+  var edited = copy board.words, touched = List<Int>()
+  for id in taken {
+    touched.clear()
+    for flip in shortcuts.flips_of(shortcuts.all[id]) {
+      edited[flip.index] ^= flip.bits
+      touched.push(flip.index)
+    }
+
+    _ = board.commit(edited, touched)
+  }
+}
+
+// Returns the board as it would be if it had recorded every turn itself.
+pub fn Session.history(self) -> Board {
+  var board = copy @board
+  record_taken(edit board, @shortcuts, @taken)
+  board
+}

@@ -1,0 +1,147 @@
+import random { Rng }
+import ../language/definition { Definition }
+import ../language/level { Level }
+import ../tests/samples { any_puzzle, any_world, keep_one_player, puzzle_text, world_text }
+import ./workspace { Layout }
+
+const sokoban: Str = embed "../bench/sokoban.rules"
+const ice: Str = embed "../demo/icehouse.rules"
+const vault: Str = embed "../bench/vault.rules"
+const levels = embed "../bench/levels/"
+
+// The same level twice. `plain` never warms up, so it runs the rules on every turn.
+type Pair { fast: Session, plain: Session }
+
+fn Pair.new(rules: Str, drawing: Str, budget: Budget) -> Pair {
+  definition = Definition.parse(rules)
+  level = Level.parse(definition, drawing)
+  program = Program.compile(definition, level.grid, 24)
+  Pair {
+    fast: Session.new(program, level.words, budget),
+    plain: Session.new(program, level.words, Budget { warm_up: Int.max_value() }),
+  }
+}
+
+fn Pair.compare(self) {
+  expect @fast.position() == @plain.position() and @fast.is_won() == @plain.is_won()
+  expect @fast.turn_count() == @plain.turn_count() and @fast.change_count() == @plain.change_count()
+}
+
+fn Pair.step(edit self, input: Input) -> Bool {
+  outcome = @fast.step(input)
+  expect outcome == @plain.step(input)
+  @compare()
+  outcome is :changed | :won
+}
+
+fn Pair.undo(edit self) -> Bool {
+  is_undone = @fast.undo()
+  expect is_undone == @plain.undo()
+  @compare()
+  is_undone
+}
+
+fn Pair.restart(edit self, position: [u64]) {
+  @fast.restart(position)
+  @plain.restart(position)
+  @compare()
+}
+
+// Steps, undoes, and goes back to earlier positions, which `edit_position` may change first.
+fn Pair.wander(edit self, edit rng: Rng, moves: Int, edit_position: fn(edit Rng, edit [u64])) {
+  var positions: List<List<u64>> = [copy @fast.position()]
+  for _ in 0..moves {
+    if rng.chance(0.1) {
+      var position = copy positions[rng.below(positions.size)]
+      edit_position(edit rng, edit position)
+      @restart(position)
+    } else if rng.chance(0.35) {
+      _ = @undo()
+    } else if @step(Input.all[rng.below(5)]) {
+      positions.push(copy @fast.position())
+    }
+  }
+
+  expect @fast.history() == @plain.board
+  while @undo() {}
+}
+
+// Puts any object, or none, in one cell of one layer.
+fn change_a_cell(edit rng: Rng, edit position: [u64], layout: Layout, cells: Int) {
+  layer = layout.layers[rng.below(layout.layers.size)]
+  cell = rng.below(cells)
+  placed = layer.first + rng.below(layer.end - layer.first + 1)
+  for object in layer.first..layer.end {
+    edit word = position[layout.object_plane(object) + cell / 64]
+    word = (word & ~(u64(1) << (cell % 64))) | (u64(object == placed) << (cell % 64))
+  }
+}
+
+fn any_budget(edit rng: Rng) -> Budget {
+  Budget {
+    warm_up: [0, 5][rng.below(2)],
+    bytes: [0, 2000, 1 << 20, 1 << 20][rng.below(4)],
+    trial: [2, 4096, 4096][rng.below(3)],
+  }
+}
+
+// Returns how many turns took a shortcut that was already there.
+fn play_made_up_game(seed: Int) -> Int {
+  var rng = random.new(seed)
+  puzzle = any_puzzle(edit rng)
+  var world = any_world(edit rng)
+  if rng.chance(0.8) { keep_one_player(edit rng, puzzle, edit world) }
+  var pair = Pair.new(puzzle_text(puzzle, 0), world_text(world), any_budget(edit rng))
+  layout = copy pair.fast.program.layout
+  pair.wander(edit rng, 200, (edit chance, edit position) => {
+    for _ in 0..chance.below(4) {
+      change_a_cell(edit chance, edit position, layout, world.squares.size)
+    }
+  })
+
+  pair.fast.hits - pair.fast.misses
+}
+
+test "shortcuts don't change how any game plays" (seed: u64) {
+  set_time_limit(120s)
+  _ = play_made_up_game(Int.wrap(seed))
+}
+
+test "the made-up games take shortcuts, and play the same" {
+  set_time_limit(120s)
+  var reused = 0
+  for seed in 0..500 { reused += play_made_up_game(seed) }
+  expect reused > 10_000
+}
+
+test "the benchmark's games play the same with shortcuts" {
+  set_time_limit(120s)
+  (name, level) = levels[each(0..levels.size)]
+  rules = if name.starts_with("ice") {
+    ice
+  } else if name.starts_with("vault") {
+    vault
+  } else {
+    sokoban
+  }
+
+  var pair = Pair.new(rules, level.utf8_lossy(), Budget {}), rng = random.new(1)
+  pair.wander(edit rng, 5000, (edit _rng, edit _position) => {})
+  expect pair.fast.hits > pair.fast.misses
+}
+
+test "shortcuts stay within their budget, and turns from before they were forgotten are undone" {
+  var pair = Pair.new(sokoban, "@${".".repeat(200)}", Budget { warm_up: 0, bytes: 2000 })
+  while pair.step(:right) {
+    expect pair.fast.shortcuts.bytes() + pair.fast.situations.bytes() < 2500
+  }
+
+  expect pair.fast.turn_count() == 200
+  while pair.undo() {}
+}
+
+test "a game that never repeats itself makes fewer and fewer shortcuts" {
+  var pair = Pair.new(sokoban, "@{".".repeat(1000)}", Budget { warm_up: 0, trial: 4 })
+  while pair.step(:right) {}
+  expect pair.fast.shortcuts.all.size == 20
+}
