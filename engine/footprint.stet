@@ -56,6 +56,11 @@ pub fn Footprint.assume(edit self, index: Int, mask: u64) {
   }
 }
 
+// Takes a whole plane as given.
+pub fn Footprint.assume_plane(edit self, plane: Int) {
+  for index in plane..plane + @plane_size { @assume(index, u64.max_value()) }
+}
+
 // Returns which of the 64 bits at an offset from a word are known.
 pub inline fn Footprint.known_bits(self, word: Int, offset: Offset) -> u64 {
   window(@known, @margin + word, offset)

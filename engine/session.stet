@@ -4,6 +4,7 @@ import hint
 import ./board { Board }
 import ./footprint { Footprint }
 import ./pattern { Chosen }
+import ./scenery { Scenery }
 import ./shortcuts { Flip, ShortcutId, Shortcuts, Situation, unknown }
 import ./situations { Situations }
 import ./turn { Input, Outcome, Program }
@@ -39,6 +40,7 @@ pub type Session {
   pause: Int,
   next_pause: Int,
   budget: Budget,
+  scenery: Scenery,
   situations: Situations = Situations.new(),
   pub readonly program: Program,
   workspace: Workspace,
@@ -55,6 +57,7 @@ pub fn Session.new(
     pause: if words.size > max_words { Int.max_value() } else { budget.warm_up },
     next_pause: 8 * budget.trial,
     budget,
+    scenery: Scenery.new(program, if words.size > max_words { [] } else { words[..] }),
     workspace: Workspace.new(program.layout, words),
     chosen: Chosen.new(program.layout),
     footprint: Footprint.new(program.layout),
@@ -123,12 +126,19 @@ fn Session.step_slowly(edit self, input: Input) -> Outcome {
 
   if @shortcuts.bytes() + @situations.bytes() > @budget.bytes { @forget_shortcuts() }
   if @situation == unknown {
+    @check_scenery()
     @situation = @locate()
     if @shortcuts.find(@board.words, @situation, input) is some(id) { return @take_shortcut(id) }
   }
 
   @misses += 1
-  @take_shortcut(@make_shortcut(input))
+  outcome = @take_shortcut(@make_shortcut(input))
+  @check_scenery()
+  outcome
+}
+
+fn Session.check_scenery(edit self) {
+  if @scenery.drop_changed(@board.words) { @forget_shortcuts() }
 }
 
 fn Session.run_rules(edit self, input: Input) -> Outcome {
@@ -143,6 +153,7 @@ fn Session.run_rules(edit self, input: Input) -> Outcome {
 fn Session.make_shortcut(edit self, input: Input) -> ShortcutId {
   @workspace.objects().copy_from(@board.words)
   @footprint.begin(@workspace)
+  @scenery.assume(edit @footprint)
   parent = @shortcuts.retrace(@board.words, @situation, input, edit @footprint)
   var outcome = Outcome.unchanged, to = @situation, flips = List<Flip>()
   if @program.play(edit @workspace, edit @chosen, edit @footprint, input) is some(stop) {

@@ -145,3 +145,20 @@ test "a game that never repeats itself makes fewer and fewer shortcuts" {
   while pair.step(:right) {}
   expect pair.fast.shortcuts.all.size == 20
 }
+
+test "a wall that was taken as given is noticed when a load moves it" {
+  var pair = Pair.new(sokoban, "@..#", Budget { warm_up: 0 })
+  for _ in 0..3 { expect pair.step(:right) and pair.undo() }
+  expect pair.fast.hits > pair.fast.misses
+  pair.restart([0, 0b1, 0, 0b10])
+  expect not pair.step(:right)
+}
+
+test "a crate that was taken as given is noticed when a push moves it, and when that's undone" {
+  var pair = Pair.new(sokoban, "@.$.", Budget { warm_up: 0 })
+  for _ in 0..3 {
+    while pair.step(:right) {}
+    expect pair.step(:left) and pair.step(:right)
+    while pair.undo() {}
+  }
+}

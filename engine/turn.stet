@@ -113,9 +113,7 @@ pub fn Program.play(
   input: Input,
 ) -> Stop? {
   if footprint.is_recording {
-    for player in @players {
-      for word in 0..@layout.plane_size { footprint.assume(player.plane + word, u64.max_value()) }
-    }
+    for player in @players { footprint.assume_plane(player.plane) }
   }
 
   if direction_of(input) is some(direction) { @steer(edit space, direction) }
