@@ -13,6 +13,9 @@ pub type Footprint {
   plane_size: Int,
   // The layer of each object.
   layers: List<Layer>,
+  // The `watch_bit`s of the searches that had a match before the turn, and of those that had none.
+  pub readonly matching: u64 = 0,
+  pub readonly resting: u64 = 0,
   // These two are laid out like the workspace, with its margins.
   margin: Int = 0,
   start: List<u64> = [],
@@ -32,6 +35,7 @@ pub fn Footprint.new(layout: Layout) -> Footprint {
 pub fn Footprint.begin(edit self, space: Workspace) {
   board_size = space.objects().size
   @is_recording = true
+  (@matching, @resting) = (0, 0)
   @margin = space.margin
   @start.clear()
   @start.extend(space.words)
@@ -56,6 +60,11 @@ pub fn Footprint.assume(edit self, index: Int, mask: u64) {
   }
 }
 
+// Takes it as given that these are the watched searches that had a match before the turn.
+pub fn Footprint.assume_matching(edit self, watch_bits: u64) {
+  (@matching, @resting) = (watch_bits, ~watch_bits)
+}
+
 // Takes a whole plane as given.
 pub fn Footprint.assume_plane(edit self, plane: Int) {
   for index in plane..plane + @plane_size { @assume(index, u64.max_value()) }
@@ -64,6 +73,11 @@ pub fn Footprint.assume_plane(edit self, plane: Int) {
 // Returns which of the 64 bits at an offset from a word are known.
 pub inline fn Footprint.known_bits(self, word: Int, offset: Offset) -> u64 {
   window(@known, @margin + word, offset)
+}
+
+// Returns those 64 bits as they were before the turn.
+pub inline fn Footprint.start_bits(self, word: Int, offset: Offset) -> u64 {
+  window(@start, @margin + word, offset)
 }
 
 // Records that the turn depends on the bits that `mask` selects from the 64 at an offset from a

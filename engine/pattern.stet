@@ -122,6 +122,8 @@ fn keeps_intention(was: read Term?, now: read Term?) -> Bool {
   was is some(left) and now is some(right) and left.intention == right.intention
 }
 
+pub fn Pattern.watch(edit self, edit watched: List<Search>) { @search.watch(edit watched) }
+
 // Finds the matches on the board as it is, and then rewrites them all at once.
 pub inline fn Pattern.run(
   self,
@@ -129,7 +131,11 @@ pub inline fn Pattern.run(
   edit chosen: Chosen,
   edit footprint: Footprint,
 ) -> Pass {
-  if footprint.is_recording { @explain(space, edit footprint) }
+  if footprint.is_recording {
+    if @search.is_undisturbed(space, footprint) { return :no_match }
+    @explain(space, edit footprint)
+  }
+
   (from, to) = @search.words(space)
   for word in from..to {
     matches = @search.matches(space, word)
@@ -156,8 +162,7 @@ fn Pattern.explain(self, space: Workspace, edit footprint: Footprint) {
 
   (from, to) = @search.words(space)
   for word in from..to {
-    matches = @search.matches(space, word)
-    @search.explain(space, edit footprint, word, matches)
+    matches = @search.explain(space, edit footprint, word)
     if matches == 0 { continue }
     for write in @writes { footprint.read_bits(word, write.offset, matches) }
   }

@@ -9,10 +9,13 @@ import ./grid { Direction, Grid, Offset }
 import ./workspace { Layout, Workspace, live_bit }
 
 // Says that a bit is set or clear. The offset is for a match that's anchored at cell 0.
-pub data Fact { offset: Offset, is_set: Bool }
+pub data Fact { plane: Int, offset: Offset, is_set: Bool }
 
 // A fact, as part of a flat list of clauses. `flip` is all ones if the bit has to be clear.
 type Test { offset: Offset, flip: u64, ends_clause: Bool }
+
+// Returns the anchors in a word for which the fact holds.
+inline fn Test.holds(self, space: Workspace, word: Int) -> u64 { space.bits(word, @offset) ^ @flip }
 
 // A row of cells that's laid out in one direction. A match is known by where its anchor cell is.
 pub data Placement { grid: Grid, layout: Layout, direction: Direction, size: Int, anchor: Int }
@@ -24,6 +27,10 @@ pub type Search {
   // The intention planes that can't be empty if there's a match.
   needs: u64,
   is_anchored_on_mover: Bool,
+  // The bits of `Workspace.changed` for the planes in which a change could make a new match.
+  inputs: u64,
+  // Its bit in a set of watched searches, or 0 if it isn't one.
+  pub readonly watch_bit: u64 = 0,
 }
 
 // Anchors a row on something that's moving if it can, since few things are.
@@ -50,14 +57,17 @@ pub fn Placement.heading(self, intention: Intention) -> Direction? {
 }
 
 pub fn Placement.object_fact(self, cell: Int, object: Int, is_set: Bool) -> Fact {
-  Fact { offset: Offset(@layout.object_plane(object) * 64 + @distance(cell)), is_set }
+  @fact(cell, @layout.object_plane(object), is_set)
+}
+
+fn Placement.fact(self, cell: Int, plane: Int, is_set: Bool) -> Fact {
+  Fact { plane, offset: Offset(plane * 64 + @distance(cell)), is_set }
 }
 
 // Returns a fact for each direction, which together say that a layer intends `heading` or nothing.
 pub fn Placement.intention_facts(self, cell: Int, layer: Int, heading: Direction?) -> List<Fact> {
-  Direction.all.map(direction => Fact {
-    offset: Offset(@layout.intention_plane(layer, direction) * 64 + @distance(cell)),
-    is_set: heading == direction,
+  Direction.all.map(direction => {
+    @fact(cell, @layout.intention_plane(layer, direction), heading == direction)
   })
 }
 
@@ -107,11 +117,15 @@ fn has_mover(cell: Cell) -> Bool {
 
 // `clauses` are those of the cells, and any others that a match has to meet. None may be empty.
 pub fn Search.compile(placement: Placement, cells: [Cell], clauses: [List<Fact>]) -> Search {
-  var tests = List<Test>()
+  var tests = List<Test>(), inputs: u64 = 0
   for clause in clauses {
     for index, fact in clause {
       flip = if fact.is_set { 0 } else { u64.max_value() }
       tests.push(Test { offset: fact.offset, flip, ends_clause: index == clause.size - 1 })
+
+      // A turn starts with no intentions, so it can't come true that one is absent.
+      is_object = fact.plane < placement.layout.object_plane(placement.layout.object_count)
+      if is_object or fact.is_set { inputs |= placement.layout.plane_bit(fact.plane) }
     }
   }
 
@@ -121,7 +135,26 @@ pub fn Search.compile(placement: Placement, cells: [Cell], clauses: [List<Fact>]
     tests,
     needs: placement.named_intentions(cells),
     is_anchored_on_mover: has_mover(cells[placement.anchor]),
+    inputs,
   }
+}
+
+// Adds this to the watched searches, if there's room. A turn starts out knowing whether each of
+// those has a match, so one that has none only depends on the cells around what the turn has
+// changed.
+pub fn Search.watch(edit self, edit watched: List<Search>) {
+  if watched.size == 64 { return }
+  @watch_bit = u64(1) << watched.size
+  watched.push(self)
+}
+
+// Whether a search for some cells has to look all over the board. It needn't if they have something
+// that's moving or a player, since a turn knows where those are.
+pub fn looks_everywhere(cells: [Cell], players: [Int]) -> Bool {
+  not cells.any(cell => {
+    has_mover(cell)
+      or cell.present.any(term => term.kind.objects.all(object => players.has(object)))
+  })
 }
 
 // Returns the range of words outside which there's no match.
@@ -135,7 +168,7 @@ pub inline fn Search.matches(self, space: Workspace, word: Int) -> u64 {
   var found = @fits[word], clause: u64 = 0
   if found == 0 { return 0 }
   for check in @tests {
-    clause |= space.bits(word, check.offset) ^ check.flip
+    clause |= check.holds(space, word)
     if check.ends_clause {
       found &= clause
       if found == 0 { return 0 }
@@ -155,14 +188,23 @@ pub inline fn Search.has_match(self, space: Workspace) -> Bool {
   false
 }
 
-// Records enough of the board to show that these are all of a word's matches.
-pub fn Search.explain(self, space: Workspace, edit footprint: Footprint, word: Int, matches: u64) {
-  @explain_misses(space, edit footprint, word, @fits[word] & ~matches)
-  if matches != 0 { @explain_matches(space, edit footprint, word, matches) }
+// Whether this had no match before the turn, and nothing has been written that could give it one.
+pub inline fn Search.is_undisturbed(self, space: Workspace, footprint: Footprint) -> Bool {
+  footprint.resting & @watch_bit != 0 and space.changed & @inputs == 0
 }
 
-// Records enough of the board to show whether there's a match, and returns whether there is.
+// Returns the matches in a word, and records enough of the board to show that there are no others.
+pub fn Search.explain(self, space: Workspace, edit footprint: Footprint, word: Int) -> u64 {
+  matches = @matches(space, word)
+  @explain_misses(space, edit footprint, word, @fits[word] & ~matches)
+  if matches != 0 { @explain_matches(space, edit footprint, word, matches) }
+  matches
+}
+
+// Returns whether there's a match, and records enough of the board to show it.
 pub fn Search.explain_any(self, space: Workspace, edit footprint: Footprint) -> Bool {
+  if @is_undisturbed(space, footprint) { return false }
+  if footprint.matching & @watch_bit != 0 and @keeps_matches(space, footprint) { return true }
   (from, to) = @words(space)
   for word in from..to {
     matches = @matches(space, word)
@@ -171,8 +213,25 @@ pub fn Search.explain_any(self, space: Workspace, edit footprint: Footprint) -> 
     return true
   }
 
-  for word in from..to { @explain(space, edit footprint, word, 0) }
+  for word in from..to { @explain_misses(space, edit footprint, word, @fits[word]) }
   false
+}
+
+// Whether it's known that the turn hasn't spoiled any match that there was before it.
+fn Search.keeps_matches(self, space: Workspace, footprint: Footprint) -> Bool {
+  for word, fits in @fits {
+    var spoiled: u64 = 0, possible = fits, clause: u64 = 0
+    for check in @tests {
+      held = footprint.start_bits(word, check.offset) ^ check.flip
+      spoiled |= held & ~check.holds(space, word)
+      clause |= held | ~footprint.known_bits(word, check.offset)
+      if check.ends_clause { (possible, clause) = (possible & clause, 0) }
+    }
+
+    if spoiled & possible != 0 { return false }
+  }
+
+  true
 }
 
 // A match depends on the facts that hold.
@@ -184,12 +243,13 @@ fn Search.explain_matches(
   anchors: u64,
 ) {
   for check in @tests {
-    footprint.read_bits(word, check.offset, anchors & (space.bits(word, check.offset) ^ check.flip))
+    footprint.read_bits(word, check.offset, anchors & check.holds(space, word))
   }
 }
 
-// A place that doesn't match depends on one clause that fails, which is best if it's already known
-// to.
+// A place that doesn't match depends on one clause that fails. Nothing has to be read if a clause
+// is already known to, or if the place didn't match before the turn and no fact has come true
+// since.
 fn Search.explain_misses(
   self,
   space: Workspace,
@@ -197,20 +257,22 @@ fn Search.explain_misses(
   word: Int,
   anchors: u64,
 ) {
-  var unexplained = anchors, clause: u64 = 0
+  var unexplained = anchors, clause: u64 = 0, come_true: u64 = 0
   for check in @tests {
-    clause |= (space.bits(word, check.offset) ^ check.flip)
-      | ~footprint.known_bits(word, check.offset)
+    holds = check.holds(space, word)
+    come_true |= holds & ~(footprint.start_bits(word, check.offset) ^ check.flip)
+    clause |= holds | ~footprint.known_bits(word, check.offset)
     if check.ends_clause {
-      unexplained &= clause
+      (unexplained, clause) = (unexplained & clause, 0)
       if unexplained == 0 { return }
-      clause = 0
     }
   }
 
+  if footprint.resting & @watch_bit != 0 { unexplained &= come_true }
   var first = 0
   for index, check in @tests {
-    clause |= space.bits(word, check.offset) ^ check.flip
+    if unexplained == 0 { return }
+    clause |= check.holds(space, word)
     if not check.ends_clause { continue }
     for failed in @tests[first..index + 1] {
       footprint.read_bits(word, failed.offset, unexplained & ~clause)

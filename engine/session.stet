@@ -127,7 +127,8 @@ fn Session.step_slowly(edit self, input: Input) -> Outcome {
   if @shortcuts.bytes() + @situations.bytes() > @budget.bytes { @forget_shortcuts() }
   if @situation == unknown {
     @check_scenery()
-    @situation = @locate()
+    @situation = @situations.locate(@program, @workspace)
+    @shortcuts.make_room(@situation)
     if @shortcuts.find(@board.words, @situation, input) is some(id) { return @take_shortcut(id) }
   }
 
@@ -153,6 +154,7 @@ fn Session.run_rules(edit self, input: Input) -> Outcome {
 fn Session.make_shortcut(edit self, input: Input) -> ShortcutId {
   @workspace.objects().copy_from(@board.words)
   @footprint.begin(@workspace)
+  @footprint.assume_matching(@situations.matching(@situation))
   @scenery.assume(edit @footprint)
   parent = @shortcuts.retrace(@board.words, @situation, input, edit @footprint)
   var outcome = Outcome.unchanged, to = @situation, flips = List<Flip>()
@@ -167,20 +169,15 @@ fn Session.make_shortcut(edit self, input: Input) -> ShortcutId {
   }
 
   if not flips.is_empty() {
-    to = @locate()
+    @workspace.drop_intentions()
+    to = @situations.locate_after(@program, @workspace, edit @footprint)
+    @shortcuts.make_room(to)
     outcome = if @situations.is_won(to) { :won } else { :changed }
   }
 
   @footprint.end()
   @workspace.reset(@board.words)
   @shortcuts.add(@board.words, input, parent, @footprint, outcome, @situation, to, flips)
-}
-
-// Returns the situation that the workspace is in.
-fn Session.locate(edit self) -> Situation {
-  situation = @situations.locate(@program, @workspace, edit @footprint)
-  @shortcuts.make_room(situation)
-  situation
 }
 
 // Making a shortcut costs a few turns, so a game that keeps needing new ones is better off without.

@@ -162,3 +162,31 @@ test "a crate that was taken as given is noticed when a push moves it, and when 
     while pair.undo() {}
   }
 }
+
+const gems = """
+  layer Player Gem
+  player Player
+  symbol @ = Player
+  symbol g = Gem
+  [ > Player | Gem ] -> [ > Player | > Gem ]
+  late [ Gem | Gem | Gem ] -> [ | | ]
+  """
+
+test "a turn doesn't depend on far-off gems, unless they're already in a row" {
+  var pair = Pair.new(gems, "@......g.g", Budget { warm_up: 0 })
+  for far_gems in [0b1010, 0b1001, 0b1100, 0b0011, 0b0110] {
+    pair.restart([0b1, u64(far_gems) << 6])
+    expect pair.step(:right)
+  }
+
+  expect pair.fast.shortcuts.all.size == 1
+  pair.restart([0b1, 0b1110 << 6])
+  expect pair.step(:right) and pair.fast.position() == [0b10, 0]
+}
+
+test "rules and goals beyond the 64 that are watched still apply" {
+  extra = each("goal no Gem\n", "late [ Gem | | | | | | | | Gem ] -> cancel\n").repeat(70)
+  rules = gems.replace("late", "{extra}late") + "\ngoal some Player"
+  var pair = Pair.new(rules, "@g.gg\n.....", Budget { warm_up: 0 }), rng = random.new(1)
+  pair.wander(edit rng, 500, (edit _rng, edit _position) => {})
+}

@@ -51,6 +51,8 @@ pub type Program {
   late: List<Block>,
   max_rounds: Int,
   goal: List<GoalSearch>,
+  // Copies of the searches whose matches are part of a situation.
+  pub readonly watched: List<Search>,
 }
 
 pub fn Program.compile(definition: Definition, grid: Grid, max_rounds: Int) -> Program {
@@ -61,16 +63,22 @@ pub fn Program.compile(definition: Definition, grid: Grid, max_rounds: Int) -> P
     layers,
   }
 
+  var goal = definition.goal.map(condition => GoalSearch.compile(grid, layout, condition))
+  var watched = List<Search>()
+  for edit part in goal { part.search.watch(edit watched) }
+  early = compile_blocks(definition, grid, layout, false, edit watched)
+  late = compile_blocks(definition, grid, layout, true, edit watched)
   Program {
     layout,
     players: definition.players.flat_map(kind => {
       kind.objects.map(object => Player { plane: layout.object_plane(object), layer: kind.layer })
     }),
-    early: compile_blocks(definition, grid, layout, false),
+    early,
     movements: List.filled_by(layers.size, n => Movement.compile(grid, layout, n)),
-    late: compile_blocks(definition, grid, layout, true),
+    late,
     max_rounds,
-    goal: definition.goal.map(condition => GoalSearch.compile(grid, layout, condition)),
+    goal,
+    watched,
   }
 }
 
@@ -79,9 +87,11 @@ fn compile_blocks(
   grid: Grid,
   layout: Layout,
   is_late: Bool,
+  edit watched: List<Search>,
 ) -> List<Block> {
   blocks = definition.blocks.filter(rules => rules[0].is_late == is_late)
-  blocks.map(rules => Block.compile(grid, layout, rules))
+  players = definition.players.flat_map(kind => kind.objects)
+  blocks.map(rules => Block.compile(grid, layout, rules, players, edit watched))
 }
 
 fn GoalSearch.compile(grid: Grid, layout: Layout, condition: Condition) -> GoalSearch {
@@ -96,11 +106,10 @@ pub fn Program.is_won(self, space: Workspace) -> Bool {
   not @goal.is_empty() and @goal.all(part => part.search.has_match(space) == part.is_wanted)
 }
 
-// Records enough of the board to show whether it meets the goal.
-pub fn Program.explain_goal(self, space: Workspace, edit footprint: Footprint) {
-  for part in @goal {
-    if part.search.explain_any(space, edit footprint) != part.is_wanted { return }
-  }
+// Returns whether the goal is met, and records enough of the board to show it.
+pub fn Program.explain_goal(self, space: Workspace, edit footprint: Footprint) -> Bool {
+  not @goal.is_empty()
+    and @goal.all(part => part.search.explain_any(space, edit footprint) == part.is_wanted)
 }
 
 // Plays a turn in the workspace. Returns none if it ran to its end. Every turn depends on where the

@@ -22,6 +22,12 @@ pub inline fn live_bit(layer: Int, direction: Direction) -> u64 {
   u64(1) << (4 * (layer & 15) + Int(direction))
 }
 
+// Returns the bit in `Workspace.changed` for the plane that starts at a word. Planes that are 64
+// apart share one.
+pub fn Layout.plane_bit(self, plane: Int) -> u64 { u64(1) << (plane / @plane_size % 64) }
+
+const touched_mark: u8 = 0x80
+
 pub type Workspace {
   // The planes, with `margin` words on each side, so that a window can hang over an end.
   pub readonly words: List<u64>,
@@ -29,7 +35,10 @@ pub type Workspace {
   object_words: Int,
   // The index of each word that this turn has changed, once, even if it was then changed back.
   pub readonly touched: List<Int> = [],
-  is_touched: List<Bool>,
+  // A bit for each plane that has such a word.
+  pub readonly changed: u64 = 0,
+  // For each word, which bit that is, plus `touched_mark` if it's been touched.
+  marks: List<u8>,
   // Most of the board is at rest in most turns, so these say where to look. An intention plane is
   // empty unless its bit is in `live`, and then it's empty outside its words
   // `active_from..active_to`.
@@ -44,7 +53,9 @@ pub fn Workspace.new(layout: Layout, board: [u64]) -> Workspace {
   size = (layout.object_count + 5 * layout.layers.size) * layout.plane_size
   var words = List.filled(size + 2 * margin, u64(0))
   words[margin..margin + board.size].copy_from(board)
-  Workspace { words, margin, object_words: board.size, is_touched: List.filled(size, false) }
+  var marks = List<u8>()
+  for plane in 0..size / layout.plane_size { marks.grow_by(layout.plane_size, u8(plane % 64)) }
+  Workspace { words, margin, object_words: board.size, marks }
 }
 
 // An edit through this isn't recorded in `touched`, so it has to be made to the board too.
@@ -63,8 +74,10 @@ pub inline fn Workspace.write_word(edit self, index: Int, mask: u64, value: u64)
   flips = (@word(index) ^ value) & mask
   if flips == 0 { return }
   @words[@margin + index] ^= flips
-  if not @is_touched[index] {
-    @is_touched[index] = true
+  mark = @marks[index]
+  if mark < touched_mark {
+    @marks[index] = mark | touched_mark
+    @changed |= u64(1) << (mark & 63)
     @touched.push(index)
   }
 }
@@ -99,14 +112,21 @@ pub fn Workspace.is_at(self, landmark: [u64]) -> Bool {
   true
 }
 
+pub fn Workspace.drop_intentions(edit self) {
+  for index in @touched {
+    if index >= @object_words { @words[@margin + index] = 0 }
+  }
+}
+
 // Gets ready for the next turn: the objects are the board's again, and nothing intends to move.
 pub fn Workspace.reset(edit self, board: [u64]) {
   for index in @touched {
     @words[@margin + index] = if index < board.size { board[index] } else { 0 }
-    @is_touched[index] = false
+    @marks[index] &= ~touched_mark
   }
 
   @touched.clear()
+  @changed = 0
   @live = 0
   @active_from = Int.max_value()
   @active_to = 0
