@@ -11,6 +11,8 @@ import ./workspace { Layout, Workspace }
 pub type Footprint {
   pub readonly is_recording: Bool = false,
   plane_size: Int,
+  // The bits of a plane that come after its last cell.
+  spare_bits: Int,
   // The layer of each object.
   layers: List<Layer>,
   // The `watch_bit`s of the searches that had a match before the turn, and of those that had none.
@@ -28,7 +30,11 @@ pub type Footprint {
 
 pub fn Footprint.new(layout: Layout) -> Footprint {
   layers = layout.layers.flat_map(layer => List.filled(layer.end - layer.first, layer))
-  Footprint { plane_size: layout.plane_size, layers }
+  Footprint {
+    plane_size: layout.plane_size,
+    spare_bits: 64 * layout.plane_size - layout.cell_count,
+    layers,
+  }
 }
 
 // Starts to record a turn that's about to be played in a workspace.
@@ -68,6 +74,13 @@ pub fn Footprint.assume_matching(edit self, watch_bits: u64) {
 // Takes a whole plane as given.
 pub fn Footprint.assume_plane(edit self, plane: Int) {
   for index in plane..plane + @plane_size { @assume(index, u64.max_value()) }
+}
+
+// Whether the turn read more of a plane than it left unknown.
+pub fn Footprint.has_read_most_of(self, plane: Int) -> Bool {
+  read_count = @reads[plane..plane + @plane_size].sum(word => word.count_ones())
+  known = @known[@margin + plane..@margin + plane + @plane_size]
+  read_count > 64 * @plane_size - known.sum(word => word.count_ones()) - @spare_bits
 }
 
 // Returns which of the 64 bits at an offset from a word are known.

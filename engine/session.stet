@@ -3,8 +3,8 @@
 import hint
 import ./board { Board }
 import ./footprint { Footprint }
+import ./givens { Givens }
 import ./pattern { Chosen }
-import ./scenery { Scenery }
 import ./shortcuts { Flip, ShortcutId, Shortcuts, Situation, unknown }
 import ./situations { Situations }
 import ./turn { Input, Outcome, Program }
@@ -40,7 +40,7 @@ pub type Session {
   pause: Int,
   next_pause: Int,
   budget: Budget,
-  scenery: Scenery,
+  givens: Givens,
   situations: Situations = Situations.new(),
   pub readonly program: Program,
   workspace: Workspace,
@@ -57,7 +57,7 @@ pub fn Session.new(
     pause: if words.size > max_words { Int.max_value() } else { budget.warm_up },
     next_pause: 8 * budget.trial,
     budget,
-    scenery: Scenery.new(program, if words.size > max_words { [] } else { words[..] }),
+    givens: Givens.new(program, if words.size > max_words { [] } else { words[..] }),
     workspace: Workspace.new(program.layout, words),
     chosen: Chosen.new(program.layout),
     footprint: Footprint.new(program.layout),
@@ -127,19 +127,20 @@ fn Session.step_slowly(edit self, input: Input) -> Outcome {
   if @shortcuts.bytes() + @situations.bytes() > @budget.bytes { @forget_shortcuts() }
   if @situation == unknown {
     @check_scenery()
-    @situation = @situations.locate(@program, @workspace)
+    @situation = @situations.locate(@program, @givens.tracked, @workspace)
     @shortcuts.make_room(@situation)
     if @shortcuts.find(@board.words, @situation, input) is some(id) { return @take_shortcut(id) }
   }
 
   @misses += 1
   outcome = @take_shortcut(@make_shortcut(input))
+  if @givens.sample(@footprint) { @forget_shortcuts() }
   @check_scenery()
   outcome
 }
 
 fn Session.check_scenery(edit self) {
-  if @scenery.drop_changed(@board.words) { @forget_shortcuts() }
+  if @givens.drop_changed_scenery(@board.words) { @forget_shortcuts() }
 }
 
 fn Session.run_rules(edit self, input: Input) -> Outcome {
@@ -155,7 +156,7 @@ fn Session.make_shortcut(edit self, input: Input) -> ShortcutId {
   @workspace.objects().copy_from(@board.words)
   @footprint.begin(@workspace)
   @footprint.assume_matching(@situations.matching(@situation))
-  @scenery.assume(edit @footprint)
+  @givens.assume(edit @footprint)
   parent = @shortcuts.retrace(@board.words, @situation, input, edit @footprint)
   var outcome = Outcome.unchanged, to = @situation, flips = List<Flip>()
   if @program.play(edit @workspace, edit @chosen, edit @footprint, input) is some(stop) {
@@ -170,7 +171,7 @@ fn Session.make_shortcut(edit self, input: Input) -> ShortcutId {
 
   if not flips.is_empty() {
     @workspace.drop_intentions()
-    to = @situations.locate_after(@program, @workspace, edit @footprint)
+    to = @situations.locate_after(@program, @givens.tracked, @workspace, edit @footprint)
     @shortcuts.make_room(to)
     outcome = if @situations.is_won(to) { :won } else { :changed }
   }

@@ -190,3 +190,12 @@ test "rules and goals beyond the 64 that are watched still apply" {
   var pair = Pair.new(rules, "@g.gg\n.....", Budget { warm_up: 0 }), rng = random.new(1)
   pair.wander(edit rng, 500, (edit _rng, edit _position) => {})
 }
+
+test "a guard who moves by himself comes to be tracked, and crates don't" {
+  (_, level) = levels.first_where(file => file.0 == "vault-large.level") else panic("it's there")
+  var pair = Pair.new(vault, level.utf8_lossy(), Budget {}), rng = random.new(1)
+  pair.wander(edit rng, 2000, (edit _rng, edit _position) => {})
+  objects = Definition.parse(vault).names.objects
+  tracked = pair.fast.givens.tracked.map(plane => objects[plane / 5])
+  expect tracked.sorted() == ["GuardLeft", "GuardRight", "Player"]
+}

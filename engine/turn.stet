@@ -58,6 +58,7 @@ pub type Program {
 pub fn Program.compile(definition: Definition, grid: Grid, max_rounds: Int) -> Program {
   layers = definition.names.layers
   layout = Layout {
+    cell_count: grid.width * grid.height,
     plane_size: grid.plane_size(),
     object_count: definition.names.objects.size,
     layers,
@@ -112,8 +113,8 @@ pub fn Program.explain_goal(self, space: Workspace, edit footprint: Footprint) -
     and @goal.all(part => part.search.explain_any(space, edit footprint) == part.is_wanted)
 }
 
-// Plays a turn in the workspace. Returns none if it ran to its end. Every turn depends on where the
-// players are, so a footprint leaves their planes out.
+// Plays a turn in the workspace. Returns none if it ran to its end. A footprint has to take the
+// players' planes as given.
 pub fn Program.play(
   self,
   edit space: Workspace,
@@ -121,10 +122,6 @@ pub fn Program.play(
   edit footprint: Footprint,
   input: Input,
 ) -> Stop? {
-  if footprint.is_recording {
-    for player in @players { footprint.assume_plane(player.plane) }
-  }
-
   if direction_of(input) is some(direction) { @steer(edit space, direction) }
   if @settle(@early, edit space, edit chosen, edit footprint) is some(stop) { return stop }
   for movement in @movements { movement.run(edit space, edit footprint) }

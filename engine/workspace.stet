@@ -4,7 +4,7 @@ import ../language/names { Layer }
 import ./grid { Direction, Offset, split, window }
 
 // Where each plane is: one for each object, and then five for each layer.
-pub data Layout { plane_size: Int, object_count: Int, layers: List<Layer> }
+pub data Layout { cell_count: Int, plane_size: Int, object_count: Int, layers: List<Layer> }
 
 // Returns the index of a plane's first word.
 pub inline fn Layout.object_plane(self, object: Int) -> Int { object * @plane_size }
