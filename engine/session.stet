@@ -5,7 +5,7 @@ import ./board { Board }
 import ./footprint { Footprint }
 import ./givens { Givens }
 import ./pattern { Chosen }
-import ./shortcuts { Flip, ShortcutId, Shortcuts, Situation, unknown }
+import ./shortcuts { Effect, Flip, Shortcut, Shortcuts, Situation, max_words, unknown }
 import ./situations { Situations }
 import ./turn { Input, Outcome, Program }
 import ./workspace { Workspace }
@@ -15,13 +15,14 @@ pub data Budget {
   // The turns to play first, so that a short game doesn't pay for shortcuts that it won't use.
   warm_up: Int = 32,
   // When they take more than this, they're all forgotten.
-  bytes: Int = 1 << 20,
+  bytes: Int = 8 << 20,
   // Each time that this many have been made, they're set aside for a while if they seldom helped.
   trial: Int = 4096,
 }
 
-// Making a shortcut takes a pass over the board, so a larger one than this goes without.
-const max_words = 4096
+// A turn that took a shortcut, which already has the words that it changed. It's undone by flipping
+// them again.
+type Taken { shortcut: Shortcut, from: Situation }
 
 pub type Session {
   // Where the board is, for looking up shortcuts. While this is `unknown`, and only then, the
@@ -29,9 +30,8 @@ pub type Session {
   situation: Situation = unknown,
   board: Board,
   shortcuts: Shortcuts = Shortcuts.new(),
-  // The latest turns that can be undone, which come after the board's own. Each is a shortcut,
-  // which already has the words that it changed, and is undone by flipping them again.
-  taken: List<ShortcutId> = [],
+  // The latest turns that can be undone, which come after the board's own.
+  taken: List<Taken> = [],
   taken_words: Int = 0,
   // The turns in this trial that took a shortcut, and those of them that had to make it first.
   hits: Int = 0,
@@ -75,29 +75,26 @@ pub fn Session.is_won(self) -> Bool {
 }
 
 pub inline fn Session.step(edit self, input: Input) -> Outcome {
-  id = @shortcuts.find(@board.words, @situation, input) else return @step_slowly(input)
-  @take_shortcut(id)
+  shortcut = @shortcuts.find(@board.words, @situation, input) else return @step_slowly(input)
+  @take_shortcut(shortcut)
 }
 
-inline fn Session.take_shortcut(edit self, id: ShortcutId) -> Outcome {
-  shortcut = @shortcuts.all[id]
+inline fn Session.take_shortcut(edit self, shortcut: Shortcut) -> Outcome {
+  outcome = @shortcuts.outcome(shortcut)
   @hits += 1
-  if shortcut.outcome is :changed | :won {
-    for flip in @shortcuts.flips_of(shortcut) { @board.flip(flip.index, flip.bits) }
-    @taken.push(id)
-    @taken_words += shortcut.flip_count
-    @situation = shortcut.to
+  if outcome is :changed | :won {
+    from = replace(edit @situation, @shortcuts.destination(shortcut))
+    @taken_words += @shortcuts.apply(shortcut, edit @board)
+    @taken.push(Taken { shortcut, from })
   }
 
-  shortcut.outcome
+  outcome
 }
 
 pub inline fn Session.undo(edit self) -> Bool {
-  id = @taken.pop() else return @undo_slowly()
-  shortcut = @shortcuts.all[id]
-  for flip in @shortcuts.flips_of(shortcut) { @board.flip(flip.index, flip.bits) }
-  @taken_words -= shortcut.flip_count
-  @situation = shortcut.from
+  last = @taken.pop() else return @undo_slowly()
+  @taken_words -= @shortcuts.apply(last.shortcut, edit @board)
+  @situation = last.from
   true
 }
 
@@ -129,7 +126,9 @@ fn Session.step_slowly(edit self, input: Input) -> Outcome {
     @check_scenery()
     @situation = @situations.locate(@program, @givens.tracked, @workspace)
     @shortcuts.make_room(@situation)
-    if @shortcuts.find(@board.words, @situation, input) is some(id) { return @take_shortcut(id) }
+    if @shortcuts.find(@board.words, @situation, input) is some(found) {
+      return @take_shortcut(found)
+    }
   }
 
   @misses += 1
@@ -152,12 +151,12 @@ fn Session.run_rules(edit self, input: Input) -> Outcome {
 }
 
 // Runs the rules to see what they'd do, and leaves the board as it is.
-fn Session.make_shortcut(edit self, input: Input) -> ShortcutId {
+fn Session.make_shortcut(edit self, input: Input) -> Shortcut {
   @workspace.objects().copy_from(@board.words)
   @footprint.begin(@workspace)
   @footprint.assume_matching(@situations.matching(@situation))
   @givens.assume(edit @footprint)
-  parent = @shortcuts.retrace(@board.words, @situation, input, edit @footprint)
+  gap = @shortcuts.retrace(@board.words, @situation, input, edit @footprint)
   var outcome = Outcome.unchanged, to = @situation, flips = List<Flip>()
   if @program.play(edit @workspace, edit @chosen, edit @footprint, input) is some(stop) {
     outcome = turn.outcome_of(stop)
@@ -178,7 +177,7 @@ fn Session.make_shortcut(edit self, input: Input) -> ShortcutId {
 
   @footprint.end()
   @workspace.reset(@board.words)
-  @shortcuts.add(@board.words, input, parent, @footprint, outcome, @situation, to, flips)
+  @shortcuts.add(gap, @board.words, @footprint, Effect { outcome, flips, to })
 }
 
 // Making a shortcut costs a few turns, so a game that keeps needing new ones is better off without.
@@ -214,15 +213,13 @@ fn Session.forget_situation(edit self) {
 }
 
 // Has the board keep its own record of the shortcuts that led to it, by going back and forth.
-fn record_taken(edit board: Board, shortcuts: Shortcuts, taken: [ShortcutId]) {
-  for id in taken {
-    for flip in shortcuts.flips_of(shortcuts.all[id]) { board.flip(flip.index, flip.bits) }
-  }
+fn record_taken(edit board: Board, shortcuts: Shortcuts, taken: [Taken]) {
+  for past in taken { _ = shortcuts.apply(past.shortcut, edit board) }
 
   var edited = copy board.words, touched = List<Int>()
-  for id in taken {
+  for past in taken {
     touched.clear()
-    for flip in shortcuts.flips_of(shortcuts.all[id]) {
+    for flip in shortcuts.flips(past.shortcut) {
       edited[flip.index] ^= flip.bits
       touched.push(flip.index)
     }

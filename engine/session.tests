@@ -143,7 +143,7 @@ test "shortcuts stay within their budget, and turns from before they were forgot
 test "a game that never repeats itself makes fewer and fewer shortcuts" {
   var pair = Pair.new(sokoban, "@{".".repeat(1000)}", Budget { warm_up: 0, trial: 4 })
   while pair.step(:right) {}
-  expect pair.fast.shortcuts.all.size == 20
+  expect pair.fast.shortcuts.count() == 20
 }
 
 test "a wall that was taken as given is noticed when a load moves it" {
@@ -179,7 +179,7 @@ test "a turn doesn't depend on far-off gems, unless they're already in a row" {
     expect pair.step(:right)
   }
 
-  expect pair.fast.shortcuts.all.size == 1
+  expect pair.fast.shortcuts.count() == 1
   pair.restart([0b1, 0b1110 << 6])
   expect pair.step(:right) and pair.fast.position() == [0b10, 0]
 }

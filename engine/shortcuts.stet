@@ -1,47 +1,45 @@
 // Turns that have been played before, each kept as the bits that it depended on and the bits that
 // it flipped. On a board that agrees with it, a shortcut does the whole turn with a few XORs.
 //
-// The shortcuts for one situation and one input form a ternary search tree. Its checks are stored
-// in runs, so a board that passes a check goes on to the next in the list.
+// The shortcuts for one situation and one input form a decision tree, which is stored as runs of
+// nodes in one list. A run is any number of checks, then a head, and then any other flips.
+import ./board { Board }
 import ./footprint { Footprint }
 import ./turn { Input, Outcome }
 
-// The index of a check, or `first_shortcut` plus that of a shortcut, or `nowhere`.
-type Link = u32
+// The most words that a board may have, for a node to hold an index.
+pub const max_words = 4096
 
-const first_shortcut = 0x8000_0000
+const head_mark = 0x8000
 const nowhere = 0xffff_ffff
 
-// Compares some bits of a word. The checks at `less` and `more` are of the same bits. `finish` is
-// `nowhere`, unless this ends a run.
-type Check {
-  mask: u64,
-  value: u64,
-  index: u16,
-  less: Link = nowhere,
-  more: Link = nowhere,
-  finish: Link = nowhere,
-}
+// The three kinds share a record, so that one test tells a check from a head and keeps its index in
+// bounds.
+// - A *check* passes if the `bits` of a word are all clear, or all set if `invert` is -1. A board
+//   that passes goes on to the next node, and any other to the run at `link`, or `nowhere`.
+// - A *head* has `head_mark` added to its index, and has the outcome. If the turn changes the
+//   board, it's also the first flip, and `link` is the situation that it leads to.
+// - A *flip* is the `bits` to flip in a word. One always follows such a head, even if it has no
+//   bits, since that's faster than a branch. Its `link` is how many words the turn changes.
+type Node { bits: u64, link: u32, index: u16, invert: i8 = 0, outcome: Outcome = :unchanged }
+
+pub type Situation = u32
+
+// The index of its head.
+pub type Shortcut = u32
 
 pub data Flip { index: u16, bits: u64 }
 
-pub type Situation = u32
-pub type ShortcutId = u32
+// What a turn did. It has flips exactly if it changed the board.
+pub data Effect { outcome: Outcome, flips: List<Flip>, to: Situation }
 
-pub data Shortcut {
-  first_flip: u32,
-  flip_count: u16,
-  outcome: Outcome,
-  from: Situation,
-  to: Situation,
-}
+// Where a board fell off a tree: at the root, which has no run yet, or at a check.
+pub type Gap = root(Int) | check(Int)
 
 pub type Shortcuts {
-  // A tree for each input, in each situation.
-  roots: List<Link> = List.filled(Input.all.size, nowhere),
-  checks: List<Check> = [],
-  pub readonly all: List<Shortcut> = [],
-  flips: List<Flip> = [],
+  // The first run for each input, in each situation.
+  roots: List<u32> = List.filled(Input.all.size, nowhere),
+  nodes: List<Node> = [],
 }
 
 // The situation that never has a shortcut.
@@ -51,13 +49,11 @@ pub fn Shortcuts.new() -> Shortcuts { Shortcuts {} }
 
 pub fn Shortcuts.clear(edit self) {
   @roots.fill(nowhere)
-  @checks.clear()
-  @all.clear()
-  @flips.clear()
+  @nodes.clear()
 }
 
-// Returns roughly how much memory they take.
-pub fn Shortcuts.bytes(self) -> Int { 32 * @checks.size + 16 * @all.size + 16 * @flips.size }
+pub fn Shortcuts.bytes(self) -> Int { 16 * @nodes.size }
+pub fn Shortcuts.count(self) -> Int { @nodes.count(node => node.index >= head_mark) }
 
 pub fn Shortcuts.make_room(edit self, situation: Situation) {
   @roots.grow_to((Int(situation) + 1) * Input.all.size, nowhere)
@@ -67,99 +63,109 @@ inline fn root(situation: Situation, input: Input) -> Int {
   Int(situation) * Input.all.size + Int(input)
 }
 
-pub inline fn Shortcuts.find(
-  self,
-  board: [u64],
-  situation: Situation,
-  input: Input,
-) -> ShortcutId? {
+inline fn Node.passes(self, word: u64) -> Bool { (word ^ u64.wrap(@invert)) & @bits == 0 }
+
+pub inline fn Shortcuts.find(self, board: [u64], situation: Situation, input: Input) -> Shortcut? {
   var at = Int(@roots[root(situation, input)])
-  while at < @checks.size {
-    check = @checks[at]
-    seen = board[check.index] & check.mask
-    if seen != check.value {
-      at = if seen < check.value { check.less } else { check.more }
-    } else if check.finish == nowhere {
-      at += 1
-    } else {
-      at = check.finish
-      break
-    }
+  while at < @nodes.size {
+    node = @nodes[at]
+    if node.index >= board.size { return Shortcut.wrap(at) }
+    if node.passes(board[node.index]) { at += 1 } else { at = node.link }
   }
 
-  id = at - first_shortcut
-  if 0 <= id < @all.size { ShortcutId(id) } else { none }
+  none
 }
 
-pub inline fn Shortcuts.flips_of(self, shortcut: Shortcut) -> [Flip] {
-  @flips[shortcut.first_flip..Int(shortcut.first_flip) + shortcut.flip_count]
+pub inline fn Shortcuts.outcome(self, shortcut: Shortcut) -> Outcome { @nodes[shortcut].outcome }
+
+// This and the next two are only for a shortcut that changes the board.
+pub inline fn Shortcuts.destination(self, shortcut: Shortcut) -> Situation { @nodes[shortcut].link }
+
+// Does a turn or undoes it, and returns how many words that changed.
+pub inline fn Shortcuts.apply(self, shortcut: Shortcut, edit board: Board) -> Int {
+  at = Int(shortcut)
+  (head, second) = (@nodes[at], @nodes[at + 1])
+  board.flip(head.index & (head_mark - 1), head.bits)
+  board.flip(second.index, second.bits)
+  for more in at + 2..at + second.link { board.flip(@nodes[more].index, @nodes[more].bits) }
+  second.link
 }
 
-// Goes down a tree that has no shortcut for a board, and returns the check that it fell off, unless
-// the tree is empty. The footprint is told of the bits that were checked on the way.
+pub fn Shortcuts.flips(self, shortcut: Shortcut) -> List<Flip> {
+  at = Int(shortcut)
+  @nodes[at..at + @nodes[at + 1].link].map(node => Flip {
+    index: node.index & (head_mark - 1),
+    bits: node.bits,
+  })
+}
+
+// Goes down a tree that has no shortcut for a board, and tells the footprint which bits that
+// showed.
 pub fn Shortcuts.retrace(
   self,
   board: [u64],
   situation: Situation,
   input: Input,
   edit footprint: Footprint,
-) -> Int? {
-  var at = Int(@roots[root(situation, input)]), last: Int? = none
+) -> Gap {
+  var gap = Gap.root(root(situation, input)), at = Int(@roots[root(situation, input)])
   while at != nowhere {
-    check = @checks[at]
-    footprint.assume(check.index, check.mask)
-    seen = board[check.index] & check.mask
-    last = at
-    at = if seen == check.value {
-      at + 1
-    } else if seen < check.value {
-      check.less
-    } else {
-      check.more
-    }
+    node = @nodes[at]
+    passes = node.passes(board[node.index])
+    if passes or node.bits.is_power_of_two() { footprint.assume(node.index, node.bits) }
+    (gap, at) = (Gap.check(at), if passes { at + 1 } else { node.link })
   }
 
-  last
+  gap
 }
 
-// Adds a turn that was played on a board, below the check that `retrace` returned.
+// Adds a turn that was played on a board, in the gap that `retrace` found.
 pub fn Shortcuts.add(
   edit self,
+  gap: Gap,
   board: [u64],
-  input: Input,
-  parent: Int?,
   footprint: Footprint,
-  outcome: Outcome,
-  from: Situation,
-  to: Situation,
-  flips: [Flip],
-) -> ShortcutId {
-  finish = Link(first_shortcut + @all.size)
-  @all.push(Shortcut {
-    first_flip: u32(@flips.size),
-    flip_count: u16(flips.size),
-    outcome,
-    from,
-    to,
-  })
-
-  @flips.extend(flips)
-
-  start = Link(@checks.size)
-  if parent is some(at) {
-    Check { index, mask, value, .. } = @checks[at]
-    seen = board[index] & mask
-    if seen < value { @checks[at].less = start } else { @checks[at].more = start }
-    @checks.push(Check { index, mask, value: seen })
-  } else {
-    @roots[root(from, input)] = if footprint.read_order.is_empty() { finish } else { start }
+  effect: Effect,
+) -> Shortcut {
+  match gap {
+    :root(at) => @roots[at] = u32(@nodes.size)
+    :check(at) => @nodes[at].link = u32(@nodes.size)
   }
 
   for index in footprint.read_order {
-    mask = footprint.reads[index]
-    @checks.push(Check { index: u16(index), mask, value: board[index] & mask })
+    @add_checks(u16(index), footprint.reads[index], board[index])
   }
 
-  if @checks.size > start { @checks[@checks.size - 1].finish = finish }
-  ShortcutId(@all.size - 1)
+  shortcut = Shortcut(@nodes.size)
+  first = effect.flips.first() else Flip { index: 0, bits: 0 }
+  @nodes.push(Node {
+    bits: first.bits,
+    link: effect.to,
+    index: head_mark + first.index,
+    outcome: effect.outcome,
+  })
+
+  if effect.flips.size == 1 { @nodes.push(Node { bits: 0, link: 1, index: first.index }) }
+  for at in 1..effect.flips.size {
+    @nodes.push(Node {
+      bits: effect.flips[at].bits,
+      link: u32(effect.flips.size),
+      index: effect.flips[at].index,
+    })
+  }
+
+  shortcut
+}
+
+// Each set bit gets a check of its own, so that a board which fails it has shown what that bit is.
+fn Shortcuts.add_checks(edit self, index: u16, mask: u64, word: u64) {
+  var set = mask & word
+  while set != 0 {
+    @nodes.push(Node { bits: u64(1) << set.trailing_zeros(), link: nowhere, index, invert: -1 })
+    set &= set - 1
+  }
+
+  if mask & ~word != 0 {
+    @nodes.push(Node { bits: mask & ~word, link: nowhere, index })
+  }
 }
