@@ -74,7 +74,9 @@ pub fn Session.is_won(self) -> Bool {
   if @situation == unknown { @program.is_won(@workspace) } else { @situations.is_won(@situation) }
 }
 
-pub inline fn Session.step(edit self, input: Input) -> Outcome {
+// This and `undo` are slower inlined, since they crowd the caller's registers.
+pub fn Session.step(edit self, input: Input) -> Outcome {
+  hint.no_inline()
   shortcut = @shortcuts.find(@board.words, @situation, input) else return @step_slowly(input)
   @take_shortcut(shortcut)
 }
@@ -91,7 +93,8 @@ inline fn Session.take_shortcut(edit self, shortcut: Shortcut) -> Outcome {
   outcome
 }
 
-pub inline fn Session.undo(edit self) -> Bool {
+pub fn Session.undo(edit self) -> Bool {
+  hint.no_inline()
   last = @taken.pop() else return @undo_slowly()
   @taken_words -= @shortcuts.apply(last.shortcut, edit @board)
   @situation = last.from

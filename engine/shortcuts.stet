@@ -3,6 +3,7 @@
 //
 // The shortcuts for one situation and one input form a decision tree, which is stored as runs of
 // nodes in one list. A run is any number of checks, then a head, and then any other flips.
+import hint
 import ./board { Board }
 import ./footprint { Footprint }
 import ./turn { Input, Outcome }
@@ -15,13 +16,12 @@ const nowhere = 0xffff_ffff
 
 // The three kinds share a record, so that one test tells a check from a head and keeps its index in
 // bounds.
-// - A *check* passes if the `bits` of a word are all clear, or all set if `invert` is -1. A board
+// - A *check* passes if the `bits` of a word are all clear, or all set if `flag` is -1. A board
 //   that passes goes on to the next node, and any other to the run at `link`, or `nowhere`.
+// - A *flip* is the `bits` to flip in a word. Another follows it if `flag` is -1.
 // - A *head* has `head_mark` added to its index, and has the outcome. If the turn changes the
 //   board, it's also the first flip, and `link` is the situation that it leads to.
-// - A *flip* is the `bits` to flip in a word. One always follows such a head, even if it has no
-//   bits, since that's faster than a branch. Its `link` is how many words the turn changes.
-type Node { bits: u64, link: u32, index: u16, invert: i8 = 0, outcome: Outcome = :unchanged }
+type Node { bits: u64, link: u32, index: u16, flag: i8 = 0, outcome: Outcome = :unchanged }
 
 pub type Situation = u32
 
@@ -63,14 +63,20 @@ inline fn root(situation: Situation, input: Input) -> Int {
   Int(situation) * Input.all.size + Int(input)
 }
 
-inline fn Node.passes(self, word: u64) -> Bool { (word ^ u64.wrap(@invert)) & @bits == 0 }
+inline fn Node.passes(self, word: u64) -> Bool { (word ^ u64.wrap(@flag)) & @bits == 0 }
 
 pub inline fn Shortcuts.find(self, board: [u64], situation: Situation, input: Input) -> Shortcut? {
   var at = Int(@roots[root(situation, input)])
   while at < @nodes.size {
     node = @nodes[at]
     if node.index >= board.size { return Shortcut.wrap(at) }
-    if node.passes(board[node.index]) { at += 1 } else { at = node.link }
+    if node.passes(board[node.index]) {
+      at += 1
+    } else {
+      // This keeps it a branch. As a conditional move, each check would wait for the one before.
+      hint.cold_path()
+      at = node.link
+    }
   }
 
   none
@@ -83,20 +89,20 @@ pub inline fn Shortcuts.destination(self, shortcut: Shortcut) -> Situation { @no
 
 // Does a turn or undoes it, and returns how many words that changed.
 pub inline fn Shortcuts.apply(self, shortcut: Shortcut, edit board: Board) -> Int {
-  at = Int(shortcut)
-  (head, second) = (@nodes[at], @nodes[at + 1])
-  board.flip(head.index & (head_mark - 1), head.bits)
-  board.flip(second.index, second.bits)
-  for more in at + 2..at + second.link { board.flip(@nodes[more].index, @nodes[more].bits) }
-  second.link
+  var at = Int(shortcut)
+  board.flip(@nodes[at].index & (head_mark - 1), @nodes[at].bits)
+  while @nodes[at].flag != 0 {
+    at += 1
+    board.flip(@nodes[at].index, @nodes[at].bits)
+  }
+
+  at - shortcut + 1
 }
 
 pub fn Shortcuts.flips(self, shortcut: Shortcut) -> List<Flip> {
-  at = Int(shortcut)
-  @nodes[at..at + @nodes[at + 1].link].map(node => Flip {
-    index: node.index & (head_mark - 1),
-    bits: node.bits,
-  })
+  rest = @nodes[shortcut..]
+  last = rest.find_where(node => node.flag == 0) else panic("every run ends")
+  rest[..last + 1].map(node => Flip { index: node.index & (head_mark - 1), bits: node.bits })
 }
 
 // Goes down a tree that has no shortcut for a board, and tells the footprint which bits that
@@ -137,23 +143,14 @@ pub fn Shortcuts.add(
   }
 
   shortcut = Shortcut(@nodes.size)
-  first = effect.flips.first() else Flip { index: 0, bits: 0 }
-  @nodes.push(Node {
-    bits: first.bits,
-    link: effect.to,
-    index: head_mark + first.index,
-    outcome: effect.outcome,
-  })
-
-  if effect.flips.size == 1 { @nodes.push(Node { bits: 0, link: 1, index: first.index }) }
-  for at in 1..effect.flips.size {
-    @nodes.push(Node {
-      bits: effect.flips[at].bits,
-      link: u32(effect.flips.size),
-      index: effect.flips[at].index,
-    })
+  for at, flip in effect.flips {
+    flag: i8 = if at + 1 < effect.flips.size { -1 } else { 0 }
+    @nodes.push(Node { bits: flip.bits, link: nowhere, index: flip.index, flag })
   }
 
+  if effect.flips.is_empty() { @nodes.push(Node { bits: 0, link: nowhere, index: 0 }) }
+  edit head = @nodes[shortcut]
+  head = Node { ..head, link: effect.to, index: head_mark + head.index, outcome: effect.outcome }
   shortcut
 }
 
@@ -161,7 +158,7 @@ pub fn Shortcuts.add(
 fn Shortcuts.add_checks(edit self, index: u16, mask: u64, word: u64) {
   var set = mask & word
   while set != 0 {
-    @nodes.push(Node { bits: u64(1) << set.trailing_zeros(), link: nowhere, index, invert: -1 })
+    @nodes.push(Node { bits: u64(1) << set.trailing_zeros(), link: nowhere, index, flag: -1 })
     set &= set - 1
   }
 
