@@ -4,9 +4,9 @@
 pub module
 
 import ./engine/grid { Grid }
+import ./engine/position as positions
 import ./engine/session { Session }
 import ./engine/turn { Program }
-import ./engine/workspace { Layout }
 import ./language/definition { Definition }
 import ./language/level { Level }
 
@@ -26,17 +26,8 @@ pub type Input = turn.Input
 // :out_of_rounds, the board is as it was.
 pub type Outcome = turn.Outcome
 
-pub type BadPosition = wrong_size | off_board | shared_cell
-
-BadPosition is Shown {
-  fn text(self) -> Text {
-    match self {
-      :wrong_size => "the position has the wrong number of words for this level"
-      :off_board => "the position has an object beyond the last cell"
-      :shared_cell => "the position has two objects of one layer in the same cell"
-    }
-  }
-}
+// One of :wrong_size, :off_board and :shared_cell.
+pub type BadPosition = positions.BadPosition
 
 pub const default_max_rounds = 100_000
 
@@ -82,26 +73,7 @@ pub fn Game.plane(self, object: Str) -> [u64]? {
 
 // Replaces the board with a position, and forgets the turns that could be undone. If the position
 // is refused, nothing changes.
-pub fn Game.load(edit self, position: [u64]) fails BadPosition {
-  if position.size != @position().size { fail BadPosition.wrong_size }
-  check_position(@grid, @session.program.layout, position)
-  @session.restart(position)
-}
-
-fn check_position(grid: Grid, layout: Layout, position: [u64]) fails BadPosition {
-  for layer in layout.layers {
-    for word in 0..layout.plane_size {
-      var occupied: u64 = 0
-      for object in layer.first..layer.end {
-        cells = position[layout.object_plane(object) + word]
-        if occupied & cells != 0 { fail BadPosition.shared_cell }
-        occupied |= cells
-      }
-
-      if word * 64 + occupied.bit_width() > grid.width * grid.height { fail BadPosition.off_board }
-    }
-  }
-}
+pub fn Game.load(edit self, position: [u64]) fails BadPosition { @session.load(position) }
 
 pub fn Game.width(self) -> Int { @grid.width }
 pub fn Game.height(self) -> Int { @grid.height }

@@ -64,7 +64,8 @@ fn deepen(edit game: Game, max_steps: Int, edit tally: Tally) {
   }
 }
 
-fn breadth_first(edit game: Game, max_positions: Int, edit tally: Tally) {
+// Returns the positions that it tried the moves from.
+fn breadth_first(edit game: Game, max_positions: Int, edit tally: Tally) -> List<List<u64>> {
   var queue: List<List<u64>> = [copy game.position()], seen = Set.of(queue), next = 0
   while next < queue.size < max_positions {
     game.load(queue[next])
@@ -80,19 +81,39 @@ fn breadth_first(edit game: Game, max_positions: Int, edit tally: Tally) {
 
     next += 1
   }
+
+  queue.truncate(next)
+  queue
 }
 
-type Search = depth_first(Int) | breadth_first(Int)
+// Makes the same calls as a breadth-first search, without the work of its table.
+fn revisit(edit game: Game, positions: [List<u64>], edit tally: Tally) {
+  for position in positions {
+    game.load(position)
+    for input in moves {
+      if tally.count(game.step(input)) { _ = game.undo() }
+    }
+  }
+}
+
+type Search = depth_first(Int) | breadth_first(Int) | revisit(Int)
 
 fn is_wanted(title: Str) -> Bool { Env.args().all(word => title.contains("{word}")) }
 
 fn time_search(title: Str, rules: Str, level: Str, search: Search) {
   if not is_wanted(title) { return }
+  var positions = List<List<u64>>()
+  if search is :revisit(count) {
+    var scout = Game.new(Rules.parse(rules), level), ignored = Tally {}
+    positions = breadth_first(edit scout, count, edit ignored)
+  }
+
   start = Clock.monotonic()
   var game = Game.new(Rules.parse(rules), level), tally = Tally {}
   match search {
     :depth_first(steps) => deepen(edit game, steps, edit tally)
-    :breadth_first(positions) => breadth_first(edit game, positions, edit tally)
+    :breadth_first(count) => positions = breadth_first(edit game, count, edit tally)
+    :revisit(_) => revisit(edit game, positions, edit tally)
   }
 
   nanoseconds = F64((Clock.monotonic() - start).micros()) * 1000.0 / F64(tally.steps)
@@ -117,6 +138,7 @@ fn main() {
       level = level_named("{name}-{size}")
       time_search("depth {name} {size}", rules, level, :depth_first(10_000_000))
       time_search("breadth {name} {size}", rules, level, :breadth_first(500_000))
+      time_search("revisit {name} {size}", rules, level, :revisit(500_000))
     }
   }
 

@@ -3,7 +3,7 @@ import ../language/rule { Rule }
 import ./footprint { Footprint }
 import ./grid { Grid }
 import ./pattern { Chosen, Pattern, expand }
-import ./search { Search, looks_everywhere }
+import ./search { Search }
 import ./workspace { Layout, Workspace }
 
 // Why a turn was given up.
@@ -14,22 +14,12 @@ const first_landmark = 4
 
 pub type Block { patterns: List<Pattern> }
 
-pub fn Block.compile(
-  grid: Grid,
-  layout: Layout,
-  rules: [Rule],
-  players: [Int],
-  edit watched: List<Search>,
-) -> Block {
-  var patterns = List<Pattern>()
-  for rule in rules {
-    first = patterns.size
-    patterns.append(expand(grid, layout, rule))
-    if not looks_everywhere(rule.before, players) { continue }
-    for edit pattern in patterns[first..] { pattern.watch(edit watched) }
-  }
+pub fn Block.compile(grid: Grid, layout: Layout, rules: [Rule]) -> Block {
+  Block { patterns: rules.flat_map(rule => expand(grid, layout, rule)) }
+}
 
-  Block { patterns }
+pub fn Block.watch(edit self, players: [Int], edit watched: List<Search>) {
+  for edit pattern in @patterns { pattern.watch(players, edit watched) }
 }
 
 // A round runs each pattern once. Up to `max_rounds` of them may change something.

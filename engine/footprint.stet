@@ -13,8 +13,7 @@ pub type Footprint {
   plane_size: Int,
   // The bits of a plane that come after its last cell.
   spare_bits: Int,
-  // The layer of each object.
-  layers: List<Layer>,
+  layer_of: List<Layer>,
   // The `watch_bit`s of the searches that had a match before the turn, and of those that had none.
   pub readonly matching: u64 = 0,
   pub readonly resting: u64 = 0,
@@ -29,11 +28,10 @@ pub type Footprint {
 }
 
 pub fn Footprint.new(layout: Layout) -> Footprint {
-  layers = layout.layers.flat_map(layer => List.filled(layer.end - layer.first, layer))
   Footprint {
     plane_size: layout.plane_size,
     spare_bits: 64 * layout.plane_size - layout.cell_count,
-    layers,
+    layer_of: layout.layer_of,
   }
 }
 
@@ -60,15 +58,15 @@ pub fn Footprint.assume(edit self, index: Int, mask: u64) {
   @known[@margin + index] |= mask
   present = @start[@margin + index] & mask
   if present == 0 { return }
-  layer = @layers[index / @plane_size]
+  layer = @layer_of[index / @plane_size]
   for object in layer.first..layer.end {
     @known[@margin + object * @plane_size + index % @plane_size] |= present
   }
 }
 
-// Takes it as given that these are the watched searches that had a match before the turn.
-pub fn Footprint.assume_matching(edit self, watch_bits: u64) {
-  (@matching, @resting) = (watch_bits, ~watch_bits)
+// Takes it as given which of some searches had a match before the turn.
+pub fn Footprint.assume_matching(edit self, watched: u64, matching: u64) {
+  (@matching, @resting) = (matching, watched & ~matching)
 }
 
 // Takes a whole plane as given.

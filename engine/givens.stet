@@ -2,6 +2,7 @@
 // have to be forgotten. A plane only goes from scenery to checked to tracked, so that's rare.
 import ./footprint { Footprint }
 import ./turn { Program }
+import ./workspace { Layout }
 
 // After this many turns, it's decided whether to track more planes.
 const sample_size = 128
@@ -9,6 +10,7 @@ const sample_size = 128
 pub type Givens {
   // The planes that haven't been seen to change, such as the walls', and a board that has them.
   scenery: List<Int>,
+  pub readonly scenery_bits: u64,
   board: List<u64>,
   // The planes that are part of a situation. They're the players', and any that turns often depend
   // on all of, such as that of a guard who moves by himself.
@@ -25,11 +27,17 @@ pub fn Givens.new(program: Program, board: [u64]) -> Givens {
   tracked = Set.of(program.players.map(player => player.plane)).keys()
   var scenery = List.filled_by(program.layout.object_count, n => program.layout.object_plane(n))
   scenery.retain(plane => not tracked.has(plane))
-  Givens { scenery, board: copy board, tracked, plane_size: program.layout.plane_size }
+  Givens {
+    scenery_bits: program.layout.plane_bits(scenery),
+    scenery,
+    board: copy board,
+    tracked,
+    plane_size: program.layout.plane_size,
+  }
 }
 
 // Drops the scenery that's different on a board, and returns whether there was any.
-pub fn Givens.drop_changed_scenery(edit self, board: [u64]) -> Bool {
+pub fn Givens.drop_changed_scenery(edit self, layout: Layout, board: [u64]) -> Bool {
   count = @checked.size
   for at in reverse 0..@scenery.size {
     plane = @scenery[at]
@@ -38,7 +46,9 @@ pub fn Givens.drop_changed_scenery(edit self, board: [u64]) -> Bool {
     }
   }
 
-  @checked.size > count
+  if @checked.size == count { return false }
+  @scenery_bits = layout.plane_bits(@scenery)
+  true
 }
 
 // Adds a turn to the sample, and returns whether that led to another plane being tracked.

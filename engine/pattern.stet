@@ -122,7 +122,9 @@ fn keeps_intention(was: read Term?, now: read Term?) -> Bool {
   was is some(left) and now is some(right) and left.intention == right.intention
 }
 
-pub fn Pattern.watch(edit self, edit watched: List<Search>) { @search.watch(edit watched) }
+pub fn Pattern.watch(edit self, players: [Int], edit watched: List<Search>) {
+  @search.watch(players, edit watched)
+}
 
 // Finds the matches on the board as it is, and then rewrites them all at once.
 pub inline fn Pattern.run(

@@ -27,8 +27,10 @@ pub type Search {
   // The intention planes that can't be empty if there's a match.
   needs: u64,
   is_anchored_on_mover: Bool,
+  // The planes of each thing that a match has to hold.
+  kinds: List<List<Int>>,
   // The bits of `Workspace.changed` for the planes in which a change could make a new match.
-  inputs: u64,
+  pub readonly inputs: u64,
   // Its bit in a set of watched searches, or 0 if it isn't one.
   pub readonly watch_bit: u64 = 0,
 }
@@ -135,26 +137,28 @@ pub fn Search.compile(placement: Placement, cells: [Cell], clauses: [List<Fact>]
     tests,
     needs: placement.named_intentions(cells),
     is_anchored_on_mover: has_mover(cells[placement.anchor]),
+    kinds: cells.flat_map(
+      cell => cell.present.map(
+        term => term.kind.objects.map(object => placement.layout.object_plane(object))
+      )
+    ),
     inputs,
   }
 }
 
-// Adds this to the watched searches, if there's room. A turn starts out knowing whether each of
-// those has a match, so one that has none only depends on the cells around what the turn has
-// changed.
-pub fn Search.watch(edit self, edit watched: List<Search>) {
-  if watched.size == 64 { return }
+// Adds this to the watched searches, if it needs to be and there's room. A turn starts out knowing
+// whether each of those has a match, so one that has none only depends on the cells around what the
+// turn has changed.
+pub fn Search.watch(edit self, players: [Int], edit watched: List<Search>) {
+  if watched.size == 64 or not @looks_everywhere(players) { return }
   @watch_bit = u64(1) << watched.size
   watched.push(self)
 }
 
-// Whether a search for some cells has to look all over the board. It needn't if they have something
-// that's moving or a player, since a turn knows where those are.
-pub fn looks_everywhere(cells: [Cell], players: [Int]) -> Bool {
-  not cells.any(cell => {
-    has_mover(cell)
-      or cell.present.any(term => term.kind.objects.all(object => players.has(object)))
-  })
+// Whether a match could be anywhere, as far as a turn knows. It does know where the things are that
+// are moving, and those in the `tracked` planes.
+pub fn Search.looks_everywhere(self, tracked: [Int]) -> Bool {
+  not @is_anchored_on_mover and not @kinds.any(planes => planes.all(plane => tracked.has(plane)))
 }
 
 // Returns the range of words outside which there's no match.
@@ -183,6 +187,21 @@ pub inline fn Search.has_match(self, space: Workspace) -> Bool {
   (from, to) = @words(space)
   for word in from..to {
     if @matches(space, word) != 0 { return true }
+  }
+
+  false
+}
+
+// Does the same for a search of one cell that names no intention, on a board that has no margins.
+pub inline fn Search.has_cell(self, board: [u64]) -> Bool {
+  for word, fits in @fits {
+    var found = fits, clause: u64 = 0
+    for check in @tests {
+      clause |= board[word + check.offset.words] ^ check.flip
+      if check.ends_clause { (found, clause) = (found & clause, 0) }
+    }
+
+    if found != 0 { return true }
   }
 
   false

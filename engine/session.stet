@@ -5,6 +5,7 @@ import ./board { Board }
 import ./footprint { Footprint }
 import ./givens { Givens }
 import ./pattern { Chosen }
+import ./position { BadPosition, check, check_changes }
 import ./shortcuts { Effect, Flip, Shortcut, Shortcuts, Situation, max_words, unknown }
 import ./situations { Situations }
 import ./turn { Input, Outcome, Program }
@@ -41,7 +42,7 @@ pub type Session {
   next_pause: Int,
   budget: Budget,
   givens: Givens,
-  situations: Situations = Situations.new(),
+  situations: Situations,
   pub readonly program: Program,
   workspace: Workspace,
   chosen: Chosen,
@@ -53,11 +54,14 @@ pub fn Session.new(
   take words: List<u64>,
   budget: Budget = Budget {},
 ) -> Session {
+  is_small = words.size <= max_words
+  givens = Givens.new(program, if is_small { words[..] } else { [] })
   Session {
-    pause: if words.size > max_words { Int.max_value() } else { budget.warm_up },
+    pause: if is_small { budget.warm_up } else { Int.max_value() },
     next_pause: 8 * budget.trial,
     budget,
-    givens: Givens.new(program, if words.size > max_words { [] } else { words[..] }),
+    situations: Situations.new(program, if is_small { givens.tracked[..] } else { [] }),
+    givens,
     workspace: Workspace.new(program.layout, words),
     chosen: Chosen.new(program.layout),
     footprint: Footprint.new(program.layout),
@@ -70,9 +74,7 @@ pub inline fn Session.position(self) -> [u64] { @board.words }
 pub fn Session.turn_count(self) -> Int { @board.turn_count() + @taken.size }
 pub fn Session.change_count(self) -> Int { @board.change_count() + @taken_words }
 
-pub fn Session.is_won(self) -> Bool {
-  if @situation == unknown { @program.is_won(@workspace) } else { @situations.is_won(@situation) }
-}
+pub fn Session.is_won(self) -> Bool { @program.is_won(@board.words) }
 
 // This and `undo` are slower inlined, since they crowd the caller's registers.
 pub fn Session.step(edit self, input: Input) -> Outcome {
@@ -107,13 +109,26 @@ fn Session.undo_slowly(edit self) -> Bool {
   @board.undo(edit @workspace.objects())
 }
 
-// Starts again from another position, with nothing to undo.
-pub fn Session.restart(edit self, position: [u64]) {
+// Starts again from another position, with nothing to undo. A solver's next position is usually
+// much like its last, so this only looks at what differs if it can.
+pub fn Session.load(edit self, position: [u64]) fails BadPosition {
+  if position.size != @board.words.size { fail BadPosition.wrong_size }
+  var changed = u64.max_value()
+  if @situation == unknown {
+    check(@program.layout, position)
+  } else {
+    changed = check_changes(@program.layout, @board.words, position)
+  }
+
   @board.restart(position)
   @workspace.objects().copy_from(position)
   @taken.clear()
   @taken_words = 0
-  @situation = unknown
+  if @situation == unknown or changed & @givens.scenery_bits != 0 {
+    @situation = unknown
+  } else {
+    @situation = @situations.find_near(@situation, changed, @program, @workspace)
+  }
 }
 
 fn Session.step_slowly(edit self, input: Input) -> Outcome {
@@ -127,7 +142,7 @@ fn Session.step_slowly(edit self, input: Input) -> Outcome {
   if @shortcuts.bytes() + @situations.bytes() > @budget.bytes { @forget_shortcuts() }
   if @situation == unknown {
     @check_scenery()
-    @situation = @situations.locate(@program, @givens.tracked, @workspace)
+    @situation = @situations.locate(@program, @workspace)
     @shortcuts.make_room(@situation)
     if @shortcuts.find(@board.words, @situation, input) is some(found) {
       return @take_shortcut(found)
@@ -142,7 +157,7 @@ fn Session.step_slowly(edit self, input: Input) -> Outcome {
 }
 
 fn Session.check_scenery(edit self) {
-  if @givens.drop_changed_scenery(@board.words) { @forget_shortcuts() }
+  if @givens.drop_changed_scenery(@program.layout, @board.words) { @forget_shortcuts() }
 }
 
 fn Session.run_rules(edit self, input: Input) -> Outcome {
@@ -157,7 +172,7 @@ fn Session.run_rules(edit self, input: Input) -> Outcome {
 fn Session.make_shortcut(edit self, input: Input) -> Shortcut {
   @workspace.objects().copy_from(@board.words)
   @footprint.begin(@workspace)
-  @footprint.assume_matching(@situations.matching(@situation))
+  @footprint.assume_matching(@situations.watched, @situations.matching(@situation))
   @givens.assume(edit @footprint)
   gap = @shortcuts.retrace(@board.words, @situation, input, edit @footprint)
   var outcome = Outcome.unchanged, to = @situation, flips = List<Flip>()
@@ -173,9 +188,9 @@ fn Session.make_shortcut(edit self, input: Input) -> Shortcut {
 
   if not flips.is_empty() {
     @workspace.drop_intentions()
-    to = @situations.locate_after(@program, @givens.tracked, @workspace, edit @footprint)
+    to = @situations.locate_after(@program, @workspace, edit @footprint)
     @shortcuts.make_room(to)
-    outcome = if @situations.is_won(to) { :won } else { :changed }
+    outcome = if @program.explain_goal(@workspace, edit @footprint) { :won } else { :changed }
   }
 
   @footprint.end()
@@ -199,7 +214,7 @@ fn Session.end_trial(edit self) {
 fn Session.forget_shortcuts(edit self) {
   @set_shortcuts_aside()
   @shortcuts.clear()
-  @situations.clear()
+  @situations = Situations.new(@program, @givens.tracked)
 }
 
 // Leaves nothing that refers to a shortcut or a situation.

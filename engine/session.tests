@@ -41,9 +41,9 @@ fn Pair.undo(edit self) -> Bool {
   is_undone
 }
 
-fn Pair.restart(edit self, position: [u64]) {
-  @fast.restart(position)
-  @plain.restart(position)
+fn Pair.load(edit self, position: [u64]) {
+  @fast.load(position)
+  @plain.load(position)
   @compare()
 }
 
@@ -54,7 +54,7 @@ fn Pair.wander(edit self, edit rng: Rng, moves: Int, edit_position: fn(edit Rng,
     if rng.chance(0.1) {
       var position = copy positions[rng.below(positions.size)]
       edit_position(edit rng, edit position)
-      @restart(position)
+      @load(position)
     } else if rng.chance(0.35) {
       _ = @undo()
     } else if @step(Input.all[rng.below(5)]) {
@@ -150,7 +150,7 @@ test "a wall that was taken as given is noticed when a load moves it" {
   var pair = Pair.new(sokoban, "@..#", Budget { warm_up: 0 })
   for _ in 0..3 { expect pair.step(:right) and pair.undo() }
   expect pair.fast.hits > pair.fast.misses
-  pair.restart([0, 0b1, 0, 0b10])
+  pair.load([0, 0b1, 0, 0b10])
   expect not pair.step(:right)
 }
 
@@ -175,12 +175,12 @@ const gems = """
 test "a turn doesn't depend on far-off gems, unless they're already in a row" {
   var pair = Pair.new(gems, "@......g.g", Budget { warm_up: 0 })
   for far_gems in [0b1010, 0b1001, 0b1100, 0b0011, 0b0110] {
-    pair.restart([0b1, u64(far_gems) << 6])
+    pair.load([0b1, u64(far_gems) << 6])
     expect pair.step(:right)
   }
 
   expect pair.fast.shortcuts.count() == 1
-  pair.restart([0b1, 0b1110 << 6])
+  pair.load([0b1, 0b1110 << 6])
   expect pair.step(:right) and pair.fast.position() == [0b10, 0]
 }
 
@@ -198,4 +198,28 @@ test "a guard who moves by himself comes to be tracked, and crates don't" {
   objects = Definition.parse(vault).names.objects
   tracked = pair.fast.givens.tracked.map(plane => objects[plane / 5])
   expect tracked.sorted() == ["GuardLeft", "GuardRight", "Player"]
+}
+
+fn fault(edit session: Session, position: [u64]) -> BadPosition? {
+  session.load(position) catch found { return found }
+  none
+}
+
+test "a load that only checks what differs refuses the same positions, for the same reasons" {
+  (_, level) = levels.first_where(file => file.0 == "vault-large.level") else panic("it's there")
+  var pair = Pair.new(vault, level.utf8_lossy(), Budget { warm_up: 0 }), rng = random.new(1)
+  var faults = Set<BadPosition?>()
+  start = copy pair.fast.position()
+  for _ in 0..1000 {
+    pair.load(start)
+    _ = pair.step(:wait)
+    var position = copy start
+    for _ in 0..3 { position[rng.below(start.size)] ^= u64(1) << rng.below(64) }
+    found = fault(edit pair.fast, position)
+    expect found == fault(edit pair.plain, position)
+    pair.compare()
+    faults.add(found)
+  }
+
+  expect faults.size == 3
 }

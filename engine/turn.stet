@@ -52,7 +52,7 @@ pub type Program {
   max_rounds: Int,
   goal: List<GoalSearch>,
   // Copies of the searches whose matches are part of a situation.
-  pub readonly watched: List<Search>,
+  pub readonly watched: List<Search> = [],
 }
 
 pub fn Program.compile(definition: Definition, grid: Grid, max_rounds: Int) -> Program {
@@ -62,25 +62,30 @@ pub fn Program.compile(definition: Definition, grid: Grid, max_rounds: Int) -> P
     plane_size: grid.plane_size(),
     object_count: definition.names.objects.size,
     layers,
+    layer_of: layers.flat_map(layer => List.filled(layer.end - layer.first, layer)),
   }
 
-  var goal = definition.goal.map(condition => GoalSearch.compile(grid, layout, condition))
-  var watched = List<Search>()
-  for edit part in goal { part.search.watch(edit watched) }
-  early = compile_blocks(definition, grid, layout, false, edit watched)
-  late = compile_blocks(definition, grid, layout, true, edit watched)
-  Program {
+  var program = Program {
     layout,
     players: definition.players.flat_map(kind => {
       kind.objects.map(object => Player { plane: layout.object_plane(object), layer: kind.layer })
     }),
-    early,
+    early: compile_blocks(definition, grid, layout, false),
     movements: List.filled_by(layers.size, n => Movement.compile(grid, layout, n)),
-    late,
+    late: compile_blocks(definition, grid, layout, true),
     max_rounds,
-    goal,
-    watched,
+    goal: definition.goal.map(condition => GoalSearch.compile(grid, layout, condition)),
   }
+
+  program.watch_searches()
+  program
+}
+
+fn Program.watch_searches(edit self) {
+  players = @players.map(player => player.plane)
+  for edit part in @goal { part.search.watch(players, edit @watched) }
+  for edit block in @late { block.watch(players, edit @watched) }
+  for edit block in @early { block.watch(players, edit @watched) }
 }
 
 fn compile_blocks(
@@ -88,11 +93,9 @@ fn compile_blocks(
   grid: Grid,
   layout: Layout,
   is_late: Bool,
-  edit watched: List<Search>,
 ) -> List<Block> {
   blocks = definition.blocks.filter(rules => rules[0].is_late == is_late)
-  players = definition.players.flat_map(kind => kind.objects)
-  blocks.map(rules => Block.compile(grid, layout, rules, players, edit watched))
+  blocks.map(rules => Block.compile(grid, layout, rules))
 }
 
 fn GoalSearch.compile(grid: Grid, layout: Layout, condition: Condition) -> GoalSearch {
@@ -103,8 +106,8 @@ fn GoalSearch.compile(grid: Grid, layout: Layout, condition: Condition) -> GoalS
 }
 
 // A game with no goal is never won.
-pub fn Program.is_won(self, space: Workspace) -> Bool {
-  not @goal.is_empty() and @goal.all(part => part.search.has_match(space) == part.is_wanted)
+pub fn Program.is_won(self, board: [u64]) -> Bool {
+  not @goal.is_empty() and @goal.all(part => part.search.has_cell(board) == part.is_wanted)
 }
 
 // Returns whether the goal is met, and records enough of the board to show it.

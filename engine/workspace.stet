@@ -4,7 +4,14 @@ import ../language/names { Layer }
 import ./grid { Direction, Offset, split, window }
 
 // Where each plane is: one for each object, and then five for each layer.
-pub data Layout { cell_count: Int, plane_size: Int, object_count: Int, layers: List<Layer> }
+pub data Layout {
+  cell_count: Int,
+  plane_size: Int,
+  object_count: Int,
+  layers: List<Layer>,
+  // The layer of each object.
+  layer_of: List<Layer>,
+}
 
 // Returns the index of a plane's first word.
 pub inline fn Layout.object_plane(self, object: Int) -> Int { object * @plane_size }
@@ -25,6 +32,12 @@ pub inline fn live_bit(layer: Int, direction: Direction) -> u64 {
 // Returns the bit in `Workspace.changed` for the plane that starts at a word. Planes that are 64
 // apart share one.
 pub fn Layout.plane_bit(self, plane: Int) -> u64 { u64(1) << (plane / @plane_size % 64) }
+
+pub fn Layout.plane_bits(self, planes: [Int]) -> u64 {
+  var bits: u64 = 0
+  for plane in planes { bits |= @plane_bit(plane) }
+  bits
+}
 
 const touched_mark: u8 = 0x80
 
