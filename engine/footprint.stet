@@ -81,6 +81,13 @@ pub fn Footprint.has_read_most_of(self, plane: Int) -> Bool {
   read_count > 64 * @plane_size - known.sum(word => word.count_ones()) - @spare_bits
 }
 
+// Returns the cells of a word that are known in all of some planes.
+pub inline fn Footprint.known_in(self, planes: [Int], word: Int) -> u64 {
+  var cells = u64.max_value()
+  for plane in planes { cells &= @known[@margin + plane + word] }
+  cells
+}
+
 // Returns which of the 64 bits at an offset from a word are known.
 pub inline fn Footprint.known_bits(self, word: Int, offset: Offset) -> u64 {
   window(@known, @margin + word, offset)

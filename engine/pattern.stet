@@ -133,12 +133,13 @@ pub inline fn Pattern.run(
   edit chosen: Chosen,
   edit footprint: Footprint,
 ) -> Pass {
-  if footprint.is_recording {
-    if @search.is_undisturbed(space, footprint) { return :no_match }
-    @explain(space, edit footprint)
+  (from, to) = @search.words(space)
+  if from >= to { return :no_match }
+  if footprint.is_recording
+      and (@search.is_undisturbed(space, footprint) or not @explain(space, edit footprint)) {
+    return :no_match
   }
 
-  (from, to) = @search.words(space)
   for word in from..to {
     matches = @search.matches(space, word)
     if matches == 0 { continue }
@@ -155,19 +156,20 @@ pub inline fn Pattern.run(
   :rewrote
 }
 
-// Records the bits that a run would depend on.
-fn Pattern.explain(self, space: Workspace, edit footprint: Footprint) {
-  if @cancels {
-    _ = @search.explain_any(space, edit footprint)
-    return
-  }
+// Records the bits that a run would depend on, and returns whether there's a match.
+fn Pattern.explain(self, space: Workspace, edit footprint: Footprint) -> Bool {
+  if @cancels { return @search.explain_any(space, edit footprint) }
 
+  var has_match = false
   (from, to) = @search.words(space)
   for word in from..to {
     matches = @search.explain(space, edit footprint, word)
     if matches == 0 { continue }
+    has_match = true
     for write in @writes { footprint.read_bits(word, write.offset, matches) }
   }
+
+  has_match
 }
 
 // Goes through a word's matches in reading order, and keeps each that shares no cell with one that

@@ -40,6 +40,10 @@ inline fn fault_in(layout: Layout, position: [u64], layer: Layer, word: Int) -> 
 pub simd fn check_changes(layout: Layout, good: [u64], position: [u64]) -> u64 fails BadPosition {
   require position.size == good.size
 
+  // The caller's position is seldom in the cache, so all of it is asked for at once.
+  for index in 0..position.size by 8 { position.prefetch(index) }
+  position.prefetch(position.size - 1)
+
   var planes: u64 = 0
   for start in 0..good.size by 64 {
     end = min(start + 64, good.size)

@@ -23,6 +23,9 @@ pub data Placement { grid: Grid, layout: Layout, direction: Direction, size: Int
 pub type Search {
   // The places for the anchor that keep the whole row on the board.
   fits: List<u64>,
+  // The planes of the first clause, if that's about what the anchor's cell has to hold. Most words
+  // fail it, and it needs no shifts.
+  gate: List<Int>,
   tests: List<Test>,
   // The intention planes that can't be empty if there's a match.
   needs: u64,
@@ -35,14 +38,17 @@ pub type Search {
   pub readonly watch_bit: u64 = 0,
 }
 
-// Anchors a row on something that's moving if it can, since few things are.
+// Anchors a row on something that's moving if it can, or else on a player, since those are few.
 pub fn Placement.new(grid: Grid, layout: Layout, direction: Direction, cells: [Cell]) -> Placement {
   Placement {
     grid,
     layout,
     direction,
     size: cells.size,
-    anchor: cells.find_where(has_mover) else 0,
+    anchor: cells.find_where(has_mover)
+      else cells.find_where(cell => cell.present.any(term => is_player(layout, term.kind)))
+      else cells.find_where(cell => not cell.present.is_empty())
+      else 0,
   }
 }
 
@@ -80,7 +86,8 @@ pub fn Placement.clauses(self, cells: [Cell]) -> List<List<Fact>> {
   var movers = List<List<Fact>>(), objects = List<List<Fact>>(), absences = List<Fact>()
   for index, cell in cells {
     for term in cell.present {
-      objects.push(@kind_facts(index, term.kind, true))
+      goes_first = index == @anchor and is_player(@layout, term.kind)
+      objects.insert(if goes_first { 0 } else { objects.size }, @kind_facts(index, term.kind, true))
       facts = @intention_facts(index, term.kind.layer, @heading(term.intention))
       match term.intention {
         :unstated => {}
@@ -113,6 +120,10 @@ pub fn Placement.named_intentions(self, cells: [Cell]) -> u64 {
   planes
 }
 
+fn is_player(layout: Layout, kind: Kind) -> Bool {
+  kind.objects.all(object => layout.players.has(object))
+}
+
 fn has_mover(cell: Cell) -> Bool {
   cell.present.any(term => term.intention is not :unstated | :still)
 }
@@ -131,9 +142,12 @@ pub fn Search.compile(placement: Placement, cells: [Cell], clauses: [List<Fact>]
     }
   }
 
+  first = clauses.first() else []
+  is_gate = first.all(fact => fact.is_set and fact.offset == Offset(fact.plane * 64))
   ahead = placement.size - 1 - placement.anchor
   Search {
     fits: placement.grid.cells_with_room(placement.direction, placement.anchor, ahead),
+    gate: if is_gate { first.map(fact => fact.plane) } else { [] },
     tests,
     needs: placement.named_intentions(cells),
     is_anchored_on_mover: has_mover(cells[placement.anchor]),
@@ -170,8 +184,9 @@ pub inline fn Search.words(self, space: Workspace) -> (Int, Int) {
 // Returns the anchors of the matches in one word.
 pub inline fn Search.matches(self, space: Workspace, word: Int) -> u64 {
   var found = @fits[word], clause: u64 = 0
+  if not @gate.is_empty() { found &= space.union(@gate, word) }
   if found == 0 { return 0 }
-  for check in @tests {
+  for check in @tests[@gate.size..] {
     clause |= check.holds(space, word)
     if check.ends_clause {
       found &= clause
@@ -213,9 +228,10 @@ pub inline fn Search.is_undisturbed(self, space: Workspace, footprint: Footprint
 }
 
 // Returns the matches in a word, and records enough of the board to show that there are no others.
-pub fn Search.explain(self, space: Workspace, edit footprint: Footprint, word: Int) -> u64 {
-  matches = @matches(space, word)
-  @explain_misses(space, edit footprint, word, @fits[word] & ~matches)
+pub inline fn Search.explain(self, space: Workspace, edit footprint: Footprint, word: Int) -> u64 {
+  suspects = @suspects(space, footprint, word)
+  if suspects == 0 { return 0 }
+  matches = @explain_misses(space, edit footprint, word, suspects)
   if matches != 0 { @explain_matches(space, edit footprint, word, matches) }
   matches
 }
@@ -232,7 +248,7 @@ pub fn Search.explain_any(self, space: Workspace, edit footprint: Footprint) -> 
     return true
   }
 
-  for word in from..to { @explain_misses(space, edit footprint, word, @fits[word]) }
+  for word in from..to { _ = @explain(space, edit footprint, word) }
   false
 }
 
@@ -266,37 +282,58 @@ fn Search.explain_matches(
   }
 }
 
-// A place that doesn't match depends on one clause that fails. Nothing has to be read if a clause
-// is already known to, or if the place didn't match before the turn and no fact has come true
-// since.
+// Returns the anchors in a word that could match, for all that's known. One can't if a clause is
+// known to fail, or if it didn't match before the turn and no fact has come true since.
+inline fn Search.suspects(self, space: Workspace, footprint: Footprint, word: Int) -> u64 {
+  var anchors = @fits[word], clause: u64 = 0
+  if not @gate.is_empty() {
+    anchors &= space.union(@gate, word) | ~footprint.known_in(@gate, word)
+  }
+
+  if anchors == 0 { return 0 }
+  if footprint.resting & @watch_bit != 0 {
+    var come_true: u64 = 0
+    for check in @tests {
+      come_true |= check.holds(space, word)
+        & ~(footprint.start_bits(word, check.offset) ^ check.flip)
+    }
+
+    anchors &= come_true
+    if anchors == 0 { return 0 }
+  }
+
+  for check in @tests[@gate.size..] {
+    clause |= check.holds(space, word) | ~footprint.known_bits(word, check.offset)
+    if check.ends_clause {
+      (anchors, clause) = (anchors & clause, 0)
+      if anchors == 0 { return 0 }
+    }
+  }
+
+  anchors
+}
+
+// A place that doesn't match depends on the first clause that fails. Returns those that do match.
 fn Search.explain_misses(
   self,
   space: Workspace,
   edit footprint: Footprint,
   word: Int,
-  anchors: u64,
-) {
-  var unexplained = anchors, clause: u64 = 0, come_true: u64 = 0
-  for check in @tests {
-    holds = check.holds(space, word)
-    come_true |= holds & ~(footprint.start_bits(word, check.offset) ^ check.flip)
-    clause |= holds | ~footprint.known_bits(word, check.offset)
-    if check.ends_clause {
-      (unexplained, clause) = (unexplained & clause, 0)
-      if unexplained == 0 { return }
-    }
-  }
-
-  if footprint.resting & @watch_bit != 0 { unexplained &= come_true }
-  var first = 0
+  suspects: u64,
+) -> u64 {
+  var anchors = suspects, clause: u64 = 0, first = 0
   for index, check in @tests {
-    if unexplained == 0 { return }
     clause |= check.holds(space, word)
     if not check.ends_clause { continue }
-    for failed in @tests[first..index + 1] {
-      footprint.read_bits(word, failed.offset, unexplained & ~clause)
+    if anchors & ~clause != 0 {
+      for failed in @tests[first..index + 1] {
+        footprint.read_bits(word, failed.offset, anchors & ~clause)
+      }
     }
 
-    (unexplained, clause, first) = (unexplained & clause, 0, index + 1)
+    (anchors, clause, first) = (anchors & clause, 0, index + 1)
+    if anchors == 0 { break }
   }
+
+  anchors
 }

@@ -62,6 +62,7 @@ pub fn Program.compile(definition: Definition, grid: Grid, max_rounds: Int) -> P
     plane_size: grid.plane_size(),
     object_count: definition.names.objects.size,
     layers,
+    players: definition.players.flat_map(kind => kind.objects),
     layer_of: layers.flat_map(layer => List.filled(layer.end - layer.first, layer)),
   }
 
@@ -147,14 +148,35 @@ inline fn Program.settle(
   none
 }
 
-inline fn Program.steer(self, edit space: Workspace, direction: Direction) {
+fn Program.steer(self, edit space: Workspace, direction: Direction) {
   for player in @players {
     intentions = @layout.intention_plane(player.layer, direction)
-    for word in 0..@layout.plane_size {
+    var word = -1
+    loop {
+      word = next_occupied(
+        space.objects()[player.plane..player.plane + @layout.plane_size],
+        word + 1,
+      ) else break
       cells = space.word(player.plane + word)
-      if cells == 0 { continue }
       space.write_word(intentions + word, cells, cells)
       space.note_intentions(live_bit(player.layer, direction), word * 64, word * 64)
     }
   }
+}
+
+// Returns the first word that isn't empty, at or after `from`.
+simd fn next_occupied(plane: [u64], from: Size) -> Int? {
+  var at = from
+  while at + 16 <= plane.size {
+    var cells: u64 = 0
+    for k in 0..16 { cells |= plane[at + k] }
+    if cells != 0 { break }
+    at += 16
+  }
+
+  for word in at..plane.size {
+    if plane[word] != 0 { return word }
+  }
+
+  none
 }

@@ -11,6 +11,8 @@ pub data Layout {
   layers: List<Layer>,
   // The layer of each object.
   layer_of: List<Layer>,
+  // The objects that the input moves.
+  players: List<Int>,
 }
 
 // Returns the index of a plane's first word.
@@ -73,6 +75,13 @@ pub fn Workspace.new(layout: Layout, board: [u64]) -> Workspace {
 
 // An edit through this isn't recorded in `touched`, so it has to be made to the board too.
 pub inline fn Workspace.objects(self) -> edit [u64] { @words[@margin..@margin + @object_words] }
+
+// Returns the cells of a word that are in any of some planes.
+pub inline fn Workspace.union(self, planes: [Int], word: Int) -> u64 {
+  var cells: u64 = 0
+  for plane in planes { cells |= @word(plane + word) }
+  cells
+}
 
 pub inline fn Workspace.word(self, index: Int) -> u64 { @words[@margin + index] }
 
