@@ -1,8 +1,9 @@
 // A rule, with any that are joined to it, which repeats until it has nothing left to change.
+import hint
 import ../language/rule { Rule }
 import ./footprint { Footprint }
 import ./grid { Grid }
-import ./pattern { Chosen, Pattern, expand }
+import ./pattern { Chosen, Pass, Pattern, expand }
 import ./search { Search }
 import ./workspace { Layout, Workspace }
 
@@ -30,18 +31,42 @@ pub inline fn Block.settle(
   edit footprint: Footprint,
   max_rounds: Int,
 ) -> Stop? {
+  match @round(edit space, edit chosen, edit footprint) {
+    :no_match => none
+    :canceled => :canceled
+    :rewrote => @repeat(edit space, edit chosen, edit footprint, max_rounds)
+  }
+}
+
+inline fn Block.round(
+  self,
+  edit space: Workspace,
+  edit chosen: Chosen,
+  edit footprint: Footprint,
+) -> Pass {
+  var pass = Pass.no_match
+  for pattern in @patterns {
+    match pattern.run(edit space, edit chosen, edit footprint) {
+      :no_match => {}
+      :rewrote => pass = :rewrote
+      :canceled => return :canceled
+    }
+  }
+
+  pass
+}
+
+// Carries on after a first round that changed something.
+fn Block.repeat(
+  self,
+  edit space: Workspace,
+  edit chosen: Chosen,
+  edit footprint: Footprint,
+  max_rounds: Int,
+) -> Stop? {
+  hint.no_inline()
   var rounds = 0, landmark = List<u64>()
   loop {
-    var has_changed = false
-    for pattern in @patterns {
-      match pattern.run(edit space, edit chosen, edit footprint) {
-        :no_match => {}
-        :rewrote => has_changed = true
-        :canceled => return :canceled
-      }
-    }
-
-    if not has_changed { return none }
     if rounds == max_rounds { return :out_of_rounds }
     rounds += 1
 
@@ -50,6 +75,12 @@ pub inline fn Block.settle(
     if rounds >= first_landmark {
       if space.is_at(landmark) { return :endless }
       if rounds.is_power_of_two() { landmark = space.landmark() }
+    }
+
+    match @round(edit space, edit chosen, edit footprint) {
+      :no_match => return none
+      :canceled => return :canceled
+      :rewrote => {}
     }
   }
 }

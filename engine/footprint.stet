@@ -19,8 +19,8 @@ pub type Footprint {
   pub readonly resting: u64 = 0,
   // These two are laid out like the workspace, with its margins.
   margin: Int = 0,
-  start: List<u64> = [],
-  known: List<u64> = [],
+  pub readonly start: List<u64> = [],
+  pub readonly known: List<u64> = [],
   // The bits that were read from each of the board's words, and those words in the order that they
   // were first read.
   pub readonly reads: List<u64> = [],
@@ -79,13 +79,6 @@ pub fn Footprint.has_read_most_of(self, plane: Int) -> Bool {
   read_count = @reads[plane..plane + @plane_size].sum(word => word.count_ones())
   known = @known[@margin + plane..@margin + plane + @plane_size]
   read_count > 64 * @plane_size - known.sum(word => word.count_ones()) - @spare_bits
-}
-
-// Returns the cells of a word that are known in all of some planes.
-pub inline fn Footprint.known_in(self, planes: [Int], word: Int) -> u64 {
-  var cells = u64.max_value()
-  for plane in planes { cells &= @known[@margin + plane + word] }
-  cells
 }
 
 // Returns which of the 64 bits at an offset from a word are known.

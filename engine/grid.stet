@@ -67,6 +67,29 @@ pub inline fn window(words: [u64], word: Int, offset: Offset) -> u64 {
   join(words[word + offset.words], words[word + offset.words + 1], offset.shift)
 }
 
+// A search looks at this many words at once, in a vector.
+pub const row_size = 8
+
+pub type Row = [u64; row_size]
+
+// Returns the windows for a row of words.
+pub inline fn windows(words: [u64], word: Int, offset: Offset) -> Row {
+  near = words[word + offset.words..][..row_size + 1]
+  var row = [u64(0); row_size]
+  for k in 0..row_size { row[k] = join(near[k], near[k + 1], offset.shift) }
+  row
+}
+
+// Returns a bit for each word of a row that isn't 0.
+pub inline fn occupied_words(row: Row) -> u8 {
+  var words: u8 = 0
+  for k in 0..row_size {
+    words |= if row[k] != 0 { u8(1) << k } else { 0 }
+  }
+
+  words
+}
+
 // Returns the 64 bits that start partway through `low` and go on into `high`.
 pub inline fn join(low: u64, high: u64, shift: Shift) -> u64 {
   claim every i in 0..64 {

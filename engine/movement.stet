@@ -13,7 +13,7 @@ type Lane {
 }
 
 // Layers don't block each other, so each has its own Movement.
-pub type Movement { object_planes: List<Int>, taken_plane: Int, lanes: List<Lane>, live_bits: u64 }
+pub type Movement { object_planes: List<Size>, taken_plane: Int, lanes: List<Lane>, live_bits: u64 }
 
 pub fn Movement.compile(grid: Grid, layout: Layout, index: Int) -> Movement {
   layer = layout.layers[index]
@@ -95,9 +95,10 @@ fn Movement.stop_losers(self, edit space: Workspace) {
 
 inline fn Movement.occupied(self, space: Workspace, word: Int, offset: Offset) -> u64 {
   var low: u64 = 0, high: u64 = 0
+  words = space.words[space.margin + word + offset.words..]
   for plane in @object_planes {
-    low |= space.word(plane + word + offset.words)
-    high |= space.word(plane + word + offset.words + 1)
+    low |= words[plane]
+    high |= words[plane + 1]
   }
 
   join(low, high, offset.shift)

@@ -1,4 +1,5 @@
 // One rule in one direction: a search, and the bits to write at each match.
+import hint
 import ../language/rule { Cell, Rule, Term }
 import ./footprint { Footprint }
 import ./grid { Direction, Grid, Offset, window }
@@ -39,7 +40,7 @@ pub fn expand(grid: Grid, layout: Layout, rule: Rule) -> List<Pattern> {
   var patterns = List<Pattern>()
   for direction in rule.directions {
     pattern = Pattern.compile(Placement.new(grid, layout, direction, rule.before), rule)
-    has_effect = pattern.cancels or not pattern.writes.is_empty()
+    has_effect = pattern.search.has_room() and (pattern.cancels or not pattern.writes.is_empty())
 
     // A rule about one cell is often the same in every direction, and once is then enough.
     is_repeat = pattern.size == 1 and patterns.last() == pattern
@@ -133,43 +134,47 @@ pub inline fn Pattern.run(
   edit chosen: Chosen,
   edit footprint: Footprint,
 ) -> Pass {
+  if @search.needs & ~space.live != 0 { return :no_match }
+  if footprint.is_recording and not @explain(space, edit footprint) { return :no_match }
   (from, to) = @search.words(space)
-  if from >= to { return :no_match }
-  if footprint.is_recording
-      and (@search.is_undisturbed(space, footprint) or not @explain(space, edit footprint)) {
-    return :no_match
-  }
-
-  for word in from..to {
-    matches = @search.matches(space, word)
-    if matches == 0 { continue }
-    if @cancels { return :canceled }
-    @choose(edit chosen, word, matches)
-  }
-
-  if chosen.words.is_empty() { return :no_match }
-  for word in chosen.words {
-    @rewrite(edit space, word, replace(edit chosen.plane[chosen.margin + word], 0))
-  }
-
-  chosen.words.clear()
+  (word, matches) = @search.next_matches(space, from, to)
+  if matches == 0 { return :no_match }
+  if @cancels { return :canceled }
+  @rewrite_all(edit space, edit chosen, word, matches, to)
   :rewrote
 }
 
 // Records the bits that a run would depend on, and returns whether there's a match.
-fn Pattern.explain(self, space: Workspace, edit footprint: Footprint) -> Bool {
-  if @cancels { return @search.explain_any(space, edit footprint) }
+inline fn Pattern.explain(self, space: Workspace, edit footprint: Footprint) -> Bool {
+  if @search.is_undisturbed(space, footprint) { return false }
+  if @cancels {
+    @search.explain_any(space, edit footprint)
+  } else {
+    @search.explain(space, edit footprint, @writes)
+  }
+}
 
-  var has_match = false
-  (from, to) = @search.words(space)
-  for word in from..to {
-    matches = @search.explain(space, edit footprint, word)
-    if matches == 0 { continue }
-    has_match = true
-    for write in @writes { footprint.read_bits(word, write.offset, matches) }
+// Carries on from the first word that has a match.
+fn Pattern.rewrite_all(
+  self,
+  edit space: Workspace,
+  edit chosen: Chosen,
+  first: Int,
+  first_matches: u64,
+  to: Int,
+) {
+  hint.no_inline()
+  var word = first, matches = first_matches
+  while matches != 0 {
+    @choose(edit chosen, word, matches)
+    (word, matches) = @search.next_matches(space, word + 1, to)
   }
 
-  has_match
+  for taken in chosen.words {
+    @rewrite(edit space, taken, replace(edit chosen.plane[chosen.margin + taken], 0))
+  }
+
+  chosen.words.clear()
 }
 
 // Goes through a word's matches in reading order, and keeps each that shares no cell with one that

@@ -5,14 +5,14 @@
 import ../language/names { Kind }
 import ../language/rule { Cell, Intention }
 import ./footprint { Footprint }
-import ./grid { Direction, Grid, Offset }
+import ./grid { Direction, Grid, Offset, Row, occupied_words, row_size, windows }
 import ./workspace { Layout, Workspace, live_bit }
 
 // Says that a bit is set or clear. The offset is for a match that's anchored at cell 0.
 pub data Fact { plane: Int, offset: Offset, is_set: Bool }
 
 // A fact, as part of a flat list of clauses. `flip` is all ones if the bit has to be clear.
-type Test { offset: Offset, flip: u64, ends_clause: Bool }
+type Test { plane: Size, offset: Offset, flip: u64, ends_clause: Bool }
 
 // Returns the anchors in a word for which the fact holds.
 inline fn Test.holds(self, space: Workspace, word: Int) -> u64 { space.bits(word, @offset) ^ @flip }
@@ -21,14 +21,12 @@ inline fn Test.holds(self, space: Workspace, word: Int) -> u64 { space.bits(word
 pub data Placement { grid: Grid, layout: Layout, direction: Direction, size: Int, anchor: Int }
 
 pub type Search {
-  // The places for the anchor that keep the whole row on the board.
+  // The places for the anchor that keep all of the cells on the board, and zeros to fill a Row.
   fits: List<u64>,
-  // The planes of the first clause, if that's about what the anchor's cell has to hold. Most words
-  // fail it, and it needs no shifts.
-  gate: List<Int>,
+  plane_size: Int,
   tests: List<Test>,
   // The intention planes that can't be empty if there's a match.
-  needs: u64,
+  pub readonly needs: u64,
   is_anchored_on_mover: Bool,
   // The planes of each thing that a match has to hold.
   kinds: List<List<Int>>,
@@ -134,7 +132,12 @@ pub fn Search.compile(placement: Placement, cells: [Cell], clauses: [List<Fact>]
   for clause in clauses {
     for index, fact in clause {
       flip = if fact.is_set { 0 } else { u64.max_value() }
-      tests.push(Test { offset: fact.offset, flip, ends_clause: index == clause.size - 1 })
+      tests.push(Test {
+        plane: fact.plane,
+        offset: fact.offset,
+        flip,
+        ends_clause: index == clause.size - 1,
+      })
 
       // A turn starts with no intentions, so it can't come true that one is absent.
       is_object = fact.plane < placement.layout.object_plane(placement.layout.object_count)
@@ -142,12 +145,12 @@ pub fn Search.compile(placement: Placement, cells: [Cell], clauses: [List<Fact>]
     }
   }
 
-  first = clauses.first() else []
-  is_gate = first.all(fact => fact.is_set and fact.offset == Offset(fact.plane * 64))
   ahead = placement.size - 1 - placement.anchor
+  var fits = placement.grid.cells_with_room(placement.direction, placement.anchor, ahead)
+  fits.grow_by(row_size - 1, 0)
   Search {
-    fits: placement.grid.cells_with_room(placement.direction, placement.anchor, ahead),
-    gate: if is_gate { first.map(fact => fact.plane) } else { [] },
+    fits,
+    plane_size: placement.layout.plane_size,
     tests,
     needs: placement.named_intentions(cells),
     is_anchored_on_mover: has_mover(cells[placement.anchor]),
@@ -175,41 +178,92 @@ pub fn Search.looks_everywhere(self, tracked: [Int]) -> Bool {
   not @is_anchored_on_mover and not @kinds.any(planes => planes.all(plane => tracked.has(plane)))
 }
 
+// Whether the board is large enough for a match. If it isn't, the search mustn't be run.
+pub fn Search.has_room(self) -> Bool { @fits.any(word => word != 0) }
+
 // Returns the range of words outside which there's no match.
 pub inline fn Search.words(self, space: Workspace) -> (Int, Int) {
-  if @needs & ~space.live != 0 { return (0, 0) }
-  if @is_anchored_on_mover { (space.active_from, space.active_to) } else { (0, @fits.size) }
+  if @is_anchored_on_mover { (space.active_from, space.active_to) } else { (0, @plane_size) }
 }
 
-// Returns the anchors of the matches in one word.
-pub inline fn Search.matches(self, space: Workspace, word: Int) -> u64 {
+// Returns the first word in a range that has a match, and the anchors of its matches. If there's no
+// such word, they're 0.
+pub inline fn Search.next_matches(self, space: Workspace, from: Int, to: Int) -> (Int, u64) {
+  if @plane_size == 1 {
+    return (0, if from < 1 { @matches_in_one_word(space) } else { 0 })
+  }
+
+  word = if from < to - 1 { @next_word(space, from, to) } else { from }
+  (word, if word < to { @matches(space, word) } else { 0 })
+}
+
+inline fn Search.matches(self, space: Workspace, word: Int) -> u64 {
   var found = @fits[word], clause: u64 = 0
-  if not @gate.is_empty() { found &= space.union(@gate, word) }
-  if found == 0 { return 0 }
-  for check in @tests[@gate.size..] {
+  for check in @tests {
     clause |= check.holds(space, word)
     if check.ends_clause {
-      found &= clause
-      if found == 0 { return 0 }
-      clause = 0
+      (found, clause) = (found & clause, 0)
+      if found == 0 { break }
     }
   }
 
   found
 }
 
-pub inline fn Search.has_match(self, space: Workspace) -> Bool {
-  (from, to) = @words(space)
-  for word in from..to {
-    if @matches(space, word) != 0 { return true }
+// Where a plane is one word, a rotation shifts it either way, and `fits` masks off what wraps
+// around.
+inline fn Search.matches_in_one_word(self, space: Workspace) -> u64 {
+  planes = space.words[space.margin..]
+  var found = @fits[0], clause: u64 = 0
+  for check in @tests {
+    clause |= planes[check.plane].rotate_right(check.offset.shift) ^ check.flip
+    if check.ends_clause {
+      (found, clause) = (found & clause, 0)
+      if found == 0 { break }
+    }
   }
 
-  false
+  found
+}
+
+// Does the same tests on a row of words at once, and returns the first word that passes, or `to`.
+simd fn Search.next_word(self, space: Workspace, from: Int, to: Int) -> Int {
+  var word = from
+  while word < to {
+    var found = @fits_row(word), clause = [u64(0); row_size], words: u8 = 0xff
+    for check in @tests {
+      bits = windows(space.words, space.margin + word, check.offset)
+      for k in 0..row_size { clause[k] |= bits[k] ^ check.flip }
+      if check.ends_clause {
+        for k in 0..row_size { (found[k], clause[k]) = (found[k] & clause[k], 0) }
+        words = occupied_words(found)
+        if words == 0 { break }
+      }
+    }
+
+    if @tests.is_empty() { words = occupied_words(found) }
+    if words != 0 { return word + words.trailing_zeros() }
+    word += row_size
+  }
+
+  to
+}
+
+inline fn Search.fits_row(self, word: Int) -> Row {
+  fits = @fits[word..][..row_size]
+  var row = [u64(0); row_size]
+  for k in 0..row_size { row[k] = fits[k] }
+  row
+}
+
+pub inline fn Search.has_match(self, space: Workspace) -> Bool {
+  (from, to) = @words(space)
+  @next_matches(space, from, to).1 != 0
 }
 
 // Does the same for a search of one cell that names no intention, on a board that has no margins.
 pub inline fn Search.has_cell(self, board: [u64]) -> Bool {
-  for word, fits in @fits {
+  for word, fits in @fits[..@plane_size] {
     var found = fits, clause: u64 = 0
     for check in @tests {
       clause |= board[word + check.offset.words] ^ check.flip
@@ -227,13 +281,23 @@ pub inline fn Search.is_undisturbed(self, space: Workspace, footprint: Footprint
   footprint.resting & @watch_bit != 0 and space.changed & @inputs == 0
 }
 
-// Returns the matches in a word, and records enough of the board to show that there are no others.
-pub inline fn Search.explain(self, space: Workspace, edit footprint: Footprint, word: Int) -> u64 {
-  suspects = @suspects(space, footprint, word)
-  if suspects == 0 { return 0 }
-  matches = @explain_misses(space, edit footprint, word, suspects)
-  if matches != 0 { @explain_matches(space, edit footprint, word, matches) }
-  matches
+// Returns whether there's a match, and records enough of the board to show where they all are. The
+// bits at the offsets in `writes` from each are recorded too.
+pub fn Search.explain(self, space: Workspace, edit footprint: Footprint, writes: [Fact]) -> Bool {
+  var has_match = false
+  var (from, to) = @words(space)
+  while from < to {
+    (word, suspects) = @next_suspects(space, footprint, from, to)
+    if suspects == 0 { break }
+    from = word + 1
+    matches = @explain_misses(space, edit footprint, word, suspects)
+    if matches == 0 { continue }
+    has_match = true
+    @explain_matches(space, edit footprint, word, matches)
+    for write in writes { footprint.read_bits(word, write.offset, matches) }
+  }
+
+  has_match
 }
 
 // Returns whether there's a match, and records enough of the board to show it.
@@ -241,20 +305,15 @@ pub fn Search.explain_any(self, space: Workspace, edit footprint: Footprint) -> 
   if @is_undisturbed(space, footprint) { return false }
   if footprint.matching & @watch_bit != 0 and @keeps_matches(space, footprint) { return true }
   (from, to) = @words(space)
-  for word in from..to {
-    matches = @matches(space, word)
-    if matches == 0 { continue }
-    @explain_matches(space, edit footprint, word, u64(1) << matches.trailing_zeros())
-    return true
-  }
-
-  for word in from..to { _ = @explain(space, edit footprint, word) }
-  false
+  (word, matches) = @next_matches(space, from, to)
+  if matches == 0 { return @explain(space, edit footprint, []) }
+  @explain_matches(space, edit footprint, word, u64(1) << matches.trailing_zeros())
+  true
 }
 
 // Whether it's known that the turn hasn't spoiled any match that there was before it.
 fn Search.keeps_matches(self, space: Workspace, footprint: Footprint) -> Bool {
-  for word, fits in @fits {
+  for word, fits in @fits[..@plane_size] {
     var spoiled: u64 = 0, possible = fits, clause: u64 = 0
     for check in @tests {
       held = footprint.start_bits(word, check.offset) ^ check.flip
@@ -282,35 +341,44 @@ fn Search.explain_matches(
   }
 }
 
-// Returns the anchors in a word that could match, for all that's known. One can't if a clause is
-// known to fail, or if it didn't match before the turn and no fact has come true since.
-inline fn Search.suspects(self, space: Workspace, footprint: Footprint, word: Int) -> u64 {
-  var anchors = @fits[word], clause: u64 = 0
-  if not @gate.is_empty() {
-    anchors &= space.union(@gate, word) | ~footprint.known_in(@gate, word)
-  }
-
-  if anchors == 0 { return 0 }
-  if footprint.resting & @watch_bit != 0 {
-    var come_true: u64 = 0
+// Like `next_matches`, for the places that could match for all that's known. One can't if a clause
+// is known to fail, or if it didn't match before the turn and no fact has come true since.
+simd fn Search.next_suspects(
+  self,
+  space: Workspace,
+  footprint: Footprint,
+  from: Int,
+  to: Int,
+) -> (Int, u64) {
+  anywhere = if footprint.resting & @watch_bit != 0 { 0 } else { u64.max_value() }
+  var word = from
+  while word < to {
+    var found = @fits_row(word), clause = [u64(0); row_size], come_true = [anywhere; row_size]
     for check in @tests {
-      come_true |= check.holds(space, word)
-        & ~(footprint.start_bits(word, check.offset) ^ check.flip)
+      now = windows(space.words, space.margin + word, check.offset)
+      start = windows(footprint.start, space.margin + word, check.offset)
+      known = windows(footprint.known, space.margin + word, check.offset)
+      for k in 0..row_size {
+        clause[k] |= (now[k] ^ check.flip) | ~known[k]
+        come_true[k] |= (now[k] ^ check.flip) & (now[k] ^ start[k])
+      }
+
+      if check.ends_clause {
+        for k in 0..row_size { (found[k], clause[k]) = (found[k] & clause[k], 0) }
+        if occupied_words(found) == 0 { break }
+      }
     }
 
-    anchors &= come_true
-    if anchors == 0 { return 0 }
-  }
-
-  for check in @tests[@gate.size..] {
-    clause |= check.holds(space, word) | ~footprint.known_bits(word, check.offset)
-    if check.ends_clause {
-      (anchors, clause) = (anchors & clause, 0)
-      if anchors == 0 { return 0 }
+    for k in 0..row_size { found[k] &= come_true[k] }
+    words = occupied_words(found)
+    if words != 0 {
+      return (word + words.trailing_zeros(), found[words.trailing_zeros()])
     }
+
+    word += row_size
   }
 
-  anchors
+  (to, 0)
 }
 
 // A place that doesn't match depends on the first clause that fails. Returns those that do match.

@@ -165,7 +165,7 @@ fn Program.steer(self, edit space: Workspace, direction: Direction) {
 }
 
 // Returns the first word that isn't empty, at or after `from`.
-simd fn next_occupied(plane: [u64], from: Size) -> Int? {
+inline fn next_occupied(plane: [u64], from: Size) -> Int? {
   var at = from
   while at + 16 <= plane.size {
     var cells: u64 = 0

@@ -1,7 +1,7 @@
 // The planes that a turn works on. They're a copy of the board, followed by the intentions, so a
 // turn that's given up never touches the board itself.
 import ../language/names { Layer }
-import ./grid { Direction, Offset, split, window }
+import ./grid { Direction, Offset, row_size, split, window }
 
 // Where each plane is: one for each object, and then five for each layer.
 pub data Layout {
@@ -63,8 +63,8 @@ pub type Workspace {
 }
 
 pub fn Workspace.new(layout: Layout, board: [u64]) -> Workspace {
-  // Nothing looks farther than from one side of the board to the other.
-  margin = layout.plane_size + 1
+  // Nothing looks farther than from one side of the board to the other, and then a row of words.
+  margin = layout.plane_size + row_size
   size = (layout.object_count + 5 * layout.layers.size) * layout.plane_size
   var words = List.filled(size + 2 * margin, u64(0))
   words[margin..margin + board.size].copy_from(board)
@@ -75,13 +75,6 @@ pub fn Workspace.new(layout: Layout, board: [u64]) -> Workspace {
 
 // An edit through this isn't recorded in `touched`, so it has to be made to the board too.
 pub inline fn Workspace.objects(self) -> edit [u64] { @words[@margin..@margin + @object_words] }
-
-// Returns the cells of a word that are in any of some planes.
-pub inline fn Workspace.union(self, planes: [Int], word: Int) -> u64 {
-  var cells: u64 = 0
-  for plane in planes { cells |= @word(plane + word) }
-  cells
-}
 
 pub inline fn Workspace.word(self, index: Int) -> u64 { @words[@margin + index] }
 
