@@ -57,10 +57,8 @@ pub fn Footprint.end(edit self) { @is_recording = false }
 pub fn Footprint.assume(edit self, index: Int, mask: u64) {
   @known[@margin + index] |= mask
   present = @start[@margin + index] & mask
-  if present == 0 { return }
-  layer = @layer_of[index / @plane_size]
-  for object in layer.first..layer.end {
-    @known[@margin + object * @plane_size + index % @plane_size] |= present
+  if present != 0 {
+    @rule_out_others(@layer_of[index / @plane_size], index % @plane_size, present)
   }
 }
 
@@ -71,7 +69,16 @@ pub fn Footprint.assume_matching(edit self, watched: u64, matching: u64) {
 
 // Takes a whole plane as given.
 pub fn Footprint.assume_plane(edit self, plane: Int) {
-  for index in plane..plane + @plane_size { @assume(index, u64.max_value()) }
+  layer = @layer_of[plane / @plane_size]
+  for word in 0..@plane_size {
+    @known[@margin + plane + word] = u64.max_value()
+    present = @start[@margin + plane + word]
+    if present != 0 { @rule_out_others(layer, word, present) }
+  }
+}
+
+inline fn Footprint.rule_out_others(edit self, layer: Layer, word: Int, present: u64) {
+  for object in layer.first..layer.end { @known[@margin + object * @plane_size + word] |= present }
 }
 
 // Whether the turn read more of a plane than it left unknown.

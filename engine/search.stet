@@ -287,7 +287,12 @@ pub fn Search.explain(self, space: Workspace, edit footprint: Footprint, writes:
   var has_match = false
   var (from, to) = @words(space)
   while from < to {
-    (word, suspects) = @next_suspects(space, footprint, from, to)
+    (word, suspects) = if @plane_size == 1 {
+      (0, @suspects_in_one_word(space, footprint))
+    } else {
+      @next_suspects(space, footprint, from, to)
+    }
+
     if suspects == 0 { break }
     from = word + 1
     matches = @explain_misses(space, edit footprint, word, suspects)
@@ -350,7 +355,7 @@ simd fn Search.next_suspects(
   from: Int,
   to: Int,
 ) -> (Int, u64) {
-  anywhere = if footprint.resting & @watch_bit != 0 { 0 } else { u64.max_value() }
+  anywhere = @anywhere(footprint)
   var word = from
   while word < to {
     var found = @fits_row(word), clause = [u64(0); row_size], come_true = [anywhere; row_size]
@@ -379,6 +384,27 @@ simd fn Search.next_suspects(
   }
 
   (to, 0)
+}
+
+inline fn Search.suspects_in_one_word(self, space: Workspace, footprint: Footprint) -> u64 {
+  var found = @fits[0], clause: u64 = 0, come_true = @anywhere(footprint)
+  for check in @tests {
+    at = space.margin + check.plane
+    holds = space.words[at] ^ check.flip
+    clause |= (holds | ~footprint.known[at]).rotate_right(check.offset.shift)
+    come_true |= (holds & (space.words[at] ^ footprint.start[at])).rotate_right(check.offset.shift)
+    if check.ends_clause {
+      (found, clause) = (found & clause, 0)
+      if found == 0 { break }
+    }
+  }
+
+  found & come_true
+}
+
+// Returns all ones, unless a match can only be where a fact has come true.
+inline fn Search.anywhere(self, footprint: Footprint) -> u64 {
+  if footprint.resting & @watch_bit != 0 { 0 } else { u64.max_value() }
 }
 
 // A place that doesn't match depends on the first clause that fails. Returns those that do match.

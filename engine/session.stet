@@ -14,7 +14,7 @@ import ./workspace { Workspace }
 // How much to spend on shortcuts. None of this changes an answer.
 pub data Budget {
   // The turns to play first, so that a short game doesn't pay for shortcuts that it won't use.
-  warm_up: Int = 32,
+  warm_up: Int = 1000,
   // When they take more than this, they're all forgotten.
   bytes: Int = 8 << 20,
   // Each time that this many have been made, they're set aside for a while if they seldom helped.
@@ -200,7 +200,7 @@ fn Session.make_shortcut(edit self, input: Input) -> Shortcut {
 
 // Making a shortcut costs a few turns, so a game that keeps needing new ones is better off without.
 fn Session.end_trial(edit self) {
-  if @hits < 2 * @misses {
+  if @hits < 3 * @misses {
     @set_shortcuts_aside()
     @pause = @next_pause
     @next_pause *= 2

@@ -125,7 +125,7 @@ test "the benchmark's games play the same with shortcuts" {
     sokoban
   }
 
-  var pair = Pair.new(rules, level.utf8_lossy(), Budget {}), rng = random.new(1)
+  var pair = Pair.new(rules, level.utf8_lossy(), Budget { warm_up: 32 }), rng = random.new(1)
   pair.wander(edit rng, 5000, (edit _rng, edit _position) => {})
   expect pair.fast.hits > pair.fast.misses
 }
@@ -193,7 +193,7 @@ test "rules and goals beyond the 64 that are watched still apply" {
 
 test "a guard who moves by himself comes to be tracked, and crates don't" {
   (_, level) = levels.first_where(file => file.0 == "vault-large.level") else panic("it's there")
-  var pair = Pair.new(vault, level.utf8_lossy(), Budget {}), rng = random.new(1)
+  var pair = Pair.new(vault, level.utf8_lossy(), Budget { warm_up: 32 }), rng = random.new(1)
   pair.wander(edit rng, 2000, (edit _rng, edit _position) => {})
   objects = Definition.parse(vault).names.objects
   tracked = pair.fast.givens.tracked.map(plane => objects[plane / 5])

@@ -21,17 +21,27 @@ fn changed_words(before: World, after: World) -> Int {
   words.size
 }
 
+// Tries every input many times over, as a solver does, so that later turns take shortcuts.
+fn warm_up(edit game: Game) {
+  for _ in 0..210 {
+    for input in Input.all {
+      if game.step(input) is :changed | :won { expect game.undo() }
+    }
+  }
+}
+
 // Plays a made-up game both ways, and returns the outcome of each turn. A cell with two objects on
 // one layer has no symbol, so it would be drawn as "?", which the model never draws.
-fn play_both(seed: Int) -> List<Outcome> {
+fn play_both(seed: Int, is_warm: Bool = false) -> List<Outcome> {
   var rng = random.new(seed), outcomes = List<Outcome>()
   puzzle = any_puzzle(edit rng)
   var world = any_world(edit rng), past = List<(World, Int)>()
   if rng.chance(0.4) { keep_one_player(edit rng, puzzle, edit world) }
   rules = Rules.parse(puzzle_text(puzzle, [0, 15][rng.below(2)]))
   var game = Game.new(rules, world_text(world), max_rounds)
-  for _ in 0..8 {
-    if rng.chance(0.2) {
+  if is_warm { warm_up(edit game) }
+  for _ in 0..if is_warm { 40 } else { 8 } {
+    if rng.chance(if is_warm { 0.45 } else { 0.2 }) {
       expect game.undo() == not past.is_empty()
       if past.pop() is some((earlier, _)) { world = earlier }
     } else {
@@ -74,4 +84,9 @@ test "the made-up games reach every outcome, and agree with the model" {
   }
 
   expect Outcome.all.all(outcome => counts.has(outcome))
+}
+
+test "a game that's been played for long enough to have shortcuts agrees with the model" {
+  set_time_limit(120s)
+  for seed in 0..100 { _ = play_both(seed, is_warm: true) }
 }

@@ -58,7 +58,7 @@ test "a turn adds one exact record or none, and undo takes it off, however long 
     goal some Crate on Target
     """
   var game = start(rules, "P.C.t .B.~~ t.C.."), rng = random.new(each(0..4))
-  for _ in 0..100 {
+  for _ in 0..400 {
     for input in Input.all { try_and_take_back(edit game, input) }
     _ = game.step(Input.all[rng.below(4)])
   }
