@@ -1,5 +1,10 @@
-// The planes that shortcuts take as given, and so never check. Whenever these change, the shortcuts
-// have to be forgotten. A plane only goes from scenery to checked to tracked, so that's rare.
+// What shortcuts take as given about each plane, and so never check. Whenever that changes, the
+// shortcuts have to be forgotten. A plane only goes down this list, so that's rare.
+// - *Scenery*, such as a wall, hasn't been seen to change.
+// - A *fading* plane, such as the keys', hasn't been seen to have a cell that it didn't start with.
+// - A *checked* plane has nothing given.
+// - A *tracked* plane is part of the situation. Those are the players', and any that turns often
+//   depend on all of, such as that of a guard who moves by himself.
 import ./footprint { Footprint }
 import ./turn { Program }
 import ./workspace { Layout }
@@ -8,14 +13,14 @@ import ./workspace { Layout }
 const sample_size = 128
 
 pub type Givens {
-  // The planes that haven't been seen to change, such as the walls', and a board that has them.
   scenery: List<Int>,
-  pub readonly scenery_bits: u64,
-  board: List<u64>,
-  // The planes that are part of a situation. They're the players', and any that turns often depend
-  // on all of, such as that of a guard who moves by himself.
-  pub readonly tracked: List<Int>,
+  fading: List<Int> = [],
   checked: List<Checked> = [],
+  pub readonly tracked: List<Int>,
+  // The `plane_bit`s of the scenery and the fading planes.
+  fixed_bits: u64,
+  // The board that the level started with.
+  start: List<u64>,
   sampled: Int = 0,
   plane_size: Int,
 }
@@ -28,27 +33,45 @@ pub fn Givens.new(program: Program, board: [u64]) -> Givens {
   var scenery = List.filled_by(program.layout.object_count, n => program.layout.object_plane(n))
   scenery.retain(plane => not tracked.has(plane))
   Givens {
-    scenery_bits: program.layout.plane_bits(scenery),
+    fixed_bits: program.layout.plane_bits(scenery),
     scenery,
-    board: copy board,
     tracked,
+    start: copy board,
     plane_size: program.layout.plane_size,
   }
 }
 
-// Drops the scenery that's different on a board, and returns whether there was any.
-pub fn Givens.drop_changed_scenery(edit self, layout: Layout, board: [u64]) -> Bool {
-  count = @checked.size
-  for at in reverse 0..@scenery.size {
-    plane = @scenery[at]
-    if board[plane..plane + @plane_size] != @board[plane..plane + @plane_size] {
-      @checked.push(Checked { plane: @scenery.remove(at) })
-    }
+// Whether they're true of a board, which only differs in the `changed` planes from one that they're
+// true of.
+pub inline fn Givens.hold_for(self, board: [u64], changed: u64) -> Bool {
+  changed & @fixed_bits == 0
+    or (@scenery.all(plane => @is_unchanged(board, plane))
+      and not @fading.any(plane => @has_grown(board, plane)))
+}
+
+fn Givens.is_unchanged(self, board: [u64], plane: Int) -> Bool {
+  board[plane..plane + @plane_size] == @start[plane..plane + @plane_size]
+}
+
+fn Givens.has_grown(self, board: [u64], plane: Int) -> Bool {
+  for index in plane..plane + @plane_size {
+    if board[index] & ~@start[index] != 0 { return true }
   }
 
-  if @checked.size == count { return false }
-  @scenery_bits = layout.plane_bits(@scenery)
-  true
+  false
+}
+
+// Gives up what isn't true of a board.
+pub fn Givens.weaken(edit self, layout: Layout, board: [u64]) {
+  for at in reverse 0..@scenery.size {
+    if not @is_unchanged(board, @scenery[at]) { @fading.push(@scenery.remove(at)) }
+  }
+
+  for at in reverse 0..@fading.size {
+    if @has_grown(board, @fading[at]) { @checked.push(Checked { plane: @fading.remove(at) }) }
+  }
+
+  @fixed_bits = layout.plane_bits(@scenery + @fading)
 }
 
 // Adds a turn to the sample, and returns whether that led to another plane being tracked.
@@ -73,4 +96,7 @@ pub fn Givens.sample(edit self, footprint: Footprint) -> Bool {
 pub fn Givens.assume(self, edit footprint: Footprint) {
   for plane in @scenery { footprint.assume_plane(plane) }
   for plane in @tracked { footprint.assume_plane(plane) }
+  for plane in @fading {
+    for index in plane..plane + @plane_size { footprint.assume(index, ~@start[index]) }
+  }
 }

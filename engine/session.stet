@@ -124,7 +124,7 @@ pub fn Session.load(edit self, position: [u64]) fails BadPosition {
   @workspace.objects().copy_from(position)
   @taken.clear()
   @taken_words = 0
-  if @situation == unknown or changed & @givens.scenery_bits != 0 {
+  if @situation == unknown or not @givens.hold_for(position, changed) {
     @situation = unknown
   } else {
     @situation = @situations.find_near(@situation, changed, @program, @workspace)
@@ -141,7 +141,7 @@ fn Session.step_slowly(edit self, input: Input) -> Outcome {
 
   if @shortcuts.bytes() + @situations.bytes() > @budget.bytes { @forget_shortcuts() }
   if @situation == unknown {
-    @check_scenery()
+    @check_givens()
     @situation = @situations.locate(@program, @workspace)
     @shortcuts.make_room(@situation)
     if @shortcuts.find(@board.words, @situation, input) is some(found) {
@@ -152,12 +152,14 @@ fn Session.step_slowly(edit self, input: Input) -> Outcome {
   @misses += 1
   outcome = @take_shortcut(@make_shortcut(input))
   if @givens.sample(@footprint) { @forget_shortcuts() }
-  @check_scenery()
+  @check_givens()
   outcome
 }
 
-fn Session.check_scenery(edit self) {
-  if @givens.drop_changed_scenery(@program.layout, @board.words) { @forget_shortcuts() }
+fn Session.check_givens(edit self) {
+  if @givens.hold_for(@board.words, u64.max_value()) { return }
+  @givens.weaken(@program.layout, @board.words)
+  @forget_shortcuts()
 }
 
 fn Session.run_rules(edit self, input: Input) -> Outcome {

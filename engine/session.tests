@@ -223,3 +223,11 @@ test "a load that only checks what differs refuses the same positions, for the s
 
   expect faults.size == 3
 }
+
+test "a key that has only been taken is still noticed when a load puts it somewhere new" {
+  rules = "layer Key\nlayer Player\nplayer Player\nsymbol @ = Player\nsymbol k = Key\n"
+  var pair = Pair.new("{rules}late [ Player Key ] -> [ Player ]", "k@.", Budget { warm_up: 0 })
+  for input in [Input.left, :right, :right, :left] { expect pair.step(input) }
+  pair.load([0b100, 0b010])
+  expect pair.step(:right) and pair.fast.position() == [0, 0b100]
+}
