@@ -113,22 +113,28 @@ fn Session.undo_slowly(edit self) -> Bool {
 // much like its last, so this only looks at what differs if it can.
 pub fn Session.load(edit self, position: [u64]) fails BadPosition {
   if position.size != @board.words.size { fail BadPosition.wrong_size }
-  var changed = u64.max_value()
   if @situation == unknown {
     check(@program.layout, position)
   } else {
-    changed = check_changes(@program.layout, @board.words, position)
+    @situation = @situation_of(position, check_changes(@program.layout, @board.words, position))
   }
 
   @board.restart(position)
-  @workspace.objects().copy_from(position)
   @taken.clear()
   @taken_words = 0
-  if @situation == unknown or not @givens.hold_for(position, changed) {
-    @situation = unknown
-  } else {
-    @situation = @situations.find_near(@situation, changed, @program, @workspace)
+  if @situation == unknown { @workspace.objects().copy_from(position) }
+}
+
+// Looks up a position that differs from the board in the `changed` planes.
+inline fn Session.situation_of(edit self, position: [u64], changed: u64) -> Situation {
+  if not @givens.hold_for(position, changed) { return unknown }
+  var matching = @situations.matching(@situation)
+  if changed & @situations.inputs != 0 {
+    @workspace.objects().copy_from(position)
+    matching = @situations.survey(@program, @workspace, matching, changed)
   }
+
+  @situations.find(position, matching)
 }
 
 fn Session.step_slowly(edit self, input: Input) -> Outcome {

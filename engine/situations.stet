@@ -20,6 +20,8 @@ pub type Situations {
   tracked_words: List<u16>,
   // The `watch_bit`s of the searches that still need watching, given what's tracked.
   pub readonly watched: u64,
+  // The `plane_bit`s of the planes that those read.
+  pub readonly inputs: u64,
   entries: List<Entry> = [Entry { matching: 0, hash: 0, end: 0 }],
   addresses: List<u32> = [],
   // The size is a power of two, and at least half are `unknown`.
@@ -27,16 +29,19 @@ pub type Situations {
 }
 
 pub fn Situations.new(program: Program, tracked: [Int]) -> Situations {
-  var tracked_words = List<u16>(), watched: u64 = 0
+  var tracked_words = List<u16>(), watched: u64 = 0, inputs: u64 = 0
   for plane in tracked {
     for index in plane..plane + program.layout.plane_size { tracked_words.push(u16(index)) }
   }
 
   for search in program.watched {
-    if search.looks_everywhere(tracked) { watched |= search.watch_bit }
+    if search.looks_everywhere(tracked) {
+      watched |= search.watch_bit
+      inputs |= search.inputs
+    }
   }
 
-  Situations { tracked_words, watched }
+  Situations { tracked_words, watched, inputs }
 }
 
 pub fn Situations.bytes(self) -> Int { 16 * @entries.size + 4 * (@addresses.size + @slots.size) }
@@ -48,17 +53,9 @@ pub fn Situations.locate(edit self, program: Program, space: Workspace) -> Situa
   @number(space.objects(), @survey(program, space, 0, u64.max_value()))
 }
 
-// Does the same for a workspace that only differs in the `changed` planes from one in another
-// situation. Returns `unknown` if this one hasn't come up before.
-pub inline fn Situations.find_near(
-  self,
-  other: Situation,
-  changed: u64,
-  program: Program,
-  space: Workspace,
-) -> Situation {
-  board = space.objects()
-  @find(board, @key(board, @survey(program, space, @matching(other), changed)))
+// Returns the situation that a board is in, or `unknown` if that hasn't come up before.
+pub inline fn Situations.find(self, board: [u64], matching: u64) -> Situation {
+  @look_up(board, @key(board, matching))
 }
 
 // Returns the situation that a turn has led to, and adds what that depends on to its footprint.
@@ -79,7 +76,7 @@ pub fn Situations.locate_after(
 }
 
 // Brings a set of matching searches up to date, after some planes have changed.
-inline fn Situations.survey(
+pub inline fn Situations.survey(
   self,
   program: Program,
   space: Workspace,
@@ -112,7 +109,7 @@ inline fn Situations.key(self, board: [u64], matching: u64) -> Key {
   }
 }
 
-inline fn Situations.find(self, board: [u64], key: Key) -> Situation {
+inline fn Situations.look_up(self, board: [u64], key: Key) -> Situation {
   var slot = Int(key.hash)
   loop {
     situation = @slots[slot & (@slots.size - 1)]
@@ -130,7 +127,7 @@ inline fn Situations.describes(self, situation: Situation, board: [u64], key: Ke
 
 fn Situations.number(edit self, board: [u64], matching: u64) -> Situation {
   key = @key(board, matching)
-  found = @find(board, key)
+  found = @look_up(board, key)
   if found != unknown { return found }
 
   for index in @tracked_words {
