@@ -231,3 +231,8 @@ test "a key that has only been taken is still noticed when a load puts it somewh
   pair.load([0b100, 0b010])
   expect pair.step(:right) and pair.fast.position() == [0, 0b100]
 }
+
+test "a rule that reads no plane still matches" {
+  var pair = Pair.new("{gems}\n[ | ] -> cancel", "@.", Budget { warm_up: 0 })
+  expect not pair.step(:right)
+}

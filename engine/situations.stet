@@ -50,7 +50,12 @@ pub fn Situations.matching(self, situation: Situation) -> u64 { @entries[situati
 
 // Returns the situation that a workspace is in, between turns.
 pub fn Situations.locate(edit self, program: Program, space: Workspace) -> Situation {
-  @number(space.objects(), @survey(program, space, 0, u64.max_value()))
+  var matching: u64 = 0
+  for search in program.watched {
+    if @watched & search.watch_bit != 0 and search.has_match(space) { matching |= search.watch_bit }
+  }
+
+  @number(space.objects(), matching)
 }
 
 // Returns the situation that a board is in, or `unknown` if that hasn't come up before.
