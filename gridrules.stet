@@ -44,13 +44,23 @@ pub fn Game.new(rules: Rules, drawing: Str, max_rounds: Size = default_max_round
 }
 
 // Plays one turn.
-pub fn Game.step(edit self, input: Input) -> Outcome { @session.step(input) }
+pub fn Game.step(edit self, input: Input) -> Outcome {
+  claim @undo_depth() == (old self).undo_depth() + Int(result is :changed | :won)
+  claim result is :changed | :won or @position() == (old self).position()
+
+  @session.step(input)
+}
 
 // Returns whether the board meets the goal.
 pub fn Game.is_won(self) -> Bool { @session.is_won() }
 
 // Takes back the last turn that changed the board. Returns false if there's none.
-pub fn Game.undo(edit self) -> Bool { @session.undo() }
+pub fn Game.undo(edit self) -> Bool {
+  claim result == ((old self).undo_depth() > 0)
+  claim @undo_depth() == (old self).undo_depth() - Int(result)
+
+  @session.undo()
+}
 
 // Returns how many turns can be undone.
 pub fn Game.undo_depth(self) -> Int { @session.turn_count() }

@@ -1,7 +1,7 @@
 // The position between turns, which is a plane for each object, and the way back from it.
 
 // What a word held before a turn changed it.
-type Change { index: Int, word: u64 }
+pub data Change { index: Int, word: u64 }
 
 pub type Board {
   pub readonly words: List<u64>,
@@ -15,9 +15,15 @@ pub fn Board.new(take words: List<u64>) -> Board { Board { words } }
 pub fn Board.turn_count(self) -> Int { @turn_starts.size }
 pub fn Board.change_count(self) -> Int { @changes.size }
 
-// Changes a word without recording it. The caller has to flip it back before the board's own record
-// is used.
+// Changes a word without recording it. The caller has to flip it back, or `record` the turn, before
+// the board's own record is used.
 pub inline fn Board.flip(edit self, index: Int, bits: u64) { @words[index] ^= bits }
+
+// Puts a turn on record that was made with `flip`. The words stay as they are.
+pub fn Board.record(edit self, changes: [Change]) {
+  @turn_starts.push(@changes.size)
+  @changes.extend(changes)
+}
 
 // Starts again from another position, with nothing to undo.
 pub fn Board.restart(edit self, words: [u64]) {

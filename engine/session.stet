@@ -1,7 +1,7 @@
 // One level that's being played. A turn takes a shortcut if it has one. Otherwise the rules are
 // run, and a shortcut is made of what they did.
 import hint
-import ./board { Board }
+import ./board { Board, Change }
 import ./footprint { Footprint }
 import ./givens { Givens }
 import ./pattern { Chosen }
@@ -238,19 +238,17 @@ fn Session.forget_situation(edit self) {
   @situation = unknown
 }
 
-// Has the board keep its own record of the shortcuts that led to it, by going back and forth.
+// Has the board keep its own record of the shortcuts that led to it, by replaying them on a copy.
 fn record_taken(edit board: Board, shortcuts: Shortcuts, taken: [Taken]) {
-  for past in taken { _ = shortcuts.apply(past.shortcut, edit board) }
+  claim board.words == old board.words
+    and board.turn_count() == (old board).turn_count() + taken.size
 
-  var edited = copy board.words, touched = List<Int>()
+  var replay = Board.new(board.words)
+  for past in taken { _ = shortcuts.apply(past.shortcut, edit replay) }
   for past in taken {
-    touched.clear()
-    for flip in shortcuts.flips(past.shortcut) {
-      edited[flip.index] ^= flip.bits
-      touched.push(flip.index)
-    }
-
-    _ = board.commit(edited, touched)
+    flips = shortcuts.flips(past.shortcut)
+    board.record(flips.map(flip => Change { index: flip.index, word: replay.words[flip.index] }))
+    _ = shortcuts.apply(past.shortcut, edit replay)
   }
 }
 
