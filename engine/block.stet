@@ -1,5 +1,4 @@
 // A rule, with any that are joined to it, which repeats until it has nothing left to change.
-import hint
 import ../language/rule { Rule }
 import ./footprint { Footprint }
 import ./grid { Grid }
@@ -64,7 +63,6 @@ fn Block.repeat(
   edit footprint: Footprint,
   max_rounds: Int,
 ) -> Stop? {
-  hint.no_inline()
   var rounds = 0, landmark = List<u64>()
   loop {
     if rounds == max_rounds { return :out_of_rounds }

@@ -1,5 +1,4 @@
 // One rule in one direction: a search, and the bits to write at each match.
-import hint
 import ../language/rule { Cell, Rule, Term }
 import ./footprint { Footprint }
 import ./grid { Direction, Grid, Offset, window }
@@ -163,7 +162,6 @@ fn Pattern.rewrite_all(
   first_matches: u64,
   to: Int,
 ) {
-  hint.no_inline()
   var word = first, matches = first_matches
   while matches != 0 {
     @choose(edit chosen, word, matches)

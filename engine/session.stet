@@ -1,6 +1,5 @@
 // One level that's being played. A turn takes a shortcut if it has one. Otherwise the rules are
 // run, and a shortcut is made of what they did.
-import hint
 import ./board { Board, Change }
 import ./footprint { Footprint }
 import ./givens { Givens }
@@ -76,9 +75,7 @@ pub fn Session.change_count(self) -> Int { @board.change_count() + @taken_words 
 
 pub fn Session.is_won(self) -> Bool { @program.is_won(@board.words) }
 
-// This and `undo` are slower inlined, since they crowd the caller's registers.
 pub fn Session.step(edit self, input: Input) -> Outcome {
-  hint.no_inline()
   shortcut = @shortcuts.find(@board.words, @situation, input) else return @step_slowly(input)
   @take_shortcut(shortcut)
 }
@@ -96,7 +93,6 @@ inline fn Session.take_shortcut(edit self, shortcut: Shortcut) -> Outcome {
 }
 
 pub fn Session.undo(edit self) -> Bool {
-  hint.no_inline()
   last = @taken.pop() else return @undo_slowly()
   @taken_words -= @shortcuts.apply(last.shortcut, edit @board)
   @situation = last.from
@@ -104,7 +100,6 @@ pub fn Session.undo(edit self) -> Bool {
 }
 
 fn Session.undo_slowly(edit self) -> Bool {
-  hint.no_inline()
   @forget_situation()
   @board.undo(edit @workspace.objects())
 }
@@ -138,7 +133,6 @@ inline fn Session.situation_of(edit self, position: [u64], changed: u64) -> Situ
 }
 
 fn Session.step_slowly(edit self, input: Input) -> Outcome {
-  hint.no_inline()
   if @misses >= @budget.trial { @end_trial() }
   if @pause > 0 {
     @pause -= 1

@@ -3,7 +3,6 @@
 //
 // The shortcuts for one situation and one input form a decision tree, which is stored as runs of
 // nodes in one list. A run is any number of checks, then a head, and then any other flips.
-import hint
 import ./board { Board }
 import ./footprint { Footprint }
 import ./turn { Input, Outcome }
@@ -65,18 +64,19 @@ inline fn root(situation: Situation, input: Input) -> Int {
 
 inline fn Node.passes(self, word: u64) -> Bool { (word ^ u64.wrap(@flag)) & @bits == 0 }
 
+// The inner loop keeps each check a branch. As a conditional move, it would wait for the one
+// before.
 pub inline fn Shortcuts.find(self, board: [u64], situation: Situation, input: Input) -> Shortcut? {
   var at = Int(@roots[root(situation, input)])
   while at < @nodes.size {
-    node = @nodes[at]
-    if node.index >= board.size { return Shortcut.wrap(at) }
-    if node.passes(board[node.index]) {
+    loop {
+      node = @nodes[at]
+      if node.index >= board.size { return Shortcut.wrap(at) }
+      if not node.passes(board[node.index]) { break }
       at += 1
-    } else {
-      // This keeps it a branch. As a conditional move, each check would wait for the one before.
-      hint.cold_path()
-      at = node.link
     }
+
+    at = @nodes[at].link
   }
 
   none
