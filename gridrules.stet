@@ -75,10 +75,8 @@ pub fn Game.position(self) -> [u64] { @session.position() }
 
 // Returns one object's part of the position, or none if the rules declare no such object.
 pub fn Game.plane(self, object: Str) -> [u64]? {
-  start = @session.program.layout.object_plane(
-    try @definition.names.objects.find_where(name => name == object)
-  )
-  @position()[start..start + @grid.plane_size()]
+  index = try @definition.names.objects.find_where(name => name == object)
+  @position().chunk(index, @grid.plane_size())
 }
 
 // Replaces the board with a position, and forgets the turns that could be undone. If the position

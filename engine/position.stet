@@ -25,8 +25,8 @@ pub fn check(layout: Layout, position: [u64]) fails BadPosition {
 // Looks at one word of each of a layer's planes.
 inline fn fault_in(layout: Layout, position: [u64], layer: Layer, word: Int) -> BadPosition? {
   var occupied: u64 = 0, doubled: u64 = 0
-  for index in layout.object_plane(layer.first) + word
-      ..layout.object_plane(layer.end) by layout.plane_size {
+  first = layout.object_plane(layer.first) + word
+  for index in first..layout.object_plane(layer.end) by layout.plane_size {
     doubled |= occupied & position[index]
     occupied |= position[index]
   }

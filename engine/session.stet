@@ -42,7 +42,7 @@ pub type Session {
   budget: Budget,
   givens: Givens,
   situations: Situations,
-  pub readonly program: Program,
+  program: Program,
   workspace: Workspace,
   chosen: Chosen,
   footprint: Footprint,

@@ -151,12 +151,9 @@ inline fn Program.settle(
 fn Program.steer(self, edit space: Workspace, direction: Direction) {
   for player in @players {
     intentions = @layout.intention_plane(player.layer, direction)
-    var word = -1
-    loop {
-      word = next_occupied(
-        space.objects()[player.plane..player.plane + @layout.plane_size],
-        word + 1,
-      ) else break
+    var from: Size = 0
+    while next_occupied(space.objects()[player.plane..][..@layout.plane_size], from) is some(word) {
+      from = word + 1
       cells = space.word(player.plane + word)
       space.write_word(intentions + word, cells, cells)
       space.note_intentions(live_bit(player.layer, direction), word * 64, word * 64)

@@ -1,5 +1,6 @@
 // The planes that a turn works on. They're a copy of the board, followed by the intentions, so a
-// turn that's given up never touches the board itself.
+// turn that's given up never touches the board itself. A turn that takes a shortcut doesn't use
+// them.
 import ../language/names { Layer }
 import ./grid { Direction, Offset, row_size, split, window }
 
