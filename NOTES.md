@@ -6,6 +6,9 @@
 - "One bit plane per object and intention" is read as a plane for each object, and a plane for each
   direction that a layer's objects may intend to move in. A layer has one object in a cell, so that
   says which object intends what.
+- SPEC.md has each turn apply the rules. A turn that repeats an earlier one replays the comparisons
+  and XORs on the planes that the rules came down to, which is read as allowed. It costs a Game up
+  to about 8 MB, since the ticket that added it put time before memory.
 - Rules can run for an astronomical time before they repeat a position. So besides finding true
   loops, a turn gives up after a number of rounds that the caller can set, and says which happened.
 
@@ -17,6 +20,7 @@
 5. Moving never loses or copies an object, and nothing moves or matches across an edge of the board.
 6. A turn is reported as a win exactly when it changes the board to one that meets the goal.
 7. A mistake in the rules or in a level is refused with its line, and never crashes the caller.
+8. No answer depends on whether a turn took a shortcut, or on what was played before a `load`.
 
 ## Other rules that a user would notice
 - A game with no goal line is never won, and `all A on B` holds if there's no A.

@@ -1,8 +1,8 @@
 # gridrules
 
 Compiles picture-like rewrite rules for turn-based puzzle games into bitboard operations, with
-chained pushes, canceled turns and compact undo. A step and its undo take about 100 ns on a level of
-ordinary size, so a solver can try millions.
+chained pushes, canceled turns and compact undo. In a solver, a step and its undo take 10 to 25 ns
+on a level of ordinary size, so it can try millions.
 
 Add it to a Stet program with `stet add DIR games/gridrules`, where DIR is this folder.
 
@@ -46,14 +46,15 @@ demo/ has a breadth-first solver and a game with ice. Give it two files to solve
 | `Game.new(rules, drawing)` | Compiles the rules for a level, which has a row of symbols on each line. |
 | `step(input)` | Plays `:up`, `:down`, `:left`, `:right` or `:wait`, and returns the outcome. |
 | `undo()` | Takes back the last turn that changed the board. |
-| `undo_depth()`, `undo_words()` | How many turns and words are stored. A turn takes 8 bytes, and a word 16. |
+| `undo_depth()`, `undo_words()` | How many turns and words are stored. A turn takes 8 bytes, and a word at most 16. |
 | `is_won()`, `draw()`, `objects_at(x, y)`, `width()`, `height()` | Read the board. |
 | `position()`, `plane(name)` | The board's bit planes, as a key for a solver's table or for a heuristic. |
 | `load(position)` | Goes to a position of the same level, and forgets what could be undone. |
 
 The outcomes `:changed` and `:won` mean that the board changed, and so there's a turn to undo. After
 `:unchanged`, `:canceled`, `:endless` or `:out_of_rounds`, it's as it was. A Game is a plain value,
-so give each thread a copy.
+so give each thread a copy. A copy includes its shortcuts (see below), so to keep many positions,
+keep `position()` instead.
 
 ## Writing a game
 
@@ -115,27 +116,53 @@ direction becomes ANDs and ORs of shifted words, which test 64 places at once, a
 write. A rule about something that's moving only looks at the words where things are. A turn works
 on a copy of the planes, and the words that differ at its end are what's stored for undo.
 
-These are from bench/main.stet, on one core of a Xeon server:
+A solver plays much the same turn again and again, so after its first 1,000 turns, a Game makes
+*shortcuts*. It runs the rules once, and records which bits they depended on and which they flipped.
+On any board that has those bits in common, the turn is then a few masked comparisons and XORs, and
+undo is the same XORs. To keep those bits few, some things are taken as given:
 
-| Level | A step and its undo |
-|-|-|
-| Sokoban, 8 by 8 or 20 by 15 | 105 ns |
-| The demo, with ice and late rules | 135 ns |
-| Sokoban, 1000 by 1000 | 6 µs |
-| One step that pushes 998,000 crates | 0.18 s |
+- Planes that have never changed, such as the walls', and the cells that keys or doors have never
+  been in. If that stops being true, the shortcuts are forgotten and made again.
+- The *situation*, which a shortcut is filed under. That's where the players are, and anything that
+  moves by itself, and which board-wide rules, such as three in a row, have a match.
+
+Shortcuts never change an answer. They take about 50 KB for Sokoban, and a few MB for a busy game.
+Past 8 MB, they're forgotten and made again. Making one costs about four plain turns, so a game that
+seldom reuses them sets them aside. A board of more than 4,096 words doesn't use them.
+
+These are from bench/main.stet, on one core of a Xeon server, as the best of five runs. They're in
+ns a step, on 8 by 8 and 20 by 15, and include making the shortcuts. The vault has 15 objects and 20
+rules, with belts, keys, pits and a guard.
+
+| Game | Depth-first: step and undo | Breadth-first: load, step and undo | The same, with the caller's Set |
+|-|-|-|-|
+| Sokoban | 10, 12 | 25, 44 | 240, 360 |
+| The demo's ice | 10, 12 | 30, 65 | 180, 480 |
+| The vault | 21, 26 | 140, 280 | 480, 1,300 |
+
+Without shortcuts, a step takes about 110 ns in Sokoban, and 400 to 700 in the vault. On 1000 by
+1000, a step of Sokoban takes 3 µs, and one that pushes 998,000 crates takes 0.1 s.
 
 ## What's proved, and what's tested
 
 Proved, for calls that return:
 
-- A turn that's reported as canceled, endless, out of rounds or unchanged leaves the position and
-  the undo history exactly as they were. One that's reported as changed or won has changed the position.
-- Undoing a turn gives back exactly the position and the history from before it.
-- A turn stores each word that it changed once, and no other word.
+- A turn that's reported as canceled, endless, out of rounds or unchanged leaves the position
+  exactly as it was, and adds no turn to undo. One that's reported as changed or won adds one.
+- `undo` takes off one turn, and returns false only if there's none.
+- The record that's kept for a turn without a shortcut has each word that it changed once, and no
+  other word, and undoing that record gives back exactly the words and the records from before it.
+  That a Game uses those records rightly, beside its shortcuts, is only tested.
 - The shifts that read and write 64 bits across two words put every bit in the right place.
 
-The first two don't cover the working copy of the planes, which the next turn and `is_won` read.
-That it's put back too is only tested.
+The first doesn't cover the working copy of the planes, which the next turn may read. That it's put
+back too is only tested.
+
+Only tested, by playing made-up and real games both with and without shortcuts:
+
+- A shortcut gives the same outcome, position and history as running the rules.
+- A turn that's reported as changed or won has changed the position, and stores just the words that
+  it changed. Undoing it gives back exactly the position and the history from before it.
 
 Only tested, by playing thousands of made-up games beside a plain cell-by-cell model, and by examples:
 
