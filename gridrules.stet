@@ -4,6 +4,7 @@
 pub module
 
 import ./engine/grid { Grid }
+import ./engine/history { differences, stores_its_differences }
 import ./engine/position as positions
 import ./engine/session { Session }
 import ./engine/turn { Program }
@@ -45,10 +46,18 @@ pub fn Game.new(rules: Rules, drawing: Str, max_rounds: Size = default_max_round
 
 // Plays one turn.
 pub fn Game.step(edit self, input: Input) -> Outcome {
+  claim if result is :changed | :won { @follows(old self) } else { @has_same_history(old self) }
+  claim (result is :changed | :won) == (@position() != (old self).position())
   claim @undo_depth() == (old self).undo_depth() + Int(result is :changed | :won)
-  claim result is :changed | :won or @position() == (old self).position()
+  claim @undo_words() == (old self).undo_words() + differences((old self).position(), @position())
 
-  @session.step(input)
+  outcome = @session.step(input)
+  proof if outcome is :changed | :won {
+    turns = @session.history().turns
+    stores_its_differences((old self).position(), turns[turns.size - 1], @position())
+  }
+
+  outcome
 }
 
 // Returns whether the board meets the goal.
@@ -58,6 +67,10 @@ pub fn Game.is_won(self) -> Bool { @session.is_won() }
 pub fn Game.undo(edit self) -> Bool {
   claim result == ((old self).undo_depth() > 0)
   claim @undo_depth() == (old self).undo_depth() - Int(result)
+  claim if result { (old self).follows(self) } else { @has_same_history(old self) }
+  claim every earlier: Game {
+    if (old self).follows(earlier) { result and @has_same_history(earlier) }
+  }
 
   @session.undo()
 }
@@ -81,7 +94,15 @@ pub fn Game.plane(self, object: Str) -> [u64]? {
 
 // Replaces the board with a position, and forgets the turns that could be undone. If the position
 // is refused, nothing changes.
-pub fn Game.load(edit self, position: [u64]) fails BadPosition { @session.load(position) }
+pub fn Game.load(edit self, position: [u64]) fails BadPosition {
+  claim if succeeds {
+    @position() == position and @undo_depth() == 0 and @undo_words() == 0
+  }
+
+  claim if fails { identical(self, old self) }
+
+  @session.load(position)
+}
 
 pub fn Game.width(self) -> Int { @grid.width }
 pub fn Game.height(self) -> Int { @grid.height }
@@ -99,7 +120,7 @@ pub fn Game.draw(self) -> Text { level.draw(@definition, @grid, @position()) }
 
 // Whether two games have the same position, and the same turns to undo.
 pub spec fn Game.has_same_history(self, other: Game) -> Bool {
-  identical(@session.history(), other.session.history())
+  @session.history() == other.session.history()
 }
 
 // Whether this is an earlier game with one more turn on record, which stores just the words that it

@@ -1,19 +1,32 @@
 // The position between turns, which is a plane for each object, and the way back from it.
-
-// What a word held before a turn changed it.
-pub data Change { index: Int, word: u64 }
+import ./history { Change, History, flip_all, is_turn, word_count }
+import ./workspace { Workspace }
 
 pub type Board {
   pub readonly words: List<u64>,
   changes: List<Change> = [],
   // Where each turn's changes begin, oldest first.
-  turn_starts: List<Int> = [],
+  turn_starts: List<Size> = [],
+}
+  claim are_turns(@changes, @turn_starts, @words.size)
+
+pub fn Board.new(take words: List<u64>) -> Board {
+  claim result.words == words and result.turns().is_empty()
+
+  Board { words }
 }
 
-pub fn Board.new(take words: List<u64>) -> Board { Board { words } }
+pub fn Board.turn_count(self) -> Size {
+  claim result == @turns().size
 
-pub fn Board.turn_count(self) -> Int { @turn_starts.size }
-pub fn Board.change_count(self) -> Int { @changes.size }
+  @turn_starts.size
+}
+
+pub fn Board.change_count(self) -> Size {
+  claim result == word_count(@turns())
+
+  @changes.size
+}
 
 // Changes a word without recording it. The caller has to flip it back, or `record` the turn, before
 // the board's own record is used.
@@ -21,84 +34,70 @@ pub inline fn Board.flip(edit self, index: Int, bits: u64) { @words[index] ^= bi
 
 // Puts a turn on record that was made with `flip`. The words stay as they are.
 pub fn Board.record(edit self, changes: [Change]) {
+  proved require is_turn(changes, @words.size)
+  claim @turns() == (old self).turns() + [changes]
+
   @turn_starts.push(@changes.size)
   @changes.extend(changes)
 }
 
 // Starts again from another position, with nothing to undo.
 pub fn Board.restart(edit self, words: [u64]) {
+  claim @words == words and @turns().is_empty()
+
   @words[..].copy_from(words)
   @changes.clear()
   @turn_starts.clear()
 }
 
-// Takes over the words of `edited` that `touched` lists. If any was different, it records a turn
-// and returns true. Indexes past the end are those of intentions, which don't outlast a turn.
-pub fn Board.commit(edit self, edited: [u64], touched: [Int]) -> Bool {
-  claim if result { @follows(old self) } else { identical(self, old self) }
+// Takes over the objects of a turn that was played from this board. If any word is different, it
+// records the turn and returns true.
+pub fn Board.commit(edit self, space: Workspace) -> Bool {
+  proved require space.start == @words
+  claim @words == space.objects()
+  claim if result { @history().follows((old self).history()) } else { identical(self, old self) }
 
   start = @changes.size
-  for index in touched {
-    invariant every change in @changes[start..] { @words[change.index] == edited[change.index] }
-
-    if index < @words.size and @words[index] != edited[index] {
-      @changes.push(Change { index, word: @words[index] })
-      @words[index] = edited[index]
-    }
-  }
-
+  space.list_changes(@words, edit @changes)
   if @changes.size == start { return false }
+  flip_all(edit @words, @changes[start..])
   @turn_starts.push(start)
   true
 }
 
-// Takes back the last turn, both here and in a copy of the words. Returns false if there's none.
-pub fn Board.undo(edit self, edit mirror: [u64]) -> Bool {
-  claim every earlier: Board {
-    if (old self).follows(earlier) { result and identical(self, earlier) }
-  }
+// Takes back the last turn, both here and in the workspace. Returns false if there's none.
+pub fn Board.undo(edit self, edit space: Workspace) -> Bool {
+  proved require space.is_fresh(@words)
+  claim space.is_fresh(@words)
+  claim result == ((old self).turns().size > 0)
+  claim if result { (old self).history().follows(@history()) } else { identical(self, old self) }
 
   start = @turn_starts.pop() else return false
-  for at in start..@changes.size {
-    invariant every earlier: Board {
-      if (old self).follows(earlier) {
-        (every done in start..at { @words[@changes[done].index] == @changes[done].word })
-          and every index in 0..@words.size {
-            @words[index] == (old @words)[index] or @words[index] == earlier.words[index]
-          }
-      }
-    }
-
-    change = @changes[at]
-    @words[change.index] = change.word
-    mirror[change.index] = change.word
-  }
-
+  flip_all(edit @words, @changes[start..])
+  space.flip(@changes[start..])
   @changes.truncate(start)
   true
 }
 
-// Whether this is an earlier board with one more turn on record.
-pub spec fn Board.follows(self, earlier: Board) -> Bool {
-  start = earlier.changes.size
-  @turn_starts == earlier.turn_starts + [start]
-    and @changes.size > start
-    and @changes[..start] == earlier.changes
-    and records(@changes[start..], earlier.words, @words)
+pub spec fn Board.history(self) -> History { History { position: @words, turns: @turns() } }
+
+pub spec fn Board.turns(self) -> [List<Change>] { split(@changes, @turn_starts) }
+
+spec fn split(changes: [Change], starts: [Size]) -> [List<Change>] {
+  decreases starts.size
+  claim result.size == starts.size
+
+  last = starts.last() else return []
+  start = min(last, changes.size)
+  split(changes[..start], starts[..starts.size - 1]) + [changes[start..]]
 }
 
-// Whether the changes hold the old value of each word that differs, once, and nothing else.
-spec fn records(changes: [Change], before: [u64], after: [u64]) -> Bool {
-  before.size == after.size
-    and (every change in changes {
-      0 <= change.index < before.size
-        and change.word == before[change.index]
-        and change.word != after[change.index]
-    })
-    and (every index in 0..before.size {
-      before[index] == after[index] or any change in changes { change.index == index }
-    })
-    and every i in 0..changes.size {
-      every j in 0..i { changes[i].index != changes[j].index }
-    }
+spec fn are_turns(changes: [Change], starts: [Size], board_size: Int) -> Bool {
+  decreases starts.size
+  claim if result { word_count(split(changes, starts)) == changes.size }
+
+  start = starts.last() else return changes.is_empty()
+  start <= changes.size
+    and is_turn(changes[start..], board_size)
+    and are_turns(changes[..start], starts[..starts.size - 1], board_size)
 }

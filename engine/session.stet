@@ -1,11 +1,12 @@
 // One level that's being played. A turn takes a shortcut if it has one. Otherwise the rules are
 // run, and a shortcut is made of what they did.
-import ./board { Board, Change }
+import ./board { Board }
 import ./footprint { Footprint }
 import ./givens { Givens }
+import ./history { Change, History, word_count }
 import ./pattern { Chosen }
 import ./position { BadPosition, check, check_changes }
-import ./shortcuts { Effect, Flip, Shortcut, Shortcuts, Situation, max_words, unknown }
+import ./shortcuts { Effect, Shortcut, Shortcuts, Situation, max_words, unknown }
 import ./situations { Situations }
 import ./turn { Input, Outcome, Program }
 import ./workspace { Workspace }
@@ -29,7 +30,7 @@ pub type Session {
   // workspace is kept the same as the board.
   situation: Situation = unknown,
   board: Board,
-  shortcuts: Shortcuts = Shortcuts.new(),
+  shortcuts: Shortcuts,
   // The latest turns that can be undone, which come after the board's own.
   taken: List<Taken> = [],
   taken_words: Int = 0,
@@ -47,16 +48,46 @@ pub type Session {
   chosen: Chosen,
   footprint: Footprint,
 }
+  // Whether a turn ran to its end, was given up or was undone, it leaves nothing in the workspace.
+  claim @workspace.is_fresh(@workspace.start) and @workspace.start.size == @board.words.size
+  claim if @situation == unknown { @workspace.start == @board.words and @taken.is_empty() }
+  claim if @pause > 0 { @situation == unknown }
+  claim @board.words.size <= max_words or @situation == unknown
+  claim @shortcuts.board_size == @board.words.size
+  claim every past in @taken {
+    past.from != unknown and @shortcuts.changes_board(past.shortcut)
+  }
+  claim @taken_words == word_count(turns_of(@taken, @shortcuts))
+
+// The history is the same whichever of its turns took shortcuts.
+pub spec fn Session.history(self) -> History {
+  History { position: @board.words, turns: @board.turns() + turns_of(@taken, @shortcuts) }
+}
+
+spec fn turns_of(taken: [Taken], shortcuts: Shortcuts) -> [List<Change>] {
+  taken.map(past => shortcuts.turn(past.shortcut))
+}
+
+// Whether an outcome is the truth about what a turn did to the history.
+pub spec fn Session.did(self, outcome: Outcome, earlier: Session) -> Bool {
+  if outcome.is_change() {
+    @history().follows(earlier.history())
+  } else {
+    @history() == earlier.history()
+  }
+}
 
 pub fn Session.new(
   take program: Program,
   take words: List<u64>,
   budget: Budget = Budget {},
 ) -> Session {
+  claim result.history().position == words and result.history().turns.is_empty()
+
   is_small = words.size <= max_words
   givens = Givens.new(program, if is_small { words[..] } else { [] })
   Session {
-    pause: if is_small { budget.warm_up } else { Int.max_value() },
+    pause: budget.warm_up,
     next_pause: 8 * budget.trial,
     budget,
     situations: Situations.new(program, if is_small { givens.tracked[..] } else { [] }),
@@ -64,23 +95,39 @@ pub fn Session.new(
     workspace: Workspace.new(program.layout, words),
     chosen: Chosen.new(program.layout),
     footprint: Footprint.new(program.layout),
+    shortcuts: Shortcuts.new(proof_only(words.size)),
     board: Board.new(words),
     program,
   }
 }
 
 pub inline fn Session.position(self) -> [u64] { @board.words }
-pub fn Session.turn_count(self) -> Int { @board.turn_count() + @taken.size }
-pub fn Session.change_count(self) -> Int { @board.change_count() + @taken_words }
+
+pub fn Session.turn_count(self) -> Int {
+  claim result == @history().turns.size
+
+  @board.turn_count() + @taken.size
+}
+
+pub fn Session.change_count(self) -> Int {
+  claim result == word_count(@history().turns)
+
+  @board.change_count() + @taken_words
+}
 
 pub fn Session.is_won(self) -> Bool { @program.is_won(@board.words) }
 
 pub fn Session.step(edit self, input: Input) -> Outcome {
+  claim @did(result, old self)
+
   shortcut = @shortcuts.find(@board.words, @situation, input) else return @step_slowly(input)
   @take_shortcut(shortcut)
 }
 
 inline fn Session.take_shortcut(edit self, shortcut: Shortcut) -> Outcome {
+  proved require @shortcuts.has(shortcut) and @situation != unknown
+  claim @did(result, old self)
+
   outcome = @shortcuts.outcome(shortcut)
   @hits += 1
   if outcome is :changed | :won {
@@ -93,6 +140,13 @@ inline fn Session.take_shortcut(edit self, shortcut: Shortcut) -> Outcome {
 }
 
 pub fn Session.undo(edit self) -> Bool {
+  claim result == ((old self).history().turns.size > 0)
+  claim if result {
+    (old self).history().follows(@history())
+  } else {
+    @history() == (old self).history()
+  }
+
   last = @taken.pop() else return @undo_slowly()
   @taken_words -= @shortcuts.apply(last.shortcut, edit @board)
   @situation = last.from
@@ -100,13 +154,27 @@ pub fn Session.undo(edit self) -> Bool {
 }
 
 fn Session.undo_slowly(edit self) -> Bool {
+  proved require @taken.is_empty()
+  claim result == ((old self).history().turns.size > 0)
+  claim if result {
+    (old self).history().follows(@history())
+  } else {
+    @history() == (old self).history()
+  }
+
   @forget_situation()
-  @board.undo(edit @workspace.objects())
+  @board.undo(edit @workspace)
 }
 
 // Starts again from another position, with nothing to undo. A solver's next position is usually
 // much like its last, so this only looks at what differs if it can.
 pub fn Session.load(edit self, position: [u64]) fails BadPosition {
+  claim if succeeds {
+    @history().position == position and @history().turns.is_empty()
+  }
+
+  claim if fails { identical(self, old self) }
+
   if position.size != @board.words.size { fail BadPosition.wrong_size }
   if @situation == unknown {
     check(@program.layout, position)
@@ -117,15 +185,17 @@ pub fn Session.load(edit self, position: [u64]) fails BadPosition {
   @board.restart(position)
   @taken.clear()
   @taken_words = 0
-  if @situation == unknown { @workspace.objects().copy_from(position) }
+  if @situation == unknown { @workspace.load(position) }
 }
 
 // Looks up a position that differs from the board in the `changed` planes.
 inline fn Session.situation_of(edit self, position: [u64], changed: u64) -> Situation {
+  proved require @situation != unknown
+
   if not @givens.hold_for(position, changed) { return unknown }
   var matching = @situations.matching(@situation)
   if changed & @situations.inputs != 0 {
-    @workspace.objects().copy_from(position)
+    @workspace.load(position)
     matching = @situations.survey(@program, @workspace, matching, changed)
   }
 
@@ -133,7 +203,10 @@ inline fn Session.situation_of(edit self, position: [u64], changed: u64) -> Situ
 }
 
 fn Session.step_slowly(edit self, input: Input) -> Outcome {
+  claim @did(result, old self)
+
   if @misses >= @budget.trial { @end_trial() }
+  if @board.words.size > max_words { return @run_rules(input) }
   if @pause > 0 {
     @pause -= 1
     return @run_rules(input)
@@ -157,14 +230,20 @@ fn Session.step_slowly(edit self, input: Input) -> Outcome {
 }
 
 fn Session.check_givens(edit self) {
+  claim @history() == (old self).history()
+  claim @situation == unknown or @situation == old @situation
+
   if @givens.hold_for(@board.words, u64.max_value()) { return }
   @givens.weaken(@program.layout, @board.words)
   @forget_shortcuts()
 }
 
 fn Session.run_rules(edit self, input: Input) -> Outcome {
+  proved require @situation == unknown
+  claim @did(result, old self)
+
   stop = @program.play(edit @workspace, edit @chosen, edit @footprint, input)
-  is_changed = stop is none and @board.commit(@workspace.objects(), @workspace.touched)
+  is_changed = stop is none and @board.commit(@workspace)
   @workspace.reset(@board.words)
   if stop is some(reason) { return turn.outcome_of(reason) }
   if not is_changed { :unchanged } else if @is_won() { :won } else { :changed }
@@ -172,23 +251,23 @@ fn Session.run_rules(edit self, input: Input) -> Outcome {
 
 // Runs the rules to see what they'd do, and leaves the board as it is.
 fn Session.make_shortcut(edit self, input: Input) -> Shortcut {
-  @workspace.objects().copy_from(@board.words)
+  proved require @situation != unknown
+  claim @history() == (old self).history()
+  claim @shortcuts.has(result)
+
+  @workspace.load(@board.words)
   @footprint.begin(@workspace)
   @footprint.assume_matching(@situations.watched, @situations.matching(@situation))
   @givens.assume(edit @footprint)
   gap = @shortcuts.retrace(@board.words, @situation, input, edit @footprint)
-  var outcome = Outcome.unchanged, to = @situation, flips = List<Flip>()
+  var outcome = Outcome.unchanged, to = @situation, changes = List<Change>()
   if @program.play(edit @workspace, edit @chosen, edit @footprint, input) is some(stop) {
     outcome = turn.outcome_of(stop)
   } else {
-    for index in @workspace.touched {
-      if index >= @board.words.size { continue }
-      bits = @workspace.word(index) ^ @board.words[index]
-      if bits != 0 { flips.push(Flip { index: u16(index), bits }) }
-    }
+    @workspace.list_changes(@board.words, edit changes)
   }
 
-  if not flips.is_empty() {
+  if not changes.is_empty() {
     @workspace.drop_intentions()
     to = @situations.locate_after(@program, @workspace, edit @footprint)
     @shortcuts.make_room(to)
@@ -197,11 +276,13 @@ fn Session.make_shortcut(edit self, input: Input) -> Shortcut {
 
   @footprint.end()
   @workspace.reset(@board.words)
-  @shortcuts.add(gap, @board.words, @footprint, Effect { outcome, flips, to })
+  @shortcuts.add(gap, @board.words, @footprint, Effect { outcome, changes, to })
 }
 
 // Making a shortcut costs a few turns, so a game that keeps needing new ones is better off without.
 fn Session.end_trial(edit self) {
+  claim @history() == (old self).history()
+
   if @hits < 3 * @misses {
     @set_shortcuts_aside()
     @pause = @next_pause
@@ -214,6 +295,9 @@ fn Session.end_trial(edit self) {
 }
 
 fn Session.forget_shortcuts(edit self) {
+  claim @history() == (old self).history()
+  claim @situation == unknown
+
   @set_shortcuts_aside()
   @shortcuts.clear()
   @situations = Situations.new(@program, @givens.tracked)
@@ -221,34 +305,25 @@ fn Session.forget_shortcuts(edit self) {
 
 // Leaves nothing that refers to a shortcut or a situation.
 fn Session.set_shortcuts_aside(edit self) {
-  record_taken(edit @board, @shortcuts, @taken)
+  claim @history() == (old self).history()
+  claim @situation == unknown
+
+  for at, past in @taken {
+    invariant @board.turns() == (old @board).turns() + turns_of(@taken[..at], @shortcuts)
+
+    @board.record(@shortcuts.changes(past.shortcut))
+  }
+
   @taken.clear()
   @taken_words = 0
   @forget_situation()
 }
 
 fn Session.forget_situation(edit self) {
-  if @situation != unknown { @workspace.objects().copy_from(@board.words) }
+  proved require @taken.is_empty()
+  claim @history() == (old self).history()
+  claim @situation == unknown
+
+  if @situation != unknown { @workspace.load(@board.words) }
   @situation = unknown
-}
-
-// Has the board keep its own record of the shortcuts that led to it, by replaying them on a copy.
-fn record_taken(edit board: Board, shortcuts: Shortcuts, taken: [Taken]) {
-  claim board.words == old board.words
-    and board.turn_count() == (old board).turn_count() + taken.size
-
-  var replay = Board.new(board.words)
-  for past in taken { _ = shortcuts.apply(past.shortcut, edit replay) }
-  for past in taken {
-    flips = shortcuts.flips(past.shortcut)
-    board.record(flips.map(flip => Change { index: flip.index, word: replay.words[flip.index] }))
-    _ = shortcuts.apply(past.shortcut, edit replay)
-  }
-}
-
-// Returns the board as it would be if it had recorded every turn itself.
-pub fn Session.history(self) -> Board {
-  var board = copy @board
-  record_taken(edit board, @shortcuts, @taken)
-  board
 }

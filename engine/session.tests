@@ -62,7 +62,9 @@ fn Pair.wander(edit self, edit rng: Rng, moves: Int, edit_position: fn(edit Rng,
     }
   }
 
-  expect @fast.history() == @plain.board
+  var recorded = copy @fast
+  recorded.set_shortcuts_aside()
+  expect recorded.board == @plain.board
   while @undo() {}
 }
 

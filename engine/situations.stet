@@ -27,6 +27,7 @@ pub type Situations {
   // The size is a power of two, and at least half are `unknown`.
   slots: List<Situation> = [unknown],
 }
+  claim @entries.size > 0
 
 pub fn Situations.new(program: Program, tracked: [Int]) -> Situations {
   var tracked_words = List<u16>(), watched: u64 = 0, inputs: u64 = 0
@@ -50,6 +51,8 @@ pub fn Situations.matching(self, situation: Situation) -> u64 { @entries[situati
 
 // Returns the situation that a workspace is in, between turns.
 pub fn Situations.locate(edit self, program: Program, space: Workspace) -> Situation {
+  claim result != unknown
+
   var matching: u64 = 0
   for search in program.watched {
     if @watched & search.watch_bit != 0 and search.has_match(space) { matching |= search.watch_bit }
@@ -70,6 +73,8 @@ pub fn Situations.locate_after(
   space: Workspace,
   edit footprint: Footprint,
 ) -> Situation {
+  claim result != unknown
+
   var matching: u64 = 0
   for search in program.watched {
     if @watched & search.watch_bit != 0 and search.explain_any(space, edit footprint) {
@@ -131,6 +136,8 @@ inline fn Situations.describes(self, situation: Situation, board: [u64], key: Ke
 }
 
 fn Situations.number(edit self, board: [u64], matching: u64) -> Situation {
+  claim result != unknown
+
   key = @key(board, matching)
   found = @look_up(board, key)
   if found != unknown { return found }

@@ -24,6 +24,8 @@ pub type Outcome =
   // A rule was still changing the board after `max_rounds` rounds.
   | out_of_rounds
 
+pub spec fn Outcome.is_change(self) -> Bool { self is :changed | :won }
+
 table direction_of(input: Input) -> Direction? {
   :up    => :up
   :down  => :down

@@ -3,12 +3,13 @@
 // them.
 import ../language/names { Layer }
 import ./grid { Direction, Offset, row_size, split, window }
+import ./history { Change, are_separate, flip_all, leads_to }
 
 // Where each plane is: one for each object, and then five for each layer.
 pub data Layout {
-  cell_count: Int,
-  plane_size: Int,
-  object_count: Int,
+  cell_count: Size,
+  plane_size: Size,
+  object_count: Size,
   layers: List<Layer>,
   // The layer of each object.
   layer_of: List<Layer>,
@@ -47,8 +48,10 @@ const touched_mark: u8 = 0x80
 pub type Workspace {
   // The planes, with `margin` words on each side, so that a window can hang over an end.
   pub readonly words: List<u64>,
-  pub readonly margin: Int,
-  object_words: Int,
+  pub readonly margin: Size,
+  // The objects as they were before this turn.
+  pub readonly start: ProofOnly<List<u64>>,
+  object_words: Size,
   // The index of each word that this turn has changed, once, even if it was then changed back.
   pub readonly touched: List<Int> = [],
   // A bit for each plane that has such a word.
@@ -62,20 +65,110 @@ pub type Workspace {
   pub readonly active_from: Int = Int.max_value(),
   pub readonly active_to: Int = 0,
 }
+  claim @words.size == @marks.size + 2 * @margin and @start.size == @object_words <= @marks.size
+  claim lists_marked(@touched, @marks)
+  // No write goes unrecorded, so `reset` and the board's record can't miss one.
+  claim differs_only_where_marked(@words, @margin, @start, @marks)
 
-pub fn Workspace.new(layout: Layout, board: [u64]) -> Workspace {
-  // Nothing looks farther than from one side of the board to the other, and then a row of words.
-  margin = layout.plane_size + row_size
-  size = (layout.object_count + 5 * layout.layers.size) * layout.plane_size
-  var words = List.filled(size + 2 * margin, u64(0))
-  words[margin..margin + board.size].copy_from(board)
-  var marks = List<u8>()
-  for plane in 0..size / layout.plane_size { marks.grow_by(layout.plane_size, u8(plane % 64)) }
-  Workspace { words, margin, object_words: board.size, marks }
+spec fn lists_marked(touched: [Int], marks: [u8]) -> Bool {
+  (every index in touched { 0 <= index < marks.size and marks[index] >= touched_mark })
+    and (every index in 0..marks.size { marks[index] < touched_mark or touched.has(index) })
+    and every i in 0..touched.size {
+      every j in 0..i { touched[i] != touched[j] }
+    }
 }
 
-// An edit through this isn't recorded in `touched`, so it has to be made to the board too.
-pub inline fn Workspace.objects(self) -> edit [u64] { @words[@margin..@margin + @object_words] }
+spec fn differs_only_where_marked(words: [u64], margin: Int, start: [u64], marks: [u8]) -> Bool {
+  every at in 0..words.size {
+    index = at - margin
+    (0 <= index < marks.size and marks[index] >= touched_mark)
+      or words[at] == word_or_zero(start, index)
+  }
+}
+
+spec fn word_or_zero(board: [u64], index: Int) -> u64 {
+  if 0 <= index < board.size { board[index] } else { 0 }
+}
+
+// Whether this holds a board, and nothing at all that an earlier turn left behind.
+pub spec fn Workspace.is_fresh(self, board: [u64]) -> Bool {
+  @start == board
+    and @touched.is_empty()
+    and (every at in 0..@words.size { @words[at] == word_or_zero(board, at - @margin) })
+    and @changed == 0
+    and @live == 0
+    and @active_from == Int.max_value()
+    and @active_to == 0
+}
+
+pub fn Workspace.new(layout: Layout, board: [u64]) -> Workspace {
+  require board.size == layout.object_count * layout.plane_size
+  claim result.is_fresh(board)
+
+  // Nothing looks farther than from one side of the board to the other, and then a row of words.
+  margin = layout.plane_size + row_size
+  plane_count = layout.object_count + 5 * layout.layers.size
+  var words = List.filled(plane_count * layout.plane_size + 2 * margin, u64(0))
+  words[margin..margin + board.size].copy_from(board)
+  var marks = List<u8>()
+  for plane in 0..plane_count {
+    invariant marks.size == plane * layout.plane_size
+    invariant every mark in marks { mark < touched_mark }
+
+    marks.grow_by(layout.plane_size, u8(plane % 64))
+  }
+
+  Workspace { words, margin, start: proof_only(board), object_words: board.size, marks }
+}
+
+pub inline fn Workspace.objects(self) -> [u64] { @words[@margin..@margin + @object_words] }
+
+// Goes to another board, between turns.
+pub inline fn Workspace.load(edit self, board: [u64]) {
+  proved require @is_fresh(@start)
+  claim @is_fresh(board)
+
+  @words[@margin..@margin + @object_words].copy_from(board)
+  @start = proof_only(board)
+}
+
+// Does a recorded turn or undoes it, between turns.
+pub fn Workspace.flip(edit self, changes: [Change]) {
+  proved require @is_fresh(@start) and are_separate(changes, @start.size)
+  claim @is_fresh(@start) and leads_to(old @start, changes, @start)
+
+  flip_all(edit @words[@margin..@margin + @object_words], changes)
+  @start = proof_only(@words[@margin..@margin + @object_words])
+}
+
+// Adds a change to a list for each word in which the objects differ from the board that the turn
+// started with. The intentions don't outlast a turn.
+pub inline fn Workspace.list_changes(self, board: [u64], edit changes: List<Change>) {
+  spec before = old changes
+  proved require board == @start
+  claim changes.size >= before.size and changes[..before.size] == before
+  claim are_separate(changes[before.size..], board.size)
+  claim leads_to(board, changes[before.size..], @objects())
+  claim every change in changes[before.size..] { @touched.has(change.index) }
+
+  for at, index in @touched {
+    invariant changes.size >= before.size and changes[..before.size] == before
+    invariant are_separate(changes[before.size..], board.size)
+    invariant every change in changes[before.size..] {
+      @touched[..at].has(change.index) and @word(change.index) == board[change.index] ^ change.bits
+    }
+
+    invariant every done in @touched[..at] {
+      done >= board.size
+        or @word(done) == board[done]
+        or any change in changes[before.size..] { change.index == done }
+    }
+
+    if index >= board.size { continue }
+    bits = @word(index) ^ board[index]
+    if bits != 0 { changes.push(Change { index, bits }) }
+  }
+}
 
 pub inline fn Workspace.word(self, index: Int) -> u64 { @words[@margin + index] }
 
@@ -136,11 +229,19 @@ pub fn Workspace.drop_intentions(edit self) {
 
 // Gets ready for the next turn: the objects are the board's again, and nothing intends to move.
 pub fn Workspace.reset(edit self, board: [u64]) {
+  proved require board.size == @start.size
+  proved require every index in 0..board.size {
+    board[index] == @start[index] or @touched.has(index)
+  }
+
+  claim @is_fresh(board)
+
   for index in @touched {
     @words[@margin + index] = if index < board.size { board[index] } else { 0 }
     @marks[index] &= ~touched_mark
   }
 
+  @start = proof_only(board)
   @touched.clear()
   @changed = 0
   @live = 0
