@@ -13,7 +13,7 @@ fn play(program: Program, board: [u64], input: Input) -> Played {
   var chosen = Chosen.new(program.layout)
   footprint.begin(space)
   for player in program.players { footprint.assume_plane(player.plane) }
-  stop = program.play(edit space, edit chosen, edit footprint, input)
+  stop = program.play(edit space, edit chosen, edit footprint, input, proof_only(board))
   flips = List.filled_by(board.size, index => board[index] ^ space.word(index))
   Played { stop, flips, reads: footprint.reads }
 }

@@ -20,16 +20,18 @@ pub type Pattern {
   gives_to: Int,
 }
 
-// The matches that a pass has chosen. It's empty between passes.
-pub type Chosen {
-  // A plane of anchors, after `margin` words of zeros that let a match look back past the top.
-  plane: List<u64>,
-  margin: Int,
-  words: List<Int> = [],
-}
+// Room for the matches that a pass chooses.
+pub type Chosen { anchors: Anchors }
+  // No pass finds what an earlier one chose.
+  claim @anchors.words.is_empty() and every word in @anchors.plane { word == 0 }
+
+// A plane, after `margin` words of zeros that let a match look back past the top, and a list of its
+// words that aren't empty.
+type Anchors { plane: List<u64>, margin: Size, words: List<Int> = [] }
 
 pub fn Chosen.new(layout: Layout) -> Chosen {
-  Chosen { plane: List.filled(2 * layout.plane_size + 1, u64(0)), margin: layout.plane_size }
+  plane = List.filled(2 * layout.plane_size + 1, u64(0))
+  Chosen { anchors: Anchors { plane, margin: layout.plane_size } }
 }
 
 pub type Pass = no_match | rewrote | canceled
@@ -139,7 +141,7 @@ pub inline fn Pattern.run(
   (word, matches) = @search.next_matches(space, from, to)
   if matches == 0 { return :no_match }
   if @cancels { return :canceled }
-  @rewrite_all(edit space, edit chosen, word, matches, to)
+  @rewrite_all(edit space, edit chosen.anchors, word, matches, to)
   :rewrote
 }
 
@@ -157,18 +159,27 @@ inline fn Pattern.explain(self, space: Workspace, edit footprint: Footprint) -> 
 fn Pattern.rewrite_all(
   self,
   edit space: Workspace,
-  edit chosen: Chosen,
+  edit chosen: Anchors,
   first: Int,
   first_matches: u64,
   to: Int,
 ) {
+  proved require every bits in chosen.plane { bits == 0 }
+  claim chosen.words.is_empty() and every bits in chosen.plane { bits == 0 }
+
   var word = first, matches = first_matches
   while matches != 0 {
+    invariant every at, bits in chosen.plane { bits == 0 or chosen.words.has(at - chosen.margin) }
+
     @choose(edit chosen, word, matches)
     (word, matches) = @search.next_matches(space, word + 1, to)
   }
 
-  for taken in chosen.words {
+  for done, taken in chosen.words {
+    invariant every at, bits in chosen.plane {
+      bits == 0 or chosen.words[done..].has(at - chosen.margin)
+    }
+
     @rewrite(edit space, taken, replace(edit chosen.plane[chosen.margin + taken], 0))
   }
 
@@ -177,7 +188,7 @@ fn Pattern.rewrite_all(
 
 // Goes through a word's matches in reading order, and keeps each that shares no cell with one that
 // was kept before it.
-inline fn Pattern.choose(self, edit chosen: Chosen, word: Int, matches: u64) {
+inline fn Pattern.choose(self, edit chosen: Anchors, word: Int, matches: u64) {
   var rest = matches, kept: u64 = 0
   if not chosen.words.is_empty() {
     for cell in 1..@size {

@@ -50,6 +50,7 @@ pub type Session {
 }
   // Whether a turn ran to its end, was given up or was undone, it leaves nothing in the workspace.
   claim @workspace.is_fresh(@workspace.start) and @workspace.start.size == @board.words.size
+  claim not @footprint.is_recording
   claim if @situation == unknown { @workspace.start == @board.words and @taken.is_empty() }
   claim if @pause > 0 { @situation == unknown }
   claim @board.words.size <= max_words or @situation == unknown
@@ -242,7 +243,8 @@ fn Session.run_rules(edit self, input: Input) -> Outcome {
   proved require @situation == unknown
   claim @did(result, old self)
 
-  stop = @program.play(edit @workspace, edit @chosen, edit @footprint, input)
+  stop =
+    @program.play(edit @workspace, edit @chosen, edit @footprint, input, proof_only(@board.words))
   is_changed = stop is none and @board.commit(@workspace)
   @workspace.reset(@board.words)
   if stop is some(reason) { return turn.outcome_of(reason) }
@@ -261,8 +263,10 @@ fn Session.make_shortcut(edit self, input: Input) -> Shortcut {
   @givens.assume(edit @footprint)
   gap = @shortcuts.retrace(@board.words, @situation, input, edit @footprint)
   var outcome = Outcome.unchanged, to = @situation, changes = List<Change>()
-  if @program.play(edit @workspace, edit @chosen, edit @footprint, input) is some(stop) {
-    outcome = turn.outcome_of(stop)
+  stop =
+    @program.play(edit @workspace, edit @chosen, edit @footprint, input, proof_only(@board.words))
+  if stop is some(reason) {
+    outcome = turn.outcome_of(reason)
   } else {
     @workspace.list_changes(@board.words, edit changes)
   }

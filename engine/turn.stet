@@ -127,7 +127,11 @@ pub fn Program.play(
   edit chosen: Chosen,
   edit footprint: Footprint,
   input: Input,
+  board: ProofOnly<List<u64>>,
 ) -> Stop? {
+  // Whatever was played, canceled, undone or loaded before, the rules only see the board.
+  proved require space.is_fresh(board)
+
   if direction_of(input) is some(direction) { @steer(edit space, direction) }
   if @settle(@early, edit space, edit chosen, edit footprint) is some(stop) { return stop }
   for movement in @movements { movement.run(edit space, edit footprint) }
