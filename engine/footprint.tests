@@ -42,7 +42,7 @@ test "a turn goes the same way whatever is outside its footprint" {
     puzzle = any_puzzle(edit rng)
     var world = any_world(edit rng)
     if rng.chance(0.5) { keep_one_player(edit rng, puzzle, edit world) }
-    definition = Definition.parse(puzzle_text(puzzle, 0))
+    definition = Definition.parse(puzzle_text(puzzle))
     level = Level.parse(definition, world_text(world))
     program = Program.compile(definition, level.grid, 24)
     input = Input.all[rng.below(5)]

@@ -1,7 +1,11 @@
 import random { Rng }
 import ../language/definition { Definition }
 import ../language/level { Level }
-import ../tests/samples { any_puzzle, any_world, keep_one_player, puzzle_text, world_text }
+import ../tests/model { Puzzle, World }
+import ../tests/samples {
+  Padding, any_puzzle, any_wide_padding, any_world, in_last_corner, keep_one_player, puzzle_text,
+  world_text,
+}
 import ./workspace { Layout }
 
 const sokoban: Str = embed "../bench/sokoban.rules"
@@ -68,12 +72,11 @@ fn Pair.wander(edit self, edit rng: Rng, moves: Int, edit_position: fn(edit Rng,
   while @undo() {}
 }
 
-// Puts any object, or none, in one cell of one layer.
-fn change_a_cell(edit rng: Rng, edit position: [u64], layout: Layout, cells: Int) {
-  layer = layout.layers[rng.below(layout.layers.size)]
-  cell = rng.below(cells)
-  placed = layer.first + rng.below(layer.end - layer.first + 1)
-  for object in layer.first..layer.end {
+// Puts one of some objects, or none, in one cell of its layer.
+fn change_a_cell(edit rng: Rng, edit position: [u64], layout: Layout, objects: [Int], cell: Int) {
+  chosen = objects[rng.below(objects.size)]
+  placed = if rng.chance(0.75) { some(chosen) } else { none }
+  for object in layout.layer_of[chosen].first..layout.layer_of[chosen].end {
     edit word = position[layout.object_plane(object) + cell / 64]
     word = (word & ~(u64(1) << (cell % 64))) | (u64(object == placed) << (cell % 64))
   }
@@ -87,21 +90,36 @@ fn any_budget(edit rng: Rng) -> Budget {
   }
 }
 
-// Returns how many turns took a shortcut that was already there.
-fn play_made_up_game(seed: Int) -> Int {
-  var rng = random.new(seed)
-  puzzle = any_puzzle(edit rng)
-  var world = any_world(edit rng)
-  if rng.chance(0.8) { keep_one_player(edit rng, puzzle, edit world) }
-  var pair = Pair.new(puzzle_text(puzzle, 0), world_text(world), any_budget(edit rng))
+// Returns how many turns took a shortcut that was already there. A load may change any of the last
+// 300 cells, which on a small board is all of them.
+fn play_made_up(edit rng: Rng, rules: Str, world: World, budget: Budget, moves: Int) -> Int {
+  var pair = Pair.new(rules, world_text(world), budget)
   layout = copy pair.fast.program.layout
-  pair.wander(edit rng, 200, (edit chance, edit position) => {
+  names = Definition.parse(rules).names
+  used = ["A0", "A1", "A2", "B0", "B1", "B2"].map(name => names.kind(name).only_object())
+  pair.wander(edit rng, moves, (edit chance, edit position) => {
     for _ in 0..chance.below(4) {
-      change_a_cell(edit chance, edit position, layout, world.squares.size)
+      cell = layout.cell_count - 1 - chance.below(min(layout.cell_count, 300))
+      change_a_cell(edit chance, edit position, layout, used, cell)
     }
   })
 
   pair.fast.hits - pair.fast.misses
+}
+
+fn any_game(edit rng: Rng) -> (Puzzle, World) {
+  puzzle = any_puzzle(edit rng)
+  var world = any_world(edit rng)
+  if rng.chance(0.8) { keep_one_player(edit rng, puzzle, edit world) }
+  (puzzle, world)
+}
+
+fn play_made_up_game(seed: Int, is_wide: Bool = false) -> Int {
+  var rng = random.new(seed)
+  (puzzle, world) = any_game(edit rng)
+  padding = if is_wide { any_wide_padding(edit rng) } else { Padding {} }
+  budget = any_budget(edit rng)
+  play_made_up(edit rng, puzzle_text(puzzle, padding), world, budget, 200)
 }
 
 test "shortcuts don't change how any game plays" (seed: u64) {
@@ -114,6 +132,62 @@ test "the made-up games take shortcuts, and play the same" {
   var reused = 0
   for seed in 0..500 { reused += play_made_up_game(seed) }
   expect reused > 10_000
+}
+
+test "shortcuts don't change how a game with more than 64 objects plays" (seed: u64) {
+  set_time_limit(120s)
+  _ = play_made_up_game(Int.wrap(seed), is_wide: true)
+}
+
+test "the made-up games with more than 64 objects take shortcuts, and play the same" {
+  set_time_limit(120s)
+  var reused = 0
+  for seed in 0..500 { reused += play_made_up_game(seed, is_wide: true) }
+  expect reused > 10_000
+}
+
+// Boards at the limit for shortcuts and on each side of it, from few planes to very many.
+table Extent     | objects: Int | width: Int | height: Int | words: Int {
+  just_under     | 65           | 63         | 64          | 4095
+  at_with_few    | 8            | 181        | 181         | 4096
+  at_with_64     | 64           | 64         | 64          | 4096
+  at_with_many   | 256          | 33         | 31          | 4096
+  at_with_a_word | 4096         | 8          | 8           | 4096
+  just_over      | 17           | 124        | 124         | 4097
+}
+
+test "a board at the limit for shortcuts plays the same, out to its last word" {
+  set_time_limit(120s)
+  extent = each(Extent.all)
+  expect extent.objects * (extent.width * extent.height).ceil_div(64) == extent.words
+  var reused = 0
+  for seed in 0..12 {
+    var rng = random.new(100 * Int(extent) + seed)
+    (puzzle, corner) = any_game(edit rng)
+    rules = puzzle_text(puzzle, Padding { before: extent.objects - 6 })
+    world = in_last_corner(corner, extent.width, extent.height)
+    reused += play_made_up(edit rng, rules, world, Budget { warm_up: 0 }, 100)
+  }
+
+  expect if extent.words <= max_words { reused > 100 } else { reused == 0 }
+}
+
+test "a shortcut can check and flip the last bit of the largest board that has them" {
+  rules = """
+    layer Player Crate
+    player Player
+    symbol @ = Player
+    symbol $ = Crate
+    [ > Player | Crate ] -> [ > Player | > Crate ]
+    """
+  var pair = Pair.new(rules, "{".".repeat(2048 * 64 - 3)}@$.", Budget { warm_up: 0 })
+  expect pair.fast.position().size == max_words
+  for _ in 0..4 {
+    expect pair.step(:right) and pair.fast.position()[max_words - 1] == 1 << 63
+    expect not pair.step(:right) and pair.undo()
+  }
+
+  expect pair.fast.hits > pair.fast.misses
 }
 
 test "the benchmark's games play the same with shortcuts" {

@@ -1,7 +1,9 @@
 import gridrules { Game, Input, Outcome, Rules }
 import random
 import ./model { Way, World }
-import ./samples { any_puzzle, any_world, keep_one_player, puzzle_text, world_text }
+import ./samples {
+  Padding, any_puzzle, any_wide_padding, any_world, keep_one_player, puzzle_text, world_text,
+}
 
 const max_rounds = 24
 
@@ -32,12 +34,18 @@ fn warm_up(edit game: Game) {
 
 // Plays a made-up game both ways, and returns the outcome of each turn. A cell with two objects on
 // one layer has no symbol, so it would be drawn as "?", which the model never draws.
-fn play_both(seed: Int, is_warm: Bool = false) -> List<Outcome> {
+fn play_both(seed: Int, is_warm: Bool = false, is_wide: Bool = false) -> List<Outcome> {
   var rng = random.new(seed), outcomes = List<Outcome>()
   puzzle = any_puzzle(edit rng)
   var world = any_world(edit rng), past = List<(World, Int)>()
   if rng.chance(0.4) { keep_one_player(edit rng, puzzle, edit world) }
-  rules = Rules.parse(puzzle_text(puzzle, [0, 15][rng.below(2)]))
+  padding = if is_wide {
+    any_wide_padding(edit rng)
+  } else {
+    Padding { between: [0, 15][rng.below(2)] }
+  }
+
+  rules = Rules.parse(puzzle_text(puzzle, padding))
   var game = Game.new(rules, world_text(world), max_rounds)
   if is_warm { warm_up(edit game) }
   for _ in 0..if is_warm { 40 } else { 8 } {
@@ -89,4 +97,9 @@ test "the made-up games reach every outcome, and agree with the model" {
 test "a game that's been played for long enough to have shortcuts agrees with the model" {
   set_time_limit(120s)
   for seed in 0..100 { _ = play_both(seed, is_warm: true) }
+}
+
+test "a game with more than 64 objects agrees with the model" {
+  set_time_limit(120s)
+  for seed in 0..300 { _ = play_both(seed, is_warm: seed < 30, is_wide: true) }
 }

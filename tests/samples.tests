@@ -98,6 +98,18 @@ pub fn keep_one_player(edit rng: Rng, puzzle: Puzzle, edit world: World) {
   world.squares[rng.below(world.squares.size)][name.layer] = Piece { object: name.objects[0] }
 }
 
+// Puts a world in the bottom right corner of an empty one, where it has a plane's last words.
+pub fn in_last_corner(world: World, width: Int, height: Int) -> World {
+  var squares = List<Square>.filled(width * height, [none, none])
+  for place, square in world.squares {
+    x = width - world.width + place % world.width
+    y = height - world.height + place / world.width
+    if x >= 0 and y >= 0 { squares[y * width + x] = square }
+  }
+
+  World { width, height, squares }
+}
+
 fn name_text(name: Name) -> Text {
   letter = ["A", "B"][name.layer]
   if name.objects.size == 1 { "{letter}{name.objects[0]}" } else { "Group{letter}" }
@@ -131,11 +143,34 @@ fn symbol(square: Square) -> Text {
   (digits[0] * 4 + digits[1]).hex(1)
 }
 
-// `spare_layers` unused layers go between the two that are used.
-pub fn puzzle_text(puzzle: Puzzle, spare_layers: Int) -> Text {
-  var text = "layer A0 A1 A2\ngroup GroupA = A0 A1\n"
-  for n in 0..spare_layers { text.add("layer Spare{n}\n") }
-  text.add("layer B0 B1 B2\ngroup GroupB = B0 B1\n")
+// Objects that no rule names, which move the others to higher planes and layers.
+pub data Padding {
+  // These are on one layer, before the first that's used.
+  before: Int = 0,
+  // These come between the first two objects of each layer that's used.
+  within: Int = 0,
+  // These come between the two layers that are used, and each has a layer of its own.
+  between: Int = 0,
+}
+
+// The engine has masks in which planes that are 64 apart share a bit, as do layers 16 apart.
+pub fn any_wide_padding(edit rng: Rng) -> Padding {
+  near_64 = 59 + rng.below(8)
+  match rng.below(4) {
+    0 => Padding { between: near_64 }
+    1 => Padding { before: near_64 }
+    2 => Padding { within: near_64 }
+    else => Padding { before: rng.below(70), within: rng.below(70), between: rng.below(70) }
+  }
+}
+
+fn spares(prefix: Str, count: Int) -> Text { List.filled_by(count, n => "{prefix}{n}").join(" ") }
+
+pub fn puzzle_text(puzzle: Puzzle, padding: Padding = Padding {}) -> Text {
+  var text = if padding.before > 0 { "layer {spares("Before", padding.before)}\n" } else { "" }
+  text.add("layer A0 {spares("WithA", padding.within)} A1 A2\ngroup GroupA = A0 A1\n")
+  for n in 0..padding.between { text.add("layer Between{n}\n") }
+  text.add("layer B0 {spares("WithB", padding.within)} B1 B2\ngroup GroupB = B0 B1\n")
   for digit in 0..16 {
     text.add("symbol {digit.hex(1)} = {["", "A0", "A1", "A2"][digit / 4]} ")
     text.add("{["", "B0", "B1", "B2"][digit % 4]}\n")
