@@ -15,8 +15,14 @@ pub type TextError = definition.TextError
 
 // A game's objects, rules and goal, which can be played on any number of levels.
 pub type Rules { definition: Definition }
+  claim @definition.is_valid()
 
 pub fn Rules.parse(text: Str) -> Rules fails TextError {
+  // No text crashes the caller or hangs it.
+  claim never panics
+  claim terminates
+  claim if fails TextError { line, .. } { 1 <= line <= text.lines().size }
+
   Rules { definition: Definition.parse(text) }
 }
 

@@ -65,7 +65,7 @@ pub fn Program.compile(definition: Definition, grid: Grid, max_rounds: Int) -> P
     object_count: definition.names.objects.size,
     layers,
     players: definition.players.flat_map(kind => kind.objects),
-    layer_of: layers.flat_map(layer => List.filled(layer.end - layer.first, layer)),
+    layer_of: definition.names.layer_of,
   }
 
   var program = Program {

@@ -14,7 +14,7 @@ pub data Layout {
   // The layer of each object.
   layer_of: List<Layer>,
   // The objects that the input moves.
-  players: List<Int>,
+  players: List<Size>,
 }
 
 // Returns the index of a plane's first word.

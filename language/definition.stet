@@ -1,5 +1,5 @@
 // Reads the text that defines a game, a line at a time.
-import ./names { Kind, Mistake, Names, check_layers_differ, mistake }
+import ./names { Kind, Layer, Mistake, Names, check_layers_differ, mistake }
 import ./rule { Cell, Rule, Term }
 
 pub const empty_symbol: Char = '.'
@@ -20,7 +20,7 @@ pub data Condition { cell: Cell, is_wanted: Bool }
 pub data Definition {
   names: Names,
   // The objects that each character of a level stands for, in ascending order.
-  symbols: Map<Char, List<Int>>,
+  symbols: Map<Char, List<Size>>,
   // What the input moves.
   players: List<Kind> = [],
   // A block is a rule and those that are joined to it by "+". They're all late, or none is.
@@ -28,10 +28,29 @@ pub data Definition {
   goal: List<Condition> = [],
 }
 
+// Whether everything that it refers to is declared.
+pub spec fn Definition.is_valid(self) -> Bool {
+  (every _, objects in @symbols {
+    every object in objects { object < @names.objects.size }
+  })
+    and (every kind in @players { kind.is_on(@names.layers) })
+    and (every block in @blocks { is_block(block, @names.layers) })
+    and every condition in @goal { condition.cell.is_on(@names.layers) }
+}
+
+pub spec fn is_block(rules: [Rule], layers: [Layer]) -> Bool {
+  rules.size > 0 and every rule in rules { rule.is_on(layers) }
+}
+
 pub fn Definition.parse(text: Str) -> Definition fails TextError {
+  claim if succeeds { result.is_valid() }
+  claim if fails TextError { line, .. } { 1 <= line <= text.lines().size }
+
   var definition = Definition { names: Names.new(), symbols: Map() }
   definition.symbols[empty_symbol] = []
   for index, line in text.lines() {
+    invariant definition.is_valid()
+
     (code, _) = line.cut_text("//")
     definition.add_line(code) catch Mistake(found) {
       fail TextError { line: index + 1, message: found.message }
@@ -42,6 +61,9 @@ pub fn Definition.parse(text: Str) -> Definition fails TextError {
 }
 
 fn Definition.add_line(edit self, line: Str) {
+  proved require @is_valid()
+  claim @is_valid()
+
   words = line.words().list()
   match words[..] {
     [] => {}
@@ -63,6 +85,9 @@ fn Definition.add_line(edit self, line: Str) {
 }
 
 fn Definition.add_rule(edit self, line: Str) {
+  proved require @is_valid()
+  claim @is_valid()
+
   joined = line.trim().strip_prefix("+")
   rule = Rule.parse(@names, joined else line)
   if joined is none {
@@ -76,6 +101,9 @@ fn Definition.add_rule(edit self, line: Str) {
 }
 
 fn Definition.add_condition(edit self, present: [Str], absent: [Str], is_wanted: Bool) {
+  proved require @is_valid()
+  claim @is_valid()
+
   kinds = present.map(name => @names.kind(name))
   check_layers_differ(kinds)
   cell = Cell {
@@ -87,6 +115,9 @@ fn Definition.add_condition(edit self, present: [Str], absent: [Str], is_wanted:
 }
 
 fn Definition.add_symbol(edit self, word: Str, names: [Str]) {
+  proved require @is_valid()
+  claim @is_valid()
+
   [symbol] = word.char_list()[..] else fail mistake("a symbol is one character, and not {word}")
   if symbol == unknown_symbol or @symbols.has(symbol) {
     fail mistake("the symbol {symbol} is already in use")
@@ -94,5 +125,12 @@ fn Definition.add_symbol(edit self, word: Str, names: [Str]) {
 
   kinds = names.map(name => @names.kind(name))
   check_layers_differ(kinds)
-  @symbols[symbol] = kinds.map(kind => kind.only_object()).sorted()
+  var objects = List<Size>()
+  for kind in kinds {
+    invariant every object in objects { object < @names.objects.size }
+
+    objects.push(kind.only_object())
+  }
+
+  @symbols[symbol] = objects.sorted()
 }

@@ -43,8 +43,8 @@ fn read_rows(drawing: Str) -> List<Row> fails TextError {
 }
 
 // Returns the objects in a cell, in ascending order.
-pub fn objects_at(definition: Definition, grid: Grid, words: [u64], x: Int, y: Int) -> List<Int> {
-  var objects = List<Int>()
+pub fn objects_at(definition: Definition, grid: Grid, words: [u64], x: Int, y: Int) -> List<Size> {
+  var objects = List<Size>()
   for object in 0..definition.names.objects.size {
     if has_bit(words, grid.address(object, x, y)) { objects.push(object) }
   }
@@ -53,7 +53,7 @@ pub fn objects_at(definition: Definition, grid: Grid, words: [u64], x: Int, y: I
 }
 
 pub fn draw(definition: Definition, grid: Grid, words: [u64]) -> Text {
-  var symbols = Map<List<Int>, Char>(), drawing = ""
+  var symbols = Map<List<Size>, Char>(), drawing = ""
   for symbol, objects in definition.symbols {
     if not symbols.has(objects) { symbols[objects] = symbol }
   }

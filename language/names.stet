@@ -7,35 +7,57 @@ pub data Mistake { message: Text }
 pub fn mistake(take message: Text) -> Mistake { Mistake { message } }
 
 // Objects are numbered as they're declared, so a layer's objects are `first..end`.
-pub data Layer { first: Int, end: Int }
+pub data Layer { first: Size, end: Size } where first < end
 
 // What a name stands for: one object, or a group of objects from one layer.
-pub data Kind { name: Text, layer: Int, objects: List<Int> }
+pub data Kind { name: Text, layer: Size, objects: List<Size> } where objects.size > 0
 
 pub type Names {
   pub readonly objects: List<Text> = [],
   pub readonly layers: List<Layer> = [],
+  // The layer of each object.
+  pub readonly layer_of: List<Layer> = [],
   kinds: Map<Text, Kind> = Map(),
+}
+  claim @layer_of.size == @objects.size and partition(@layers, @layer_of)
+  claim every _, kind in @kinds { kind.is_on(@layers) }
+
+// Whether each object is on exactly one of the layers, which is the one in `layer_of`.
+pub spec fn partition(layers: [Layer], layer_of: [Layer]) -> Bool {
+  (every layer in layers {
+    layer.end <= layer_of.size
+      and every object in layer.first..layer.end { layer_of[object] == layer }
+  }) and every object, layer in layer_of { layers.has(layer) and layer.first <= object < layer.end }
+}
+
+pub spec fn Kind.is_on(self, layers: [Layer]) -> Bool {
+  @layer < layers.size
+    and every object in @objects { layers[@layer].first <= object < layers[@layer].end }
 }
 
 pub fn Names.new() -> Names { Names {} }
 
 pub fn Names.add_layer(edit self, names: [Str]) {
+  claim (old @layers).is_prefix_of(@layers)
+
   if names.is_empty() { fail mistake("a layer needs at least one object") }
 
-  first = @objects.size
-  for name in names {
-    @declare(Kind { name, layer: @layers.size, objects: [@objects.size] })
-    @objects.push(name)
+  layer = Layer { first: @objects.size, end: @objects.size + names.size }
+  @layers.push(layer)
+  @layer_of.grow_by(names.size, layer)
+  for name in names { @objects.push(name) }
+  for at, name in names {
+    @declare(Kind { name, layer: @layers.size - 1, objects: [layer.first + at] })
   }
-
-  @layers.push(Layer { first, end: @objects.size })
 }
 
 pub fn Names.add_group(edit self, name: Str, members: [Str]) {
   layer = @kind(members.first() else fail mistake("a group needs at least one member")).layer
-  var objects = List<Int>()
-  for member in members {
+  var objects = List<Size>()
+  for at, member in members {
+    invariant at == 0 or objects.size > 0
+    invariant every object in objects { @layers[layer].first <= object < @layers[layer].end }
+
     kind = @kind(member)
     if kind.layer != layer {
       fail mistake("{members[0]} and {member} are on different layers")
@@ -48,11 +70,13 @@ pub fn Names.add_group(edit self, name: Str, members: [Str]) {
 }
 
 pub fn Names.kind(self, name: Str) -> Kind {
+  claim if succeeds { result.is_on(@layers) }
+
   @kinds.get(name) else fail mistake("{name} isn't an object or a group that's declared above")
 }
 
 // Returns the object that a name stands for, where one has to be put on the board.
-pub fn Kind.only_object(self) -> Int {
+pub fn Kind.only_object(self) -> Size {
   [object] = @objects[..] else fail mistake("{@name} is a group, so it doesn't say which object")
   object
 }
@@ -67,6 +91,8 @@ pub fn check_layers_differ(kinds: [Kind]) {
 }
 
 fn Names.declare(edit self, take kind: Kind) {
+  proved require kind.is_on(@layers)
+
   if not is_name(kind.name) {
     fail mistake("{kind.name} isn't a name, which is a capital and then letters, digits or _")
   }

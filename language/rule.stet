@@ -1,6 +1,8 @@
 // Reads one rule, such as `[ > Player | Crate ] -> [ > Player | > Crate ]`.
 import ../engine/grid { Direction }
-import ./names { Kind, Names, check_layers_differ, mistake }
+import ./names { Kind, Layer, Names, check_layers_differ, mistake }
+
+pub type Quarters = Int where 0 <= it < 4
 
 pub type Intention =
   | unstated
@@ -8,7 +10,7 @@ pub type Intention =
   | moving
   | toward(Direction)
   // So many quarter turns clockwise from the direction that the rule is being tried in.
-  | relative(Int)
+  | relative(Quarters)
 
 pub data Term { kind: Kind, intention: Intention }
 
@@ -19,12 +21,34 @@ pub data Cell { present: List<Term> = [], absent: List<Kind> = [] }
 pub type Action = cancel | rewrite(List<Cell>)
 
 pub data Rule { is_late: Bool, directions: List<Direction>, before: List<Cell>, action: Action }
+  where before.size > 0
+
+pub spec fn Cell.is_on(self, layers: [Layer]) -> Bool {
+  (every term in @present { term.kind.is_on(layers) })
+    and every kind in @absent { kind.is_on(layers) }
+}
+
+pub spec fn are_on(cells: [Cell], layers: [Layer]) -> Bool {
+  every cell in cells { cell.is_on(layers) }
+}
+
+// Whether all that a rule names is declared, and its two sides are equally long.
+pub spec fn Rule.is_on(self, layers: [Layer]) -> Bool {
+  are_on(@before, layers)
+    and if @action is :rewrite(after) {
+      after.size == @before.size and are_on(after, layers)
+    } else {
+      true
+    }
+}
 
 pub fn Cell.term_on(self, layer: Int) -> read Term? {
   @present.first_where(term => term.kind.layer == layer)
 }
 
 pub fn Rule.parse(names: Names, line: Str) -> Rule {
+  claim if succeeds { result.is_on(names.layers) }
+
   (left, right) = line.cut_text("->")
   after = (right else fail mistake("a rule needs -> between its two sides")).trim()
   bracket = left.find_or_end('[')
@@ -56,6 +80,8 @@ fn parse_directions(words: [Str]) -> List<Direction> {
 }
 
 fn parse_side(names: Names, text: Str, is_late: Bool) -> List<Cell> {
+  claim if succeeds { result.size > 0 and are_on(result, names.layers) }
+
   inside = between_brackets(text)
     else fail mistake("write each side of a rule in one pair of brackets, as: [ Name | Name ]")
   cells = inside.split('|').list().map(cell => parse_cell(names, cell))
@@ -72,8 +98,12 @@ fn between_brackets(text: Str) -> Str? {
 }
 
 fn parse_cell(names: Names, text: Str) -> Cell {
+  claim if succeeds { result.is_on(names.layers) }
+
   var cell = Cell {}, words = text.words()
   while words.next() is some(word) {
+    invariant cell.is_on(names.layers)
+
     intention = intention_named(word)
     if word != "no" and intention == :unstated {
       cell.present.push(Term { kind: names.kind(word), intention })
