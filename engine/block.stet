@@ -2,9 +2,10 @@
 import ../language/rule { Rule }
 import ./footprint { Footprint }
 import ./grid { Grid }
+import ./layout { Layout }
 import ./pattern { Chosen, Pass, Pattern, expand }
 import ./search { Search }
-import ./workspace { Layout, Workspace }
+import ./workspace { Workspace }
 
 // Why a turn was given up.
 pub type Stop = canceled | endless | out_of_rounds

@@ -6,7 +6,8 @@
 // the value that it started with.
 import ../language/names { Layer }
 import ./grid { Offset, split, window }
-import ./workspace { Layout, Workspace }
+import ./layout { Layout }
+import ./workspace { Workspace }
 
 pub type Footprint {
   pub readonly is_recording: Bool = false,

@@ -6,8 +6,8 @@
 // - A *tracked* plane is part of the situation. Those are the players', and any that turns often
 //   depend on all of, such as that of a guard who moves by himself.
 import ./footprint { Footprint }
+import ./layout { Layout }
 import ./turn { Program }
-import ./workspace { Layout }
 
 // After this many turns, it's decided whether to track more planes.
 const sample_size = 128

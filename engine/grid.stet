@@ -16,7 +16,7 @@ pub fn Direction.turned(self, quarters_clockwise: Int) -> Direction {
   clockwise[(start + quarters_clockwise).floor_mod(4)]
 }
 
-pub data Grid { width: Size, height: Size }
+pub data Grid { width: Size, height: Size } where width > 0, height > 0
 
 // Returns the number of words in a plane.
 pub fn Grid.plane_size(self) -> Int { (@width * @height).ceil_div(64) }
@@ -108,4 +108,4 @@ pub inline fn split(bits: u64, shift: Shift) -> (u64, u64) {
   (bits <<% shift, (bits >> 1) >> (63 - shift))
 }
 
-spec fn bit(word: u64, index: Int) -> Bool { 0 <= index < 64 and (word >> index) & 1 == 1 }
+pub spec fn bit(word: u64, index: Int) -> Bool { 0 <= index < 64 and (word >> index) & 1 == 1 }

@@ -1,7 +1,8 @@
 // Carries out the intentions that can be, and leaves the blocked objects where they are.
 import ./footprint { Footprint }
 import ./grid { Direction, Grid, Offset, join }
-import ./workspace { Layout, Workspace, live_bit }
+import ./layout { Layout, live_bit }
+import ./workspace { Workspace }
 
 // The objects of one layer that intend to go one way.
 type Lane {

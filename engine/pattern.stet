@@ -2,8 +2,9 @@
 import ../language/rule { Cell, Rule, Term }
 import ./footprint { Footprint }
 import ./grid { Direction, Grid, Offset, window }
+import ./layout { Layout }
 import ./search { Fact, Placement, Search }
-import ./workspace { Layout, Workspace }
+import ./workspace { Workspace }
 
 pub type Pattern {
   search: Search,

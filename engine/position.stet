@@ -1,6 +1,6 @@
-// Checks a position that comes from the caller.
+// What makes a position legal, and the checks of that.
 import ../language/names { Layer }
-import ./workspace { Layout }
+import ./layout { Layout }
 
 pub type BadPosition = wrong_size | off_board | shared_cell
 
@@ -14,9 +14,40 @@ BadPosition is Shown {
   }
 }
 
+// Whether no two objects of one layer share a cell, and no object is beyond the last cell.
+pub spec fn is_legal(layout: Layout, position: [u64]) -> Bool {
+  position.size == layout.board_size() and every layer in layout.layers {
+    every word in 0..layout.plane_size { is_legal_at(layout, position, layer, word) }
+  }
+}
+
+// The same, for the 64 cells in one word of each of a layer's planes.
+pub spec fn is_legal_at(layout: Layout, position: [u64], layer: Layer, word: Int) -> Bool {
+  0 <= word < layout.plane_size and every object in layer.first..layer.end {
+    cells(layout, position, object, word) & layout.off_board(word) == 0
+      and every other in layer.first..object {
+        cells(layout, position, object, word) & cells(layout, position, other, word) == 0
+      }
+  }
+}
+
+// Returns one word of an object's plane.
+pub spec fn cells(layout: Layout, position: [u64], object: Int, word: Int) -> u64 {
+  position.get(object * layout.plane_size + word) else 0
+}
+
 pub fn check(layout: Layout, position: [u64]) fails BadPosition {
-  for layer in layout.layers {
+  proved require position.size == layout.board_size()
+  claim succeeds == is_legal(layout, position)
+
+  for at, layer in layout.layers {
+    invariant every done in layout.layers[..at] {
+      every word in 0..layout.plane_size { is_legal_at(layout, position, done, word) }
+    }
+
     for word in 0..layout.plane_size {
+      invariant every done in 0..word { is_legal_at(layout, position, layer, done) }
+
       if fault_in(layout, position, layer, word) is some(fault) { fail fault }
     }
   }
@@ -24,42 +55,125 @@ pub fn check(layout: Layout, position: [u64]) fails BadPosition {
 
 // Looks at one word of each of a layer's planes.
 inline fn fault_in(layout: Layout, position: [u64], layer: Layer, word: Int) -> BadPosition? {
+  proved require position.size == layout.board_size()
+  proved require layer.end <= layout.object_count and 0 <= word < layout.plane_size
+  claim (result is none) == is_legal_at(layout, position, layer, word)
+
   var occupied: u64 = 0, doubled: u64 = 0
-  first = layout.object_plane(layer.first) + word
-  for index in first..layout.object_plane(layer.end) by layout.plane_size {
-    doubled |= occupied & position[index]
-    occupied |= position[index]
+  for object in layer.first..layer.end {
+    invariant occupied == occupancy(layout, position, layer.first, object, word)
+    invariant (doubled == 0) == every done in layer.first..object {
+      every other in layer.first..done {
+        cells(layout, position, done, word) & cells(layout, position, other, word) == 0
+      }
+    }
+
+    here = position[layout.object_plane(object) + word]
+    prove here == cells(layout, position, object, word)
+    proof avoids_each(layout, position, layer.first, object, word, here)
+    doubled |= occupied & here
+    occupied |= here
   }
 
+  proof avoids_each(layout, position, layer.first, layer.end, word, layout.off_board(word))
   if doubled != 0 { return :shared_cell }
-  if word * 64 + occupied.bit_width() > layout.cell_count { :off_board } else { none }
+  if occupied & layout.off_board(word) != 0 { :off_board } else { none }
 }
 
-// Checks a position only where it differs from a good one. Returns the `plane_bit`s of the planes
+spec fn occupancy(layout: Layout, position: [u64], first: Int, end: Int, word: Int) -> u64 {
+  decreases end - first
+
+  if end <= first { return 0 }
+  occupancy(layout, position, first, end - 1, word) | cells(layout, position, end - 1, word)
+}
+
+proof fn avoids_each(layout: Layout, position: [u64], first: Int, end: Int, word: Int, mask: u64) {
+  decreases end - first
+  claim (occupancy(layout, position, first, end, word) & mask == 0)
+    == every object in first..end { cells(layout, position, object, word) & mask == 0 }
+
+  if first < end {
+    avoids_each(layout, position, first, end - 1, word, mask)
+    rest = occupancy(layout, position, first, end - 1, word)
+    last = cells(layout, position, end - 1, word)
+    prove ((rest | last) & mask == 0) == (rest & mask == 0 and last & mask == 0) by bits
+  }
+}
+
+// Checks one word of a position that was made from a legal one. Only a new bit can be at fault.
+inline fn passes(layout: Layout, legal: [u64], position: [u64], index: Int) -> Bool {
+  proved require position.size == legal.size == layout.board_size() and 0 <= index < legal.size
+  claim result == is_cleared(layout, legal, position, index)
+
+  if position[index] & ~legal[index] == 0 { return true }
+  (object, word) = layout.locate(index)
+  fault_in(layout, position, layout.layer_of[object], word) is none
+}
+
+spec fn is_cleared(layout: Layout, legal: [u64], position: [u64], index: Int) -> Bool {
+  require position.size == legal.size == layout.board_size() and 0 <= index < legal.size
+
+  (object, word) = layout.locate(index)
+  position[index] & ~legal[index] == 0
+    or is_legal_at(layout, position, layout.layer_of[object], word)
+}
+
+proof fn cleared_is_legal(layout: Layout, legal: [u64], position: [u64]) {
+  require is_legal(layout, legal) and position.size == legal.size
+  require every index in 0..legal.size { is_cleared(layout, legal, position, index) }
+  claim is_legal(layout, position)
+
+  prove every layer in layout.layers {
+    every word in 0..layout.plane_size { is_legal_at(layout, position, layer, word) }
+  } by {
+    prove every object in layer.first..layer.end {
+      is_legal_at(layout, position, layer, word)
+        or cells(layout, position, object, word) & ~cells(layout, legal, object, word) == 0
+    } by {
+      prove 0 <= object * layout.plane_size + word < legal.size
+      prove is_cleared(layout, legal, position, object * layout.plane_size + word)
+    }
+  }
+}
+
+// Checks a position only where it differs from a legal one. Returns the `plane_bit`s of the planes
 // that differ.
-pub simd fn check_changes(layout: Layout, good: [u64], position: [u64]) -> u64 fails BadPosition {
-  require position.size == good.size
+pub simd fn check_changes(layout: Layout, legal: [u64], position: [u64]) -> u64 fails BadPosition {
+  require position.size == legal.size
+  proved require legal.size == layout.board_size()
+  claim if is_legal(layout, legal) { succeeds == is_legal(layout, position) }
 
   // The caller's position is seldom in the cache, so all of it is asked for at once.
   for index in 0..position.size by 8 { position.prefetch(index) }
   position.prefetch(position.size - 1)
 
-  var planes: u64 = 0
-  for start in 0..good.size by 64 {
-    end = min(start + 64, good.size)
-    var words = differing_words(good[start..end], position[start..end])
+  var planes: u64 = 0, start: Size = 0
+  while start < legal.size {
+    invariant start <= legal.size
+    invariant is_legal(layout, position)
+      or every done in 0..start { is_cleared(layout, legal, position, done) }
+
+    end = min(start + 64, legal.size)
+    var words = differing_words(legal[start..end], position[start..end])
     while words != 0 {
+      invariant every k in 0..64 { not has_bit(words, k) or start + k < end }
+      invariant is_legal(layout, position) or every done in start..end {
+        has_bit(words, done - start) or is_cleared(layout, legal, position, done)
+      }
+
       index = start + words.trailing_zeros()
       words &= words - 1
-      (object, word) = (index / layout.plane_size, index % layout.plane_size)
-      planes |= u64(1) << (object & 63)
+      planes |= layout.plane_bit(index)
 
       // If there's more than one fault, it's the full check that says which to report.
-      if position[index] & ~good[index] != 0
-          and fault_in(layout, position, layout.layer_of[object], word) is not none {
-        check(layout, position)
-      }
+      if not passes(layout, legal, position, index) { check(layout, position) }
     }
+
+    start = end
+  }
+
+  proof if is_legal(layout, legal) and not is_legal(layout, position) {
+    cleared_is_legal(layout, legal, position)
   }
 
   planes
@@ -67,9 +181,14 @@ pub simd fn check_changes(layout: Layout, good: [u64], position: [u64]) -> u64 f
 
 inline fn differing_words(these: [u64], those: [u64]) -> u64 {
   require these.size == those.size <= 64
+  claim every k in 0..64 {
+    has_bit(result, k) == (k < these.size and these[k] != those[k])
+  }
 
   var words: u64 = 0, at: Size = 0
   while at + 8 <= these.size {
+    invariant every k in 0..64 { has_bit(words, k) == (k < at and these[k] != those[k]) }
+
     var block: u8 = 0
     for k in 0..8 {
       block |= if these[at + k] != those[at + k] { u8(1) << k } else { 0 }
@@ -79,6 +198,11 @@ inline fn differing_words(these: [u64], those: [u64]) -> u64 {
     at += 8
   }
 
-  for rest in at..these.size { words |= u64(these[rest] != those[rest]) << rest }
+  for rest in at..these.size {
+    invariant every k in 0..64 { has_bit(words, k) == (k < rest and these[k] != those[k]) }
+
+    words |= u64(these[rest] != those[rest]) << rest
+  }
+
   words
 }

@@ -8,7 +8,8 @@ import ../language/names { Kind }
 import ../language/rule { Cell, Intention }
 import ./footprint { Footprint }
 import ./grid { Direction, Grid, Offset, Row, occupied_words, row_size, windows }
-import ./workspace { Layout, Workspace, live_bit }
+import ./layout { Layout, live_bit }
+import ./workspace { Workspace }
 
 // Says that a bit is set or clear. The offset is for a match that's anchored at cell 0.
 pub data Fact { plane: Int, offset: Offset, is_set: Bool }

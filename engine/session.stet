@@ -50,6 +50,7 @@ pub type Session {
 }
   // Whether a turn ran to its end, was given up or was undone, it leaves nothing in the workspace.
   claim @workspace.is_fresh(@workspace.start) and @workspace.start.size == @board.words.size
+  claim @board.words.size == @program.layout.board_size()
   claim not @footprint.is_recording
   claim if @situation == unknown { @workspace.start == @board.words and @taken.is_empty() }
   claim if @pause > 0 { @situation == unknown }
@@ -83,6 +84,7 @@ pub fn Session.new(
   take words: List<u64>,
   budget: Budget = Budget {},
 ) -> Session {
+  proved require words.size == program.layout.board_size()
   claim result.history().position == words and result.history().turns.is_empty()
 
   is_small = words.size <= max_words

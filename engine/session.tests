@@ -6,7 +6,7 @@ import ../tests/samples {
   Padding, any_puzzle, any_wide_padding, any_world, in_last_corner, keep_one_player, puzzle_text,
   world_text,
 }
-import ./workspace { Layout }
+import ./layout { Layout }
 
 const sokoban: Str = embed "../bench/sokoban.rules"
 const ice: Str = embed "../demo/icehouse.rules"

@@ -3,10 +3,11 @@ import ../language/definition { Condition, Definition }
 import ./block { Block, Stop }
 import ./footprint { Footprint }
 import ./grid { Direction, Grid }
+import ./layout { Layout, live_bit }
 import ./movement { Movement }
 import ./pattern { Chosen }
 import ./search { Placement, Search }
-import ./workspace { Layout, Workspace, live_bit }
+import ./workspace { Workspace }
 
 pub type Input = up | down | left | right | wait
 
@@ -58,23 +59,16 @@ pub type Program {
 }
 
 pub fn Program.compile(definition: Definition, grid: Grid, max_rounds: Int) -> Program {
-  layers = definition.names.layers
-  layout = Layout {
-    cell_count: grid.width * grid.height,
-    plane_size: grid.plane_size(),
-    object_count: definition.names.objects.size,
-    layers,
-    players: definition.players.flat_map(kind => kind.objects),
-    layer_of: definition.names.layer_of,
-  }
+  claim result.layout == Layout.new(definition, grid)
 
+  layout = Layout.new(definition, grid)
   var program = Program {
     layout,
     players: definition.players.flat_map(kind => {
       kind.objects.map(object => Player { plane: layout.object_plane(object), layer: kind.layer })
     }),
     early: compile_blocks(definition, grid, layout, false),
-    movements: List.filled_by(layers.size, n => Movement.compile(grid, layout, n)),
+    movements: List.filled_by(layout.layers.size, n => Movement.compile(grid, layout, n)),
     late: compile_blocks(definition, grid, layout, true),
     max_rounds,
     goal: definition.goal.map(condition => GoalSearch.compile(grid, layout, condition)),

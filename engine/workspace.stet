@@ -1,47 +1,9 @@
 // The planes that a turn works on. They're a copy of the board, followed by the intentions, so a
 // turn that's given up never touches the board itself. A turn that takes a shortcut doesn't use
 // them.
-import ../language/names { Layer }
-import ./grid { Direction, Offset, row_size, split, window }
+import ./grid { Offset, row_size, split, window }
 import ./history { Change, are_separate, flip_all, leads_to }
-
-// Where each plane is: one for each object, and then five for each layer.
-pub data Layout {
-  cell_count: Size,
-  plane_size: Size,
-  object_count: Size,
-  layers: List<Layer>,
-  // The layer of each object.
-  layer_of: List<Layer>,
-  // The objects that the input moves.
-  players: List<Size>,
-}
-
-// Returns the index of a plane's first word.
-pub inline fn Layout.object_plane(self, object: Int) -> Int { object * @plane_size }
-
-pub inline fn Layout.intention_plane(self, layer: Int, direction: Direction) -> Int {
-  (@object_count + 5 * layer + Int(direction)) * @plane_size
-}
-
-// The cells that one of a layer's objects has already laid claim to.
-pub fn Layout.taken_plane(self, layer: Int) -> Int { (@object_count + 5 * layer + 4) * @plane_size }
-
-// Returns an intention plane's bit in `Workspace.live`. Layers that are 16 apart share their bits,
-// which only means that an empty plane may be looked at.
-pub inline fn live_bit(layer: Int, direction: Direction) -> u64 {
-  u64(1) << (4 * (layer & 15) + Int(direction))
-}
-
-// Returns the bit in `Workspace.changed` for the plane that starts at a word. Planes that are 64
-// apart share one.
-pub fn Layout.plane_bit(self, plane: Int) -> u64 { u64(1) << (plane / @plane_size % 64) }
-
-pub fn Layout.plane_bits(self, planes: [Int]) -> u64 {
-  var bits: u64 = 0
-  for plane in planes { bits |= @plane_bit(plane) }
-  bits
-}
+import ./layout { Layout }
 
 const touched_mark: u8 = 0x80
 
@@ -102,7 +64,7 @@ pub spec fn Workspace.is_fresh(self, board: [u64]) -> Bool {
 }
 
 pub fn Workspace.new(layout: Layout, board: [u64]) -> Workspace {
-  require board.size == layout.object_count * layout.plane_size
+  proved require board.size == layout.board_size()
   claim result.is_fresh(board)
 
   // Nothing looks farther than from one side of the board to the other, and then a row of words.

@@ -7,6 +7,10 @@ pub data Level { grid: Grid, words: List<u64> }
 type Row { line: Int, symbols: List<Char> }
 
 pub fn Level.parse(definition: Definition, drawing: Str) -> Level fails TextError {
+  claim if succeeds {
+    result.words.size == definition.names.objects.size * result.grid.plane_size()
+  }
+
   rows = read_rows(drawing)
   grid = Grid { width: rows[0].symbols.size, height: rows.size }
   var words = List.filled(definition.names.objects.size * grid.plane_size(), u64(0))
