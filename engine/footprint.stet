@@ -68,13 +68,15 @@ pub fn Footprint.assume_matching(edit self, watched: u64, matching: u64) {
   (@matching, @resting) = (matching, watched & ~matching)
 }
 
-// Takes a whole plane as given.
-pub fn Footprint.assume_plane(edit self, plane: Int) {
-  layer = @layer_of[plane / @plane_size]
-  for word in 0..@plane_size {
-    @known[@margin + plane + word] = u64.max_value()
-    present = @start[@margin + plane + word]
-    if present != 0 { @rule_out_others(layer, word, present) }
+// Does the same as `assume`, for a mask that's as large as the board.
+pub fn Footprint.assume_all(edit self, mask: [u64]) {
+  for object in 0..@layer_of.size {
+    (layer, plane) = (@layer_of[object], object * @plane_size)
+    for word, bits in mask[plane..plane + @plane_size] {
+      @known[@margin + plane + word] |= bits
+      present = @start[@margin + plane + word] & bits
+      if present != 0 { @rule_out_others(layer, word, present) }
+    }
   }
 }
 

@@ -12,7 +12,12 @@ fn play(program: Program, board: [u64], input: Input) -> Played {
   var space = Workspace.new(program.layout, board), footprint = Footprint.new(program.layout)
   var chosen = Chosen.new(program.layout)
   footprint.begin(space)
-  for player in program.players { footprint.assume_plane(player.plane) }
+  for player in program.players {
+    for word in 0..program.layout.plane_size {
+      footprint.assume(player.plane + word, u64.max_value())
+    }
+  }
+
   stop = program.play(edit space, edit chosen, edit footprint, input, proof_only(board))
   flips = List.filled_by(board.size, index => board[index] ^ space.word(index))
   Played { stop, flips, reads: footprint.reads }

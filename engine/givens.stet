@@ -6,72 +6,87 @@
 // - A *tracked* plane is part of the situation. Those are the players', and any that turns often
 //   depend on all of, such as that of a guard who moves by himself.
 import ./footprint { Footprint }
+import ./history { Change }
 import ./layout { Layout }
+import ./position { agree }
 import ./turn { Program }
 
 // After this many turns, it's decided whether to track more planes.
 const sample_size = 128
 
 pub type Givens {
-  scenery: List<Int>,
-  fading: List<Int> = [],
+  // The board that the level started with.
+  pub readonly start: List<u64>,
+  // The bits that are taken to be as they were then: all of the scenery's, and those that were
+  // clear in a fading plane.
+  pub readonly fixed: List<u64>,
   checked: List<Checked> = [],
   pub readonly tracked: List<Int>,
-  // The `plane_bit`s of the scenery and the fading planes.
-  fixed_bits: u64,
-  // The board that the level started with.
-  start: List<u64>,
   sampled: Int = 0,
-  plane_size: Int,
-}
+} where start.size == fixed.size
 
 // `wide_reads` counts the turns in the sample that read most of the plane.
 type Checked { plane: Int, wide_reads: Int = 0 }
 
+// A board that's too large for shortcuts can be left empty.
 pub fn Givens.new(program: Program, board: [u64]) -> Givens {
-  tracked = Set.of(program.players.map(player => player.plane)).keys()
-  var scenery = List.filled_by(program.layout.object_count, n => program.layout.object_plane(n))
-  scenery.retain(plane => not tracked.has(plane))
-  Givens {
-    fixed_bits: program.layout.plane_bits(scenery),
-    scenery,
-    tracked,
-    start: copy board,
-    plane_size: program.layout.plane_size,
-  }
-}
+  claim result.start == board
 
-// Whether they're true of a board, which only differs in the `changed` planes from one that they're
-// true of.
-pub inline fn Givens.hold_for(self, board: [u64], changed: u64) -> Bool {
-  changed & @fixed_bits == 0
-    or (@scenery.all(plane => @is_unchanged(board, plane))
-      and not @fading.any(plane => @has_grown(board, plane)))
-}
-
-fn Givens.is_unchanged(self, board: [u64], plane: Int) -> Bool {
-  board[plane..plane + @plane_size] == @start[plane..plane + @plane_size]
-}
-
-fn Givens.has_grown(self, board: [u64], plane: Int) -> Bool {
-  for index in plane..plane + @plane_size {
-    if board[index] & ~@start[index] != 0 { return true }
+  var fixed = List.filled(board.size, u64.max_value()), tracked = List<Int>()
+  for player in program.players {
+    if board.is_empty() or tracked.has(player.plane) { continue }
+    tracked.push(player.plane)
+    fixed[player.plane..player.plane + program.layout.plane_size].fill(0)
   }
 
-  false
+  Givens { start: copy board, fixed, tracked }
+}
+
+pub spec fn Givens.hold_for(self, board: [u64]) -> Bool { agree(board, @start, @fixed) }
+
+// Whether they'd still be true after a turn.
+pub fn Givens.allow(self, changes: [Change]) -> Bool {
+  proved require every change in changes { change.index < @fixed.size }
+  claim result == every change in changes { change.bits & @fixed[change.index] == 0 }
+
+  changes.all(change => change.bits & @fixed[change.index] == 0)
+}
+
+pub fn Givens.are_true_of(self, board: [u64]) -> Bool {
+  proved require board.size == @start.size
+  claim result == @hold_for(board)
+
+  @are_true_in(board, 0, board.size)
+}
+
+fn Givens.are_true_in(self, board: [u64], from: Int, to: Int) -> Bool {
+  require 0 <= from <= to <= board.size == @start.size
+  claim result == every index in from..to { (board[index] ^ @start[index]) & @fixed[index] == 0 }
+
+  for index in from..to {
+    if (board[index] ^ @start[index]) & @fixed[index] != 0 { return false }
+  }
+
+  true
 }
 
 // Gives up what isn't true of a board.
 pub fn Givens.weaken(edit self, layout: Layout, board: [u64]) {
-  for at in reverse 0..@scenery.size {
-    if not @is_unchanged(board, @scenery[at]) { @fading.push(@scenery.remove(at)) }
-  }
+  proved require board.size == @start.size == layout.board_size()
+  claim @hold_for(board)
 
-  for at in reverse 0..@fading.size {
-    if @has_grown(board, @fading[at]) { @checked.push(Checked { plane: @fading.remove(at) }) }
-  }
+  for object in 0..layout.object_count {
+    invariant every index in 0..object * layout.plane_size {
+      (board[index] ^ @start[index]) & @fixed[index] == 0
+    }
 
-  @fixed_bits = layout.plane_bits(@scenery + @fading)
+    (plane, end) = (layout.object_plane(object), layout.object_plane(object + 1))
+    if @are_true_in(board, plane, end) { continue }
+    for index in plane..end { @fixed[index] &= ~@start[index] }
+    if @are_true_in(board, plane, end) { continue }
+    @fixed[plane..end].fill(0)
+    @checked.push(Checked { plane })
+  }
 }
 
 // Adds a turn to the sample, and returns whether that led to another plane being tracked.
@@ -91,12 +106,4 @@ pub fn Givens.sample(edit self, footprint: Footprint) -> Bool {
 
   @sampled = 0
   @tracked.size > count
-}
-
-pub fn Givens.assume(self, edit footprint: Footprint) {
-  for plane in @scenery { footprint.assume_plane(plane) }
-  for plane in @tracked { footprint.assume_plane(plane) }
-  for plane in @fading {
-    for index in plane..plane + @plane_size { footprint.assume(index, ~@start[index]) }
-  }
 }

@@ -76,9 +76,3 @@ pub inline fn live_bit(layer: Int, direction: Direction) -> u64 {
 // Returns the bit in `Workspace.changed` for the plane that starts at a word. Planes that are 64
 // apart share one.
 pub fn Layout.plane_bit(self, plane: Int) -> u64 { u64(1) << (plane / @plane_size % 64) }
-
-pub fn Layout.plane_bits(self, planes: [Int]) -> u64 {
-  var bits: u64 = 0
-  for plane in planes { bits |= @plane_bit(plane) }
-  bits
-}

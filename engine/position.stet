@@ -31,6 +31,12 @@ pub spec fn is_legal_at(layout: Layout, position: [u64], layer: Layer, word: Int
   }
 }
 
+// Whether two positions are the same in the bits that a mask selects.
+pub spec fn agree(these: [u64], those: [u64], mask: [u64]) -> Bool {
+  these.size == those.size == mask.size
+    and every index in 0..mask.size { (these[index] ^ those[index]) & mask[index] == 0 }
+}
+
 // Returns one word of an object's plane.
 pub spec fn cells(layout: Layout, position: [u64], object: Int, word: Int) -> u64 {
   position.get(object * layout.plane_size + word) else 0
@@ -136,22 +142,28 @@ proof fn cleared_is_legal(layout: Layout, legal: [u64], position: [u64]) {
   }
 }
 
-// Checks a position only where it differs from a legal one. Returns the `plane_bit`s of the planes
-// that differ.
-pub simd fn check_changes(layout: Layout, legal: [u64], position: [u64]) -> u64 fails BadPosition {
-  require position.size == legal.size
+// How two positions differ: the `plane_bit`s of the planes that do, and whether any fixed bit does.
+pub data Difference { planes: u64, has_fixed_bit: Bool }
+
+// Checks a position only where it differs from a legal one.
+pub simd fn check_changes(layout: Layout, legal: [u64], position: [u64], fixed: [u64]) -> Difference
+    fails BadPosition {
+  require position.size == legal.size == fixed.size
   proved require legal.size == layout.board_size()
   claim if is_legal(layout, legal) { succeeds == is_legal(layout, position) }
+  claim if succeeds { result.has_fixed_bit or agree(position, legal, fixed) }
 
   // The caller's position is seldom in the cache, so all of it is asked for at once.
   for index in 0..position.size by 8 { position.prefetch(index) }
   position.prefetch(position.size - 1)
 
-  var planes: u64 = 0, start: Size = 0
+  var planes: u64 = 0, has_fixed_bit = false, start: Size = 0
   while start < legal.size {
     invariant start <= legal.size
     invariant is_legal(layout, position)
       or every done in 0..start { is_cleared(layout, legal, position, done) }
+    invariant has_fixed_bit
+      or every done in 0..start { (position[done] ^ legal[done]) & fixed[done] == 0 }
 
     end = min(start + 64, legal.size)
     var words = differing_words(legal[start..end], position[start..end])
@@ -161,9 +173,14 @@ pub simd fn check_changes(layout: Layout, legal: [u64], position: [u64]) -> u64 
         has_bit(words, done - start) or is_cleared(layout, legal, position, done)
       }
 
+      invariant has_fixed_bit or every done in 0..end {
+        has_bit(words, done - start) or (position[done] ^ legal[done]) & fixed[done] == 0
+      }
+
       index = start + words.trailing_zeros()
       words &= words - 1
       planes |= layout.plane_bit(index)
+      if (position[index] ^ legal[index]) & fixed[index] != 0 { has_fixed_bit = true }
 
       // If there's more than one fault, it's the full check that says which to report.
       if not passes(layout, legal, position, index) { check(layout, position) }
@@ -176,7 +193,7 @@ pub simd fn check_changes(layout: Layout, legal: [u64], position: [u64]) -> u64 
     cleared_is_legal(layout, legal, position)
   }
 
-  planes
+  Difference { planes, has_fixed_bit }
 }
 
 inline fn differing_words(these: [u64], those: [u64]) -> u64 {

@@ -5,9 +5,9 @@ import ./footprint { Footprint }
 import ./givens { Givens }
 import ./history { Change, History, word_count }
 import ./pattern { Chosen }
-import ./position { BadPosition, check, check_changes }
-import ./shortcuts { Effect, Shortcut, Shortcuts, Situation, max_words, unknown }
-import ./situations { Situations }
+import ./position { BadPosition, Difference, agree, check, check_changes }
+import ./shortcuts { Effect, Shortcut, Shortcuts, max_words }
+import ./situations { Situation, Situations, unknown }
 import ./turn { Input, Outcome, Program }
 import ./workspace { Workspace }
 
@@ -55,6 +55,9 @@ pub type Session {
   claim if @situation == unknown { @workspace.start == @board.words and @taken.is_empty() }
   claim if @pause > 0 { @situation == unknown }
   claim @board.words.size <= max_words or @situation == unknown
+  claim @board.words.size > max_words or @givens.start.size == @board.words.size
+  claim @situations.are_for(@givens)
+  claim @situation == unknown or @givens.hold_for(@board.words)
   claim @shortcuts.board_size == @board.words.size
   claim every past in @taken {
     past.from != unknown and @shortcuts.changes_board(past.shortcut)
@@ -93,7 +96,7 @@ pub fn Session.new(
     pause: budget.warm_up,
     next_pause: 8 * budget.trial,
     budget,
-    situations: Situations.new(program, if is_small { givens.tracked[..] } else { [] }),
+    situations: Situations.new(program, givens),
     givens,
     workspace: Workspace.new(program.layout, words),
     chosen: Chosen.new(program.layout),
@@ -182,7 +185,8 @@ pub fn Session.load(edit self, position: [u64]) fails BadPosition {
   if @situation == unknown {
     check(@program.layout, position)
   } else {
-    @situation = @situation_of(position, check_changes(@program.layout, @board.words, position))
+    @situation =
+      @situation_of(position, check_changes(@program.layout, @board.words, position, @givens.fixed))
   }
 
   @board.restart(position)
@@ -191,15 +195,17 @@ pub fn Session.load(edit self, position: [u64]) fails BadPosition {
   if @situation == unknown { @workspace.load(position) }
 }
 
-// Looks up a position that differs from the board in the `changed` planes.
-inline fn Session.situation_of(edit self, position: [u64], changed: u64) -> Situation {
-  proved require @situation != unknown
+// Looks up a position, given how it differs from the board.
+inline fn Session.situation_of(edit self, position: [u64], difference: Difference) -> Situation {
+  proved require @situation != unknown and position.size == @board.words.size
+  proved require difference.has_fixed_bit or agree(position, @board.words, @givens.fixed)
+  claim result == unknown or @situations.includes(result, position)
 
-  if not @givens.hold_for(position, changed) { return unknown }
+  if difference.has_fixed_bit { return unknown }
   var matching = @situations.matching(@situation)
-  if changed & @situations.inputs != 0 {
+  if difference.planes & @situations.inputs != 0 {
     @workspace.load(position)
-    matching = @situations.survey(@program, @workspace, matching, changed)
+    matching = @situations.survey(@program, @workspace, matching, difference.planes)
   }
 
   @situations.find(position, matching)
@@ -225,20 +231,28 @@ fn Session.step_slowly(edit self, input: Input) -> Outcome {
     }
   }
 
-  @misses += 1
-  outcome = @take_shortcut(@make_shortcut(input))
-  if @givens.sample(@footprint) { @forget_shortcuts() }
+  if @make_shortcut(input) is some(made) {
+    @misses += 1
+    outcome = @take_shortcut(made)
+    if @givens.sample(@footprint) { @forget_shortcuts() }
+    return outcome
+  }
+
+  @set_shortcuts_aside()
+  outcome = @run_rules(input)
   @check_givens()
   outcome
 }
 
 fn Session.check_givens(edit self) {
+  proved require @situation == unknown and @board.words.size <= max_words
   claim @history() == (old self).history()
-  claim @situation == unknown or @situation == old @situation
+  claim @situation == unknown and @givens.hold_for(@board.words)
 
-  if @givens.hold_for(@board.words, u64.max_value()) { return }
+  if @givens.are_true_of(@board.words) { return }
   @givens.weaken(@program.layout, @board.words)
-  @forget_shortcuts()
+  @situations = Situations.new(@program, @givens)
+  @shortcuts.clear()
 }
 
 fn Session.run_rules(edit self, input: Input) -> Outcome {
@@ -253,16 +267,17 @@ fn Session.run_rules(edit self, input: Input) -> Outcome {
   if not is_changed { :unchanged } else if @is_won() { :won } else { :changed }
 }
 
-// Runs the rules to see what they'd do, and leaves the board as it is.
-fn Session.make_shortcut(edit self, input: Input) -> Shortcut {
+// Runs the rules to see what they'd do, and leaves the board as it is. Returns none if they'd
+// change something that's taken as given.
+fn Session.make_shortcut(edit self, input: Input) -> Shortcut? {
   proved require @situation != unknown
   claim @history() == (old self).history()
-  claim @shortcuts.has(result)
+  claim if result is some(made) { @shortcuts.has(made) }
 
   @workspace.load(@board.words)
   @footprint.begin(@workspace)
   @footprint.assume_matching(@situations.watched, @situations.matching(@situation))
-  @givens.assume(edit @footprint)
+  @footprint.assume_all(@situations.given)
   gap = @shortcuts.retrace(@board.words, @situation, input, edit @footprint)
   var outcome = Outcome.unchanged, to = @situation, changes = List<Change>()
   stop =
@@ -273,7 +288,8 @@ fn Session.make_shortcut(edit self, input: Input) -> Shortcut {
     @workspace.list_changes(@board.words, edit changes)
   }
 
-  if not changes.is_empty() {
+  is_allowed = @givens.allow(changes)
+  if is_allowed and not changes.is_empty() {
     @workspace.drop_intentions()
     to = @situations.locate_after(@program, @workspace, edit @footprint)
     @shortcuts.make_room(to)
@@ -282,6 +298,7 @@ fn Session.make_shortcut(edit self, input: Input) -> Shortcut {
 
   @footprint.end()
   @workspace.reset(@board.words)
+  if not is_allowed { return none }
   @shortcuts.add(gap, @board.words, @footprint, Effect { outcome, changes, to })
 }
 
@@ -306,7 +323,7 @@ fn Session.forget_shortcuts(edit self) {
 
   @set_shortcuts_aside()
   @shortcuts.clear()
-  @situations = Situations.new(@program, @givens.tracked)
+  @situations = Situations.new(@program, @givens)
 }
 
 // Leaves nothing that refers to a shortcut or a situation.

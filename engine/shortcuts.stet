@@ -6,6 +6,7 @@
 import ./board { Board }
 import ./footprint { Footprint }
 import ./history { Change, is_turn, leads_to }
+import ./situations { Situation, unknown }
 import ./turn { Input, Outcome }
 
 // The most words that a board may have, for a node to hold an index.
@@ -22,8 +23,6 @@ const nowhere = 0xffff_ffff
 // - A *head* has `head_mark` added to its index, and has the outcome. If the turn changes the
 //   board, it's also the first flip, and `link` is the situation that it leads to.
 type Node { bits: u64, link: u32, index: u16, flag: i8 = 0, outcome: Outcome = :unchanged }
-
-pub type Situation = u32
 
 // The index of its head.
 pub type Shortcut = u32
@@ -76,9 +75,6 @@ pub spec fn Shortcuts.changes_board(self, shortcut: Shortcut) -> Bool {
 pub spec fn Shortcuts.turn(self, shortcut: Shortcut) -> List<Change> {
   @turns.get(shortcut) else []
 }
-
-// The situation that never has a shortcut.
-pub const unknown: Situation = 0
 
 pub fn Shortcuts.new(board_size: ProofOnly<Int>) -> Shortcuts { Shortcuts { board_size } }
 

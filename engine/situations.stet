@@ -2,10 +2,16 @@
 // it: where the tracked objects are, and which of the watched searches have a match. Each situation
 // that comes up gets a number, from 1.
 import ./footprint { Footprint }
-import ./grid { has_bit }
-import ./shortcuts { Situation, unknown }
+import ./givens { Givens }
+import ./grid { bit, has_bit }
+import ./position { agree }
 import ./turn { Program }
 import ./workspace { Workspace }
+
+pub type Situation = u32
+
+// The situation that never has a shortcut.
+pub const unknown: Situation = 0
 
 // `matching` has the `watch_bit`s of the searches that match. The tracked objects are the addresses
 // from the previous entry's `end` to this one's.
@@ -18,6 +24,9 @@ type Key { matching: u64, hash: u32, object_count: Int }
 // built.
 pub type Situations {
   tracked_words: List<u16>,
+  // The bits that all the boards in a situation have in common, which are the fixed and the
+  // tracked.
+  pub readonly given: List<u64>,
   // The `watch_bit`s of the searches that still need watching, given what's tracked.
   pub readonly watched: u64,
   // The `plane_bit`s of the planes that those read.
@@ -26,23 +35,122 @@ pub type Situations {
   addresses: List<u32> = [],
   // The size is a power of two, and at least half are `unknown`.
   slots: List<Situation> = [unknown],
+  // The first board that came up in each situation, and the Givens' own two fields.
+  pub readonly samples: ProofOnly<List<List<u64>>> = proof_only([[]]),
+  start: ProofOnly<List<u64>>,
+  fixed: ProofOnly<List<u64>>,
 }
-  claim @entries.size > 0
+  claim @entries.size == @samples.size > 0
+  claim @given.size == @fixed.size and every index in @tracked_words { index < @given.size }
+  claim every index, bits in @given {
+    bits == @fixed[index] or any word in @tracked_words { word == index }
+  }
+  claim every slot in @slots { slot < @entries.size }
+  claim every entry in @entries { entry.end <= @addresses.size }
+    and @entries[@entries.size - 1].end == @addresses.size
+  claim every at in 1..@entries.size {
+    agree(@samples[at], @start, @fixed)
+      and @entries[at - 1].end <= @entries[at].end
+      and lists_objects(
+        @addresses[@entries[at - 1].end..@entries[at].end],
+        @samples[at],
+        @tracked_words,
+      )
+  }
 
-pub fn Situations.new(program: Program, tracked: [Int]) -> Situations {
+// Whether these are the addresses of the objects in some of a board's words.
+spec fn lists_objects(addresses: [u32], board: [u64], words: [u16]) -> Bool {
+  addresses.size == population(board, words)
+    and (every address in addresses { address < 64 * board.size })
+    and every index in words {
+      every k in 0..64 {
+        if bit(board.get(index) else 0, k) {
+          any address in addresses { address == index * 64 + k }
+        }
+      }
+    }
+}
+
+spec fn population(board: [u64], words: [u16]) -> Int {
+  decreases words.size
+
+  last = words.last() else return 0
+  population(board, words[..words.size - 1]) + (board.get(last) else 0).count_ones()
+}
+
+// A board that has all of another's objects, and no more of them, has the same ones.
+proof fn same_objects(sample: [u64], board: [u64], words: [u16]) {
+  require sample.size == board.size
+  require every index in words { index < board.size and sample[index] & ~board[index] == 0 }
+  decreases words.size
+  claim population(sample, words) <= population(board, words)
+  claim if population(sample, words) == population(board, words) {
+    every index in words { sample[index] == board[index] }
+  }
+
+  if words.last() is some(last) {
+    same_objects(sample, board, words[..words.size - 1])
+    fewer_ones(sample[last], board[last])
+  }
+}
+
+proof fn fewer_ones(some_bits: u64, all_bits: u64) {
+  require some_bits & ~all_bits == 0
+  claim some_bits == all_bits or some_bits.count_ones() < all_bits.count_ones()
+}
+
+proof fn has_each_bit(some_bits: u64, all_bits: u64) {
+  require every k in 0..64 { not bit(some_bits, k) or bit(all_bits, k) }
+  claim some_bits & ~all_bits == 0 by bits
+}
+
+pub spec fn Situations.are_for(self, givens: Givens) -> Bool {
+  @start == givens.start and @fixed == givens.fixed
+}
+
+// Whether a board is the same as the others in a situation, in all of the given bits.
+pub spec fn Situations.includes(self, situation: Situation, board: [u64]) -> Bool {
+  unknown < situation < @samples.size and agree(board, @samples[situation], @given)
+}
+
+// Whether a board has the fixed bits, without which it's in no situation.
+pub spec fn Situations.admit(self, board: [u64]) -> Bool { agree(board, @start, @fixed) }
+
+pub fn Situations.new(program: Program, givens: Givens) -> Situations {
+  claim result.are_for(givens)
+    and result.samples.size == 1
+    and result.given.size == givens.fixed.size
+
   var tracked_words = List<u16>(), watched: u64 = 0, inputs: u64 = 0
-  for plane in tracked {
+  for plane in givens.tracked {
     for index in plane..plane + program.layout.plane_size { tracked_words.push(u16(index)) }
   }
 
+  var given = copy givens.fixed
+  for at, index in tracked_words {
+    invariant every done in tracked_words[..at] { done < given.size }
+    invariant every place, bits in given {
+      bits == givens.fixed[place] or any word in tracked_words { word == place }
+    }
+
+    given[index] = u64.max_value()
+  }
+
   for search in program.watched {
-    if search.looks_everywhere(tracked) {
+    if search.looks_everywhere(givens.tracked) {
       watched |= search.watch_bit
       inputs |= search.inputs
     }
   }
 
-  Situations { tracked_words, watched, inputs }
+  Situations {
+    tracked_words,
+    given,
+    watched,
+    inputs,
+    start: proof_only(givens.start),
+    fixed: proof_only(givens.fixed),
+  }
 }
 
 pub fn Situations.bytes(self) -> Int { 16 * @entries.size + 4 * (@addresses.size + @slots.size) }
@@ -51,7 +159,8 @@ pub fn Situations.matching(self, situation: Situation) -> u64 { @entries[situati
 
 // Returns the situation that a workspace is in, between turns.
 pub fn Situations.locate(edit self, program: Program, space: Workspace) -> Situation {
-  claim result != unknown
+  proved require @admit(space.objects())
+  claim @includes(result, space.objects()) and (old @samples).is_prefix_of(@samples)
 
   var matching: u64 = 0
   for search in program.watched {
@@ -63,6 +172,9 @@ pub fn Situations.locate(edit self, program: Program, space: Workspace) -> Situa
 
 // Returns the situation that a board is in, or `unknown` if that hasn't come up before.
 pub inline fn Situations.find(self, board: [u64], matching: u64) -> Situation {
+  proved require @admit(board)
+  claim result == unknown or @includes(result, board)
+
   @look_up(board, @key(board, matching))
 }
 
@@ -73,7 +185,8 @@ pub fn Situations.locate_after(
   space: Workspace,
   edit footprint: Footprint,
 ) -> Situation {
-  claim result != unknown
+  proved require @admit(space.objects())
+  claim @includes(result, space.objects()) and (old @samples).is_prefix_of(@samples)
 
   var matching: u64 = 0
   for search in program.watched {
@@ -106,8 +219,13 @@ pub inline fn Situations.survey(
 }
 
 inline fn Situations.key(self, board: [u64], matching: u64) -> Key {
+  proved require board.size == @given.size
+  claim result.object_count == population(board, @tracked_words)
+
   var hash = matching, object_count = 0
-  for index in @tracked_words {
+  for at, index in @tracked_words {
+    invariant object_count == population(board, @tracked_words[..at])
+
     hash = hash.rotate_left(23) +% board[index] *% 0x9e37_79b9_7f4a_7c15
     object_count += board[index].count_ones()
   }
@@ -120,6 +238,9 @@ inline fn Situations.key(self, board: [u64], matching: u64) -> Key {
 }
 
 inline fn Situations.look_up(self, board: [u64], key: Key) -> Situation {
+  proved require @admit(board) and key.object_count == population(board, @tracked_words)
+  claim result == unknown or @includes(result, board)
+
   var slot = Int(key.hash)
   loop {
     situation = @slots[slot & (@slots.size - 1)]
@@ -129,40 +250,80 @@ inline fn Situations.look_up(self, board: [u64], key: Key) -> Situation {
 }
 
 inline fn Situations.describes(self, situation: Situation, board: [u64], key: Key) -> Bool {
+  proved require @admit(board) and key.object_count == population(board, @tracked_words)
+  proved require unknown < situation < @entries.size
+  claim if result { @includes(situation, board) }
+
   entry = @entries[situation]
   if entry.hash != key.hash or entry.matching != key.matching { return false }
   addresses = @addresses[@entries[situation - 1].end..entry.end]
-  addresses.size == key.object_count and addresses.all(address => has_bit(board, address))
+  if addresses.size != key.object_count { return false }
+  if not addresses.all(address => has_bit(board, address)) { return false }
+  spec sample = @samples[situation]
+  prove every index in @tracked_words { sample[index] & ~board[index] == 0 } by {
+    has_each_bit(sample[index], board[index])
+  }
+
+  proof same_objects(sample, board, @tracked_words)
+  true
 }
 
 fn Situations.number(edit self, board: [u64], matching: u64) -> Situation {
-  claim result != unknown
+  proved require @admit(board)
+  claim @includes(result, board) and (old @samples).is_prefix_of(@samples)
 
   key = @key(board, matching)
   found = @look_up(board, key)
   if found != unknown { return found }
 
-  for index in @tracked_words {
-    var cells = board[index]
-    while cells != 0 {
-      @addresses.push(u32(Int(index) * 64 + cells.trailing_zeros()))
-      cells &= cells - 1
+  list_objects(edit @addresses, board, @tracked_words)
+  situation = Situation(@entries.size)
+  @entries.push(Entry { matching, hash: key.hash, end: u32(@addresses.size) })
+  @samples = proof_only(@samples + [board])
+  if 2 * Int(situation) > @slots.size {
+    @slots = List.filled(2 * @slots.size, unknown)
+    for earlier in 1..situation {
+      invariant every slot in @slots { slot < @entries.size }
+
+      place(edit @slots, Situation(earlier), @entries[earlier].hash)
     }
   }
 
-  situation = Situation(@entries.size)
-  @entries.push(Entry { matching, hash: key.hash, end: u32(@addresses.size) })
-  if 2 * Int(situation) > @slots.size {
-    @slots = List.filled(2 * @slots.size, unknown)
-    for earlier in 1..situation { @place(Situation(earlier)) }
-  }
-
-  @place(situation)
+  place(edit @slots, situation, key.hash)
   situation
 }
 
-fn Situations.place(edit self, situation: Situation) {
-  var slot = Int(@entries[situation].hash)
-  while @slots[slot & (@slots.size - 1)] != unknown { slot += 1 }
-  @slots[slot & (@slots.size - 1)] = situation
+fn list_objects(edit addresses: List<u32>, board: [u64], words: [u16]) {
+  spec before = old addresses
+  proved require every index in words { index < board.size }
+  claim before.is_prefix_of(addresses) and lists_objects(addresses[before.size..], board, words)
+
+  for at, index in words {
+    invariant before.is_prefix_of(addresses)
+    invariant lists_objects(addresses[before.size..], board, words[..at])
+
+    spec earlier = addresses
+    var cells = board[index]
+    while cells != 0 {
+      invariant earlier.is_prefix_of(addresses)
+      invariant addresses.size + cells.count_ones() == earlier.size + board[index].count_ones()
+      invariant every address in addresses[earlier.size..] { address < 64 * board.size }
+      invariant every k in 0..64 {
+        if bit(board[index], k) and not bit(cells, k) {
+          any address in addresses[earlier.size..] { address == index * 64 + k }
+        }
+      }
+
+      addresses.push(u32(Int(index) * 64 + cells.trailing_zeros()))
+      cells &= cells - 1
+    }
+  }
+}
+
+fn place(edit slots: [Situation], situation: Situation, hash: u32) {
+  claim every at, slot in slots { slot == situation or slot == (old slots)[at] }
+
+  var slot = Int(hash)
+  while slots[slot & (slots.size - 1)] != unknown { slot += 1 }
+  slots[slot & (slots.size - 1)] = situation
 }
