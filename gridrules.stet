@@ -3,7 +3,7 @@
 
 pub module
 
-import ./engine/grid { Grid }
+import ./engine/grid { Grid, bit }
 import ./engine/history { differences, stores_its_differences }
 import ./engine/position as positions
 import ./engine/session { Session }
@@ -40,6 +40,8 @@ pub const default_max_rounds = 100_000
 
 // One level that's being played.
 pub type Game { session: Session, definition: Definition, grid: Grid }
+  claim @session.layout().is_for(@definition, @grid)
+  claim @is_legal(@position())
 
 // Starts a level, which is drawn with the rules' symbols, a row on each line. In one turn, each
 // rule may change the board in up to `max_rounds` rounds.
@@ -47,6 +49,7 @@ pub fn Game.new(rules: Rules, drawing: Str, max_rounds: Size = default_max_round
     fails TextError {
   Level { grid, words } = Level.parse(rules.definition, drawing)
   program = Program.compile(rules.definition, grid, max_rounds)
+  positions.check(program.layout, words) catch _ { positions.engine_is_wrong("a level is illegal") }
   Game { session: Session.new(program, words), definition: rules.definition, grid }
 }
 
@@ -101,6 +104,7 @@ pub fn Game.plane(self, object: Str) -> [u64]? {
 // Replaces the board with a position, and forgets the turns that could be undone. If the position
 // is refused, nothing changes.
 pub fn Game.load(edit self, position: [u64]) fails BadPosition {
+  claim succeeds == @is_legal(position)
   claim if succeeds {
     @position() == position and @undo_depth() == 0 and @undo_words() == 0
   }
@@ -133,4 +137,40 @@ pub spec fn Game.has_same_history(self, other: Game) -> Bool {
 // changed.
 pub spec fn Game.follows(self, earlier: Game) -> Bool {
   @session.history().follows(earlier.session.history())
+}
+
+// Whether a position is the size of this level's, has no two objects of one layer in the same cell,
+// and has nothing beyond the last cell.
+pub spec fn Game.is_legal(self, position: [u64]) -> Bool {
+  positions.is_legal(@session.layout(), position)
+}
+
+// Whether an object, numbered as it's declared, is in a cell. It reads `position` as a caller
+// would.
+pub spec fn Game.has_at(self, object: Int, x: Int, y: Int) -> Bool {
+  cell = y * @width() + x
+  word = object * (@width() * @height()).ceil_div(64) + cell / 64
+  @position().get(word) is some(bits) and bit(bits, cell % 64)
+}
+
+// Whether two objects were declared on the same `layer` line.
+pub spec fn Game.are_on_one_layer(self, object: Int, other: Int) -> Bool {
+  any layer in @definition.names.layers {
+    layer.first <= object < layer.end and layer.first <= other < layer.end
+  }
+}
+
+// Whatever has been played, undone or loaded, two objects of one layer never share a cell.
+pub proof fn layers_never_overlap(game: Game, object: Int, other: Int, x: Int, y: Int) {
+  require object != other and game.are_on_one_layer(object, other)
+  require 0 <= x < game.width() and 0 <= y < game.height()
+  claim not (game.has_at(object, x, y) and game.has_at(other, x, y))
+
+  layout = game.session.layout()
+  cell = y * game.width() + x
+  prove 0 <= cell < layout.cell_count
+  prove layout.plane_size == (game.width() * game.height()).ceil_div(64)
+  prove positions.cells(layout, game.position(), object, cell / 64)
+      & positions.cells(layout, game.position(), other, cell / 64)
+    == 0
 }

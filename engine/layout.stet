@@ -19,9 +19,7 @@ pub type Layout {
   claim partition(@layers, @layer_of)
 
 pub fn Layout.new(definition: Definition, grid: Grid) -> Layout {
-  claim result.layers == definition.names.layers
-    and result.object_count == definition.names.objects.size
-  claim result.cell_count == grid.width * grid.height and result.plane_size == grid.plane_size()
+  claim result.is_for(definition, grid)
 
   Layout {
     cell_count: grid.width * grid.height,
@@ -31,6 +29,12 @@ pub fn Layout.new(definition: Definition, grid: Grid) -> Layout {
     layer_of: definition.names.layer_of,
     players: definition.players.flat_map(kind => kind.objects),
   }
+}
+
+pub spec fn Layout.is_for(self, definition: Definition, grid: Grid) -> Bool {
+  @layers == definition.names.layers
+    and @object_count == definition.names.objects.size
+    and @cell_count == grid.width * grid.height
 }
 
 pub spec fn Layout.board_size(self) -> Int { @object_count * @plane_size }

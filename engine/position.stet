@@ -1,6 +1,8 @@
 // What makes a position legal, and the checks of that.
 import ../language/names { Layer }
+import ./history { Change, leads_to }
 import ./layout { Layout }
+import ./workspace { Workspace }
 
 pub type BadPosition = wrong_size | off_board | shared_cell
 
@@ -35,6 +37,28 @@ pub spec fn is_legal_at(layout: Layout, position: [u64], layer: Layer, word: Int
 pub spec fn agree(these: [u64], those: [u64], mask: [u64]) -> Bool {
   these.size == those.size == mask.size
     and every index in 0..mask.size { (these[index] ^ those[index]) & mask[index] == 0 }
+}
+
+// Whether a mask selects all that another does.
+pub spec fn covers(mask: [u64], part_of_it: [u64]) -> Bool {
+  mask.size == part_of_it.size
+    and every index in 0..mask.size { part_of_it[index] & ~mask[index] == 0 }
+}
+
+pub proof fn agree_through(
+  these: [u64],
+  middle: [u64],
+  those: [u64],
+  mask: [u64],
+  narrower: [u64],
+) {
+  require agree(these, middle, mask) and agree(middle, those, narrower) and covers(mask, narrower)
+  claim agree(these, those, narrower)
+}
+
+pub proof fn covers_more(mask: [u64], narrower: [u64], index: Int, bits: u64) {
+  require covers(mask, narrower) and 0 <= index < mask.size
+  claim covers(mask.with_item_at(index, mask[index] | bits), narrower)
 }
 
 // Returns one word of an object's plane.
@@ -140,6 +164,246 @@ proof fn cleared_is_legal(layout: Layout, legal: [u64], position: [u64]) {
       prove is_cleared(layout, legal, position, object * layout.plane_size + word)
     }
   }
+}
+
+// Checks what the rules have made of a legal board. Only a bug in this package can fail it.
+pub inline fn check_turn(layout: Layout, legal: [u64], space: Workspace) {
+  proved require is_legal(layout, legal) and space.start == legal
+  claim is_legal(layout, space.objects())
+
+  for at, index in space.touched {
+    invariant every done in space.touched[..at] {
+      done >= legal.size or is_cleared(layout, legal, space.objects(), done)
+    }
+
+    if index < legal.size and not passes(layout, legal, space.objects(), index) {
+      engine_is_wrong("a turn made an illegal position")
+    }
+  }
+
+  proof cleared_is_legal(layout, legal, space.objects())
+}
+
+// Checks that a mask shows all that a layer has in the cells that a turn changes. The turn is then
+// as legal on any board that's the same in those bits. Only a bug in this package can fail it.
+pub fn check_shown(layout: Layout, board: [u64], mask: [u64], changes: [Change]) {
+  proved require board.size == mask.size == layout.board_size()
+  proved require every change in changes { change.index < board.size }
+  claim every change in changes { is_shown(layout, board, mask, change) }
+
+  for change in changes {
+    (object, word) = layout.locate(change.index)
+    if change.bits & ~shown_cells(layout, board, mask, layout.layer_of[object], word) != 0 {
+      engine_is_wrong("a shortcut changes a cell that it doesn't check")
+    }
+  }
+}
+
+pub fn engine_is_wrong(what: Str) -> never { panic("a bug in gridrules: {what}") }
+
+pub spec fn is_shown(layout: Layout, board: [u64], mask: [u64], change: Change) -> Bool {
+  change.index < layout.board_size() and {
+    (object, word) = layout.locate(change.index)
+    shows(layout, board, mask, layout.layer_of[object], word, change.bits)
+  }
+}
+
+// Whether each legal board that agrees with this one in a mask has the same objects in some cells.
+spec fn shows(
+  layout: Layout,
+  board: [u64],
+  mask: [u64],
+  layer: Layer,
+  word: Int,
+  bits: u64,
+) -> Bool {
+  every other: List<u64> {
+    if is_legal(layout, other) and is_legal(layout, board) and agree(other, board, mask) {
+      every object in layer.first..layer.end {
+        (cells(layout, other, object, word) ^ cells(layout, board, object, word)) & bits == 0
+      }
+    }
+  }
+}
+
+// A cell is shown by the bit of the object that's there, or else by those of all that could be.
+inline fn shown_cells(layout: Layout, board: [u64], mask: [u64], layer: Layer, word: Int) -> u64 {
+  proved require board.size == mask.size == layout.board_size()
+  proved require layout.layers.has(layer) and 0 <= word < layout.plane_size
+  claim shows(layout, board, mask, layer, word, result)
+
+  var by_one: u64 = 0, by_all = u64.max_value()
+  for object in layer.first..layer.end {
+    invariant shows(layout, board, mask, layer, word, by_one)
+    invariant every done in layer.first..object { by_all & ~cells(layout, mask, done, word) == 0 }
+
+    index = layout.object_plane(object) + word
+    proof one_shows(layout, board, mask, layer, word, object, by_one)
+    by_one |= board[index] & mask[index]
+    by_all &= mask[index]
+  }
+
+  by_one | by_all
+}
+
+proof fn one_shows(
+  layout: Layout,
+  board: [u64],
+  mask: [u64],
+  layer: Layer,
+  word: Int,
+  object: Int,
+  bits: u64,
+) {
+  require layout.layers.has(layer)
+    and 0 <= word < layout.plane_size
+    and layer.first <= object < layer.end
+  require shows(layout, board, mask, layer, word, bits)
+  claim shows(
+    layout,
+    board,
+    mask,
+    layer,
+    word,
+    bits | (cells(layout, board, object, word) & cells(layout, mask, object, word)),
+  )
+}
+
+// Whether a turn leaves a legal position on every legal board that agrees with this one in a mask.
+pub spec fn stays_legal(layout: Layout, board: [u64], mask: [u64], changes: [Change]) -> Bool {
+  opaque
+  every before: List<u64> {
+    every after: List<u64> {
+      if is_legal(layout, before)
+          and agree(before, board, mask)
+          and leads_to(before, changes, after) {
+        is_legal(layout, after)
+      }
+    }
+  }
+}
+
+pub proof fn shown_stays_legal(
+  layout: Layout,
+  board: [u64],
+  mask: [u64],
+  changes: [Change],
+  next: [u64],
+) {
+  require is_legal(layout, board) and leads_to(board, changes, next) and is_legal(layout, next)
+  require every change in changes { is_shown(layout, board, mask, change) }
+  claim stays_legal(layout, board, mask, changes)
+
+  prove every before: List<u64> {
+    every after: List<u64> {
+      if is_legal(layout, before)
+          and agree(before, board, mask)
+          and leads_to(before, changes, after) {
+        is_legal(layout, after)
+      }
+    }
+  } by {
+    carries_over(layout, board, mask, changes, next, before, after)
+  }
+}
+
+proof fn carries_over(
+  layout: Layout,
+  board: [u64],
+  mask: [u64],
+  changes: [Change],
+  next: [u64],
+  before: List<u64>,
+  after: [u64],
+) {
+  require is_legal(layout, board) and leads_to(board, changes, next) and is_legal(layout, next)
+  require every change in changes { is_shown(layout, board, mask, change) }
+  require is_legal(layout, before)
+    and agree(before, board, mask)
+    and leads_to(before, changes, after)
+  claim is_legal(layout, after)
+
+  prove every layer in layout.layers {
+    every word in 0..layout.plane_size { is_legal_at(layout, after, layer, word) }
+  } by {
+    prove every object in layer.first..layer.end {
+      flips_alike(layout, board, next, before, after, layer, word, object)
+    } by {
+      one_flips_alike(layout, board, mask, changes, next, before, after, layer, word, object)
+    }
+
+    carries_over_at(layout, board, next, before, after, layer, word)
+  }
+}
+
+// Whether an object's word has the same bits flipped in two turns, in cells where they started
+// alike.
+spec fn flips_alike(
+  layout: Layout,
+  board: [u64],
+  next: [u64],
+  before: [u64],
+  after: [u64],
+  layer: Layer,
+  word: Int,
+  object: Int,
+) -> Bool {
+  flips = cells(layout, board, object, word) ^ cells(layout, next, object, word)
+  cells(layout, after, object, word) == cells(layout, before, object, word) ^ flips
+    and every other in layer.first..layer.end {
+      (cells(layout, before, other, word) ^ cells(layout, board, other, word)) & flips == 0
+    }
+}
+
+proof fn one_flips_alike(
+  layout: Layout,
+  board: [u64],
+  mask: [u64],
+  changes: [Change],
+  next: [u64],
+  before: List<u64>,
+  after: [u64],
+  layer: Layer,
+  word: Int,
+  object: Int,
+) {
+  require is_legal(layout, board) and leads_to(board, changes, next)
+  require every change in changes { is_shown(layout, board, mask, change) }
+  require is_legal(layout, before)
+    and agree(before, board, mask)
+    and leads_to(before, changes, after)
+  require layout.layers.has(layer)
+    and 0 <= word < layout.plane_size
+    and layer.first <= object < layer.end
+  claim flips_alike(layout, board, next, before, after, layer, word, object)
+
+  index = object * layout.plane_size + word
+  prove 0 <= index < board.size
+  prove layout.locate(index) == (object, word)
+  prove layout.layer_of[object] == layer
+  if changes.first_where(change => change.index == index) is some(change) {
+    prove shows(layout, board, mask, layer, word, change.bits)
+    prove board[index] ^ next[index] == change.bits
+  } else {
+    prove board[index] == next[index] and before[index] == after[index]
+  }
+}
+
+proof fn carries_over_at(
+  layout: Layout,
+  board: [u64],
+  next: [u64],
+  before: [u64],
+  after: [u64],
+  layer: Layer,
+  word: Int,
+) {
+  require is_legal_at(layout, before, layer, word) and is_legal_at(layout, next, layer, word)
+  require every object in layer.first..layer.end {
+    flips_alike(layout, board, next, before, after, layer, word, object)
+  }
+
+  claim is_legal_at(layout, after, layer, word)
 }
 
 // How two positions differ: the `plane_bit`s of the planes that do, and whether any fixed bit does.

@@ -3,11 +3,12 @@
 import ./board { Board }
 import ./footprint { Footprint }
 import ./givens { Givens }
-import ./history { Change, History, word_count }
+import ./history { Change, History, leads_to, word_count }
+import ./layout { Layout }
 import ./pattern { Chosen }
-import ./position { BadPosition, Difference, agree, check, check_changes }
-import ./shortcuts { Effect, Shortcut, Shortcuts, max_words }
-import ./situations { Situation, Situations, unknown }
+import ./position { BadPosition, Difference, agree, check, check_changes, check_turn, is_legal }
+import ./shortcuts { Effect, Setting, Shortcut, Shortcuts, max_words, taken_safely }
+import ./situations { Situation, Situations, admit_those_included, unknown }
 import ./turn { Input, Outcome, Program }
 import ./workspace { Workspace }
 
@@ -34,6 +35,8 @@ pub type Session {
   // The latest turns that can be undone, which come after the board's own.
   taken: List<Taken> = [],
   taken_words: Int = 0,
+  // The position before each turn that can be undone.
+  past: ProofOnly<List<List<u64>>> = proof_only([]),
   // The turns in this trial that took a shortcut, and those of them that had to make it first.
   hits: Int = 0,
   misses: Int = 0,
@@ -55,19 +58,33 @@ pub type Session {
   claim if @situation == unknown { @workspace.start == @board.words and @taken.is_empty() }
   claim if @pause > 0 { @situation == unknown }
   claim @board.words.size <= max_words or @situation == unknown
-  claim @board.words.size > max_words or @givens.start.size == @board.words.size
+  claim @givens.start.size == if @board.words.size <= max_words { @board.words.size } else { 0 }
   claim @situations.are_for(@givens)
-  claim @situation == unknown or @givens.hold_for(@board.words)
-  claim @shortcuts.board_size == @board.words.size
-  claim every past in @taken {
-    past.from != unknown and @shortcuts.changes_board(past.shortcut)
+  claim identical(@shortcuts.setting, Setting.of(@program.layout, @situations))
+  claim @situation == unknown or @situations.includes(@situation, @board.words)
+  // The board is legal, and so is each that undo can go back to.
+  claim is_legal(@program.layout, @board.words)
+  claim @past.size == @board.turns().size + @taken.size
+  claim every position in @past { is_legal(@program.layout, position) }
+  claim lead_up_to(@past, @history().turns, @board.words)
+  claim every at, past in @taken {
+    @situations.includes(past.from, @past[@board.turns().size + at])
   }
+  claim every past in @taken { @shortcuts.changes_board(past.shortcut) }
   claim @taken_words == word_count(turns_of(@taken, @shortcuts))
 
 // The history is the same whichever of its turns took shortcuts.
 pub spec fn Session.history(self) -> History {
   History { position: @board.words, turns: @board.turns() + turns_of(@taken, @shortcuts) }
 }
+
+spec fn lead_up_to(past: [List<u64>], turns: [List<Change>], position: [u64]) -> Bool {
+  past.size == turns.size and every at, turn in turns {
+    leads_to(past[at], turn, if at + 1 < past.size { past[at + 1] } else { position })
+  }
+}
+
+pub spec fn Session.layout(self) -> Layout { @program.layout }
 
 spec fn turns_of(taken: [Taken], shortcuts: Shortcuts) -> [List<Change>] {
   taken.map(past => shortcuts.turn(past.shortcut))
@@ -87,21 +104,23 @@ pub fn Session.new(
   take words: List<u64>,
   budget: Budget = Budget {},
 ) -> Session {
-  proved require words.size == program.layout.board_size()
+  proved require is_legal(program.layout, words)
+  claim identical(result.layout(), program.layout)
   claim result.history().position == words and result.history().turns.is_empty()
 
   is_small = words.size <= max_words
   givens = Givens.new(program, if is_small { words[..] } else { [] })
+  situations = Situations.new(program, givens)
   Session {
     pause: budget.warm_up,
     next_pause: 8 * budget.trial,
     budget,
-    situations: Situations.new(program, givens),
     givens,
     workspace: Workspace.new(program.layout, words),
     chosen: Chosen.new(program.layout),
     footprint: Footprint.new(program.layout),
-    shortcuts: Shortcuts.new(proof_only(words.size)),
+    shortcuts: Shortcuts.new(proof_only(Setting.of(program.layout, situations))),
+    situations,
     board: Board.new(words),
     program,
   }
@@ -131,7 +150,7 @@ pub fn Session.step(edit self, input: Input) -> Outcome {
 }
 
 inline fn Session.take_shortcut(edit self, shortcut: Shortcut) -> Outcome {
-  proved require @shortcuts.has(shortcut) and @situation != unknown
+  proved require @shortcuts.suits(shortcut, @board.words) and @situation != unknown
   claim @did(result, old self)
 
   outcome = @shortcuts.outcome(shortcut)
@@ -140,6 +159,8 @@ inline fn Session.take_shortcut(edit self, shortcut: Shortcut) -> Outcome {
     from = replace(edit @situation, @shortcuts.destination(shortcut))
     @taken_words += @shortcuts.apply(shortcut, edit @board)
     @taken.push(Taken { shortcut, from })
+    @past = proof_only(@past + [old @board.words])
+    proof taken_safely(@shortcuts, shortcut, old @board.words, @board.words)
   }
 
   outcome
@@ -156,6 +177,8 @@ pub fn Session.undo(edit self) -> Bool {
   last = @taken.pop() else return @undo_slowly()
   @taken_words -= @shortcuts.apply(last.shortcut, edit @board)
   @situation = last.from
+  prove @board.words == @past[@past.size - 1]
+  @past = proof_only(@past[..@past.size - 1])
   true
 }
 
@@ -169,7 +192,10 @@ fn Session.undo_slowly(edit self) -> Bool {
   }
 
   @forget_situation()
-  @board.undo(edit @workspace)
+  if not @board.undo(edit @workspace) { return false }
+  prove @board.words == @past[@past.size - 1]
+  @past = proof_only(@past[..@past.size - 1])
+  true
 }
 
 // Starts again from another position, with nothing to undo. A solver's next position is usually
@@ -179,6 +205,7 @@ pub fn Session.load(edit self, position: [u64]) fails BadPosition {
     @history().position == position and @history().turns.is_empty()
   }
 
+  claim succeeds == is_legal(@layout(), position)
   claim if fails { identical(self, old self) }
 
   if position.size != @board.words.size { fail BadPosition.wrong_size }
@@ -190,6 +217,7 @@ pub fn Session.load(edit self, position: [u64]) fails BadPosition {
   }
 
   @board.restart(position)
+  @past = proof_only([])
   @taken.clear()
   @taken_words = 0
   if @situation == unknown { @workspace.load(position) }
@@ -202,6 +230,7 @@ inline fn Session.situation_of(edit self, position: [u64], difference: Differenc
   claim result == unknown or @situations.includes(result, position)
 
   if difference.has_fixed_bit { return unknown }
+  proof admit_those_included(@situations, @situation, @board.words)
   var matching = @situations.matching(@situation)
   if difference.planes & @situations.inputs != 0 {
     @workspace.load(position)
@@ -225,7 +254,7 @@ fn Session.step_slowly(edit self, input: Input) -> Outcome {
   if @situation == unknown {
     @check_givens()
     @situation = @situations.locate(@program, @workspace)
-    @shortcuts.make_room(@situation)
+    @shortcuts.make_room(@situations)
     if @shortcuts.find(@board.words, @situation, input) is some(found) {
       return @take_shortcut(found)
     }
@@ -252,7 +281,7 @@ fn Session.check_givens(edit self) {
   if @givens.are_true_of(@board.words) { return }
   @givens.weaken(@program.layout, @board.words)
   @situations = Situations.new(@program, @givens)
-  @shortcuts.clear()
+  @shortcuts.clear(proof_only(Setting.of(@program.layout, @situations)))
 }
 
 fn Session.run_rules(edit self, input: Input) -> Outcome {
@@ -261,7 +290,9 @@ fn Session.run_rules(edit self, input: Input) -> Outcome {
 
   stop =
     @program.play(edit @workspace, edit @chosen, edit @footprint, input, proof_only(@board.words))
+  if stop is none { check_turn(@program.layout, @board.words, @workspace) }
   is_changed = stop is none and @board.commit(@workspace)
+  if is_changed { @past = proof_only(@past + [old @board.words]) }
   @workspace.reset(@board.words)
   if stop is some(reason) { return turn.outcome_of(reason) }
   if not is_changed { :unchanged } else if @is_won() { :won } else { :changed }
@@ -272,34 +303,39 @@ fn Session.run_rules(edit self, input: Input) -> Outcome {
 fn Session.make_shortcut(edit self, input: Input) -> Shortcut? {
   proved require @situation != unknown
   claim @history() == (old self).history()
-  claim if result is some(made) { @shortcuts.has(made) }
+  claim if result is some(made) { @shortcuts.suits(made, @board.words) }
 
   @workspace.load(@board.words)
   @footprint.begin(@workspace)
   @footprint.assume_matching(@situations.watched, @situations.matching(@situation))
   @footprint.assume_all(@situations.given)
-  gap = @shortcuts.retrace(@board.words, @situation, input, edit @footprint)
+  gap = @shortcuts.retrace(@board.words, @situations.given, @situation, input, edit @footprint)
   var outcome = Outcome.unchanged, to = @situation, changes = List<Change>()
   stop =
     @program.play(edit @workspace, edit @chosen, edit @footprint, input, proof_only(@board.words))
   if stop is some(reason) {
     outcome = turn.outcome_of(reason)
   } else {
+    check_turn(@program.layout, @board.words, @workspace)
     @workspace.list_changes(@board.words, edit changes)
   }
 
+  spec next = @workspace.objects()
   is_allowed = @givens.allow(changes)
   if is_allowed and not changes.is_empty() {
+    proof admit_those_included(@situations, @situation, @board.words)
+    prove @givens.hold_for(next)
     @workspace.drop_intentions()
     to = @situations.locate_after(@program, @workspace, edit @footprint)
-    @shortcuts.make_room(to)
+    @shortcuts.make_room(@situations)
     outcome = if @program.explain_goal(@workspace, edit @footprint) { :won } else { :changed }
   }
 
   @footprint.end()
   @workspace.reset(@board.words)
   if not is_allowed { return none }
-  @shortcuts.add(gap, @board.words, @footprint, Effect { outcome, changes, to })
+  effect = Effect { outcome, changes, to }
+  @shortcuts.add(@program.layout, gap, @board.words, @footprint, effect, proof_only(next))
 }
 
 // Making a shortcut costs a few turns, so a game that keeps needing new ones is better off without.
@@ -322,8 +358,8 @@ fn Session.forget_shortcuts(edit self) {
   claim @situation == unknown
 
   @set_shortcuts_aside()
-  @shortcuts.clear()
   @situations = Situations.new(@program, @givens)
+  @shortcuts.clear(proof_only(Setting.of(@program.layout, @situations)))
 }
 
 // Leaves nothing that refers to a shortcut or a situation.

@@ -6,7 +6,6 @@ import ../tests/samples {
   Padding, any_puzzle, any_wide_padding, any_world, in_last_corner, keep_one_player, puzzle_text,
   world_text,
 }
-import ./layout { Layout }
 
 const sokoban: Str = embed "../bench/sokoban.rules"
 const ice: Str = embed "../demo/icehouse.rules"

@@ -4,7 +4,7 @@
 import ./footprint { Footprint }
 import ./givens { Givens }
 import ./grid { bit, has_bit }
-import ./position { agree }
+import ./position { agree, agree_through, covers }
 import ./turn { Program }
 import ./workspace { Workspace }
 
@@ -45,6 +45,7 @@ pub type Situations {
   claim every index, bits in @given {
     bits == @fixed[index] or any word in @tracked_words { word == index }
   }
+  claim covers(@given, @fixed)
   claim every slot in @slots { slot < @entries.size }
   claim every entry in @entries { entry.end <= @addresses.size }
     and @entries[@entries.size - 1].end == @addresses.size
@@ -116,6 +117,19 @@ pub spec fn Situations.includes(self, situation: Situation, board: [u64]) -> Boo
 // Whether a board has the fixed bits, without which it's in no situation.
 pub spec fn Situations.admit(self, board: [u64]) -> Bool { agree(board, @start, @fixed) }
 
+pub proof fn admit_those_included(situations: Situations, situation: Situation, board: [u64]) {
+  require situations.includes(situation, board)
+  claim situations.admit(board)
+
+  agree_through(
+    board,
+    situations.samples[situation],
+    situations.start,
+    situations.given,
+    situations.fixed,
+  )
+}
+
 pub fn Situations.new(program: Program, givens: Givens) -> Situations {
   claim result.are_for(givens)
     and result.samples.size == 1
@@ -128,6 +142,7 @@ pub fn Situations.new(program: Program, givens: Givens) -> Situations {
 
   var given = copy givens.fixed
   for at, index in tracked_words {
+    invariant covers(given, givens.fixed)
     invariant every done in tracked_words[..at] { done < given.size }
     invariant every place, bits in given {
       bits == givens.fixed[place] or any word in tracked_words { word == place }
@@ -154,6 +169,13 @@ pub fn Situations.new(program: Program, givens: Givens) -> Situations {
 }
 
 pub fn Situations.bytes(self) -> Int { 16 * @entries.size + 4 * (@addresses.size + @slots.size) }
+
+// Returns how many there are, with `unknown`.
+pub fn Situations.count(self) -> Size {
+  claim result == @samples.size
+
+  @entries.size
+}
 
 pub fn Situations.matching(self, situation: Situation) -> u64 { @entries[situation].matching }
 

@@ -59,7 +59,7 @@ pub type Program {
 }
 
 pub fn Program.compile(definition: Definition, grid: Grid, max_rounds: Int) -> Program {
-  claim result.layout == Layout.new(definition, grid)
+  claim result.layout.is_for(definition, grid)
 
   layout = Layout.new(definition, grid)
   var program = Program {

@@ -184,6 +184,8 @@ pub fn Workspace.is_at(self, landmark: [u64]) -> Bool {
 }
 
 pub fn Workspace.drop_intentions(edit self) {
+  claim @objects() == (old self).objects()
+
   for index in @touched {
     if index >= @object_words { @words[@margin + index] = 0 }
   }
