@@ -3,6 +3,7 @@
 // Times steps as a solver takes them, and on unusual levels. With a word, it only runs the loads
 // that have it in their titles. The counts that it prints are for comparing two builds' answers.
 import gridrules { Game, Input, Outcome, Rules }
+import random
 
 const sokoban: Str = embed "sokoban.rules"
 const ice: Str = embed "../demo/icehouse.rules"
@@ -40,6 +41,9 @@ fn room(width: Int, height: Int) -> Text {
 
   level
 }
+
+// The same room with no crates, so that the player can roam.
+fn field(width: Int, height: Int) -> Text { room(width, height).replace("$", ".") }
 
 // Tries every sequence of moves up to a length, or until it has taken enough steps.
 // allow(deep-input): the depth is at most some hundreds, for the levels in main.
@@ -96,7 +100,20 @@ fn revisit(edit game: Game, positions: [List<u64>], edit tally: Tally) {
   }
 }
 
-type Search = depth_first(Int) | breadth_first(Int) | revisit(Int)
+// Moves at random, and takes a move back one time in four, as a player might.
+fn walk(edit game: Game, moves_to_make: Int, edit tally: Tally) {
+  var rng = random.new(1)
+  for _ in 0..moves_to_make {
+    if rng.below(4) == 0 {
+      _ = game.undo()
+      tally.steps += 1
+    } else {
+      _ = tally.count(game.step(moves[rng.below(4)]))
+    }
+  }
+}
+
+type Search = depth_first(Int) | breadth_first(Int) | revisit(Int) | walk(Int)
 
 fn is_wanted(title: Str) -> Bool { Env.args().all(word => title.contains("{word}")) }
 
@@ -113,6 +130,7 @@ fn time_search(title: Str, rules: Str, level: Str, search: Search) {
   match search {
     :depth_first(steps) => deepen(edit game, steps, edit tally)
     :breadth_first(count) => positions = breadth_first(edit game, count, edit tally)
+    :walk(count) => walk(edit game, count, edit tally)
     :revisit(_) => revisit(edit game, positions, edit tally)
   }
 
@@ -140,6 +158,11 @@ fn main() {
       time_search("breadth {name} {size}", rules, level, :breadth_first(500_000))
       time_search("revisit {name} {size}", rules, level, :revisit(500_000))
     }
+  }
+
+  // The last of these is too large for shortcuts.
+  for (width, height) in [(20, 15), (64, 64), (128, 128), (256, 256), (257, 256)] {
+    time_search("walk {width} by {height}", sokoban, field(width, height), :walk(300_000))
   }
 
   time_search("unusual: 3 cells", sokoban, "@$.", :depth_first(1_000_000))
