@@ -313,12 +313,12 @@ pub inline fn Shortcuts.find(self, board: [u64], situation: Situation, input: In
       at += 1
     }
 
-    node = @nodes[at]
+    spec node = @nodes[at]
     proof if node.link != nowhere {
       is_sent(@visitors[at], node.index, node.bits, node.flag, false, @visitors[node.link], board)
     }
 
-    at = node.link
+    at = @nodes[at].link
   }
 
   none
