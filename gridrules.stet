@@ -41,6 +41,7 @@ pub const default_max_rounds = 100_000
 // One level that's being played.
 pub type Game { session: Session, definition: Definition, grid: Grid }
   claim @session.layout().is_for(@definition, @grid)
+  claim level.are_planes(@position(), @definition, @grid)
   claim @is_legal(@position())
 
 // Starts a level, which is drawn with the rules' symbols, a row on each line. In one turn, each

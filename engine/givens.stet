@@ -80,7 +80,8 @@ pub fn Givens.weaken(edit self, layout: Layout, board: [u64]) {
       (board[index] ^ @start[index]) & @fixed[index] == 0
     }
 
-    (plane, end) = (layout.object_plane(object), layout.object_plane(object + 1))
+    plane = layout.object_plane(object)
+    end = plane + layout.plane_size
     if @are_true_in(board, plane, end) { continue }
     for index in plane..end { @fixed[index] &= ~@start[index] }
     if @are_true_in(board, plane, end) { continue }

@@ -9,23 +9,56 @@ pub table Direction | dx: Int | dy: Int {
   right             | 1       | 0
 }
 
-const clockwise = [Direction.up, Direction.right, Direction.down, Direction.left]
-
-pub fn Direction.turned(self, quarters_clockwise: Int) -> Direction {
-  start = clockwise.find(self) else panic("every direction is listed")
-  clockwise[(start + quarters_clockwise).floor_mod(4)]
+table clockwise_from(direction: Direction) -> Direction {
+  :up    => :right
+  :right => :down
+  :down  => :left
+  :left  => :up
 }
 
-pub data Grid { width: Size, height: Size } where width > 0, height > 0
+pub fn Direction.turned(self, quarters_clockwise: Size) -> Direction {
+  var direction = self
+  for _ in 0..quarters_clockwise { direction = clockwise_from(direction) }
+  direction
+}
+
+// The most words that a level's planes may take between them, which is 32 GB.
+pub const max_level_words = 1 << 32
+
+pub type Words = Int where 0 <= it <= max_level_words
+pub type Cells = Int where 0 <= it <= 64 * max_level_words
+
+pub data Grid { width: Cells, height: Cells }
+  where width > 0, height > 0, width * height <= 64 * max_level_words
+
+pub fn Grid.cell_count(self) -> Cells { @width * @height }
 
 // Returns the number of words in a plane.
-pub fn Grid.plane_size(self) -> Int { (@width * @height).ceil_div(64) }
+pub fn Grid.plane_size(self) -> Words {
+  claim 64 * (result - 1) < @cell_count() <= 64 * result
+
+  @cell_count().ceil_div(64)
+}
+
+// Returns a cell's bit in a plane.
+pub fn Grid.cell(self, x: Int, y: Int) -> Cells {
+  require @has(x, y)
+  claim result == y * @width + x and result < @cell_count()
+
+  y * @width + x
+}
 
 // Returns a cell's position in a row of planes, in bits.
-pub fn Grid.address(self, plane: Int, x: Int, y: Int) -> Int {
-  require @has(x, y)
+pub fn Grid.address(self, plane: Size, x: Int, y: Int) -> Size {
+  require @has(x, y), plane * @plane_size() <= max_level_words
+  claim result == plane * @plane_size() * 64 + @cell(x, y)
 
-  plane * @plane_size() * 64 + y * @width + x
+  plane * @plane_size() * 64 + @cell(x, y)
+}
+
+// Returns how many cells there are in a line from one edge to the other.
+pub fn Grid.extent(self, direction: Direction) -> Cells {
+  if direction.dx == 0 { @height } else { @width }
 }
 
 // Returns how many bits lie between a cell and its neighbor.
@@ -33,13 +66,24 @@ pub fn Grid.stride(self, direction: Direction) -> Int { direction.dy * @width + 
 
 // Returns a plane of the cells that have at least this many more behind them and ahead of them.
 // Masking by it is what keeps a shift from wrapping around an edge.
-pub fn Grid.cells_with_room(self, direction: Direction, behind: Int, ahead: Int) -> List<u64> {
+pub fn Grid.cells_with_room(self, direction: Direction, behind: Cells, ahead: Cells) -> List<u64> {
+  spec back = -behind * @stride(direction)
+  spec front = ahead * @stride(direction)
+  claim result.size == @plane_size()
+  claim is_between(result, -min(back, front), @cell_count() - max(back, front))
+
   var plane = List.filled(@plane_size(), u64(0))
   for y in 0..@height {
+    invariant is_between(plane, -min(back, front), @cell_count() - max(back, front))
+
     for x in 0..@width {
+      invariant is_between(plane, -min(back, front), @cell_count() - max(back, front))
+
       if @has(x - behind * direction.dx, y - behind * direction.dy)
           and @has(x + ahead * direction.dx, y + ahead * direction.dy) {
-        set_bit(edit plane, y * @width + x)
+        proof steps_to(self, x, y, direction, -behind)
+        proof steps_to(self, x, y, direction, ahead)
+        set_bit(edit plane, @cell(x, y))
       }
     }
   }
@@ -47,23 +91,71 @@ pub fn Grid.cells_with_room(self, direction: Direction, behind: Int, ahead: Int)
   plane
 }
 
+proof fn steps_to(grid: Grid, x: Int, y: Int, direction: Direction, steps: Int) {
+  require 0 <= x + steps * direction.dx < grid.width and 0 <= y + steps * direction.dy < grid.height
+  claim 0 <= y * grid.width + x + steps * grid.stride(direction) < grid.cell_count() by {
+    cases direction
+  }
+}
+
+// Whether all of a plane's cells are in a range.
+pub spec fn is_between(plane: [u64], from: Int, to: Int) -> Bool {
+  every word, bits in plane {
+    every k in 0..64 { not bit(bits, k) or from <= 64 * word + k < to }
+  }
+}
+
+// Whether the bits of a word are all in a range, if its lowest is at `base`.
+pub spec fn lands_in(bits: u64, base: Int, from: Int, to: Int) -> Bool {
+  bits == 0 or (from <= base + bits.trailing_zeros() and base + 63 - bits.leading_zeros() < to)
+}
+
+pub proof fn part_lands_in(plane: [u64], word: Int, bits: u64, from: Int, to: Int) {
+  require is_between(plane, from, to) and 0 <= word < plane.size and bits & ~plane[word] == 0
+  claim lands_in(bits, 64 * word, from, to)
+
+  if bits != 0 {
+    prove bit(plane[word], bits.trailing_zeros())
+      and bit(plane[word], 63 - bits.leading_zeros()) by bits
+  }
+}
+
 pub fn Grid.has(self, x: Int, y: Int) -> Bool { 0 <= x < @width and 0 <= y < @height }
 
 pub fn has_bit(words: [u64], address: Int) -> Bool {
+  proved require 0 <= address < 64 * words.size
+
   (words[address >> 6] >> (address & 63)) & 1 == 1
 }
 
-pub fn set_bit(edit words: [u64], address: Int) { words[address >> 6] |= u64(1) << (address & 63) }
+pub fn set_bit(edit words: [u64], address: Int) {
+  proved require 0 <= address < 64 * words.size
+  claim every word, bits in words {
+    every k in 0..64 {
+      bit(bits, k) == (bit((old words)[word], k) or 64 * word + k == address)
+    }
+  }
+
+  words[address >> 6] |= u64(1) << (address & 63)
+}
 
 pub type Shift = Int where 0 <= it < 64
 
 // A distance in bits, as whole words and a remainder, so that a turn needn't divide it up.
 pub data Offset { words: Int, shift: Shift }
 
-pub inline fn Offset.new(bits: Int) -> Offset { Offset { words: bits >> 6, shift: bits & 63 } }
+pub inline fn Offset.new(bits: Int) -> Offset {
+  claim result.bits() == bits
+
+  Offset { words: bits >> 6, shift: bits & 63 }
+}
+
+pub spec fn Offset.bits(self) -> Int { 64 * @words + @shift }
 
 // Returns the 64 bits that start at an offset from a word.
 pub inline fn window(words: [u64], word: Int, offset: Offset) -> u64 {
+  proved require 0 <= word + offset.words < words.size - 1
+
   join(words[word + offset.words], words[word + offset.words + 1], offset.shift)
 }
 
@@ -74,6 +166,8 @@ pub type Row = [u64; row_size]
 
 // Returns the windows for a row of words.
 pub inline fn windows(words: [u64], word: Int, offset: Offset) -> Row {
+  proved require 0 <= word + offset.words < words.size - row_size
+
   near = words[word + offset.words..][..row_size + 1]
   var row = [u64(0); row_size]
   for k in 0..row_size { row[k] = join(near[k], near[k + 1], offset.shift) }
@@ -104,6 +198,9 @@ pub inline fn split(bits: u64, shift: Shift) -> (u64, u64) {
   claim every i in 0..64 {
     bit(result.0, i) == bit(bits, i - shift) and bit(result.1, i) == bit(bits, 64 + i - shift)
   } by bits
+
+  claim (result.0 != 0) == (bits != 0 and shift + bits.trailing_zeros() < 64) by bits
+  claim (result.1 != 0) == (bits != 0 and shift + 63 - bits.leading_zeros() >= 64) by bits
 
   (bits <<% shift, (bits >> 1) >> (63 - shift))
 }

@@ -1,12 +1,12 @@
 // Where each plane is: one for each object, and then five for each layer.
 import ../language/definition { Definition }
-import ../language/names { Layer, partition }
-import ./grid { Direction, Grid, bit }
+import ../language/names { Layer, Names, partition }
+import ./grid { Cells, Direction, Grid, Words, bit, max_level_words }
 
 pub type Layout {
-  pub readonly cell_count: Size,
-  pub readonly plane_size: Size,
-  pub readonly object_count: Size,
+  pub readonly cell_count: Cells,
+  pub readonly plane_size: Words,
+  pub readonly object_count: Words,
   pub readonly layers: List<Layer>,
   // The layer of each object.
   pub readonly layer_of: List<Layer>,
@@ -15,14 +15,39 @@ pub type Layout {
 }
   where plane_size > 0,
     64 * (plane_size - 1) < cell_count <= 64 * plane_size,
-    layer_of.size == object_count
+    layer_of.size == object_count,
+    (object_count + 5 * layers.size) * plane_size <= max_level_words
   claim partition(@layers, @layer_of)
 
+// The sizes that every index in a turn depends on: those of a plane, of the objects' planes, and of
+// all the planes, in words.
+pub spec data Shape { plane_size: Int, board_size: Int, size: Int }
+  where 0 < plane_size <= max_level_words, 0 <= board_size <= size <= max_level_words
+
+pub spec fn Layout.shape(self) -> Shape {
+  Shape {
+    plane_size: @plane_size,
+    board_size: @board_size(),
+    size: (@object_count + 5 * @layers.size) * @plane_size,
+  }
+}
+
+pub spec fn Shape.has_object_plane(self, plane: Int) -> Bool {
+  0 <= plane <= @board_size - @plane_size
+}
+
+pub spec fn Shape.has_intention_plane(self, plane: Int) -> Bool {
+  @board_size <= plane <= @size - @plane_size
+}
+
+pub fn plane_count(names: Names) -> Int { names.objects.size + 5 * names.layers.size }
+
 pub fn Layout.new(definition: Definition, grid: Grid) -> Layout {
+  proved require plane_count(definition.names) * grid.plane_size() <= max_level_words
   claim result.is_for(definition, grid)
 
   Layout {
-    cell_count: grid.width * grid.height,
+    cell_count: grid.cell_count(),
     plane_size: grid.plane_size(),
     object_count: definition.names.objects.size,
     layers: definition.names.layers,
@@ -34,7 +59,8 @@ pub fn Layout.new(definition: Definition, grid: Grid) -> Layout {
 pub spec fn Layout.is_for(self, definition: Definition, grid: Grid) -> Bool {
   @layers == definition.names.layers
     and @object_count == definition.names.objects.size
-    and @cell_count == grid.width * grid.height
+    and @cell_count == grid.cell_count()
+    and @plane_size == grid.plane_size()
 }
 
 pub spec fn Layout.board_size(self) -> Int { @object_count * @plane_size }
@@ -62,14 +88,27 @@ pub inline fn Layout.locate(self, index: Int) -> (Size, Size) {
 }
 
 // Returns the index of a plane's first word.
-pub inline fn Layout.object_plane(self, object: Int) -> Int { object * @plane_size }
+pub inline fn Layout.object_plane(self, object: Int) -> Words {
+  proved require 0 <= object < @object_count
+  claim result == object * @plane_size and @shape().has_object_plane(result)
 
-pub inline fn Layout.intention_plane(self, layer: Int, direction: Direction) -> Int {
+  object * @plane_size
+}
+
+pub inline fn Layout.intention_plane(self, layer: Int, direction: Direction) -> Words {
+  proved require 0 <= layer < @layers.size
+  claim @shape().has_intention_plane(result)
+
   (@object_count + 5 * layer + Int(direction)) * @plane_size
 }
 
 // The cells that one of a layer's objects has already laid claim to.
-pub fn Layout.taken_plane(self, layer: Int) -> Int { (@object_count + 5 * layer + 4) * @plane_size }
+pub fn Layout.taken_plane(self, layer: Int) -> Words {
+  proved require 0 <= layer < @layers.size
+  claim @shape().has_intention_plane(result)
+
+  (@object_count + 5 * layer + 4) * @plane_size
+}
 
 // Returns an intention plane's bit in `Workspace.live`. Layers that are 16 apart share their bits,
 // which only means that an empty plane may be looked at.
@@ -79,4 +118,4 @@ pub inline fn live_bit(layer: Int, direction: Direction) -> u64 {
 
 // Returns the bit in `Workspace.changed` for the plane that starts at a word. Planes that are 64
 // apart share one.
-pub fn Layout.plane_bit(self, plane: Int) -> u64 { u64(1) << (plane / @plane_size % 64) }
+pub fn Layout.plane_bit(self, plane: Size) -> u64 { u64(1) << (plane / @plane_size % 64) }

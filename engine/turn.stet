@@ -2,8 +2,8 @@
 import ../language/definition { Condition, Definition }
 import ./block { Block, Stop }
 import ./footprint { Footprint }
-import ./grid { Direction, Grid }
-import ./layout { Layout, live_bit }
+import ./grid { Direction, Grid, max_level_words }
+import ./layout { Layout, live_bit, plane_count }
 import ./movement { Movement }
 import ./pattern { Chosen }
 import ./search { Placement, Search }
@@ -59,6 +59,7 @@ pub type Program {
 }
 
 pub fn Program.compile(definition: Definition, grid: Grid, max_rounds: Int) -> Program {
+  proved require plane_count(definition.names) * grid.plane_size() <= max_level_words
   claim result.layout.is_for(definition, grid)
 
   layout = Layout.new(definition, grid)

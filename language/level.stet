@@ -1,18 +1,34 @@
 // Turns a drawing of a level into a plane for each object, and back.
-import ../engine/grid { Grid, has_bit, set_bit }
+import ../engine/grid { Grid, has_bit, max_level_words, set_bit }
+import ../engine/layout { plane_count }
 import ./definition { Definition, TextError, unknown_symbol }
 
 pub data Level { grid: Grid, words: List<u64> }
 
 type Row { line: Int, symbols: List<Char> }
 
+pub spec fn Level.is_for(self, definition: Definition) -> Bool {
+  are_planes(@words, definition, @grid)
+}
+
+// Whether the words are a plane for each object, of a level that isn't too large.
+pub spec fn are_planes(words: [u64], definition: Definition, grid: Grid) -> Bool {
+  words.size == definition.names.objects.size * grid.plane_size()
+    and plane_count(definition.names) * grid.plane_size() <= max_level_words
+}
+
 pub fn Level.parse(definition: Definition, drawing: Str) -> Level fails TextError {
-  claim if succeeds {
-    result.words.size == definition.names.objects.size * result.grid.plane_size()
-  }
+  proved require definition.is_valid()
+  claim if succeeds { result.is_for(definition) }
+  claim if fails TextError { line, .. } { 1 <= line <= max(drawing.lines().size, 1) }
 
   rows = read_rows(drawing)
-  grid = Grid { width: rows[0].symbols.size, height: rows.size }
+  grid = grid_for(rows[0].symbols.size, rows.size, plane_count(definition.names))
+    else fail TextError {
+      line: rows[rows.size - 1].line,
+      message: "the level's planes would take more than 32 GB",
+    }
+
   var words = List.filled(definition.names.objects.size * grid.plane_size(), u64(0))
   for y, row in rows {
     for x, symbol in row.symbols {
@@ -25,10 +41,25 @@ pub fn Level.parse(definition: Definition, drawing: Str) -> Level fails TextErro
   Level { grid, words }
 }
 
+fn grid_for(width: Size, height: Size, planes: Int) -> Grid? {
+  claim if result is some(grid) {
+    grid.width == width and grid.height == height and planes * grid.plane_size() <= max_level_words
+  }
+
+  if not 0 < i128(width) * height <= 64 * max_level_words { return none }
+  grid = Grid { width, height }
+  if i128(planes) * grid.plane_size() <= max_level_words { grid } else { none }
+}
+
 // Returns one or more rows of equal width. Blank lines and indentation are left out.
 fn read_rows(drawing: Str) -> List<Row> fails TextError {
+  claim if succeeds { result.size > 0 and are_rows(result, drawing.lines().size) }
+  claim if fails TextError { line, .. } { 1 <= line <= max(drawing.lines().size, 1) }
+
   var rows = List<Row>()
   for index, line in drawing.lines() {
+    invariant are_rows(rows, index)
+
     if line.is_blank() { continue }
     row = Row { line: index + 1, symbols: line.trim().char_list() }
     if rows.first() is some(first) and first.symbols.size != row.symbols.size {
@@ -46,8 +77,17 @@ fn read_rows(drawing: Str) -> List<Row> fails TextError {
   rows
 }
 
+spec fn are_rows(rows: [Row], line_count: Int) -> Bool {
+  every row in rows {
+    row.symbols.size == rows[0].symbols.size and 1 <= row.line <= line_count
+  }
+}
+
 // Returns the objects in a cell, in ascending order.
 pub fn objects_at(definition: Definition, grid: Grid, words: [u64], x: Int, y: Int) -> List<Size> {
+  proved require are_planes(words, definition, grid) and grid.has(x, y)
+  claim every object in result { object < definition.names.objects.size }
+
   var objects = List<Size>()
   for object in 0..definition.names.objects.size {
     if has_bit(words, grid.address(object, x, y)) { objects.push(object) }
@@ -57,6 +97,8 @@ pub fn objects_at(definition: Definition, grid: Grid, words: [u64], x: Int, y: I
 }
 
 pub fn draw(definition: Definition, grid: Grid, words: [u64]) -> Text {
+  proved require are_planes(words, definition, grid)
+
   var symbols = Map<List<Size>, Char>(), drawing = ""
   for symbol, objects in definition.symbols {
     if not symbols.has(objects) { symbols[objects] = symbol }
