@@ -2,9 +2,9 @@
 import ../language/rule { Rule }
 import ./footprint { Footprint }
 import ./grid { Grid }
-import ./layout { Layout }
+import ./layout { Layout, Shape }
 import ./pattern { Chosen, Pass, Pattern, expand }
-import ./search { Search }
+import ./search { Search, are_watched }
 import ./workspace { Workspace }
 
 // Why a turn was given up.
@@ -15,12 +15,38 @@ const first_landmark = 4
 
 pub type Block { patterns: List<Pattern> }
 
-pub fn Block.compile(grid: Grid, layout: Layout, rules: [Rule]) -> Block {
-  Block { patterns: rules.flat_map(rule => expand(grid, layout, rule)) }
+pub spec fn Block.suits(self, shape: Shape) -> Bool {
+  every pattern in @patterns { pattern.suits(shape) }
 }
 
-pub fn Block.watch(edit self, players: [Int], edit watched: List<Search>) {
-  for edit pattern in @patterns { pattern.watch(players, edit watched) }
+pub fn Block.compile(grid: Grid, layout: Layout, rules: [Rule]) -> Block {
+  proved require layout.has_grid(grid) and every rule in rules { rule.is_on(layout.layers) }
+  claim result.suits(layout.shape())
+
+  var block = Block { patterns: [] }
+  for rule in rules {
+    invariant block.suits(layout.shape())
+
+    block.patterns.append(expand(grid, layout, rule))
+  }
+
+  block
+}
+
+pub fn Block.watch(
+  edit self,
+  players: [Size],
+  edit watched: List<Search>,
+  shape: ProofOnly<Shape>,
+) {
+  proved require @suits(shape) and are_watched(watched, shape)
+  claim @suits(shape) and are_watched(watched, shape)
+
+  for at in 0..@patterns.size {
+    invariant @suits(shape) and are_watched(watched, shape)
+
+    @patterns[at].watch(players, edit watched, shape)
+  }
 }
 
 // A round runs each pattern once. Up to `max_rounds` of them may change something.
@@ -29,8 +55,12 @@ pub inline fn Block.settle(
   edit space: Workspace,
   edit chosen: Chosen,
   edit footprint: Footprint,
-  max_rounds: Int,
+  max_rounds: Size,
 ) -> Stop? {
+  proved require @suits(space.shape)
+    and chosen.suits(space.shape)
+    and footprint.shape == space.shape
+
   match @round(edit space, edit chosen, edit footprint) {
     :no_match => none
     :canceled => :canceled
@@ -44,6 +74,10 @@ inline fn Block.round(
   edit chosen: Chosen,
   edit footprint: Footprint,
 ) -> Pass {
+  proved require @suits(space.shape)
+    and chosen.suits(space.shape)
+    and footprint.shape == space.shape
+
   var pass = Pass.no_match
   for pattern in @patterns {
     match pattern.run(edit space, edit chosen, edit footprint) {
@@ -62,10 +96,17 @@ fn Block.repeat(
   edit space: Workspace,
   edit chosen: Chosen,
   edit footprint: Footprint,
-  max_rounds: Int,
+  max_rounds: Size,
 ) -> Stop? {
+  proved require @suits(space.shape)
+    and chosen.suits(space.shape)
+    and footprint.shape == space.shape
+
   var rounds = 0, landmark = List<u64>()
   loop {
+    invariant 0 <= rounds <= max_rounds
+    decreases max_rounds - rounds
+
     if rounds == max_rounds { return :out_of_rounds }
     rounds += 1
 

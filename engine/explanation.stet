@@ -9,9 +9,15 @@ pub inline fn Search.is_undisturbed(self, space: Workspace, footprint: Footprint
 // Returns whether there's a match, and records enough of the board to show where they all are. The
 // bits at the offsets in `writes` from each are recorded too.
 pub fn Search.explain(self, space: Workspace, edit footprint: Footprint, writes: [Fact]) -> Bool {
+  proved require @suits(space.shape) and footprint.records(space)
+  proved require every write in writes { space.shape.reaches(write.offset) }
+
   var has_match = false
   var (from, to) = @words(space)
   while from < to {
+    invariant 0 <= from
+    decreases to - from
+
     (word, suspects) = if @plane_size == 1 {
       (0, @suspects_in_one_word(space, footprint))
     } else {
@@ -32,6 +38,8 @@ pub fn Search.explain(self, space: Workspace, edit footprint: Footprint, writes:
 
 // Returns whether there's a match, and records enough of the board to show it.
 pub fn Search.explain_any(self, space: Workspace, edit footprint: Footprint) -> Bool {
+  proved require @suits(space.shape) and footprint.records(space)
+
   if @is_undisturbed(space, footprint) { return false }
   if footprint.matching & @watch_bit != 0 and @keeps_matches(space, footprint) { return true }
   (from, to) = @words(space)
@@ -43,6 +51,8 @@ pub fn Search.explain_any(self, space: Workspace, edit footprint: Footprint) -> 
 
 // Whether it's known that the turn hasn't spoiled any match that there was before it.
 fn Search.keeps_matches(self, space: Workspace, footprint: Footprint) -> Bool {
+  proved require @suits(space.shape) and footprint.records(space)
+
   for word, fits in @fits[..@plane_size] {
     var spoiled: u64 = 0, possible = fits, clause: u64 = 0
     for check in @tests {
@@ -66,6 +76,8 @@ fn Search.explain_matches(
   word: Int,
   anchors: u64,
 ) {
+  proved require @suits(space.shape) and footprint.records(space) and 0 <= word < @plane_size
+
   for check in @tests {
     footprint.read_bits(word, check.offset, anchors & check.holds(space, word))
   }
@@ -80,11 +92,19 @@ simd fn Search.next_suspects(
   from: Int,
   to: Int,
 ) -> (Int, u64) {
+  proved require @suits(space.shape)
+    and footprint.records(space)
+    and 0 <= from
+    and to <= @plane_size
+  claim result.1 == 0 or from <= result.0 < @plane_size
+
   anywhere = @anywhere(footprint)
   var word = from
   while word < to {
     var found = @fits_row(word), clause = [u64(0); row_size], come_true = [anywhere; row_size]
     for check in @tests {
+      invariant every k in 0..row_size { word + k < @plane_size or found[k] == 0 }
+
       now = windows(space.words, space.margin + word, check.offset)
       start = windows(footprint.start, space.margin + word, check.offset)
       known = windows(footprint.known, space.margin + word, check.offset)
@@ -112,6 +132,8 @@ simd fn Search.next_suspects(
 }
 
 inline fn Search.suspects_in_one_word(self, space: Workspace, footprint: Footprint) -> u64 {
+  proved require @suits(space.shape) and footprint.records(space)
+
   var found = @fits[0], clause: u64 = 0, come_true = @anywhere(footprint)
   for check in @tests {
     at = space.margin + check.plane
@@ -140,8 +162,12 @@ fn Search.explain_misses(
   word: Int,
   suspects: u64,
 ) -> u64 {
+  proved require @suits(space.shape) and footprint.records(space) and 0 <= word < @plane_size
+
   var anchors = suspects, clause: u64 = 0, first = 0
   for index, check in @tests {
+    invariant 0 <= first <= index
+
     clause |= check.holds(space, word)
     if not check.ends_clause { continue }
     if anchors & ~clause != 0 {

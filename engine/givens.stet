@@ -9,7 +9,6 @@ import ./footprint { Footprint }
 import ./history { Change }
 import ./layout { Layout }
 import ./position { agree }
-import ./turn { Program }
 
 // After this many turns, it's decided whether to track more planes.
 const sample_size = 128
@@ -21,25 +20,39 @@ pub type Givens {
   // clear in a fading plane.
   pub readonly fixed: List<u64>,
   checked: List<Checked> = [],
-  pub readonly tracked: List<Int>,
+  // The objects whose planes are tracked.
+  pub readonly tracked: List<Size>,
   sampled: Int = 0,
+  // The number of objects, or 0 for a board that's too large for shortcuts.
+  pub readonly object_count: ProofOnly<Int>,
 } where start.size == fixed.size
+  claim every object in @tracked { object < @object_count }
+  claim every plane in @checked { plane.object < @object_count }
+
+pub spec fn Givens.suit(self, layout: Layout) -> Bool {
+  @start.size == @object_count * layout.plane_size and 0 <= @object_count <= layout.object_count
+}
 
 // `wide_reads` counts the turns in the sample that read most of the plane.
-type Checked { plane: Int, wide_reads: Int = 0 }
+type Checked { object: Size, wide_reads: Int = 0 }
 
 // A board that's too large for shortcuts can be left empty.
-pub fn Givens.new(program: Program, board: [u64]) -> Givens {
-  claim result.start == board
+pub fn Givens.new(layout: Layout, board: [u64]) -> Givens {
+  proved require board.is_empty() or board.size == layout.board_size()
+  claim result.start == board and result.suit(layout)
 
-  var fixed = List.filled(board.size, u64.max_value()), tracked = List<Int>()
-  for player in program.players {
-    if board.is_empty() or tracked.has(player.plane) { continue }
-    tracked.push(player.plane)
-    fixed[player.plane..player.plane + program.layout.plane_size].fill(0)
+  spec object_count = if board.is_empty() { 0 } else { layout.object_count }
+  var fixed = List.filled(board.size, u64.max_value()), tracked = List<Size>()
+  for player in layout.players {
+    invariant every object in tracked { object < object_count }
+
+    if board.is_empty() or tracked.has(player) { continue }
+    tracked.push(player)
+    plane = layout.object_plane(player)
+    fixed[plane..plane + layout.plane_size].fill(0)
   }
 
-  Givens { start: copy board, fixed, tracked }
+  Givens { start: copy board, fixed, tracked, object_count: proof_only(object_count) }
 }
 
 pub spec fn Givens.hold_for(self, board: [u64]) -> Bool { agree(board, @start, @fixed) }
@@ -72,7 +85,7 @@ fn Givens.are_true_in(self, board: [u64], from: Int, to: Int) -> Bool {
 
 // Gives up what isn't true of a board.
 pub fn Givens.weaken(edit self, layout: Layout, board: [u64]) {
-  proved require board.size == @start.size == layout.board_size()
+  proved require board.size == @start.size == layout.board_size() and @suit(layout)
   claim @hold_for(board)
 
   for object in 0..layout.object_count {
@@ -86,14 +99,16 @@ pub fn Givens.weaken(edit self, layout: Layout, board: [u64]) {
     for index in plane..end { @fixed[index] &= ~@start[index] }
     if @are_true_in(board, plane, end) { continue }
     @fixed[plane..end].fill(0)
-    @checked.push(Checked { plane })
+    @checked.push(Checked { object })
   }
 }
 
 // Adds a turn to the sample, and returns whether that led to another plane being tracked.
-pub fn Givens.sample(edit self, footprint: Footprint) -> Bool {
+pub fn Givens.sample(edit self, layout: Layout, footprint: Footprint) -> Bool {
+  proved require @suit(layout) and footprint.has_begun() and footprint.shape == layout.shape()
+
   for edit checked in @checked {
-    checked.wide_reads += Int(footprint.has_read_most_of(checked.plane))
+    if footprint.has_read_most_of(layout.object_plane(checked.object)) { checked.wide_reads += 1 }
   }
 
   @sampled += 1
@@ -102,7 +117,7 @@ pub fn Givens.sample(edit self, footprint: Footprint) -> Bool {
   count = @tracked.size
   for at in reverse 0..@checked.size {
     wide_reads = replace(edit @checked[at].wide_reads, 0)
-    if wide_reads > sample_size / 8 { @tracked.push(@checked.remove(at).plane) }
+    if wide_reads > sample_size / 8 { @tracked.push(@checked.remove(at).object) }
   }
 
   @sampled = 0

@@ -62,7 +62,12 @@ pub fn Grid.extent(self, direction: Direction) -> Cells {
 }
 
 // Returns how many bits lie between a cell and its neighbor.
-pub fn Grid.stride(self, direction: Direction) -> Int { direction.dy * @width + direction.dx }
+pub fn Grid.stride(self, direction: Direction) -> Int {
+  claim 0 < result.abs() <= @cell_count() by { cases direction }
+  claim (@extent(direction) - 1) * result.abs() < @cell_count() by { cases direction }
+
+  direction.dy * @width + direction.dx
+}
 
 // Returns a plane of the cells that have at least this many more behind them and ahead of them.
 // Masking by it is what keeps a shift from wrapping around an edge.

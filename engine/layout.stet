@@ -1,7 +1,7 @@
 // Where each plane is: one for each object, and then five for each layer.
 import ../language/definition { Definition }
 import ../language/names { Layer, Names, partition }
-import ./grid { Cells, Direction, Grid, Words, bit, max_level_words }
+import ./grid { Cells, Direction, Grid, Offset, Words, bit, max_level_words }
 
 pub type Layout {
   pub readonly cell_count: Cells,
@@ -18,6 +18,7 @@ pub type Layout {
     layer_of.size == object_count,
     (object_count + 5 * layers.size) * plane_size <= max_level_words
   claim partition(@layers, @layer_of)
+  claim every object in @players { object < @object_count }
 
 // The sizes that every index in a turn depends on: those of a plane, of the objects' planes, and of
 // all the planes, in words.
@@ -40,10 +41,14 @@ pub spec fn Shape.has_intention_plane(self, plane: Int) -> Bool {
   @board_size <= plane <= @size - @plane_size
 }
 
+// Whether an offset from any word of a plane is within the planes or their margins.
+pub spec fn Shape.reaches(self, offset: Offset) -> Bool { -@plane_size <= offset.words < @size }
+
 pub fn plane_count(names: Names) -> Int { names.objects.size + 5 * names.layers.size }
 
 pub fn Layout.new(definition: Definition, grid: Grid) -> Layout {
-  proved require plane_count(definition.names) * grid.plane_size() <= max_level_words
+  proved require definition.is_valid()
+    and plane_count(definition.names) * grid.plane_size() <= max_level_words
   claim result.is_for(definition, grid)
 
   Layout {
@@ -59,8 +64,11 @@ pub fn Layout.new(definition: Definition, grid: Grid) -> Layout {
 pub spec fn Layout.is_for(self, definition: Definition, grid: Grid) -> Bool {
   @layers == definition.names.layers
     and @object_count == definition.names.objects.size
-    and @cell_count == grid.cell_count()
-    and @plane_size == grid.plane_size()
+    and @has_grid(grid)
+}
+
+pub spec fn Layout.has_grid(self, grid: Grid) -> Bool {
+  @cell_count == grid.cell_count() and @plane_size == grid.plane_size()
 }
 
 pub spec fn Layout.board_size(self) -> Int { @object_count * @plane_size }

@@ -1,42 +1,69 @@
 // Carries out the intentions that can be, and leaves the blocked objects where they are.
 import ./footprint { Footprint }
-import ./grid { Direction, Grid, Offset, join }
-import ./layout { Layout, live_bit }
+import ./grid { Direction, Grid, Offset, Words, is_between, join, lands_in, part_lands_in }
+import ./layout { Layout, Shape, live_bit }
 import ./workspace { Workspace }
 
 // The objects of one layer that intend to go one way.
 type Lane {
   live_bit: u64,
-  plane: Int,
+  plane: Words,
   stride: Offset,
   // The cells that don't face an edge.
   can_leave: List<u64>,
 }
 
 // Layers don't block each other, so each has its own Movement.
-pub type Movement { object_planes: List<Size>, taken_plane: Int, lanes: List<Lane>, live_bits: u64 }
+pub type Movement {
+  object_planes: List<Words>,
+  taken_plane: Words,
+  lanes: List<Lane>,
+  live_bits: u64,
+}
+
+spec fn Lane.suits(self, shape: Shape) -> Bool {
+  shape.has_intention_plane(@plane)
+    and -shape.plane_size <= @stride.words <= shape.plane_size
+    and @can_leave.size == shape.plane_size
+    and is_between(@can_leave, -@stride.bits(), 64 * shape.plane_size - @stride.bits())
+}
+
+pub spec fn Movement.suits(self, shape: Shape) -> Bool {
+  (every plane in @object_planes { shape.has_object_plane(plane) })
+    and shape.has_intention_plane(@taken_plane)
+    and every lane in @lanes { lane.suits(shape) }
+}
 
 pub fn Movement.compile(grid: Grid, layout: Layout, index: Int) -> Movement {
-  layer = layout.layers[index]
-  lanes = Direction.all.map(direction => Lane {
-    live_bit: live_bit(index, direction),
-    plane: layout.intention_plane(index, direction),
-    stride: Offset(grid.stride(direction)),
-    can_leave: grid.cells_with_room(direction, 0, 1),
-  })
+  proved require layout.has_grid(grid) and 0 <= index < layout.layers.size
+  claim result.suits(layout.shape())
 
-  Movement {
-    object_planes: List.filled_by(
-      layer.end - layer.first,
-      n => layout.object_plane(layer.first + n),
-    ),
-    taken_plane: layout.taken_plane(index),
-    live_bits: u64(lanes.sum(lane => lane.live_bit)),
-    lanes,
+  layer = layout.layers[index]
+  var object_planes = List<Words>(), lanes = List<Lane>(), live_bits: u64 = 0
+  for object in layer.first..layer.end {
+    invariant every plane in object_planes { layout.shape().has_object_plane(plane) }
+
+    object_planes.push(layout.object_plane(object))
   }
+
+  for direction in Direction.all {
+    invariant every lane in lanes { lane.suits(layout.shape()) }
+
+    live_bits |= live_bit(index, direction)
+    lanes.push(Lane {
+      live_bit: live_bit(index, direction),
+      plane: layout.intention_plane(index, direction),
+      stride: Offset(grid.stride(direction)),
+      can_leave: grid.cells_with_room(direction, 0, 1),
+    })
+  }
+
+  Movement { object_planes, taken_plane: layout.taken_plane(index), lanes, live_bits }
 }
 
 pub fn Movement.run(self, edit space: Workspace, edit footprint: Footprint) {
+  proved require @suits(space.shape) and footprint.shape == space.shape
+
   live = space.live & @live_bits
   if live == 0 { return }
   if footprint.is_recording { @explain(space, edit footprint) }
@@ -45,10 +72,17 @@ pub fn Movement.run(self, edit space: Workspace, edit footprint: Footprint) {
   // Each cell now has at most one taker, so the order of the moves makes no difference. The head of
   // a line moves first, and makes room for the next.
   loop {
+    decreases space.intention_total()
+
+    spec total = space.intention_total()
     var moved: u64 = 0, waiting: u64 = 0
     for lane in @lanes {
+      invariant space.intention_total() <= total - Int(moved != 0)
+
       if live & lane.live_bit == 0 { continue }
       for word in space.active_from..space.active_to {
+        invariant space.intention_total() <= total - Int(moved != 0)
+
         movers = space.word(lane.plane + word) & lane.can_leave[word]
         if movers == 0 { continue }
         going = movers & ~@occupied(space, word, lane.stride)
@@ -64,6 +98,8 @@ pub fn Movement.run(self, edit space: Workspace, edit footprint: Footprint) {
 
 // Movement depends on what the layer has in the cells that are being left and aimed at.
 fn Movement.explain(self, space: Workspace, edit footprint: Footprint) {
+  proved require @suits(space.shape) and footprint.records(space)
+
   for lane in @lanes {
     if space.live & lane.live_bit == 0 { continue }
     for word in space.active_from..space.active_to {
@@ -83,11 +119,14 @@ fn Movement.explain(self, space: Workspace, edit footprint: Footprint) {
 
 // Where several objects aim at one cell, takes the intention from all but the first lane's.
 fn Movement.stop_losers(self, edit space: Workspace) {
+  proved require @suits(space.shape)
+
   for lane in @lanes {
     if space.live & lane.live_bit == 0 { continue }
     for word in space.active_from..space.active_to {
       movers = space.word(lane.plane + word) & lane.can_leave[word]
       if movers == 0 { continue }
+      proof stays_on_board(lane, space.shape, word, movers)
       space.write_word(lane.plane + word, movers & space.bits(@taken_plane + word, lane.stride), 0)
       space.write_bits(@taken_plane + word, lane.stride, movers, true)
     }
@@ -95,6 +134,9 @@ fn Movement.stop_losers(self, edit space: Workspace) {
 }
 
 inline fn Movement.occupied(self, space: Workspace, word: Int, offset: Offset) -> u64 {
+  proved require @suits(space.shape) and 0 <= word < space.shape.plane_size
+  proved require -space.shape.plane_size <= offset.words <= space.shape.plane_size
+
   var low: u64 = 0, high: u64 = 0
   words = space.words[space.margin + word + offset.words..]
   for plane in @object_planes {
@@ -106,11 +148,33 @@ inline fn Movement.occupied(self, space: Workspace, word: Int, offset: Offset) -
 }
 
 inline fn Movement.advance(self, edit space: Workspace, lane: Lane, word: Int, going: u64) {
+  proved require @suits(space.shape)
+    and lane.suits(space.shape)
+    and 0 <= word < space.shape.plane_size
+  proved require going & ~lane.can_leave[word] == 0 and going & space.word(lane.plane + word) != 0
+  claim space.intention_total() < (old space).intention_total()
+
   space.write_word(lane.plane + word, going, 0)
   for plane in @object_planes {
+    invariant space.intention_total() < (old space).intention_total()
+
     leaving = space.word(plane + word) & going
     if leaving == 0 { continue }
+    proof stays_on_board(lane, space.shape, word, leaving)
     space.write_word(plane + word, leaving, 0)
     space.write_bits(plane + word, lane.stride, leaving, true)
   }
+}
+
+proof fn stays_on_board(lane: Lane, shape: Shape, word: Int, movers: u64) {
+  require lane.suits(shape) and 0 <= word < shape.plane_size and movers & ~lane.can_leave[word] == 0
+  claim lands_in(movers, 64 * word + lane.stride.bits(), 0, 64 * shape.plane_size)
+
+  part_lands_in(
+    lane.can_leave,
+    word,
+    movers,
+    -lane.stride.bits(),
+    64 * shape.plane_size - lane.stride.bits(),
+  )
 }

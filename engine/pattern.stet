@@ -1,9 +1,9 @@
 // One rule in one direction: a search, and the bits to write at each match.
-import ../language/rule { Cell, Rule, Term }
+import ../language/rule { Cell, Rule, Term, are_on }
 import ./footprint { Footprint }
-import ./grid { Direction, Grid, Offset, window }
-import ./layout { Layout }
-import ./search { Fact, Placement, Search }
+import ./grid { Cells, Direction, Grid, Offset, is_between, part_lands_in, window }
+import ./layout { Layout, Shape }
+import ./search { Fact, Placement, Search, are_watched, is_on_board }
 import ./workspace { Workspace }
 
 pub type Pattern {
@@ -12,13 +12,26 @@ pub type Pattern {
   writes: List<Fact>,
   // Two matches share a cell if their anchors are less than `size` times `spacing` bits apart, and
   // a multiple of it. `shadow` has a bit for each such distance below 64, including 0.
-  size: Int,
-  spacing: Int,
+  size: Cells,
+  spacing: Cells,
   shadow: u64,
   // The intention planes that the writes may set, and the distances of the outermost such cells.
   gives: u64,
   gives_from: Int,
   gives_to: Int,
+}
+
+// Whether all that it reads and writes at a match is within the planes.
+pub spec fn Pattern.suits(self, shape: Shape) -> Bool {
+  @search.suits(shape)
+    and (@size - 1) * @spacing < 64 * shape.plane_size
+    and @shadow & 1 == 1
+    and (every write in @writes {
+      shape.reaches(write.offset)
+        and is_between(@search.fits, -write.offset.bits(), 64 * shape.size - write.offset.bits())
+    })
+    and -64 * shape.plane_size < @gives_from <= @gives_to < 64 * shape.plane_size
+    and is_between(@search.fits, -@gives_from, 64 * shape.plane_size - @gives_to)
 }
 
 // Room for the matches that a pass chooses.
@@ -30,7 +43,15 @@ pub type Chosen { anchors: Anchors }
 // words that aren't empty.
 type Anchors { plane: List<u64>, margin: Size, words: List<Int> = [] }
 
+spec fn Anchors.suit(self, shape: Shape) -> Bool {
+  @margin == shape.plane_size and @plane.size == 2 * @margin + 1
+}
+
+pub spec fn Chosen.suits(self, shape: Shape) -> Bool { @anchors.suit(shape) }
+
 pub fn Chosen.new(layout: Layout) -> Chosen {
+  claim result.suits(layout.shape())
+
   plane = List.filled(2 * layout.plane_size + 1, u64(0))
   Chosen { anchors: Anchors { plane, margin: layout.plane_size } }
 }
@@ -39,10 +60,16 @@ pub type Pass = no_match | rewrote | canceled
 
 // Returns a rule's patterns, in the order that they run.
 pub fn expand(grid: Grid, layout: Layout, rule: Rule) -> List<Pattern> {
+  proved require layout.has_grid(grid) and rule.is_on(layout.layers)
+  claim every pattern in result { pattern.suits(layout.shape()) }
+
   var patterns = List<Pattern>()
   for direction in rule.directions {
+    invariant every pattern in patterns { pattern.suits(layout.shape()) }
+
+    if rule.before.size > grid.extent(direction) { continue }
     pattern = Pattern.compile(Placement.new(grid, layout, direction, rule.before), rule)
-    has_effect = pattern.search.has_room() and (pattern.cancels or not pattern.writes.is_empty())
+    has_effect = pattern.cancels or not pattern.writes.is_empty()
 
     // A rule about one cell is often the same in every direction, and once is then enough.
     is_repeat = pattern.size == 1 and patterns.last() == pattern
@@ -53,6 +80,11 @@ pub fn expand(grid: Grid, layout: Layout, rule: Rule) -> List<Pattern> {
 }
 
 fn Pattern.compile(placement: Placement, rule: Rule) -> Pattern {
+  spec shape = placement.layout.shape()
+  proved require rule.is_on(placement.layout.layers) and rule.before.size == placement.size
+  claim result.suits(shape)
+
+  proof is_on_board(placement)
   after = match rule.action {
     :rewrite(cells) => cells
     :cancel => rule.before
@@ -60,6 +92,9 @@ fn Pattern.compile(placement: Placement, rule: Rule) -> Pattern {
 
   var clauses = placement.clauses(rule.before), writes = List<Fact>(), given = List<Int>()
   for index, cell in after {
+    invariant placement.has(writes, shape.size)
+    invariant every distance in given { placement.lowest() <= distance <= placement.highest() }
+
     writes.append(cell_writes(placement, index, rule.before[index], cell, rule.is_late))
     if placement.named_intentions([cell]) != 0 { given.push(placement.distance(index)) }
   }
@@ -72,8 +107,14 @@ fn Pattern.compile(placement: Placement, rule: Rule) -> Pattern {
   }
 
   spacing = if after.size == 1 { 1 } else { placement.grid.stride(placement.direction).abs() }
-  var shadow: u64 = 0
-  for distance in 0..min(after.size * spacing, 64) by spacing { shadow |= u64(1) << distance }
+  prove (after.size - 1) * spacing < placement.layout.cell_count
+  var shadow: u64 = 1
+  for distance in 0..min(after.size * spacing, 64) by spacing {
+    invariant shadow & 1 == 1
+
+    shadow |= u64(1) << distance
+  }
+
   Pattern {
     search: Search.compile(placement, rule.before, clauses),
     cancels,
@@ -96,14 +137,21 @@ fn cell_writes(
   after: Cell,
   is_late: Bool,
 ) -> List<Fact> {
+  proved require 0 <= index < placement.size
+  claim placement.has(result, placement.layout.shape().size)
+
   var writes = List<Fact>()
   for layer_index, layer in placement.layout.layers {
+    invariant placement.has(writes, placement.layout.shape().size)
+
     was = before.term_on(layer_index)
     now = after.term_on(layer_index)
     if was is none and now is none { continue }
     if now?.kind != was?.kind {
       placed = now?.kind.objects[0]
       for object in layer.first..layer.end {
+        invariant placement.has(writes, placement.layout.shape().size)
+
         could_be_there = was is not some(term) or term.kind.objects.has(object)
         if object == placed or could_be_there {
           writes.push(placement.object_fact(index, object, object == placed))
@@ -125,8 +173,16 @@ fn keeps_intention(was: read Term?, now: read Term?) -> Bool {
   was is some(left) and now is some(right) and left.intention == right.intention
 }
 
-pub fn Pattern.watch(edit self, players: [Int], edit watched: List<Search>) {
-  @search.watch(players, edit watched)
+pub fn Pattern.watch(
+  edit self,
+  players: [Size],
+  edit watched: List<Search>,
+  shape: ProofOnly<Shape>,
+) {
+  proved require @suits(shape) and are_watched(watched, shape)
+  claim @suits(shape) and are_watched(watched, shape)
+
+  @search.watch(players, edit watched, shape)
 }
 
 // Finds the matches on the board as it is, and then rewrites them all at once.
@@ -136,6 +192,10 @@ pub inline fn Pattern.run(
   edit chosen: Chosen,
   edit footprint: Footprint,
 ) -> Pass {
+  proved require @suits(space.shape)
+    and chosen.suits(space.shape)
+    and footprint.shape == space.shape
+
   if @search.needs & ~space.live != 0 { return :no_match }
   if footprint.is_recording and not @explain(space, edit footprint) { return :no_match }
   (from, to) = @search.words(space)
@@ -148,6 +208,8 @@ pub inline fn Pattern.run(
 
 // Records the bits that a run would depend on, and returns whether there's a match.
 inline fn Pattern.explain(self, space: Workspace, edit footprint: Footprint) -> Bool {
+  proved require @suits(space.shape) and footprint.records(space)
+
   if @search.is_undisturbed(space, footprint) { return false }
   if @cancels {
     @search.explain_any(space, edit footprint)
@@ -165,18 +227,25 @@ fn Pattern.rewrite_all(
   first_matches: u64,
   to: Int,
 ) {
-  proved require every bits in chosen.plane { bits == 0 }
+  proved require @suits(space.shape) and chosen.suit(space.shape) and 0 <= to <= chosen.margin
+  proved require 0 <= first < chosen.margin and first_matches & ~@search.fits[first] == 0
+  proved require chosen.words.is_empty() and every bits in chosen.plane { bits == 0 }
   claim chosen.words.is_empty() and every bits in chosen.plane { bits == 0 }
 
   var word = first, matches = first_matches
   while matches != 0 {
     invariant every at, bits in chosen.plane { bits == 0 or chosen.words.has(at - chosen.margin) }
+    invariant matches == 0 or (0 <= word < chosen.margin and matches & ~@search.fits[word] == 0)
+    invariant matches == 0 or every earlier in chosen.words { earlier < word }
+    invariant @are_matches(chosen, chosen.words)
+    decreases if matches == 0 { 0 } else { chosen.margin - word }
 
     @choose(edit chosen, word, matches)
     (word, matches) = @search.next_matches(space, word + 1, to)
   }
 
   for done, taken in chosen.words {
+    invariant @are_matches(chosen, chosen.words[done..])
     invariant every at, bits in chosen.plane {
       bits == 0 or chosen.words[done..].has(at - chosen.margin)
     }
@@ -187,12 +256,40 @@ fn Pattern.rewrite_all(
   chosen.words.clear()
 }
 
+// Whether some words, in ascending order, each have anchors where the row fits.
+spec fn Pattern.are_matches(self, chosen: Anchors, words: [Int]) -> Bool {
+  (every word in words {
+    0 <= word < @search.fits.size
+      and word < chosen.margin
+      and chosen.margin + word < chosen.plane.size
+      and chosen.plane[chosen.margin + word] != 0
+      and chosen.plane[chosen.margin + word] & ~@search.fits[word] == 0
+  })
+    and every i in 0..words.size {
+      every j in 0..i { words[j] < words[i] }
+    }
+}
+
 // Goes through a word's matches in reading order, and keeps each that shares no cell with one that
 // was kept before it.
 inline fn Pattern.choose(self, edit chosen: Anchors, word: Int, matches: u64) {
+  proved require 0 <= word < chosen.margin
+    and chosen.plane.size == 2 * chosen.margin + 1
+    and matches != 0
+  proved require (@size - 1) * @spacing < 64 * chosen.margin and @shadow & 1 == 1
+  claim identical(chosen, old chosen)
+    or (chosen.words == old chosen.words + [word]
+      and chosen.plane
+        == (old chosen.plane).with_item_at(chosen.margin + word, chosen.plane[chosen.margin + word])
+      and chosen.plane[chosen.margin + word] != 0
+      and chosen.plane[chosen.margin + word] & ~matches == 0)
+
   var rest = matches, kept: u64 = 0
   if not chosen.words.is_empty() {
     for cell in 1..@size {
+      invariant rest & ~matches == 0
+
+      prove 0 <= cell * @spacing <= (@size - 1) * @spacing
       rest &= ~window(chosen.plane, chosen.margin + word, Offset(-cell * @spacing))
     }
 
@@ -200,6 +297,9 @@ inline fn Pattern.choose(self, edit chosen: Anchors, word: Int, matches: u64) {
   }
 
   while rest != 0 {
+    invariant rest | kept != 0 and (rest | kept) & ~matches == 0
+    decreases rest
+
     first = rest.trailing_zeros()
     kept |= u64(1) << first
     rest &= ~(@shadow <<% first)
@@ -210,11 +310,30 @@ inline fn Pattern.choose(self, edit chosen: Anchors, word: Int, matches: u64) {
 }
 
 inline fn Pattern.rewrite(self, edit space: Workspace, word: Int, anchors: u64) {
-  for write in @writes { space.write_bits(word, write.offset, anchors, write.is_set) }
+  proved require @suits(space.shape) and 0 <= word < space.shape.plane_size
+  proved require anchors != 0 and anchors & ~@search.fits[word] == 0
+
+  for write in @writes {
+    proof part_lands_in(
+      @search.fits,
+      word,
+      anchors,
+      -write.offset.bits(),
+      64 * space.shape.size - write.offset.bits(),
+    )
+    space.write_bits(word, write.offset, anchors, write.is_set)
+  }
 
   if @gives != 0 {
     first = word * 64 + anchors.trailing_zeros()
     last = word * 64 + 63 - anchors.leading_zeros()
+    proof part_lands_in(
+      @search.fits,
+      word,
+      anchors,
+      -@gives_from,
+      64 * space.shape.plane_size - @gives_to,
+    )
     space.note_intentions(@gives, first + @gives_from, last + @gives_to)
   }
 }

@@ -267,6 +267,20 @@ proof fn one_shows(
     word,
     bits | (cells(layout, board, object, word) & cells(layout, mask, object, word)),
   )
+
+  here = cells(layout, board, object, word) & cells(layout, mask, object, word)
+  prove every other: List<u64> {
+    if is_legal(layout, other) and is_legal(layout, board) and agree(other, board, mask) {
+      every each_one in layer.first..layer.end {
+        (cells(layout, other, each_one, word) ^ cells(layout, board, each_one, word)) & here == 0
+      }
+    }
+  } by {
+    prove 0 <= object * layout.plane_size + word < layout.board_size()
+    prove if agree(other, board, mask) { here & ~cells(layout, other, object, word) == 0 }
+    prove if is_legal(layout, other) { is_legal_at(layout, other, layer, word) }
+    prove if is_legal(layout, board) { is_legal_at(layout, board, layer, word) }
+  }
 }
 
 // Whether a turn leaves a legal position on every legal board that agrees with this one in a mask.

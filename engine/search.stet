@@ -5,42 +5,113 @@
 part explanation
 
 import ../language/names { Kind }
-import ../language/rule { Cell, Intention }
+import ../language/rule { Cell, Intention, are_on }
 import ./footprint { Footprint }
-import ./grid { Direction, Grid, Offset, Row, occupied_words, row_size, windows }
-import ./layout { Layout, live_bit }
+import ./grid {
+  Cells, Direction, Grid, Offset, Row, Words, is_between, occupied_words, row_size, windows,
+}
+import ./layout { Layout, Shape, live_bit }
 import ./workspace { Workspace }
 
 // Says that a bit is set or clear. The offset is for a match that's anchored at cell 0.
-pub data Fact { plane: Int, offset: Offset, is_set: Bool }
+pub data Fact { plane: Words, offset: Offset, is_set: Bool }
 
 // A fact, as part of a flat list of clauses. `flip` is all ones if the bit has to be clear.
-type Test { plane: Size, offset: Offset, flip: u64, ends_clause: Bool }
+type Test { plane: Words, offset: Offset, flip: u64, ends_clause: Bool }
 
 // Returns the anchors in a word for which the fact holds.
-inline fn Test.holds(self, space: Workspace, word: Int) -> u64 { space.bits(word, @offset) ^ @flip }
+inline fn Test.holds(self, space: Workspace, word: Int) -> u64 {
+  proved require space.shape.reaches(@offset) and 0 <= word < space.shape.plane_size
+
+  space.bits(word, @offset) ^ @flip
+}
 
 // A row of cells that's laid out in one direction. A match is known by where its anchor cell is.
-pub data Placement { grid: Grid, layout: Layout, direction: Direction, size: Int, anchor: Int }
+pub type Placement {
+  pub readonly grid: Grid,
+  pub readonly layout: Layout,
+  pub readonly direction: Direction,
+  pub readonly size: Cells,
+  anchor: Cells,
+}
+  claim @layout.has_grid(@grid) and @anchor < @size <= @grid.extent(@direction)
+
+// The distances from the anchor of the row's first and last cells in reading order.
+pub spec fn Placement.lowest(self) -> Int {
+  min(-@anchor * @grid.stride(@direction), (@size - 1 - @anchor) * @grid.stride(@direction))
+}
+
+pub spec fn Placement.highest(self) -> Int {
+  max(-@anchor * @grid.stride(@direction), (@size - 1 - @anchor) * @grid.stride(@direction))
+}
+
+pub proof fn is_on_board(placement: Placement) {
+  claim -placement.layout.cell_count
+    < placement.lowest()
+    <= 0
+    <= placement.highest()
+    < placement.layout.cell_count
+  claim placement.size > 1 or placement.lowest() == placement.highest()
+
+  stride = placement.grid.stride(placement.direction)
+  prove (placement.size - 1) * stride.abs() < placement.layout.cell_count
+  prove 0 <= placement.anchor * stride.abs() <= (placement.size - 1) * stride.abs()
+}
+
+// Whether each fact is about a cell of the row, in a plane that ends by a certain word.
+pub spec fn Placement.has(self, facts: [Fact], end: Int) -> Bool {
+  every fact in facts {
+    fact.plane + @layout.plane_size <= end
+      and @lowest() <= fact.offset.bits() - 64 * fact.plane <= @highest()
+  }
+}
+
+pub spec fn Placement.has_all(self, clauses: [List<Fact>], end: Int) -> Bool {
+  every clause in clauses { @has(clause, end) }
+}
+
+// Where the planes end that some cells are about.
+pub spec fn Placement.end_for(self, cells: [Cell]) -> Int {
+  if every cell in cells { cell.is_at_rest() } {
+    @layout.shape().board_size
+  } else {
+    @layout.shape().size
+  }
+}
 
 pub type Search {
   // The places for the anchor that keep all of the cells on the board, and zeros to fill a Row.
-  fits: List<u64>,
-  plane_size: Int,
+  pub readonly fits: List<u64>,
+  plane_size: Words,
   tests: List<Test>,
   // The intention planes that can't be empty if there's a match.
   pub readonly needs: u64,
   is_anchored_on_mover: Bool,
-  // The planes of each thing that a match has to hold.
-  kinds: List<List<Int>>,
+  // The objects of each thing that a match has to hold.
+  kinds: List<List<Size>>,
   // The bits of `Workspace.changed` for the planes in which a change could make a new match.
   pub readonly inputs: u64,
   // Its bit in a set of watched searches, or 0 if it isn't one.
   pub readonly watch_bit: u64 = 0,
 }
 
+pub spec fn Search.suits(self, shape: Shape) -> Bool {
+  @plane_size == shape.plane_size
+    and @fits.size == @plane_size + row_size - 1
+    and (every word in @plane_size..@fits.size { @fits[word] == 0 })
+    and every check in @tests { shape.reaches(check.offset) and check.plane < shape.size }
+}
+
+// Whether it only looks at the objects in one cell.
+pub spec fn Search.suits_board(self, shape: Shape) -> Bool {
+  @suits(shape) and every check in @tests { shape.has_object_plane(check.offset.words) }
+}
+
 // Anchors a row on something that's moving if it can, or else on a player, since those are few.
 pub fn Placement.new(grid: Grid, layout: Layout, direction: Direction, cells: [Cell]) -> Placement {
+  proved require layout.has_grid(grid) and 0 < cells.size <= grid.extent(direction)
+  claim identical(result.layout, layout) and result.size == cells.size
+
   Placement {
     grid,
     layout,
@@ -54,7 +125,13 @@ pub fn Placement.new(grid: Grid, layout: Layout, direction: Direction, cells: [C
 }
 
 // Returns how many bits a cell of the row is from the anchor.
-pub fn Placement.distance(self, cell: Int) -> Int { (cell - @anchor) * @grid.stride(@direction) }
+pub fn Placement.distance(self, cell: Int) -> Int {
+  proved require 0 <= cell < @size
+  claim @lowest() <= result <= @highest() and result.abs() < @layout.cell_count
+
+  proof is_on_board(self)
+  (cell - @anchor) * @grid.stride(@direction)
+}
 
 // Returns the one direction that an intention names, if it names one.
 pub fn Placement.heading(self, intention: Intention) -> Direction? {
@@ -66,27 +143,49 @@ pub fn Placement.heading(self, intention: Intention) -> Direction? {
 }
 
 pub fn Placement.object_fact(self, cell: Int, object: Int, is_set: Bool) -> Fact {
+  proved require 0 <= cell < @size and 0 <= object < @layout.object_count
+  claim @has([result], @layout.shape().board_size)
+
   @fact(cell, @layout.object_plane(object), is_set)
 }
 
-fn Placement.fact(self, cell: Int, plane: Int, is_set: Bool) -> Fact {
+fn Placement.fact(self, cell: Int, plane: Words, is_set: Bool) -> Fact {
+  proved require 0 <= cell < @size
+  claim @has([result], plane + @layout.plane_size)
+
   Fact { plane, offset: Offset(plane * 64 + @distance(cell)), is_set }
 }
 
 // Returns a fact for each direction, which together say that a layer intends `heading` or nothing.
 pub fn Placement.intention_facts(self, cell: Int, layer: Int, heading: Direction?) -> List<Fact> {
-  Direction.all.map(direction => {
-    @fact(cell, @layout.intention_plane(layer, direction), heading == direction)
-  })
+  proved require 0 <= cell < @size and 0 <= layer < @layout.layers.size
+  claim @has(result, @layout.shape().size)
+
+  var facts = List<Fact>()
+  for direction in Direction.all {
+    invariant @has(facts, @layout.shape().size)
+
+    facts.push(@fact(cell, @layout.intention_plane(layer, direction), heading == direction))
+  }
+
+  facts
 }
 
 pub fn Fact.opposite(self) -> Fact { Fact { ..self, is_set: not @is_set } }
 
 // Returns what has to hold for the cells to match, with the likeliest to fail first.
 pub fn Placement.clauses(self, cells: [Cell]) -> List<List<Fact>> {
+  spec end = @end_for(cells)
+  proved require cells.size == @size and are_on(cells, @layout.layers)
+  claim @has_all(result, end)
+
   var movers = List<List<Fact>>(), objects = List<List<Fact>>(), absences = List<Fact>()
   for index, cell in cells {
+    invariant @has_all(movers, end) and @has_all(objects, end) and @has(absences, end)
+
     for term in cell.present {
+      invariant @has_all(movers, end) and @has_all(objects, end) and @has(absences, end)
+
       goes_first = index == @anchor and is_player(@layout, term.kind)
       objects.insert(if goes_first { 0 } else { objects.size }, @kind_facts(index, term.kind, true))
       facts = @intention_facts(index, term.kind.layer, @heading(term.intention))
@@ -98,19 +197,34 @@ pub fn Placement.clauses(self, cells: [Cell]) -> List<List<Fact>> {
       }
     }
 
-    for kind in cell.absent { absences.append(@kind_facts(index, kind, false)) }
+    for kind in cell.absent {
+      invariant @has(absences, end)
+
+      absences.append(@kind_facts(index, kind, false))
+    }
   }
 
-  for fact in absences { objects.push([fact]) }
+  for fact in absences {
+    invariant @has_all(objects, end)
+
+    objects.push([fact])
+  }
+
   movers + objects
 }
 
-fn Placement.planes_of(self, kind: Kind) -> List<Int> {
-  kind.objects.map(object => @layout.object_plane(object))
-}
-
 fn Placement.kind_facts(self, cell: Int, kind: Kind, is_set: Bool) -> List<Fact> {
-  kind.objects.map(object => @object_fact(cell, object, is_set))
+  proved require 0 <= cell < @size and kind.is_on(@layout.layers)
+  claim @has(result, @layout.shape().board_size)
+
+  var facts = List<Fact>()
+  for object in kind.objects {
+    invariant @has(facts, @layout.shape().board_size)
+
+    facts.push(@object_fact(cell, object, is_set))
+  }
+
+  facts
 }
 
 // Returns the `live` bits of the intentions that the cells name.
@@ -135,9 +249,29 @@ fn has_mover(cell: Cell) -> Bool {
 
 // `clauses` are those of the cells, and any others that a match has to meet. None may be empty.
 pub fn Search.compile(placement: Placement, cells: [Cell], clauses: [List<Fact>]) -> Search {
+  spec shape = placement.layout.shape()
+  proved require cells.size == placement.size and placement.has_all(clauses, shape.size)
+  claim result.suits(shape)
+  claim is_between(
+    result.fits,
+    -placement.lowest(),
+    placement.layout.cell_count - placement.highest(),
+  )
+  claim if placement.size == 1 and placement.has_all(clauses, shape.board_size) {
+    result.suits_board(shape)
+  }
+
+  proof is_on_board(placement)
+  spec is_plain = placement.size == 1 and placement.has_all(clauses, shape.board_size)
   var tests = List<Test>(), inputs: u64 = 0
   for clause in clauses {
+    invariant every check in tests { shape.reaches(check.offset) and check.plane < shape.size }
+    invariant not is_plain or every check in tests { shape.has_object_plane(check.offset.words) }
+
     for index, fact in clause {
+      invariant every check in tests { shape.reaches(check.offset) and check.plane < shape.size }
+      invariant not is_plain or every check in tests { shape.has_object_plane(check.offset.words) }
+
       flip = if fact.is_set { 0 } else { u64.max_value() }
       tests.push(Test {
         plane: fact.plane,
@@ -147,7 +281,7 @@ pub fn Search.compile(placement: Placement, cells: [Cell], clauses: [List<Fact>]
       })
 
       // A turn starts with no intentions, so it can't come true that one is absent.
-      is_object = fact.plane < placement.layout.object_plane(placement.layout.object_count)
+      is_object = fact.plane < placement.layout.object_count * placement.layout.plane_size
       if is_object or fact.is_set { inputs |= placement.layout.plane_bit(fact.plane) }
     }
   }
@@ -161,7 +295,7 @@ pub fn Search.compile(placement: Placement, cells: [Cell], clauses: [List<Fact>]
     tests,
     needs: placement.named_intentions(cells),
     is_anchored_on_mover: has_mover(cells[placement.anchor]),
-    kinds: cells.flat_map(cell => cell.present.map(term => placement.planes_of(term.kind))),
+    kinds: cells.flat_map(cell => cell.present.map(term => term.kind.objects)),
     inputs,
   }
 }
@@ -169,29 +303,47 @@ pub fn Search.compile(placement: Placement, cells: [Cell], clauses: [List<Fact>]
 // Adds this to the watched searches, if it needs to be and there's room. A turn starts out knowing
 // whether each of those has a match, so one that has none only depends on the cells around what the
 // turn has changed.
-pub fn Search.watch(edit self, players: [Int], edit watched: List<Search>) {
-  if watched.size == 64 or not @looks_everywhere(players) { return }
+pub fn Search.watch(
+  edit self,
+  players: [Size],
+  edit watched: List<Search>,
+  shape: ProofOnly<Shape>,
+) {
+  proved require @suits(shape) and are_watched(watched, shape)
+  claim @suits(shape) and are_watched(watched, shape)
+  claim @fits == old @fits and @suits_board(shape) == (old self).suits_board(shape)
+
+  if watched.size >= 64 or not @looks_everywhere(players) { return }
   @watch_bit = u64(1) << watched.size
   watched.push(self)
 }
 
-// Whether a match could be anywhere, as far as a turn knows. It does know where the things are that
-// are moving, and those in the `tracked` planes.
-pub fn Search.looks_everywhere(self, tracked: [Int]) -> Bool {
-  not @is_anchored_on_mover and not @kinds.any(planes => planes.all(plane => tracked.has(plane)))
+pub spec fn are_watched(watched: [Search], shape: Shape) -> Bool {
+  watched.size <= 64
+    and every at, search in watched { search.suits(shape) and search.watch_bit == u64(1) << at }
 }
 
-// Whether the board is large enough for a match. If it isn't, the search mustn't be run.
-pub fn Search.has_room(self) -> Bool { @fits.any(word => word != 0) }
+// Whether a match could be anywhere, as far as a turn knows. It does know where the things are that
+// are moving, and the `tracked` objects.
+pub fn Search.looks_everywhere(self, tracked: [Size]) -> Bool {
+  not @is_anchored_on_mover
+    and not @kinds.any(objects => objects.all(object => tracked.has(object)))
+}
 
 // Returns the range of words outside which there's no match.
 pub inline fn Search.words(self, space: Workspace) -> (Int, Int) {
+  proved require @suits(space.shape)
+  claim 0 <= result.0 and 0 <= result.1 <= @plane_size
+
   if @is_anchored_on_mover { (space.active_from, space.active_to) } else { (0, @plane_size) }
 }
 
 // Returns the first word in a range that has a match, and the anchors of its matches. If there's no
 // such word, they're 0.
 pub inline fn Search.next_matches(self, space: Workspace, from: Int, to: Int) -> (Int, u64) {
+  proved require @suits(space.shape) and 0 <= from and 0 <= to <= @plane_size
+  claim result.1 == 0 or (from <= result.0 < @plane_size and result.1 & ~@fits[result.0] == 0)
+
   if @plane_size == 1 {
     return (0, if from < 1 { @matches_in_one_word(space) } else { 0 })
   }
@@ -201,8 +353,13 @@ pub inline fn Search.next_matches(self, space: Workspace, from: Int, to: Int) ->
 }
 
 inline fn Search.matches(self, space: Workspace, word: Int) -> u64 {
+  proved require @suits(space.shape) and 0 <= word < @plane_size
+  claim result & ~@fits[word] == 0
+
   var found = @fits[word], clause: u64 = 0
   for check in @tests {
+    invariant found & ~@fits[word] == 0
+
     clause |= check.holds(space, word)
     if check.ends_clause {
       (found, clause) = (found & clause, 0)
@@ -216,9 +373,14 @@ inline fn Search.matches(self, space: Workspace, word: Int) -> u64 {
 // Where a plane is one word, a rotation shifts it either way, and `fits` masks off what wraps
 // around.
 inline fn Search.matches_in_one_word(self, space: Workspace) -> u64 {
+  proved require @suits(space.shape)
+  claim result & ~@fits[0] == 0
+
   planes = space.words[space.margin..]
   var found = @fits[0], clause: u64 = 0
   for check in @tests {
+    invariant found & ~@fits[0] == 0
+
     clause |= planes[check.plane].rotate_right(check.offset.shift) ^ check.flip
     if check.ends_clause {
       (found, clause) = (found & clause, 0)
@@ -231,6 +393,9 @@ inline fn Search.matches_in_one_word(self, space: Workspace) -> u64 {
 
 // Does the same tests on a row of words at once, and returns the first word that passes, or `to`.
 simd fn Search.next_word(self, space: Workspace, from: Int, to: Int) -> Int {
+  proved require @suits(space.shape) and 0 <= from <= to <= @plane_size
+  claim result >= from
+
   var word = from
   while word < to {
     var found = @fits_row(word), clause = [u64(0); row_size], words: u8 = 0xff
@@ -253,6 +418,9 @@ simd fn Search.next_word(self, space: Workspace, from: Int, to: Int) -> Int {
 }
 
 inline fn Search.fits_row(self, word: Int) -> Row {
+  proved require 0 <= word <= @fits.size - row_size
+  claim every k in 0..row_size { result[k] == @fits[word + k] }
+
   fits = @fits[word..][..row_size]
   var row = [u64(0); row_size]
   for k in 0..row_size { row[k] = fits[k] }
@@ -260,12 +428,16 @@ inline fn Search.fits_row(self, word: Int) -> Row {
 }
 
 pub inline fn Search.has_match(self, space: Workspace) -> Bool {
+  proved require @suits(space.shape)
+
   (from, to) = @words(space)
   @next_matches(space, from, to).1 != 0
 }
 
 // Does the same for a search of one cell that names no intention, on a board that has no margins.
-pub inline fn Search.has_cell(self, board: [u64]) -> Bool {
+pub inline fn Search.has_cell(self, board: [u64], shape: ProofOnly<Shape>) -> Bool {
+  proved require @suits_board(shape) and board.size == shape.board_size
+
   for word, fits in @fits[..@plane_size] {
     var found = fits, clause: u64 = 0
     for check in @tests {

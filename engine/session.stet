@@ -7,8 +7,8 @@ import ./history { Change, History, leads_to, word_count }
 import ./layout { Layout }
 import ./pattern { Chosen }
 import ./position { BadPosition, Difference, agree, check, check_changes, check_turn, is_legal }
-import ./shortcuts { Effect, Setting, Shortcut, Shortcuts, max_words, taken_safely }
-import ./situations { Situation, Situations, admit_those_included, unknown }
+import ./shortcuts { Effect, Setting, Shortcut, Shortcuts, taken_safely }
+import ./situations { Situation, Situations, admit_those_included, max_words, unknown }
 import ./turn { Input, Outcome, Program }
 import ./workspace { Workspace }
 
@@ -54,6 +54,8 @@ pub type Session {
   // Whether a turn ran to its end, was given up or was undone, it leaves nothing in the workspace.
   claim @workspace.is_fresh(@workspace.start) and @workspace.start.size == @board.words.size
   claim @board.words.size == @program.layout.board_size()
+  claim @workspace.shape == @program.layout.shape() == @footprint.shape
+  claim @chosen.suits(@workspace.shape) and @givens.suit(@program.layout)
   claim not @footprint.is_recording
   claim if @situation == unknown { @workspace.start == @board.words and @taken.is_empty() }
   claim if @pause > 0 { @situation == unknown }
@@ -109,7 +111,7 @@ pub fn Session.new(
   claim result.history().position == words and result.history().turns.is_empty()
 
   is_small = words.size <= max_words
-  givens = Givens.new(program, if is_small { words[..] } else { [] })
+  givens = Givens.new(program.layout, if is_small { words[..] } else { [] })
   situations = Situations.new(program, givens)
   Session {
     pause: budget.warm_up,
@@ -263,7 +265,7 @@ fn Session.step_slowly(edit self, input: Input) -> Outcome {
   if @make_shortcut(input) is some(made) {
     @misses += 1
     outcome = @take_shortcut(made)
-    if @givens.sample(@footprint) { @forget_shortcuts() }
+    if @givens.sample(@program.layout, @footprint) { @forget_shortcuts() }
     return outcome
   }
 
@@ -303,6 +305,7 @@ fn Session.run_rules(edit self, input: Input) -> Outcome {
 fn Session.make_shortcut(edit self, input: Input) -> Shortcut? {
   proved require @situation != unknown
   claim @history() == (old self).history()
+  claim @footprint.has_begun()
   claim if result is some(made) { @shortcuts.suits(made, @board.words) }
 
   @workspace.load(@board.words)

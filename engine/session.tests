@@ -271,7 +271,7 @@ test "a guard who moves by himself comes to be tracked, and crates don't" {
   var pair = Pair.new(vault, level.utf8_lossy(), Budget { warm_up: 32 }), rng = random.new(1)
   pair.wander(edit rng, 2000, (edit _rng, edit _position) => {})
   objects = Definition.parse(vault).names.objects
-  tracked = pair.fast.givens.tracked.map(plane => objects[plane / 5])
+  tracked = pair.fast.givens.tracked.map(object => objects[object])
   expect tracked.sorted() == ["GuardLeft", "GuardRight", "Player"]
 }
 

@@ -11,11 +11,8 @@ import ./position {
   agree, check_shown, covers, covers_more, engine_is_wrong, is_legal, shown_stays_legal,
   stays_legal,
 }
-import ./situations { Situation, Situations, unknown }
+import ./situations { Situation, Situations, max_words, unknown }
 import ./turn { Input, Outcome }
-
-// The most words that a board may have, for a node to hold an index.
-pub const max_words = 4096
 
 const flip_mark = 0x8000
 const nowhere = 0xffff_ffff

@@ -8,6 +8,10 @@ import ./position { agree, agree_through, covers }
 import ./turn { Program }
 import ./workspace { Workspace }
 
+// The most words that a board may have, if it's to have situations and shortcuts. They keep an
+// index in 16 bits.
+pub const max_words = 4096
+
 pub type Situation = u32
 
 // The situation that never has a shortcut.
@@ -131,19 +135,26 @@ pub proof fn admit_those_included(situations: Situations, situation: Situation, 
 }
 
 pub fn Situations.new(program: Program, givens: Givens) -> Situations {
+  proved require givens.suit(program.layout) and givens.fixed.size <= max_words
   claim result.are_for(givens)
     and result.samples.size == 1
     and result.given.size == givens.fixed.size
 
   var tracked_words = List<u16>(), watched: u64 = 0, inputs: u64 = 0
-  for plane in givens.tracked {
-    for index in plane..plane + program.layout.plane_size { tracked_words.push(u16(index)) }
+  for object in givens.tracked {
+    invariant every done in tracked_words { done < givens.fixed.size }
+
+    plane = program.layout.object_plane(object)
+    for index in plane..plane + program.layout.plane_size {
+      invariant every done in tracked_words { done < givens.fixed.size }
+
+      tracked_words.push(u16(index))
+    }
   }
 
   var given = copy givens.fixed
-  for at, index in tracked_words {
+  for index in tracked_words {
     invariant covers(given, givens.fixed)
-    invariant every done in tracked_words[..at] { done < given.size }
     invariant every place, bits in given {
       bits == givens.fixed[place] or any word in tracked_words { word == place }
     }
@@ -181,6 +192,7 @@ pub fn Situations.matching(self, situation: Situation) -> u64 { @entries[situati
 
 // Returns the situation that a workspace is in, between turns.
 pub fn Situations.locate(edit self, program: Program, space: Workspace) -> Situation {
+  proved require space.shape == program.layout.shape()
   proved require @admit(space.objects())
   claim @includes(result, space.objects()) and (old @samples).is_prefix_of(@samples)
 
@@ -207,6 +219,7 @@ pub fn Situations.locate_after(
   space: Workspace,
   edit footprint: Footprint,
 ) -> Situation {
+  proved require space.shape == program.layout.shape() and footprint.records(space)
   proved require @admit(space.objects())
   claim @includes(result, space.objects()) and (old @samples).is_prefix_of(@samples)
 
@@ -228,6 +241,8 @@ pub inline fn Situations.survey(
   before: u64,
   changed: u64,
 ) -> u64 {
+  proved require space.shape == program.layout.shape()
+
   var matching = before, rest = @watched
   while rest != 0 {
     search = program.watched[rest.trailing_zeros()]

@@ -1,12 +1,12 @@
 // A game that's compiled for one size of level, and the order of a turn.
-import ../language/definition { Condition, Definition }
+import ../language/definition { Definition }
 import ./block { Block, Stop }
 import ./footprint { Footprint }
-import ./grid { Direction, Grid, max_level_words }
-import ./layout { Layout, live_bit, plane_count }
+import ./grid { Direction, Grid, Words, max_level_words }
+import ./layout { Layout, Shape, live_bit, plane_count }
 import ./movement { Movement }
 import ./pattern { Chosen }
-import ./search { Placement, Search }
+import ./search { Placement, Search, are_watched }
 import ./workspace { Workspace }
 
 pub type Input = up | down | left | right | wait
@@ -42,7 +42,7 @@ pub table outcome_of(stop: Stop) -> Outcome {
 }
 
 // An object that the input moves.
-pub data Player { plane: Int, layer: Int }
+pub data Player { plane: Words, layer: Size }
 
 type GoalSearch { search: Search, is_wanted: Bool }
 
@@ -52,38 +52,70 @@ pub type Program {
   early: List<Block>,
   movements: List<Movement>,
   late: List<Block>,
-  max_rounds: Int,
+  max_rounds: Size,
   goal: List<GoalSearch>,
   // Copies of the searches whose matches are part of a situation.
-  pub readonly watched: List<Search> = [],
+  pub readonly watched: List<Search>,
+}
+  claim every player in @players { player.suits(@layout) }
+  claim all_suit(@early, @layout.shape()) and all_suit(@late, @layout.shape())
+  claim every movement in @movements { movement.suits(@layout.shape()) }
+  claim every part in @goal { part.search.suits_board(@layout.shape()) }
+  claim are_watched(@watched, @layout.shape())
+
+spec fn Player.suits(self, layout: Layout) -> Bool {
+  layout.shape().has_object_plane(@plane) and @layer < layout.layers.size
 }
 
-pub fn Program.compile(definition: Definition, grid: Grid, max_rounds: Int) -> Program {
-  proved require plane_count(definition.names) * grid.plane_size() <= max_level_words
+spec fn all_suit(blocks: [Block], shape: Shape) -> Bool {
+  every block in blocks { block.suits(shape) }
+}
+
+pub fn Program.compile(definition: Definition, grid: Grid, max_rounds: Size) -> Program {
+  proved require definition.is_valid()
+    and plane_count(definition.names) * grid.plane_size() <= max_level_words
   claim result.layout.is_for(definition, grid)
 
   layout = Layout.new(definition, grid)
-  var program = Program {
-    layout,
-    players: definition.players.flat_map(kind => {
-      kind.objects.map(object => Player { plane: layout.object_plane(object), layer: kind.layer })
-    }),
-    early: compile_blocks(definition, grid, layout, false),
-    movements: List.filled_by(layout.layers.size, n => Movement.compile(grid, layout, n)),
-    late: compile_blocks(definition, grid, layout, true),
-    max_rounds,
-    goal: definition.goal.map(condition => GoalSearch.compile(grid, layout, condition)),
+  var watched = List<Search>()
+  goal = compile_goal(definition, grid, layout, edit watched)
+  late = compile_blocks(definition, grid, layout, true, edit watched)
+  early = compile_blocks(definition, grid, layout, false, edit watched)
+  var movements = List<Movement>()
+  for layer in 0..layout.layers.size {
+    invariant every movement in movements { movement.suits(layout.shape()) }
+
+    movements.push(Movement.compile(grid, layout, layer))
   }
 
-  program.watch_searches()
-  program
+  Program {
+    players: compile_players(definition, layout),
+    layout,
+    early,
+    movements,
+    late,
+    max_rounds,
+    goal,
+    watched,
+  }
 }
 
-fn Program.watch_searches(edit self) {
-  players = @players.map(player => player.plane)
-  for edit part in @goal { part.search.watch(players, edit @watched) }
-  for edit block in @late { block.watch(players, edit @watched) }
-  for edit block in @early { block.watch(players, edit @watched) }
+fn compile_players(definition: Definition, layout: Layout) -> List<Player> {
+  proved require every kind in definition.players { kind.is_on(layout.layers) }
+  claim every player in result { player.suits(layout) }
+
+  var players = List<Player>()
+  for kind in definition.players {
+    invariant every player in players { player.suits(layout) }
+
+    for object in kind.objects {
+      invariant every player in players { player.suits(layout) }
+
+      players.push(Player { plane: layout.object_plane(object), layer: kind.layer })
+    }
+  }
+
+  players
 }
 
 fn compile_blocks(
@@ -91,25 +123,68 @@ fn compile_blocks(
   grid: Grid,
   layout: Layout,
   is_late: Bool,
+  edit watched: List<Search>,
 ) -> List<Block> {
-  blocks = definition.blocks.filter(rules => rules[0].is_late == is_late)
-  blocks.map(rules => Block.compile(grid, layout, rules))
+  spec shape = layout.shape()
+  proved require definition.is_valid()
+    and layout.is_for(definition, grid)
+    and are_watched(watched, shape)
+  claim all_suit(result, shape) and are_watched(watched, shape)
+
+  var blocks = List<Block>()
+  for rules in definition.blocks {
+    invariant all_suit(blocks, shape) and are_watched(watched, shape)
+
+    if rules[0].is_late != is_late { continue }
+    var block = Block.compile(grid, layout, rules)
+    block.watch(layout.players, edit watched, proof_only(shape))
+    blocks.push(block)
+  }
+
+  blocks
 }
 
-fn GoalSearch.compile(grid: Grid, layout: Layout, condition: Condition) -> GoalSearch {
-  cells = [condition.cell]
-  placement = Placement.new(grid, layout, :right, cells)
-  search = Search.compile(placement, cells, placement.clauses(cells))
-  GoalSearch { search, is_wanted: condition.is_wanted }
+fn compile_goal(
+  definition: Definition,
+  grid: Grid,
+  layout: Layout,
+  edit watched: List<Search>,
+) -> List<GoalSearch> {
+  spec shape = layout.shape()
+  proved require definition.is_valid()
+    and layout.is_for(definition, grid)
+    and are_watched(watched, shape)
+  claim are_watched(watched, shape) and every part in result { part.search.suits_board(shape) }
+
+  var goal = List<GoalSearch>()
+  for condition in definition.goal {
+    invariant are_watched(watched, shape) and every part in goal { part.search.suits_board(shape) }
+
+    cells = [condition.cell]
+    placement = Placement.new(grid, layout, :right, cells)
+    var search = Search.compile(placement, cells, placement.clauses(cells))
+    search.watch(layout.players, edit watched, proof_only(shape))
+    goal.push(GoalSearch { search, is_wanted: condition.is_wanted })
+  }
+
+  goal
 }
 
 // A game with no goal is never won.
 pub fn Program.is_won(self, board: [u64]) -> Bool {
-  not @goal.is_empty() and @goal.all(part => part.search.has_cell(board) == part.is_wanted)
+  proved require board.size == @layout.board_size()
+
+  for part in @goal {
+    if part.search.has_cell(board, proof_only(@layout.shape())) != part.is_wanted { return false }
+  }
+
+  not @goal.is_empty()
 }
 
 // Returns whether the goal is met, and records enough of the board to show it.
 pub fn Program.explain_goal(self, space: Workspace, edit footprint: Footprint) -> Bool {
+  proved require space.shape == @layout.shape() and footprint.records(space)
+
   not @goal.is_empty()
     and @goal.all(part => part.search.explain_any(space, edit footprint) == part.is_wanted)
 }
@@ -126,6 +201,7 @@ pub fn Program.play(
 ) -> Stop? {
   // Whatever was played, canceled, undone or loaded before, the rules only see the board.
   proved require space.is_fresh(board)
+  proved require space.shape == @layout.shape() == footprint.shape and chosen.suits(space.shape)
 
   if direction_of(input) is some(direction) { @steer(edit space, direction) }
   if @settle(@early, edit space, edit chosen, edit footprint) is some(stop) { return stop }
@@ -140,6 +216,10 @@ inline fn Program.settle(
   edit chosen: Chosen,
   edit footprint: Footprint,
 ) -> Stop? {
+  proved require all_suit(blocks, space.shape)
+    and chosen.suits(space.shape)
+    and footprint.shape == space.shape
+
   for block in blocks {
     if block.settle(edit space, edit chosen, edit footprint, @max_rounds) is some(stop) {
       return stop
@@ -150,10 +230,14 @@ inline fn Program.settle(
 }
 
 fn Program.steer(self, edit space: Workspace, direction: Direction) {
+  proved require space.shape == @layout.shape()
+
   for player in @players {
     intentions = @layout.intention_plane(player.layer, direction)
     var from: Size = 0
     while next_occupied(space.objects()[player.plane..][..@layout.plane_size], from) is some(word) {
+      decreases @layout.plane_size - from
+
       from = word + 1
       cells = space.word(player.plane + word)
       space.write_word(intentions + word, cells, cells)
@@ -164,6 +248,8 @@ fn Program.steer(self, edit space: Workspace, direction: Direction) {
 
 // Returns the first word that isn't empty, at or after `from`.
 inline fn next_occupied(plane: [u64], from: Size) -> Int? {
+  claim if result is some(word) { from <= word < plane.size }
+
   var at = from
   while at + 16 <= plane.size {
     var cells: u64 = 0

@@ -1,9 +1,9 @@
 // The planes that a turn works on. They're a copy of the board, followed by the intentions, so a
 // turn that's given up never touches the board itself. A turn that takes a shortcut doesn't use
 // them.
-import ./grid { Offset, row_size, split, window }
+import ./grid { Offset, lands_in, row_size, split, window }
 import ./history { Change, are_separate, flip_all, leads_to }
-import ./layout { Layout }
+import ./layout { Layout, Shape }
 
 const touched_mark: u8 = 0x80
 
@@ -13,6 +13,7 @@ pub type Workspace {
   pub readonly margin: Size,
   // The objects as they were before this turn.
   pub readonly start: ProofOnly<List<u64>>,
+  pub readonly shape: ProofOnly<Shape>,
   object_words: Size,
   // The index of each word that this turn has changed, once, even if it was then changed back.
   pub readonly touched: List<Int> = [],
@@ -28,6 +29,10 @@ pub type Workspace {
   pub readonly active_to: Int = 0,
 }
   claim @words.size == @marks.size + 2 * @margin and @start.size == @object_words <= @marks.size
+  claim @margin == @shape.plane_size + row_size
+    and @object_words == @shape.board_size
+    and @marks.size == @shape.size
+  claim 0 <= @active_from and 0 <= @active_to <= @shape.plane_size
   claim lists_marked(@touched, @marks)
   // No write goes unrecorded, so `reset` and the board's record can't miss one.
   claim differs_only_where_marked(@words, @margin, @start, @marks)
@@ -65,7 +70,7 @@ pub spec fn Workspace.is_fresh(self, board: [u64]) -> Bool {
 
 pub fn Workspace.new(layout: Layout, board: [u64]) -> Workspace {
   proved require board.size == layout.board_size()
-  claim result.is_fresh(board)
+  claim result.is_fresh(board) and result.shape == layout.shape()
 
   // Nothing looks farther than from one side of the board to the other, and then a row of words.
   margin = layout.plane_size + row_size
@@ -80,14 +85,21 @@ pub fn Workspace.new(layout: Layout, board: [u64]) -> Workspace {
     marks.grow_by(layout.plane_size, u8(plane % 64))
   }
 
-  Workspace { words, margin, start: proof_only(board), object_words: board.size, marks }
+  Workspace {
+    words,
+    margin,
+    start: proof_only(board),
+    shape: proof_only(layout.shape()),
+    object_words: board.size,
+    marks,
+  }
 }
 
 pub inline fn Workspace.objects(self) -> [u64] { @words[@margin..@margin + @object_words] }
 
 // Goes to another board, between turns.
 pub inline fn Workspace.load(edit self, board: [u64]) {
-  proved require @is_fresh(@start)
+  proved require @is_fresh(@start) and board.size == @start.size
   claim @is_fresh(board)
 
   @words[@margin..@margin + @object_words].copy_from(board)
@@ -132,16 +144,37 @@ pub inline fn Workspace.list_changes(self, board: [u64], edit changes: List<Chan
   }
 }
 
-pub inline fn Workspace.word(self, index: Int) -> u64 { @words[@margin + index] }
+pub inline fn Workspace.word(self, index: Int) -> u64 {
+  proved require -@margin <= index < @shape.size + @margin
+
+  @words[@margin + index]
+}
+
+// Taking an intention away makes this smaller, which is why movement comes to an end.
+pub spec fn Workspace.intention_total(self) -> Int {
+  claim result >= 0
+
+  @words[@margin + @object_words..].sum()
+}
 
 // Returns the 64 bits at an offset from a word. Those that are outside the plane have to be masked
 // off.
 pub inline fn Workspace.bits(self, word: Int, offset: Offset) -> u64 {
+  proved require -@shape.plane_size <= word + offset.words < @shape.size + @shape.plane_size
+
   window(@words, @margin + word, offset)
 }
 
 // Sets the bits of a word that `mask` selects to those of `value`.
 pub inline fn Workspace.write_word(edit self, index: Int, mask: u64, value: u64) {
+  proved require -@margin <= index < @shape.size + @margin
+    and (mask == 0 or 0 <= index < @shape.size)
+  claim if mask == 0 or index < @shape.board_size {
+    @intention_total() == (old self).intention_total()
+  } else if value == 0 and (old self).word(index) & mask != 0 {
+    @intention_total() < (old self).intention_total()
+  }
+
   flips = (@word(index) ^ value) & mask
   if flips == 0 { return }
   @words[@margin + index] ^= flips
@@ -155,6 +188,12 @@ pub inline fn Workspace.write_word(edit self, index: Int, mask: u64, value: u64)
 
 // Sets or clears the bits that `mask` selects from the 64 at an offset from a word.
 pub inline fn Workspace.write_bits(edit self, word: Int, offset: Offset, mask: u64, is_set: Bool) {
+  spec base = 64 * word + offset.bits()
+  proved require mask != 0 and lands_in(mask, base, 0, 64 * @shape.size)
+  claim if lands_in(mask, base, 0, 64 * @shape.board_size) {
+    @intention_total() == (old self).intention_total()
+  }
+
   value = if is_set { u64.max_value() } else { 0 }
   (low, high) = split(mask, offset.shift)
   @write_word(word + offset.words, low, value)
@@ -163,6 +202,8 @@ pub inline fn Workspace.write_bits(edit self, word: Int, offset: Offset, mask: u
 
 // Records that intentions were written to some planes, between two cells, inclusive.
 pub inline fn Workspace.note_intentions(edit self, planes: u64, first_cell: Int, last_cell: Int) {
+  proved require 0 <= first_cell and last_cell < 64 * @shape.plane_size
+
   @live |= planes
   @active_from = min(@active_from, first_cell >> 6)
   @active_to = max(@active_to, (last_cell >> 6) + 1)

@@ -35,7 +35,9 @@ pub spec fn Definition.is_valid(self) -> Bool {
   })
     and (every kind in @players { kind.is_on(@names.layers) })
     and (every block in @blocks { is_block(block, @names.layers) })
-    and every condition in @goal { condition.cell.is_on(@names.layers) }
+    and every condition in @goal {
+      condition.cell.is_on(@names.layers) and condition.cell.is_at_rest()
+    }
 }
 
 pub spec fn is_block(rules: [Rule], layers: [Layer]) -> Bool {

@@ -28,6 +28,10 @@ pub spec fn Cell.is_on(self, layers: [Layer]) -> Bool {
     and every kind in @absent { kind.is_on(layers) }
 }
 
+pub spec fn Cell.is_at_rest(self) -> Bool {
+  every term in @present { term.intention == :unstated }
+}
+
 pub spec fn are_on(cells: [Cell], layers: [Layer]) -> Bool {
   every cell in cells { cell.is_on(layers) }
 }
