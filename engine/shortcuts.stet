@@ -365,6 +365,7 @@ pub fn Shortcuts.retrace(
   input: Input,
   edit footprint: Footprint,
 ) -> Gap {
+  proved require footprint.is_recording and footprint.shape.board_size == board.size
   proved require given == @setting.given and @setting.includes(situation, board)
   claim @falls_into(result, board)
 
@@ -434,6 +435,7 @@ pub fn Shortcuts.add(
     effect.changes.is_empty()
   }
 
+  proved require footprint.reads.size == board.size
   claim @suits(result, board)
   claim every earlier: Shortcut {
     if (old self).changes_board(earlier) {
@@ -485,7 +487,8 @@ spec fn is_open(nodes: [Node], visitors: [Visitors], board: [u64], shown: [u64])
 
 fn add_effect(edit nodes: List<Node>, effect: Effect) {
   spec head = old nodes.size
-  proved require if effect.outcome.is_change() { is_turn(effect.changes, max_words) }
+  proved require effect.changes.is_empty() or is_turn(effect.changes, max_words)
+  proved require effect.changes.size > 0 or not effect.outcome.is_change()
   claim nodes.size > head and nodes[..head] == old nodes
   claim nodes[head].outcome == effect.outcome and nodes[head].link == effect.to
   claim every at in head + 1..nodes.size { nodes[at].outcome == :unchanged }
@@ -528,7 +531,7 @@ fn add_checks(
   index: u16,
   mask: u64,
 ) {
-  proved require is_open(nodes, visitors, board, shown)
+  proved require is_open(nodes, visitors, board, shown) and index < board.size
   claim is_open(nodes, visitors, board, shown) and covers(shown, old shown)
   claim extends_by_checks(nodes, old nodes) and (old visitors).is_prefix_of(visitors)
 

@@ -177,7 +177,16 @@ pub inline fn Workspace.write_word(edit self, index: Int, mask: u64, value: u64)
 
   flips = (@word(index) ^ value) & mask
   if flips == 0 { return }
+  prove if value == 0 { @word(index) ^ flips < @word(index) } by bits
   @words[@margin + index] ^= flips
+  spec objects_end = @margin + @object_words
+  prove @words[objects_end..]
+    == if index < @object_words {
+      (old @words)[objects_end..]
+    } else {
+      (old @words)[objects_end..].with_item_at(index - @object_words, @words[@margin + index])
+    }
+
   mark = @marks[index]
   if mark < touched_mark {
     @marks[index] = mark | touched_mark
