@@ -3,6 +3,10 @@
 
 pub module
 
+// No text, input or position may crash the caller or hang it.
+must only panic explicitly
+must terminate
+
 import ./engine/grid { Grid, bit }
 import ./engine/history { differences, stores_its_differences }
 import ./engine/position as positions

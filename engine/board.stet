@@ -30,7 +30,11 @@ pub fn Board.change_count(self) -> Size {
 
 // Changes a word without recording it. The caller has to flip it back, or `record` the turn, before
 // the board's own record is used.
-pub inline fn Board.flip(edit self, index: Int, bits: u64) { @words[index] ^= bits }
+pub inline fn Board.flip(edit self, index: Int, bits: u64) {
+  proved require 0 <= index < @words.size
+
+  @words[index] ^= bits
+}
 
 // Puts a turn on record that was made with `flip`. The words stay as they are.
 pub fn Board.record(edit self, changes: [Change]) {
@@ -43,6 +47,7 @@ pub fn Board.record(edit self, changes: [Change]) {
 
 // Starts again from another position, with nothing to undo.
 pub fn Board.restart(edit self, words: [u64]) {
+  proved require words.size == @words.size
   claim @words == words and @turns().is_empty()
 
   @words[..].copy_from(words)

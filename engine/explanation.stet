@@ -12,12 +12,14 @@ pub fn Search.explain(self, space: Workspace, edit footprint: Footprint, writes:
   proved require @suits(space.shape) and footprint.records(space)
   proved require every write in writes { space.shape.reaches(write.offset) }
 
-  var has_match = false
-  var (from, to) = @words(space)
-  while from < to {
-    invariant 0 <= from
-    decreases to - from
+  (first, to) = @words(space)
+  var has_match = false, from = first
 
+  // Each pass gets at least a word further.
+  for _ in first..to {
+    invariant 0 <= from
+
+    if from >= to { break }
     (word, suspects) = if @plane_size == 1 {
       (0, @suspects_in_one_word(space, footprint))
     } else {

@@ -34,6 +34,7 @@ pub type Footprint {
   claim @layer_of.size * @plane_size == @shape.board_size
     and every layer in @layer_of { layer.end <= @layer_of.size }
   claim @known.size == @start.size and every index in @read_order { index < @reads.size }
+  claim @read_order.size == @reads.count(bits => bits != 0)
   claim @has_begun() or (@start.is_empty() and not @is_recording)
   // Only the board's own bits can be unknown.
   claim every at, bits in @known {
@@ -129,14 +130,16 @@ pub fn Footprint.has_read_most_of(self, plane: Int) -> Bool {
 
 // Returns which of the 64 bits at an offset from a word are known.
 pub inline fn Footprint.known_bits(self, word: Int, offset: Offset) -> u64 {
-  proved require @is_recording and -@plane_size <= word + offset.words < @shape.size + @plane_size
+  proved require @is_recording and 0 <= word < @shape.size + @plane_size
+  proved require -@plane_size <= word + offset.words < @shape.size + @plane_size
 
   window(@known, @margin + word, offset)
 }
 
 // Returns those 64 bits as they were before the turn.
 pub inline fn Footprint.start_bits(self, word: Int, offset: Offset) -> u64 {
-  proved require @is_recording and -@plane_size <= word + offset.words < @shape.size + @plane_size
+  proved require @is_recording and 0 <= word < @shape.size + @plane_size
+  proved require -@plane_size <= word + offset.words < @shape.size + @plane_size
 
   window(@start, @margin + word, offset)
 }
@@ -144,7 +147,8 @@ pub inline fn Footprint.start_bits(self, word: Int, offset: Offset) -> u64 {
 // Records that the turn depends on the bits that `mask` selects from the 64 at an offset from a
 // word.
 pub inline fn Footprint.read_bits(edit self, word: Int, offset: Offset, mask: u64) {
-  proved require @is_recording and -@plane_size <= word + offset.words < @shape.size + @plane_size
+  proved require @is_recording and 0 <= word < @shape.size + @plane_size
+  proved require -@plane_size <= word + offset.words < @shape.size + @plane_size
 
   unknown = mask & ~@known_bits(word, offset)
   if unknown == 0 { return }
@@ -157,6 +161,7 @@ pub inline fn Footprint.read_bits(edit self, word: Int, offset: Offset, mask: u6
 }
 
 fn Footprint.read_word(edit self, index: Int, mask: u64) {
+  proved require mask != 0
   proved require @is_recording and 0 <= index < @shape.board_size
 
   if @reads[index] == 0 { @read_order.push(index) }

@@ -211,3 +211,13 @@ pub inline fn split(bits: u64, shift: Shift) -> (u64, u64) {
 }
 
 pub spec fn bit(word: u64, index: Int) -> Bool { 0 <= index < 64 and (word >> index) & 1 == 1 }
+
+pub proof fn fewer_ones(some_bits: u64, all_bits: u64) {
+  require some_bits & ~all_bits == 0
+  claim some_bits == all_bits or some_bits.count_ones() < all_bits.count_ones()
+}
+
+pub proof fn has_each_bit(some_bits: u64, all_bits: u64) {
+  require every k in 0..64 { not bit(some_bits, k) or bit(all_bits, k) }
+  claim some_bits & ~all_bits == 0 by bits
+}

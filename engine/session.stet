@@ -12,14 +12,17 @@ import ./situations { Situation, Situations, admit_those_included, max_words, un
 import ./turn { Input, Outcome, Program }
 import ./workspace { Workspace }
 
+// This is small enough for shortcuts and situations to be numbered in 32 bits.
+pub type Amount = Int where 0 <= it <= 1 << 30
+
 // How much to spend on shortcuts. None of this changes an answer.
 pub data Budget {
   // The turns to play first, so that a short game doesn't pay for shortcuts that it won't use.
   warm_up: Int = 1000,
   // When they take more than this, they're all forgotten.
-  bytes: Int = 8 << 20,
+  bytes: Amount = 8 << 20,
   // Each time that this many have been made, they're set aside for a while if they seldom helped.
-  trial: Int = 4096,
+  trial: Amount = 4096,
 }
 
 // A turn that took a shortcut, which already has the words that it changed. It's undone by flipping
@@ -56,6 +59,8 @@ pub type Session {
   claim @board.words.size == @program.layout.board_size()
   claim @workspace.shape == @program.layout.shape() == @footprint.shape
   claim @chosen.suits(@workspace.shape) and @givens.suit(@program.layout)
+  claim 0 <= @misses <= @budget.trial + 1
+  claim @situations.watch(@program)
   claim not @footprint.is_recording
   claim if @situation == unknown { @workspace.start == @board.words and @taken.is_empty() }
   claim if @pause > 0 { @situation == unknown }
@@ -90,6 +95,13 @@ pub spec fn Session.layout(self) -> Layout { @program.layout }
 
 spec fn turns_of(taken: [Taken], shortcuts: Shortcuts) -> [List<Change>] {
   taken.map(past => shortcuts.turn(past.shortcut))
+}
+
+proof fn few_words(taken: [Taken], shortcuts: Shortcuts) {
+  require every past in taken { shortcuts.changes_board(past.shortcut) }
+  claim 0 <= word_count(turns_of(taken, shortcuts)) <= max_words * taken.size
+
+  sum_bounds(turns_of(taken, shortcuts), turn => turn.size, 0, max_words)
 }
 
 // Whether an outcome is the truth about what a turn did to the history.
@@ -139,6 +151,7 @@ pub fn Session.turn_count(self) -> Int {
 pub fn Session.change_count(self) -> Int {
   claim result == word_count(@history().turns)
 
+  proof few_words(@taken, @shortcuts)
   @board.change_count() + @taken_words
 }
 
@@ -159,6 +172,7 @@ inline fn Session.take_shortcut(edit self, shortcut: Shortcut) -> Outcome {
   @hits += 1
   if outcome is :changed | :won {
     from = replace(edit @situation, @shortcuts.destination(shortcut))
+    proof few_words(@taken, @shortcuts)
     @taken_words += @shortcuts.apply(shortcut, edit @board)
     @taken.push(Taken { shortcut, from })
     @past = proof_only(@past + [old @board.words])
@@ -257,9 +271,10 @@ fn Session.step_slowly(edit self, input: Input) -> Outcome {
     @check_givens()
     @situation = @situations.locate(@program, @workspace)
     @shortcuts.make_room(@situations)
-    if @shortcuts.find(@board.words, @situation, input) is some(found) {
-      return @take_shortcut(found)
-    }
+  }
+
+  if @shortcuts.find(@board.words, @situation, input) is some(found) {
+    return @take_shortcut(found)
   }
 
   if @make_shortcut(input) is some(made) {
@@ -276,6 +291,8 @@ fn Session.step_slowly(edit self, input: Input) -> Outcome {
 }
 
 fn Session.check_givens(edit self) {
+  claim @shortcuts.bytes() <= (old @shortcuts).bytes()
+  claim if (old @situations).have_room_for(2) { @situations.have_room_for(2) }
   proved require @situation == unknown and @board.words.size <= max_words
   claim @history() == (old self).history()
   claim @situation == unknown and @givens.hold_for(@board.words)
@@ -304,6 +321,8 @@ fn Session.run_rules(edit self, input: Input) -> Outcome {
 // change something that's taken as given.
 fn Session.make_shortcut(edit self, input: Input) -> Shortcut? {
   proved require @situation != unknown
+    and not @shortcuts.has_one_for(@board.words, @situation, input)
+  proved require @shortcuts.bytes() <= @budget.bytes and @situations.have_room_for(1)
   claim @history() == (old self).history()
   claim @footprint.has_begun()
   claim if result is some(made) { @shortcuts.suits(made, @board.words) }
@@ -343,12 +362,13 @@ fn Session.make_shortcut(edit self, input: Input) -> Shortcut? {
 
 // Making a shortcut costs a few turns, so a game that keeps needing new ones is better off without.
 fn Session.end_trial(edit self) {
+  claim @misses == 0
   claim @history() == (old self).history()
 
   if @hits < 3 * @misses {
     @set_shortcuts_aside()
     @pause = @next_pause
-    @next_pause *= 2
+    @next_pause = @next_pause.saturating_mul(2)
   } else {
     @next_pause = 8 * @budget.trial
   }
@@ -357,6 +377,7 @@ fn Session.end_trial(edit self) {
 }
 
 fn Session.forget_shortcuts(edit self) {
+  claim @shortcuts.bytes() == 0 and @situations.have_room_for(2)
   claim @history() == (old self).history()
   claim @situation == unknown
 

@@ -5,11 +5,11 @@
 // nodes in one list. A run is any number of checks, then a head, and then any other flips.
 import ./board { Board }
 import ./footprint { Footprint }
+import ./grid { fewer_ones }
 import ./history { Change, is_turn, leads_to }
 import ./layout { Layout }
 import ./position {
-  agree, check_shown, covers, covers_more, engine_is_wrong, is_legal, shown_stays_legal,
-  stays_legal,
+  agree, check_shown, covers, covers_more, is_legal, shown_stays_legal, stays_legal,
 }
 import ./situations { Situation, Situations, max_words, unknown }
 import ./turn { Input, Outcome }
@@ -216,7 +216,10 @@ pub proof fn taken_safely(
 spec fn stores_turns(nodes: [Node], turns: SpecMap<Int, List<Change>>, board_size: Int) -> Bool {
   every head in 0..nodes.size {
     if nodes[head].outcome.is_change() {
-      turns.get(head) is some(turn) and is_turn(turn, board_size) and spells(nodes, head, turn)
+      turns.get(head) is some(turn)
+        and is_turn(turn, board_size)
+        and turn.size <= max_words
+        and spells(nodes, head, turn)
     }
   }
 }
@@ -286,21 +289,37 @@ inline fn bits_shown(bits: u64, passes: Bool) -> u64 {
   if passes or bits.is_power_of_two() { bits } else { 0 }
 }
 
+pub spec fn Shortcuts.has_one_for(self, board: [u64], situation: Situation, input: Input) -> Bool {
+  comes_to_head(@nodes, board, @roots.get(root(situation, input)) else nowhere)
+}
+
+spec fn comes_to_head(nodes: [Node], board: [u64], at: Int) -> Bool {
+  decreases max(nodes.size - at, 0)
+
+  node = nodes.get(at) else return false
+  word = board.get(node.index) else return true
+  next = if check_passes(node.bits, node.flag, word) { at + 1 } else { Int(node.link) }
+  next > at and comes_to_head(nodes, board, next)
+}
+
 // The inner loop keeps each check a branch. As a conditional move, it would wait for the one
 // before.
 pub inline fn Shortcuts.find(self, board: [u64], situation: Situation, input: Input) -> Shortcut? {
   proved require situation == unknown or @setting.includes(situation, board)
+  claim (result is not none) == @has_one_for(board, situation, input)
   claim if result is some(shortcut) { situation != unknown and @suits(shortcut, board) }
 
   var at = Int(@roots[root(situation, input)])
   while at < @nodes.size {
     invariant at == nowhere
       or (situation != unknown and 0 <= at < @nodes.size and @visitors[at].include(board))
+    invariant comes_to_head(@nodes, board, at) == @has_one_for(board, situation, input)
     decreases nowhere - at
 
     spec first = at
     loop {
       invariant first <= at < @nodes.size and @visitors[at].include(board)
+      invariant comes_to_head(@nodes, board, at) == @has_one_for(board, situation, input)
       decreases @nodes.size - at
 
       node = @nodes[at]
@@ -321,10 +340,18 @@ pub inline fn Shortcuts.find(self, board: [u64], situation: Situation, input: In
   none
 }
 
-pub inline fn Shortcuts.outcome(self, shortcut: Shortcut) -> Outcome { @nodes[shortcut].outcome }
+pub inline fn Shortcuts.outcome(self, shortcut: Shortcut) -> Outcome {
+  proved require @has(shortcut)
+
+  @nodes[shortcut].outcome
+}
 
 // This and the next two are only for a shortcut that changes the board.
-pub inline fn Shortcuts.destination(self, shortcut: Shortcut) -> Situation { @nodes[shortcut].link }
+pub inline fn Shortcuts.destination(self, shortcut: Shortcut) -> Situation {
+  proved require @has(shortcut)
+
+  @nodes[shortcut].link
+}
 
 // Does a turn or undoes it, and returns how many words that changed.
 pub inline fn Shortcuts.apply(self, shortcut: Shortcut, edit board: Board) -> Int {
@@ -350,9 +377,15 @@ pub fn Shortcuts.changes(self, shortcut: Shortcut) -> List<Change> {
   proved require @changes_board(shortcut)
   claim result == @turn(shortcut)
 
-  rest = @nodes[shortcut..]
-  last = rest.find_where(node => node.flag == 0) else panic("every run ends")
-  rest[..last + 1].map(node => Change { index: node.index & (flip_mark - 1), bits: node.bits })
+  var changes = List<Change>()
+  for at, node in @nodes[shortcut..] {
+    invariant at < @turn(shortcut).size and changes == @turn(shortcut)[..at]
+
+    changes.push(Change { index: node.index & (flip_mark - 1), bits: node.bits })
+    if node.flag == 0 { break }
+  }
+
+  changes
 }
 
 // Goes down a tree that has no shortcut for a board, and tells the footprint which bits that
@@ -367,12 +400,13 @@ pub fn Shortcuts.retrace(
 ) -> Gap {
   proved require footprint.is_recording and footprint.shape.board_size == board.size
   proved require given == @setting.given and @setting.includes(situation, board)
+  proved require not @has_one_for(board, situation, input)
   claim @falls_into(result, board)
 
   var gap = Gap { exit: :root(root(situation, input)), shown: copy given }
   var at = Int(@roots[root(situation, input)])
   while at != nowhere {
-    invariant covers(gap.shown, given)
+    invariant covers(gap.shown, given) and not comes_to_head(@nodes, board, at)
     invariant if at == nowhere {
       @falls_into(gap, board)
     } else {
@@ -382,7 +416,6 @@ pub fn Shortcuts.retrace(
     decreases nowhere - at
 
     node = @nodes[at]
-    if node.index >= board.size { engine_is_wrong("a shortcut is being made twice") }
     passes = check_passes(node.bits, node.flag, board[node.index])
     footprint.assume(node.index, bits_shown(node.bits, passes))
     proof covers_more(gap.shown, given, node.index, bits_shown(node.bits, passes))
@@ -435,7 +468,7 @@ pub fn Shortcuts.add(
     effect.changes.is_empty()
   }
 
-  proved require footprint.reads.size == board.size
+  proved require footprint.reads.size == board.size and @bytes() <= 1 << 30
   claim @suits(result, board)
   claim every earlier: Shortcut {
     if (old self).changes_board(earlier) {
@@ -456,11 +489,16 @@ pub fn Shortcuts.add(
   prove roots_are_entered(@roots, entered, @setting)
   prove checks_are_linked(linked, entered, board.size)
   prove heads_are_safe(linked, entered, @turns, @setting)
-  for index in footprint.read_order {
+  for at, index in footprint.read_order {
+    invariant @nodes.size <= linked.size + 64 * at
     invariant extends_by_checks(@nodes, linked) and entered.is_prefix_of(@visitors)
     invariant is_open(@nodes, @visitors, board, shown) and covers(shown, @setting.given)
 
     add_checks(edit @nodes, edit @visitors, edit shown, board, u16(index), footprint.reads[index])
+  }
+
+  proof if effect.changes.size > 0 {
+    pigeonhole_in_range(effect.changes, change => change.index, 0, max_words)
   }
 
   check_shown(layout, board, shown, effect.changes)
@@ -489,7 +527,7 @@ fn add_effect(edit nodes: List<Node>, effect: Effect) {
   spec head = old nodes.size
   proved require effect.changes.is_empty() or is_turn(effect.changes, max_words)
   proved require effect.changes.size > 0 or not effect.outcome.is_change()
-  claim nodes.size > head and nodes[..head] == old nodes
+  claim nodes.size == head + max(effect.changes.size, 1) and nodes[..head] == old nodes
   claim nodes[head].outcome == effect.outcome and nodes[head].link == effect.to
   claim every at in head + 1..nodes.size { nodes[at].outcome == :unchanged }
   claim every at in head..nodes.size { nodes[at].index >= flip_mark }
@@ -533,13 +571,15 @@ fn add_checks(
 ) {
   proved require is_open(nodes, visitors, board, shown) and index < board.size
   claim is_open(nodes, visitors, board, shown) and covers(shown, old shown)
+  claim nodes.size <= old nodes.size + 64
   claim extends_by_checks(nodes, old nodes) and (old visitors).is_prefix_of(visitors)
 
   var rest = mask
   while rest != 0 {
     invariant is_open(nodes, visitors, board, shown) and covers(shown, old shown)
     invariant extends_by_checks(nodes, old nodes) and (old visitors).is_prefix_of(visitors)
-    decreases rest
+    invariant nodes.size + rest.count_ones() <= old nodes.size + 64
+    decreases rest.count_ones()
 
     set = rest & board[index]
     bits = if set != 0 { u64(1) << set.trailing_zeros() } else { rest }
@@ -549,6 +589,8 @@ fn add_checks(
     proof covers_more(shown, old shown, index, bits)
     shown[index] |= bits
     visitors = proof_only(visitors + [Visitors { board, mask: shown }])
+    prove rest & ~bits != rest by bits
+    proof fewer_ones(rest & ~bits, rest)
     rest &= ~bits
   }
 }

@@ -3,7 +3,7 @@
 // that comes up gets a number, from 1.
 import ./footprint { Footprint }
 import ./givens { Givens }
-import ./grid { bit, has_bit }
+import ./grid { bit, fewer_ones, has_bit, has_each_bit }
 import ./position { agree, agree_through, covers }
 import ./turn { Program }
 import ./workspace { Workspace }
@@ -50,7 +50,11 @@ pub type Situations {
     bits == @fixed[index] or any word in @tracked_words { word == index }
   }
   claim covers(@given, @fixed)
+  claim @tracked_words.size <= max_words
   claim every slot in @slots { slot < @entries.size }
+  claim filled(@slots) < @entries.size
+    and @slots.size > 0
+    and 2 * (@entries.size - 1) <= @slots.size
   claim every entry in @entries { entry.end <= @addresses.size }
     and @entries[@entries.size - 1].end == @addresses.size
   claim every at in 1..@entries.size {
@@ -62,6 +66,18 @@ pub type Situations {
         @tracked_words,
       )
   }
+
+spec fn filled(slots: [Situation]) -> Int { slots.count(slot => slot != unknown) }
+
+// Whether so many more could be added, however many objects they track.
+pub spec fn Situations.have_room_for(self, more: Int) -> Bool {
+  @entries.size + @addresses.size + more * (1 + 64 * max_words) < 1 << 32
+}
+
+// Whether each search that's watched is one of a program's.
+pub spec fn Situations.watch(self, program: Program) -> Bool {
+  @watched.bit_width() <= program.watched.size
+}
 
 // Whether these are the addresses of the objects in some of a board's words.
 spec fn lists_objects(addresses: [u32], board: [u64], words: [u16]) -> Bool {
@@ -99,16 +115,6 @@ proof fn same_objects(sample: [u64], board: [u64], words: [u16]) {
   }
 }
 
-proof fn fewer_ones(some_bits: u64, all_bits: u64) {
-  require some_bits & ~all_bits == 0
-  claim some_bits == all_bits or some_bits.count_ones() < all_bits.count_ones()
-}
-
-proof fn has_each_bit(some_bits: u64, all_bits: u64) {
-  require every k in 0..64 { not bit(some_bits, k) or bit(all_bits, k) }
-  claim some_bits & ~all_bits == 0 by bits
-}
-
 pub spec fn Situations.are_for(self, givens: Givens) -> Bool {
   @start == givens.start and @fixed == givens.fixed
 }
@@ -136,33 +142,34 @@ pub proof fn admit_those_included(situations: Situations, situation: Situation, 
 
 pub fn Situations.new(program: Program, givens: Givens) -> Situations {
   proved require givens.suit(program.layout) and givens.fixed.size <= max_words
+  claim result.watch(program) and result.have_room_for(2)
   claim result.are_for(givens)
     and result.samples.size == 1
     and result.given.size == givens.fixed.size
 
-  var tracked_words = List<u16>(), watched: u64 = 0, inputs: u64 = 0
+  var is_tracked = List.filled(givens.fixed.size, false)
   for object in givens.tracked {
-    invariant every done in tracked_words { done < givens.fixed.size }
-
     plane = program.layout.object_plane(object)
-    for index in plane..plane + program.layout.plane_size {
-      invariant every done in tracked_words { done < givens.fixed.size }
-
-      tracked_words.push(u16(index))
-    }
+    is_tracked[plane..plane + program.layout.plane_size].fill(true)
   }
 
-  var given = copy givens.fixed
-  for index in tracked_words {
+  var tracked_words = List<u16>(), given = copy givens.fixed
+  for index in 0..given.size {
+    invariant tracked_words.size <= index and every done in tracked_words { done < index }
     invariant covers(given, givens.fixed)
     invariant every place, bits in given {
       bits == givens.fixed[place] or any word in tracked_words { word == place }
     }
 
+    if not is_tracked[index] { continue }
+    tracked_words.push(u16(index))
     given[index] = u64.max_value()
   }
 
-  for search in program.watched {
+  var watched: u64 = 0, inputs: u64 = 0
+  for at, search in program.watched {
+    invariant watched.bit_width() <= at
+
     if search.looks_everywhere(givens.tracked) {
       watched |= search.watch_bit
       inputs |= search.inputs
@@ -188,12 +195,18 @@ pub fn Situations.count(self) -> Size {
   @entries.size
 }
 
-pub fn Situations.matching(self, situation: Situation) -> u64 { @entries[situation].matching }
+pub fn Situations.matching(self, situation: Situation) -> u64 {
+  proved require situation < @samples.size
+
+  @entries[situation].matching
+}
 
 // Returns the situation that a workspace is in, between turns.
 pub fn Situations.locate(edit self, program: Program, space: Workspace) -> Situation {
+  proved require @have_room_for(2)
   proved require space.shape == program.layout.shape()
   proved require @admit(space.objects())
+  claim @have_room_for(1)
   claim @includes(result, space.objects()) and (old @samples).is_prefix_of(@samples)
 
   var matching: u64 = 0
@@ -219,6 +232,7 @@ pub fn Situations.locate_after(
   space: Workspace,
   edit footprint: Footprint,
 ) -> Situation {
+  proved require @have_room_for(1)
   proved require space.shape == program.layout.shape() and footprint.records(space)
   proved require @admit(space.objects())
   claim @includes(result, space.objects()) and (old @samples).is_prefix_of(@samples)
@@ -241,10 +255,14 @@ pub inline fn Situations.survey(
   before: u64,
   changed: u64,
 ) -> u64 {
+  proved require @watch(program)
   proved require space.shape == program.layout.shape()
 
   var matching = before, rest = @watched
   while rest != 0 {
+    invariant rest & ~@watched == 0
+
+    prove rest.trailing_zeros() < @watched.bit_width() by bits
     search = program.watched[rest.trailing_zeros()]
     rest &= rest - 1
     if search.inputs & changed == 0 { continue }
@@ -278,12 +296,23 @@ inline fn Situations.look_up(self, board: [u64], key: Key) -> Situation {
   proved require @admit(board) and key.object_count == population(board, @tracked_words)
   claim result == unknown or @includes(result, board)
 
-  var slot = Int(key.hash)
+  spec free = free_slot(@slots)
+  var slot = key.hash & (@slots.size - 1)
   loop {
-    situation = @slots[slot & (@slots.size - 1)]
+    invariant 0 <= slot < @slots.size
+    decreases if slot <= free { free - slot } else { free + @slots.size - slot }
+
+    situation = @slots[slot]
     if situation == unknown or @describes(situation, board, key) { return situation }
-    slot += 1
+    slot = if slot + 1 < @slots.size { slot + 1 } else { 0 }
   }
+}
+
+spec fn free_slot(slots: [Situation]) -> Int {
+  require filled(slots) < slots.size
+  claim 0 <= result < slots.size and slots[result] == unknown
+
+  slots.find(unknown) else 0
 }
 
 inline fn Situations.describes(self, situation: Situation, board: [u64], key: Key) -> Bool {
@@ -306,7 +335,9 @@ inline fn Situations.describes(self, situation: Situation, board: [u64], key: Ke
 }
 
 fn Situations.number(edit self, board: [u64], matching: u64) -> Situation {
+  proved require @have_room_for(1)
   proved require @admit(board)
+  claim if (old self).have_room_for(2) { @have_room_for(1) }
   claim @includes(result, board) and (old @samples).is_prefix_of(@samples)
 
   key = @key(board, matching)
@@ -320,6 +351,7 @@ fn Situations.number(edit self, board: [u64], matching: u64) -> Situation {
   if 2 * Int(situation) > @slots.size {
     @slots = List.filled(2 * @slots.size, unknown)
     for earlier in 1..situation {
+      invariant filled(@slots) < earlier
       invariant every slot in @slots { slot < @entries.size }
 
       place(edit @slots, Situation(earlier), @entries[earlier].hash)
@@ -333,10 +365,11 @@ fn Situations.number(edit self, board: [u64], matching: u64) -> Situation {
 fn list_objects(edit addresses: List<u32>, board: [u64], words: [u16]) {
   spec before = old addresses
   proved require every index in words { index < board.size }
+  claim addresses.size <= before.size + 64 * words.size
   claim before.is_prefix_of(addresses) and lists_objects(addresses[before.size..], board, words)
 
   for at, index in words {
-    invariant before.is_prefix_of(addresses)
+    invariant before.is_prefix_of(addresses) and addresses.size <= before.size + 64 * at
     invariant lists_objects(addresses[before.size..], board, words[..at])
 
     spec earlier = addresses
@@ -358,9 +391,18 @@ fn list_objects(edit addresses: List<u32>, board: [u64], words: [u16]) {
 }
 
 fn place(edit slots: [Situation], situation: Situation, hash: u32) {
+  proved require filled(slots) < slots.size
+  claim filled(slots) <= filled(old slots) + 1
   claim every at, slot in slots { slot == situation or slot == (old slots)[at] }
 
-  var slot = Int(hash)
-  while slots[slot & (slots.size - 1)] != unknown { slot += 1 }
-  slots[slot & (slots.size - 1)] = situation
+  spec free = free_slot(slots)
+  var slot = hash & (slots.size - 1)
+  while slots[slot] != unknown {
+    invariant 0 <= slot < slots.size
+    decreases if slot <= free { free - slot } else { free + slots.size - slot }
+
+    slot = if slot + 1 < slots.size { slot + 1 } else { 0 }
+  }
+
+  slots[slot] = situation
 }

@@ -160,6 +160,7 @@ pub spec fn Workspace.intention_total(self) -> Int {
 // Returns the 64 bits at an offset from a word. Those that are outside the plane have to be masked
 // off.
 pub inline fn Workspace.bits(self, word: Int, offset: Offset) -> u64 {
+  proved require 0 <= word < @shape.size + @shape.plane_size
   proved require -@shape.plane_size <= word + offset.words < @shape.size + @shape.plane_size
 
   window(@words, @margin + word, offset)
