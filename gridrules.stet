@@ -52,9 +52,12 @@ pub type Game { session: Session, definition: Definition, grid: Grid }
 // rule may change the board in up to `max_rounds` rounds.
 pub fn Game.new(rules: Rules, drawing: Str, max_rounds: Size = default_max_rounds) -> Game
     fails TextError {
+  claim never panics
+  claim if fails TextError { line, .. } { 1 <= line <= max(drawing.lines().size, 1) }
+  claim if succeeds { result.undo_depth() == 0 }
+
   Level { grid, words } = Level.parse(rules.definition, drawing)
   program = Program.compile(rules.definition, grid, max_rounds)
-  positions.check(program.layout, words) catch _ { positions.engine_is_wrong("a level is illegal") }
   Game { session: Session.new(program, words), definition: rules.definition, grid }
 }
 
@@ -79,6 +82,7 @@ pub fn Game.is_won(self) -> Bool { @session.is_won() }
 
 // Takes back the last turn that changed the board. Returns false if there's none.
 pub fn Game.undo(edit self) -> Bool {
+  claim never panics
   claim result == ((old self).undo_depth() > 0)
   claim @undo_depth() == (old self).undo_depth() - Int(result)
   claim if result { (old self).follows(self) } else { @has_same_history(old self) }
@@ -109,6 +113,7 @@ pub fn Game.plane(self, object: Str) -> [u64]? {
 // Replaces the board with a position, and forgets the turns that could be undone. If the position
 // is refused, nothing changes.
 pub fn Game.load(edit self, position: [u64]) fails BadPosition {
+  claim never panics
   claim succeeds == @is_legal(position)
   claim if succeeds {
     @position() == position and @undo_depth() == 0 and @undo_words() == 0

@@ -63,6 +63,7 @@ pub fn Layout.new(definition: Definition, grid: Grid) -> Layout {
 
 pub spec fn Layout.is_for(self, definition: Definition, grid: Grid) -> Bool {
   @layers == definition.names.layers
+    and @layer_of == definition.names.layer_of
     and @object_count == definition.names.objects.size
     and @has_grid(grid)
 }

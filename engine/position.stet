@@ -1,5 +1,6 @@
 // What makes a position legal, and the checks of that.
 import ../language/names { Layer }
+import ./grid { bit }
 import ./history { Change, leads_to }
 import ./layout { Layout }
 import ./workspace { Workspace }
@@ -64,6 +65,77 @@ pub proof fn covers_more(mask: [u64], narrower: [u64], index: Int, bits: u64) {
 // Returns one word of an object's plane.
 pub spec fn cells(layout: Layout, position: [u64], object: Int, word: Int) -> u64 {
   position.get(object * layout.plane_size + word) else 0
+}
+
+pub spec fn has_object(layout: Layout, position: [u64], object: Int, cell: Int) -> Bool {
+  cell >= 0 and bit(cells(layout, position, object, cell / 64), cell % 64)
+}
+
+// Puts an object in a cell that has no other on its layer.
+pub fn put(layout: Layout, edit position: [u64], object: Size, cell: Size) {
+  proved require is_legal(layout, position)
+    and object < layout.object_count
+    and cell < layout.cell_count
+  proved require every other in layout.layer_of[object].first..layout.layer_of[object].end {
+    other == object or not has_object(layout, position, other, cell)
+  }
+
+  claim is_legal(layout, position)
+  claim every other in 0..layout.object_count {
+    every place in 0..layout.cell_count {
+      has_object(layout, position, other, place)
+        == (has_object(layout, old position, other, place) or (other == object and place == cell))
+    }
+  }
+
+  (index, added) = (layout.object_plane(object) + cell / 64, u64(1) << (cell % 64))
+  prove layout.locate(index) == (object, cell / 64)
+  position[index] |= added
+  prove every other in 0..layout.object_count {
+    every word in 0..layout.plane_size {
+      cells(layout, position, other, word)
+        == cells(layout, old position, other, word)
+          | if other == object and word == cell / 64 { added } else { 0 }
+    }
+  } by {
+    prove 0 <= other * layout.plane_size + word < position.size
+  }
+
+  prove added & layout.off_board(cell / 64) == 0
+  prove every other in layout.layer_of[object].first..layout.layer_of[object].end {
+    other == object or cells(layout, old position, other, cell / 64) & added == 0
+  }
+
+  proof added_is_legal(
+    layout,
+    old position,
+    position,
+    layout.layer_of[object],
+    cell / 64,
+    object,
+    added,
+  )
+  proof cleared_is_legal(layout, old position, position)
+}
+
+proof fn added_is_legal(
+  layout: Layout,
+  before: [u64],
+  after: [u64],
+  layer: Layer,
+  word: Int,
+  object: Int,
+  added: u64,
+) {
+  require is_legal_at(layout, before, layer, word) and added & layout.off_board(word) == 0
+  require cells(layout, after, object, word) == cells(layout, before, object, word) | added
+  require every other in layer.first..layer.end {
+    other == object
+      or (cells(layout, after, other, word) == cells(layout, before, other, word)
+        and cells(layout, before, other, word) & added == 0)
+  }
+
+  claim is_legal_at(layout, after, layer, word)
 }
 
 pub fn check(layout: Layout, position: [u64]) fails BadPosition {
@@ -199,7 +271,7 @@ pub fn check_shown(layout: Layout, board: [u64], mask: [u64], changes: [Change])
   }
 }
 
-pub fn engine_is_wrong(what: Str) -> never { panic("a bug in gridrules: {what}") }
+fn engine_is_wrong(what: Str) -> never { panic("a bug in gridrules: {what}") }
 
 pub spec fn is_shown(layout: Layout, board: [u64], mask: [u64], change: Change) -> Bool {
   change.index < layout.board_size() and {

@@ -1,5 +1,5 @@
 // Reads the text that defines a game, a line at a time.
-import ./names { Kind, Layer, Mistake, Names, check_layers_differ, mistake }
+import ./names { Kind, Layer, Mistake, Names, can_share_cell, check_layers_differ, mistake }
 import ./rule { Cell, Rule, Term }
 
 pub const empty_symbol: Char = '.'
@@ -30,9 +30,7 @@ pub data Definition {
 
 // Whether everything that it refers to is declared.
 pub spec fn Definition.is_valid(self) -> Bool {
-  (every _, objects in @symbols {
-    every object in objects { object < @names.objects.size }
-  })
+  (every _, objects in @symbols { can_share_cell(objects, @names.layer_of) })
     and (every kind in @players { kind.is_on(@names.layers) })
     and (every block in @blocks { is_block(block, @names.layers) })
     and every condition in @goal {
@@ -128,11 +126,15 @@ fn Definition.add_symbol(edit self, word: Str, names: [Str]) {
   kinds = names.map(name => @names.kind(name))
   check_layers_differ(kinds)
   var objects = List<Size>()
-  for kind in kinds {
-    invariant every object in objects { object < @names.objects.size }
+  for at, kind in kinds {
+    invariant objects.size == at
+    invariant every done, object in objects {
+      object < @names.layer_of.size and @names.layer_of[object] == @names.layers[kinds[done].layer]
+    }
 
     objects.push(kind.only_object())
   }
 
+  prove can_share_cell(objects, @names.layer_of)
   @symbols[symbol] = objects.sorted()
 }

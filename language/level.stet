@@ -1,14 +1,18 @@
 // Turns a drawing of a level into a plane for each object, and back.
-import ../engine/grid { Grid, has_bit, max_level_words, set_bit }
-import ../engine/layout { plane_count }
+import ../engine/grid { Grid, has_bit, max_level_words }
+import ../engine/layout { Layout, plane_count }
+import ../engine/position { has_object, is_legal, put }
 import ./definition { Definition, TextError, unknown_symbol }
+import ./names { can_share_cell }
 
 pub data Level { grid: Grid, words: List<u64> }
 
 type Row { line: Int, symbols: List<Char> }
 
 pub spec fn Level.is_for(self, definition: Definition) -> Bool {
-  are_planes(@words, definition, @grid)
+  are_planes(@words, definition, @grid) and every layout: Layout {
+    if layout.is_for(definition, @grid) { is_legal(layout, @words) }
+  }
 }
 
 // Whether the words are a plane for each object, of a level that isn't too large.
@@ -29,16 +33,42 @@ pub fn Level.parse(definition: Definition, drawing: Str) -> Level fails TextErro
       message: "the level's planes would take more than 32 GB",
     }
 
-  var words = List.filled(definition.names.objects.size * grid.plane_size(), u64(0))
+  layout = Layout.new(definition, grid)
+  var words = List.filled(layout.object_count * layout.plane_size, u64(0))
   for y, row in rows {
+    invariant is_legal(layout, words) and is_empty_from(layout, words, y * grid.width)
+
     for x, symbol in row.symbols {
+      invariant is_legal(layout, words) and is_empty_from(layout, words, y * grid.width + x)
+
       objects = definition.symbols.get(symbol)
         else fail TextError { line: row.line, message: "{symbol} isn't a declared symbol" }
-      for object in objects { set_bit(edit words, grid.address(object, x, y)) }
+      fill_cell(layout, edit words, objects, grid.cell(x, y))
     }
   }
 
   Level { grid, words }
+}
+
+fn fill_cell(layout: Layout, edit words: [u64], objects: [Size], cell: Size) {
+  proved require is_legal(layout, words) and is_empty_from(layout, words, cell)
+  proved require cell < layout.cell_count and can_share_cell(objects, layout.layer_of)
+  claim is_legal(layout, words) and is_empty_from(layout, words, cell + 1)
+
+  for object in objects {
+    invariant is_legal(layout, words) and is_empty_from(layout, words, cell + 1)
+    invariant every other in 0..layout.object_count {
+      not has_object(layout, words, other, cell) or any listed in objects { listed == other }
+    }
+
+    put(layout, edit words, object, cell)
+  }
+}
+
+spec fn is_empty_from(layout: Layout, words: [u64], first: Int) -> Bool {
+  every object in 0..layout.object_count {
+    every cell in first..layout.cell_count { not has_object(layout, words, object, cell) }
+  }
 }
 
 fn grid_for(width: Size, height: Size, planes: Int) -> Grid? {

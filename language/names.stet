@@ -20,6 +20,9 @@ pub type Names {
   kinds: Map<Text, Kind> = Map(),
 }
   claim @layer_of.size == @objects.size and partition(@layers, @layer_of)
+  claim every i in 0..@layers.size {
+    every j in 0..i { @layers[j].end <= @layers[i].first }
+  }
   claim every _, kind in @kinds { kind.is_on(@layers) }
 
 // Whether each object is on exactly one of the layers, which is the one in `layer_of`.
@@ -38,7 +41,7 @@ pub spec fn Kind.is_on(self, layers: [Layer]) -> Bool {
 pub fn Names.new() -> Names { Names {} }
 
 pub fn Names.add_layer(edit self, names: [Str]) {
-  claim (old @layers).is_prefix_of(@layers)
+  claim (old @layers).is_prefix_of(@layers) and (old @layer_of).is_prefix_of(@layer_of)
 
   if names.is_empty() { fail mistake("a layer needs at least one object") }
 
@@ -81,9 +84,26 @@ pub fn Kind.only_object(self) -> Size {
   object
 }
 
+pub spec fn layers_differ(kinds: [Kind]) -> Bool {
+  every i in 0..kinds.size {
+    every j in 0..i { kinds[i].layer != kinds[j].layer }
+  }
+}
+
+// Whether some objects are declared, and no two are on one layer.
+pub spec fn can_share_cell(objects: [Size], layer_of: [Layer]) -> Bool {
+  (every object in objects { object < layer_of.size }) and every object in objects {
+    every other in objects { object == other or layer_of[object] != layer_of[other] }
+  }
+}
+
 // Refuses things that could never be in one cell together.
 pub fn check_layers_differ(kinds: [Kind]) {
+  claim succeeds == layers_differ(kinds)
+
   for index, kind in kinds {
+    invariant layers_differ(kinds[..index])
+
     if kinds[..index].first_where(earlier => earlier.layer == kind.layer) is some(other) {
       fail mistake("{other.name} and {kind.name} are on one layer, so they can't share a cell")
     }
