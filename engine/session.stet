@@ -157,7 +157,9 @@ pub fn Session.change_count(self) -> Int {
 
 pub fn Session.is_won(self) -> Bool { @program.is_won(@board.words) }
 
-pub fn Session.step(edit self, input: Input) -> Outcome {
+// `simd` keeps this from being inlined. In a solver's loop it would run out of registers, and take
+// a sixth longer.
+pub simd fn Session.step(edit self, input: Input) -> Outcome {
   claim @did(result, old self)
 
   shortcut = @shortcuts.find(@board.words, @situation, input) else return @step_slowly(input)
