@@ -24,11 +24,7 @@ pub fn Block.compile(grid: Grid, layout: Layout, rules: [Rule]) -> Block {
   claim result.suits(layout.shape())
 
   var block = Block { patterns: [] }
-  for rule in rules {
-    invariant block.suits(layout.shape())
-
-    block.patterns.append(expand(grid, layout, rule))
-  }
+  for rule in rules { block.patterns.append(expand(grid, layout, rule)) }
 
   block
 }
@@ -42,11 +38,7 @@ pub fn Block.watch(
   proved require @suits(shape) and are_watched(watched, shape)
   claim @suits(shape) and are_watched(watched, shape)
 
-  for at in 0..@patterns.size {
-    invariant @suits(shape) and are_watched(watched, shape)
-
-    @patterns[at].watch(players, edit watched, shape)
-  }
+  for at in 0..@patterns.size { @patterns[at].watch(players, edit watched, shape) }
 }
 
 // A round runs each pattern once. Up to `max_rounds` of them may change something.
@@ -104,7 +96,6 @@ fn Block.repeat(
 
   var rounds = 0, landmark = List<u64>()
   loop {
-    invariant 0 <= rounds <= max_rounds
     decreases max_rounds - rounds
 
     if rounds == max_rounds { return :out_of_rounds }

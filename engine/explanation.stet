@@ -17,8 +17,6 @@ pub fn Search.explain(self, space: Workspace, edit footprint: Footprint, writes:
 
   // Each pass gets at least a word further.
   for _ in first..to {
-    invariant 0 <= from
-
     if from >= to { break }
     (word, suspects) = if @plane_size == 1 {
       (0, @suspects_in_one_word(space, footprint))
@@ -168,8 +166,6 @@ fn Search.explain_misses(
 
   var anchors = suspects, clause: u64 = 0, first = 0
   for index, check in @tests {
-    invariant 0 <= first <= index
-
     clause |= check.holds(space, word)
     if not check.ends_clause { continue }
     if anchors & ~clause != 0 {

@@ -153,6 +153,8 @@ pub inline fn Footprint.read_bits(edit self, word: Int, offset: Offset, mask: u6
   unknown = mask & ~@known_bits(word, offset)
   if unknown == 0 { return }
   (low, high) = split(unknown, offset.shift)
+
+  // Everything outside the board is known, so these can only be words of the board.
   spec at = @margin + word + offset.words
   prove (low == 0 or @known[at] != u64.max_value())
     and (high == 0 or @known[at + 1] != u64.max_value())

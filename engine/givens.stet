@@ -44,8 +44,6 @@ pub fn Givens.new(layout: Layout, board: [u64]) -> Givens {
   spec object_count = if board.is_empty() { 0 } else { layout.object_count }
   var fixed = List.filled(board.size, u64.max_value()), tracked = List<Size>()
   for player in layout.players {
-    invariant every object in tracked { object < object_count }
-
     if board.is_empty() or tracked.has(player) { continue }
     tracked.push(player)
     plane = layout.object_plane(player)

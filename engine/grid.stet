@@ -63,8 +63,8 @@ pub fn Grid.extent(self, direction: Direction) -> Cells {
 
 // Returns how many bits lie between a cell and its neighbor.
 pub fn Grid.stride(self, direction: Direction) -> Int {
-  claim 0 < result.abs() <= @cell_count() by { cases direction }
-  claim (@extent(direction) - 1) * result.abs() < @cell_count() by { cases direction }
+  claim 0 < result.abs() <= @cell_count()
+  claim (@extent(direction) - 1) * result.abs() < @cell_count()
 
   direction.dy * @width + direction.dx
 }
@@ -79,11 +79,7 @@ pub fn Grid.cells_with_room(self, direction: Direction, behind: Cells, ahead: Ce
 
   var plane = List.filled(@plane_size(), u64(0))
   for y in 0..@height {
-    invariant is_between(plane, -min(back, front), @cell_count() - max(back, front))
-
     for x in 0..@width {
-      invariant is_between(plane, -min(back, front), @cell_count() - max(back, front))
-
       if @has(x - behind * direction.dx, y - behind * direction.dy)
           and @has(x + ahead * direction.dx, y + ahead * direction.dy) {
         proof steps_to(self, x, y, direction, -behind)
@@ -98,9 +94,7 @@ pub fn Grid.cells_with_room(self, direction: Direction, behind: Cells, ahead: Ce
 
 proof fn steps_to(grid: Grid, x: Int, y: Int, direction: Direction, steps: Int) {
   require 0 <= x + steps * direction.dx < grid.width and 0 <= y + steps * direction.dy < grid.height
-  claim 0 <= y * grid.width + x + steps * grid.stride(direction) < grid.cell_count() by {
-    cases direction
-  }
+  claim 0 <= y * grid.width + x + steps * grid.stride(direction) < grid.cell_count()
 }
 
 // Whether all of a plane's cells are in a range.

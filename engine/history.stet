@@ -68,9 +68,5 @@ pub inline fn flip_all(edit words: [u64], changes: [Change]) {
   proved require are_separate(changes, words.size)
   claim leads_to(old words, changes, words) and leads_to(words, changes, old words)
 
-  for at, change in changes {
-    invariant leads_to(old words, changes[..at], words)
-
-    words[change.index] ^= change.bits
-  }
+  for change in changes { words[change.index] ^= change.bits }
 }

@@ -40,15 +40,9 @@ pub fn Movement.compile(grid: Grid, layout: Layout, index: Int) -> Movement {
 
   layer = layout.layers[index]
   var object_planes = List<Words>(), lanes = List<Lane>(), live_bits: u64 = 0
-  for object in layer.first..layer.end {
-    invariant every plane in object_planes { layout.shape().has_object_plane(plane) }
-
-    object_planes.push(layout.object_plane(object))
-  }
+  for object in layer.first..layer.end { object_planes.push(layout.object_plane(object)) }
 
   for direction in Direction.all {
-    invariant every lane in lanes { lane.suits(layout.shape()) }
-
     live_bits |= live_bit(index, direction)
     lanes.push(Lane {
       live_bit: live_bit(index, direction),
@@ -81,8 +75,6 @@ pub fn Movement.run(self, edit space: Workspace, edit footprint: Footprint) {
 
       if live & lane.live_bit == 0 { continue }
       for word in space.active_from..space.active_to {
-        invariant space.intention_total() <= total - Int(moved != 0)
-
         movers = space.word(lane.plane + word) & lane.can_leave[word]
         if movers == 0 { continue }
         going = movers & ~@occupied(space, word, lane.stride)
@@ -156,8 +148,6 @@ inline fn Movement.advance(self, edit space: Workspace, lane: Lane, word: Int, g
 
   space.write_word(lane.plane + word, going, 0)
   for plane in @object_planes {
-    invariant space.intention_total() < (old space).intention_total()
-
     leaving = space.word(plane + word) & going
     if leaving == 0 { continue }
     proof stays_on_board(lane, space.shape, word, leaving)

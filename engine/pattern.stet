@@ -65,8 +65,6 @@ pub fn expand(grid: Grid, layout: Layout, rule: Rule) -> List<Pattern> {
 
   var patterns = List<Pattern>()
   for direction in rule.directions {
-    invariant every pattern in patterns { pattern.suits(layout.shape()) }
-
     if rule.before.size > grid.extent(direction) { continue }
     pattern = Pattern.compile(Placement.new(grid, layout, direction, rule.before), rule)
     has_effect = pattern.cancels or not pattern.writes.is_empty()
@@ -142,16 +140,12 @@ fn cell_writes(
 
   var writes = List<Fact>()
   for layer_index, layer in placement.layout.layers {
-    invariant placement.has(writes, placement.layout.shape().size)
-
     was = before.term_on(layer_index)
     now = after.term_on(layer_index)
     if was is none and now is none { continue }
     if now?.kind != was?.kind {
       placed = now?.kind.objects[0]
       for object in layer.first..layer.end {
-        invariant placement.has(writes, placement.layout.shape().size)
-
         could_be_there = was is not some(term) or term.kind.objects.has(object)
         if object == placed or could_be_there {
           writes.push(placement.object_fact(index, object, object == placed))
@@ -234,7 +228,6 @@ fn Pattern.rewrite_all(
 
   var word = first, matches = first_matches
   while matches != 0 {
-    invariant every at, bits in chosen.plane { bits == 0 or chosen.words.has(at - chosen.margin) }
     invariant matches == 0 or (0 <= word < chosen.margin and matches & ~@search.fits[word] == 0)
     invariant matches == 0 or every earlier in chosen.words { earlier < word }
     invariant @are_matches(chosen, chosen.words)
@@ -289,7 +282,6 @@ inline fn Pattern.choose(self, edit chosen: Anchors, word: Int, matches: u64) {
     for cell in 1..@size {
       invariant rest & ~matches == 0
 
-      prove 0 <= cell * @spacing <= (@size - 1) * @spacing
       rest &= ~window(chosen.plane, chosen.margin + word, Offset(-cell * @spacing))
     }
 

@@ -91,20 +91,6 @@ pub fn put(layout: Layout, edit position: [u64], object: Size, cell: Size) {
   (index, added) = (layout.object_plane(object) + cell / 64, u64(1) << (cell % 64))
   prove layout.locate(index) == (object, cell / 64)
   position[index] |= added
-  prove every other in 0..layout.object_count {
-    every word in 0..layout.plane_size {
-      cells(layout, position, other, word)
-        == cells(layout, old position, other, word)
-          | if other == object and word == cell / 64 { added } else { 0 }
-    }
-  } by {
-    prove 0 <= other * layout.plane_size + word < position.size
-  }
-
-  prove added & layout.off_board(cell / 64) == 0
-  prove every other in layout.layer_of[object].first..layout.layer_of[object].end {
-    other == object or cells(layout, old position, other, cell / 64) & added == 0
-  }
 
   proof added_is_legal(
     layout,
@@ -115,7 +101,6 @@ pub fn put(layout: Layout, edit position: [u64], object: Size, cell: Size) {
     object,
     added,
   )
-  proof cleared_is_legal(layout, old position, position)
 }
 
 proof fn added_is_legal(
@@ -194,12 +179,7 @@ proof fn avoids_each(layout: Layout, position: [u64], first: Int, end: Int, word
   claim (occupancy(layout, position, first, end, word) & mask == 0)
     == every object in first..end { cells(layout, position, object, word) & mask == 0 }
 
-  if first < end {
-    avoids_each(layout, position, first, end - 1, word, mask)
-    rest = occupancy(layout, position, first, end - 1, word)
-    last = cells(layout, position, end - 1, word)
-    prove ((rest | last) & mask == 0) == (rest & mask == 0 and last & mask == 0) by bits
-  }
+  if first < end { avoids_each(layout, position, first, end - 1, word, mask) }
 }
 
 // Checks one word of a position that was made from a legal one. Only a new bit can be at fault.
@@ -231,9 +211,6 @@ proof fn cleared_is_legal(layout: Layout, legal: [u64], position: [u64]) {
     prove every object in layer.first..layer.end {
       is_legal_at(layout, position, layer, word)
         or cells(layout, position, object, word) & ~cells(layout, legal, object, word) == 0
-    } by {
-      prove 0 <= object * layout.plane_size + word < legal.size
-      prove is_cleared(layout, legal, position, object * layout.plane_size + word)
     }
   }
 }
@@ -464,11 +441,9 @@ proof fn one_flips_alike(
   claim flips_alike(layout, board, next, before, after, layer, word, object)
 
   index = object * layout.plane_size + word
-  prove 0 <= index < board.size
   prove layout.locate(index) == (object, word)
   prove layout.layer_of[object] == layer
   if changes.first_where(change => change.index == index) is some(change) {
-    prove shows(layout, board, mask, layer, word, change.bits)
     prove board[index] ^ next[index] == change.bits
   } else {
     prove board[index] == next[index] and before[index] == after[index]
@@ -509,7 +484,6 @@ pub simd fn check_changes(layout: Layout, legal: [u64], position: [u64], fixed: 
 
   var planes: u64 = 0, has_fixed_bit = false, start: Size = 0
   while start < legal.size {
-    invariant start <= legal.size
     invariant is_legal(layout, position)
       or every done in 0..start { is_cleared(layout, legal, position, done) }
     invariant has_fixed_bit
@@ -518,7 +492,6 @@ pub simd fn check_changes(layout: Layout, legal: [u64], position: [u64], fixed: 
     end = min(start + 64, legal.size)
     var words = differing_words(legal[start..end], position[start..end])
     while words != 0 {
-      invariant every k in 0..64 { not has_bit(words, k) or start + k < end }
       invariant is_legal(layout, position) or every done in start..end {
         has_bit(words, done - start) or is_cleared(layout, legal, position, done)
       }
@@ -554,8 +527,6 @@ inline fn differing_words(these: [u64], those: [u64]) -> u64 {
 
   var words: u64 = 0, at: Size = 0
   while at + 8 <= these.size {
-    invariant every k in 0..64 { has_bit(words, k) == (k < at and these[k] != those[k]) }
-
     var block: u8 = 0
     for k in 0..8 {
       block |= if these[at + k] != those[at + k] { u8(1) << k } else { 0 }
@@ -565,11 +536,7 @@ inline fn differing_words(these: [u64], those: [u64]) -> u64 {
     at += 8
   }
 
-  for rest in at..these.size {
-    invariant every k in 0..64 { has_bit(words, k) == (k < rest and these[k] != those[k]) }
-
-    words |= u64(these[rest] != those[rest]) << rest
-  }
+  for rest in at..these.size { words |= u64(these[rest] != those[rest]) << rest }
 
   words
 }

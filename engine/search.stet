@@ -52,10 +52,6 @@ pub proof fn is_on_board(placement: Placement) {
     <= placement.highest()
     < placement.layout.cell_count
   claim placement.size > 1 or placement.lowest() == placement.highest()
-
-  stride = placement.grid.stride(placement.direction)
-  prove (placement.size - 1) * stride.abs() < placement.layout.cell_count
-  prove 0 <= placement.anchor * stride.abs() <= (placement.size - 1) * stride.abs()
 }
 
 // Whether each fact is about a cell of the row, in a plane that ends by a certain word.
@@ -129,7 +125,6 @@ pub fn Placement.distance(self, cell: Int) -> Int {
   proved require 0 <= cell < @size
   claim @lowest() <= result <= @highest() and result.abs() < @layout.cell_count
 
-  proof is_on_board(self)
   (cell - @anchor) * @grid.stride(@direction)
 }
 
@@ -163,8 +158,6 @@ pub fn Placement.intention_facts(self, cell: Int, layer: Int, heading: Direction
 
   var facts = List<Fact>()
   for direction in Direction.all {
-    invariant @has(facts, @layout.shape().size)
-
     facts.push(@fact(cell, @layout.intention_plane(layer, direction), heading == direction))
   }
 
@@ -184,8 +177,6 @@ pub fn Placement.clauses(self, cells: [Cell]) -> List<List<Fact>> {
     invariant @has_all(movers, end) and @has_all(objects, end) and @has(absences, end)
 
     for term in cell.present {
-      invariant @has_all(movers, end) and @has_all(objects, end) and @has(absences, end)
-
       goes_first = index == @anchor and is_player(@layout, term.kind)
       objects.insert(if goes_first { 0 } else { objects.size }, @kind_facts(index, term.kind, true))
       facts = @intention_facts(index, term.kind.layer, @heading(term.intention))
@@ -197,18 +188,10 @@ pub fn Placement.clauses(self, cells: [Cell]) -> List<List<Fact>> {
       }
     }
 
-    for kind in cell.absent {
-      invariant @has(absences, end)
-
-      absences.append(@kind_facts(index, kind, false))
-    }
+    for kind in cell.absent { absences.append(@kind_facts(index, kind, false)) }
   }
 
-  for fact in absences {
-    invariant @has_all(objects, end)
-
-    objects.push([fact])
-  }
+  for fact in absences { objects.push([fact]) }
 
   movers + objects
 }
@@ -218,11 +201,7 @@ fn Placement.kind_facts(self, cell: Int, kind: Kind, is_set: Bool) -> List<Fact>
   claim @has(result, @layout.shape().board_size)
 
   var facts = List<Fact>()
-  for object in kind.objects {
-    invariant @has(facts, @layout.shape().board_size)
-
-    facts.push(@object_fact(cell, object, is_set))
-  }
+  for object in kind.objects { facts.push(@object_fact(cell, object, is_set)) }
 
   facts
 }
@@ -261,7 +240,6 @@ pub fn Search.compile(placement: Placement, cells: [Cell], clauses: [List<Fact>]
     result.suits_board(shape)
   }
 
-  proof is_on_board(placement)
   spec is_plain = placement.size == 1 and placement.has_all(clauses, shape.board_size)
   var tests = List<Test>(), inputs: u64 = 0
   for clause in clauses {
@@ -358,8 +336,6 @@ inline fn Search.matches(self, space: Workspace, word: Int) -> u64 {
 
   var found = @fits[word], clause: u64 = 0
   for check in @tests {
-    invariant found & ~@fits[word] == 0
-
     clause |= check.holds(space, word)
     if check.ends_clause {
       (found, clause) = (found & clause, 0)

@@ -100,8 +100,6 @@ spec fn turns_of(taken: [Taken], shortcuts: Shortcuts) -> [List<Change>] {
 proof fn few_words(taken: [Taken], shortcuts: Shortcuts) {
   require every past in taken { shortcuts.changes_board(past.shortcut) }
   claim 0 <= word_count(turns_of(taken, shortcuts)) <= max_words * taken.size
-
-  sum_bounds(turns_of(taken, shortcuts), turn => turn.size, 0, max_words)
 }
 
 // Whether an outcome is the truth about what a turn did to the history.
@@ -151,7 +149,6 @@ pub fn Session.turn_count(self) -> Int {
 pub fn Session.change_count(self) -> Int {
   claim result == word_count(@history().turns)
 
-  proof few_words(@taken, @shortcuts)
   @board.change_count() + @taken_words
 }
 
@@ -248,7 +245,6 @@ inline fn Session.situation_of(edit self, position: [u64], difference: Differenc
   claim result == unknown or @situations.includes(result, position)
 
   if difference.has_fixed_bit { return unknown }
-  proof admit_those_included(@situations, @situation, @board.words)
   var matching = @situations.matching(@situation)
   if difference.planes & @situations.inputs != 0 {
     @workspace.load(position)

@@ -178,9 +178,6 @@ proof fn made_safe(
     and agree(next, sample, given)
     and covers(visitors.mask, given)
   claim is_safe(layout, visitors, turn, sample, given)
-
-  unfold stays_legal(layout, visitors.board, visitors.mask, turn)
-  unfold is_safe(layout, visitors, turn, sample, given)
 }
 
 // Whether a board is one of those that a shortcut can be taken on.
@@ -200,16 +197,6 @@ pub proof fn taken_safely(
     and leads_to(before, shortcuts.turn(shortcut), after)
   claim is_legal(shortcuts.setting.layout, after)
   claim shortcuts.setting.includes(shortcuts.destination(shortcut), after)
-
-  setting = shortcuts.setting
-  sample = setting.samples[shortcuts.destination(shortcut)]
-  unfold is_safe(
-    setting.layout,
-    shortcuts.visitors[shortcut],
-    shortcuts.turn(shortcut),
-    sample,
-    setting.given,
-  )
 }
 
 // Whether each node that reports a change begins the flips of a whole turn.
@@ -316,9 +303,7 @@ pub inline fn Shortcuts.find(self, board: [u64], situation: Situation, input: In
     invariant comes_to_head(@nodes, board, at) == @has_one_for(board, situation, input)
     decreases nowhere - at
 
-    spec first = at
     loop {
-      invariant first <= at < @nodes.size and @visitors[at].include(board)
       invariant comes_to_head(@nodes, board, at) == @has_one_for(board, situation, input)
       decreases @nodes.size - at
 
@@ -577,7 +562,6 @@ fn add_checks(
   var rest = mask
   while rest != 0 {
     invariant is_open(nodes, visitors, board, shown) and covers(shown, old shown)
-    invariant extends_by_checks(nodes, old nodes) and (old visitors).is_prefix_of(visitors)
     invariant nodes.size + rest.count_ones() <= old nodes.size + 64
     decreases rest.count_ones()
 
@@ -590,7 +574,6 @@ fn add_checks(
     shown[index] |= bits
     visitors = proof_only(visitors + [Visitors { board, mask: shown }])
     prove rest & ~bits != rest by bits
-    proof fewer_ones(rest & ~bits, rest)
     rest &= ~bits
   }
 }

@@ -130,14 +130,6 @@ pub spec fn Situations.admit(self, board: [u64]) -> Bool { agree(board, @start, 
 pub proof fn admit_those_included(situations: Situations, situation: Situation, board: [u64]) {
   require situations.includes(situation, board)
   claim situations.admit(board)
-
-  agree_through(
-    board,
-    situations.samples[situation],
-    situations.start,
-    situations.given,
-    situations.fixed,
-  )
 }
 
 pub fn Situations.new(program: Program, givens: Givens) -> Situations {
@@ -155,12 +147,6 @@ pub fn Situations.new(program: Program, givens: Givens) -> Situations {
 
   var tracked_words = List<u16>(), given = copy givens.fixed
   for index in 0..given.size {
-    invariant tracked_words.size <= index and every done in tracked_words { done < index }
-    invariant covers(given, givens.fixed)
-    invariant every place, bits in given {
-      bits == givens.fixed[place] or any word in tracked_words { word == place }
-    }
-
     if not is_tracked[index] { continue }
     tracked_words.push(u16(index))
     given[index] = u64.max_value()
@@ -262,7 +248,6 @@ pub inline fn Situations.survey(
   while rest != 0 {
     invariant rest & ~@watched == 0
 
-    prove rest.trailing_zeros() < @watched.bit_width() by bits
     search = program.watched[rest.trailing_zeros()]
     rest &= rest - 1
     if search.inputs & changed == 0 { continue }
@@ -278,9 +263,7 @@ inline fn Situations.key(self, board: [u64], matching: u64) -> Key {
   claim result.object_count == population(board, @tracked_words)
 
   var hash = matching, object_count = 0
-  for at, index in @tracked_words {
-    invariant object_count == population(board, @tracked_words[..at])
-
+  for index in @tracked_words {
     hash = hash.rotate_left(23) +% board[index] *% 0x9e37_79b9_7f4a_7c15
     object_count += board[index].count_ones()
   }
@@ -299,7 +282,6 @@ inline fn Situations.look_up(self, board: [u64], key: Key) -> Situation {
   spec free = free_slot(@slots)
   var slot = key.hash & (@slots.size - 1)
   loop {
-    invariant 0 <= slot < @slots.size
     decreases if slot <= free { free - slot } else { free + @slots.size - slot }
 
     situation = @slots[slot]
@@ -352,7 +334,6 @@ fn Situations.number(edit self, board: [u64], matching: u64) -> Situation {
     @slots = List.filled(2 * @slots.size, unknown)
     for earlier in 1..situation {
       invariant filled(@slots) < earlier
-      invariant every slot in @slots { slot < @entries.size }
 
       place(edit @slots, Situation(earlier), @entries[earlier].hash)
     }
@@ -398,7 +379,6 @@ fn place(edit slots: [Situation], situation: Situation, hash: u32) {
   spec free = free_slot(slots)
   var slot = hash & (slots.size - 1)
   while slots[slot] != unknown {
-    invariant 0 <= slot < slots.size
     decreases if slot <= free { free - slot } else { free + slots.size - slot }
 
     slot = if slot + 1 < slots.size { slot + 1 } else { 0 }

@@ -82,11 +82,7 @@ pub fn Program.compile(definition: Definition, grid: Grid, max_rounds: Size) -> 
   late = compile_blocks(definition, grid, layout, true, edit watched)
   early = compile_blocks(definition, grid, layout, false, edit watched)
   var movements = List<Movement>()
-  for layer in 0..layout.layers.size {
-    invariant every movement in movements { movement.suits(layout.shape()) }
-
-    movements.push(Movement.compile(grid, layout, layer))
-  }
+  for layer in 0..layout.layers.size { movements.push(Movement.compile(grid, layout, layer)) }
 
   Program {
     players: compile_players(definition, layout),
@@ -106,11 +102,7 @@ fn compile_players(definition: Definition, layout: Layout) -> List<Player> {
 
   var players = List<Player>()
   for kind in definition.players {
-    invariant every player in players { player.suits(layout) }
-
     for object in kind.objects {
-      invariant every player in players { player.suits(layout) }
-
       players.push(Player { plane: layout.object_plane(object), layer: kind.layer })
     }
   }
@@ -133,8 +125,6 @@ fn compile_blocks(
 
   var blocks = List<Block>()
   for rules in definition.blocks {
-    invariant all_suit(blocks, shape) and are_watched(watched, shape)
-
     if rules[0].is_late != is_late { continue }
     var block = Block.compile(grid, layout, rules)
     block.watch(layout.players, edit watched, proof_only(shape))
@@ -158,8 +148,6 @@ fn compile_goal(
 
   var goal = List<GoalSearch>()
   for condition in definition.goal {
-    invariant are_watched(watched, shape) and every part in goal { part.search.suits_board(shape) }
-
     cells = [condition.cell]
     placement = Placement.new(grid, layout, :right, cells)
     var search = Search.compile(placement, cells, placement.clauses(cells))

@@ -78,12 +78,7 @@ pub fn Workspace.new(layout: Layout, board: [u64]) -> Workspace {
   var words = List.filled(plane_count * layout.plane_size + 2 * margin, u64(0))
   words[margin..margin + board.size].copy_from(board)
   var marks = List<u8>()
-  for plane in 0..plane_count {
-    invariant marks.size == plane * layout.plane_size
-    invariant every mark in marks { mark < touched_mark }
-
-    marks.grow_by(layout.plane_size, u8(plane % 64))
-  }
+  for plane in 0..plane_count { marks.grow_by(layout.plane_size, u8(plane % 64)) }
 
   Workspace {
     words,
@@ -132,12 +127,6 @@ pub inline fn Workspace.list_changes(self, board: [u64], edit changes: List<Chan
       @touched[..at].has(change.index) and @word(change.index) == board[change.index] ^ change.bits
     }
 
-    invariant every done in @touched[..at] {
-      done >= board.size
-        or @word(done) == board[done]
-        or any change in changes[before.size..] { change.index == done }
-    }
-
     if index >= board.size { continue }
     bits = @word(index) ^ board[index]
     if bits != 0 { changes.push(Change { index, bits }) }
@@ -180,13 +169,6 @@ pub inline fn Workspace.write_word(edit self, index: Int, mask: u64, value: u64)
   if flips == 0 { return }
   prove if value == 0 { @word(index) ^ flips < @word(index) } by bits
   @words[@margin + index] ^= flips
-  spec objects_end = @margin + @object_words
-  prove @words[objects_end..]
-    == if index < @object_words {
-      (old @words)[objects_end..]
-    } else {
-      (old @words)[objects_end..].with_item_at(index - @object_words, @words[@margin + index])
-    }
 
   mark = @marks[index]
   if mark < touched_mark {

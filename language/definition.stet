@@ -49,8 +49,6 @@ pub fn Definition.parse(text: Str) -> Definition fails TextError {
   var definition = Definition { names: Names.new(), symbols: Map() }
   definition.symbols[empty_symbol] = []
   for index, line in text.lines() {
-    invariant definition.is_valid()
-
     (code, _) = line.cut_text("//")
     definition.add_line(code) catch Mistake(found) {
       fail TextError { line: index + 1, message: found.message }

@@ -39,8 +39,6 @@ pub fn Level.parse(definition: Definition, drawing: Str) -> Level fails TextErro
     invariant is_legal(layout, words) and is_empty_from(layout, words, y * grid.width)
 
     for x, symbol in row.symbols {
-      invariant is_legal(layout, words) and is_empty_from(layout, words, y * grid.width + x)
-
       objects = definition.symbols.get(symbol)
         else fail TextError { line: row.line, message: "{symbol} isn't a declared symbol" }
       fill_cell(layout, edit words, objects, grid.cell(x, y))
@@ -56,7 +54,6 @@ fn fill_cell(layout: Layout, edit words: [u64], objects: [Size], cell: Size) {
   claim is_legal(layout, words) and is_empty_from(layout, words, cell + 1)
 
   for object in objects {
-    invariant is_legal(layout, words) and is_empty_from(layout, words, cell + 1)
     invariant every other in 0..layout.object_count {
       not has_object(layout, words, other, cell) or any listed in objects { listed == other }
     }
@@ -88,8 +85,6 @@ fn read_rows(drawing: Str) -> List<Row> fails TextError {
 
   var rows = List<Row>()
   for index, line in drawing.lines() {
-    invariant are_rows(rows, index)
-
     if line.is_blank() { continue }
     row = Row { line: index + 1, symbols: line.trim().char_list() }
     if rows.first() is some(first) and first.symbols.size != row.symbols.size {

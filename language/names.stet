@@ -57,8 +57,7 @@ pub fn Names.add_layer(edit self, names: [Str]) {
 pub fn Names.add_group(edit self, name: Str, members: [Str]) {
   layer = @kind(members.first() else fail mistake("a group needs at least one member")).layer
   var objects = List<Size>()
-  for at, member in members {
-    invariant at == 0 or objects.size > 0
+  for member in members {
     invariant every object in objects { @layers[layer].first <= object < @layers[layer].end }
 
     kind = @kind(member)
@@ -102,8 +101,6 @@ pub fn check_layers_differ(kinds: [Kind]) {
   claim succeeds == layers_differ(kinds)
 
   for index, kind in kinds {
-    invariant layers_differ(kinds[..index])
-
     if kinds[..index].first_where(earlier => earlier.layer == kind.layer) is some(other) {
       fail mistake("{other.name} and {kind.name} are on one layer, so they can't share a cell")
     }

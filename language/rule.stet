@@ -106,8 +106,6 @@ fn parse_cell(names: Names, text: Str) -> Cell {
 
   var cell = Cell {}, words = text.words()
   while words.next() is some(word) {
-    invariant cell.is_on(names.layers)
-
     intention = intention_named(word)
     if word != "no" and intention == :unstated {
       cell.present.push(Term { kind: names.kind(word), intention })
