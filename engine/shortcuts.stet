@@ -3,6 +3,8 @@
 //
 // The shortcuts for one situation and one input form a decision tree, which is stored as runs of
 // nodes in one list. A run is any number of checks, then a head, and then any other flips.
+part proofs/shortcuts
+
 import ./board { Board }
 import ./footprint { Footprint }
 import ./grid { fewer_ones }
@@ -39,9 +41,6 @@ type Exit = root(Size) | check(Size)
 // `shown` has the bits that are the same on each board that falls off a tree at that exit.
 pub type Gap { exit: Exit, shown: List<u64> }
 
-// The boards that get to a node, which agree with this one in a mask.
-spec data Visitors { board: List<u64>, mask: List<u64> }
-
 // What the trees were made for, which is all that they need to know of the Situations.
 pub spec data Setting { layout: Layout, given: List<u64>, samples: List<List<u64>> }
 
@@ -70,154 +69,9 @@ pub type Shortcuts {
   claim checks_are_linked(@nodes, @visitors, @setting.given.size)
   claim heads_are_safe(@nodes, @visitors, @turns, @setting)
 
-// Whether all of a situation's boards get to the roots of its trees. `unknown` has none.
-spec fn roots_are_entered(roots: [u32], visitors: [Visitors], setting: Setting) -> Bool {
-  every at, first in roots {
-    first == nowhere
-      or (first < visitors.size
-        and visitors[first].mask == setting.given
-        and setting.includes(at / Input.all.size, visitors[first].board))
-  }
-}
-
-// Whether each check sends on the boards that pass it, and those that don't, to later nodes.
-spec fn checks_are_linked(nodes: [Node], visitors: [Visitors], board_size: Int) -> Bool {
-  every at, node in nodes {
-    if node.index < flip_mark {
-      node.index < board_size
-        and at + 1 < visitors.size
-        and sends(visitors[at], node.index, node.bits, node.flag, true, visitors[at + 1])
-        and (node.link == nowhere
-          or (at < node.link < visitors.size
-            and sends(visitors[at], node.index, node.bits, node.flag, false, visitors[node.link])))
-    }
-  }
-}
-
-spec fn sends(
-  from: Visitors,
-  index: Size,
-  bits: u64,
-  flag: i8,
-  passes: Bool,
-  to: Visitors,
-) -> Bool {
-  index < from.mask.size
-    and to.mask == from.mask.with_item_at(index, from.mask[index] | bits_shown(bits, passes))
-    and agree(to.board, from.board, from.mask)
-    and check_passes(bits, flag, to.board[index]) == passes
-}
-
-spec fn Visitors.include(self, board: [u64]) -> Bool { agree(board, @board, @mask) }
-
-proof fn is_sent(
-  from: Visitors,
-  index: Size,
-  bits: u64,
-  flag: i8,
-  passes: Bool,
-  to: Visitors,
-  board: [u64],
-) {
-  require sends(from, index, bits, flag, passes, to) and from.include(board)
-  require check_passes(bits, flag, board[index]) == passes
-  claim to.include(board)
-
-  prove (board[index] ^ to.board[index]) & bits_shown(bits, passes) == 0
-}
-
-spec fn heads_are_safe(
-  nodes: [Node],
-  visitors: [Visitors],
-  turns: SpecMap<Int, List<Change>>,
-  setting: Setting,
-) -> Bool {
-  every at, node in nodes {
-    if node.outcome.is_change() {
-      at < visitors.size
-        and unknown < node.link < setting.samples.size
-        and is_safe(
-          setting.layout,
-          visitors[at],
-          turns.get(at) else [],
-          setting.samples[node.link],
-          setting.given,
-        )
-    }
-  }
-}
-
-// Whether a turn takes each legal visitor to a legal position that's in the situation of a sample.
-spec fn is_safe(
-  layout: Layout,
-  visitors: Visitors,
-  turn: [Change],
-  sample: [u64],
-  given: [u64],
-) -> Bool {
-  opaque
-  every before: List<u64> {
-    every after: List<u64> {
-      if is_legal(layout, before) and visitors.include(before) and leads_to(before, turn, after) {
-        is_legal(layout, after) and agree(after, sample, given)
-      }
-    }
-  }
-}
-
-proof fn made_safe(
-  layout: Layout,
-  visitors: Visitors,
-  turn: [Change],
-  next: [u64],
-  sample: [u64],
-  given: [u64],
-) {
-  require stays_legal(layout, visitors.board, visitors.mask, turn)
-  require leads_to(visitors.board, turn, next)
-    and agree(next, sample, given)
-    and covers(visitors.mask, given)
-  claim is_safe(layout, visitors, turn, sample, given)
-}
-
 // Whether a board is one of those that a shortcut can be taken on.
 pub spec fn Shortcuts.suits(self, shortcut: Shortcut, board: [u64]) -> Bool {
   shortcut < @nodes.size and @visitors[shortcut].include(board)
-}
-
-// A shortcut keeps a board legal, and knows which situation that leaves it in.
-pub proof fn taken_safely(
-  shortcuts: Shortcuts,
-  shortcut: Shortcut,
-  before: List<u64>,
-  after: List<u64>,
-) {
-  require shortcuts.changes_board(shortcut) and shortcuts.suits(shortcut, before)
-  require is_legal(shortcuts.setting.layout, before)
-    and leads_to(before, shortcuts.turn(shortcut), after)
-  claim is_legal(shortcuts.setting.layout, after)
-  claim shortcuts.setting.includes(shortcuts.destination(shortcut), after)
-}
-
-// Whether each node that reports a change begins the flips of a whole turn.
-spec fn stores_turns(nodes: [Node], turns: SpecMap<Int, List<Change>>, board_size: Int) -> Bool {
-  every head in 0..nodes.size {
-    if nodes[head].outcome.is_change() {
-      turns.get(head) is some(turn)
-        and is_turn(turn, board_size)
-        and turn.size <= max_words
-        and spells(nodes, head, turn)
-    }
-  }
-}
-
-spec fn spells(nodes: [Node], head: Int, turn: [Change]) -> Bool {
-  0 <= head and head + turn.size <= nodes.size and every at in head..head + turn.size {
-    nodes[at].index == turn[at - head].index + flip_mark
-      and turn[at - head].index < max_words
-      and nodes[at].bits == turn[at - head].bits
-      and (nodes[at].flag != 0) == (at + 1 < head + turn.size)
-  }
 }
 
 pub spec fn Shortcuts.has(self, shortcut: Shortcut) -> Bool { shortcut < @nodes.size }
@@ -278,15 +132,6 @@ inline fn bits_shown(bits: u64, passes: Bool) -> u64 {
 
 pub spec fn Shortcuts.has_one_for(self, board: [u64], situation: Situation, input: Input) -> Bool {
   comes_to_head(@nodes, board, @roots.get(root(situation, input)) else nowhere)
-}
-
-spec fn comes_to_head(nodes: [Node], board: [u64], at: Int) -> Bool {
-  decreases max(nodes.size - at, 0)
-
-  node = nodes.get(at) else return false
-  word = board.get(node.index) else return true
-  next = if check_passes(node.bits, node.flag, word) { at + 1 } else { Int(node.link) }
-  next > at and comes_to_head(nodes, board, next)
 }
 
 // The inner loop keeps each check a branch. As a conditional move, it would wait for the one
@@ -417,20 +262,6 @@ pub fn Shortcuts.retrace(
   gap
 }
 
-pub spec fn Shortcuts.falls_into(self, gap: Gap, board: [u64]) -> Bool {
-  covers(gap.shown, @setting.given) and board.size == gap.shown.size and match gap.exit {
-    :root(at) => at < @roots.size
-      and gap.shown == @setting.given
-      and @setting.includes(at / Input.all.size, board)
-    :check(at) => at < @nodes.size
-      and @nodes[at].index < flip_mark
-      and sends(@visitors[at], @nodes[at].index, @nodes[at].bits, @nodes[at].flag, false, Visitors {
-        board,
-        mask: gap.shown,
-      })
-  }
-}
-
 // Adds a turn that was played on a board, in the gap that `retrace` found. `next` is where it led.
 pub fn Shortcuts.add(
   edit self,
@@ -500,14 +331,6 @@ pub fn Shortcuts.add(
   shortcut
 }
 
-// Whether a run is being added, whose next node will be visited by the boards that agree with one.
-spec fn is_open(nodes: [Node], visitors: [Visitors], board: [u64], shown: [u64]) -> Bool {
-  visitors.size == nodes.size + 1
-    and board.size == shown.size <= max_words
-    and visitors[nodes.size] == Visitors { board, mask: shown }
-    and checks_are_linked(nodes, visitors, board.size)
-}
-
 fn add_effect(edit nodes: List<Node>, effect: Effect) {
   spec head = old nodes.size
   proved require effect.changes.is_empty() or is_turn(effect.changes, max_words)
@@ -537,12 +360,6 @@ fn add_effect(edit nodes: List<Node>, effect: Effect) {
       flag,
     })
   }
-}
-
-spec fn extends_by_checks(nodes: [Node], earlier: [Node]) -> Bool {
-  earlier.size <= nodes.size
-    and nodes[..earlier.size] == earlier
-    and every at in earlier.size..nodes.size { nodes[at].outcome == :unchanged }
 }
 
 // Each set bit gets a check of its own, so that a board which fails it has shown what that bit is.

@@ -1,6 +1,8 @@
 // A *situation* is what's taken as given at the start of a turn, so that a shortcut needn't check
 // it: where the tracked objects are, and which of the watched searches have a match. Each situation
 // that comes up gets a number, from 1.
+part proofs/situations
+
 import ./footprint { Footprint }
 import ./givens { Givens }
 import ./grid { bit, fewer_ones, has_bit, has_each_bit }
@@ -67,8 +69,6 @@ pub type Situations {
       )
   }
 
-spec fn filled(slots: [Situation]) -> Int { slots.count(slot => slot != unknown) }
-
 // Whether so many more could be added, however many objects they track.
 pub spec fn Situations.have_room_for(self, more: Int) -> Bool {
   @entries.size + @addresses.size + more * (1 + 64 * max_words) < 1 << 32
@@ -77,42 +77,6 @@ pub spec fn Situations.have_room_for(self, more: Int) -> Bool {
 // Whether each search that's watched is one of a program's.
 pub spec fn Situations.watch(self, program: Program) -> Bool {
   @watched.bit_width() <= program.watched.size
-}
-
-// Whether these are the addresses of the objects in some of a board's words.
-spec fn lists_objects(addresses: [u32], board: [u64], words: [u16]) -> Bool {
-  addresses.size == population(board, words)
-    and (every address in addresses { address < 64 * board.size })
-    and every index in words {
-      every k in 0..64 {
-        if bit(board.get(index) else 0, k) {
-          any address in addresses { address == index * 64 + k }
-        }
-      }
-    }
-}
-
-spec fn population(board: [u64], words: [u16]) -> Int {
-  decreases words.size
-
-  last = words.last() else return 0
-  population(board, words[..words.size - 1]) + (board.get(last) else 0).count_ones()
-}
-
-// A board that has all of another's objects, and no more of them, has the same ones.
-proof fn same_objects(sample: [u64], board: [u64], words: [u16]) {
-  require sample.size == board.size
-  require every index in words { index < board.size and sample[index] & ~board[index] == 0 }
-  decreases words.size
-  claim population(sample, words) <= population(board, words)
-  claim if population(sample, words) == population(board, words) {
-    every index in words { sample[index] == board[index] }
-  }
-
-  if words.last() is some(last) {
-    same_objects(sample, board, words[..words.size - 1])
-    fewer_ones(sample[last], board[last])
-  }
 }
 
 pub spec fn Situations.are_for(self, givens: Givens) -> Bool {
@@ -126,11 +90,6 @@ pub spec fn Situations.includes(self, situation: Situation, board: [u64]) -> Boo
 
 // Whether a board has the fixed bits, without which it's in no situation.
 pub spec fn Situations.admit(self, board: [u64]) -> Bool { agree(board, @start, @fixed) }
-
-pub proof fn admit_those_included(situations: Situations, situation: Situation, board: [u64]) {
-  require situations.includes(situation, board)
-  claim situations.admit(board)
-}
 
 pub fn Situations.new(program: Program, givens: Givens) -> Situations {
   proved require givens.suit(program.layout) and givens.fixed.size <= max_words
@@ -288,13 +247,6 @@ inline fn Situations.look_up(self, board: [u64], key: Key) -> Situation {
     if situation == unknown or @describes(situation, board, key) { return situation }
     slot = if slot + 1 < @slots.size { slot + 1 } else { 0 }
   }
-}
-
-spec fn free_slot(slots: [Situation]) -> Int {
-  require filled(slots) < slots.size
-  claim 0 <= result < slots.size and slots[result] == unknown
-
-  slots.find(unknown) else 0
 }
 
 inline fn Situations.describes(self, situation: Situation, board: [u64], key: Key) -> Bool {
