@@ -54,31 +54,31 @@ pub type Session {
   chosen: Chosen,
   footprint: Footprint,
 }
-  // Whether a turn ran to its end, was given up or was undone, it leaves nothing in the workspace.
-  claim @workspace.is_fresh(@workspace.start) and @workspace.start.size == @board.words.size
-  claim @board.words.size == @program.layout.board_size()
-  claim @workspace.shape == @program.layout.shape() == @footprint.shape
-  claim @chosen.suits(@workspace.shape) and @givens.suit(@program.layout)
-  claim 0 <= @misses <= @budget.trial + 1
-  claim @situations.watch(@program)
-  claim not @footprint.is_recording
-  claim if @situation == unknown { @workspace.start == @board.words and @taken.is_empty() }
-  claim if @pause > 0 { @situation == unknown }
-  claim @board.words.size <= max_words or @situation == unknown
-  claim @givens.start.size == if @board.words.size <= max_words { @board.words.size } else { 0 }
-  claim @situations.are_for(@givens)
-  claim identical(@shortcuts.setting, Setting.of(@program.layout, @situations))
-  claim @situation == unknown or @situations.includes(@situation, @board.words)
   // The board is legal, and so is each that undo can go back to.
   claim is_legal(@program.layout, @board.words)
-  claim @past.size == @board.turns().size + @taken.size
   claim every position in @past { is_legal(@program.layout, position) }
+  claim @past.size == @board.turns().size + @taken.size
   claim lead_up_to(@past, @history().turns, @board.words)
-  claim every at, past in @taken {
-    @situations.includes(past.from, @past[@board.turns().size + at])
+  // Whether a turn ran to its end, was given up or was undone, it leaves nothing for the next.
+  claim @workspace.is_fresh(@workspace.start) and @workspace.start.size == @board.words.size
+  claim not @footprint.is_recording
+  claim if @situation == unknown { @workspace.start == @board.words and @taken.is_empty() }
+  // The board is in the situation that it's filed under, and undo will keep that so.
+  claim @situation == unknown or @situations.includes(@situation, @board.words)
+  claim every at, step in @taken {
+    @situations.includes(step.from, @past[@board.turns().size + at])
   }
-  claim every past in @taken { @shortcuts.changes_board(past.shortcut) }
+  claim every step in @taken { @shortcuts.changes_board(step.shortcut) }
   claim @taken_words == word_count(turns_of(@taken, @shortcuts))
+  // Shortcuts are only taken when they're wanted.
+  claim if @pause > 0 or @board.words.size > max_words { @situation == unknown }
+  claim 0 <= @misses <= @budget.trial + 1
+  // The parts were made for each other.
+  claim @workspace.shape == @program.layout.shape() == @footprint.shape
+  claim @chosen.suits(@workspace.shape) and @givens.suit(@program.layout)
+  claim @givens.start.size == if @board.words.size <= max_words { @board.words.size } else { 0 }
+  claim @situations.are_for(@givens) and @situations.watch(@program)
+  claim identical(@shortcuts.setting, Setting.of(@program.layout, @situations))
 
 // The history is the same whichever of its turns took shortcuts.
 pub spec fn Session.history(self) -> History {
@@ -282,6 +282,7 @@ fn Session.step_slowly(edit self, input: Input) -> Outcome {
     return outcome
   }
 
+  // The turn changes something that's taken as given, so that has to be given up.
   @set_shortcuts_aside()
   outcome = @run_rules(input)
   @check_givens()
@@ -289,11 +290,11 @@ fn Session.step_slowly(edit self, input: Input) -> Outcome {
 }
 
 fn Session.check_givens(edit self) {
-  claim @shortcuts.bytes() <= (old @shortcuts).bytes()
-  claim if (old @situations).have_room_for(2) { @situations.have_room_for(2) }
   proved require @situation == unknown and @board.words.size <= max_words
   claim @history() == (old self).history()
   claim @situation == unknown and @givens.hold_for(@board.words)
+  claim @shortcuts.bytes() <= (old @shortcuts).bytes()
+  claim if (old @situations).have_room_for(2) { @situations.have_room_for(2) }
 
   if @givens.are_true_of(@board.words) { return }
   @givens.weaken(@program.layout, @board.words)

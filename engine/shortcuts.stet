@@ -59,6 +59,7 @@ pub type Shortcuts {
   pub readonly setting: ProofOnly<Setting>,
   // What each shortcut was given to store.
   turns: ProofOnly<SpecMap<Int, List<Change>>> = proof_only(SpecMap()),
+  // The boards that can get to each node.
   visitors: ProofOnly<List<Visitors>> = proof_only([]),
 } where nodes.size <= nowhere
   claim @setting.given.size <= max_words and @setting.samples.size > 0
