@@ -1,8 +1,10 @@
-// Runs the built package on a million cells, and for a million steps.
+// Runs the built package on a million cells, for a million steps, and on the largest board that has
+// shortcuts.
 import gridrules { Game, Input, Rules }
 import random
 
 const icehouse: Str = embed "../demo/icehouse.rules"
+const sokoban: Str = embed "../bench/sokoban.rules"
 
 fn check(holds: Bool, what: Str) {
   if not holds { panic("it isn't so that {what}") }
@@ -37,8 +39,29 @@ fn wander_and_return(rules: Rules) {
   check(game.draw() == level and game.undo_words() == 0, "undo goes all the way back")
 }
 
+// A game that has only just started has no shortcuts, so a copy of one shows what the rules do.
+fn compare_at_the_limit() {
+  (empty, busy) = (".".repeat(256) + "\n", "#.$o$..$".repeat(32) + "\n")
+  level = empty.repeat(253) + busy.repeat(2) + ".".repeat(255) + "@"
+  fresh = Game.new(Rules.parse(sokoban), level)
+  check(fresh.position().size == 4096, "the board is at the limit")
+  var game = copy fresh, rng = random.new(7)
+  for _ in 0..6000 {
+    if rng.chance(0.4) { _ = game.undo() }
+    var plain = copy fresh
+    plain.load(game.position())
+    input = Input.all[rng.below(4)]
+    check(game.step(input) == plain.step(input), "a shortcut has the rules' outcome")
+    check(game.position() == plain.position(), "a shortcut leads to the rules' position")
+  }
+
+  while game.undo() {}
+  check(game.position() == fresh.position(), "undo goes back through the shortcuts")
+}
+
 fn main() {
   rules = Rules.parse(icehouse)
   push_a_full_board(rules)
   wander_and_return(rules)
+  compare_at_the_limit()
 }
