@@ -11,6 +11,11 @@
   to about 8 MB, since the ticket that added it put time before memory.
 - Rules can run for an astronomical time before they repeat a position. So besides finding true
   loops, a turn gives up after a number of rounds that the caller can set, and says which happened.
+- SPEC.md sets no limit on a level's size. One whose planes would take more than 32 GB is refused, at
+  its last line. A smaller one can still need more memory than the machine has, which ends the
+  caller's program. Should a caller be able to set a lower limit?
+- Shortcuts make a random walk on a large board several times slower (README.md has the times). Should
+  they be set aside sooner there, or should a caller be able to turn them off?
 
 ## Rules that must always hold
 1. Two objects on the same layer never share a cell.
@@ -19,7 +24,7 @@
 4. Undo gives back exactly the board from before the turn, and stores only the words that changed.
 5. Moving never loses or copies an object, and nothing moves or matches across an edge of the board.
 6. A turn is reported as a win exactly when it changes the board to one that meets the goal.
-7. A mistake in the rules or in a level is refused with its line, and never crashes the caller.
+7. A mistake in the rules or in a level is refused with its line. No text crashes or hangs the caller.
 8. No answer depends on whether a turn took a shortcut, or on what was played before a `load`.
 
 ## Other rules that a user would notice

@@ -1,8 +1,10 @@
 # gridrules
 
 Compiles picture-like rewrite rules for turn-based puzzle games into bitboard operations, with
-chained pushes, canceled turns and compact undo. In a solver, a step and its undo take 10 to 25 ns
-on a level of ordinary size, so it can try millions.
+chained pushes, canceled turns and compact undo. On a level of ordinary size, a step and its undo
+take 10 to 25 ns in a depth-first search, and 25 to 300 ns in a breadth-first one, before the
+solver's own table. So a solver can try millions. Other play is slower, and on a large board it can
+take a microsecond or two a move (see "How it works, and how fast").
 
 Add it to a Stet program with `stet add DIR games/gridrules`, where DIR is this folder.
 
@@ -43,7 +45,7 @@ demo/ has a breadth-first solver and a game with ice. Give it two files to solve
 | Call | What it does |
 |-|-|
 | `Rules.parse(text)` | Reads a game, or fails with a `TextError` that has a line and a message. |
-| `Game.new(rules, drawing)` | Compiles the rules for a level, which has a row of symbols on each line. |
+| `Game.new(rules, drawing)` | Compiles the rules for a level, which has a row of symbols on each line. It fails with a `TextError` too. |
 | `step(input)` | Plays `:up`, `:down`, `:left`, `:right` or `:wait`, and returns the outcome. |
 | `undo()` | Takes back the last turn that changed the board. |
 | `undo_depth()`, `undo_words()` | How many turns and words are stored. A turn takes 8 bytes, and a word at most 16. |
@@ -140,37 +142,66 @@ rules, with belts, keys, pits and a guard.
 | The demo's ice | 10, 12 | 30, 65 | 180, 480 |
 | The vault | 21, 26 | 140, 280 | 480, 1,300 |
 
-Without shortcuts, a step takes about 110 ns in Sokoban, and 400 to 700 in the vault. On 1000 by
+Without shortcuts, a step takes about 100 ns in Sokoban, and 400 to 700 in the vault. On 1000 by
 1000, a step of Sokoban takes 3 µs, and one that pushes 998,000 crates takes 0.1 s.
+
+**Shortcuts can also cost time.** Making one goes over the whole board, and a player who roams a
+large board keeps needing new ones. This is a random walk of 300,000 moves and undos in Sokoban, with
+one player in a room with no crates, in ns a move. The last board is too large for shortcuts.
+
+| Board | 20 by 15 | 64 by 64 | 128 by 128 | 256 by 256 | 257 by 256 |
+|-|-|-|-|-|-|
+| As it is | 13 | 120 | 360 | 1,100 | 150 |
+| If it had no shortcuts | 70 | 90 | 100 | 150 | 150 |
+
+Another such walk, timed elsewhere, took about twice as long: 750 ns on 128 by 128, 2,100 on 256 by
+256, and 300 on 257 by 256. A caller can't turn shortcuts off.
 
 ## What's proved, and what's tested
 
-Proved, for calls that return:
+The claims are in gridrules.stet and proved.stet. They hold for any game and level, after any calls,
+and whether or not a turn takes a shortcut.
 
-- A turn that's reported as canceled, endless, out of rounds or unchanged leaves the position
-  exactly as it was, and adds no turn to undo. One that's reported as changed or won adds one.
-- `undo` takes off one turn, and returns false only if there's none.
-- The record that's kept for a turn without a shortcut has each word that it changed once, and no
-  other word, and undoing that record gives back exactly the words and the records from before it.
-  That a Game uses those records rightly, beside its shortcuts, is only tested.
+Proved:
+
+- A turn is reported as changed or won exactly when the position changed. It then adds one turn to
+  undo, which stores each word that it changed once, and no other word.
+- A turn that's reported as canceled, endless, out of rounds or unchanged leaves the position and
+  everything that's stored for undo exactly as they were.
+- `undo` gives back exactly the position and the history from before the last turn. It returns false,
+  and leaves both alone, only if there's none.
+- `load` accepts a position exactly if it's the level's size, has no two objects of one layer in a
+  cell, and has nothing beyond the last cell. It then has that position and nothing to undo. If it
+  refuses, nothing changes.
+- Whenever the rules run, the working copy of the planes holds the board and nothing else. No object
+  or intention is left in it by a turn that was played, canceled or undone, or came before a `load`.
+- No text makes `Rules.parse` or `Game.new` panic, and a refusal names a line of that text, or line 1
+  of an empty level. `undo` and `load` never panic either.
+- In every call, each index and sum is in range, and each loop ends. That leaves out three counters
+  that would take 2^63 turns to overflow, and running out of memory. It doesn't say how long a call
+  takes. `objects_at` panics if the cell is off the board.
 - The shifts that read and write 64 bits across two words put every bit in the right place.
 
-The first doesn't cover the working copy of the planes, which the next turn may read. That it's put
-back too is only tested.
+Proved with the help of a check at run time:
 
-Only tested, by playing made-up and real games both with and without shortcuts:
+- Two objects of one layer never share a cell, and none is beyond the last cell. For a new level,
+  `load` and `undo`, that's proved outright. What the rules do is checked on every turn that runs
+  them. A shortcut is checked once, when it's made, and it's proved that this covers every board that
+  it's taken on. If a bug in the package failed a check, `step` would panic before the board changed.
+  That it never does is only tested.
 
-- A shortcut gives the same outcome, position and history as running the rules.
-- A turn that's reported as changed or won has changed the position, and stores just the words that
-  it changed. Undoing it gives back exactly the position and the history from before it.
+None of those say that a turn does what the game's rules say. That's only tested, by examples, and by
+playing thousands of made-up games beside a plain cell-by-cell model:
 
-Only tested, by playing thousands of made-up games beside a plain cell-by-cell model, and by examples:
-
-- Two objects on one layer never share a cell. `load` checks this at run time for what it's given.
 - Rules match and rewrite as described, and competing matches and moves are settled in the order above.
 - Nothing is lost, copied or carried across an edge by moving.
 - Cancels, loops and wins are noticed.
-- Bad text is refused with its line, and doesn't panic.
+- Good text is accepted and means what it says, and bad text is refused at the line with the mistake.
 
-Indexes and sums that the compiler can't prove safe are checked at run time. `objects_at` panics if
-the cell is off the board.
+Only tested, by playing made-up and real games both with and without shortcuts:
+
+- A shortcut gives the same outcome and position as running the rules. The games have up to 4,096
+  objects, and boards up to and including those of 4,095, 4,096 and 4,097 words.
+
+`stet add` still reports one `panic`, 7 guards and 8 loops. The panic is those checks', and the
+guards are those counters'. The loops are proved to end, but by claims, which it doesn't count.
