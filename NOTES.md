@@ -11,11 +11,11 @@
   to about 8 MB, since the ticket that added it put time before memory.
 - Rules can run for an astronomical time before they repeat a position. So besides finding true
   loops, a turn gives up after a number of rounds that the caller can set, and says which happened.
-- SPEC.md sets no limit on a level's size. One whose planes would take more than 32 GB is refused, at
-  its last line. A smaller one can still need more memory than the machine has, which ends the
+- SPEC.md sets no limit on a level's size. One whose planes would take more than 32 GB is refused,
+  at its last line. A smaller one can still need more memory than the machine has, which ends the
   caller's program. Should a caller be able to set a lower limit?
-- Shortcuts make a random walk on a large board several times slower (README.md has the times). Should
-  they be set aside sooner there, or should a caller be able to turn them off?
+- Shortcuts make a random walk on a large board several times slower (README.md has the times).
+  Should they be set aside sooner there, or should a caller be able to turn them off?
 
 ## Rules that must always hold
 1. Two objects on the same layer never share a cell.

@@ -146,8 +146,8 @@ Without shortcuts, a step takes about 100 ns in Sokoban, and 400 to 700 in the v
 1000, a step of Sokoban takes 3 µs, and one that pushes 998,000 crates takes 0.1 s.
 
 **Shortcuts can also cost time.** Making one goes over the whole board, and a player who roams a
-large board keeps needing new ones. This is a random walk of 300,000 moves and undos in Sokoban, with
-one player in a room with no crates, in ns a move. The last board is too large for shortcuts.
+large board keeps needing new ones. This is a random walk of 300,000 moves and undos in Sokoban,
+with one player in a room with no crates, in ns a move. The last board is too large for shortcuts.
 
 | Board | 20 by 15 | 64 by 64 | 128 by 128 | 256 by 256 | 257 by 256 |
 |-|-|-|-|-|-|
@@ -168,15 +168,15 @@ Proved:
   undo, which stores each word that it changed once, and no other word.
 - A turn that's reported as canceled, endless, out of rounds or unchanged leaves the position and
   everything that's stored for undo exactly as they were.
-- `undo` gives back exactly the position and the history from before the last turn. It returns false,
-  and leaves both alone, only if there's none.
+- `undo` gives back exactly the position and the history from before the last turn. It returns
+  false, and leaves both alone, only if there's none.
 - `load` accepts a position exactly if it's the level's size, has no two objects of one layer in a
   cell, and has nothing beyond the last cell. It then has that position and nothing to undo. If it
   refuses, nothing changes.
 - Whenever the rules run, the working copy of the planes holds the board and nothing else. No object
   or intention is left in it by a turn that was played, canceled or undone, or came before a `load`.
-- No text makes `Rules.parse` or `Game.new` panic, and a refusal names a line of that text, or line 1
-  of an empty level. `undo` and `load` never panic either.
+- No text makes `Rules.parse` or `Game.new` panic, and a refusal names a line of that text, or line
+  1 of an empty level. `undo` and `load` never panic either.
 - In every call, each index and sum is in range, and each loop ends. That leaves out three counters
   that would take 2^63 turns to overflow, and running out of memory. It doesn't say how long a call
   takes. `objects_at` panics if the cell is off the board.
@@ -186,17 +186,19 @@ Proved with the help of a check at run time:
 
 - Two objects of one layer never share a cell, and none is beyond the last cell. For a new level,
   `load` and `undo`, that's proved outright. What the rules do is checked on every turn that runs
-  them. A shortcut is checked once, when it's made, and it's proved that this covers every board that
-  it's taken on. If a bug in the package failed a check, `step` would panic before the board changed.
-  That it never does is only tested.
+  them. A shortcut is checked once, when it's made, and it's proved that this covers every board
+  that it's taken on. If a bug in the package failed a check, `step` would panic before the board
+  changed. That it never does is only tested.
 
-None of those say that a turn does what the game's rules say. That's only tested, by examples, and by
-playing thousands of made-up games beside a plain cell-by-cell model:
+None of those say that a turn does what the game's rules say. That's only tested, by examples, and
+by playing thousands of made-up games beside a plain cell-by-cell model:
 
-- Rules match and rewrite as described, and competing matches and moves are settled in the order above.
+- Rules match and rewrite as described, and competing matches and moves are settled in the order
+  above.
 - Nothing is lost, copied or carried across an edge by moving.
 - Cancels, loops and wins are noticed.
-- Good text is accepted and means what it says, and bad text is refused at the line with the mistake.
+- Good text is accepted and means what it says, and bad text is refused at the line with the
+  mistake.
 
 Only tested, by playing made-up and real games both with and without shortcuts:
 
