@@ -13,6 +13,11 @@ test "blank lines and indentation aren't part of a level" {
   expect rows(Game.new(Rules.parse(declarations), "\n  P.\r\n  .c \n\n")) == "P. .c"
 }
 
+test "a row of full-width spaces is part of the level, if that's a symbol" {
+  game = start("symbol \u{3000} =", "P\u{3000} \u{3000}\u{3000} Ct")
+  expect rows(game) == "P. .. Ct"
+}
+
 test "a cell lists its objects by layer" {
   game = start("", "P. .c")
   expect game.objects_at(1, 1) == ["Target", "Crate"] and game.objects_at(1, 0).is_empty()
