@@ -11,11 +11,27 @@ test "a level is drawn as it was read, whether or not it fills its words" {
 
 test "blank lines and indentation aren't part of a level" {
   expect rows(Game.new(Rules.parse(declarations), "\n  P.\r\n  .c \n\n")) == "P. .c"
+  expect rows(Game.new(Rules.parse(declarations), "\u{feff}P.\n\u{a0}\u{3000}\n.c")) == "P. .c"
 }
 
 test "a row of full-width spaces is part of the level, if that's a symbol" {
   game = start("symbol \u{3000} =", "P\u{3000} \u{3000}\u{3000} Ct")
   expect rows(game) == "P. .. Ct"
+}
+
+test "whatever character is accepted as a symbol, each one in a level is a cell" {
+  set_time_limit(120s)
+  var accepted = 0
+  for code in 0..=0xffff {
+    symbol = Char.of(u32(code)) else continue
+    rules = Rules.parse("layer Wall\nsymbol {symbol} = Wall") catch _ { continue }
+    accepted += 1
+    for level in ["{symbol}.", ".{symbol}", ".\n{symbol}\n.", "{symbol}"] {
+      expect Game.new(rules, level).draw() == level
+    }
+  }
+
+  expect accepted > 63_000
 }
 
 test "a cell lists its objects by layer" {
