@@ -34,6 +34,6 @@
 - A match has to lie wholly on the board, so `no Wall` doesn't match the space beyond an edge.
 - A blocked player doesn't cancel the turn: what the rules did still stands.
 - Finding a loop takes some rounds, so a loop that's long for `max_rounds` is `:out_of_rounds`.
-- A level's rows have to be equally wide. Blank lines and whitespace around a row are ignored, so a
-  space can't be a symbol.
+- A level's rows have to be equally wide. Blank lines, ASCII whitespace around a row and a byte
+  order mark are ignored, so those can't be symbols. Other spaces, such as the full-width one, can.
 - If two symbols stand for the same objects, the first is drawn.

@@ -121,6 +121,9 @@ fn Definition.add_symbol(edit self, word: Str, names: [Str]) {
     fail mistake("the symbol {symbol} is already in use")
   }
 
+  // One at the start of a level would be dropped, and its cell with it.
+  if symbol == '\u{feff}' { fail mistake("a byte order mark can't be a symbol") }
+
   kinds = names.map(name => @names.kind(name))
   check_layers_differ(kinds)
   var objects = List<Size>()

@@ -37,6 +37,7 @@ test "a bad symbol is refused" {
   expect refusal("symbol ab = Wall") == "line 3: a symbol is one character, and not ab"
   expect refusal("symbol . = Wall") == "line 3: the symbol . is already in use"
   expect refusal("symbol ? = Wall") == "line 3: the symbol ? is already in use"
+  expect refusal("symbol \u{feff} = Wall") == "line 3: a byte order mark can't be a symbol"
   expect refusal("symbol x = Wall Crate").contains("Wall and Crate are on one layer")
   expect refusal("group Solid = Wall Crate\nsymbol x = Solid").contains("Solid is a group")
 }

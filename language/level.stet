@@ -26,7 +26,7 @@ pub fn Level.parse(definition: Definition, drawing: Str) -> Level fails TextErro
   claim if succeeds { result.is_for(definition) }
   claim if fails TextError { line, .. } { 1 <= line <= max(drawing.lines().size, 1) }
 
-  rows = read_rows(drawing)
+  rows = read_rows(definition, drawing)
   grid = grid_for(rows[0].symbols.size, rows.size, plane_count(definition.names))
     else fail TextError {
       line: rows[rows.size - 1].line,
@@ -79,13 +79,14 @@ fn grid_for(width: Size, height: Size, planes: Int) -> Grid? {
 }
 
 // Returns one or more rows of equal width. Blank lines and indentation are left out.
-fn read_rows(drawing: Str) -> List<Row> fails TextError {
+fn read_rows(definition: Definition, drawing: Str) -> List<Row> fails TextError {
   claim if succeeds { result.size > 0 and are_rows(result, drawing.lines().size) }
   claim if fails TextError { line, .. } { 1 <= line <= max(drawing.lines().size, 1) }
 
   var rows = List<Row>()
   for index, line in drawing.lines() {
-    if line.is_blank() { continue }
+    // A character that looks blank, such as a full-width space, may be a symbol.
+    if line.is_blank() and not line.chars.any(symbol => definition.symbols.has(symbol)) { continue }
     row = Row { line: index + 1, symbols: line.trim().char_list() }
     if rows.first() is some(first) and first.symbols.size != row.symbols.size {
       message = "this row's width is {row.symbols.size}, but the first's is {first.symbols.size}"
