@@ -44,3 +44,8 @@ test "a player crosses from word to word" {
 
   expect rows(game) == level
 }
+
+test "a line of a million players moves without a pass over the board for each" {
+  line = "P".repeat(1_000_000)
+  expect after("", "{line}.", :right) == ".{line}"
+}
