@@ -1,4 +1,5 @@
-import gridrules { Input }
+import gridrules { Game, Input, Rules }
+import random
 import ./helpers { after, rows, start }
 
 test "the input moves the player" {
@@ -48,4 +49,60 @@ test "a player crosses from word to word" {
 test "a line of a million players moves without a pass over the board for each" {
   line = "P".repeat(1_000_000)
   expect after("", "{line}.", :right) == ".{line}"
+}
+
+const belts = """
+  layer Up Down Left Right
+  layer Crate
+  symbol ^ = Up Crate
+  symbol v = Down Crate
+  symbol < = Left Crate
+  symbol > = Right Crate
+  symbol C = Crate
+  [ Up Crate ] -> [ Up up Crate ]
+  [ Down Crate ] -> [ Down down Crate ]
+  [ Left Crate ] -> [ Left left Crate ]
+  [ Right Crate ] -> [ Right right Crate ]
+  """
+
+// Returns every cell of a board, along a path that winds to and fro from one of its corners.
+fn winding_path(edit rng: random.Rng, width: Int, height: Int) -> List<Int> {
+  (by_rows, mirrors, flips) = (rng.chance(0.5), rng.chance(0.5), rng.chance(0.5))
+  length = if by_rows { width } else { height }
+  List.filled_by(width * height, n => {
+    lane = n / length
+    along = if lane % 2 == 0 { n % length } else { length - 1 - n % length }
+    (x, y) = if by_rows { (along, lane) } else { (lane, along) }
+    (if flips { height - 1 - y } else { y }) * width + if mirrors { width - 1 - x } else { x }
+  })
+}
+
+// This sets no time limit, since it's stet's own limit on steps that fails a turn that's too slow.
+test "lines that fill a large board move in good time, however they wind" {
+  var rng = random.new(each(0..12))
+  width = [1, 2, 64, 700, 10_000, 500_000][rng.below(6)]
+  height = 500_000 / width
+  path = winding_path(edit rng, width, height)
+  heads = List.filled_by(rng.below(3), _ => rng.below(path.size)) + [path.size - 1]
+
+  // Each line's last cell is empty, and the others are belts that lead to it.
+  var cells = List<u8>.filled(path.size, '.')
+  for n, cell in path {
+    if heads.has(n) { continue }
+    cells[cell] = match path[n + 1] - cell {
+      step if step == width => 'v'
+      step if step == -width => '^'
+      1 => '>'
+      else => '<'
+    }
+  }
+
+  var game =
+    Game.new(Rules.parse(belts), cells.chunks(width).map(row => row.utf8_lossy()).join("\n"))
+  expect game.step(:wait) == :changed
+  crates = game.plane("Crate") else panic("Crate is declared")
+  for n, cell in path {
+    is_tail = n == 0 or heads.has(n - 1)
+    expect ((crates[cell / 64] >> (cell % 64)) & 1 == 0) == is_tail
+  }
 }
