@@ -143,7 +143,7 @@ rules, with belts, keys, pits and a guard.
 | The vault | 21, 26 | 140, 280 | 480, 1,300 |
 
 Without shortcuts, a step takes about 100 ns in Sokoban, and 400 to 700 in the vault. On 1000 by
-1000, a step of Sokoban takes 3 µs, and one that pushes 998,000 crates takes 0.1 s.
+1000, a step of Sokoban takes 3 µs, and one that pushes 998,000 crates takes 0.02 s.
 
 **Shortcuts can also cost time.** Making one goes over the whole board, and a player who roams a
 large board keeps needing new ones. This is a random walk of 300,000 moves and undos in Sokoban,

@@ -64,28 +64,64 @@ pub fn Movement.run(self, edit space: Workspace, edit footprint: Footprint) {
   if not live.is_power_of_two() { @stop_losers(edit space) }
 
   // Each cell now has at most one taker, so the order of the moves makes no difference. The head of
-  // a line moves first, and makes room for the next.
-  loop {
-    decreases space.intention_total()
+  // a line moves first, and makes room for the next. One that's found waiting gets another look if
+  // a cell is left later on, so `vacated` has the words of those cells.
+  var vacated = List<Words>(), all_waiting: u64 = 0
+  for lane in @lanes {
+    if live & lane.live_bit == 0 { continue }
+    for word in space.active_from..space.active_to {
+      (moved, waiting) = @move_unblocked(edit space, lane, word)
+      all_waiting |= waiting
+      if moved != 0 and all_waiting != 0 { vacated.push(word) }
+    }
+  }
+
+  if not vacated.is_empty() { @follow(edit space, vacated) }
+}
+
+// Moves those that were waiting for a cell in one of some words, and then those behind them. It
+// only looks next to where something has moved, so a long line doesn't cost a pass for each of its
+// cells.
+fn Movement.follow(self, edit space: Workspace, take vacated: List<Words>) {
+  proved require @suits(space.shape)
+
+  while vacated.pop() is some(target) {
+    decreases (space.intention_total(), vacated.size)
 
     spec total = space.intention_total()
-    var moved: u64 = 0, waiting: u64 = 0
+    spec count = vacated.size
     for lane in @lanes {
-      invariant space.intention_total() <= total - Int(moved != 0)
+      invariant space.intention_total() <= total - Int(vacated.size != count)
 
-      if live & lane.live_bit == 0 { continue }
-      for word in space.active_from..space.active_to {
-        movers = space.word(lane.plane + word) & lane.can_leave[word]
-        if movers == 0 { continue }
-        going = movers & ~@occupied(space, word, lane.stride)
-        if going != 0 { @advance(edit space, lane, word, going) }
-        moved |= going
-        waiting |= movers & ~going
+      if space.live & lane.live_bit == 0 { continue }
+
+      // A lane's movers aim at one word from this one, or from the one before it.
+      behind = target - lane.stride.words
+      for word in max(behind - 1, space.active_from)..min(behind + 1, space.active_to) {
+        (moved, _) = @move_unblocked(edit space, lane, word)
+        if moved != 0 { vacated.push(word) }
       }
     }
-
-    if moved == 0 or waiting == 0 { return }
   }
+}
+
+// Moves those in one word of a lane that aim at an empty cell. Returns them, and those that wait.
+inline fn Movement.move_unblocked(
+  self,
+  edit space: Workspace,
+  lane: Lane,
+  word: Int,
+) -> (u64, u64) {
+  proved require @suits(space.shape)
+    and lane.suits(space.shape)
+    and 0 <= word < space.shape.plane_size
+  claim space.intention_total() <= (old space).intention_total() - Int(result.0 != 0)
+
+  movers = space.word(lane.plane + word) & lane.can_leave[word]
+  if movers == 0 { return (0, 0) }
+  going = movers & ~@occupied(space, word, lane.stride)
+  if going != 0 { @advance(edit space, lane, word, going) }
+  (going, movers & ~going)
 }
 
 // Movement depends on what the layer has in the cells that are being left and aimed at.
