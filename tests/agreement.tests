@@ -1,8 +1,9 @@
 import gridrules { Game, Input, Outcome, Rules }
 import random
-import ./model { Way, World }
+import ./model { Puzzle, Way, World }
 import ./samples {
-  Padding, any_puzzle, any_wide_padding, any_world, keep_one_player, puzzle_text, world_text,
+  Padding, any_long_rule, any_puzzle, any_scene, any_wide_padding, any_world, keep_one_player,
+  puzzle_text, world_text,
 }
 
 const max_rounds = 24
@@ -32,12 +33,11 @@ fn warm_up(edit game: Game) {
   }
 }
 
-// Plays a made-up game both ways, and returns the outcome of each turn. A cell with two objects on
-// one layer has no symbol, so it would be drawn as "?", which the model never draws.
+// Plays a made-up game both ways, and returns the outcome of each turn.
 fn play_both(seed: Int, is_warm: Bool = false, is_wide: Bool = false) -> List<Outcome> {
-  var rng = random.new(seed), outcomes = List<Outcome>()
+  var rng = random.new(seed)
   puzzle = any_puzzle(edit rng)
-  var world = any_world(edit rng), past = List<(World, Int)>()
+  var world = any_world(edit rng)
   if rng.chance(0.4) { keep_one_player(edit rng, puzzle, edit world) }
   padding = if is_wide {
     any_wide_padding(edit rng)
@@ -45,6 +45,19 @@ fn play_both(seed: Int, is_warm: Bool = false, is_wide: Bool = false) -> List<Ou
     Padding { between: [0, 15][rng.below(2)] }
   }
 
+  play(edit rng, puzzle, world, is_warm, padding)
+}
+
+// A cell with two objects on one layer has no symbol, so it would be drawn as "?", which the model
+// never draws.
+fn play(
+  edit rng: random.Rng,
+  puzzle: Puzzle,
+  take world: World,
+  is_warm: Bool,
+  padding: Padding = Padding {},
+) -> List<Outcome> {
+  var outcomes = List<Outcome>(), past = List<(World, Int)>()
   rules = Rules.parse(puzzle_text(puzzle, padding))
   var game = Game.new(rules, world_text(world), max_rounds)
   if is_warm { warm_up(edit game) }
@@ -102,4 +115,21 @@ test "a game that's been played for long enough to have shortcuts agrees with th
 test "a game with more than 64 objects agrees with the model" {
   set_time_limit(120s)
   for seed in 0..300 { _ = play_both(seed, is_warm: seed < 30, is_wide: true) }
+}
+
+test "the matches of a long rule compete as they do in the model" {
+  set_time_limit(120s)
+  for seed in 0..400 {
+    var rng = random.new(seed)
+    _ = play(edit rng, any_long_rule(edit rng), any_world(edit rng), false)
+  }
+}
+
+test "a game agrees with the model wherever it's played on a large board" {
+  set_time_limit(120s)
+  for seed in 0..150 {
+    var rng = random.new(seed)
+    puzzle = any_puzzle(edit rng)
+    _ = play(edit rng, puzzle, any_scene(edit rng), seed % 2 == 0)
+  }
 }

@@ -19,7 +19,7 @@ test "overlapping matches go in reading order, whichever way the rule points" {
 }
 
 test "overlapping matches go in reading order down a column" {
-  gap = ".".repeat(each(0, 20, 63, 64, 130))
+  gap = ".".repeat(each(0, 20, 62, 63, 64, 130))
   pair = "{each("up", "down")} [ Crate | Crate ] -> [ Wall | Wall ]"
   level = ["C", "C", "C", "C", "C"].map(cell => cell + gap).join(" ")
   expect after(pair, level, :wait) == ["#", "#", "#", "#", "C"].map(cell => cell + gap).join(" ")

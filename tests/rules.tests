@@ -74,6 +74,13 @@ test "a rule gets as many rounds as the caller allows" {
   expect short.step(:wait) == :out_of_rounds and rows(short) == "C..."
 }
 
+test "a rule gets 100,000 rounds if the caller doesn't say" {
+  slide = "right [ > Player | no Player ] -> [ | > Player ]"
+  var enough = start(slide, "P{".".repeat(100_000)}")
+  var short = start(slide, "P{".".repeat(100_001)}")
+  expect enough.step(:right) == :changed and short.step(:right) == :out_of_rounds
+}
+
 test "a turn whose rules never settle leaves no trace" {
   late = each("", "late")
   var game = start("{late} [ Player | Crate ] -> [ Crate | Player ]", "PC#.P")

@@ -69,6 +69,27 @@ pub fn any_puzzle(edit rng: Rng) -> Puzzle {
   }
 }
 
+// A game with one rule of up to 70 cells. It only names the two at its ends, so its matches often
+// overlap, by any number of cells, and it marks which of them won.
+pub fn any_long_rule(edit rng: Rng) -> Puzzle {
+  gap = List.filled(rng.below(if rng.chance(0.7) { 8 } else { 69 }), Cell {
+    terms: [],
+    without: [],
+  })
+
+  rule = Rule {
+    ways: [Way.all[rng.below(4)]],
+    before: [cell_with([0, 1])] + gap + [cell_with([0, 1])],
+    after: [cell_with([2])] + gap + [cell_with([2])],
+  }
+
+  Puzzle { players: [], blocks: [Block { is_late: false, rules: [rule] }], goals: [] }
+}
+
+fn cell_with(objects: [Int]) -> Cell {
+  Cell { terms: [Term { name: Name { layer: 0, objects }, mark: :plain }], without: [] }
+}
+
 // Levels are both sparse and crowded, and their rows both shorter and longer than a word.
 pub fn any_world(edit rng: Rng) -> World {
   width = if rng.chance(0.25) { 62 + rng.below(6) } else { 1 + rng.below(16) }
@@ -79,6 +100,20 @@ pub fn any_world(edit rng: Rng) -> World {
     for edit slot in square {
       if rng.chance(density) { slot = Piece { object: rng.below(3) } }
     }
+  }
+
+  World { width, height, squares }
+}
+
+// A few pieces that are close together, anywhere on a board that's large enough for the engine to
+// skip over its words in blocks.
+pub fn any_scene(edit rng: Rng) -> World {
+  (width, height) = (40 + rng.below(30), 36)
+  (left, top) = (rng.below(width - 2), rng.below(height - 2))
+  var squares = List<Square>.filled(width * height, [none, none])
+  for _ in 0..8 {
+    place = (top + rng.below(3)) * width + left + rng.below(3)
+    squares[place][rng.below(2)] = Piece { object: rng.below(3) }
   }
 
   World { width, height, squares }
