@@ -247,9 +247,6 @@ pub fn Search.compile(placement: Placement, cells: [Cell], clauses: [List<Fact>]
     invariant not is_plain or every check in tests { shape.has_object_plane(check.offset.words) }
 
     for index, fact in clause {
-      invariant every check in tests { shape.reaches(check.offset) and check.plane < shape.size }
-      invariant not is_plain or every check in tests { shape.has_object_plane(check.offset.words) }
-
       flip = if fact.is_set { 0 } else { u64.max_value() }
       tests.push(Test {
         plane: fact.plane,
