@@ -11,11 +11,16 @@
   to about 8 MB, since the ticket that added it put time before memory.
 - Rules can run for an astronomical time before they repeat a position. So besides finding true
   loops, a turn gives up after a number of rounds that the caller can set, and says which happened.
-- SPEC.md sets no limit on a level's size. One whose planes would take more than 32 GB is refused,
-  at its last line. A smaller one can still need more memory than the machine has, which ends the
-  caller's program. Should a caller be able to set a lower limit?
+- SPEC.md sets no limit on the size of a level or of the rules. A level whose planes would take more
+  than 32 GB is refused, at its last line. That doesn't count the compiled rules, which can be far
+  larger (README.md has the sizes). So under a megabyte of rules can use up the machine's memory,
+  which ends the caller's program, and rule 7 below isn't met for such text. Should `Rules.parse`
+  and `Game.new` take a limit on memory, and what should its default be?
 - Shortcuts make a random walk on a large board several times slower (README.md has the times).
   Should they be set aside sooner there, or should a caller be able to turn them off?
+- `goal all Target on Crate` is accepted when the two are on one layer, and then can't be met while
+  there's a Target. `some` and `no` refuse two names from one layer. Should `all` refuse them too,
+  unless they have an object in common?
 
 ## Rules that must always hold
 1. Two objects on the same layer never share a cell.

@@ -145,6 +145,12 @@ rules, with belts, keys, pits and a guard.
 Without shortcuts, a step takes about 100 ns in Sokoban, and 400 to 700 in the vault. On 1000 by
 1000, a step of Sokoban takes 3 µs, and one that pushes 998,000 crates takes 0.02 s.
 
+**A large game can take much more memory than its board.** Each rule has a mask as large as a plane
+for each of its directions, and each mention of a group is written out as its members. 1,000 rules
+on 1000 by 1000 take 1 GB, and 4 s to compile. A group of 5,000 that's named in 20,000 rules, which
+is 300 KB of text, takes 9 GB on any level. Nothing limits that, so limit the size of text that you
+don't trust. Lower `max_rounds` for it too, since running out of rounds can take seconds.
+
 **Shortcuts can also cost time.** Making one goes over the whole board, and a player who roams a
 large board keeps needing new ones. This is a random walk of 300,000 moves and undos in Sokoban,
 with one player in a room with no crates, in ns a move. The last board is too large for shortcuts.
@@ -176,11 +182,12 @@ Proved:
 - Whenever the rules run, the working copy of the planes holds the board and nothing else. No object
   or intention is left in it by a turn that was played, canceled or undone, or came before a `load`.
 - No text makes `Rules.parse` or `Game.new` panic, and a refusal names a line of that text, or line
-  1 of an empty level. `undo` and `load` never panic either.
+  1 of an empty level. `undo` and `load` never panic either. Any of them can run out of memory.
 - In every call, each index and sum is in range, and each loop ends. That leaves out three counters
   that would take 2^63 turns to overflow, and running out of memory. It doesn't say how long a call
   takes. `objects_at` panics if the cell is off the board.
-- The shifts that read and write 64 bits across two words put every bit in the right place.
+- The two shifts that join 64 bits from two words, and split them over two, put every bit in the
+  right place. Choosing those words is only tested.
 
 Proved with the help of a check at run time:
 
@@ -195,7 +202,8 @@ by playing thousands of made-up games beside a plain cell-by-cell model:
 
 - Rules match and rewrite as described, and competing matches and moves are settled in the order
   above.
-- Nothing is lost, copied or carried across an edge by moving.
+- Nothing is lost, copied or carried across an edge by moving, and a line that winds over half a
+  million cells moves in good time.
 - Cancels, loops and wins are noticed.
 - Good text is accepted and means what it says, and bad text is refused at the line with the
   mistake.

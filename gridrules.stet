@@ -3,7 +3,8 @@
 
 pub module
 
-// No text, input or position may crash the caller or hang it.
+// No text, input or position may make a call panic or loop forever. This limits neither its time
+// nor its memory.
 must only panic explicitly
 must terminate
 
@@ -22,7 +23,6 @@ pub type Rules { definition: Definition }
   claim @definition.is_valid()
 
 pub fn Rules.parse(text: Str) -> Rules fails TextError {
-  // No text crashes the caller or hangs it.
   claim never panics
   claim terminates
   claim if fails TextError { line, .. } { 1 <= line <= text.lines().size }
