@@ -1,4 +1,5 @@
-import ./helpers { start }
+import gridrules { Game, Rules }
+import ./helpers { refusal, start }
 
 fn meets(goal: Str, level: Str) -> Bool { start(goal, level).is_won() }
 
@@ -33,4 +34,18 @@ test "a turn wins if it changes the board to one that meets the goal" {
 
 test "a bad goal is refused" {
   expect start(each("goal all Crate", "goal some Crate on Wall", "goal no Ghost"), "P") fails _
+}
+
+const one_layer = "layer A B C\ngroup G = A B\nsymbol a = A\nsymbol b = B\n"
+
+test "all A on B is refused if they're on one layer and have no object in common" {
+  (name, other) = each(("A", "B"), ("C", "G"))
+  message = "{name} and {other} are on one layer, so they can't share a cell"
+  expect refusal("{one_layer}goal {each("all", "some", "no")} {name} on {other}")
+    == "line 5: {message}"
+}
+
+test "all A on B is accepted if they have an object in common" {
+  rules = Rules.parse("{one_layer}goal all G on A")
+  expect Game.new(rules, "a.").is_won() and not Game.new(rules, "ab").is_won()
 }

@@ -29,3 +29,9 @@ pub fn after(rules: Str, level: Str, input: Input) -> Text {
   _ = game.step(input)
   rows(game)
 }
+
+// Returns why some rules are refused, or none if they aren't.
+pub fn refusal(rules: Str) -> Text? {
+  _ = Rules.parse(rules) catch error { return "{error}" }
+  none
+}
