@@ -49,3 +49,33 @@ test "all A on B is accepted if they have an object in common" {
   rules = Rules.parse("{one_layer}goal all G on A")
   expect Game.new(rules, "a.").is_won() and not Game.new(rules, "ab").is_won()
 }
+
+// Returns some of the objects of one layer, or some of another's.
+fn any_group() -> List<Text> {
+  (layer, members) = (each("A", "B"), each(1..8))
+  [2, 0, 1].filter(n => (members >> n) & 1 == 1).map(n => "{layer}{n}")
+}
+
+test "all X on Y is accepted exactly if some cell with an X can meet it, and is met in just those" {
+  (these, those) = (any_group(), any_group())
+  var rules = "layer A0 A1 A2\nlayer B0 B1 B2\n", cells = List<List<Text>>()
+  rules.add("group X = {these.join(" ")}\ngroup Y = {those.join(" ")}\n")
+  for a in ["", "A0", "A1", "A2"] {
+    for b in ["", "B0", "B1", "B2"] {
+      rules.add("symbol {cells.size.hex(1)} = {a} {b}\n")
+      cells.push([a, b])
+    }
+  }
+
+  rules.add("goal all X on Y")
+  has_x = cells.map(cell => these.any(object => cell.has(object)))
+  has_y = cells.map(cell => those.any(object => cell.has(object)))
+  if not List.filled_by(cells.size, n => has_x[n] and has_y[n]).has(true) {
+    expect refusal(rules) == "line 21: X and Y are on one layer, so they can't share a cell"
+    return
+  }
+
+  for n in 0..cells.size {
+    expect Game.new(Rules.parse(rules), n.hex(1)).is_won() == (has_y[n] or not has_x[n])
+  }
+}
