@@ -69,7 +69,7 @@ before it's used.
 | `group Solid = Crate Wall` | A name for any one of some objects, from one layer. |
 | `player Player` | The input becomes the intention of all of these. There may be several such lines. |
 | `symbol * = Crate Target` | A character for levels. `.` is an empty cell, and `?` is drawn for a cell that has no symbol. |
-| `goal all A on B` | Also `some A`, `some A on B`, `no A` and `no A on B`. Every goal line has to hold. |
+| `goal all A on B` | Also `some A`, `some A on B`, `no A` and `no A on B`. Every goal line has to hold. A and B can't be on one layer, except in `all` if they have an object in common. |
 | `[ A \| B ] -> [ B \| A ]` | A rule. It's a row of cells before and after, and is tried in all four directions. |
 | `[ A \| B ] -> cancel` | Cancels the turn if the row is found. |
 | `horizontal [ …` | Limits a rule's directions, as do `vertical`, `up`, `down`, `left` and `right`. |

@@ -1,5 +1,7 @@
 // Reads the text that defines a game, a line at a time.
-import ./names { Kind, Layer, Mistake, Names, can_share_cell, check_layers_differ, mistake }
+import ./names {
+  Kind, Layer, Mistake, Names, can_share_cell, check_can_be_on, check_layers_differ, mistake,
+}
 import ./rule { Cell, Rule, Term }
 
 pub const empty_symbol: Char = '.'
@@ -72,7 +74,10 @@ fn Definition.add_line(edit self, line: Str) {
     ["symbol", ..] => fail mistake("write a symbol as: symbol * = Object Object")
     ["player", name] => @players.push(@names.kind(name))
     ["player", ..] => fail mistake("write the player as: player Name")
-    ["goal", "all", name, "on", other] => @add_condition([name], [other], false)
+    ["goal", "all", name, "on", other] => {
+      check_can_be_on(@names.kind(name), @names.kind(other))
+      @add_condition([name], [other], false)
+    }
     ["goal", "some" | "no", name] => @add_condition([name], [], words[1] == "some")
     ["goal", "some" | "no", name, "on", other] =>
       @add_condition([name, other], [], words[1] == "some")

@@ -1,4 +1,5 @@
 // The objects of a game, the layers that they're on, and the groups that they belong to.
+import bitset { BitSet }
 
 // A mistake in one line of a game's text. The code that reads the whole text adds the line's
 // number.
@@ -105,6 +106,15 @@ pub fn check_layers_differ(kinds: [Kind]) {
       fail mistake("{other.name} and {kind.name} are on one layer, so they can't share a cell")
     }
   }
+}
+
+// Refuses two names if no cell could hold both. One object may answer to both of them.
+pub fn check_can_be_on(kind: Kind, other: Kind) {
+  claim succeeds
+    == (kind.layer != other.layer or any object in kind.objects { other.objects.has(object) })
+
+  others = BitSet.of(other.objects)
+  if not kind.objects.any(object => others.has(object)) { check_layers_differ([kind, other]) }
 }
 
 fn Names.declare(edit self, take kind: Kind) {
