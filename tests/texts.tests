@@ -1,0 +1,11 @@
+// Writes large texts.
+
+// Returns "A0 A1 A2" and so on, for a pattern such as "A# ".
+pub fn numbered(pattern: Str, count: Int) -> Text {
+  List.filled_by(count, n => pattern.replace("#", "{n}")).join("")
+}
+
+// Declares the objects A0, A1 and so on, on one layer, and the group G of all of them.
+pub fn group_of(count: Int) -> Text {
+  "layer {numbered("A# ", count)}\ngroup G = {numbered("A# ", count)}\n"
+}
