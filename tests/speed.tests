@@ -1,7 +1,28 @@
 // These set no time limit, since it's stet's own limit on steps that fails a call that's too slow.
 import gridrules { Rules }
+import ./helpers { refusal }
 import ./texts { group_of, numbered }
 
 test "many copies of a large group are read in good time" {
   expect Rules.parse(group_of(20_000) + numbered("group H# = G\n", 200)) succeeds
+}
+
+test "any statement is read in good time, however many layers it names" {
+  statement = each("symbol # = $", "[ $ ] -> cancel", "[ $ ] -> [ $ ]", "[ ] -> [ $ ]")
+  statements = numbered("{statement}\n", 4).replace("$", numbered("A# ", 40_000))
+  expect refusal(numbered("layer A#\n", 40_000) + statements) is none
+}
+
+test "a group is read in good time, however large its members are and however they overlap" {
+  nearly_alike = numbered("group H# = G B#\n", 100)
+  declarations = group_of(20_000).replace_first("\n", "{numbered("B# ", 100)}\n") + nearly_alike
+  members = each(numbered("H# ", 100), "G ".repeat(100), numbered("A# ", 100))
+  expect refusal(declarations + numbered("group X# = {members.repeat(10)}\n", 200)) is none
+}
+
+test "any statement is read in good time, however large the groups that it names" {
+  half = numbered("B# ", 20_000)
+  declarations = group_of(20_000).replace_first("\n", "{half}\n") + "group H = {half}A19999\n"
+  statement = each("player G", "goal all G on H", "goal no G", "[ G no H ] -> [ > G ]")
+  expect refusal(declarations + "{statement}\n".repeat(200)) is none
 }
