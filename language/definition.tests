@@ -1,3 +1,5 @@
+import random
+
 const layers = "layer Target\nlayer Player Crate Wall\n"
 
 // Returns what's wrong with a line that follows the two layers.
@@ -12,7 +14,23 @@ test "objects are numbered in order, and a group gathers its members once each" 
   )
 
   expect definition.names.objects == ["Target", "Player", "Crate", "Wall"]
-  expect definition.players == [Kind { name: "Any", layer: 1, objects: [3, 2, 1] }]
+  expect definition.players == [Kind { name: "Any", layer: 1, objects: [1, 2, 3] }]
+}
+
+test "a group has just what its members have, whether they're few or many" (seed: u64) {
+  var rng = random.new(Int.wrap(seed)), members = List<List<Int>>.filled_by(300, n => [n])
+  var text = "layer Other\nlayer {List.filled_by(300, n => "N{n}").join(" ")}\n"
+  reach = each(10, 300)
+  for _ in 0..30 {
+    chosen = List.filled_by(1 + rng.below(6), _ => members.size - 1 - rng.below(reach))
+    text.add("group N{members.size} = {chosen.map(n => "N{n}").join(" ")}\n")
+    members.push(Set.of(chosen.flat_map(n => members[n])).keys().sorted())
+  }
+
+  names = Definition.parse(text).names
+  for n, objects in members {
+    expect names.kind("N{n}").objects == objects.map(at => at + 1)
+  }
 }
 
 test "a symbol is any one character, and stands for objects on different layers" {

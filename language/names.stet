@@ -10,7 +10,7 @@ pub fn mistake(take message: Text) -> Mistake { Mistake { message } }
 // Objects are numbered as they're declared, so a layer's objects are `first..end`.
 pub data Layer { first: Size, end: Size } where first < end
 
-// What a name stands for: one object, or a group of objects from one layer.
+// What a name stands for: one object, or a group of objects from one layer, in ascending order.
 pub data Kind { name: Text, layer: Size, objects: List<Size> } where objects.size > 0
 
 pub type Names {
@@ -19,12 +19,18 @@ pub type Names {
   // The layer of each object.
   pub readonly layer_of: List<Layer> = [],
   kinds: Map<Text, Kind> = Map(),
+  // The objects again, for each group whose bits are shorter than its list. Another group can then
+  // take them in 64 at a time.
+  dense_groups: Map<Text, BitSet> = Map(),
 }
   claim @layer_of.size == @objects.size and partition(@layers, @layer_of)
   claim every i in 0..@layers.size {
     every j in 0..i { @layers[j].end <= @layers[i].first }
   }
   claim every _, kind in @kinds { kind.is_on(@layers) }
+  claim every name, bits in @dense_groups {
+    @kinds.has(name) and every object: Int { bits.has(object) == @kinds[name].objects.has(object) }
+  }
 
 // Whether each object is on exactly one of the layers, which is the one in `layer_of`.
 pub spec fn partition(layers: [Layer], layer_of: [Layer]) -> Bool {
@@ -57,22 +63,31 @@ pub fn Names.add_layer(edit self, names: [Str]) {
 
 pub fn Names.add_group(edit self, name: Str, members: [Str]) {
   layer = @kind(members.first() else fail mistake("a group needs at least one member")).layer
-  var objects = List<Size>()
+  var bits = BitSet.new()
   for member in members {
-    invariant every object in objects { @layers[layer].first <= object < @layers[layer].end }
+    invariant every object: Int {
+      if bits.has(object) { @layers[layer].first <= object < @layers[layer].end }
+    }
 
     kind = @kind(member)
     if kind.layer != layer {
       fail mistake("{members[0]} and {member} are on different layers")
     }
 
-    for object in kind.objects { objects.push_unique(object) }
+    if @dense_groups.get(member) is some(more) {
+      bits.add_all(more)
+    } else {
+      for object in kind.objects { bits.add(object) }
+    }
   }
 
+  objects = bits.list()
+  is_dense = bits.key().size < objects.size
   @declare(Kind { name, layer, objects })
+  if is_dense { @dense_groups[name] = bits }
 }
 
-pub fn Names.kind(self, name: Str) -> Kind {
+pub fn Names.kind(self, name: Str) -> read Kind {
   claim if succeeds { result.is_on(@layers) }
 
   @kinds.get(name) else fail mistake("{name} isn't an object or a group that's declared above")
@@ -84,7 +99,7 @@ pub fn Kind.only_object(self) -> Size {
   object
 }
 
-pub spec fn layers_differ(kinds: [Kind]) -> Bool {
+pub spec fn layers_differ(kinds: [read Kind]) -> Bool {
   every i in 0..kinds.size {
     every j in 0..i { kinds[i].layer != kinds[j].layer }
   }
@@ -98,10 +113,12 @@ pub spec fn can_share_cell(objects: [Size], layer_of: [Layer]) -> Bool {
 }
 
 // Refuses things that could never be in one cell together.
-pub fn check_layers_differ(kinds: [Kind]) {
+pub fn check_layers_differ(kinds: [read Kind]) {
   claim succeeds == layers_differ(kinds)
 
+  var layers = BitSet.new()
   for index, kind in kinds {
+    if layers.add(kind.layer) { continue }
     if kinds[..index].first_where(earlier => earlier.layer == kind.layer) is some(other) {
       fail mistake("{other.name} and {kind.name} are on one layer, so they can't share a cell")
     }

@@ -50,6 +50,13 @@ pub fn Cell.term_on(self, layer: Int) -> read Term? {
   @present.first_where(term => term.kind.layer == layer)
 }
 
+// A cell may name very many layers, so this saves searching it for each.
+pub fn Cell.terms_by_layer(self) -> Map<Size, read Term> {
+  var terms = Map<Size, read Term>()
+  for term in @present { terms[term.kind.layer] = term }
+  terms
+}
+
 pub fn Rule.parse(names: Names, line: Str) -> Rule {
   claim if succeeds { result.is_on(names.layers) }
 
@@ -142,8 +149,9 @@ fn check_rewrite(before: [Cell], after: [Cell]) {
       fail mistake("\"no\" is only for the left side. To remove an object, leave it off the right")
     }
 
+    left = before[index].terms_by_layer()
     for term in cell.present {
-      matched = before[index].term_on(term.kind.layer)
+      matched = left.get(term.kind.layer)
       if matched?.kind != term.kind { _ = term.kind.only_object() }
       if term.intention == :moving and matched?.intention != :moving {
         fail mistake("\"moving\" doesn't say which way, unless the left side has it there too")
