@@ -1,5 +1,5 @@
 // These set no time limit, since it's stet's own limit on steps that fails a call that's too slow.
-import gridrules { Rules }
+import gridrules { Game, Rules }
 import ./helpers { refusal }
 import ./texts { group_of, numbered }
 
@@ -25,4 +25,9 @@ test "any statement is read in good time, however large the groups that it names
   declarations = group_of(20_000).replace_first("\n", "{half}\n") + "group H = {half}A19999\n"
   statement = each("player G", "goal all G on H", "goal no G", "[ G no H ] -> [ > G ]")
   expect refusal(declarations + "{statement}\n".repeat(200)) is none
+}
+
+test "a game whose players are a large group starts in good time" {
+  rules = Rules.parse(group_of(20_000) + "player G\n" + "[ G ] -> cancel\n".repeat(20))
+  expect Game.new(rules, "..") succeeds
 }
