@@ -31,3 +31,27 @@ test "a game whose players are a large group starts in good time" {
   rules = Rules.parse(group_of(20_000) + "player G\n" + "[ G ] -> cancel\n".repeat(20))
   expect Game.new(rules, "..") succeeds
 }
+
+test "any statement is compiled in good time, however large the group that it names" {
+  statement = each("goal some G", "[ G ] -> [ ]", "[ no G ] -> [ A0 ]", "[ G no G ] -> [ A0 ]")
+  statements = "{statement}\n".repeat(4) + each("", "player G\n")
+  expect Game.new(Rules.parse(group_of(60_000) + statements), "..") succeeds
+}
+
+test "any rule is compiled in good time, however many layers it names" {
+  declarations = numbered(each("layer A#\n", "layer A#\nplayer A#\n"), 40_000)
+  rule = each("[ $ ] -> cancel", "[ $ ] -> [ $ ]", "[ $ ] -> [ ]", "[ ] -> [ $ ]")
+  rules = Rules.parse(declarations + rule.replace("$", numbered("A# ", 40_000)))
+  expect Game.new(rules, ".") succeeds
+}
+
+test "small rules are compiled in good time, however much else is declared" {
+  declarations = each(group_of(60_000) + "player G\n", numbered("layer A#\n", 60_000))
+  expect Game.new(Rules.parse(declarations + "[ A0 ] -> [ ]\n".repeat(30_000)), ".") succeeds
+}
+
+test "rules that do nothing are compiled in good time, however large the level" {
+  (width, height) = each((1000, 1000), (2, 500_000))
+  rules = Rules.parse("layer A\n" + "[ A | ] -> [ A | ]\n".repeat(10_000))
+  expect Game.new(rules, "{".".repeat(width)}\n".repeat(height)) succeeds
+}
