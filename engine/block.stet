@@ -1,4 +1,5 @@
 // A rule, with any that are joined to it, which repeats until it has nothing left to change.
+import bitset { BitSet }
 import ../language/rule { Rule }
 import ./footprint { Footprint }
 import ./grid { Grid }
@@ -31,7 +32,7 @@ pub fn Block.compile(grid: Grid, layout: Layout, rules: [Rule]) -> Block {
 
 pub fn Block.watch(
   edit self,
-  players: [Size],
+  players: BitSet,
   edit watched: List<Search>,
   shape: ProofOnly<Shape>,
 ) {

@@ -43,8 +43,8 @@ pub fn Givens.new(layout: Layout, board: [u64]) -> Givens {
 
   spec object_count = if board.is_empty() { 0 } else { layout.object_count }
   var fixed = List.filled(board.size, u64.max_value()), tracked = List<Size>()
-  for player in layout.players {
-    if board.is_empty() or tracked.has(player) { continue }
+  for player in layout.players.iter() {
+    if board.is_empty() { break }
     tracked.push(player)
     plane = layout.object_plane(player)
     fixed[plane..plane + layout.plane_size].fill(0)

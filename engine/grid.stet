@@ -74,27 +74,27 @@ pub fn Grid.stride(self, direction: Direction) -> Int {
 pub fn Grid.cells_with_room(self, direction: Direction, behind: Cells, ahead: Cells) -> List<u64> {
   spec back = -behind * @stride(direction)
   spec front = ahead * @stride(direction)
+  proved require behind + ahead <= @extent(direction)
   claim result.size == @plane_size()
   claim is_between(result, -min(back, front), @cell_count() - max(back, front))
 
-  var plane = List.filled(@plane_size(), u64(0))
-  for y in 0..@height {
-    for x in 0..@width {
-      if @has(x - behind * direction.dx, y - behind * direction.dy)
-          and @has(x + ahead * direction.dx, y + ahead * direction.dy) {
-        proof steps_to(self, x, y, direction, -behind)
-        proof steps_to(self, x, y, direction, ahead)
-        set_bit(edit plane, @cell(x, y))
-      }
-    }
+  // These are how many cells have no room at the start of the plane, and at its end.
+  stride = @stride(direction)
+  (first, last) = if stride > 0 {
+    (behind * stride, ahead * stride)
+  } else {
+    (-ahead * stride, -behind * stride)
+  }
+
+  var plane = List.filled(@plane_size(), u64.max_value())
+  clear_bits(edit plane, 0, first)
+  clear_bits(edit plane, @cell_count() - last, 64 * plane.size)
+  if direction.dx == 0 or first + last == 0 { return plane }
+  for y in 1..@height {
+    clear_bits(edit plane, y * @width - last, y * @width + first)
   }
 
   plane
-}
-
-proof fn steps_to(grid: Grid, x: Int, y: Int, direction: Direction, steps: Int) {
-  require 0 <= x + steps * direction.dx < grid.width and 0 <= y + steps * direction.dy < grid.height
-  claim 0 <= y * grid.width + x + steps * grid.stride(direction) < grid.cell_count()
 }
 
 // Whether all of a plane's cells are in a range.
@@ -127,15 +127,15 @@ pub fn has_bit(words: [u64], address: Int) -> Bool {
   (words[address >> 6] >> (address & 63)) & 1 == 1
 }
 
-pub fn set_bit(edit words: [u64], address: Int) {
-  proved require 0 <= address < 64 * words.size
+fn clear_bits(edit words: [u64], from: Int, to: Int) {
+  proved require 0 <= from <= to <= 64 * words.size
   claim every word, bits in words {
     every k in 0..64 {
-      bit(bits, k) == (bit((old words)[word], k) or 64 * word + k == address)
+      bit(bits, k) == (bit((old words)[word], k) and not from <= 64 * word + k < to)
     }
   }
 
-  words[address >> 6] |= u64(1) << (address & 63)
+  for address in from..to { words[address >> 6] &= ~(u64(1) << (address & 63)) }
 }
 
 pub type Shift = Int where 0 <= it < 64

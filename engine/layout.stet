@@ -1,4 +1,5 @@
 // Where each plane is: one for each object, and then five for each layer.
+import bitset { BitSet }
 import ../language/definition { Definition }
 import ../language/names { Layer, Names, partition }
 import ./grid { Cells, Direction, Grid, Offset, Words, bit, max_level_words }
@@ -11,14 +12,16 @@ pub type Layout {
   // The layer of each object.
   pub readonly layer_of: List<Layer>,
   // The objects that the input moves.
-  pub readonly players: List<Size>,
+  pub readonly players: BitSet,
 }
   where plane_size > 0,
     64 * (plane_size - 1) < cell_count <= 64 * plane_size,
     layer_of.size == object_count,
     (object_count + 5 * layers.size) * plane_size <= max_level_words
   claim partition(@layers, @layer_of)
-  claim every object in @players { object < @object_count }
+  claim every object: Int {
+    if @players.has(object) { object < @object_count }
+  }
 
 // The sizes that every index in a turn depends on: those of a plane, of the objects' planes, and of
 // all the planes, in words.
@@ -51,13 +54,18 @@ pub fn Layout.new(definition: Definition, grid: Grid) -> Layout {
     and plane_count(definition.names) * grid.plane_size() <= max_level_words
   claim result.is_for(definition, grid)
 
+  var players = BitSet.new()
+  for kind in definition.players {
+    for object in kind.objects { players.add(object) }
+  }
+
   Layout {
     cell_count: grid.cell_count(),
     plane_size: grid.plane_size(),
     object_count: definition.names.objects.size,
     layers: definition.names.layers,
     layer_of: definition.names.layer_of,
-    players: definition.players.flat_map(kind => kind.objects),
+    players,
   }
 }
 

@@ -1,4 +1,5 @@
 // One rule in one direction: a search, and the bits to write at each match.
+import bitset { BitSet }
 import ../language/rule { Cell, Rule, Term, are_on }
 import ./footprint { Footprint }
 import ./grid { Cells, Direction, Grid, Offset, is_between, part_lands_in, window }
@@ -66,21 +67,22 @@ pub fn expand(grid: Grid, layout: Layout, rule: Rule) -> List<Pattern> {
   var patterns = List<Pattern>()
   for direction in rule.directions {
     if rule.before.size > grid.extent(direction) { continue }
-    pattern = Pattern.compile(Placement.new(grid, layout, direction, rule.before), rule)
-    has_effect = pattern.cancels or not pattern.writes.is_empty()
+    pattern =
+      Pattern.compile(Placement.new(grid, layout, direction, rule.before), rule) else continue
 
     // A rule about one cell is often the same in every direction, and once is then enough.
     is_repeat = pattern.size == 1 and patterns.last() == pattern
-    if has_effect and not is_repeat { patterns.push(pattern) }
+    if not is_repeat { patterns.push(pattern) }
   }
 
   patterns
 }
 
-fn Pattern.compile(placement: Placement, rule: Rule) -> Pattern {
+// Returns none if a match would change nothing.
+fn Pattern.compile(placement: Placement, rule: Rule) -> Pattern? {
   spec shape = placement.layout.shape()
   proved require rule.is_on(placement.layout.layers) and rule.before.size == placement.size
-  claim result.suits(shape)
+  claim if result is some(pattern) { pattern.suits(shape) }
 
   proof is_on_board(placement)
   after = match rule.action {
@@ -99,8 +101,10 @@ fn Pattern.compile(placement: Placement, rule: Rule) -> Pattern {
 
   // A match only counts if it changes a bit. That takes a clause, unless every match does.
   cancels = rule.action is :cancel
-  writes.retain(write => not cancels and not clauses.has([write]))
-  if not writes.is_empty() and not writes.any(write => clauses.has([write.opposite()])) {
+  required = Set.of(clauses.filter_map(clause => if clause.size == 1 { clause[0] } else { none }))
+  writes.retain(write => not cancels and not required.has(write))
+  if writes.is_empty() and not cancels { return none }
+  if not cancels and not writes.any(write => required.has(write.opposite())) {
     clauses.push(writes.map(write => write.opposite()))
   }
 
@@ -135,19 +139,25 @@ fn cell_writes(
   after: Cell,
   is_late: Bool,
 ) -> List<Fact> {
-  proved require 0 <= index < placement.size
+  proved require 0 <= index < placement.size and are_on([before, after], placement.layout.layers)
   claim placement.has(result, placement.layout.shape().size)
 
-  var writes = List<Fact>()
-  for layer_index, layer in placement.layout.layers {
-    was = before.term_on(layer_index)
-    now = after.term_on(layer_index)
-    if was is none and now is none { continue }
+  (left, right) = (before.terms_by_layer(), after.terms_by_layer())
+  var named = (left.keys() + right.keys()).sorted(), writes = List<Fact>()
+  named.dedup()
+  for layer_index in named {
+    (was, now) = (left.get(layer_index), right.get(layer_index))
     if now?.kind != was?.kind {
       placed = now?.kind.objects[0]
-      for object in layer.first..layer.end {
-        could_be_there = was is not some(term) or term.kind.objects.has(object)
-        if object == placed or could_be_there {
+      if was is some(term) {
+        for object in term.kind.objects {
+          if object != placed { writes.push(placement.object_fact(index, object, false)) }
+        }
+
+        if placed is some(object) { writes.push(placement.object_fact(index, object, true)) }
+      } else {
+        layer = placement.layout.layers[layer_index]
+        for object in layer.first..layer.end {
           writes.push(placement.object_fact(index, object, object == placed))
         }
       }
@@ -169,7 +179,7 @@ fn keeps_intention(was: read Term?, now: read Term?) -> Bool {
 
 pub fn Pattern.watch(
   edit self,
-  players: [Size],
+  players: BitSet,
   edit watched: List<Search>,
   shape: ProofOnly<Shape>,
 ) {

@@ -4,6 +4,7 @@
 // has to hold, and a fact is one bit of one plane. So a search is ORs and ANDs of shifted words.
 part explanation
 
+import bitset { BitSet }
 import ../language/names { Kind }
 import ../language/rule { Cell, Intention, are_on }
 import ./footprint { Footprint }
@@ -29,7 +30,7 @@ inline fn Test.holds(self, space: Workspace, word: Int) -> u64 {
 // A row of cells that's laid out in one direction. A match is known by where its anchor cell is.
 pub type Placement {
   pub readonly grid: Grid,
-  pub readonly layout: Layout,
+  pub readonly layout: read Layout,
   pub readonly direction: Direction,
   pub readonly size: Cells,
   anchor: Cells,
@@ -172,13 +173,16 @@ pub fn Placement.clauses(self, cells: [Cell]) -> List<List<Fact>> {
   proved require cells.size == @size and are_on(cells, @layout.layers)
   claim @has_all(result, end)
 
-  var movers = List<List<Fact>>(), objects = List<List<Fact>>(), absences = List<Fact>()
+  var movers = List<List<Fact>>(), players = List<List<Fact>>(), objects = List<List<Fact>>()
+  var absences = List<Fact>()
   for index, cell in cells {
-    invariant @has_all(movers, end) and @has_all(objects, end) and @has(absences, end)
+    invariant @has_all(movers, end) and @has_all(players, end) and @has_all(objects, end)
+    invariant @has(absences, end)
 
     for term in cell.present {
+      clause = @kind_facts(index, term.kind, true)
       goes_first = index == @anchor and is_player(@layout, term.kind)
-      objects.insert(if goes_first { 0 } else { objects.size }, @kind_facts(index, term.kind, true))
+      if goes_first { players.push(clause) } else { objects.push(clause) }
       facts = @intention_facts(index, term.kind.layer, @heading(term.intention))
       match term.intention {
         :unstated => {}
@@ -191,9 +195,13 @@ pub fn Placement.clauses(self, cells: [Cell]) -> List<List<Fact>> {
     for kind in cell.absent { absences.append(@kind_facts(index, kind, false)) }
   }
 
-  for fact in absences { objects.push([fact]) }
+  var clauses = movers
+  players.reverse()
+  clauses.append(players)
+  clauses.append(objects)
+  for fact in absences { clauses.push([fact]) }
 
-  movers + objects
+  clauses
 }
 
 fn Placement.kind_facts(self, cell: Int, kind: Kind, is_set: Bool) -> List<Fact> {
@@ -280,7 +288,7 @@ pub fn Search.compile(placement: Placement, cells: [Cell], clauses: [List<Fact>]
 // turn has changed.
 pub fn Search.watch(
   edit self,
-  players: [Size],
+  players: BitSet,
   edit watched: List<Search>,
   shape: ProofOnly<Shape>,
 ) {
@@ -300,7 +308,7 @@ pub spec fn are_watched(watched: [Search], shape: Shape) -> Bool {
 
 // Whether a match could be anywhere, as far as a turn knows. It does know where the things are that
 // are moving, and the `tracked` objects.
-pub fn Search.looks_everywhere(self, tracked: [Size]) -> Bool {
+pub fn Search.looks_everywhere(self, tracked: BitSet) -> Bool {
   not @is_anchored_on_mover
     and not @kinds.any(objects => objects.all(object => tracked.has(object)))
 }

@@ -3,6 +3,7 @@
 // that comes up gets a number, from 1.
 part proofs/situations
 
+import bitset { BitSet }
 import ./footprint { Footprint }
 import ./givens { Givens }
 import ./grid { bit, fewer_ones, has_bit, has_each_bit }
@@ -111,11 +112,12 @@ pub fn Situations.new(program: Program, givens: Givens) -> Situations {
     given[index] = u64.max_value()
   }
 
+  tracked = BitSet.of(givens.tracked)
   var watched: u64 = 0, inputs: u64 = 0
   for at, search in program.watched {
     invariant watched.bit_width() <= at
 
-    if search.looks_everywhere(givens.tracked) {
+    if search.looks_everywhere(tracked) {
       watched |= search.watch_bit
       inputs |= search.inputs
     }

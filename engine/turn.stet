@@ -85,7 +85,7 @@ pub fn Program.compile(definition: Definition, grid: Grid, max_rounds: Size) -> 
   for layer in 0..layout.layers.size { movements.push(Movement.compile(grid, layout, layer)) }
 
   Program {
-    players: compile_players(definition, layout),
+    players: compile_players(layout),
     layout,
     early,
     movements,
@@ -96,14 +96,15 @@ pub fn Program.compile(definition: Definition, grid: Grid, max_rounds: Size) -> 
   }
 }
 
-fn compile_players(definition: Definition, layout: Layout) -> List<Player> {
-  proved require every kind in definition.players { kind.is_on(layout.layers) }
+fn compile_players(layout: Layout) -> List<Player> {
   claim every player in result { player.suits(layout) }
 
   var players = List<Player>()
-  for kind in definition.players {
-    for object in kind.objects {
-      players.push(Player { plane: layout.object_plane(object), layer: kind.layer })
+  for layer, objects in layout.layers {
+    for object in objects.first..objects.end {
+      if layout.players.has(object) {
+        players.push(Player { plane: layout.object_plane(object), layer })
+      }
     }
   }
 

@@ -46,10 +46,6 @@ pub spec fn Rule.is_on(self, layers: [Layer]) -> Bool {
     }
 }
 
-pub fn Cell.term_on(self, layer: Int) -> read Term? {
-  @present.first_where(term => term.kind.layer == layer)
-}
-
 // A cell may name very many layers, so this saves searching it for each.
 pub fn Cell.terms_by_layer(self) -> Map<Size, read Term> {
   var terms = Map<Size, read Term>()
