@@ -2,7 +2,9 @@
 
 // Returns "A0 A1 A2" and so on, for a pattern such as "A# ".
 pub fn numbered(pattern: Str, count: Int) -> Text {
-  List.filled_by(count, n => pattern.replace("#", "{n}")).join("")
+  var text = ""
+  for n in 0..count { text.add(pattern.replace("#", "{n}")) }
+  text
 }
 
 // Declares the objects A0, A1 and so on, on one layer, and the group G of all of them.
