@@ -22,7 +22,9 @@ pub type TextError = definition.TextError
 pub type Rules { definition: Definition }
   claim @definition.is_valid()
 
-pub fn Rules.parse(text: Str) -> Rules fails TextError {
+pub const default_max_bytes = 2_000_000_000
+
+pub fn Rules.parse(text: Str, _max_bytes: Size = default_max_bytes) -> Rules fails TextError {
   claim never panics
   claim terminates
   claim if fails TextError { line, .. } { 1 <= line <= text.lines().size }
@@ -50,8 +52,12 @@ pub type Game { session: Session, definition: Definition, grid: Grid }
 
 // Starts a level, which is drawn with the rules' symbols, a row on each line. In one turn, each
 // rule may change the board in up to `max_rounds` rounds.
-pub fn Game.new(rules: Rules, drawing: Str, max_rounds: Size = default_max_rounds) -> Game
-    fails TextError {
+pub fn Game.new(
+  rules: Rules,
+  drawing: Str,
+  max_rounds: Size = default_max_rounds,
+  _max_bytes: Size = default_max_bytes,
+) -> Game fails TextError {
   claim never panics
   claim if fails TextError { line, .. } { 1 <= line <= max(drawing.lines().size, 1) }
   claim if succeeds { result.undo_depth() == 0 }

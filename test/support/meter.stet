@@ -1,6 +1,8 @@
 // Measures the memory that a call takes, as Linux sees it.
 import exec
 import io
+import runtime
+import tasks
 
 // Skips the script, and returns true, on a machine that can't say.
 pub fn skip_if_unable() -> Bool {
@@ -21,6 +23,12 @@ pub fn peak_of<E>(work: fn() fails E) -> Int {
   before = status_bytes("VmRSS:")
   work()
   status_bytes("VmHWM:") - before
+}
+
+// Returns the memory that's allocated, which includes pages of zeros that Linux hasn't handed over.
+pub fn allocated() -> Int {
+  _ = tasks.sleep(20ms)  // The number is a sample, which can be 10 ms old.
+  runtime.read(:memory) else panic("a native program knows its memory")
 }
 
 // Runs this script again with some numbers as its arguments, and returns what it prints. Memory
