@@ -2,6 +2,8 @@
 // package there. A call may never take more than its limit, whether it accepts or refuses, and it
 // has to need at least a quarter of a limit that it only just meets.
 import gridrules { Game, Rules, TextError }
+import io
+import tasks
 import ../tests/texts { group_of, numbered }
 import ./support/meter { allocated, check, in_new_process, own_numbers, peak_of, skip_if_unable }
 
@@ -138,8 +140,9 @@ type Call = parse | start
 // One shape's texts, and its rules if the call to measure is Game.new.
 type Trial { text: Text, level: Text, rules: Rules? }
 
-fn Trial.new(shape: Shape, count: Int, call: Call) -> Trial? {
-  (text, level) = texts(shape, count)
+// The texts come from files, since making them would leave free memory for the call to hide in.
+fn Trial.read(folder: Path, call: Call) -> Trial? {
+  (text, level) = (io.read_text("{folder}/rules"), io.read_text("{folder}/level"))
   if call == :parse { return Trial { text, level, rules: none } }
   rules = Rules.parse(text) catch _ { return none }
   Trial { text, level, rules }
@@ -175,8 +178,8 @@ fn Trial.threshold(self) -> (Int, Int) {
 }
 
 // Returns the highest that memory went, and what was allocated when Game.new returned.
-fn measure(shape: Shape, count: Int, call: Call, limit: Int) -> (Int, Int) {
-  [peak, held] = in_new_process([Int(shape), count, Int(call), limit])
+fn measure(folder: Path, call: Call, limit: Int) -> (Int, Int) {
+  [peak, held] = in_new_process([Int(call), limit], folder)
       .words()
       .filter_map(word => word.to_int())[..]
     else panic("it prints two numbers")
@@ -193,34 +196,36 @@ fn print_measurement(trial: Trial, limit: Size) {
   Console.print("{peak} {after - before}")
 }
 
-fn main() {
-  if skip_if_unable() { return }
-  if own_numbers()[..] is [shape, count, call, limit] {
-    trial = Trial.new(Shape.all[shape], count, Call.all[call]) else panic("it was made before")
-    return print_measurement(trial, limit)
-  }
-
-  var faults = 0
-  for shape in Shape.all {
-    for count in counts {
-      for call in Call.all {
-        trial = Trial.new(shape, count, call) else continue
-        (refused, accepted) = trial.threshold()
-        var line = "{shape} {count} {call}: accepted at {accepted}"
-        for limit in [accepted, refused, refused / 2] {
-          (peak, held) = measure(shape, count, call, limit)
-          is_over = peak > max(limit, least_measurable)
-          is_wasteful = limit == accepted and limit > 4 * max(max(peak, held), least_measurable)
-          line.add(
-            ", took {peak} (held {held}) of {limit}{if is_over { " OVER" } else if is_wasteful { " WASTEFUL" } else { "" }}"
-          )
-          faults += Int(is_over or is_wasteful)
-        }
-
-        Console.print(line)
-      }
+fn examine(shape: Shape, count: Int, folder: Path) {
+  (text, level) = texts(shape, count)
+  io.save("{folder}/rules", text, durable: false)
+  io.save("{folder}/level", level, durable: false)
+  for call in Call.all {
+    trial = Trial.read(folder, call) else continue
+    (refused, accepted) = trial.threshold()
+    for limit in [refused / 2, refused, accepted] {
+      (peak, held) = measure(folder, call, limit)
+      report = "{shape} {count} {call}: took {peak} and held {held} of {limit}"
+      check(peak <= max(limit, least_measurable), "a call keeps to its limit: {report}")
+      if limit != accepted { continue }
+      check(limit <= 4 * max(max(peak, held), least_measurable), "it needs a quarter: {report}")
+      Console.print(report)
     }
   }
+}
 
-  check(faults == 0, "every call keeps to its limit, and needs a quarter of it")
+fn main() {
+  if skip_if_unable() { return }
+  match own_numbers()[..] {
+    [call, limit] => {
+      print_measurement(Trial.read(".", Call.all[call]) else panic("it was read before"), limit)
+    }
+    [shape] => io.with_temp_folder(folder => {
+      for count in counts { examine(Shape.all[shape], count, folder) }
+    })
+    else => {
+      reports = tasks.map(Shape.all, 4, shape => in_new_process([Int(shape)]))
+      Console.print(reports.join("").trim())
+    }
+  }
 }

@@ -33,9 +33,9 @@ pub fn allocated() -> Int {
 
 // Runs this script again with some numbers as its arguments, and returns what it prints. Memory
 // that was freed earlier would hide a call's own, so each measurement needs a new process.
-pub fn in_new_process(numbers: [Int]) -> Text {
+pub fn in_new_process(numbers: [Int], folder: Path = ".") -> Text {
   words = ["/proc/self/exe"] + numbers.map(number => "{number}")
-  exec.output(exec.any_command(words), exec.Start { error: :inherit })
+  exec.output(exec.any_command(words), exec.Start { error: :inherit, folder })
 }
 
 pub fn own_numbers() -> List<Int> {
