@@ -10,6 +10,7 @@ must terminate
 
 import ./engine/grid { Grid, bit }
 import ./engine/history { differences, stores_its_differences }
+import ./engine/memory
 import ./engine/position as positions
 import ./engine/session { Session }
 import ./engine/turn { Program }
@@ -22,14 +23,16 @@ pub type TextError = definition.TextError
 pub type Rules { definition: Definition }
   claim @definition.is_valid()
 
-pub const default_max_bytes = 2_000_000_000
+// The memory that Rules.parse and Game.new may each take, which is 2 GB.
+pub const default_max_bytes = memory.default_limit
 
-pub fn Rules.parse(text: Str, _max_bytes: Size = default_max_bytes) -> Rules fails TextError {
+// Reads a game. It fails at the line where it would need more than `max_bytes` of memory.
+pub fn Rules.parse(text: Str, max_bytes: Size = default_max_bytes) -> Rules fails TextError {
   claim never panics
   claim terminates
-  claim if fails TextError { line, .. } { 1 <= line <= text.lines().size }
+  claim if fails TextError { line, .. } { 1 <= line <= max(text.lines().size, 1) }
 
-  Rules { definition: Definition.parse(text) }
+  Rules { definition: Definition.parse(text, max_bytes) }
 }
 
 // One of :up, :down, :left, :right and :wait.

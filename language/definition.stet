@@ -1,6 +1,9 @@
 // Reads the text that defines a game, a line at a time.
+import ../engine/memory { Memory, Price, TooLarge, added, bit_set, default_limit, grown, list }
+import ./lines { Lines }
 import ./names {
-  Kind, Layer, Mistake, Names, can_share_cell, check_can_be_on, check_layers_differ, mistake,
+  Kind, Layer, Mistake, Names, can_share_cell, check_can_be_on, check_layers_differ, message_price,
+  mistake,
 }
 import ./rule { Cell, Rule, Term }
 
@@ -28,6 +31,8 @@ pub data Definition {
   // A block is a rule and those that are joined to it by "+". They're all late, or none is.
   blocks: List<List<Rule>> = [],
   goal: List<Condition> = [],
+  // The memory that was counted for all of this, which is enough for a copy.
+  bytes: Size = 0,
 }
 
 // Whether everything that it refers to is declared.
@@ -44,55 +49,86 @@ pub spec fn is_block(rules: [Rule], layers: [Layer]) -> Bool {
   rules.size > 0 and every rule in rules { rule.is_on(layers) }
 }
 
-pub fn Definition.parse(text: Str) -> Definition fails TextError {
-  claim if succeeds { result.is_valid() }
-  claim if fails TextError { line, .. } { 1 <= line <= text.lines().size }
-
-  var definition = Definition { names: Names.new(), symbols: Map() }
-  definition.symbols[empty_symbol] = []
-  for index, line in text.lines() {
-    (code, _) = line.cut_text("//")
-    definition.add_line(code) catch Mistake(found) {
-      fail TextError { line: index + 1, message: found.message }
-    }
-  }
-
-  definition
+pub fn too_large(line: Int, max_bytes: Size) -> TextError {
+  TextError { line, message: "the game would need more memory than the limit of {max_bytes} bytes" }
 }
 
-fn Definition.add_line(edit self, line: Str) {
+pub fn Definition.parse(text: Str, max_bytes: Size = default_limit) -> Definition fails TextError {
+  claim if succeeds { result.is_valid() }
+  claim if fails TextError { line, .. } { 1 <= line <= max(text.lines().size, 1) }
+
+  var memory = Memory.new(max_bytes), lines = Lines.new(text)
+  spec count = lines.count
+  {
+    memory.keep(grown(1, 56))
+    var definition = Definition { names: Names.new(), symbols: Map() }
+    definition.symbols[empty_symbol] = []
+    while lines.next() is some(line) {
+      decreases count - lines.number
+
+      (code, _) = line.cut_text("//")
+      definition.add_line(code, edit memory)
+      memory.give_back()
+    }
+
+    definition.bytes = memory.kept
+    definition
+  } catch failure {
+    line = max(lines.number, 1)
+    match take failure {
+      Mistake(found) => fail TextError { line, message: found.message }
+      TooLarge(_) => fail too_large(line, max_bytes)
+    }
+  }
+}
+
+// Returns what any statement may need while it's read: a list of its words, two sets of objects or
+// layers, and a message.
+fn reading_price(line: Str, names: Names) -> Price {
+  var count: Size = 0, longest: Size = 0
+  for word in line.words() { (count, longest) = (count + 1, max(longest, word.size)) }
+  if count == 0 { return 0 }
+  grown(count, 16) + 2 * bit_set(names.objects.size) + message_price(longest)
+}
+
+fn Definition.add_line(edit self, line: Str, edit memory: Memory) {
   proved require @is_valid()
   claim @is_valid()
 
+  memory.borrow(reading_price(line, @names))
   words = line.words().list()
   match words[..] {
     [] => {}
-    ["layer", ..] => @names.add_layer(words[1..])
-    ["group", name, "=", ..] => @names.add_group(name, words[3..])
+    ["layer", ..] => @names.add_layer(words[1..], edit memory)
+    ["group", name, "=", ..] => @names.add_group(name, words[3..], edit memory)
     ["group", ..] => fail mistake("write a group as: group Name = Member Member")
-    ["symbol", symbol, "=", ..] => @add_symbol(symbol, words[3..])
+    ["symbol", symbol, "=", ..] => @add_symbol(symbol, words[3..], edit memory)
     ["symbol", ..] => fail mistake("write a symbol as: symbol * = Object Object")
-    ["player", name] => @players.push(@names.kind(name))
+    ["player", name] => {
+      memory.keep(added(1, 56))
+      @players.push(@names.mention(name, edit memory))
+    }
     ["player", ..] => fail mistake("write the player as: player Name")
     ["goal", "all", name, "on", other] => {
       check_can_be_on(@names.kind(name), @names.kind(other))
-      @add_condition([name], [other], false)
+      @add_condition([name], [other], false, edit memory)
     }
-    ["goal", "some" | "no", name] => @add_condition([name], [], words[1] == "some")
+    ["goal", "some" | "no", name] => @add_condition([name], [], words[1] == "some", edit memory)
     ["goal", "some" | "no", name, "on", other] =>
-      @add_condition([name, other], [], words[1] == "some")
+      @add_condition([name, other], [], words[1] == "some", edit memory)
     ["goal", ..] => fail mistake("a goal is: all A on B, some A, some A on B, no A, or no A on B")
-    _ if line.has('[') => @add_rule(line)
+    _ if line.has('[') => @add_rule(line, edit memory)
     else => fail mistake("a line can't begin with {words[0]}, unless it's a rule with brackets")
   }
 }
 
-fn Definition.add_rule(edit self, line: Str) {
+fn Definition.add_rule(edit self, line: Str, edit memory: Memory) {
   proved require @is_valid()
   claim @is_valid()
 
   joined = line.trim().strip_prefix("+")
-  rule = Rule.parse(@names, joined else line)
+  rule = Rule.parse(@names, joined else line, edit memory)
+  memory.keep(added(1, 96) + added(Int(joined is none), 24))
   if joined is none {
     @blocks.push([rule])
     return
@@ -103,25 +139,35 @@ fn Definition.add_rule(edit self, line: Str) {
   block.push(rule)
 }
 
-fn Definition.add_condition(edit self, present: [Str], absent: [Str], is_wanted: Bool) {
+fn Definition.add_condition(
+  edit self,
+  present: [Str],
+  absent: [Str],
+  is_wanted: Bool,
+  edit memory: Memory,
+) {
   proved require @is_valid()
   claim @is_valid()
 
-  kinds = present.map(name => @names.kind(name))
-  check_layers_differ(kinds)
+  check_layers_differ(present.map(name => @names.kind(name)))
+  memory.keep(added(1, 56) + list(present.size, 64) + list(absent.size, 56))
   cell = Cell {
-    present: kinds.map(kind => Term { kind, intention: :unstated }),
-    absent: absent.map(name => @names.kind(name)),
+    present: present.map(name => Term {
+      kind: @names.mention(name, edit memory),
+      intention: :unstated,
+    }),
+    absent: absent.map(name => @names.mention(name, edit memory)),
   }
 
   @goal.push(Condition { cell, is_wanted })
 }
 
-fn Definition.add_symbol(edit self, word: Str, names: [Str]) {
+fn Definition.add_symbol(edit self, word: Str, names: [Str], edit memory: Memory) {
   proved require @is_valid()
   claim @is_valid()
 
-  [symbol] = word.char_list()[..] else fail mistake("a symbol is one character, and not {word}")
+  [symbol] = word.first_chars(2).char_list()[..]
+    else fail mistake("a symbol is one character, and not {word}")
   if symbol == unknown_symbol or @symbols.has(symbol) {
     fail mistake("the symbol {symbol} is already in use")
   }
@@ -129,6 +175,8 @@ fn Definition.add_symbol(edit self, word: Str, names: [Str]) {
   // One at the start of a level would be dropped, and its cell with it.
   if symbol == '\u{feff}' { fail mistake("a byte order mark can't be a symbol") }
 
+  memory.keep(added(1, 56) + grown(names.size, 8))
+  memory.borrow(2 * list(names.size, 8))
   kinds = names.map(name => @names.kind(name))
   check_layers_differ(kinds)
   var objects = List<Size>()

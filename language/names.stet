@@ -1,11 +1,23 @@
 // The objects of a game, the layers that they're on, and the groups that they belong to.
 import bitset { BitSet }
+import ../engine/memory { Memory, Price, added, bit_set, grown, list }
 
 // A mistake in one line of a game's text. The code that reads the whole text adds the line's
 // number.
 pub data Mistake { message: Text }
 
 pub fn mistake(take message: Text) -> Mistake { Mistake { message } }
+
+// Two long names would make a text grow twice, which is more than `message_price` allows for.
+fn mismatch(name: Str, other: Str, fault: Str) -> Mistake {
+  var message = ""
+  message.reserve(name.size + other.size + fault.size + 6)
+  for part in [name, " and ", other, " ", fault] { message.add(part) }
+  Mistake { message }
+}
+
+// The price of any message about a line.
+pub fn message_price(longest_word: Size) -> Price { grown(longest_word + 48, 1) }
 
 // Objects are numbered as they're declared, so a layer's objects are `first..end`.
 pub data Layer { first: Size, end: Size } where first < end
@@ -47,10 +59,13 @@ pub spec fn Kind.is_on(self, layers: [Layer]) -> Bool {
 
 pub fn Names.new() -> Names { Names {} }
 
-pub fn Names.add_layer(edit self, names: [Str]) {
+pub fn Names.add_layer(edit self, names: [Str], edit memory: Memory) {
   claim (old @layers).is_prefix_of(@layers) and (old @layer_of).is_prefix_of(@layer_of)
 
   if names.is_empty() { fail mistake("a layer needs at least one object") }
+
+  memory.keep(added(1, 16) + added(names.size, 16 + 24))
+  for name in names { memory.keep(list(name.size, 1) + declaration_price(name, 1)) }
 
   layer = Layer { first: @objects.size, end: @objects.size + names.size }
   @layers.push(layer)
@@ -61,7 +76,7 @@ pub fn Names.add_layer(edit self, names: [Str]) {
   }
 }
 
-pub fn Names.add_group(edit self, name: Str, members: [Str]) {
+pub fn Names.add_group(edit self, name: Str, members: [Str], edit memory: Memory) {
   layer = @kind(members.first() else fail mistake("a group needs at least one member")).layer
   var bits = BitSet.new()
   for member in members {
@@ -70,9 +85,7 @@ pub fn Names.add_group(edit self, name: Str, members: [Str]) {
     }
 
     kind = @kind(member)
-    if kind.layer != layer {
-      fail mistake("{members[0]} and {member} are on different layers")
-    }
+    if kind.layer != layer { fail mismatch(members[0], member, "are on different layers") }
 
     if @dense_groups.get(member) is some(more) {
       bits.add_all(more)
@@ -81,8 +94,16 @@ pub fn Names.add_group(edit self, name: Str, members: [Str]) {
     }
   }
 
-  objects = bits.list()
-  is_dense = bits.key().size < objects.size
+  count = bits.count()
+  is_dense = bits.key().size < count
+  memory.keep(declaration_price(name, count))
+  if is_dense {
+    memory.keep(added(1, 80) + list(name.size, 1) + bit_set(64 * bits.key().size))
+  }
+
+  memory.borrow(grown(count, 8))
+  var objects = bits.list()
+  objects.shrink_to_fit()
   @declare(Kind { name, layer, objects })
   if is_dense { @dense_groups[name] = bits }
 }
@@ -91,6 +112,15 @@ pub fn Names.kind(self, name: Str) -> read Kind {
   claim if succeeds { result.is_on(@layers) }
 
   @kinds.get(name) else fail mistake("{name} isn't an object or a group that's declared above")
+}
+
+// Returns a copy of what a name stands for, to keep in a statement.
+pub fn Names.mention(self, name: Str, edit memory: Memory) -> Kind {
+  claim if succeeds { result.is_on(@layers) }
+
+  kind = @kind(name)
+  memory.keep(list(name.size, 1) + list(kind.objects.size, 8))
+  kind
 }
 
 // Returns the object that a name stands for, where one has to be put on the board.
@@ -120,7 +150,7 @@ pub fn check_layers_differ(kinds: [read Kind]) {
   for index, kind in kinds {
     if layers.add(kind.layer) { continue }
     if kinds[..index].first_where(earlier => earlier.layer == kind.layer) is some(other) {
-      fail mistake("{other.name} and {kind.name} are on one layer, so they can't share a cell")
+      fail mismatch(other.name, kind.name, "are on one layer, so they can't share a cell")
     }
   }
 }
@@ -132,6 +162,11 @@ pub fn check_can_be_on(kind: Kind, other: Kind) {
 
   others = BitSet.of(other.objects)
   if not kind.objects.any(object => others.has(object)) { check_layers_differ([kind, other]) }
+}
+
+// The name is both the Kind's and its key.
+fn declaration_price(name: Str, object_count: Size) -> Price {
+  added(1, 112) + 2 * list(name.size, 1) + list(object_count, 8)
 }
 
 fn Names.declare(edit self, take kind: Kind) {

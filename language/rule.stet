@@ -1,5 +1,6 @@
 // Reads one rule, such as `[ > Player | Crate ] -> [ > Player | > Crate ]`.
 import ../engine/grid { Direction }
+import ../engine/memory { Memory, Price, added, grown, list }
 import ./names { Kind, Layer, Names, check_layers_differ, mistake }
 
 pub type Quarters = Int where 0 <= it < 4
@@ -53,22 +54,40 @@ pub fn Cell.terms_by_layer(self) -> Map<Size, read Term> {
   terms
 }
 
-pub fn Rule.parse(names: Names, line: Str) -> Rule {
+// The price of `terms_by_layer` for any one of some cells.
+pub fn terms_price(cells: [Cell]) -> Price {
+  var most: Size = 0
+  for cell in cells { most = max(most, cell.present.size) }
+  grown(most, 48)
+}
+
+pub fn Rule.parse(names: Names, line: Str, edit memory: Memory) -> Rule {
   claim if succeeds { result.is_on(names.layers) }
 
   (left, right) = line.cut_text("->")
   after = (right else fail mistake("a rule needs -> between its two sides")).trim()
   bracket = left.find_or_end('[')
+  prefix_count = left[..bracket].words().count()
+  memory.borrow(grown(prefix_count, 16) + grown(prefix_count, 2))
+  memory.keep(grown(Direction.all.size, 1))
   prefixes = left[..bracket].words().list()
   is_late = prefixes.first() == "late"
   rule = Rule {
     is_late,
     directions: parse_directions(prefixes[Int(is_late)..]),
-    before: parse_side(names, left[bracket..], is_late),
-    action: if after == "cancel" { :cancel } else { :rewrite(parse_side(names, after, is_late)) },
+    before: parse_side(names, left[bracket..], is_late, edit memory),
+    action: if after == "cancel" {
+      :cancel
+    } else {
+      :rewrite(parse_side(names, after, is_late, edit memory))
+    },
   }
 
-  if rule.action is :rewrite(cells) { check_rewrite(rule.before, cells) }
+  if rule.action is :rewrite(cells) {
+    memory.borrow(terms_price(rule.before))
+    check_rewrite(rule.before, cells)
+  }
+
   rule
 }
 
@@ -86,12 +105,15 @@ fn parse_directions(words: [Str]) -> List<Direction> {
   Direction.all.filter(direction => words.is_empty() or chosen.has(direction))
 }
 
-fn parse_side(names: Names, text: Str, is_late: Bool) -> List<Cell> {
+fn parse_side(names: Names, text: Str, is_late: Bool, edit memory: Memory) -> List<Cell> {
   claim if succeeds { result.size > 0 and are_on(result, names.layers) }
 
   inside = between_brackets(text)
     else fail mistake("write each side of a rule in one pair of brackets, as: [ Name | Name ]")
-  cells = inside.split('|').list().map(cell => parse_cell(names, cell))
+  count = inside.split('|').count()
+  memory.borrow(grown(count, 16))
+  memory.keep(list(count, 48))
+  cells = inside.split('|').list().map(cell => parse_cell(names, cell, edit memory))
   if is_late and cells.any(cell => cell.present.any(term => term.intention != :unstated)) {
     fail mistake("a late rule runs after movement, so it can't name an intention")
   }
@@ -104,18 +126,21 @@ fn between_brackets(text: Str) -> Str? {
   if inside.has('[') or inside.has(']') { none } else { inside }
 }
 
-fn parse_cell(names: Names, text: Str) -> Cell {
+fn parse_cell(names: Names, text: Str, edit memory: Memory) -> Cell {
   claim if succeeds { result.is_on(names.layers) }
 
   var cell = Cell {}, words = text.words()
   while words.next() is some(word) {
+    memory.keep(added(1, 64))
+    memory.borrow(8)
     intention = intention_named(word)
     if word != "no" and intention == :unstated {
-      cell.present.push(Term { kind: names.kind(word), intention })
+      cell.present.push(Term { kind: names.mention(word, edit memory), intention })
       continue
     }
 
-    kind = names.kind(words.next() else fail mistake("{word} needs a name after it"))
+    kind =
+      names.mention(words.next() else fail mistake("{word} needs a name after it"), edit memory)
     if word == "no" { cell.absent.push(kind) } else { cell.present.push(Term { kind, intention }) }
   }
 

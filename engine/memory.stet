@@ -1,0 +1,75 @@
+// Counts the memory that a call takes, so that it can stop before it passes its limit. Code pays
+// for what it's about to allocate. The prices are those of a 64-bit machine, and are used on all.
+//
+// test/limits.stet measures that they're never too low, nor over four times too high. So pay for
+// things in the order that they're made, and give a new kind of allocation a shape there.
+
+pub const default_limit = 2_000_000_000
+
+pub data TooLarge {}
+
+// The limit can't be read from here, so it can only decide whether a call goes on.
+pub type Memory {
+  limit: Size,
+  // What will outlast the call.
+  pub readonly kept: Size = 0,
+  // What's only needed for one line, or for compiling one rule in one direction.
+  borrowed: Size = 0,
+}
+  claim @kept + @borrowed <= @limit
+
+pub fn Memory.new(limit: Size) -> Memory { Memory { limit } }
+
+pub fn Memory.keep(edit self, bytes: i128) fails TooLarge {
+  proved require bytes >= 0
+
+  @check(bytes)
+  @kept += Int(bytes)
+}
+
+pub fn Memory.borrow(edit self, bytes: i128) fails TooLarge {
+  proved require bytes >= 0
+
+  @check(bytes)
+  @borrowed += Int(bytes)
+}
+
+// Says that all that was borrowed has been freed.
+pub fn Memory.give_back(edit self) { @borrowed = 0 }
+
+fn Memory.check(self, bytes: i128) fails TooLarge {
+  claim fails == (@kept + @borrowed + bytes > @limit)
+
+  if bytes > @limit - @kept - @borrowed { fail TooLarge {} }
+}
+
+// The bytes that one item takes in its list or Map, apart from any that it points to.
+pub type ItemSize = Int where 0 < it <= 256
+
+pub type Price = i128 where 0 <= it <= 1 << 80
+
+// The price of a list or a text that's made at its full size. The allocator rounds a block up.
+pub fn list(count: Int, item: ItemSize) -> Price {
+  proved require count >= 0
+
+  bytes = i128(count) * item
+  if count == 0 { 0 } else { bytes + min(bytes / 4, 128 << 10) + 32 }
+}
+
+// The price of more items in a list or a Map. A full one doubles its room, and holds the old block
+// until its items have moved.
+pub fn added(count: Int, item: ItemSize) -> Price {
+  proved require count >= 0
+
+  3 * i128(count) * item
+}
+
+// The price of a list or a Map that grows from nothing. Its first block has room for a few items.
+pub fn grown(count: Int, item: ItemSize) -> Price {
+  proved require count >= 0
+
+  if count == 0 { 0 } else { 3 * i128(count) * item + 64 }
+}
+
+// The price of a BitSet of numbers that are less than `end`.
+pub fn bit_set(end: Size) -> Price { grown(end.ceil_div(64), 8) }
