@@ -106,7 +106,10 @@ fn Block.repeat(
     // back to one of them.
     if rounds >= first_landmark {
       if space.is_at(landmark) { return :endless }
-      if rounds.is_power_of_two() { landmark = space.landmark() }
+      if rounds.is_power_of_two() {
+        landmark = []  // There's only room for one.
+        landmark = space.landmark()
+      }
     }
 
     match @round(edit space, edit chosen, edit footprint) {

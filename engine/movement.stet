@@ -19,6 +19,7 @@ pub type Movement {
   taken_plane: Words,
   lanes: List<Lane>,
   live_bits: u64,
+  plane_size: Words,
 }
 
 spec fn Lane.suits(self, shape: Shape) -> Bool {
@@ -31,6 +32,8 @@ spec fn Lane.suits(self, shape: Shape) -> Bool {
 pub spec fn Movement.suits(self, shape: Shape) -> Bool {
   (every plane in @object_planes { shape.has_object_plane(plane) })
     and shape.has_intention_plane(@taken_plane)
+    and @plane_size == shape.plane_size
+    and @lanes.size <= 4
     and every lane in @lanes { lane.suits(shape) }
 }
 
@@ -52,7 +55,13 @@ pub fn Movement.compile(grid: Grid, layout: Layout, index: Int) -> Movement {
     })
   }
 
-  Movement { object_planes, taken_plane: layout.taken_plane(index), lanes, live_bits }
+  Movement {
+    object_planes,
+    taken_plane: layout.taken_plane(index),
+    lanes,
+    live_bits,
+    plane_size: layout.plane_size,
+  }
 }
 
 pub fn Movement.run(self, edit space: Workspace, edit footprint: Footprint) {
@@ -83,9 +92,10 @@ pub fn Movement.run(self, edit space: Workspace, edit footprint: Footprint) {
 // only looks next to where something has moved, so a long line doesn't cost a pass for each of its
 // cells.
 fn Movement.follow(self, edit space: Workspace, take vacated: List<Words>) {
-  proved require @suits(space.shape)
+  proved require @suits(space.shape) and vacated.size <= 4 * @plane_size
 
   while vacated.pop() is some(target) {
+    invariant vacated.size <= 4 * @plane_size
     decreases (space.intention_total(), vacated.size)
 
     spec total = space.intention_total()
@@ -101,6 +111,12 @@ fn Movement.follow(self, edit space: Workspace, take vacated: List<Words>) {
         (moved, _) = @move_unblocked(edit space, lane, word)
         if moved != 0 { vacated.push(word) }
       }
+    }
+
+    // Lines that wind through a word list it again and again. Each word once will do as well.
+    if vacated.size > 4 * @plane_size {
+      vacated.clear()
+      for word in 0..@plane_size { vacated.push(word) }
     }
   }
 }

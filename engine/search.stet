@@ -271,6 +271,7 @@ pub fn Search.compile(placement: Placement, cells: [Cell], clauses: [List<Fact>]
 
   ahead = placement.size - 1 - placement.anchor
   var fits = placement.grid.cells_with_room(placement.direction, placement.anchor, ahead)
+  fits.reserve_exact(row_size - 1)
   fits.grow_by(row_size - 1, 0)
   Search {
     fits,

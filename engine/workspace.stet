@@ -16,7 +16,7 @@ pub type Workspace {
   pub readonly shape: ProofOnly<Shape>,
   object_words: Size,
   // The index of each word that this turn has changed, once, even if it was then changed back.
-  pub readonly touched: List<Int> = [],
+  pub readonly touched: List<Int>,
   // A bit for each plane that has such a word.
   pub readonly changed: u64 = 0,
   // For each word, which bit that is, plus `touched_mark` if it's been touched.
@@ -77,7 +77,9 @@ pub fn Workspace.new(layout: Layout, board: [u64]) -> Workspace {
   plane_count = layout.object_count + 5 * layout.layers.size
   var words = List.filled(plane_count * layout.plane_size + 2 * margin, u64(0))
   words[margin..margin + board.size].copy_from(board)
-  var marks = List<u8>()
+  var marks = List<u8>(), touched = List<Int>()
+  marks.reserve_exact(plane_count * layout.plane_size)
+  touched.reserve_exact(plane_count * layout.plane_size)
   for plane in 0..plane_count { marks.grow_by(layout.plane_size, u8(plane % 64)) }
 
   Workspace {
@@ -86,6 +88,7 @@ pub fn Workspace.new(layout: Layout, board: [u64]) -> Workspace {
     start: proof_only(board),
     shape: proof_only(layout.shape()),
     object_words: board.size,
+    touched,
     marks,
   }
 }

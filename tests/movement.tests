@@ -106,3 +106,10 @@ test "lines that fill a large board move in good time, however they wind" {
     expect ((crates[cell / 64] >> (cell % 64)) & 1 == 0) == is_tail
   }
 }
+
+test "two lines that zigzag down side by side both move, however often a word is left" {
+  pairs = each(1, 8, 100, 1000)
+  var game = Game.new(Rules.parse(belts), ">vv<\nv<>v\n".repeat(pairs) + "....")
+  expect game.step(:wait) == :changed
+  expect game.draw() == "?vv?\nv<>v\n" + ">vv<\nv<>v\n".repeat(pairs - 1) + "C..C"
+}
