@@ -10,11 +10,11 @@ must terminate
 
 import ./engine/grid { Grid, bit }
 import ./engine/history { differences, stores_its_differences }
-import ./engine/memory
+import ./engine/memory { Memory, TooLarge, default_limit }
 import ./engine/position as positions
-import ./engine/session { Session }
+import ./engine/session { Session, session_price }
 import ./engine/turn { Program }
-import ./language/definition { Definition }
+import ./language/definition { Definition, too_large }
 import ./language/level { Level }
 
 pub type TextError = definition.TextError
@@ -24,7 +24,7 @@ pub type Rules { definition: Definition }
   claim @definition.is_valid()
 
 // The memory that Rules.parse and Game.new may each take, which is 2 GB.
-pub const default_max_bytes = memory.default_limit
+pub const default_max_bytes = default_limit
 
 // Reads a game. It fails at the line where it would need more than `max_bytes` of memory.
 pub fn Rules.parse(text: Str, max_bytes: Size = default_max_bytes) -> Rules fails TextError {
@@ -54,20 +54,27 @@ pub type Game { session: Session, definition: Definition, grid: Grid }
   claim @is_legal(@position())
 
 // Starts a level, which is drawn with the rules' symbols, a row on each line. In one turn, each
-// rule may change the board in up to `max_rounds` rounds.
+// rule may change the board in up to `max_rounds` rounds. It fails at the last row if the game and
+// the room for its turns would need more than `max_bytes` of memory.
 pub fn Game.new(
   rules: Rules,
   drawing: Str,
   max_rounds: Size = default_max_rounds,
-  _max_bytes: Size = default_max_bytes,
+  max_bytes: Size = default_max_bytes,
 ) -> Game fails TextError {
   claim never panics
   claim if fails TextError { line, .. } { 1 <= line <= max(drawing.lines().size, 1) }
   claim if succeeds { result.undo_depth() == 0 }
 
-  Level { grid, words } = Level.parse(rules.definition, drawing)
-  program = Program.compile(rules.definition, grid, max_rounds)
-  Game { session: Session.new(program, words), definition: rules.definition, grid }
+  var memory = Memory.new(max_bytes)
+  {
+    Level { grid, words } = Level.parse(rules.definition, drawing, edit memory)
+    program = Program.compile(rules.definition, grid, max_rounds, edit memory)
+    memory.keep(session_price(program) + rules.definition.bytes)
+    Game { session: Session.new(program, words), definition: rules.definition, grid }
+  } catch TooLarge(_) {
+    fail too_large(level.last_row(rules.definition, drawing), max_bytes)
+  }
 }
 
 // Plays one turn.

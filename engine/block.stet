@@ -4,6 +4,7 @@ import ../language/rule { Rule }
 import ./footprint { Footprint }
 import ./grid { Grid }
 import ./layout { Layout, Shape }
+import ./memory { Memory }
 import ./pattern { Chosen, Pass, Pattern, expand }
 import ./search { Search, are_watched }
 import ./workspace { Workspace }
@@ -20,12 +21,14 @@ pub spec fn Block.suits(self, shape: Shape) -> Bool {
   every pattern in @patterns { pattern.suits(shape) }
 }
 
-pub fn Block.compile(grid: Grid, layout: Layout, rules: [Rule]) -> Block {
+pub fn Block.compile(grid: Grid, layout: Layout, rules: [Rule], edit memory: Memory) -> Block {
   proved require layout.has_grid(grid) and every rule in rules { rule.is_on(layout.layers) }
-  claim result.suits(layout.shape())
+  claim if succeeds { result.suits(layout.shape()) }
 
   var block = Block { patterns: [] }
-  for rule in rules { block.patterns.append(expand(grid, layout, rule)) }
+  for rule in rules {
+    block.patterns.append(expand(grid, layout, rule, edit memory))
+  }
 
   block
 }
@@ -34,12 +37,15 @@ pub fn Block.watch(
   edit self,
   players: BitSet,
   edit watched: List<Search>,
+  edit memory: Memory,
   shape: ProofOnly<Shape>,
 ) {
   proved require @suits(shape) and are_watched(watched, shape)
   claim @suits(shape) and are_watched(watched, shape)
 
-  for at in 0..@patterns.size { @patterns[at].watch(players, edit watched, shape) }
+  for at in 0..@patterns.size {
+    @patterns[at].watch(players, edit watched, edit memory, shape)
+  }
 }
 
 // A round runs each pattern once. Up to `max_rounds` of them may change something.

@@ -3,10 +3,18 @@ import ../language/definition { Definition }
 import ../language/level { Level }
 import ../tests/samples { any_puzzle, any_world, keep_one_player, puzzle_text, world_text }
 import ./block { Stop }
+import ./memory { Memory, default_limit }
 import ./pattern { Chosen }
 import ./turn { Input, Program }
 
 data Played { stop: Stop?, flips: List<u64>, reads: List<u64> }
+
+fn compile(definition: Definition, drawing: Str) -> (Level, Program) {
+  var memory = Memory.new(default_limit)
+  level = Level.parse(definition, drawing, edit memory)
+  program = Program.compile(definition, level.grid, 24, edit memory)
+  (level, program)
+}
 
 fn play(program: Program, board: [u64], input: Input) -> Played {
   var space = Workspace.new(program.layout, board), footprint = Footprint.new(program.layout)
@@ -48,8 +56,7 @@ test "a turn goes the same way whatever is outside its footprint" {
     var world = any_world(edit rng)
     if rng.chance(0.5) { keep_one_player(edit rng, puzzle, edit world) }
     definition = Definition.parse(puzzle_text(puzzle))
-    level = Level.parse(definition, world_text(world))
-    program = Program.compile(definition, level.grid, 24)
+    (level, program) = compile(definition, world_text(world))
     input = Input.all[rng.below(5)]
     first = play(program, level.words, input)
 
@@ -77,7 +84,6 @@ test "a push depends on the line of crates and the cell after it" {
     [ > Player | Crate ] -> [ > Player | > Crate ]
     [ > Crate | Crate ] -> [ > Crate | > Crate ]
     """)
-  level = Level.parse(definition, "CPCC.CC")
-  expect play(Program.compile(definition, level.grid, 24), level.words, :right).reads
-    == [0, 0b11100]
+  (level, program) = compile(definition, "CPCC.CC")
+  expect play(program, level.words, :right).reads == [0, 0b11100]
 }

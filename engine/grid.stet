@@ -22,8 +22,9 @@ pub fn Direction.turned(self, quarters_clockwise: Size) -> Direction {
   direction
 }
 
-// The most words that a level's planes may take between them, which is 32 GB.
-pub const max_level_words = 1 << 32
+// The most words that a level's planes may take between them. It's more than any machine has, and
+// only keeps the sums in range.
+pub const max_level_words = 1 << 49
 
 pub type Words = Int where 0 <= it <= max_level_words
 pub type Cells = Int where 0 <= it <= 64 * max_level_words

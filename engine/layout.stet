@@ -3,6 +3,7 @@ import bitset { BitSet }
 import ../language/definition { Definition }
 import ../language/names { Layer, Names, partition }
 import ./grid { Cells, Direction, Grid, Offset, Words, bit, max_level_words }
+import ./memory { Price, bit_set, list }
 
 pub type Layout {
   pub readonly cell_count: Cells,
@@ -49,6 +50,10 @@ pub spec fn Shape.reaches(self, offset: Offset) -> Bool { -@plane_size <= offset
 
 pub fn plane_count(names: Names) -> Int { names.objects.size + 5 * names.layers.size }
 
+pub fn layout_price(names: Names) -> Price {
+  list(names.layers.size, 16) + list(names.objects.size, 16) + bit_set(names.objects.size)
+}
+
 pub fn Layout.new(definition: Definition, grid: Grid) -> Layout {
   proved require definition.is_valid()
     and plane_count(definition.names) * grid.plane_size() <= max_level_words
@@ -78,6 +83,13 @@ pub spec fn Layout.is_for(self, definition: Definition, grid: Grid) -> Bool {
 
 pub spec fn Layout.has_grid(self, grid: Grid) -> Bool {
   @cell_count == grid.cell_count() and @plane_size == grid.plane_size()
+}
+
+// Returns the number of words in all the planes.
+pub fn Layout.size(self) -> Words {
+  claim result == @shape().size
+
+  (@object_count + 5 * @layers.size) * @plane_size
 }
 
 pub spec fn Layout.board_size(self) -> Int { @object_count * @plane_size }

@@ -48,12 +48,13 @@ pub type ItemSize = Int where 0 < it <= 256
 
 pub type Price = i128 where 0 <= it <= 1 << 80
 
-// The price of a list or a text that's made at its full size. The allocator rounds a block up.
+// The price of a list or a text that's made at its full size. The allocator rounds a block of up
+// to 32 MB up by as much as a quarter, and a larger one hardly at all.
 pub fn list(count: Int, item: ItemSize) -> Price {
   proved require count >= 0
 
   bytes = i128(count) * item
-  if count == 0 { 0 } else { bytes + min(bytes / 4, 128 << 10) + 32 }
+  if count == 0 { 0 } else { bytes + min(bytes * 9 / 32, 9 << 20) + 16 }
 }
 
 // The price of more items in a list or a Map. A full one doubles its room, and holds the old block

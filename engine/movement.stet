@@ -2,6 +2,7 @@
 import ./footprint { Footprint }
 import ./grid { Direction, Grid, Offset, Words, is_between, join, lands_in, part_lands_in }
 import ./layout { Layout, Shape, live_bit }
+import ./memory { Memory, Price, grown, list }
 import ./workspace { Workspace }
 
 // The objects of one layer that intend to go one way.
@@ -37,11 +38,12 @@ pub spec fn Movement.suits(self, shape: Shape) -> Bool {
     and every lane in @lanes { lane.suits(shape) }
 }
 
-pub fn Movement.compile(grid: Grid, layout: Layout, index: Int) -> Movement {
+pub fn Movement.compile(grid: Grid, layout: Layout, index: Int, edit memory: Memory) -> Movement {
   proved require layout.has_grid(grid) and 0 <= index < layout.layers.size
-  claim result.suits(layout.shape())
+  claim if succeeds { result.suits(layout.shape()) }
 
   layer = layout.layers[index]
+  memory.keep(grown(layer.end - layer.first, 8) + list(4, 56) + 4 * list(layout.plane_size, 8))
   var object_planes = List<Words>(), lanes = List<Lane>(), live_bits: u64 = 0
   for object in layer.first..layer.end { object_planes.push(layout.object_plane(object)) }
 
@@ -62,6 +64,11 @@ pub fn Movement.compile(grid: Grid, layout: Layout, index: Int) -> Movement {
     live_bits,
     plane_size: layout.plane_size,
   }
+}
+
+// The price of the list of words that `run` goes back to.
+pub fn vacated_price(layout: Layout) -> Price {
+  if layout.layers.is_empty() { 0 } else { grown(4 * layout.plane_size + 8, 8) }
 }
 
 pub fn Movement.run(self, edit space: Workspace, edit footprint: Footprint) {

@@ -1,9 +1,10 @@
 // One rule in one direction: a search, and the bits to write at each match.
 import bitset { BitSet }
-import ../language/rule { Cell, Rule, Term, are_on }
+import ../language/rule { Cell, Rule, Term, are_on, terms_price }
 import ./footprint { Footprint }
 import ./grid { Cells, Direction, Grid, Offset, is_between, part_lands_in, window }
 import ./layout { Layout, Shape }
+import ./memory { Memory, Price, added, grown, list }
 import ./search { Fact, Placement, Search, are_watched, is_on_board }
 import ./workspace { Workspace }
 
@@ -50,6 +51,10 @@ spec fn Anchors.suit(self, shape: Shape) -> Bool {
 
 pub spec fn Chosen.suits(self, shape: Shape) -> Bool { @anchors.suit(shape) }
 
+pub fn chosen_price(layout: Layout) -> Price {
+  list(2 * layout.plane_size + 1, 8) + grown(layout.plane_size, 8)
+}
+
 pub fn Chosen.new(layout: Layout) -> Chosen {
   claim result.suits(layout.shape())
 
@@ -60,29 +65,38 @@ pub fn Chosen.new(layout: Layout) -> Chosen {
 pub type Pass = no_match | rewrote | canceled
 
 // Returns a rule's patterns, in the order that they run.
-pub fn expand(grid: Grid, layout: Layout, rule: Rule) -> List<Pattern> {
+pub fn expand(grid: Grid, layout: Layout, rule: Rule, edit memory: Memory) -> List<Pattern> {
   proved require layout.has_grid(grid) and rule.is_on(layout.layers)
-  claim every pattern in result { pattern.suits(layout.shape()) }
+  claim if succeeds {
+    every pattern in result { pattern.suits(layout.shape()) }
+  }
 
   var patterns = List<Pattern>()
   for direction in rule.directions {
     if rule.before.size > grid.extent(direction) { continue }
-    pattern =
-      Pattern.compile(Placement.new(grid, layout, direction, rule.before), rule) else continue
+
+    // A pattern that's dropped leaves nothing to pay for.
+    var trial = memory
+    trial.borrow(grown(patterns.size, 192))
+    placement = Placement.new(grid, layout, direction, rule.before)
+    pattern = Pattern.compile(placement, rule, edit trial) else continue
 
     // A rule about one cell is often the same in every direction, and once is then enough.
-    is_repeat = pattern.size == 1 and patterns.last() == pattern
-    if not is_repeat { patterns.push(pattern) }
+    if pattern.size == 1 and patterns.last() == pattern { continue }
+    trial.keep(added(1, 192))
+    patterns.push(pattern)
+    memory = trial
+    memory.give_back()
   }
 
   patterns
 }
 
 // Returns none if a match would change nothing.
-fn Pattern.compile(placement: Placement, rule: Rule) -> Pattern? {
+fn Pattern.compile(placement: Placement, rule: Rule, edit memory: Memory) -> Pattern? {
   spec shape = placement.layout.shape()
   proved require rule.is_on(placement.layout.layers) and rule.before.size == placement.size
-  claim if result is some(pattern) { pattern.suits(shape) }
+  claim if succeeds and result is some(pattern) { pattern.suits(shape) }
 
   proof is_on_board(placement)
   after = match rule.action {
@@ -90,21 +104,27 @@ fn Pattern.compile(placement: Placement, rule: Rule) -> Pattern? {
     :cancel => rule.before
   }
 
-  var clauses = placement.clauses(rule.before), writes = List<Fact>(), given = List<Int>()
+  memory.borrow(terms_price(rule.before) + terms_price(after))
+  var clauses = placement.clauses(rule.before, edit memory)
+  var writes = List<Fact>()
+  var given = List<Int>()
   for index, cell in after {
     invariant placement.has(writes, shape.size)
     invariant every distance in given { placement.lowest() <= distance <= placement.highest() }
 
-    writes.append(cell_writes(placement, index, rule.before[index], cell, rule.is_late))
-    if placement.named_intentions([cell]) != 0 { given.push(placement.distance(index)) }
+    add_writes(placement, index, rule.before[index], cell, rule.is_late, edit writes, edit memory)
+    if placement.named_intentions([cell]) == 0 { continue }
+    memory.borrow(added(1, 8))
+    given.push(placement.distance(index))
   }
 
   // A match only counts if it changes a bit. That takes a clause, unless every match does.
   cancels = rule.action is :cancel
-  required = Set.of(clauses.filter_map(clause => if clause.size == 1 { clause[0] } else { none }))
+  required = required_facts(clauses, edit memory)
   writes.retain(write => not cancels and not required.has(write))
   if writes.is_empty() and not cancels { return none }
   if not cancels and not writes.any(write => required.has(write.opposite())) {
+    memory.borrow(added(1, 24) + list(writes.size, 32))
     clauses.push(writes.map(write => write.opposite()))
   }
 
@@ -118,7 +138,7 @@ fn Pattern.compile(placement: Placement, rule: Rule) -> Pattern? {
   }
 
   Pattern {
-    search: Search.compile(placement, rule.before, clauses),
+    search: Search.compile(placement, rule.before, clauses, edit memory),
     cancels,
     writes,
     size: after.size,
@@ -130,26 +150,42 @@ fn Pattern.compile(placement: Placement, rule: Rule) -> Pattern? {
   }
 }
 
-// Returns what to write to one cell. Placing an object clears whatever else could be on its layer,
+// Returns the facts that have a clause to themselves.
+fn required_facts(clauses: [List<Fact>], edit memory: Memory) -> Set<Fact> {
+  var required = Set<Fact>()
+  for clause in clauses {
+    if clause.size != 1 or required.has(clause[0]) { continue }
+    memory.borrow(added(1, 64))
+    required.add(clause[0])
+  }
+
+  required
+}
+
+// Adds what to write to one cell. Placing an object clears whatever else could be on its layer,
 // which is what keeps two objects from sharing it.
-fn cell_writes(
+fn add_writes(
   placement: Placement,
   index: Int,
   before: Cell,
   after: Cell,
   is_late: Bool,
-) -> List<Fact> {
+  edit writes: List<Fact>,
+  edit memory: Memory,
+) {
   proved require 0 <= index < placement.size and are_on([before, after], placement.layout.layers)
-  claim placement.has(result, placement.layout.shape().size)
+  proved require placement.has(writes, placement.layout.shape().size)
+  claim placement.has(writes, placement.layout.shape().size)
 
   (left, right) = (before.terms_by_layer(), after.terms_by_layer())
-  var named = (left.keys() + right.keys()).sorted(), writes = List<Fact>()
+  var named = (left.keys() + right.keys()).sorted()
   named.dedup()
   for layer_index in named {
     (was, now) = (left.get(layer_index), right.get(layer_index))
     if now?.kind != was?.kind {
       placed = now?.kind.objects[0]
       if was is some(term) {
+        memory.keep(added(term.kind.objects.size + Int(placed is not none), 32))
         for object in term.kind.objects {
           if object != placed { writes.push(placement.object_fact(index, object, false)) }
         }
@@ -157,6 +193,7 @@ fn cell_writes(
         if placed is some(object) { writes.push(placement.object_fact(index, object, true)) }
       } else {
         layer = placement.layout.layers[layer_index]
+        memory.keep(added(layer.end - layer.first, 32))
         for object in layer.first..layer.end {
           writes.push(placement.object_fact(index, object, object == placed))
         }
@@ -165,11 +202,10 @@ fn cell_writes(
 
     if not is_late and not keeps_intention(was, now) {
       heading = if now is some(term) { placement.heading(term.intention) } else { none }
+      memory.keep(added(Direction.all.size, 32))
       writes.append(placement.intention_facts(index, layer_index, heading))
     }
   }
-
-  writes
 }
 
 // An intention is left alone if both sides have an object and say the same about it.
@@ -181,12 +217,13 @@ pub fn Pattern.watch(
   edit self,
   players: BitSet,
   edit watched: List<Search>,
+  edit memory: Memory,
   shape: ProofOnly<Shape>,
 ) {
   proved require @suits(shape) and are_watched(watched, shape)
   claim @suits(shape) and are_watched(watched, shape)
 
-  @search.watch(players, edit watched, shape)
+  @search.watch(players, edit watched, edit memory, shape)
 }
 
 // Finds the matches on the board as it is, and then rewrites them all at once.

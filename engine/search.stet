@@ -12,6 +12,7 @@ import ./grid {
   Cells, Direction, Grid, Offset, Row, Words, is_between, occupied_words, row_size, windows,
 }
 import ./layout { Layout, Shape, live_bit }
+import ./memory { Memory, Price, added, list }
 import ./workspace { Workspace }
 
 // Says that a bit is set or clear. The offset is for a match that's anchored at cell 0.
@@ -168,10 +169,10 @@ pub fn Placement.intention_facts(self, cell: Int, layer: Int, heading: Direction
 pub fn Fact.opposite(self) -> Fact { Fact { ..self, is_set: not @is_set } }
 
 // Returns what has to hold for the cells to match, with the likeliest to fail first.
-pub fn Placement.clauses(self, cells: [Cell]) -> List<List<Fact>> {
+pub fn Placement.clauses(self, cells: [Cell], edit memory: Memory) -> List<List<Fact>> {
   spec end = @end_for(cells)
   proved require cells.size == @size and are_on(cells, @layout.layers)
-  claim @has_all(result, end)
+  claim if succeeds { @has_all(result, end) }
 
   var movers = List<List<Fact>>(), players = List<List<Fact>>(), objects = List<List<Fact>>()
   var absences = List<Fact>()
@@ -180,6 +181,7 @@ pub fn Placement.clauses(self, cells: [Cell]) -> List<List<Fact>> {
     invariant @has(absences, end)
 
     for term in cell.present {
+      memory.borrow(clause_price(term.kind.objects.size) + intention_price(term.intention))
       clause = @kind_facts(index, term.kind, true)
       goes_first = index == @anchor and is_player(@layout, term.kind)
       if goes_first { players.push(clause) } else { objects.push(clause) }
@@ -192,7 +194,10 @@ pub fn Placement.clauses(self, cells: [Cell]) -> List<List<Fact>> {
       }
     }
 
-    for kind in cell.absent { absences.append(@kind_facts(index, kind, false)) }
+    for kind in cell.absent {
+      memory.borrow(absence_price(kind.objects.size))
+      absences.append(@kind_facts(index, kind, false))
+    }
   }
 
   var clauses = movers
@@ -204,11 +209,27 @@ pub fn Placement.clauses(self, cells: [Cell]) -> List<List<Fact>> {
   clauses
 }
 
+// A clause is in its own list, and then in that of all the clauses.
+fn clause_price(facts: Size) -> Price { list(facts, 32) + added(2, 24) }
+
+// Each absent fact is in a list of them, and then has a clause to itself.
+fn absence_price(facts: Size) -> Price { added(facts, 32 + 24) + facts * list(1, 32) }
+
+fn intention_price(intention: Intention) -> Price {
+  match intention {
+    :unstated => 0
+    :still => absence_price(Direction.all.size)
+    :moving => list(Direction.all.size, 32) + added(1, 24)
+    :toward(_) | :relative(_) => added(1, 32 + 24)
+  }
+}
+
 fn Placement.kind_facts(self, cell: Int, kind: Kind, is_set: Bool) -> List<Fact> {
   proved require 0 <= cell < @size and kind.is_on(@layout.layers)
   claim @has(result, @layout.shape().board_size)
 
   var facts = List<Fact>()
+  facts.reserve_exact(kind.objects.size)
   for object in kind.objects { facts.push(@object_fact(cell, object, is_set)) }
 
   facts
@@ -235,16 +256,20 @@ fn has_mover(cell: Cell) -> Bool {
 }
 
 // `clauses` are those of the cells, and any others that a match has to meet. None may be empty.
-pub fn Search.compile(placement: Placement, cells: [Cell], clauses: [List<Fact>]) -> Search {
+pub fn Search.compile(
+  placement: Placement,
+  cells: [Cell],
+  clauses: [List<Fact>],
+  edit memory: Memory,
+) -> Search {
   spec shape = placement.layout.shape()
   proved require cells.size == placement.size and placement.has_all(clauses, shape.size)
-  claim result.suits(shape)
-  claim is_between(
-    result.fits,
-    -placement.lowest(),
-    placement.layout.cell_count - placement.highest(),
-  )
-  claim if placement.size == 1 and placement.has_all(clauses, shape.board_size) {
+  claim if succeeds { result.suits(shape) }
+  claim if succeeds {
+    is_between(result.fits, -placement.lowest(), placement.layout.cell_count - placement.highest())
+  }
+
+  claim if succeeds and placement.size == 1 and placement.has_all(clauses, shape.board_size) {
     result.suits_board(shape)
   }
 
@@ -254,6 +279,7 @@ pub fn Search.compile(placement: Placement, cells: [Cell], clauses: [List<Fact>]
     invariant every check in tests { shape.reaches(check.offset) and check.plane < shape.size }
     invariant not is_plain or every check in tests { shape.has_object_plane(check.offset.words) }
 
+    memory.keep(added(clause.size, 40))
     for index, fact in clause {
       flip = if fact.is_set { 0 } else { u64.max_value() }
       tests.push(Test {
@@ -269,6 +295,12 @@ pub fn Search.compile(placement: Placement, cells: [Cell], clauses: [List<Fact>]
     }
   }
 
+  for cell in cells {
+    for term in cell.present { memory.keep(added(1, 24) + list(term.kind.objects.size, 8)) }
+  }
+
+  memory.borrow(list(placement.layout.plane_size, 8))
+  memory.keep(list(placement.layout.plane_size + row_size - 1, 8))
   ahead = placement.size - 1 - placement.anchor
   var fits = placement.grid.cells_with_room(placement.direction, placement.anchor, ahead)
   fits.reserve_exact(row_size - 1)
@@ -291,6 +323,7 @@ pub fn Search.watch(
   edit self,
   players: BitSet,
   edit watched: List<Search>,
+  edit memory: Memory,
   shape: ProofOnly<Shape>,
 ) {
   proved require @suits(shape) and are_watched(watched, shape)
@@ -298,6 +331,8 @@ pub fn Search.watch(
   claim @fits == old @fits and @suits_board(shape) == (old self).suits_board(shape)
 
   if watched.size >= 64 or not @looks_everywhere(players) { return }
+  memory.keep(added(1, 112) + list(@fits.size, 8) + list(@tests.size, 40) + list(@kinds.size, 24))
+  for objects in @kinds { memory.keep(list(objects.size, 8)) }
   @watch_bit = u64(1) << watched.size
   watched.push(self)
 }

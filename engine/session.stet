@@ -5,12 +5,14 @@ import ./footprint { Footprint }
 import ./givens { Givens }
 import ./history { Change, History, leads_to, word_count }
 import ./layout { Layout }
-import ./pattern { Chosen }
+import ./memory { Price, bit_set, grown, list }
+import ./movement { vacated_price }
+import ./pattern { Chosen, chosen_price }
 import ./position { BadPosition, Difference, agree, check, check_changes, check_turn, is_legal }
 import ./shortcuts { Effect, Setting, Shortcut, Shortcuts, taken_safely }
 import ./situations { Situation, Situations, admit_those_included, max_words, unknown }
 import ./turn { Input, Outcome, Program }
-import ./workspace { Workspace }
+import ./workspace { Workspace, landmark_price, workspace_price }
 
 // This is small enough for shortcuts and situations to be numbered in 32 bits.
 pub type Amount = Int where 0 <= it <= 1 << 30
@@ -109,6 +111,29 @@ pub spec fn Session.did(self, outcome: Outcome, earlier: Session) -> Bool {
   } else {
     @history() == earlier.history()
   }
+}
+
+// Returns the price of a session, apart from its program and board, and of the room that its turns
+// work in. That leaves out the turns that are stored for undo, and shortcuts.
+pub fn session_price(program: Program) -> Price {
+  layout = program.layout
+  footprint = list(layout.object_count, 16)
+
+  // Rules and movement take turns, and each frees what it used.
+  turn = max(landmark_price(layout), vacated_price(layout))
+  workspace_price(layout) + chosen_price(layout) + footprint + turn + givens_price(program)
+}
+
+// The price of the Givens, and of Situations and Shortcuts that are empty.
+fn givens_price(program: Program) -> Price {
+  words = program.layout.object_count * program.layout.plane_size
+  if words > max_words { return 256 }
+  tracked = grown(program.players.size, 8) + bit_set(program.layout.object_count)
+  256
+    + 3 * list(words, 8)
+    + list(words, 1)
+    + tracked
+    + grown(program.players.size * program.layout.plane_size, 2)
 }
 
 pub fn Session.new(

@@ -6,6 +6,7 @@ import ../tests/samples {
   Padding, any_puzzle, any_wide_padding, any_world, in_last_corner, keep_one_player, puzzle_text,
   world_text,
 }
+import ./memory { Memory, default_limit }
 
 const sokoban: Str = embed "../bench/sokoban.rules"
 const ice: Str = embed "../demo/icehouse.rules"
@@ -17,8 +18,9 @@ type Pair { fast: Session, plain: Session }
 
 fn Pair.new(rules: Str, drawing: Str, budget: Budget) -> Pair {
   definition = Definition.parse(rules)
-  level = Level.parse(definition, drawing)
-  program = Program.compile(definition, level.grid, 24)
+  var memory = Memory.new(default_limit)
+  level = Level.parse(definition, drawing, edit memory)
+  program = Program.compile(definition, level.grid, 24, edit memory)
   Pair {
     fast: Session.new(program, level.words, budget),
     plain: Session.new(program, level.words, Budget { warm_up: Int.max_value() }),

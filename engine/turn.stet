@@ -3,7 +3,8 @@ import ../language/definition { Definition }
 import ./block { Block, Stop }
 import ./footprint { Footprint }
 import ./grid { Direction, Grid, Words, max_level_words }
-import ./layout { Layout, Shape, live_bit, plane_count }
+import ./layout { Layout, Shape, layout_price, live_bit, plane_count }
+import ./memory { Memory, added }
 import ./movement { Movement }
 import ./pattern { Chosen }
 import ./search { Placement, Search, are_watched }
@@ -71,19 +72,29 @@ spec fn all_suit(blocks: [Block], shape: Shape) -> Bool {
   every block in blocks { block.suits(shape) }
 }
 
-pub fn Program.compile(definition: Definition, grid: Grid, max_rounds: Size) -> Program {
+pub fn Program.compile(
+  definition: Definition,
+  grid: Grid,
+  max_rounds: Size,
+  edit memory: Memory,
+) -> Program {
   proved require definition.is_valid()
     and plane_count(definition.names) * grid.plane_size() <= max_level_words
-  claim result.layout.is_for(definition, grid)
+  claim if succeeds { result.layout.is_for(definition, grid) }
 
+  memory.keep(layout_price(definition.names))
   layout = Layout.new(definition, grid)
   var watched = List<Search>()
-  goal = compile_goal(definition, grid, layout, edit watched)
-  late = compile_blocks(definition, grid, layout, true, edit watched)
-  early = compile_blocks(definition, grid, layout, false, edit watched)
+  goal = compile_goal(definition, grid, layout, edit watched, edit memory)
+  late = compile_blocks(definition, grid, layout, true, edit watched, edit memory)
+  early = compile_blocks(definition, grid, layout, false, edit watched, edit memory)
   var movements = List<Movement>()
-  for layer in 0..layout.layers.size { movements.push(Movement.compile(grid, layout, layer)) }
+  for layer in 0..layout.layers.size {
+    memory.keep(added(1, 80))
+    movements.push(Movement.compile(grid, layout, layer, edit memory))
+  }
 
+  memory.keep(added(layout.players.count(), 16))
   Program {
     players: compile_players(layout),
     layout,
@@ -117,18 +128,20 @@ fn compile_blocks(
   layout: Layout,
   is_late: Bool,
   edit watched: List<Search>,
+  edit memory: Memory,
 ) -> List<Block> {
   spec shape = layout.shape()
   proved require definition.is_valid()
     and layout.is_for(definition, grid)
     and are_watched(watched, shape)
-  claim all_suit(result, shape) and are_watched(watched, shape)
+  claim if succeeds { all_suit(result, shape) and are_watched(watched, shape) }
 
   var blocks = List<Block>()
   for rules in definition.blocks {
     if rules[0].is_late != is_late { continue }
-    var block = Block.compile(grid, layout, rules)
-    block.watch(layout.players, edit watched, proof_only(shape))
+    memory.keep(added(1, 24))
+    var block = Block.compile(grid, layout, rules, edit memory)
+    block.watch(layout.players, edit watched, edit memory, proof_only(shape))
     blocks.push(block)
   }
 
@@ -140,20 +153,27 @@ fn compile_goal(
   grid: Grid,
   layout: Layout,
   edit watched: List<Search>,
+  edit memory: Memory,
 ) -> List<GoalSearch> {
   spec shape = layout.shape()
   proved require definition.is_valid()
     and layout.is_for(definition, grid)
     and are_watched(watched, shape)
-  claim are_watched(watched, shape) and every part in result { part.search.suits_board(shape) }
+  claim if succeeds {
+    are_watched(watched, shape) and every part in result { part.search.suits_board(shape) }
+  }
 
   var goal = List<GoalSearch>()
   for condition in definition.goal {
+    memory.keep(added(1, 128))
+    condition.cell.pay_for_copy(edit memory)
     cells = [condition.cell]
     placement = Placement.new(grid, layout, :right, cells)
-    var search = Search.compile(placement, cells, placement.clauses(cells))
-    search.watch(layout.players, edit watched, proof_only(shape))
+    var search =
+      Search.compile(placement, cells, placement.clauses(cells, edit memory), edit memory)
+    search.watch(layout.players, edit watched, edit memory, proof_only(shape))
     goal.push(GoalSearch { search, is_wanted: condition.is_wanted })
+    memory.give_back()
   }
 
   goal

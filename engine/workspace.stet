@@ -4,6 +4,7 @@
 import ./grid { Offset, lands_in, row_size, split, window }
 import ./history { Change, are_separate, flip_all, leads_to }
 import ./layout { Layout, Shape }
+import ./memory { Price, list }
 
 const touched_mark: u8 = 0x80
 
@@ -68,6 +69,14 @@ pub spec fn Workspace.is_fresh(self, board: [u64]) -> Bool {
     and @active_to == 0
 }
 
+// The price of the words, their marks, and the list of those that are touched.
+pub fn workspace_price(layout: Layout) -> Price {
+  size = layout.size()
+  list(size + 2 * (layout.plane_size + row_size), 8) + list(size, 1) + list(size, 8)
+}
+
+pub fn landmark_price(layout: Layout) -> Price { list(layout.size(), 8) }
+
 pub fn Workspace.new(layout: Layout, board: [u64]) -> Workspace {
   proved require board.size == layout.board_size()
   claim result.is_fresh(board) and result.shape == layout.shape()
@@ -75,11 +84,11 @@ pub fn Workspace.new(layout: Layout, board: [u64]) -> Workspace {
   // Nothing looks farther than from one side of the board to the other, and then a row of words.
   margin = layout.plane_size + row_size
   plane_count = layout.object_count + 5 * layout.layers.size
-  var words = List.filled(plane_count * layout.plane_size + 2 * margin, u64(0))
+  var words = List.filled(layout.size() + 2 * margin, u64(0))
   words[margin..margin + board.size].copy_from(board)
   var marks = List<u8>(), touched = List<Int>()
-  marks.reserve_exact(plane_count * layout.plane_size)
-  touched.reserve_exact(plane_count * layout.plane_size)
+  marks.reserve_exact(layout.size())
+  touched.reserve_exact(layout.size())
   for plane in 0..plane_count { marks.grow_by(layout.plane_size, u8(plane % 64)) }
 
   Workspace {

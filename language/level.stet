@@ -1,13 +1,15 @@
 // Turns a drawing of a level into a plane for each object, and back.
 import ../engine/grid { Grid, has_bit, max_level_words }
-import ../engine/layout { Layout, plane_count }
+import ../engine/layout { Layout, layout_price, plane_count }
+import ../engine/memory { Memory, TooLarge, added, list }
 import ../engine/position { has_object, is_legal, put }
 import ./definition { Definition, TextError, unknown_symbol }
+import ./lines { Lines }
 import ./names { can_share_cell }
 
 pub data Level { grid: Grid, words: List<u64> }
 
-type Row { line: Int, symbols: List<Char> }
+type Row { line: Int, symbols: Str }
 
 pub spec fn Level.is_for(self, definition: Definition) -> Bool {
   are_planes(@words, definition, @grid) and every layout: Layout {
@@ -21,30 +23,33 @@ pub spec fn are_planes(words: [u64], definition: Definition, grid: Grid) -> Bool
     and plane_count(definition.names) * grid.plane_size() <= max_level_words
 }
 
-pub fn Level.parse(definition: Definition, drawing: Str) -> Level fails TextError {
+pub fn Level.parse(definition: Definition, drawing: Str, edit memory: Memory) -> Level
+    fails TextError | TooLarge {
   proved require definition.is_valid()
   claim if succeeds { result.is_for(definition) }
   claim if fails TextError { line, .. } { 1 <= line <= max(drawing.lines().size, 1) }
 
-  rows = read_rows(definition, drawing)
-  grid = grid_for(rows[0].symbols.size, rows.size, plane_count(definition.names))
-    else fail TextError {
-      line: rows[rows.size - 1].line,
-      message: "the level's planes would take more than 32 GB",
-    }
+  rows = read_rows(definition, drawing, edit memory)
+  grid = grid_for(rows[0].symbols.char_count(), rows.size, plane_count(definition.names))
+    else fail TooLarge {}
 
+  memory.borrow(layout_price(definition.names))
+  memory.keep(list(definition.names.objects.size * grid.plane_size(), 8))
   layout = Layout.new(definition, grid)
   var words = List.filled(layout.object_count * layout.plane_size, u64(0))
   for y, row in rows {
     invariant is_legal(layout, words) and is_empty_from(layout, words, y * grid.width)
 
-    for x, symbol in row.symbols {
+    var x = 0
+    for symbol in row.symbols.chars {
       objects = definition.symbols.get(symbol)
         else fail TextError { line: row.line, message: "{symbol} isn't a declared symbol" }
       fill_cell(layout, edit words, objects, grid.cell(x, y))
+      x += 1
     }
   }
 
+  memory.give_back()
   Level { grid, words }
 }
 
@@ -79,20 +84,26 @@ fn grid_for(width: Size, height: Size, planes: Int) -> Grid? {
 }
 
 // Returns one or more rows of equal width. Blank lines and indentation are left out.
-fn read_rows(definition: Definition, drawing: Str) -> List<Row> fails TextError {
+fn read_rows(definition: Definition, drawing: Str, edit memory: Memory) -> List<Row>
+    fails TextError | TooLarge {
   claim if succeeds { result.size > 0 and are_rows(result, drawing.lines().size) }
   claim if fails TextError { line, .. } { 1 <= line <= max(drawing.lines().size, 1) }
 
-  var rows = List<Row>()
-  for index, line in drawing.lines() {
-    // A character that looks blank, such as a full-width space, may be a symbol.
-    if line.is_blank() and not line.chars.any(symbol => definition.symbols.has(symbol)) { continue }
-    row = Row { line: index + 1, symbols: line.trim().char_list() }
-    if rows.first() is some(first) and first.symbols.size != row.symbols.size {
-      message = "this row's width is {row.symbols.size}, but the first's is {first.symbols.size}"
+  var rows = List<Row>(), lines = Lines.new(drawing), first_width = 0
+  spec count = lines.count
+  while lines.next() is some(line) {
+    decreases count - lines.number
+
+    if not is_row(definition, line) { continue }
+    row = Row { line: lines.number, symbols: line.trim() }
+    width = row.symbols.char_count()
+    if rows.is_empty() { first_width = width }
+    if width != first_width {
+      message = "this row's width is {width}, but the first's is {first_width}"
       fail TextError { line: row.line, message }
     }
 
+    memory.borrow(added(1, 24))
     rows.push(row)
   }
 
@@ -103,9 +114,29 @@ fn read_rows(definition: Definition, drawing: Str) -> List<Row> fails TextError 
   rows
 }
 
+// A character that looks blank, such as a full-width space, may be a symbol.
+fn is_row(definition: Definition, line: Str) -> Bool {
+  not line.is_blank() or line.chars.any(symbol => definition.symbols.has(symbol))
+}
+
+// Returns the line of a level's last row, or 1 if it has none.
+pub fn last_row(definition: Definition, drawing: Str) -> Int {
+  claim 1 <= result <= max(drawing.lines().size, 1)
+
+  var lines = Lines.new(drawing), last = 1
+  spec count = lines.count
+  while lines.next() is some(line) {
+    decreases count - lines.number
+
+    if is_row(definition, line) { last = lines.number }
+  }
+
+  last
+}
+
 spec fn are_rows(rows: [Row], line_count: Int) -> Bool {
   every row in rows {
-    row.symbols.size == rows[0].symbols.size and 1 <= row.line <= line_count
+    row.symbols.char_count() == rows[0].symbols.char_count() and 1 <= row.line <= line_count
   }
 }
 

@@ -3,11 +3,11 @@ import gridrules { Game, Rules, TextError }
 import ../tests/texts { group_of, numbered }
 import ./support/meter { check, in_new_process, own_numbers, peak_of, skip_if_unable }
 
-const limit = 2_000_000_000
+const default_limit = 2_000_000_000
 
 fn big_level() -> Text { "{".".repeat(1000)}\n".repeat(1000) }
 
-fn check_message(error: TextError) {
+fn check_message(error: TextError, limit: Size) {
   check(error.message.contains("{limit} bytes"), "a refusal gives the limit: {error}")
 }
 
@@ -16,22 +16,22 @@ fn parse(text: Str) -> Rules? {
   var rules: Rules? = none
   began = Clock.monotonic()
   peak = peak_of(() => {
-    { rules = Rules.parse(text) } catch error { check_message(error) }
+    { rules = Rules.parse(text) } catch error { check_message(error, default_limit) }
   })
 
-  check(peak <= limit, "Rules.parse keeps to its limit: it took {peak} bytes")
+  check(peak <= default_limit, "Rules.parse keeps to its limit: it took {peak} bytes")
   check(Clock.monotonic() - began < 10s, "Rules.parse answers within ten seconds")
   rules
 }
 
 // Returns none if the game is too large, which has to be said at the level's last row.
-fn start(rules: Rules, level: Str) -> Game? {
+fn start(rules: Rules, level: Str, limit: Size = default_limit) -> Game? {
   var game: Game? = none
   peak = peak_of(() => {
     {
-      game = Game.new(rules, level)
+      game = Game.new(rules, level, max_bytes: limit)
     } catch error {
-      check_message(error)
+      check_message(error, limit)
       check(error.line == level.lines().size, "a refusal names the last row")
     }
   })
@@ -40,8 +40,8 @@ fn start(rules: Rules, level: Str) -> Game? {
   game
 }
 
-fn start_on_big_level(text: Str) -> Game? {
-  start(parse(text) else panic("the rules are small"), big_level())
+fn start_on_big_level(text: Str, limit: Size = default_limit) -> Game? {
+  start(parse(text) else panic("the rules are small"), big_level(), limit)
 }
 
 type Case =
@@ -50,6 +50,7 @@ type Case =
   | group_in_many_goals
   | copies_of_a_group
   | many_objects
+  | other_limits
   | many_layers
   | too_many_rules
   | many_rules
@@ -68,6 +69,11 @@ fn run(case: Case) {
       check(start_on_big_level("layer {numbered("A# ", 40_000)}") is none, "5 GB is refused")
       var game = Game.new(Rules.parse("layer P\nplayer P\nsymbol p = P"), "p.")
       check(game.step(:right) == :changed and game.draw() == ".p", "another game can be played")
+    }
+    :other_limits => {
+      text = "layer {numbered("A# ", 1000)}"
+      check(start_on_big_level(text, 100_000_000) is none, "125 MB doesn't fit in 100")
+      check(start_on_big_level(text, 4_000_000_000) is not none, "it fits in 4 GB")
     }
     :many_layers => _ = start_on_big_level(numbered("layer A#\n", 20_000))
     :too_many_rules => _ = start_on_big_level(spreading_rules(20_000))

@@ -20,6 +20,19 @@ fn level_of(width: Int, height: Int, symbol: Str = ".") -> Text {
 
 const two = "layer A B\nsymbol a = A\n"
 
+// Crates move along belts, and then the turn is canceled.
+const belts = """
+  layer Down Left Right
+  layer Crate
+  symbol v = Down Crate
+  symbol < = Left Crate
+  symbol > = Right Crate
+  [ Down Crate ] -> [ Down down Crate ]
+  [ Left Crate ] -> [ Left left Crate ]
+  [ Right Crate ] -> [ Right right Crate ]
+  late [ Crate ] -> cancel
+  """
+
 fn layers(n: Int) -> Text { numbered("layer A#\n", n) }
 fn names(n: Int) -> Text { numbered("A# ", n) }
 fn long_name(n: Int) -> Text { "A".repeat(100 * n) }
@@ -41,6 +54,9 @@ type Shape =
   | idle_rules
   | empty_cells
   | full_cells
+  | moving_cells
+  | still_cells
+  | plain_cells
   | full_cell
   | written_layers
   | kept_layers
@@ -66,7 +82,10 @@ type Shape =
   | planes
   | layer_planes
   | masks
+  | goal_masks
+  | group_goals
   | endless_turn
+  | zigzags
 
 // Returns the rules and the level. No turn is stored for undo, since the limit leaves that out.
 fn texts(shape: Shape, n: Int) -> (Text, Text) {
@@ -92,6 +111,9 @@ fn texts(shape: Shape, n: Int) -> (Text, Text) {
     :idle_rules => (group_of(n / 64) + "[ still G ] -> [ G ]\n".repeat(1000), pair)
     :empty_cells => ("[{"|".repeat(4 * n - 1)}] -> cancel", level_of(4 * n, 1))
     :full_cells => (two + "right [{"> A|".repeat(n - 1)}A] -> cancel", level_of(n, 1))
+    :moving_cells => (two + "right [{"moving A|".repeat(n - 1)}A] -> cancel", level_of(n, 1))
+    :still_cells => (two + "right [{"still A|".repeat(n - 1)}A] -> cancel", level_of(n, 1))
+    :plain_cells => (two + "right [{"A|".repeat(n - 1)}A] -> cancel", level_of(n, 1))
     :full_cell => (layers(n) + "[ {numbered("still A# ", n)}] -> cancel", pair)
     :written_layers => (layers(n) + "[ A0 ] -> [ {names(n)}]", pair)
     :kept_layers => (layers(n) + "[ {names(n)}] -> [ {numbered("> A# ", n)}]", pair)
@@ -121,6 +143,9 @@ fn texts(shape: Shape, n: Int) -> (Text, Text) {
     :planes => ("layer {names(n / 512)}", level_of(1000, 1000))
     :layer_planes => (layers(n / 2048), level_of(1000, 1000))
     :masks => (two + "[ A | B ] -> [ B | B ]\n".repeat(n / 1024), level_of(1000, 1000))
+    :goal_masks => (two + "goal some A\n".repeat(n / 512), level_of(1000, 1000))
+    :group_goals => (group_of(n / 16) + "goal all G on G\n".repeat(64), pair)
+    :zigzags => (belts, ">vv<\nv<>v\n".repeat(8 * n) + "....")
     :endless_turn => {
       cycle = List.filled_by(63, at => "+ up [ A{at} ] -> [ > A{at + 1} ]\n").join("")
       (
@@ -206,7 +231,7 @@ fn examine(shape: Shape, count: Int, folder: Path) {
     for limit in [refused / 2, refused, accepted] {
       (peak, held) = measure(folder, call, limit)
       report = "{shape} {count} {call}: took {peak} and held {held} of {limit}"
-      check(peak <= max(limit, least_measurable), "a call keeps to its limit: {report}")
+      check(max(peak, held) <= max(limit, least_measurable), "a call keeps to its limit: {report}")
       if limit != accepted { continue }
       check(limit <= 4 * max(max(peak, held), least_measurable), "it needs a quarter: {report}")
       Console.print(report)

@@ -49,7 +49,7 @@ test "a bad level is refused, with its line" {
   expect start("", " ") fails TextError { line: 1, message: "a level needs at least one cell" }
 }
 
-test "a level whose planes would take more than 32 GB is refused before they're made" {
+test "a level whose planes would take more than the limit is refused before they're made" {
   set_time_limit(120s)
   rules = Rules.parse(List.filled_by(50_000, n => "layer Thing{n}").join("\n"))
   expect Game.new(rules, "{".".repeat(1000)}\n".repeat(1000)) fails TextError { line: 1000, .. }

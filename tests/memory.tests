@@ -1,7 +1,9 @@
 // What a caller sees of the limit on memory. The scripts in test/ measure the memory itself.
-import gridrules { Rules, TextError }
+import gridrules { Game, Input, Rules, TextError }
+import random
 import ./helpers { declarations }
-import ./texts { group_of }
+import ./samples { any_puzzle, any_world, puzzle_text, world_text }
+import ./texts { group_of, numbered }
 
 fn message_for(limit: Int) -> Text {
   "the game would need more memory than the limit of {limit} bytes"
@@ -39,4 +41,68 @@ test "with no memory to use, even an empty text is refused, at line 1" {
 test "a mistake is reported if it comes before the limit is reached" {
   text = group_of(50) + "player Nobody\n" + "player G\n".repeat(1000)
   expect Rules.parse(text, 100_000) fails TextError { line: 3, .. }
+}
+
+test "a level is refused at its last row, whether it's the rows, planes or rules that don't fit" {
+  rules = Rules.parse(declarations + "[ Player | Crate ] -> [ Crate | Player ]\n".repeat(100))
+  level = "\n" + "P{".".repeat(999)}\n\n".repeat(100) + "  \n"
+  limit = each(0, 1000, 50_000, 1_000_000)
+  _ = Game.new(rules, level, max_bytes: limit) catch error {
+    expect error == TextError { line: 200, message: message_for(limit) }
+    return
+  }
+
+  panic("the masks alone take 5 MB")
+}
+
+test "planes of 125 MB are refused under a limit of 100" {
+  rules = Rules.parse("layer {numbered("A# ", 1000)}")
+  level = "{".".repeat(1000)}\n".repeat(1000)
+  expect Game.new(rules, level, max_bytes: 100_000_000) fails TextError { line: 1000, .. }
+}
+
+test "Sokoban is played under a limit of 1 MB" {
+  sokoban = """
+    layer Target
+    layer Player Crate Wall
+    player Player
+    symbol @ = Player
+    symbol $ = Crate
+    symbol o = Target
+    symbol * = Crate Target
+    symbol # = Wall
+    [ > Player | Crate ] -> [ > Player | > Crate ]
+    [ > Crate | Crate ] -> [ > Crate | > Crate ]
+    goal all Target on Crate
+    """
+  var game = Game.new(Rules.parse(sokoban, 1_000_000), "#@$$o#", max_bytes: 1_000_000)
+  expect game.step(:right) == :won and game.draw() == "#.@$*#"
+  expect game.undo() and game.draw() == "#@$$o#"
+}
+
+// Starts a game under about the least limit that both calls accept.
+fn start_tightly(text: Str, level: Str) -> Game {
+  var limit = 0
+  loop {
+    limit += 64 + limit / 16
+    return Game.new(Rules.parse(text, limit), level, 24, limit) catch error {
+      expect error.message == message_for(limit)
+      continue
+    }
+  }
+}
+
+test "a game that only just fits plays as it does with memory to spare" {
+  var rng = random.new(each(0..40))
+  (text, level) = (puzzle_text(any_puzzle(edit rng)), world_text(any_world(edit rng)))
+  var tight = start_tightly(text, level)
+  var roomy = Game.new(Rules.parse(text, Size.largest()), level, 24, Size.largest())
+
+  // This is long enough for shortcuts, which take more than the limit, as undo does.
+  for _ in 0..1200 {
+    input = Input.all[rng.below(5)]
+    expect tight.step(input) == roomy.step(input) and tight.position() == roomy.position()
+  }
+
+  expect tight.undo_depth() == roomy.undo_depth() and tight.undo_words() == roomy.undo_words()
 }
