@@ -83,9 +83,13 @@ pub fn Movement.run(self, edit space: Workspace, edit footprint: Footprint) {
   // a line moves first, and makes room for the next. One that's found waiting gets another look if
   // a cell is left later on, so `vacated` has the words of those cells.
   var vacated = List<Words>(), all_waiting: u64 = 0
-  for lane in @lanes {
+  for done, lane in @lanes {
+    invariant vacated.size <= done * @plane_size
+
     if live & lane.live_bit == 0 { continue }
     for word in space.active_from..space.active_to {
+      invariant vacated.size <= done * @plane_size + min(word, @plane_size)
+
       (moved, waiting) = @move_unblocked(edit space, lane, word)
       all_waiting |= waiting
       if moved != 0 and all_waiting != 0 { vacated.push(word) }

@@ -1,7 +1,7 @@
 // Turns a drawing of a level into a plane for each object, and back.
 import ../engine/grid { Grid, has_bit, max_level_words }
 import ../engine/layout { Layout, layout_price, plane_count }
-import ../engine/memory { Memory, TooLarge, added, list }
+import ../engine/memory { Memory, TooLarge, added, grown, list }
 import ../engine/position { has_object, is_legal, put }
 import ./definition { Definition, TextError, unknown_symbol }
 import ./lines { Lines }
@@ -33,19 +33,17 @@ pub fn Level.parse(definition: Definition, drawing: Str, edit memory: Memory) ->
   grid = grid_for(rows[0].symbols.char_count(), rows.size, plane_count(definition.names))
     else fail TooLarge {}
 
-  memory.borrow(layout_price(definition.names))
+  memory.borrow(layout_price(definition.names) + grown(grid.width, 4))
   memory.keep(list(definition.names.objects.size * grid.plane_size(), 8))
   layout = Layout.new(definition, grid)
   var words = List.filled(layout.object_count * layout.plane_size, u64(0))
   for y, row in rows {
     invariant is_legal(layout, words) and is_empty_from(layout, words, y * grid.width)
 
-    var x = 0
-    for symbol in row.symbols.chars {
+    for x, symbol in row.symbols.char_list() {
       objects = definition.symbols.get(symbol)
         else fail TextError { line: row.line, message: "{symbol} isn't a declared symbol" }
       fill_cell(layout, edit words, objects, grid.cell(x, y))
-      x += 1
     }
   }
 

@@ -41,7 +41,7 @@ pub type Names {
   }
   claim every _, kind in @kinds { kind.is_on(@layers) }
   claim every name, bits in @dense_groups {
-    @kinds.has(name) and every object: Int { bits.has(object) == @kinds[name].objects.has(object) }
+    @kinds.has(name) and every object: Size { bits.has(object) == @kinds[name].objects.has(object) }
   }
 
 // Whether each object is on exactly one of the layers, which is the one in `layer_of`.
@@ -79,7 +79,8 @@ pub fn Names.add_layer(edit self, names: [Str], edit memory: Memory) {
 pub fn Names.add_group(edit self, name: Str, members: [Str], edit memory: Memory) {
   layer = @kind(members.first() else fail mistake("a group needs at least one member")).layer
   var bits = BitSet.new()
-  for member in members {
+  for done, member in members {
+    invariant done == 0 or any object: Size { bits.has(object) }
     invariant every object: Int {
       if bits.has(object) { @layers[layer].first <= object < @layers[layer].end }
     }
@@ -92,6 +93,8 @@ pub fn Names.add_group(edit self, name: Str, members: [Str], edit memory: Memory
     } else {
       for object in kind.objects { bits.add(object) }
     }
+
+    prove bits.has(kind.objects[0])
   }
 
   count = bits.count()

@@ -49,6 +49,8 @@ pub spec fn Rule.is_on(self, layers: [Layer]) -> Bool {
 
 // A cell may name very many layers, so this saves searching it for each.
 pub fn Cell.terms_by_layer(self) -> Map<Size, read Term> {
+  claim every layer, term in result { layer == term.kind.layer and @present.has(term) }
+
   var terms = Map<Size, read Term>()
   for term in @present { terms[term.kind.layer] = term }
   terms
