@@ -8,12 +8,12 @@ pub const default_limit = 2_000_000_000
 
 pub data TooLarge {}
 
-// The limit can't be read from here, so it can only decide whether a call goes on.
+// Other modules can't read the limit, so it can only decide whether a call goes on.
 pub type Memory {
   limit: Size,
   // What will outlast the call.
   pub readonly kept: Size = 0,
-  // What's only needed for one line, or for compiling one rule in one direction.
+  // What's only needed for a while: to read one line or the level, or to compile one search.
   borrowed: Size = 0,
 }
   claim @kept + @borrowed <= @limit

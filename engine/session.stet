@@ -126,14 +126,11 @@ pub fn session_price(program: Program) -> Price {
 
 // The price of the Givens, and of Situations and Shortcuts that are empty.
 fn givens_price(program: Program) -> Price {
-  words = program.layout.object_count * program.layout.plane_size
-  if words > max_words { return 256 }
-  tracked = grown(program.players.size, 8) + bit_set(program.layout.object_count)
-  256
-    + 3 * list(words, 8)
-    + list(words, 1)
-    + tracked
-    + grown(program.players.size * program.layout.plane_size, 2)
+  layout = program.layout
+  (words, players, empty) = (layout.object_count * layout.plane_size, program.players.size, 256)
+  if words > max_words { return empty }
+  tracked = grown(players, 8) + grown(players * layout.plane_size, 2) + bit_set(layout.object_count)
+  empty + 3 * list(words, 8) + list(words, 1) + tracked
 }
 
 pub fn Session.new(

@@ -70,6 +70,8 @@ type Shape =
   | long_object
   | long_group
   | long_mentions
+  | long_rule
+  | long_goal
   | long_mistake
   | long_symbol
   | long_clash
@@ -130,6 +132,8 @@ fn texts(shape: Shape, n: Int) -> (Text, Text) {
     :long_group => (two + "group {long_name(n)} = A", pair)
     :long_mentions =>
       ("layer {long_name(n / 8)}\n" + "player {long_name(n / 8)}\n".repeat(20), pair)
+    :long_rule => ("layer {long_name(n)}\n[ {long_name(n)} ] -> [ > {long_name(n)} ]", pair)
+    :long_goal => ("layer {long_name(n)}\ngoal no {long_name(n)}", pair)
     :long_mistake => (long_name(2 * n), pair)
     :long_symbol => ("symbol {long_name(2 * n)} =", pair)
     :long_clash =>
@@ -228,7 +232,7 @@ fn examine(shape: Shape, count: Int, folder: Path) {
   for call in Call.all {
     trial = Trial.read(folder, call) else continue
     (refused, accepted) = trial.threshold()
-    for limit in [refused / 2, refused, accepted] {
+    for limit in [refused / 16, refused / 2, refused, accepted] {
       (peak, held) = measure(folder, call, limit)
       report = "{shape} {count} {call}: took {peak} and held {held} of {limit}"
       check(max(peak, held) <= max(limit, least_measurable), "a call keeps to its limit: {report}")
