@@ -17,8 +17,8 @@ None.
 
 ## Other rules that a user would notice
 - The notation is modeled on PuzzleScript's, but doesn't read its files.
-- With the default limit, a megabyte of rules of any shape is accepted or refused within about ten
-  seconds.
+- A mistake that comes after the point where a limit on memory is reached isn't reported. A limit of
+  a few bytes refuses even an empty text, at line 1.
 - A game with no goal line is never won, and `all A on B` holds if there's no A.
 - A game can be played on after a win. A turn that changes nothing is `:unchanged` even on a won board.
 - No rule runs when a level is started or loaded, and one that already meets the goal is won.

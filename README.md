@@ -46,6 +46,7 @@ demo/ has a breadth-first solver and a game with ice. Give it two files to solve
 |-|-|
 | `Rules.parse(text)` | Reads a game, or fails with a `TextError` that has a line and a message. |
 | `Game.new(rules, drawing)` | Compiles the rules for a level, which has a row of symbols on each line. It fails with a `TextError` too. |
+| `Rules.parse(text, max_bytes: n)`, `Game.new(rules, drawing, max_bytes: n)` | The same, with a limit on memory other than 2 GB (see "Text that you don't trust"). |
 | `step(input)` | Plays `:up`, `:down`, `:left`, `:right` or `:wait`, and returns the outcome. |
 | `undo()` | Takes back the last turn that changed the board. |
 | `undo_depth()`, `undo_words()` | How many turns and words are stored. A turn takes 8 bytes, and a word at most 16. |
@@ -111,6 +112,35 @@ The right side changes only the layers that the cell names, on either side.
 A rule that's found to be going round in a loop ends the turn as `:endless`. One that's still making
 changes after 100,000 rounds ends it as `:out_of_rounds`. Pass `max_rounds` to `Game.new` to change that.
 
+## Text that you don't trust
+
+A game can take much more memory than its text or its board. Each mention of a group is written out
+as its members, and each rule has a mask as large as a plane for each of its directions, so 1,000
+rules on 1000 by 1000 take over 0.5 GB.
+
+So `Rules.parse` and `Game.new` each have a limit, `max_bytes`, which is 2,000,000,000 unless you
+pass another. A call that would need more fails with a `TextError` that gives the limit, before it
+has used that much. `Rules.parse` names the line at which the rules became too large, and `Game.new`
+names the level's last row.
+
+The limit covers all that the call allocates, whether it keeps it or not, except the few bytes of a
+refusal's message. For `Game.new`, that includes the Game's own copy of the rules, and the room for
+the largest turn that the level could have. The count is cautious, but a game that needs less than a
+quarter of the limit isn't refused. It's the same on every machine, and never changes how a game plays.
+
+You still have to limit these yourself:
+
+- **The size of the texts.** They aren't counted, and time grows with them. Under the default
+  limit, a megabyte of rules is accepted or refused within about ten seconds, and `Game.new` can
+  take half a minute to compile it. A lower limit on `Rules.parse` shortens both.
+- **How much you hold at once.** Each call has the whole limit, so a Rules and its Game can take
+  twice that. Each further Game or copy takes more, as does what `draw` and `objects_at` return.
+- **Undo.** One turn can store 16 bytes for each word of the board, and there's no end to the
+  turns. Watch `undo_words()`, and call `load` with a copy of the position to forget them.
+- **Shortcuts,** if you keep many Games. They can take some tens of MB in each (see below).
+- **The time of a step.** Each rule can go over the whole board in each of `max_rounds` rounds, and
+  running out of them can take seconds for one rule. Lower `max_rounds`, and keep levels small.
+
 ## How it works, and how fast
 
 Each object has a bit plane, and so does each direction of intention on each layer. A rule in one
@@ -145,12 +175,6 @@ rules, with belts, keys, pits and a guard.
 Without shortcuts, a step takes about 100 ns in Sokoban, and 400 to 700 in the vault. On 1000 by
 1000, a step of Sokoban takes 3 µs, and one that pushes 998,000 crates takes 0.02 s.
 
-**A large game can take much more memory than its board.** Each rule has a mask as large as a plane
-for each of its directions, and each mention of a group is written out as its members. 1,000 rules
-on 1000 by 1000 take 1 GB, and 4 s to compile. A group of 5,000 that's named in 20,000 rules, which
-is 300 KB of text, takes 9 GB on any level. Nothing limits that, so limit the size of text that you
-don't trust. Lower `max_rounds` for it too, since running out of rounds can take seconds.
-
 **Shortcuts can also cost time.** Making one goes over the whole board, and a player who roams a
 large board keeps needing new ones. This is a random walk of 300,000 moves and undos in Sokoban,
 with one player in a room with no crates, in ns a move. The last board is too large for shortcuts.
@@ -182,7 +206,7 @@ Proved:
 - Whenever the rules run, the working copy of the planes holds the board and nothing else. No object
   or intention is left in it by a turn that was played, canceled or undone, or came before a `load`.
 - No text makes `Rules.parse` or `Game.new` panic, and a refusal names a line of that text, or line
-  1 of an empty level. `undo` and `load` never panic either. Any of them can run out of memory.
+  1 if it's empty. `undo` and `load` never panic either. That leaves out running out of memory.
 - In every call, each index and sum is in range, and each loop ends. That leaves out three counters
   that would take 2^63 turns to overflow, and running out of memory. It doesn't say how long a call
   takes. `objects_at` panics if the cell is off the board.
@@ -208,10 +232,21 @@ by playing thousands of made-up games beside a plain cell-by-cell model:
 - Good text is accepted and means what it says, and bad text is refused at the line with the
   mistake.
 
+Only tested, by measuring the built package on the largest texts, and on 50 shapes of game at and
+below the least limit that accepts each:
+
+- `Rules.parse` and `Game.new` keep to their limit on memory, turns keep to the room that was
+  counted for them, and a game that needs under a quarter of the limit is accepted. The measurements
+  are on 64-bit Linux, and can't see anything under 4 MB.
+- A megabyte of rules is read in good time.
+
 Only tested, by playing made-up and real games both with and without shortcuts:
 
 - A shortcut gives the same outcome and position as running the rules. The games have up to 4,096
   objects, and boards up to and including those of 4,095, 4,096 and 4,097 words.
 
-`stet add` still reports one `panic`, 7 guards and 8 loops. The panic is those checks', and the
-guards are those counters'. The loops are proved to end, but by claims, which it doesn't count.
+That a limit never changes play is only tested too, on made-up games that only just fit theirs.
+
+`stet add` still reports one `panic`, 8 guards and 11 loops. The panic is those checks', and all but
+one of the guards are those counters'. That one and the loops are proved, but by claims, which it
+doesn't count.
