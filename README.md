@@ -232,7 +232,7 @@ by playing thousands of made-up games beside a plain cell-by-cell model:
 - Good text is accepted and means what it says, and bad text is refused at the line with the
   mistake.
 
-Only tested, by measuring the built package on the largest texts, and on 50 shapes of game at and
+Only tested, by measuring the built package on the largest texts, and on 52 shapes of game at and
 below the least limit that accepts each:
 
 - `Rules.parse` and `Game.new` keep to their limit on memory, turns keep to the room that was

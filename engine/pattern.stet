@@ -113,7 +113,7 @@ fn Pattern.compile(placement: Placement, rule: Rule, edit memory: Memory) -> Pat
     invariant every distance in given { placement.lowest() <= distance <= placement.highest() }
 
     add_writes(placement, index, rule.before[index], cell, rule.is_late, edit writes, edit memory)
-    if placement.named_intentions([cell]) == 0 { continue }
+    if placement.named_intentions(after[index..=index]) == 0 { continue }
     memory.borrow(added(1, 8))
     given.push(placement.distance(index))
   }

@@ -166,6 +166,7 @@ fn compile_goal(
   var goal = List<GoalSearch>()
   for condition in definition.goal {
     memory.keep(added(1, 128))
+    condition.cell.pay_for_copy(edit memory)
     cells = [condition.cell]
     placement = Placement.new(grid, layout, :right, cells)
     var search =

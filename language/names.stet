@@ -122,9 +122,12 @@ pub fn Names.mention(self, name: Str, edit memory: Memory) -> Kind {
   claim if succeeds { result.is_on(@layers) }
 
   kind = @kind(name)
-  memory.keep(list(name.size, 1) + list(kind.objects.size, 8))
+  memory.keep(kind.price())
   kind
 }
+
+// The price of the name and the objects in a copy.
+pub fn Kind.price(self) -> Price { list(@name.size, 1) + list(@objects.size, 8) }
 
 // Returns the object that a name stands for, where one has to be put on the board.
 pub fn Kind.only_object(self) -> Size {

@@ -56,6 +56,12 @@ pub fn Cell.terms_by_layer(self) -> Map<Size, read Term> {
   terms
 }
 
+pub fn Cell.pay_for_copy(self, edit memory: Memory) {
+  memory.borrow(list(@present.size, 64) + list(@absent.size, 56))
+  for term in @present { memory.borrow(term.kind.price()) }
+  for kind in @absent { memory.borrow(kind.price()) }
+}
+
 // The price of `terms_by_layer` for any one of some cells.
 pub fn terms_price(cells: [Cell]) -> Price {
   var most: Size = 0

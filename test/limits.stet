@@ -71,7 +71,9 @@ type Shape =
   | long_group
   | long_mentions
   | long_rule
+  | long_replacement
   | long_goal
+  | long_all_goal
   | long_mistake
   | long_symbol
   | long_clash
@@ -133,7 +135,12 @@ fn texts(shape: Shape, n: Int) -> (Text, Text) {
     :long_mentions =>
       ("layer {long_name(n / 8)}\n" + "player {long_name(n / 8)}\n".repeat(20), pair)
     :long_rule => ("layer {long_name(n)}\n[ {long_name(n)} ] -> [ > {long_name(n)} ]", pair)
+    :long_replacement => (
+      two + "group {long_name(n)} = A B\n[ {long_name(n)} | no {long_name(n)} ] -> [ A | B ]",
+      pair,
+    )
     :long_goal => ("layer {long_name(n)}\ngoal no {long_name(n)}", pair)
+    :long_all_goal => ("layer {long_name(n)}\ngoal all {long_name(n)} on {long_name(n)}", pair)
     :long_mistake => (long_name(2 * n), pair)
     :long_symbol => ("symbol {long_name(2 * n)} =", pair)
     :long_clash =>
