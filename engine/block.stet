@@ -5,8 +5,9 @@ import ./footprint { Footprint }
 import ./grid { Grid }
 import ./layout { Layout, Shape }
 import ./memory { Memory }
-import ./pattern { Chosen, Pass, Pattern, expand }
+import ./pattern { Chosen, Pass }
 import ./search { Search, are_watched }
+import ./tries { Try, add_tries, all_suit }
 import ./workspace { Workspace }
 
 // Why a turn was given up.
@@ -15,20 +16,16 @@ pub type Stop = canceled | endless | out_of_rounds
 // Most rules settle in fewer rounds than this, and so pay nothing for the search for loops.
 const first_landmark = 4
 
-pub type Block { patterns: List<Pattern> }
+pub type Block { tries: List<Try> }
 
-pub spec fn Block.suits(self, shape: Shape) -> Bool {
-  every pattern in @patterns { pattern.suits(shape) }
-}
+pub spec fn Block.suits(self, shape: Shape) -> Bool { all_suit(@tries, shape) }
 
 pub fn Block.compile(grid: Grid, layout: Layout, rules: [Rule], edit memory: Memory) -> Block {
   proved require layout.has_grid(grid) and every rule in rules { rule.is_on(layout.layers) }
   claim if succeeds { result.suits(layout.shape()) }
 
-  var block = Block { patterns: [] }
-  for rule in rules {
-    block.patterns.append(expand(grid, layout, rule, edit memory))
-  }
+  var block = Block { tries: [] }
+  for rule in rules { add_tries(grid, layout, rule, edit block.tries, edit memory) }
 
   block
 }
@@ -43,12 +40,10 @@ pub fn Block.watch(
   proved require @suits(shape) and are_watched(watched, shape)
   claim @suits(shape) and are_watched(watched, shape)
 
-  for at in 0..@patterns.size {
-    @patterns[at].watch(players, edit watched, edit memory, shape)
-  }
+  for at in 0..@tries.size { @tries[at].watch(players, edit watched, edit memory, shape) }
 }
 
-// A round runs each pattern once. Up to `max_rounds` of them may change something.
+// A round runs each try once. Up to `max_rounds` of them may change something.
 pub inline fn Block.settle(
   self,
   edit space: Workspace,
@@ -78,8 +73,8 @@ inline fn Block.round(
     and footprint.shape == space.shape
 
   var pass = Pass.no_match
-  for pattern in @patterns {
-    match pattern.run(edit space, edit chosen, edit footprint) {
+  for attempt in @tries {
+    match attempt.run(edit space, edit chosen, edit footprint) {
       :no_match => {}
       :rewrote => pass = :rewrote
       :canceled => return :canceled

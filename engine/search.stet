@@ -68,6 +68,13 @@ pub spec fn Placement.has_all(self, clauses: [List<Fact>], end: Int) -> Bool {
   every clause in clauses { @has(clause, end) }
 }
 
+// Whether two lists of cells are the two sides of this row.
+pub spec fn Placement.can_rewrite(self, before: [Cell], after: [Cell]) -> Bool {
+  before.size == after.size == @size
+    and are_on(before, @layout.layers)
+    and are_on(after, @layout.layers)
+}
+
 // Where the planes end that some cells are about.
 pub spec fn Placement.end_for(self, cells: [Cell]) -> Int {
   if every cell in cells { cell.is_at_rest() } {
@@ -253,6 +260,14 @@ fn is_player(layout: Layout, kind: Kind) -> Bool {
 
 fn has_mover(cell: Cell) -> Bool {
   cell.present.any(term => term.intention is not :unstated | :still)
+}
+
+// Returns a search for every place where the cells are.
+pub fn Placement.search(self, cells: [Cell], edit memory: Memory) -> Search {
+  proved require cells.size == @size and are_on(cells, @layout.layers)
+  claim if succeeds { result.suits(@layout.shape()) }
+
+  Search.compile(self, cells, @clauses(cells, edit memory), edit memory)
 }
 
 // `clauses` are those of the cells, and any others that a match has to meet. None may be empty.
@@ -449,6 +464,14 @@ pub inline fn Search.has_match(self, space: Workspace) -> Bool {
 
   (from, to) = @words(space)
   @next_matches(space, from, to).1 != 0
+}
+
+// Does the same during a turn, which may be being recorded.
+pub inline fn Search.is_found(self, space: Workspace, edit footprint: Footprint) -> Bool {
+  proved require @suits(space.shape) and footprint.shape == space.shape
+
+  if @needs & ~space.live != 0 { return false }
+  if footprint.is_recording { @explain_any(space, edit footprint) } else { @has_match(space) }
 }
 
 // Does the same for a search of one cell that names no intention, on a board that has no margins.

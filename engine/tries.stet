@@ -1,0 +1,103 @@
+// One rule in one direction.
+import bitset { BitSet }
+import ../language/rule { Rule }
+import ./footprint { Footprint }
+import ./grid { Direction, Grid }
+import ./layout { Layout, Shape }
+import ./memory { Memory, added }
+import ./pattern { Chosen, Pass, Pattern }
+import ./search { Placement, Search, are_watched }
+import ./workspace { Workspace }
+
+pub type Try = rewrite(Pattern) | cancel(Search)
+
+pub spec fn Try.suits(self, shape: Shape) -> Bool {
+  match self {
+    :rewrite(pattern) => pattern.suits(shape)
+    :cancel(search) => search.suits(shape)
+  }
+}
+
+pub spec fn all_suit(tries: [Try], shape: Shape) -> Bool {
+  every attempt in tries { attempt.suits(shape) }
+}
+
+// Adds a rule's tries, in the order that they run.
+pub fn add_tries(
+  grid: Grid,
+  layout: Layout,
+  rule: Rule,
+  edit tries: List<Try>,
+  edit memory: Memory,
+) {
+  proved require layout.has_grid(grid) and rule.is_on(layout.layers)
+  proved require all_suit(tries, layout.shape())
+  claim all_suit(tries, layout.shape())
+
+  for direction in rule.directions {
+    if rule.before.size > grid.extent(direction) { continue }
+
+    // A try that's dropped leaves nothing to pay for.
+    var trial = memory
+    attempt = Try.compile(grid, layout, rule, direction, edit trial) else continue
+
+    // A rule about one cell is often the same in every direction, and once is then enough.
+    if rule.before.size == 1 and tries.last() == attempt { continue }
+    trial.keep(added(1, 192))
+    tries.push(attempt)
+    memory = trial
+    memory.give_back()
+  }
+}
+
+// Returns none if it could never do anything.
+fn Try.compile(
+  grid: Grid,
+  layout: Layout,
+  rule: Rule,
+  direction: Direction,
+  edit memory: Memory,
+) -> Try? {
+  proved require layout.has_grid(grid) and rule.is_on(layout.layers)
+  proved require rule.before.size <= grid.extent(direction)
+  claim if succeeds and result is some(attempt) { attempt.suits(layout.shape()) }
+
+  placement = Placement.new(grid, layout, direction, rule.before)
+  match rule.action {
+    :rewrite(after) =>
+      :rewrite(try Pattern.compile(placement, rule.before, after, rule.is_late, edit memory))
+    :cancel => :cancel(placement.search(rule.before, edit memory))
+  }
+}
+
+pub fn Try.watch(
+  edit self,
+  players: BitSet,
+  edit watched: List<Search>,
+  edit memory: Memory,
+  shape: ProofOnly<Shape>,
+) {
+  proved require @suits(shape) and are_watched(watched, shape)
+  claim @suits(shape) and are_watched(watched, shape)
+
+  match edit self {
+    :rewrite(pattern) => pattern.watch(players, edit watched, edit memory, shape)
+    :cancel(search) => search.watch(players, edit watched, edit memory, shape)
+  }
+}
+
+pub inline fn Try.run(
+  self,
+  edit space: Workspace,
+  edit chosen: Chosen,
+  edit footprint: Footprint,
+) -> Pass {
+  proved require @suits(space.shape)
+    and chosen.suits(space.shape)
+    and footprint.shape == space.shape
+
+  match self {
+    :rewrite(pattern) => pattern.run(edit space, edit chosen, edit footprint)
+    :cancel(search) => if search.is_found(space, edit footprint) { :canceled } else { :no_match }
+  }
+}
