@@ -1,20 +1,23 @@
 // One rule in one direction.
 import bitset { BitSet }
 import ../language/rule { Rule }
+import ./distant { Distant }
 import ./footprint { Footprint }
 import ./grid { Direction, Grid }
 import ./layout { Layout, Shape }
-import ./memory { Memory, added }
+import ./memory { Memory, added, list }
 import ./pattern { Chosen, Pass, Pattern }
 import ./search { Placement, Search, are_watched }
 import ./workspace { Workspace }
 
-pub type Try = rewrite(Pattern) | cancel(Search)
+// The first two are for a rule that's one row of touching cells, as most are.
+pub type Try = rewrite(Pattern) | cancel(Search) | distant(Box<Distant>)
 
 pub spec fn Try.suits(self, shape: Shape) -> Bool {
   match self {
     :rewrite(pattern) => pattern.suits(shape)
     :cancel(search) => search.suits(shape)
+    :distant(distant) => distant.suits(shape)
   }
 }
 
@@ -35,14 +38,14 @@ pub fn add_tries(
   claim all_suit(tries, layout.shape())
 
   for direction in rule.directions {
-    if rule.before.size > grid.extent(direction) { continue }
+    if rule.rows.any(row => row.before.size > grid.extent(direction)) { continue }
 
     // A try that's dropped leaves nothing to pay for.
     var trial = memory
     attempt = Try.compile(grid, layout, rule, direction, edit trial) else continue
 
-    // A rule about one cell is often the same in every direction, and once is then enough.
-    if rule.before.size == 1 and tries.last() == attempt { continue }
+    // A rule about single cells is often the same in every direction, and once is then enough.
+    if attempt.is_enough_once() and tries.last() == attempt { continue }
     trial.keep(added(1, 192))
     tries.push(attempt)
     memory = trial
@@ -59,14 +62,29 @@ fn Try.compile(
   edit memory: Memory,
 ) -> Try? {
   proved require layout.has_grid(grid) and rule.is_on(layout.layers)
-  proved require rule.before.size <= grid.extent(direction)
+  proved require every row in rule.rows { row.before.size <= grid.extent(direction) }
   claim if succeeds and result is some(attempt) { attempt.suits(layout.shape()) }
 
-  placement = Placement.new(grid, layout, direction, rule.before)
-  match rule.action {
-    :rewrite(after) =>
-      :rewrite(try Pattern.compile(placement, rule.before, after, rule.is_late, edit memory))
-    :cancel => :cancel(placement.search(rule.before, edit memory))
+  if rule.rows[..] is [row] {
+    placement = Placement.new(grid, layout, direction, row.before)
+    if rule.cancels { return :cancel(placement.search(row.before, edit memory)) }
+    if row.is_condition { return none }
+    return :rewrite(
+      try Pattern.compile(placement, row.before, row.after, rule.is_late, edit memory)
+    )
+  }
+
+  distant = try Distant.compile(grid, layout, rule, direction, edit memory)
+  memory.keep(list(1, 224))
+  :distant(Box.of(distant))
+}
+
+// Whether running it again at once could never do anything more.
+fn Try.is_enough_once(self) -> Bool {
+  match self {
+    :rewrite(pattern) => pattern.size == 1
+    :cancel(_) => true
+    :distant(distant) => distant.is_enough_once()
   }
 }
 
@@ -83,6 +101,7 @@ pub fn Try.watch(
   match edit self {
     :rewrite(pattern) => pattern.watch(players, edit watched, edit memory, shape)
     :cancel(search) => search.watch(players, edit watched, edit memory, shape)
+    :distant(distant) => distant.watch(players, edit watched, edit memory, shape)
   }
 }
 
@@ -99,5 +118,6 @@ pub inline fn Try.run(
   match self {
     :rewrite(pattern) => pattern.run(edit space, edit chosen, edit footprint)
     :cancel(search) => if search.is_found(space, edit footprint) { :canceled } else { :no_match }
+    :distant(distant) => distant.run(edit space, edit chosen, edit footprint)
   }
 }

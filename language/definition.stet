@@ -128,7 +128,7 @@ fn Definition.add_rule(edit self, line: Str, edit memory: Memory) {
 
   joined = line.trim().strip_prefix("+")
   rule = Rule.parse(@names, joined else line, edit memory)
-  memory.keep(added(1, 96) + added(Int(joined is none), 24))
+  memory.keep(added(1, 56) + added(Int(joined is none), 24))
   if joined is none {
     @blocks.push([rule])
     return

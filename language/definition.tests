@@ -65,9 +65,18 @@ fn only_rule(line: Str) -> Rule { Definition.parse(layers + line).blocks[0][0] }
 test "a rule is read into cells, with or without spaces at the brackets" {
   rule = only_rule("[> Player Target||no Wall]->cancel")
   expect rule == only_rule("[ > Player Target | | no Wall ] -> cancel")
-  expect rule.before.map(cell => (cell.present.size, cell.absent.size)) == [(2, 0), (0, 0), (0, 1)]
-  expect rule.before[0].present.map(term => term.intention) == [:relative(0), :unstated]
-  expect rule.action == :cancel and not rule.is_late
+  cells = rule.rows[0].before
+  expect cells.map(cell => (cell.present.size, cell.absent.size)) == [(2, 0), (0, 0), (0, 1)]
+  expect cells[0].present.map(term => term.intention) == [:relative(0), :unstated]
+  expect rule.cancels and not rule.is_late
+}
+
+test "a row is a condition if its cells have the same names and intentions on both sides" {
+  rule = only_rule("[ > Player Target | no Wall ][Crate]  [ ] -> [ Target > Player | ] [ ] [ ]")
+  expect rule.rows.map(row => row.is_condition) == [true, false, true]
+  expect only_rule("[ Wall ] [ Crate ] -> cancel").rows.all(row => row.is_condition)
+  after = each("right Wall", "Wall", "> Crate", "> Wall Target", "")
+  expect not only_rule("right [ > Wall ] -> [ {after} ]").rows[0].is_condition
 }
 
 test "a rule's directions are in a fixed order" {
@@ -86,13 +95,22 @@ test "a rule that can't be read is refused" {
   expect refusal("[ Wall ]") == "line 3: a rule needs -> between its two sides"
   expect refusal("sideways [ Wall ] -> [ ]") == "line 3: sideways isn't a direction"
   expect refusal("[ Wall > ] -> [ ]") == "line 3: > needs a name after it"
-  expect refusal(each("[ Wall -> [ ]", "[ Wall ] [ Crate ] -> [ ]", "[ Wall ] -> win", "-> [ ]"))
-    .contains("one pair of brackets")
+  expect refusal(
+    each(
+      "[ Wall -> [ ]",
+      "[ Wall ] x [ Crate ] -> cancel",
+      "[ [ Wall ] ] -> cancel",
+      "[ Wall ] -> win",
+      "-> [ ]",
+    )
+  ).contains("one pair of brackets")
 }
 
 test "a rule that doesn't say exactly what to write is refused" {
   expect refusal("[ Player ] -> [ Player Crate ]").contains("Player and Crate are on one layer")
   expect refusal("[ Player | ] -> [ Player ]").contains("the same number of cells")
+  expect refusal("[ Wall ] [ Crate ] -> [ ]").contains("the same number of rows")
+  expect refusal("[ Wall ] [ Crate | ] -> [ Wall | ] [ ]").contains("the same number of cells")
   expect refusal("[ Player ] -> [ no Player ]").contains("only for the left side")
   expect refusal("[ Player ] -> [ moving Player ]").contains("doesn't say which way")
   expect refusal("late [ Player ] -> [ > Player ]").contains("can't name an intention")

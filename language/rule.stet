@@ -18,11 +18,12 @@ pub data Term { kind: Kind, intention: Intention }
 // The terms in `present` are all on different layers.
 pub data Cell { present: List<Term> = [], absent: List<Kind> = [] }
 
-// A rewrite has a cell for each one in the rule's `before`.
-pub type Action = cancel | rewrite(List<Cell>)
-
-pub data Rule { is_late: Bool, directions: List<Direction>, before: List<Cell>, action: Action }
+// One pair of brackets on the left, and its partner on the right. In a rule that cancels, `after`
+// is empty.
+pub data Row { before: List<Cell>, after: List<Cell> = [], is_condition: Bool = true }
   where before.size > 0
+
+pub data Rule { is_late: Bool, cancels: Bool, directions: List<Direction>, rows: List<Row> }
 
 pub spec fn Cell.is_on(self, layers: [Layer]) -> Bool {
   (every term in @present { term.kind.is_on(layers) })
@@ -37,14 +38,15 @@ pub spec fn are_on(cells: [Cell], layers: [Layer]) -> Bool {
   every cell in cells { cell.is_on(layers) }
 }
 
-// Whether all that a rule names is declared, and its two sides are equally long.
-pub spec fn Rule.is_on(self, layers: [Layer]) -> Bool {
+// Whether all that a row names is declared, and its two sides are equally long if it changes.
+pub spec fn Row.is_on(self, layers: [Layer]) -> Bool {
   are_on(@before, layers)
-    and if @action is :rewrite(after) {
-      after.size == @before.size and are_on(after, layers)
-    } else {
-      true
-    }
+    and are_on(@after, layers)
+    and (@is_condition or @after.size == @before.size)
+}
+
+pub spec fn Rule.is_on(self, layers: [Layer]) -> Bool {
+  every row in @rows { row.is_on(layers) }
 }
 
 // A cell may name very many layers, so this saves searching it for each.
@@ -80,23 +82,53 @@ pub fn Rule.parse(names: Names, line: Str, edit memory: Memory) -> Rule {
   memory.keep(grown(Direction.all.size, 1))
   prefixes = left[..bracket].words().list()
   is_late = prefixes.first() == "late"
-  rule = Rule {
-    is_late,
-    directions: parse_directions(prefixes[Int(is_late)..]),
-    before: parse_side(names, left[bracket..], is_late, edit memory),
-    action: if after == "cancel" {
-      :cancel
-    } else {
-      :rewrite(parse_side(names, after, is_late, edit memory))
-    },
+  directions = parse_directions(prefixes[Int(is_late)..])
+  var rows = parse_left_side(names, left[bracket..], is_late, edit memory)
+  cancels = after == "cancel"
+  if not cancels {
+    add_right_side(names, after, is_late, edit rows, edit memory)
   }
 
-  if rule.action is :rewrite(cells) {
-    memory.borrow(terms_price(rule.before))
-    check_rewrite(rule.before, cells)
+  Rule { is_late, cancels, directions, rows }
+}
+
+fn parse_left_side(names: Names, side: Str, is_late: Bool, edit memory: Memory) -> List<Row> {
+  claim if succeeds {
+    every row in result { row.is_on(names.layers) }
   }
 
-  rule
+  count = count_rows(side)
+  memory.keep(list(count, 56))
+  var rows = List<Row>(), rest = side
+  rows.reserve_exact(count)
+  for _ in 0..count {
+    rows.push(Row { before: parse_cells(names, take_row(edit rest), is_late, edit memory) })
+  }
+
+  rows
+}
+
+fn add_right_side(names: Names, side: Str, is_late: Bool, edit rows: [Row], edit memory: Memory) {
+  proved require every row in rows { row.is_on(names.layers) }
+  claim if succeeds {
+    every row in rows { row.is_on(names.layers) }
+  }
+
+  if count_rows(side) != rows.size {
+    fail mistake("the two sides need the same number of rows. To keep a row, write it on both")
+  }
+
+  var rest = side
+  for edit row in rows {
+    row.after = parse_cells(names, take_row(edit rest), is_late, edit memory)
+    memory.borrow(terms_price(row.before))
+    check_rewrite(row.before, row.after)
+    row.is_condition = are_alike(row.before, row.after)
+  }
+
+  if rows.count(row => not row.is_condition) > 1 {
+    fail mistake("only one row can change. Write the others the same on both sides")
+  }
 }
 
 // Returns the directions in their fixed order, however they're written.
@@ -113,11 +145,35 @@ fn parse_directions(words: [Str]) -> List<Direction> {
   Direction.all.filter(direction => words.is_empty() or chosen.has(direction))
 }
 
-fn parse_side(names: Names, text: Str, is_late: Bool, edit memory: Memory) -> List<Cell> {
+fn count_rows(side: Str) -> Size {
+  var count: Size = 0, rest = side
+  while count == 0 or not rest.trim_start().is_empty() {
+    invariant count + rest.size <= side.size
+    decreases rest.size
+
+    _ = take_row(edit rest)
+    count += 1
+  }
+
+  count
+}
+
+// Returns what's inside the first pair of brackets, and moves past them.
+fn take_row(edit side: Str) -> Str {
+  claim if succeeds { side.size < (old side).size }
+
+  (row, rest) = side.cut(']')
+  if row.trim().strip_prefix("[") is some(inside) and not inside.has('[') and rest is some(more) {
+    side = more
+    return inside
+  }
+
+  fail mistake("write each row of a rule in one pair of brackets, as: [ Name | Name ]")
+}
+
+fn parse_cells(names: Names, inside: Str, is_late: Bool, edit memory: Memory) -> List<Cell> {
   claim if succeeds { result.size > 0 and are_on(result, names.layers) }
 
-  inside = between_brackets(text)
-    else fail mistake("write each side of a rule in one pair of brackets, as: [ Name | Name ]")
   count = inside.split('|').count()
   memory.borrow(grown(count, 16))
   memory.keep(list(count, 48))
@@ -127,11 +183,6 @@ fn parse_side(names: Names, text: Str, is_late: Bool, edit memory: Memory) -> Li
   }
 
   cells
-}
-
-fn between_brackets(text: Str) -> Str? {
-  inside = try (try text.trim().strip_prefix("[")).strip_suffix("]")
-  if inside.has('[') or inside.has(']') { none } else { inside }
 }
 
 fn parse_cell(names: Names, text: Str, edit memory: Memory) -> Cell {
@@ -187,4 +238,19 @@ fn check_rewrite(before: [Cell], after: [Cell]) {
       }
     }
   }
+}
+
+// Whether each cell has the same names with the same intentions on both sides, leaving aside `no`.
+fn are_alike(before: [Cell], after: [Cell]) -> Bool {
+  proved require before.size == after.size
+
+  for index, cell in after {
+    left = before[index].terms_by_layer()
+    if left.size != cell.present.size { return false }
+    if not cell.present.all(term => left.get(term.kind.layer) is some(same) and same == term) {
+      return false
+    }
+  }
+
+  true
 }

@@ -1,0 +1,114 @@
+// A rule that acts at a distance, in one direction.
+import bitset { BitSet }
+import ../language/rule { Rule }
+import ./footprint { Footprint }
+import ./grid { Direction, Grid }
+import ./layout { Layout, Shape }
+import ./memory { Memory, added }
+import ./pattern { Chosen, Pass, Pattern }
+import ./search { Placement, Search, are_watched }
+import ./workspace { Workspace }
+
+pub type Distant { conditions: List<Search>, action: Action }
+
+// What's done if all the conditions are found.
+type Action = cancel | rewrite(Pattern)
+
+pub spec fn Distant.suits(self, shape: Shape) -> Bool {
+  (every search in @conditions { search.suits(shape) }) and @action.suits(shape)
+}
+
+spec fn Action.suits(self, shape: Shape) -> Bool {
+  match self {
+    :cancel => true
+    :rewrite(pattern) => pattern.suits(shape)
+  }
+}
+
+// Returns none if it could never do anything.
+pub fn Distant.compile(
+  grid: Grid,
+  layout: Layout,
+  rule: Rule,
+  direction: Direction,
+  edit memory: Memory,
+) -> Distant? {
+  proved require layout.has_grid(grid) and rule.is_on(layout.layers)
+  proved require every row in rule.rows { row.before.size <= grid.extent(direction) }
+  claim if succeeds and result is some(distant) { distant.suits(layout.shape()) }
+
+  action = try Action.compile(grid, layout, rule, direction, edit memory)
+  var conditions = List<Search>()
+  for row in rule.rows {
+    if not row.is_condition { continue }
+    memory.give_back()
+    memory.keep(added(1, 112))
+    conditions.push(
+      Placement.new(grid, layout, direction, row.before).search(row.before, edit memory)
+    )
+  }
+
+  Distant { conditions, action }
+}
+
+fn Action.compile(
+  grid: Grid,
+  layout: Layout,
+  rule: Rule,
+  direction: Direction,
+  edit memory: Memory,
+) -> Action? {
+  proved require layout.has_grid(grid) and rule.is_on(layout.layers)
+  proved require every row in rule.rows { row.before.size <= grid.extent(direction) }
+  claim if succeeds and result is some(action) { action.suits(layout.shape()) }
+
+  if rule.cancels { return :cancel }
+  row = try rule.rows.first_where(row => not row.is_condition)
+  placement = Placement.new(grid, layout, direction, row.before)
+  :rewrite(try Pattern.compile(placement, row.before, row.after, rule.is_late, edit memory))
+}
+
+// Whether running it again at once could never do anything more.
+pub fn Distant.is_enough_once(self) -> Bool {
+  match @action {
+    :cancel => true
+    :rewrite(pattern) => pattern.size == 1
+  }
+}
+
+pub fn Distant.watch(
+  edit self,
+  players: BitSet,
+  edit watched: List<Search>,
+  edit memory: Memory,
+  shape: ProofOnly<Shape>,
+) {
+  proved require @suits(shape) and are_watched(watched, shape)
+  claim @suits(shape) and are_watched(watched, shape)
+
+  for at in 0..@conditions.size {
+    @conditions[at].watch(players, edit watched, edit memory, shape)
+  }
+
+  match edit @action {
+    :cancel => {}
+    :rewrite(pattern) => pattern.watch(players, edit watched, edit memory, shape)
+  }
+}
+
+pub fn Distant.run(
+  self,
+  edit space: Workspace,
+  edit chosen: Chosen,
+  edit footprint: Footprint,
+) -> Pass {
+  proved require @suits(space.shape)
+    and chosen.suits(space.shape)
+    and footprint.shape == space.shape
+
+  if not @conditions.all(search => search.is_found(space, edit footprint)) { return :no_match }
+  match @action {
+    :cancel => :canceled
+    :rewrite(pattern) => pattern.run(edit space, edit chosen, edit footprint)
+  }
+}

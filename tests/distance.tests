@@ -1,0 +1,73 @@
+// Rules that act at a distance: those with several rows, and those with a gap.
+import gridrules { Game, Input, Rules, TextError }
+
+const declarations = """
+  layer Switch In Out Key
+  layer Player Crate Wall Door Eye
+  group Solid = Player Crate Wall Door Eye
+  player Player
+  symbol @ = Player
+  symbol $ = Crate
+  symbol # = Wall
+  symbol D = Door
+  symbol E = Eye
+  symbol s = Switch
+  symbol k = Key
+  symbol i = In
+  symbol o = Out
+  symbol * = Switch Crate
+  symbol I = In Player
+  symbol O = Out Player
+  [ > Player | Crate ] -> [ > Player | > Crate ]
+
+  """
+
+// A level's rows are separated by slashes.
+fn start(rules: Str, level: Str, max_rounds: Size = 1000) -> Game {
+  Game.new(Rules.parse(declarations + rules), level.replace("/", "\n"), max_rounds)
+}
+
+// Plays a turn, and returns its outcome and the board.
+fn play(edit game: Game, input: Input) -> Text {
+  outcome = game.step(input)
+  "{outcome} {game.draw().replace("\n", "/")}"
+}
+
+fn after(rules: Str, level: Str, input: Input) -> Text {
+  var game = start(rules, level)
+  play(edit game, input)
+}
+
+const opens = "late [ Switch Crate ] [ Door ] -> [ Switch Crate ] [ ]"
+
+test "one switch opens every door in one try" {
+  var game = start(opens, "@$sDD/DDDDD", max_rounds: 1)
+  expect game.step(:wait) == :unchanged
+  expect play(edit game, :right) == "changed .@*../....."
+  expect game.undo() and game.draw() == "@$sDD\nDDDDD"
+}
+
+test "a condition may overlap the row that changes, and is only needed as the try begins" {
+  rule = "late [ Switch Crate ] [ Crate ] -> [ Switch Crate ] [ ]"
+  expect after(rule, "*$$", :wait) == "changed s.."
+}
+
+test "every condition has to be found, and they may overlap each other" {
+  rule = "[ Crate ] [ Door ] [ Switch ] [ Key ] -> [ Crate ] [ ] [ Switch ] [ Key ]"
+  expect after(rule, "*kD", :wait) == "changed *k."
+  expect after(rule, each("$kD", "skD", "*.D"), :wait).starts_with("unchanged")
+}
+
+test "a rule's rows all lie in the direction that's being tried" {
+  rule = "[ > Player | Wall ] [ Crate | Door ] -> cancel"
+  expect after(rule, "@#./.$D", :right) == "canceled @#./.$D"
+  expect after(rule, "@#$/..D", :right) == "unchanged @#$/..D"
+}
+
+test "a rule of conditions alone does nothing" {
+  expect after("[ Key ] [ Door no Key ] -> [ Key ] [ Door ]", "kD", :wait) == "unchanged kD"
+}
+
+test "a rule whose sides have different numbers of rows is refused at its line" {
+  expect Rules.parse(declarations + "[ Key ] [ Door ] -> [ ]") fails TextError { line: 18, .. }
+}
