@@ -1,7 +1,9 @@
 import random { Rng }
 import ../language/definition { Definition }
 import ../language/level { Level }
-import ../tests/samples { any_puzzle, any_world, keep_one_player, puzzle_text, world_text }
+import ../tests/samples {
+  any_distant_puzzle, any_puzzle, any_world, keep_one_player, puzzle_text, world_text,
+}
 import ./block { Stop }
 import ./memory { Memory, default_limit }
 import ./pattern { Chosen }
@@ -51,8 +53,9 @@ fn scramble(edit rng: Rng, level: Level, layout: Layout, kept: [u64]) -> List<u6
 test "a turn goes the same way whatever is outside its footprint" {
   set_time_limit(120s)
   var rng = random.new(1), scrambled = 0
+  is_distant = each(false, true)
   for _ in 0..1500 {
-    puzzle = any_puzzle(edit rng)
+    puzzle = if is_distant { any_distant_puzzle(edit rng) } else { any_puzzle(edit rng) }
     var world = any_world(edit rng)
     if rng.chance(0.5) { keep_one_player(edit rng, puzzle, edit world) }
     definition = Definition.parse(puzzle_text(puzzle))

@@ -2,8 +2,8 @@ import gridrules { Game, Input, Outcome, Rules }
 import random
 import ./model { Puzzle, Way, World }
 import ./samples {
-  Padding, any_long_rule, any_puzzle, any_scene, any_wide_padding, any_world, keep_one_player,
-  puzzle_text, world_text,
+  Padding, any_distant_puzzle, any_long_rule, any_puzzle, any_scene, any_wide_padding, any_world,
+  keep_one_player, puzzle_text, world_text,
 }
 
 const max_rounds = 24
@@ -34,9 +34,14 @@ fn warm_up(edit game: Game) {
 }
 
 // Plays a made-up game both ways, and returns the outcome of each turn.
-fn play_both(seed: Int, is_warm: Bool = false, is_wide: Bool = false) -> List<Outcome> {
+fn play_both(
+  seed: Int,
+  is_warm: Bool = false,
+  is_wide: Bool = false,
+  is_distant: Bool = false,
+) -> List<Outcome> {
   var rng = random.new(seed)
-  puzzle = any_puzzle(edit rng)
+  puzzle = if is_distant { any_distant_puzzle(edit rng) } else { any_puzzle(edit rng) }
   var world = any_world(edit rng)
   if rng.chance(0.4) { keep_one_player(edit rng, puzzle, edit world) }
   padding = if is_wide {
@@ -131,5 +136,30 @@ test "a game agrees with the model wherever it's played on a large board" {
     var rng = random.new(seed)
     puzzle = any_puzzle(edit rng)
     _ = play(edit rng, puzzle, any_scene(edit rng), seed % 2 == 0)
+  }
+}
+
+test "any game that acts at a distance plays as the plain model does" (seed: u64) {
+  set_time_limit(120s)
+  _ = play_both(Int.wrap(seed), is_distant: true)
+}
+
+test "the made-up games that act at a distance reach every outcome, and agree with the model" {
+  set_time_limit(120s)
+  var counts = Map<Outcome, Int>()
+  for seed in 0..2000 {
+    outcomes = play_both(seed, is_warm: seed < 60, is_wide: seed % 10 == 0, is_distant: true)
+    for outcome in outcomes { counts.increment(outcome) }
+  }
+
+  expect Outcome.all.all(outcome => counts.has(outcome))
+}
+
+test "a game that acts at a distance agrees with the model on a large board" {
+  set_time_limit(120s)
+  for seed in 0..60 {
+    var rng = random.new(seed)
+    puzzle = any_distant_puzzle(edit rng)
+    _ = play(edit rng, puzzle, any_scene(edit rng), false)
   }
 }

@@ -15,8 +15,9 @@ pub data Name { layer: Int, objects: List<Int> }
 pub data Term { name: Name, mark: Mark }
 pub data Cell { terms: List<Term>, without: List<Name> }
 
-// A rule with no `after` cancels the turn.
-pub data Rule { ways: List<Way>, before: List<Cell>, after: List<Cell>? }
+// If its rows have no `after`, a rule cancels the turn.
+pub data Row { before: List<Cell>, after: List<Cell>? }
+pub data Rule { ways: List<Way>, rows: List<Row> }
 pub data Block { is_late: Bool, rules: List<Rule> }
 pub type Goal = all_on(Name, Name) | some_on(Name, Name) | no(Name)
 pub data Puzzle { players: List<Name>, blocks: List<Block>, goals: List<Goal> }
@@ -88,35 +89,65 @@ fn rewritten(square: Square, before: Cell, after: Cell, way: Way) -> Square {
   next
 }
 
-// Returns the squares that a rule matches, if it does from this first one.
-fn World.matched(self, rule: Rule, way: Way, first: Int) -> List<Int>? {
-  var places = List<Int>()
-  for steps, cell in rule.before {
-    place = try @index(first, way, steps)
-    if not fits(@squares[place], cell, way) { return none }
-    places.push(place)
+pub fn Row.is_condition(self) -> Bool {
+  after = @after else return true
+  for n, cell in @before {
+    if Set.of(cell.terms) != Set.of(after[n].terms) { return false }
+  }
+
+  true
+}
+
+// The squares of one place where a row is found, and what each would become.
+type Place = Map<Int, Square>
+
+fn World.place(self, row: Row, way: Way, first: Int) -> Place? {
+  var place = Place()
+  for n, cell in row.before {
+    at = try @index(first, way, n)
+    square = @squares[at]
+    if not fits(square, cell, way) { return none }
+    place[at] = if row.after is some(after) {
+      rewritten(square, cell, after[n], way)
+    } else {
+      square
+    }
+  }
+
+  place
+}
+
+// Returns a row's places, in the reading order of their first squares.
+fn World.places(self, row: Row, way: Way) -> List<Place> {
+  var places = List<Place>()
+  for first in 0..@squares.size {
+    if @place(row, way, first) is some(place) { places.push(place) }
   }
 
   places
 }
 
+fn overlap(place: Place, other: Place) -> Bool { place.any((at, _) => other.has(at)) }
+
+// Adds a match to those that a try has taken, unless it's to be skipped.
+fn World.offer(self, edit taken: Place, place: Place) {
+  if place.all((at, square) => square == @squares[at]) or overlap(place, taken) { return }
+  for at, square in place { taken[at] = square }
+}
+
 // Tries one rule in one direction, and returns whether it changed anything.
 fn World.apply(edit self, rule: Rule, way: Way) -> Bool {
-  var writes = Map<Int, Square>()
-  for first in 0..@squares.size {
-    places = @matched(rule, way, first) else continue
-    after = rule.after else fail Stop.canceled
-    results = List.filled_by(
-      places.size,
-      n => rewritten(@squares[places[n]], rule.before[n], after[n], way),
-    )
-    if results == places.map(place => @squares[place]) { continue }
-    if places.any(place => writes.has(place)) { continue }
-    for n, place in places { writes[place] = results[n] }
+  if rule.rows.any(row => row.is_condition() and @places(row, way).is_empty()) { return false }
+  if rule.rows[0].after is none { fail Stop.canceled }
+  var taken = Place()
+  match rule.rows.filter(row => not row.is_condition()).map(row => @places(row, way))[..] {
+    [] => {}
+    [places] => for place in places { @offer(edit taken, place) }
+    else => panic("too many rows change")
   }
 
-  for place, square in writes { @squares[place] = square }
-  not writes.is_empty()
+  for at, square in taken { @squares[at] = square }
+  not taken.is_empty()
 }
 
 fn World.settle(edit self, block: Block, max_rounds: Int) {

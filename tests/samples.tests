@@ -1,6 +1,6 @@
 // Makes up games and levels for the model, and writes them out in the package's notation.
 import random { Rng }
-import ./model { Block, Cell, Goal, Mark, Name, Piece, Puzzle, Rule, Square, Term, Way, World }
+import ./model { Block, Cell, Goal, Mark, Name, Piece, Puzzle, Row, Rule, Square, Term, Way, World }
 
 fn any_name(edit rng: Rng, layer: Int) -> Name {
   Name { layer, objects: if rng.chance(0.4) { [0, 1] } else { [rng.below(3)] } }
@@ -40,12 +40,53 @@ fn any_rule(edit rng: Rng, is_late: Bool) -> Rule {
   cancels = rng.chance(0.08)
   cells =
     List.filled_by(if cancels { 4 } else { 1 + rng.below(3) }, _ => any_cells(edit rng, is_late))
+  Rule { ways: any_ways(edit rng), rows: [row_of(cells, cancels)] }
+}
+
+fn any_ways(edit rng: Rng) -> List<Way> {
   ways = Way.all.filter(_ => rng.chance(0.4))
-  Rule {
-    ways: if ways.is_empty() { copy Way.all } else { ways },
+  if ways.is_empty() { copy Way.all } else { ways }
+}
+
+fn row_of(cells: [(Cell, Cell)], cancels: Bool) -> Row {
+  Row {
     before: cells.map(pair => pair.0),
     after: if cancels { none } else { cells.map(pair => pair.1) },
   }
+}
+
+// Returns a row that's a condition, or one that isn't.
+fn any_row(edit rng: Rng, is_late: Bool, cancels: Bool, is_condition: Bool) -> Row {
+  loop {
+    var cells = List.filled_by([1, 1, 2, 3][rng.below(4)], _ => any_cells(edit rng, is_late))
+    if is_condition {
+      for edit pair in cells { pair.1.terms = pair.0.terms.reversed() }
+    }
+
+    row = row_of(cells, cancels)
+    if row.is_condition() == is_condition { return row }
+  }
+}
+
+fn any_distant_rule(edit rng: Rng, is_late: Bool) -> Rule {
+  cancels = rng.chance(0.08)
+  (changing, conditions) = if cancels { (0, 2 + rng.below(2)) } else { (1, 1 + rng.below(2)) }
+  var rows =
+    List.filled_by(changing + conditions, n => any_row(edit rng, is_late, cancels, n >= changing))
+  rng.shuffle(edit rows)
+  Rule { ways: any_ways(edit rng), rows }
+}
+
+// A game in which most rules act at a distance.
+pub fn any_distant_puzzle(edit rng: Rng) -> Puzzle {
+  var puzzle = any_puzzle(edit rng)
+  for edit block in puzzle.blocks {
+    for edit rule in block.rules {
+      if rng.chance(0.7) { rule = any_distant_rule(edit rng, block.is_late) }
+    }
+  }
+
+  puzzle
 }
 
 fn any_goal(edit rng: Rng) -> Goal {
@@ -77,12 +118,12 @@ pub fn any_long_rule(edit rng: Rng) -> Puzzle {
     without: [],
   })
 
-  rule = Rule {
-    ways: [Way.all[rng.below(4)]],
+  row = Row {
     before: [cell_with([0, 1])] + gap + [cell_with([0, 1])],
     after: [cell_with([2])] + gap + [cell_with([2])],
   }
 
+  rule = Rule { ways: [Way.all[rng.below(4)]], rows: [row] }
   Puzzle { players: [], blocks: [Block { is_late: false, rules: [rule] }], goals: [] }
 }
 
@@ -163,13 +204,20 @@ fn mark_text(mark: Mark) -> Str {
   }
 }
 
-fn side_text(cells: [Cell]) -> Text {
+fn row_text(cells: [Cell]) -> Text {
   texts = cells.map(cell => {
     terms = cell.terms.map(term => "{mark_text(term.mark)} {name_text(term.name)}")
     (terms + cell.without.map(name => "no {name_text(name)}")).join(" ")
   })
 
   "[ {texts.join(" | ")} ]"
+}
+
+fn rule_text(rule: Rule) -> Text {
+  ways = rule.ways.map(way => way.name).join(" ")
+  left = rule.rows.map(row => row_text(row.before)).join(" ")
+  right = rule.rows.filter_map(row => row.after.map(cells => row_text(cells))).join(" ")
+  "{ways} {left} -> {if right.is_empty() { "cancel" } else { right }}\n"
 }
 
 // A square's symbol is a hex digit, with two bits for each layer.
@@ -216,8 +264,7 @@ pub fn puzzle_text(puzzle: Puzzle, padding: Padding = Padding {}) -> Text {
     for n, rule in block.rules {
       if n > 0 { text.add("+ ") }
       if block.is_late { text.add("late ") }
-      text.add("{rule.ways.map(way => way.name).join(" ")} {side_text(rule.before)} -> ")
-      text.add(if rule.after is some(cells) { "{side_text(cells)}\n" } else { "cancel\n" })
+      text.add(rule_text(rule))
     }
   }
 
