@@ -30,6 +30,10 @@ pub fn Block.compile(grid: Grid, layout: Layout, rules: [Rule], edit memory: Mem
   block
 }
 
+pub fn Block.takes_places(self) -> Bool {
+  @tries.any(attempt => attempt is :distant(distant) and distant.takes_places())
+}
+
 pub fn Block.watch(
   edit self,
   players: BitSet,

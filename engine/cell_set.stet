@@ -60,8 +60,8 @@ inline fn set_bit(edit words: [u64], address: Int) {
   words[address / 64] |= u64(1) << (address % 64)
 }
 
-pub fn CellSet.first_in(self, from: Int, to: Int) -> Int? {
-  proved require 0 <= from <= to <= @size
+pub fn CellSet.first_in(self, from: Size, to: Size) -> Int? {
+  proved require to <= @size
   claim if result is some(first) { from <= first < to and @has(first) }
   claim every cell in from..(result else to) { not @has(cell) }
 

@@ -1,9 +1,11 @@
 // A rule that acts at a distance, in one direction.
 import bitset { BitSet }
 import ../language/rule { Rule }
+import ./finder { Finder }
 import ./footprint { Footprint }
 import ./grid { Direction, Grid }
 import ./layout { Layout, Shape }
+import ./matches { rewrite_pairs }
 import ./memory { Memory, added }
 import ./pattern { Chosen, Pass, Pattern }
 import ./search { Placement, Search, are_watched }
@@ -12,7 +14,7 @@ import ./workspace { Workspace }
 pub type Distant { conditions: List<Search>, action: Action }
 
 // What's done if all the conditions are found.
-type Action = cancel | rewrite(Pattern)
+type Action = cancel | rewrite(Pattern) | pair(Finder, Finder)
 
 pub spec fn Distant.suits(self, shape: Shape) -> Bool {
   (every search in @conditions { search.suits(shape) }) and @action.suits(shape)
@@ -22,6 +24,7 @@ spec fn Action.suits(self, shape: Shape) -> Bool {
   match self {
     :cancel => true
     :rewrite(pattern) => pattern.suits(shape)
+    :pair(first, second) => first.suits(shape) and second.suits(shape) and first.grid == second.grid
   }
 }
 
@@ -63,16 +66,28 @@ fn Action.compile(
   claim if succeeds and result is some(action) { action.suits(layout.shape()) }
 
   if rule.cancels { return :cancel }
-  row = try rule.rows.first_where(row => not row.is_condition)
+  at = try rule.rows.find_where(row => not row.is_condition)
+  row = rule.rows[at]
+  if rule.rows[at + 1..].first_where(other => not other.is_condition) is some(second) {
+    return :pair(
+      Finder.compile(grid, layout, direction, row, rule.is_late, edit memory),
+      Finder.compile(grid, layout, direction, second, rule.is_late, edit memory),
+    )
+  }
+
   placement = Placement.new(grid, layout, direction, row.before)
   :rewrite(try Pattern.compile(placement, row.before, row.after, rule.is_late, edit memory))
 }
+
+// Whether it takes its matches one at a time.
+pub fn Distant.takes_places(self) -> Bool { @action is :pair(_, _) }
 
 // Whether running it again at once could never do anything more.
 pub fn Distant.is_enough_once(self) -> Bool {
   match @action {
     :cancel => true
     :rewrite(pattern) => pattern.size == 1
+    :pair(_, _) => false
   }
 }
 
@@ -93,6 +108,10 @@ pub fn Distant.watch(
   match edit @action {
     :cancel => {}
     :rewrite(pattern) => pattern.watch(players, edit watched, edit memory, shape)
+    :pair(first, second) => {
+      first.watch(players, edit watched, edit memory, shape)
+      second.watch(players, edit watched, edit memory, shape)
+    }
   }
 }
 
@@ -110,5 +129,10 @@ pub fn Distant.run(
   match @action {
     :cancel => :canceled
     :rewrite(pattern) => pattern.run(edit space, edit chosen, edit footprint)
+    :pair(first, second) => if rewrite_pairs(first, second, edit space, edit footprint) {
+      :rewrote
+    } else {
+      :no_match
+    }
   }
 }

@@ -70,6 +70,16 @@ pub fn Grid.stride(self, direction: Direction) -> Int {
   direction.dy * @width + direction.dx
 }
 
+// Numbers the cells a line at a time, and each line in a direction. So the cells of a row that lies
+// that way have consecutive numbers.
+pub inline fn Grid.number_along(self, direction: Direction, cell: Int) -> Cells {
+  proved require 0 <= cell < @cell_count()
+  claim result < @cell_count()
+
+  number = if direction.dx == 0 { cell % @width * @height + cell / @width } else { cell }
+  if direction.dx + direction.dy > 0 { number } else { @cell_count() - 1 - number }
+}
+
 // Returns a plane of the cells that have at least this many more behind them and ahead of them.
 // Masking by it is what keeps a shift from wrapping around an edge.
 pub fn Grid.cells_with_room(self, direction: Direction, behind: Cells, ahead: Cells) -> List<u64> {

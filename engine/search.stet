@@ -9,7 +9,7 @@ import ../language/names { Kind }
 import ../language/rule { Cell, Intention, are_on }
 import ./footprint { Footprint }
 import ./grid {
-  Cells, Direction, Grid, Offset, Row, Words, is_between, occupied_words, row_size, windows,
+  Cells, Direction, Grid, Offset, Row, Words, bit, is_between, occupied_words, row_size, windows,
 }
 import ./layout { Layout, Shape, live_bit }
 import ./memory { Memory, Price, added, list }
@@ -384,6 +384,26 @@ pub inline fn Search.next_matches(self, space: Workspace, from: Int, to: Int) ->
 
   word = if from < to - 1 { @next_word(space, from, to) } else { from }
   (word, if word < to { @matches(space, word) } else { 0 })
+}
+
+// Whether all of the cells would be on the board, if the anchor were at this one.
+pub spec fn Search.fits_at(self, anchor: Int) -> Bool {
+  0 <= anchor < 64 * @plane_size and bit(@fits[anchor / 64], anchor % 64)
+}
+
+// Returns the first anchor of a match, at or after a cell.
+pub fn Search.next_anchor(self, space: Workspace, from: Size) -> Size? {
+  proved require @suits(space.shape)
+  claim if result is some(anchor) { anchor >= from and @fits_at(anchor) }
+
+  (first, to) = @words(space)
+  if first <= from / 64 < to {
+    rest = @matches(space, from / 64) >> (from % 64)
+    if rest != 0 { return from + rest.trailing_zeros() }
+  }
+
+  (word, matches) = @next_matches(space, max(first, from / 64 + 1), to)
+  if matches == 0 { none } else { 64 * word + matches.trailing_zeros() }
 }
 
 inline fn Search.matches(self, space: Workspace, word: Int) -> u64 {

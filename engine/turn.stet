@@ -179,6 +179,11 @@ fn compile_goal(
   goal
 }
 
+// Whether any try takes its matches one at a time, and so needs room to keep track of them.
+pub fn Program.takes_places(self) -> Bool {
+  @early.any(block => block.takes_places()) or @late.any(block => block.takes_places())
+}
+
 // A game with no goal is never won.
 pub fn Program.is_won(self, board: [u64]) -> Bool {
   proved require board.size == @layout.board_size()

@@ -126,8 +126,8 @@ fn add_right_side(names: Names, side: Str, is_late: Bool, edit rows: [Row], edit
     row.is_condition = are_alike(row.before, row.after)
   }
 
-  if rows.count(row => not row.is_condition) > 1 {
-    fail mistake("only one row can change. Write the others the same on both sides")
+  if rows.count(row => not row.is_condition) > 2 {
+    fail mistake("at most two rows can change. Write the others the same on both sides")
   }
 }
 

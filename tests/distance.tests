@@ -1,5 +1,5 @@
 // Rules that act at a distance: those with several rows, and those with a gap.
-import gridrules { Game, Input, Rules, TextError }
+import gridrules { Game, Input, Rules }
 
 const declarations = """
   layer Switch In Out Key
@@ -68,6 +68,55 @@ test "a rule of conditions alone does nothing" {
   expect after("[ Key ] [ Door no Key ] -> [ Key ] [ Door ]", "kD", :wait) == "unchanged kD"
 }
 
-test "a rule whose sides have different numbers of rows is refused at its line" {
-  expect Rules.parse(declarations + "[ Key ] [ Door ] -> [ ]") fails TextError { line: 18, .. }
+test "one key opens one door" {
+  var game = start("late [ Player Key ] [ Door ] -> [ Player ] [ ]", "@kkD/D..D")
+  expect play(edit game, :right) == "changed .@k./D..D"
+  expect play(edit game, :right) == "changed ..@./...D"
+}
+
+test "a match's two places can't share a cell" {
+  var game = start("[ Crate ] [ Crate ] -> [ ] [ ]", "$$$")
+  expect play(edit game, :wait) == "changed ..$" and game.step(:wait) == :unchanged
+}
+
+const teleports = "late [ Player In ] [ Out no Solid ] -> [ In ] [ Out Player ]"
+
+test "a teleporter's one exit goes to the first player" {
+  var game = start(teleports, "@i#o/@i#.")
+  expect play(edit game, :right) == "changed .i#O/.I#."
+  expect play(edit game, :down) == "changed .i#O/.i#@"
+}
+
+test "teleporting to and fro is endless" {
+  back = "+ late [ Player Out ] [ In no Solid ] -> [ Out ] [ In Player ]"
+  expect after("{teleports}\n{back}", "@i#o", :right) == "endless @i#o"
+}
+
+test "a place that wouldn't change is only taken with one that would" {
+  rule = "right [ Crate ] [ Key ] -> [ Crate Switch ] [ Key Eye ]\nsymbol K = Key Eye"
+  expect after(rule, "*Kk", :wait) == "changed *KK"
+  expect after(rule, "*K", :wait) == "unchanged *K"
+  var game = start(rule, "$Kk", max_rounds: 1)
+  expect game.step(:wait) == :out_of_rounds
+}
+
+test "two changing rows are tried in each direction, even if they're single cells" {
+  var game = start("[ Crate ] [ Door ] -> [ ] [ Crate ]", "$DDDD", max_rounds: 1)
+  expect play(edit game, :wait) == "changed ....$"
+}
+
+// Returns why a rule is refused, which has to be at its line.
+fn refusal(rule: Str) -> Text {
+  _ = Rules.parse(declarations + rule) catch error {
+    expect error.line == 18
+    return error.message
+  }
+
+  "accepted"
+}
+
+test "a rule with the wrong rows is refused" {
+  expect refusal("[ Key ] [ Door ] -> [ ]").contains("the same number of rows")
+  expect refusal("[ Key ] [ Door ] [ Crate ] -> [ ] [ ] [ ]")
+    .contains("at most two rows can change")
 }

@@ -130,9 +130,12 @@ fn World.places(self, row: Row, way: Way) -> List<Place> {
 fn overlap(place: Place, other: Place) -> Bool { place.any((at, _) => other.has(at)) }
 
 // Adds a match to those that a try has taken, unless it's to be skipped.
-fn World.offer(self, edit taken: Place, place: Place) {
-  if place.all((at, square) => square == @squares[at]) or overlap(place, taken) { return }
-  for at, square in place { taken[at] = square }
+fn World.offer(self, edit taken: Place, places: [read Place]) {
+  if places.any(place => overlap(place, taken)) { return }
+  if places.all(place => place.all((at, square) => square == @squares[at])) { return }
+  for place in places {
+    for at, square in place { taken[at] = square }
+  }
 }
 
 // Tries one rule in one direction, and returns whether it changed anything.
@@ -142,7 +145,13 @@ fn World.apply(edit self, rule: Rule, way: Way) -> Bool {
   var taken = Place()
   match rule.rows.filter(row => not row.is_condition()).map(row => @places(row, way))[..] {
     [] => {}
-    [places] => for place in places { @offer(edit taken, place) }
+    [places] => for place in places { @offer(edit taken, [place]) }
+    [places, others] => for place in places {
+      for other in others {
+        if overlap(place, taken) { break }
+        if not overlap(place, other) { @offer(edit taken, [place, other]) }
+      }
+    }
     else => panic("too many rows change")
   }
 

@@ -70,7 +70,8 @@ fn any_row(edit rng: Rng, is_late: Bool, cancels: Bool, is_condition: Bool) -> R
 
 fn any_distant_rule(edit rng: Rng, is_late: Bool) -> Rule {
   cancels = rng.chance(0.08)
-  (changing, conditions) = if cancels { (0, 2 + rng.below(2)) } else { (1, 1 + rng.below(2)) }
+  changing = if cancels { 0 } else { 1 + rng.below(2) }
+  conditions = 2 - changing + Int(rng.chance(0.3))
   var rows =
     List.filled_by(changing + conditions, n => any_row(edit rng, is_late, cancels, n >= changing))
   rng.shuffle(edit rows)

@@ -1,0 +1,90 @@
+// Finds the places of one row, in one direction.
+import bitset { BitSet }
+import ../language/rule { Row }
+import ./footprint { Footprint }
+import ./grid { Direction, Grid }
+import ./layout { Layout, Shape }
+import ./memory { Memory }
+import ./search { Search, are_watched }
+import ./stretch { Stretch }
+import ./workspace { Workspace }
+
+pub type Finder { pub readonly grid: Grid, direction: Direction, head: Stretch }
+
+pub spec fn Finder.suits(self, shape: Shape) -> Bool { @head.suits(shape, @grid.cell_count()) }
+
+// One place where a row is found. Its cells are `from..to`, as `Grid.number_along` numbers them.
+pub data Place { anchor: Size, from: Size, to: Size, changes: Bool }
+
+pub fn Place.overlaps(self, other: Place) -> Bool { @from < other.to and other.from < @to }
+
+// Whether all of a place is on the board.
+pub spec fn Finder.fits(self, place: Place) -> Bool {
+  @head.search.fits_at(place.anchor)
+    and place.anchor < @grid.cell_count()
+    and place.to <= @grid.cell_count()
+}
+
+pub fn Finder.compile(
+  grid: Grid,
+  layout: Layout,
+  direction: Direction,
+  row: Row,
+  is_late: Bool,
+  edit memory: Memory,
+) -> Finder {
+  proved require layout.has_grid(grid) and row.is_on(layout.layers) and not row.is_condition
+  proved require row.before.size <= grid.extent(direction)
+  claim if succeeds { result.suits(layout.shape()) and result.grid == grid }
+
+  memory.give_back()
+  head = Stretch.compile(grid, layout, direction, row.before, row.after, is_late, edit memory)
+  Finder { grid, direction, head }
+}
+
+pub fn Finder.watch(
+  edit self,
+  players: BitSet,
+  edit watched: List<Search>,
+  edit memory: Memory,
+  shape: ProofOnly<Shape>,
+) {
+  proved require @suits(shape) and are_watched(watched, shape)
+  claim @suits(shape) and are_watched(watched, shape)
+
+  @head.watch(players, edit watched, edit memory, shape)
+}
+
+// Returns whether the row has any place.
+pub fn Finder.is_found(self, space: Workspace, edit footprint: Footprint) -> Bool {
+  proved require @suits(space.shape) and footprint.shape == space.shape
+
+  @head.search.is_found(space, edit footprint)
+}
+
+// Gets ready to go through the row's places, and records all that those depend on.
+pub fn Finder.survey(self, space: Workspace, edit footprint: Footprint) {
+  proved require @suits(space.shape) and footprint.shape == space.shape
+
+  if footprint.is_recording { @head.explain(space, edit footprint) }
+}
+
+// Returns the first place whose anchor is at or after a cell.
+pub fn Finder.next_place(self, space: Workspace, from: Size) -> Place? {
+  proved require @suits(space.shape)
+  claim if result is some(place) { @fits(place) and place.anchor >= from }
+
+  anchor = try @head.search.next_anchor(space, from)
+  Place {
+    anchor,
+    from: @grid.number_along(@direction, anchor + @head.to_first),
+    to: @grid.number_along(@direction, anchor + @head.to_last) + 1,
+    changes: @head.would_change(space, anchor),
+  }
+}
+
+pub fn Finder.rewrite(self, edit space: Workspace, place: Place) {
+  proved require @suits(space.shape) and @fits(place)
+
+  @head.rewrite(edit space, place.anchor)
+}

@@ -1,0 +1,140 @@
+// Takes a try's matches in order, one at a time, and rewrites each as it's taken.
+//
+// That comes to the same as rewriting them all at once. A place that has no taken cell is as it was
+// when the try began, and any other is skipped, including one that a rewrite has just made.
+import ./cell_set { CellSet, cell_set_price }
+import ./finder { Finder, Place }
+import ./footprint { Footprint }
+import ./layout { Layout, Shape }
+import ./memory { Price }
+import ./workspace { Workspace }
+
+// The price of the set of cells that a try takes.
+pub fn matches_price(layout: Layout) -> Price { cell_set_price(layout.cell_count) }
+
+// The cells of the matches that a try has taken so far.
+type Taken { cells: CellSet }
+
+spec fn Taken.is_free(self, place: Place) -> Bool {
+  every cell in place.from..place.to { not @cells.has(cell) }
+}
+
+// Every write goes through here, so no cell is rewritten twice.
+fn Taken.rewrite(edit self, edit space: Workspace, row: Finder, place: Place) {
+  proved require row.suits(space.shape) and row.fits(place) and @cells.size == row.grid.cell_count()
+  proved require @is_free(place)
+  claim @cells.size == old @cells.size
+  claim every cell: Int {
+    @cells.has(cell) == ((old @cells).has(cell) or place.from <= cell < place.to)
+  }
+
+  for cell in place.from..place.to { @cells.add(cell) }
+  row.rewrite(edit space, place)
+}
+
+// Goes through a row's places in reading order, or just through those that would change something.
+type Queue {
+  row: read Finder,
+  must_change: Bool,
+  // No place that's anchored before this cell is still free.
+  next: Size = 0,
+  // Whether all the free places have been seen to overlap one place of the other row.
+  is_cornered: Bool = false,
+}
+
+spec fn Queue.suits(self, shape: Shape, taken: Taken) -> Bool {
+  @row.suits(shape) and taken.cells.size == @row.grid.cell_count()
+}
+
+fn Queue.first_free(self, space: Workspace, taken: Taken, from: Size) -> Place? {
+  proved require @suits(space.shape, taken)
+  claim if result is some(place) {
+    @row.fits(place) and place.anchor >= from and taken.is_free(place)
+  }
+
+  var at = from
+  while @row.next_place(space, at) is some(place) {
+    decreases @row.grid.cell_count() - at
+
+    if (place.changes or not @must_change) and taken.cells.first_in(place.from, place.to) is none {
+      return place
+    }
+
+    at = place.anchor + 1
+  }
+
+  none
+}
+
+// Returns the first free place that doesn't overlap one of the other row's, for the caller to take
+// with it. Those have to come in reading order.
+//
+// Each place is only passed over once or twice in all. If a partner is found, the places before it
+// overlap the match, and so are finished with. If none is, all the free places overlap this one.
+// A later place on its line ends no earlier, so if that overlaps the first of them, it overlaps
+// all.
+fn Queue.partner(edit self, space: Workspace, taken: Taken, place: Place) -> Place? {
+  proved require @suits(space.shape, taken)
+  claim if result is some(other) {
+    @row.fits(other) and taken.is_free(other) and not other.overlaps(place)
+  }
+
+  var other = @first_free(space, taken, @next) else {
+    @next = @row.grid.cell_count()
+    return none
+  }
+
+  @next = other.anchor
+  while other.overlaps(place) {
+    decreases @row.grid.cell_count() - other.anchor
+
+    if @is_cornered { return none }
+    other = @first_free(space, taken, other.anchor + 1) else {
+      @is_cornered = true
+      return none
+    }
+  }
+
+  @next = other.anchor + 1
+  other
+}
+
+// Tries two changing rows, and returns whether there was a match.
+pub fn rewrite_pairs(
+  first: Finder,
+  second: Finder,
+  edit space: Workspace,
+  edit footprint: Footprint,
+) -> Bool {
+  proved require first.suits(space.shape)
+    and second.suits(space.shape)
+    and first.grid == second.grid
+  proved require footprint.shape == space.shape
+
+  if not first.is_found(space, edit footprint) or not second.is_found(space, edit footprint) {
+    return false
+  }
+
+  first.survey(space, edit footprint)
+  second.survey(space, edit footprint)
+  var taken = Taken { cells: CellSet.new(first.grid.cell_count()) }
+  var has_match = false
+  var from: Size = 0
+  places = Queue { row: first, must_change: false }
+  var all_others = Queue { row: second, must_change: false }
+  var changing_others = Queue { row: second, must_change: true }
+  while places.first_free(space, taken, from) is some(place) {
+    decreases first.grid.cell_count() - from
+
+    from = place.anchor + 1
+
+    // One of a match's two places has to change.
+    edit others = if place.changes { all_others } else { changing_others }
+    other = others.partner(space, taken, place) else continue
+    taken.rewrite(edit space, first, place)
+    taken.rewrite(edit space, second, other)
+    has_match = true
+  }
+
+  has_match
+}
