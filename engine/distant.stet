@@ -11,13 +11,16 @@ import ./pattern { Chosen, Pass, Pattern }
 import ./search { Placement, Search, are_watched }
 import ./workspace { Workspace }
 
-pub type Distant { conditions: List<Search>, action: Action }
+// `sights` are the conditions that have a gap.
+pub type Distant { conditions: List<Search>, sights: List<Finder>, action: Action }
 
 // What's done if all the conditions are found.
 type Action = cancel | rewrite(Pattern) | pair(Finder, Finder)
 
 pub spec fn Distant.suits(self, shape: Shape) -> Bool {
-  (every search in @conditions { search.suits(shape) }) and @action.suits(shape)
+  (every search in @conditions { search.suits(shape) })
+    and (every row in @sights { row.suits(shape) })
+    and @action.suits(shape)
 }
 
 spec fn Action.suits(self, shape: Shape) -> Bool {
@@ -37,21 +40,25 @@ pub fn Distant.compile(
   edit memory: Memory,
 ) -> Distant? {
   proved require layout.has_grid(grid) and rule.is_on(layout.layers)
-  proved require every row in rule.rows { row.before.size <= grid.extent(direction) }
+  proved require every row in rule.rows { row.least_size() <= grid.extent(direction) }
   claim if succeeds and result is some(distant) { distant.suits(layout.shape()) }
 
   action = try Action.compile(grid, layout, rule, direction, edit memory)
-  var conditions = List<Search>()
+  var conditions = List<Search>(), sights = List<Finder>()
   for row in rule.rows {
     if not row.is_condition { continue }
     memory.give_back()
-    memory.keep(added(1, 112))
-    conditions.push(
-      Placement.new(grid, layout, direction, row.before).search(row.before, edit memory)
-    )
+    if row.gap is none {
+      memory.keep(added(1, 112))
+      placement = Placement.new(grid, layout, direction, row.before)
+      conditions.push(placement.search(row.before, edit memory))
+    } else {
+      memory.keep(added(1, 216))
+      sights.push(Finder.compile(grid, layout, direction, row, rule.is_late, edit memory))
+    }
   }
 
-  Distant { conditions, action }
+  Distant { conditions, sights, action }
 }
 
 fn Action.compile(
@@ -62,7 +69,7 @@ fn Action.compile(
   edit memory: Memory,
 ) -> Action? {
   proved require layout.has_grid(grid) and rule.is_on(layout.layers)
-  proved require every row in rule.rows { row.before.size <= grid.extent(direction) }
+  proved require every row in rule.rows { row.least_size() <= grid.extent(direction) }
   claim if succeeds and result is some(action) { action.suits(layout.shape()) }
 
   if rule.cancels { return :cancel }
@@ -105,6 +112,7 @@ pub fn Distant.watch(
     @conditions[at].watch(players, edit watched, edit memory, shape)
   }
 
+  for at in 0..@sights.size { @sights[at].watch(players, edit watched, edit memory, shape) }
   match edit @action {
     :cancel => {}
     :rewrite(pattern) => pattern.watch(players, edit watched, edit memory, shape)
@@ -126,6 +134,7 @@ pub fn Distant.run(
     and footprint.shape == space.shape
 
   if not @conditions.all(search => search.is_found(space, edit footprint)) { return :no_match }
+  if not @sights.all(row => row.is_found(space, edit footprint)) { return :no_match }
   match @action {
     :cancel => :canceled
     :rewrite(pattern) => pattern.run(edit space, edit chosen, edit footprint)

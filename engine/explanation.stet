@@ -49,6 +49,16 @@ pub fn Search.explain_any(self, space: Workspace, edit footprint: Footprint) -> 
   true
 }
 
+// Records enough of the board to show what `is_at` says about a cell.
+pub fn Search.explain_at(self, space: Workspace, edit footprint: Footprint, anchor: Int) {
+  proved require @suits(space.shape) and footprint.records(space)
+
+  if not 0 <= anchor < 64 * @plane_size { return }
+  word = anchor / 64
+  found = @explain_misses(space, edit footprint, word, @fits[word] & (u64(1) << (anchor % 64)))
+  if found != 0 { @explain_matches(space, edit footprint, word, found) }
+}
+
 // Whether it's known that the turn hasn't spoiled any match that there was before it.
 fn Search.keeps_matches(self, space: Workspace, footprint: Footprint) -> Bool {
   proved require @suits(space.shape) and footprint.records(space)

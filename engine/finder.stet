@@ -1,17 +1,30 @@
 // Finds the places of one row, in one direction.
+part sight
+
 import bitset { BitSet }
 import ../language/rule { Row }
 import ./footprint { Footprint }
-import ./grid { Direction, Grid }
+import ./grid { Cells, Direction, Grid }
 import ./layout { Layout, Shape }
-import ./memory { Memory }
-import ./search { Search, are_watched }
+import ./memory { Memory, list }
+import ./search { Placement, Search, are_watched }
 import ./stretch { Stretch }
 import ./workspace { Workspace }
 
-pub type Finder { pub readonly grid: Grid, direction: Direction, head: Stretch }
+// A row's *head* is the cells before its gap, or all of them if it has none.
+pub type Finder { pub readonly grid: Grid, direction: Direction, head: Stretch, gap: Box<Gap>? }
 
-pub spec fn Finder.suits(self, shape: Shape) -> Bool { @head.suits(shape, @grid.cell_count()) }
+// What each cell of a gap has to hold, and the *tail*, which is the cells after it.
+type Gap { allowed: Search, tail: Stretch }
+
+pub spec fn Finder.suits(self, shape: Shape) -> Bool {
+  @head.suits(shape, @grid.cell_count())
+    and if @gap is some(gap) { gap.suits(shape, @grid) } else { true }
+}
+
+spec fn Gap.suits(self, shape: Shape, grid: Grid) -> Bool {
+  @allowed.suits(shape) and @tail.suits(shape, grid.cell_count())
+}
 
 // One place where a row is found. Its cells are `from..to`, as `Grid.number_along` numbers them.
 pub data Place { anchor: Size, from: Size, to: Size, changes: Bool }
@@ -33,13 +46,29 @@ pub fn Finder.compile(
   is_late: Bool,
   edit memory: Memory,
 ) -> Finder {
-  proved require layout.has_grid(grid) and row.is_on(layout.layers) and not row.is_condition
-  proved require row.before.size <= grid.extent(direction)
+  proved require layout.has_grid(grid) and row.is_on(layout.layers)
+  proved require row.least_size() <= grid.extent(direction)
   claim if succeeds { result.suits(layout.shape()) and result.grid == grid }
 
-  memory.give_back()
-  head = Stretch.compile(grid, layout, direction, row.before, row.after, is_late, edit memory)
-  Finder { grid, direction, head }
+  before = row.before[..]
+  after = if row.is_condition { before } else { row.after[..] }
+  end = row.gap else before.size
+  head = Stretch.compile(grid, layout, direction, before[..end], after[..end], is_late, edit memory)
+  if row.gap is none { return Finder { grid, direction, head, gap: none } }
+
+  memory.keep(list(2, 144))
+  asked = before[end..=end]
+  allowed = Placement.new(grid, layout, direction, asked).search(asked, edit memory)
+  tail = Stretch.compile(
+    grid,
+    layout,
+    direction,
+    before[end + 1..],
+    after[end + 1..],
+    is_late,
+    edit memory,
+  )
+  Finder { grid, direction, head, gap: Box.of(Gap { allowed, tail }) }
 }
 
 pub fn Finder.watch(
@@ -59,7 +88,20 @@ pub fn Finder.watch(
 pub fn Finder.is_found(self, space: Workspace, edit footprint: Footprint) -> Bool {
   proved require @suits(space.shape) and footprint.shape == space.shape
 
-  @head.search.is_found(space, edit footprint)
+  gap = @gap else return @head.search.is_found(space, edit footprint)
+  if (@head.search.needs | gap.tail.search.needs) & ~space.live != 0 { return false }
+  if footprint.is_recording { _ = @head.search.explain(space, edit footprint, []) }
+  var from: Size = 0
+  while @head.search.next_anchor(space, from) is some(anchor) {
+    decreases @grid.cell_count() - from
+
+    sight = @look(gap, space, anchor)
+    if footprint.is_recording { @explain_sight(gap, space, edit footprint, anchor, sight) }
+    if sight.ending == :tail { return true }
+    from = anchor + 1
+  }
+
+  false
 }
 
 // Gets ready to go through the row's places, and records all that those depend on.

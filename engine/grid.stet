@@ -70,6 +70,24 @@ pub fn Grid.stride(self, direction: Direction) -> Int {
   direction.dy * @width + direction.dx
 }
 
+// Returns how many cells there are between a cell and the edge, in a direction.
+pub inline fn Grid.room_ahead(self, direction: Direction, cell: Int) -> Cells {
+  proved require 0 <= cell < @cell_count()
+  claim result < @extent(direction)
+  claim 0 <= cell + result * @stride(direction) < @cell_count()
+  claim every steps: Size {
+    (steps <= result)
+      == @has(cell % @width + steps * direction.dx, cell / @width + steps * direction.dy)
+  }
+
+  match direction {
+    :up => cell / @width
+    :down => @height - 1 - cell / @width
+    :left => cell % @width
+    :right => @width - 1 - cell % @width
+  }
+}
+
 // Numbers the cells a line at a time, and each line in a direction. So the cells of a row that lies
 // that way have consecutive numbers.
 pub inline fn Grid.number_along(self, direction: Direction, cell: Int) -> Cells {

@@ -406,11 +406,19 @@ pub fn Search.next_anchor(self, space: Workspace, from: Size) -> Size? {
   if matches == 0 { none } else { 64 * word + matches.trailing_zeros() }
 }
 
-inline fn Search.matches(self, space: Workspace, word: Int) -> u64 {
-  proved require @suits(space.shape) and 0 <= word < @plane_size
-  claim result & ~@fits[word] == 0
+// Whether a match is anchored at a cell, which needn't be on the board.
+pub inline fn Search.is_at(self, space: Workspace, anchor: Int) -> Bool {
+  proved require @suits(space.shape)
+  claim if result { @fits_at(anchor) }
 
-  var found = @fits[word], clause: u64 = 0
+  0 <= anchor < 64 * @plane_size and @matches(space, anchor / 64, u64(1) << (anchor % 64)) != 0
+}
+
+inline fn Search.matches(self, space: Workspace, word: Int, among: u64 = u64.max_value()) -> u64 {
+  proved require @suits(space.shape) and 0 <= word < @plane_size
+  claim result & ~(@fits[word] & among) == 0
+
+  var found = @fits[word] & among, clause: u64 = 0
   for check in @tests {
     clause |= check.holds(space, word)
     if check.ends_clause {

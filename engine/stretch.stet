@@ -41,6 +41,7 @@ pub fn Stretch.compile(
     and are_on(after, layout.layers)
   claim if succeeds { result.suits(layout.shape(), grid.cell_count()) }
 
+  memory.give_back()
   placement = Placement.new(grid, layout, direction, before)
   proof is_on_board(placement)
   clauses = placement.clauses(before, edit memory)

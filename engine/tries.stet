@@ -38,7 +38,7 @@ pub fn add_tries(
   claim all_suit(tries, layout.shape())
 
   for direction in rule.directions {
-    if rule.rows.any(row => row.before.size > grid.extent(direction)) { continue }
+    if rule.rows.any(row => row.least_size() > grid.extent(direction)) { continue }
 
     // A try that's dropped leaves nothing to pay for.
     var trial = memory
@@ -62,10 +62,10 @@ fn Try.compile(
   edit memory: Memory,
 ) -> Try? {
   proved require layout.has_grid(grid) and rule.is_on(layout.layers)
-  proved require every row in rule.rows { row.before.size <= grid.extent(direction) }
+  proved require every row in rule.rows { row.least_size() <= grid.extent(direction) }
   claim if succeeds and result is some(attempt) { attempt.suits(layout.shape()) }
 
-  if rule.rows[..] is [row] {
+  if rule.rows[..] is [row] and row.gap is none {
     placement = Placement.new(grid, layout, direction, row.before)
     if rule.cancels { return :cancel(placement.search(row.before, edit memory)) }
     if row.is_condition { return none }
@@ -75,7 +75,7 @@ fn Try.compile(
   }
 
   distant = try Distant.compile(grid, layout, rule, direction, edit memory)
-  memory.keep(list(1, 224))
+  memory.keep(list(2, 244))
   :distant(Box.of(distant))
 }
 

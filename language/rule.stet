@@ -19,9 +19,12 @@ pub data Term { kind: Kind, intention: Intention }
 pub data Cell { present: List<Term> = [], absent: List<Kind> = [] }
 
 // One pair of brackets on the left, and its partner on the right. In a rule that cancels, `after`
-// is empty.
-pub data Row { before: List<Cell>, after: List<Cell> = [], is_condition: Bool = true }
-  where before.size > 0
+// is empty. If there's a `gap`, it's the index of the cell that says what the gap asks for.
+pub data Row { before: List<Cell>, gap: Size?, after: List<Cell> = [], is_condition: Bool = true }
+  where before.size > 0, if gap is some(at) { 0 < at < before.size - 1 } else { true }
+
+// Returns the fewest cells that it can be found in.
+pub fn Row.least_size(self) -> Size { @before.size - Int(@gap is not none) }
 
 pub data Rule { is_late: Bool, cancels: Bool, directions: List<Direction>, rows: List<Row> }
 
@@ -98,11 +101,18 @@ fn parse_left_side(names: Names, side: Str, is_late: Bool, edit memory: Memory) 
   }
 
   count = count_rows(side)
-  memory.keep(list(count, 56))
+  memory.keep(list(count, 72))
   var rows = List<Row>(), rest = side
   rows.reserve_exact(count)
   for _ in 0..count {
-    rows.push(Row { before: parse_cells(names, take_row(edit rest), is_late, edit memory) })
+    inside = take_row(edit rest)
+    before = parse_cells(names, inside, is_late, edit memory)
+    gap = find_gap(inside)
+    if gap is some(at) and not 0 < at < before.size - 1 {
+      fail mistake("a gap needs a cell on each side of it, as in: [ Name | ... | Name ]")
+    }
+
+    rows.push(Row { before, gap })
   }
 
   rows
@@ -120,10 +130,15 @@ fn add_right_side(names: Names, side: Str, is_late: Bool, edit rows: [Row], edit
 
   var rest = side
   for edit row in rows {
-    row.after = parse_cells(names, take_row(edit rest), is_late, edit memory)
+    inside = take_row(edit rest)
+    row.after = parse_cells(names, inside, is_late, edit memory)
+    check_same_gap(row, find_gap(inside))
     memory.borrow(terms_price(row.before))
     check_rewrite(row.before, row.after)
-    row.is_condition = are_alike(row.before, row.after)
+    row.is_condition = are_alike(row)
+    if row.gap is not none and not row.is_condition {
+      fail mistake("a row with a gap can't change")
+    }
   }
 
   if rows.count(row => not row.is_condition) > 2 {
@@ -171,6 +186,34 @@ fn take_row(edit side: Str) -> Str {
   fail mistake("write each row of a rule in one pair of brackets, as: [ Name | Name ]")
 }
 
+// Returns which of a row's cells is its gap.
+fn find_gap(inside: Str) -> Size? {
+  var gap: Size? = none, at: Size = 0
+  for cell in inside.split('|') {
+    if cell.trim_start().starts_with("...") {
+      if gap is not none {
+        fail mistake("a row can only have one gap. Remove the other ...")
+      }
+
+      gap = at
+    }
+
+    at += 1
+  }
+
+  gap
+}
+
+fn check_same_gap(row: Row, right_gap: Size?) {
+  if right_gap != row.gap {
+    fail mistake("write a gap's ... at the same place on both sides")
+  }
+
+  if right_gap is some(at) and row.after.get(at) is some(cell) and cell != Cell {} {
+    fail mistake("a gap's cells aren't changed, so write a bare ... for it on the right")
+  }
+}
+
 fn parse_cells(names: Names, inside: Str, is_late: Bool, edit memory: Memory) -> List<Cell> {
   claim if succeeds { result.size > 0 and are_on(result, names.layers) }
 
@@ -188,7 +231,12 @@ fn parse_cells(names: Names, inside: Str, is_late: Bool, edit memory: Memory) ->
 fn parse_cell(names: Names, text: Str, edit memory: Memory) -> Cell {
   claim if succeeds { result.is_on(names.layers) }
 
-  var cell = Cell {}, words = text.words()
+  terms = text.trim_start().trim_prefix("...")
+  if terms.contains("...") {
+    fail mistake("... has to begin its cell, as in: | ... no Name |")
+  }
+
+  var cell = Cell {}, words = terms.words()
   while words.next() is some(word) {
     memory.keep(added(1, 64))
     memory.borrow(8)
@@ -240,12 +288,14 @@ fn check_rewrite(before: [Cell], after: [Cell]) {
   }
 }
 
-// Whether each cell has the same names with the same intentions on both sides, leaving aside `no`.
-fn are_alike(before: [Cell], after: [Cell]) -> Bool {
-  proved require before.size == after.size
+// Whether each cell has the same names with the same intentions on both sides, leaving aside `no`
+// and what a gap asks for.
+fn are_alike(row: Row) -> Bool {
+  proved require row.before.size == row.after.size
 
-  for index, cell in after {
-    left = before[index].terms_by_layer()
+  for index, cell in row.after {
+    if index == row.gap { continue }
+    left = row.before[index].terms_by_layer()
     if left.size != cell.present.size { return false }
     if not cell.present.all(term => left.get(term.kind.layer) is some(same) and same == term) {
       return false

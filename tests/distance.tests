@@ -105,6 +105,40 @@ test "two changing rows are tried in each direction, even if they're single cell
   expect play(edit game, :wait) == "changed ....$"
 }
 
+const guards = "late [ Eye | ... no Solid | Player ] -> cancel"
+
+test "an eye sees down a corridor, until something is in the way" {
+  var game = start(guards, "E..$./..@..")
+  expect game.step(:up) == :canceled
+  expect game.step(:right) == :changed and game.step(:right) == :changed
+  expect play(edit game, :up) == "changed E..$@/....."
+}
+
+test "a gap may have no cells" {
+  expect after(guards, "E.@", :left) == "canceled E.@"
+  expect after(guards, "E@", :wait) == "canceled E@"
+}
+
+test "a gap never passes an edge" {
+  expect after(guards, "...E/.@..", :left) == "changed ...E/@..."
+  expect after(guards, each("..E./@...", "...@/.E..", "E./.@", ".@/E."), :wait)
+    .starts_with("unchanged")
+  expect after("[ Eye | ... | Key | Door ] -> cancel", "E.k/D..", :wait) == "unchanged E.k/D.."
+}
+
+test "a gap can ask for objects and intentions" {
+  expect after("[ Eye | ... Key | Door ] -> cancel", "EkkD", :wait) == "canceled EkkD"
+  expect after("[ Eye | ...Key | Door ] -> cancel", "Ek.D", :wait) == "unchanged Ek.D"
+  expect after("[ Eye | ... > Player | Door ] -> cancel", "E@@D", :right) == "canceled E@@D"
+  expect after("[ Eye | ... > Player | Door ] -> cancel", "E@@D", :left) == "unchanged E@@D"
+}
+
+test "a row with a gap can be a condition" {
+  rule = "[ Eye | ... no Solid | Player ] [ Door ] -> [ Eye | ... | Player ] [ ]"
+  expect after(rule, "E..@DD", :wait) == "changed E..@.."
+  expect after(rule, "E.D@DD", :wait) == "unchanged E.D@DD"
+}
+
 // Returns why a rule is refused, which has to be at its line.
 fn refusal(rule: Str) -> Text {
   _ = Rules.parse(declarations + rule) catch error {
@@ -119,4 +153,20 @@ test "a rule with the wrong rows is refused" {
   expect refusal("[ Key ] [ Door ] -> [ ]").contains("the same number of rows")
   expect refusal("[ Key ] [ Door ] [ Crate ] -> [ ] [ ] [ ]")
     .contains("at most two rows can change")
+}
+
+test "a rule with a bad gap is refused" {
+  expect refusal(
+    each("[ ... | Player ] -> cancel", "[ Eye | ... ] -> cancel", "[ ... ] -> [ ... ]")
+  ).contains("a cell on each side")
+  expect refusal("[ Eye | ... | Crate | ... | Player ] -> cancel").contains("only have one gap")
+  expect refusal("[ Eye | ... | Player ] -> [ Eye | | ]").contains("the same place on both sides")
+  expect refusal("[ Eye | | Player ] -> [ Eye | ... | ]").contains("the same place on both sides")
+  expect refusal("[ Eye | ... | | ] -> [ Eye | | ... | ]").contains("the same place on both sides")
+  expect refusal("[ Eye | ... no Wall | Player ] -> [ Eye | ... Key | Player ]")
+    .contains("a bare ...")
+  expect refusal("[ Eye | ... no Wall | Key ] -> [ Eye | ... no Wall | ]").contains("a bare ...")
+  expect refusal("late [ Eye | ... > Crate | Player ] -> cancel")
+    .contains("can't name an intention")
+  expect refusal("[ Eye | no Wall ... | Player ] -> cancel").contains("has to begin its cell")
 }
