@@ -5,7 +5,7 @@ import ./finder { Finder }
 import ./footprint { Footprint }
 import ./grid { Direction, Grid }
 import ./layout { Layout, Shape }
-import ./matches { rewrite_pairs }
+import ./matches { rewrite_pairs, rewrite_places }
 import ./memory { Memory, added }
 import ./pattern { Chosen, Pass, Pattern }
 import ./search { Placement, Search, are_watched }
@@ -15,7 +15,7 @@ import ./workspace { Workspace }
 pub type Distant { conditions: List<Search>, sights: List<Finder>, action: Action }
 
 // What's done if all the conditions are found.
-type Action = cancel | rewrite(Pattern) | pair(Finder, Finder)
+type Action = cancel | rewrite(Pattern) | across_gap(Finder) | pair(Finder, Finder)
 
 pub spec fn Distant.suits(self, shape: Shape) -> Bool {
   (every search in @conditions { search.suits(shape) })
@@ -27,6 +27,7 @@ spec fn Action.suits(self, shape: Shape) -> Bool {
   match self {
     :cancel => true
     :rewrite(pattern) => pattern.suits(shape)
+    :across_gap(row) => row.suits(shape)
     :pair(first, second) => first.suits(shape) and second.suits(shape) and first.grid == second.grid
   }
 }
@@ -82,19 +83,23 @@ fn Action.compile(
     )
   }
 
+  if row.gap is not none {
+    return :across_gap(Finder.compile(grid, layout, direction, row, rule.is_late, edit memory))
+  }
+
   placement = Placement.new(grid, layout, direction, row.before)
   :rewrite(try Pattern.compile(placement, row.before, row.after, rule.is_late, edit memory))
 }
 
 // Whether it takes its matches one at a time.
-pub fn Distant.takes_places(self) -> Bool { @action is :pair(_, _) }
+pub fn Distant.takes_places(self) -> Bool { @action is :across_gap(_) | :pair(_, _) }
 
 // Whether running it again at once could never do anything more.
 pub fn Distant.is_enough_once(self) -> Bool {
   match @action {
     :cancel => true
     :rewrite(pattern) => pattern.size == 1
-    :pair(_, _) => false
+    :across_gap(_) | :pair(_, _) => false
   }
 }
 
@@ -116,6 +121,7 @@ pub fn Distant.watch(
   match edit @action {
     :cancel => {}
     :rewrite(pattern) => pattern.watch(players, edit watched, edit memory, shape)
+    :across_gap(row) => row.watch(players, edit watched, edit memory, shape)
     :pair(first, second) => {
       first.watch(players, edit watched, edit memory, shape)
       second.watch(players, edit watched, edit memory, shape)
@@ -138,6 +144,11 @@ pub fn Distant.run(
   match @action {
     :cancel => :canceled
     :rewrite(pattern) => pattern.run(edit space, edit chosen, edit footprint)
+    :across_gap(row) => if rewrite_places(row, edit space, edit footprint) {
+      :rewrote
+    } else {
+      :no_match
+    }
     :pair(first, second) => if rewrite_pairs(first, second, edit space, edit footprint) {
       :rewrote
     } else {

@@ -3,6 +3,7 @@ part sight
 
 import bitset { BitSet }
 import ../language/rule { Row }
+import ./cell_set { CellSet }
 import ./footprint { Footprint }
 import ./grid { Cells, Direction, Grid }
 import ./layout { Layout, Shape }
@@ -27,7 +28,7 @@ spec fn Gap.suits(self, shape: Shape, grid: Grid) -> Bool {
 }
 
 // One place where a row is found. Its cells are `from..to`, as `Grid.number_along` numbers them.
-pub data Place { anchor: Size, from: Size, to: Size, changes: Bool }
+pub data Place { anchor: Size, tail_anchor: Size?, from: Size, to: Size, changes: Bool }
 
 pub fn Place.overlaps(self, other: Place) -> Bool { @from < other.to and other.from < @to }
 
@@ -36,6 +37,11 @@ pub spec fn Finder.fits(self, place: Place) -> Bool {
   @head.search.fits_at(place.anchor)
     and place.anchor < @grid.cell_count()
     and place.to <= @grid.cell_count()
+    and if @gap is some(gap) {
+      place.tail_anchor is some(at) and gap.tail.search.fits_at(at)
+    } else {
+      true
+    }
 }
 
 pub fn Finder.compile(
@@ -104,24 +110,82 @@ pub fn Finder.is_found(self, space: Workspace, edit footprint: Footprint) -> Boo
   false
 }
 
+// A row's places, as they are when a try begins.
+pub type Places {
+  pub readonly row: read Finder,
+  // The cells at which a line of sight came to the tail or was blocked, numbered along the row. The
+  // first of them after a head ends its gap, which saves going along a long gap for each head in
+  // it.
+  stops: CellSet,
+}
+
+pub spec fn Places.suit(self, shape: Shape) -> Bool {
+  @row.suits(shape) and (@row.gap is none or @stops.size == @row.grid.cell_count())
+}
+
 // Gets ready to go through the row's places, and records all that those depend on.
-pub fn Finder.survey(self, space: Workspace, edit footprint: Footprint) {
+pub fn Finder.survey(self, space: Workspace, edit footprint: Footprint) -> Places {
+  from self
   proved require @suits(space.shape) and footprint.shape == space.shape
+  claim result.suit(space.shape) and identical(result.row, self)
 
   if footprint.is_recording { @head.explain(space, edit footprint) }
+  gap = @gap else return Places { row: self, stops: CellSet.new(0) }
+  var stops = CellSet.new(@grid.cell_count()), from: Size = 0
+  while @head.search.next_anchor(space, from) is some(anchor) {
+    decreases @grid.cell_count() - from
+
+    from = anchor + 1
+    sight = @look(gap, space, anchor)
+    if footprint.is_recording { @explain_sight(gap, space, edit footprint, anchor, sight) }
+    if sight.ending is :edge | :other_head { continue }
+    stop = @cell_after(anchor, sight.length)
+    stops.add(@grid.number_along(@direction, stop))
+    if footprint.is_recording and sight.ending == :tail {
+      gap.tail.explain_writes(space, edit footprint, gap.tail_anchor(stop))
+    }
+  }
+
+  Places { row: self, stops }
 }
 
 // Returns the first place whose anchor is at or after a cell.
-pub fn Finder.next_place(self, space: Workspace, from: Size) -> Place? {
-  proved require @suits(space.shape)
-  claim if result is some(place) { @fits(place) and place.anchor >= from }
+pub fn Places.first_from(self, space: Workspace, from: Size) -> Place? {
+  proved require @suit(space.shape)
+  claim if result is some(place) { @row.fits(place) and place.anchor >= from }
 
-  anchor = try @head.search.next_anchor(space, from)
+  var at = from
+  while @row.head.search.next_anchor(space, at) is some(anchor) {
+    decreases @row.grid.cell_count() - at
+
+    if @place_at(space, anchor) is some(place) { return place }
+    at = anchor + 1
+  }
+
+  none
+}
+
+// Returns none if the rest of the row doesn't follow the head that's anchored there.
+inline fn Places.place_at(self, space: Workspace, anchor: Size) -> Place? {
+  proved require @suit(space.shape) and @row.head.search.fits_at(anchor)
+  claim if result is some(place) { @row.fits(place) and place.anchor == anchor }
+
+  (grid, direction) = (@row.grid, @row.direction)
+  head = @row.head
+  from = grid.number_along(direction, anchor + head.to_first)
+  to = grid.number_along(direction, anchor + head.to_last) + 1
+  changes = head.would_change(space, anchor)
+  gap = @row.gap else return Place { anchor, tail_anchor: none, from, to, changes }
+
+  stop = try @stops.first_in(to, to + @row.room_after(anchor))
+  tail_anchor = gap.tail_anchor(@row.cell_after(anchor, stop - to))
+  if not gap.tail.search.is_at(space, tail_anchor) { return none }
   Place {
     anchor,
-    from: @grid.number_along(@direction, anchor + @head.to_first),
-    to: @grid.number_along(@direction, anchor + @head.to_last) + 1,
-    changes: @head.would_change(space, anchor),
+    tail_anchor,
+    from,
+    to: grid.number_along(direction, tail_anchor + gap.tail.to_last) + 1,
+    changes: changes or gap.tail.would_change(space, tail_anchor),
   }
 }
 
@@ -129,4 +193,7 @@ pub fn Finder.rewrite(self, edit space: Workspace, place: Place) {
   proved require @suits(space.shape) and @fits(place)
 
   @head.rewrite(edit space, place.anchor)
+  if @gap is some(gap) and place.tail_anchor is some(anchor) {
+    gap.tail.rewrite(edit space, anchor)
+  }
 }

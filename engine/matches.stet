@@ -3,14 +3,14 @@
 // That comes to the same as rewriting them all at once. A place that has no taken cell is as it was
 // when the try began, and any other is skipped, including one that a rewrite has just made.
 import ./cell_set { CellSet, cell_set_price }
-import ./finder { Finder, Place }
+import ./finder { Finder, Place, Places }
 import ./footprint { Footprint }
 import ./layout { Layout, Shape }
 import ./memory { Price }
 import ./workspace { Workspace }
 
-// The price of the set of cells that a try takes.
-pub fn matches_price(layout: Layout) -> Price { cell_set_price(layout.cell_count) }
+// The price of the set of cells that a try takes, and of one for each row's Places.
+pub fn matches_price(layout: Layout) -> Price { 3 * cell_set_price(layout.cell_count) }
 
 // The cells of the matches that a try has taken so far.
 type Taken { cells: CellSet }
@@ -34,7 +34,7 @@ fn Taken.rewrite(edit self, edit space: Workspace, row: Finder, place: Place) {
 
 // Goes through a row's places in reading order, or just through those that would change something.
 type Queue {
-  row: read Finder,
+  places: read Places,
   must_change: Bool,
   // No place that's anchored before this cell is still free.
   next: Size = 0,
@@ -43,18 +43,18 @@ type Queue {
 }
 
 spec fn Queue.suits(self, shape: Shape, taken: Taken) -> Bool {
-  @row.suits(shape) and taken.cells.size == @row.grid.cell_count()
+  @places.suit(shape) and taken.cells.size == @places.row.grid.cell_count()
 }
 
 fn Queue.first_free(self, space: Workspace, taken: Taken, from: Size) -> Place? {
   proved require @suits(space.shape, taken)
   claim if result is some(place) {
-    @row.fits(place) and place.anchor >= from and taken.is_free(place)
+    @places.row.fits(place) and place.anchor >= from and taken.is_free(place)
   }
 
   var at = from
-  while @row.next_place(space, at) is some(place) {
-    decreases @row.grid.cell_count() - at
+  while @places.first_from(space, at) is some(place) {
+    decreases @places.row.grid.cell_count() - at
 
     if (place.changes or not @must_change) and taken.cells.first_in(place.from, place.to) is none {
       return place
@@ -76,17 +76,17 @@ fn Queue.first_free(self, space: Workspace, taken: Taken, from: Size) -> Place? 
 fn Queue.partner(edit self, space: Workspace, taken: Taken, place: Place) -> Place? {
   proved require @suits(space.shape, taken)
   claim if result is some(other) {
-    @row.fits(other) and taken.is_free(other) and not other.overlaps(place)
+    @places.row.fits(other) and taken.is_free(other) and not other.overlaps(place)
   }
 
   var other = @first_free(space, taken, @next) else {
-    @next = @row.grid.cell_count()
+    @next = @places.row.grid.cell_count()
     return none
   }
 
   @next = other.anchor
   while other.overlaps(place) {
-    decreases @row.grid.cell_count() - other.anchor
+    decreases @places.row.grid.cell_count() - other.anchor
 
     if @is_cornered { return none }
     other = @first_free(space, taken, other.anchor + 1) else {
@@ -97,6 +97,26 @@ fn Queue.partner(edit self, space: Workspace, taken: Taken, place: Place) -> Pla
 
   @next = other.anchor + 1
   other
+}
+
+// Tries one changing row, and returns whether there was a match.
+pub fn rewrite_places(row: Finder, edit space: Workspace, edit footprint: Footprint) -> Bool {
+  proved require row.suits(space.shape) and footprint.shape == space.shape
+
+  if not row.is_found(space, edit footprint) { return false }
+  places = row.survey(space, edit footprint)
+  queue = Queue { places, must_change: true }
+  var taken = Taken { cells: CellSet.new(row.grid.cell_count()) }, has_match = false
+  var from: Size = 0
+  while queue.first_free(space, taken, from) is some(place) {
+    decreases row.grid.cell_count() - from
+
+    from = place.anchor + 1
+    taken.rewrite(edit space, row, place)
+    has_match = true
+  }
+
+  has_match
 }
 
 // Tries two changing rows, and returns whether there was a match.
@@ -115,15 +135,15 @@ pub fn rewrite_pairs(
     return false
   }
 
-  first.survey(space, edit footprint)
-  second.survey(space, edit footprint)
+  firsts = first.survey(space, edit footprint)
+  seconds = second.survey(space, edit footprint)
   var taken = Taken { cells: CellSet.new(first.grid.cell_count()) }
   var has_match = false
   var from: Size = 0
-  places = Queue { row: first, must_change: false }
-  var all_others = Queue { row: second, must_change: false }
-  var changing_others = Queue { row: second, must_change: true }
-  while places.first_free(space, taken, from) is some(place) {
+  queue = Queue { places: firsts, must_change: false }
+  var all_others = Queue { places: seconds, must_change: false }
+  var changing_others = Queue { places: seconds, must_change: true }
+  while queue.first_free(space, taken, from) is some(place) {
     decreases first.grid.cell_count() - from
 
     from = place.anchor + 1

@@ -75,6 +75,16 @@ pub fn Stretch.explain(self, space: Workspace, edit footprint: Footprint) {
   _ = @search.explain(space, edit footprint, @writes.facts)
 }
 
+// Records what would be written over at one place.
+pub fn Stretch.explain_writes(self, space: Workspace, edit footprint: Footprint, anchor: Int) {
+  proved require @search.suits(space.shape) and @writes.suit(space.shape, @search.fits)
+  proved require footprint.records(space) and @search.fits_at(anchor)
+
+  for write in @writes.facts {
+    footprint.read_bits(anchor / 64, write.offset, u64(1) << (anchor % 64))
+  }
+}
+
 pub inline fn Stretch.would_change(self, space: Workspace, anchor: Int) -> Bool {
   proved require @search.suits(space.shape) and @writes.suit(space.shape, @search.fits)
   proved require @search.fits_at(anchor)

@@ -136,9 +136,6 @@ fn add_right_side(names: Names, side: Str, is_late: Bool, edit rows: [Row], edit
     memory.borrow(terms_price(row.before))
     check_rewrite(row.before, row.after)
     row.is_condition = are_alike(row)
-    if row.gap is not none and not row.is_condition {
-      fail mistake("a row with a gap can't change")
-    }
   }
 
   if rows.count(row => not row.is_condition) > 2 {

@@ -139,6 +139,20 @@ test "a row with a gap can be a condition" {
   expect after(rule, "E.D@DD", :wait) == "unchanged E.D@DD"
 }
 
+test "only the shortest gap counts, even if rewriting it would change nothing" {
+  rule = "[ > Player | ... | Crate ] -> [ > Player | ... | > Crate ]"
+  expect after(rule, "@.#$.$.", :right) == "changed .@#.$$."
+  expect after(rule.replace_first("Crate", "still Crate"), "@.#$.$.", :right) == "changed .@#.$.$"
+}
+
+test "a gap's cells are part of the match, and aren't changed" {
+  expect after("horizontal [ Crate | ... | Key ] -> [ | ... | ]", "$$k/k$$", :wait)
+    == "changed .$./..$"
+  rule = "right [ Eye | ... | Door ] [ Key ] -> [ | ... | Door ] [ ]"
+  expect after(rule, "EkD", :wait) == "unchanged EkD"
+  expect after(rule, "EkDk", :wait) == "changed .kD."
+}
+
 // Returns why a rule is refused, which has to be at its line.
 fn refusal(rule: Str) -> Text {
   _ = Rules.parse(declarations + rule) catch error {
