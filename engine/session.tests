@@ -3,8 +3,8 @@ import ../language/definition { Definition }
 import ../language/level { Level }
 import ../tests/model { Puzzle, World }
 import ../tests/samples {
-  Padding, any_distant_puzzle, any_puzzle, any_wide_padding, any_world, in_last_corner,
-  keep_one_player, puzzle_text, world_text,
+  Padding, any_crowded_rule, any_strip, any_distant_puzzle, any_puzzle, any_wide_padding, any_world,
+  in_last_corner, keep_one_player, puzzle_text, world_text,
 }
 import ./memory { Memory, default_limit }
 
@@ -155,11 +155,20 @@ test "shortcuts don't change how a game that acts at a distance plays" (seed: u6
 test "the made-up games that act at a distance take shortcuts, and play the same" {
   set_time_limit(120s)
   var reused = 0
-  for seed in 0..500 {
+  for seed in 0..600 {
     reused += play_made_up_game(seed, is_wide: seed % 10 == 0, is_distant: true)
   }
 
   expect reused > 10_000
+}
+
+test "rules whose places overlap in every way play the same with shortcuts" {
+  set_time_limit(120s)
+  for seed in 0..300 {
+    var rng = random.new(seed)
+    rules = puzzle_text(any_crowded_rule(edit rng))
+    _ = play_made_up(edit rng, rules, any_strip(edit rng), Budget { warm_up: 0 }, 300)
+  }
 }
 
 // Boards at the limit for shortcuts and on each side of it, from few planes to very many.

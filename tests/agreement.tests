@@ -2,8 +2,8 @@ import gridrules { Game, Input, Outcome, Rules }
 import random
 import ./model { Puzzle, Way, World }
 import ./samples {
-  Padding, any_distant_puzzle, any_long_rule, any_puzzle, any_scene, any_wide_padding, any_world,
-  keep_one_player, puzzle_text, world_text,
+  Padding, any_crowded_rule, any_strip, any_distant_puzzle, any_long_rule, any_puzzle, any_scene,
+  any_wide_padding, any_world, keep_one_player, puzzle_text, world_text,
 }
 
 const max_rounds = 24
@@ -162,4 +162,16 @@ test "a game that acts at a distance agrees with the model on a large board" {
     puzzle = any_distant_puzzle(edit rng)
     _ = play(edit rng, puzzle, any_scene(edit rng), false)
   }
+}
+
+test "places that overlap in every way are paired and taken as they are in the model" {
+  set_time_limit(120s)
+  var changed = 0
+  for seed in 0..4000 {
+    var rng = random.new(seed)
+    outcomes = play(edit rng, any_crowded_rule(edit rng), any_strip(edit rng), false)
+    changed += Int(outcomes.has(:changed))
+  }
+
+  expect changed > 1500
 }

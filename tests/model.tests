@@ -15,8 +15,8 @@ pub data Name { layer: Int, objects: List<Int> }
 pub data Term { name: Name, mark: Mark }
 pub data Cell { terms: List<Term>, without: List<Name> }
 
-// If its rows have no `after`, a rule cancels the turn.
-pub data Row { before: List<Cell>, after: List<Cell>? }
+// If its rows have no `after`, a rule cancels the turn. `gap` says which cell is one.
+pub data Row { before: List<Cell>, after: List<Cell>?, gap: Int? = none }
 pub data Rule { ways: List<Way>, rows: List<Row> }
 pub data Block { is_late: Bool, rules: List<Rule> }
 pub type Goal = all_on(Name, Name) | some_on(Name, Name) | no(Name)
@@ -92,7 +92,7 @@ fn rewritten(square: Square, before: Cell, after: Cell, way: Way) -> Square {
 pub fn Row.is_condition(self) -> Bool {
   after = @after else return true
   for n, cell in @before {
-    if Set.of(cell.terms) != Set.of(after[n].terms) { return false }
+    if n != @gap and Set.of(cell.terms) != Set.of(after[n].terms) { return false }
   }
 
   true
@@ -101,20 +101,32 @@ pub fn Row.is_condition(self) -> Bool {
 // The squares of one place where a row is found, and what each would become.
 type Place = Map<Int, Square>
 
-fn World.place(self, row: Row, way: Way, first: Int) -> Place? {
+// Looks for the row's cells `from..to` in touching squares, of which the first is so many steps on.
+fn World.touching(self, row: Row, from: Int, to: Int, way: Way, first: Int, steps: Int) -> Place? {
   var place = Place()
-  for n, cell in row.before {
-    at = try @index(first, way, n)
-    square = @squares[at]
+  for n in from..to {
+    at = try @index(first, way, steps + n - from)
+    (square, cell) = (@squares[at], row.before[n])
     if not fits(square, cell, way) { return none }
-    place[at] = if row.after is some(after) {
-      rewritten(square, cell, after[n], way)
-    } else {
-      square
-    }
+    place[at] = row.after.map(after => rewritten(square, cell, after[n], way)) else square
   }
 
   place
+}
+
+fn World.place(self, row: Row, way: Way, first: Int) -> Place? {
+  gap = row.gap else return @touching(row, 0, row.before.size, way, first, 0)
+  var place = try @touching(row, 0, gap, way, first, 0)
+  loop {
+    if @touching(row, gap + 1, row.before.size, way, first, place.size) is some(rest) {
+      for at, square in rest { place[at] = square }
+      return place
+    }
+
+    at = try @index(first, way, place.size)
+    if not fits(@squares[at], row.before[gap], way) { return none }
+    place[at] = @squares[at]
+  }
 }
 
 // Returns a row's places, in the reading order of their first squares.

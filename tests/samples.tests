@@ -58,20 +58,38 @@ fn row_of(cells: [(Cell, Cell)], cancels: Bool) -> Row {
 // Returns a row that's a condition, or one that isn't.
 fn any_row(edit rng: Rng, is_late: Bool, cancels: Bool, is_condition: Bool) -> Row {
   loop {
-    var cells = List.filled_by([1, 1, 2, 3][rng.below(4)], _ => any_cells(edit rng, is_late))
+    var cells = List.filled_by([1, 1, 2, 2, 2, 3][rng.below(6)], _ => any_cells(edit rng, is_late))
     if is_condition {
       for edit pair in cells { pair.1.terms = pair.0.terms.reversed() }
     }
 
-    row = row_of(cells, cancels)
+    gap = if cells.size > 1 and rng.chance(0.7) {
+      some(1 + rng.below(cells.size - 1))
+    } else {
+      none
+    }
+
+    if gap is some(at) { cells.insert(at, (any_gap(edit rng, is_late), blank())) }
+    row = Row { ..row_of(cells, cancels), gap }
     if row.is_condition() == is_condition { return row }
+  }
+}
+
+fn blank() -> Cell { Cell { terms: [], without: [] } }
+
+fn any_gap(edit rng: Rng, is_late: Bool) -> Cell {
+  layer = rng.below(2)
+  match rng.below(3) {
+    0 => blank()
+    1 => Cell { terms: [], without: [any_name(edit rng, layer)] }
+    else => any_cells(edit rng, is_late).0
   }
 }
 
 fn any_distant_rule(edit rng: Rng, is_late: Bool) -> Rule {
   cancels = rng.chance(0.08)
   changing = if cancels { 0 } else { 1 + rng.below(2) }
-  conditions = 2 - changing + Int(rng.chance(0.3))
+  conditions = Int(cancels) + [0, 0, 1, 2][rng.below(4)]
   var rows =
     List.filled_by(changing + conditions, n => any_row(edit rng, is_late, cancels, n >= changing))
   rng.shuffle(edit rows)
@@ -130,6 +148,39 @@ pub fn any_long_rule(edit rng: Rng) -> Puzzle {
 
 fn cell_with(objects: [Int]) -> Cell {
   Cell { terms: [Term { name: Name { layer: 0, objects }, mark: :plain }], without: [] }
+}
+
+// A game with one rule, of one or two changing rows that match so often that their places overlap
+// in every way. Only some of those would change, since what's written may be there already.
+pub fn any_crowded_rule(edit rng: Rng) -> Puzzle {
+  rows = List.filled_by(1 + Int(rng.chance(0.8)), _ => {
+    size = 1 + rng.below(4)
+    var before = List.filled_by(size, _ => {
+      if rng.chance(0.3) { blank() } else { cell_with(any_name(edit rng, 0).objects) }
+    })
+
+    var after = copy before
+    gap = if size > 2 { some(1 + rng.below(size - 2)) } else { none }
+    if gap is some(at) { (before[at], after[at]) = (any_gap(edit rng, true), blank()) }
+    edit changed = after[[0, size - 1][rng.below(2)]]
+    if rng.chance(0.3) { changed = cell_with([rng.below(3)]) }
+    changed.terms.push(Term { name: Name { layer: 1, objects: [rng.below(2)] }, mark: :plain })
+    Row { before, after, gap }
+  })
+
+  rule = Rule { ways: [Way.all[rng.below(4)]], rows }
+  Puzzle { players: [], blocks: [Block { is_late: false, rules: [rule] }], goals: [] }
+}
+
+// A crowded level with few lines, which may run either way.
+pub fn any_strip(edit rng: Rng) -> World {
+  (short, long) = (1 + rng.below(3), 3 + rng.below(if rng.chance(0.8) { 12 } else { 80 }))
+  squares = List<Square>.filled_by(short * long, _ => {
+    [Piece { object: [0, 0, 0, 1, 1, 2][rng.below(6)] }, Piece { object: rng.below(2) }]
+  })
+
+  (width, height) = if rng.chance(0.5) { (short, long) } else { (long, short) }
+  World { width, height, squares }
 }
 
 // Levels are both sparse and crowded, and their rows both shorter and longer than a word.
@@ -205,19 +256,20 @@ fn mark_text(mark: Mark) -> Str {
   }
 }
 
-fn row_text(cells: [Cell]) -> Text {
-  texts = cells.map(cell => {
+fn row_text(cells: [Cell], gap: Int?) -> Text {
+  var texts = cells.map(cell => {
     terms = cell.terms.map(term => "{mark_text(term.mark)} {name_text(term.name)}")
     (terms + cell.without.map(name => "no {name_text(name)}")).join(" ")
   })
 
+  if gap is some(at) { texts[at] = "... {texts[at]}" }
   "[ {texts.join(" | ")} ]"
 }
 
 fn rule_text(rule: Rule) -> Text {
   ways = rule.ways.map(way => way.name).join(" ")
-  left = rule.rows.map(row => row_text(row.before)).join(" ")
-  right = rule.rows.filter_map(row => row.after.map(cells => row_text(cells))).join(" ")
+  left = rule.rows.map(row => row_text(row.before, row.gap)).join(" ")
+  right = rule.rows.filter_map(row => row.after.map(cells => row_text(cells, row.gap))).join(" ")
   "{ways} {left} -> {if right.is_empty() { "cancel" } else { right }}\n"
 }
 
