@@ -8,6 +8,7 @@ import random
 const sokoban: Str = embed "sokoban.rules"
 const ice: Str = embed "../demo/icehouse.rules"
 const vault: Str = embed "vault.rules"
+const heist: Str = embed "heist.rules"
 const levels = embed "levels/"
 const moves = [Input.up, Input.down, Input.left, Input.right]
 
@@ -151,7 +152,7 @@ fn time_turn(title: Str, rules: Str, level: Str, input: Input) {
 }
 
 fn main() {
-  for (name, rules) in [("sokoban", sokoban), ("ice", ice), ("vault", vault)] {
+  for (name, rules) in [("sokoban", sokoban), ("ice", ice), ("vault", vault), ("heist", heist)] {
     for size in ["small", "large"] {
       level = level_named("{name}-{size}")
       time_search("depth {name} {size}", rules, level, :depth_first(10_000_000))

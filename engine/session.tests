@@ -11,6 +11,7 @@ import ./memory { Memory, default_limit }
 const sokoban: Str = embed "../bench/sokoban.rules"
 const ice: Str = embed "../demo/icehouse.rules"
 const vault: Str = embed "../bench/vault.rules"
+const heist: Str = embed "../bench/heist.rules"
 const levels = embed "../bench/levels/"
 
 // The same level twice. `plain` never warms up, so it runs the rules on every turn.
@@ -222,6 +223,8 @@ test "the benchmark's games play the same with shortcuts" {
     ice
   } else if name.starts_with("vault") {
     vault
+  } else if name.starts_with("heist") {
+    heist
   } else {
     sokoban
   }

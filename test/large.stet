@@ -1,6 +1,6 @@
 // Runs the built package on a million cells, for a million steps, and on the largest board that has
 // shortcuts.
-import gridrules { Game, Input, Rules }
+import gridrules { Game, Input, Outcome, Rules }
 import random
 
 const icehouse: Str = embed "../demo/icehouse.rules"
@@ -59,9 +59,84 @@ fn compare_at_the_limit() {
   check(game.position() == fresh.position(), "undo goes back through the shortcuts")
 }
 
+const distant = """
+  layer Key
+  layer Crate Door Eye
+  symbol $ = Crate
+  symbol D = Door
+  symbol E = Eye
+  symbol k = Key
+
+  """
+
+// Waits for one turn, which may take one round, and returns the outcome and the board.
+fn wait_once(rule: Str, level: Str, limit: Duration = 2s) -> (Outcome, Text) {
+  var game = Game.new(Rules.parse(distant + rule), level, max_rounds: 1)
+  began = Clock.monotonic()
+  outcome = game.step(:wait)
+  took = Clock.monotonic() - began
+
+  // Going through the pairs of places, even on one line, would take many minutes.
+  check(took < limit, "a try's time grows with the size of the board: {rule}")
+  (outcome, game.draw())
+}
+
+fn block_of(cell: Str, height: Int) -> Text { "{cell.repeat(1000)}\n".repeat(height) }
+
+fn act_across_a_square() {
+  check(
+    wait_once("[ Crate ] [ Door ] -> [ ] [ ]", block_of("$", 499) + block_of("D", 501))
+      == (:changed, (block_of(".", 998) + block_of("D", 2)).trim()),
+    "each crate takes one door",
+  )
+
+  eyes = block_of("E", 1000)
+  check(wait_once("[ Eye | ... | Door ] -> cancel", eyes).0 == :unchanged, "no eye sees a door")
+  check(
+    wait_once("[ Eye ] [ Eye ] -> [ > Eye ] [ still Eye ]", eyes, 20s).0 == :out_of_rounds,
+    "a million places are paired with each other",
+  )
+}
+
+// On a line of a million cells, each place of a row can overlap half a million of the other's.
+fn act_along_a_line(between: Str) {
+  (eyes, keys) = ("E{between}".repeat(500_000), "k{between}".repeat(500_000))
+  empty = ".{between}"
+  for level in ["{eyes}{keys}D", "D{between}{keys}{eyes}"] {
+    for rule in [
+      "[ Eye | ... | Crate ] -> cancel",
+      "[ Eye | ... | Door ] -> [ still Eye | ... | Door ]",
+      "[ Eye | ... | Door ] [ Key ] -> [ | ... | ] [ ]",
+      "[ Key ] [ Eye | ... | Door ] -> [ ] [ | ... | ]",
+      "[ Eye | ... | Door ] [ Key | ... | Door ] -> [ | ... | ] [ | ... | ]",
+    ] {
+      check(wait_once(rule, level).0 == :unchanged, "the board is left as it is: {rule}")
+    }
+  }
+
+  check(
+    wait_once("[ Eye | ... | Door ] -> [ | ... | ]", "{eyes}{keys}D").1
+      == "{empty}{eyes[empty.size..]}{keys}.",
+    "the first eye takes the door",
+  )
+}
+
+// The first column's places all overlap the keys, while the second's take those one by one.
+fn act_down_two_columns() {
+  level = "EE\nkD\n".repeat(250_000) + "D."
+  rule = "down [ Eye | ... | Door ] [ Key ] -> [ | ... | ] [ ]"
+  check(
+    wait_once(rule, level).1 == "E.\n..\n".repeat(250_000) + "D.",
+    "the second column gets the keys",
+  )
+}
+
 fn main() {
   rules = Rules.parse(icehouse)
   push_a_full_board(rules)
   wander_and_return(rules)
   compare_at_the_limit()
+  act_across_a_square()
+  for between in ["", "\n"] { act_along_a_line(between) }
+  act_down_two_columns()
 }

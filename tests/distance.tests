@@ -64,6 +64,21 @@ test "a rule's rows all lie in the direction that's being tried" {
   expect after(rule, "@#$/..D", :right) == "unchanged @#$/..D"
 }
 
+test "the doors shut again when the last switch is left, as README.md shows" {
+  rules = """
+    layer Doorway
+    symbol d = Doorway Door
+    symbol _ = Doorway
+    symbol S = Switch Player
+    late [ Doorway no Solid ] -> [ Doorway Door ]
+    {opens}
+    """
+  var game = start(rules, "@$s.d/s...d")
+  expect play(edit game, :right) == "changed .@*._/s..._"
+  expect game.step(:wait) == :unchanged
+  expect play(edit game, :right) == "changed ..S$d/s...d"
+}
+
 test "a rule of conditions alone does nothing" {
   expect after("[ Key ] [ Door no Key ] -> [ Key ] [ Door ]", "kD", :wait) == "unchanged kD"
 }

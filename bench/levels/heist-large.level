@@ -1,0 +1,15 @@
+####################
+#.....#......o....E#
+#.$...#........##..#
+#..o..D..#...$..o..#
+#...##...#.........#
+#.E..o..$s..o..#...#
+#......(.......#.$.#
+#..#...$.@.$.......#
+#..#.o....#........#
+#.....$...#.....##D#
+#.##....o........#.#
+#...#.....E..).#.#o#
+#.o....#.......#.###
+#......#.......#...#
+####################

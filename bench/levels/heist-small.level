@@ -1,0 +1,8 @@
+########
+#(...#o#
+#.$s.D.#
+#.@$...#
+#..$.#.#
+#).....E
+#...o..#
+########
