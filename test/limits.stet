@@ -90,6 +90,18 @@ type Shape =
   | group_goals
   | endless_turn
   | zigzags
+  | empty_rows
+  | kept_rows
+  | group_rows
+  | gap_rows
+  | switch_rules
+  | pair_rules
+  | gap_rules
+  | idle_distant_rules
+  | long_gap_row
+  | row_masks
+  | gap_masks
+  | pairing_turn
 
 // Returns the rules and the level. No turn is stored for undo, since the limit leaves that out.
 fn texts(shape: Shape, n: Int) -> (Text, Text) {
@@ -157,6 +169,26 @@ fn texts(shape: Shape, n: Int) -> (Text, Text) {
     :goal_masks => (two + "goal some A\n".repeat(n / 512), level_of(1000, 1000))
     :group_goals => (group_of(n / 16) + "goal all G on G\n".repeat(64), pair)
     :zigzags => (belts, ">vv<\nv<>v\n".repeat(8 * n) + "....")
+    :empty_rows => ("{"[]".repeat(n)} -> cancel", pair)
+    :kept_rows => (two + "{"[A]".repeat(n)}[B] -> {"[A]".repeat(n)}[]", pair)
+    :group_rows => (group_of(n / 64) + "{"[ G ]".repeat(256)} -> cancel", pair)
+    :gap_rows => (two + "{"[ A | ... no B | A ]".repeat(n / 4)} -> cancel", pair)
+    :switch_rules => (two + numbered("layer C#\n[ A ] [ C# ] -> [ A ] [ ]\n", n / 4), pair)
+    :pair_rules => (two + "[ A ] [ B ] -> [ ] [ ]\n".repeat(n / 8), pair)
+    :gap_rules => (two + "[ A | ... | B ] -> [ | ... | ]\n".repeat(n / 8), pair)
+    :idle_distant_rules => (two + "[][|...|]->[][|...|]\n".repeat(n), pair)
+    :long_gap_row => (
+      two
+        + "right [{"A|".repeat(n / 2)}...{"|A".repeat(n / 2)}] -> [{"|".repeat(n / 2)}...{"|".repeat(n / 2)}]",
+      level_of(n, 1),
+    )
+    :row_masks => (two + "{"[ A | B ]".repeat(n / 1024)} -> cancel", level_of(1000, 1000))
+    :gap_masks =>
+      (two + "[ A | ... | B ] [ B ] -> [ | ... | ] [ ]\n".repeat(n / 4096), level_of(1000, 1000))
+    :pairing_turn => (
+      two + "up [ A | ... | A ] [ A | ... | A ] -> [ | ... | ] [ | ... | ]\nlate [ ] -> cancel",
+      "a{".".repeat(n / 16)}\n".repeat(2000),
+    )
     :endless_turn => {
       cycle = List.filled_by(63, at => "+ up [ A{at} ] -> [ > A{at + 1} ]\n").join("")
       (

@@ -7,6 +7,8 @@ const statements = [
   "+ horizontal [ moving Load Ice | no Wall ] -> [ Ice | ^ Crate ]",
   "late [ Player Target | | Load ] -> cancel",
   "[ still Load | Target ] -> [ v Barrel Ice | Player ]",
+  "late [ Player Target ] [ Ice no Load ] [ Wall ] -> [ Target ] [ Ice Player ] [ Wall ]",
+  "[ > Player | ... no Wall | Load ] [ Ice ] -> [ Player | ... | < Load ] [ Crate ]",
   "goal all Target on Load",
   "group Floor = Target Ice",
   "symbol x = Wall Ice",

@@ -2,7 +2,7 @@
 import gridrules { Game, Input, Rules, TextError }
 import random
 import ./helpers { declarations }
-import ./samples { any_puzzle, any_world, puzzle_text, world_text }
+import ./samples { any_distant_puzzle, any_puzzle, any_world, puzzle_text, world_text }
 import ./texts { group_of, numbered }
 
 fn message_for(limit: Int) -> Text {
@@ -20,7 +20,13 @@ fn too_large_at(lines: [Str], limit: Size) -> Int? {
 }
 
 test "rules are refused at the first line that doesn't fit" {
-  statement = each("player G", "goal no G", "[ G ] -> [ ]", "+ [ G | G ] -> cancel")
+  statement = each(
+    "player G",
+    "goal no G",
+    "[ G ] -> [ ]",
+    "+ [ G | G ] -> cancel",
+    "[ G | ... G | ] [ G ] -> cancel",
+  )
   text = group_of(50) + "[ A0 ] -> [ A1 ]\n" + "\n// a note\n{statement}\n".repeat(200)
   lines = text.lines()
   var latest = 0
@@ -94,7 +100,8 @@ fn start_tightly(text: Str, level: Str) -> Game {
 
 test "a game that only just fits plays as it does with memory to spare" {
   var rng = random.new(each(0..40))
-  (text, level) = (puzzle_text(any_puzzle(edit rng)), world_text(any_world(edit rng)))
+  puzzle = if each(false, true) { any_distant_puzzle(edit rng) } else { any_puzzle(edit rng) }
+  (text, level) = (puzzle_text(puzzle), world_text(any_world(edit rng)))
   var tight = start_tightly(text, level)
   var roomy = Game.new(Rules.parse(text, Size.largest()), level, 24, Size.largest())
 

@@ -27,6 +27,12 @@ test "any statement is read in good time, however large the groups that it names
   expect refusal(declarations + "{statement}\n".repeat(200)) is none
 }
 
+test "a rule of very many rows is read and compiled in good time" {
+  rows = each("[ A ]", "[ A | ... no B | A ]").repeat(20_000) + " ".repeat(20_000)
+  right = each("cancel", "{rows.replace(" no B", "")} [ ]")
+  expect Game.new(Rules.parse("layer A B\n{rows} [ B ] -> {right}"), "..") succeeds
+}
+
 test "a game whose players are a large group starts in good time" {
   rules = Rules.parse(group_of(20_000) + "player G\n" + "[ G ] -> cancel\n".repeat(20))
   expect Game.new(rules, "..") succeeds
