@@ -114,8 +114,7 @@ pub fn Finder.is_found(self, space: Workspace, edit footprint: Footprint) -> Boo
 pub type Places {
   pub readonly row: read Finder,
   // The cells at which a line of sight came to the tail or was blocked, numbered along the row. The
-  // first of them after a head ends its gap, which saves going along a long gap for each head in
-  // it.
+  // first of them after a head ends its gap, so heads that share a gap needn't each go along it.
   stops: CellSet,
 }
 

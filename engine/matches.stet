@@ -71,8 +71,7 @@ fn Queue.first_free(self, space: Workspace, taken: Taken, from: Size) -> Place? 
 //
 // Each place is only passed over once or twice in all. If a partner is found, the places before it
 // overlap the match, and so are finished with. If none is, all the free places overlap this one.
-// A later place on its line ends no earlier, so if that overlaps the first of them, it overlaps
-// all.
+// A later place on its line ends no earlier, so if it overlaps the first of them, it overlaps all.
 fn Queue.partner(edit self, space: Workspace, taken: Taken, place: Place) -> Place? {
   proved require @suits(space.shape, taken)
   claim if result is some(other) {

@@ -1,5 +1,6 @@
 // Rules that act at a distance: those with several rows, and those with a gap.
 import gridrules { Game, Input, Rules }
+import random
 
 const declarations = """
   layer Switch In Out Key
@@ -166,6 +167,30 @@ test "a gap's cells are part of the match, and aren't changed" {
   rule = "right [ Eye | ... | Door ] [ Key ] -> [ | ... | Door ] [ ]"
   expect after(rule, "EkD", :wait) == "unchanged EkD"
   expect after(rule, "EkDk", :wait) == "changed .kD."
+}
+
+test "a rule that takes a crate from one place to another never loses or copies it" {
+  rule = each(
+    "[ Crate no Switch ] [ Switch no Solid ] -> [ ] [ Switch Crate ]",
+    "[ Switch no Solid | ] [ | Crate no Switch ] -> [ Switch Crate | ] [ | ]",
+    "[ Crate no Switch | ... | Switch no Solid ] -> [ | ... | Switch Crate ]",
+    "[ | ... | Crate no Switch ] [ Switch no Solid ] -> [ | ... | ] [ Switch Crate ]",
+  )
+
+  var rng = random.new(1), moved = 0
+  for _ in 0..100 {
+    width = 1 + rng.below(70)
+    rows = List.filled_by(1 + rng.below(4), _ => {
+      List.filled_by(width, _ => ["$", "$", "s", "s", "#", "."][rng.below(6)]).join("")
+    })
+
+    var game = start(rule, rows.join("/"))
+    crates = game.draw().count("$")
+    moved += Int(game.step(:wait) == :changed)
+    expect game.draw().count("$") + game.draw().count("*") == crates
+  }
+
+  expect moved > 50
 }
 
 // Returns why a rule is refused, which has to be at its line.
