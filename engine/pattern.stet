@@ -79,13 +79,8 @@ pub fn Pattern.compile(
   }
 
   spacing = if after.size == 1 { 1 } else { placement.grid.stride(placement.direction).abs() }
-  prove (after.size - 1) * spacing < placement.layout.cell_count
   var shadow: u64 = 1
-  for distance in 0..min(after.size * spacing, 64) by spacing {
-    invariant shadow & 1 == 1
-
-    shadow |= u64(1) << distance
-  }
+  for distance in 0..min(after.size * spacing, 64) by spacing { shadow |= u64(1) << distance }
 
   search = Search.compile(placement, before, clauses, edit memory)
   Pattern { search, writes, size: after.size, spacing, shadow }

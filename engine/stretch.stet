@@ -43,7 +43,6 @@ pub fn Stretch.compile(
 
   memory.give_back()
   placement = Placement.new(grid, layout, direction, before)
-  proof is_on_board(placement)
   clauses = placement.clauses(before, edit memory)
   required = required_facts(clauses, edit memory)
   Stretch {

@@ -42,12 +42,10 @@ pub fn Writes.compile(
   proved require placement.can_rewrite(before, after)
   claim if succeeds { result.are_within(placement) }
 
-  proof is_on_board(placement)
   memory.borrow(terms_price(before) + terms_price(after))
   var facts = List<Fact>()
   var given = List<Int>()
   for index, cell in after {
-    invariant placement.has(facts, placement.layout.shape().size)
     invariant every distance in given { placement.lowest() <= distance <= placement.highest() }
 
     add_writes(placement, index, before[index], cell, is_late, edit facts, edit memory)

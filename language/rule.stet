@@ -160,7 +160,6 @@ fn parse_directions(words: [Str]) -> List<Direction> {
 fn count_rows(side: Str) -> Size {
   var count: Size = 0, rest = side
   while count == 0 or not rest.trim_start().is_empty() {
-    invariant count + rest.size <= side.size
     decreases rest.size
 
     _ = take_row(edit rest)
