@@ -66,16 +66,22 @@ pub fn Movement.compile(grid: Grid, layout: Layout, index: Int, edit memory: Mem
   }
 }
 
-// The price of the list of words that `run` goes back to.
+// The price of the list of words that `move_all` goes back to.
 pub fn vacated_price(layout: Layout) -> Price {
   if layout.layers.is_empty() { 0 } else { grown(4 * layout.plane_size + 8, 8) }
 }
 
-pub fn Movement.run(self, edit space: Workspace, edit footprint: Footprint) {
+// Most layers have nothing to move, and this is inlined so that they don't cost a call.
+pub inline fn Movement.run(self, edit space: Workspace, edit footprint: Footprint) {
   proved require @suits(space.shape) and footprint.shape == space.shape
 
   live = space.live & @live_bits
-  if live == 0 { return }
+  if live != 0 { @move_all(edit space, edit footprint, live) }
+}
+
+fn Movement.move_all(self, edit space: Workspace, edit footprint: Footprint, live: u64) {
+  proved require @suits(space.shape) and footprint.shape == space.shape
+
   if footprint.is_recording { @explain(space, edit footprint) }
   if not live.is_power_of_two() { @stop_losers(edit space) }
 
