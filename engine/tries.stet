@@ -37,6 +37,7 @@ pub fn add_tries(
   proved require all_suit(tries, layout.shape())
   claim all_suit(tries, layout.shape())
 
+  earlier = tries.size
   for direction in rule.directions {
     if rule.rows.any(row => row.least_size() > grid.extent(direction)) { continue }
 
@@ -45,7 +46,7 @@ pub fn add_tries(
     attempt = Try.compile(grid, layout, rule, direction, edit trial) else continue
 
     // A rule about single cells is often the same in every direction, and once is then enough.
-    if attempt.is_enough_once() and tries.last() == attempt { continue }
+    if attempt.is_enough_once() and tries[earlier..].last() == attempt { continue }
     trial.keep(added(1, 192))
     tries.push(attempt)
     memory = trial

@@ -61,6 +61,14 @@ test "a level is refused at its last row, whether it's the rows, planes or rules
   panic("the masks alone take 5 MB")
 }
 
+// If copies were dropped, the limit wouldn't bound the time that's spent compiling them.
+test "each copy of a joined rule is paid for" {
+  rule = each("right [ A | A ] -> cancel", "[ A ] [ A ] -> cancel")
+  rules = Rules.parse("layer A\n{rule}" + "\n+ {rule}".repeat(1000))
+  level = "{".".repeat(1000)}\n".repeat(100)
+  expect Game.new(rules, level, max_bytes: 5_000_000) fails TextError { line: 100, .. }
+}
+
 test "planes of 125 MB are refused under a limit of 100" {
   rules = Rules.parse("layer {numbered("A# ", 1000)}")
   level = "{".".repeat(1000)}\n".repeat(1000)
