@@ -14,8 +14,8 @@ None.
 8. No answer depends on whether a turn took a shortcut, or on what was played before a `load`.
 9. No rules or level make `Rules.parse` or `Game.new` use more memory than the limit that it was given.
 10. A limit on memory only decides whether a game is accepted, and never how it plays.
-11. No cell is rewritten twice in one try, so a rule that takes an object from one place and puts it in
-    another never loses or copies it.
+11. No cell is rewritten twice in one try, so a rule that takes an object from one place and puts it
+    in another never loses or copies it.
 12. A line of sight never passes an edge, or a cell that its gap doesn't allow.
 13. A try's time grows with the size of the board, and not with the number of pairs of places on it.
 
@@ -27,9 +27,11 @@ None.
 - A game can be played on after a win. A turn that changes nothing is `:unchanged` even on a won board.
 - No rule runs when a level is started or loaded, and one that already meets the goal is won.
 - A match has to lie wholly on the board, so `no Wall` doesn't match the space beyond an edge.
-- Whether a row is a condition goes by its words, in any order within a cell. So `[ > A ] -> [ right A ]`
-  and `[ still A ] -> [ A ]` are changing rows, and take their cells, even where they change nothing.
-- A match of two changing rows counts if either place would change, and then takes the cells of both.
+- Whether a row is a condition goes by its words, in any order within a cell. So `[ > A ] -> [ right
+  A ]` and `[ still A ] -> [ A ]` are changing rows, and take their cells, even where they change
+  nothing.
+- A match of two changing rows counts if either place would change, and then takes the cells of
+  both.
 - A rule whose rows are all conditions, and that doesn't cancel, is accepted and does nothing.
 - A blocked player doesn't cancel the turn: what the rules did still stands.
 - Finding a loop takes some rounds, so a loop that's long for `max_rounds` is `:out_of_rounds`.

@@ -72,7 +72,9 @@ before it's used.
 | `symbol * = Crate Target` | A character for levels. `.` is an empty cell, and `?` is drawn for a cell that has no symbol. |
 | `goal all A on B` | Also `some A`, `some A on B`, `no A` and `no A on B`. Every goal line has to hold. A and B can't be on one layer, except in `all` if they have an object in common. |
 | `[ A \| B ] -> [ B \| A ]` | A rule. It's a row of cells before and after, and is tried in all four directions. |
-| `[ A \| B ] -> cancel` | Cancels the turn if the row is found. |
+| `[ A \| B ] -> cancel` | Cancels the turn if the left side is found. |
+| `[ A ] [ B ] -> [ A ] [ ]` | Several rows, which are found anywhere on the board (see "Acting at a distance"). |
+| `[ A \| ... \| B ] -> cancel` | A row with a gap of any length (see there too). |
 | `horizontal [ …` | Limits a rule's directions, as do `vertical`, `up`, `down`, `left` and `right`. |
 | `late [ …` | Runs after movement, and can't name intentions. `late` goes before any direction. |
 | `+ [ …` | Joins a rule to the one above, so that they repeat together. |
@@ -93,6 +95,46 @@ The right side changes only the layers that the cell names, on either side.
 - An intention on the right is set. If there's none, the object is still, unless the left side has
   an object on that layer with no intention either, and then the intention is left alone.
 
+## Acting at a distance
+
+**A side may have several rows.** The right side has as many as the left, each with as many cells,
+and each rewrites its partner. They're found anywhere, but all in the direction that's being tried.
+
+- A row is a *condition* if each of its cells has the same names with the same intentions on both
+  sides, leaving aside `no` and what a gap asks for. In a rule that cancels, every row is one. It
+  only has to be found somewhere as the try begins. It takes no cells, so it may overlap any row.
+- The others are *changing* rows, and a rule can have at most two. A match is one place for each,
+  and its two places can't share a cell.
+
+A switch is a condition, so one opens every door. A rule can't ask that a row is found nowhere. So
+to shut the doors when the switch is left, mark their cells with an object on another layer, shut
+them all on every turn, and then open them again if a switch is held. `Solid` is a group of all
+that's on the doors' layer, so a door waits for whatever is in its way.
+
+    symbol D = Doorway Door
+    late [ Doorway no Solid ] -> [ Doorway Door ]
+    late [ Switch Crate ] [ Door ] -> [ Switch Crate ] [ ]
+
+A teleporter has two changing rows, so each exit takes one player. Without `no Solid`, a player
+would replace whatever was standing there.
+
+    late [ Player In ] [ Out no Solid ] -> [ In ] [ Out Player ]
+
+**A cell that begins with `...` is a gap** of zero or more cells along the row. This is a line of
+sight, which stops a player from stepping into view:
+
+    late [ Eye | ... no Solid | Player ] -> cancel
+
+- What follows the `...` is written as any cell is, and has to hold in every cell of the gap. A bare
+  `...` passes over anything. A gap never passes an edge.
+- From each place where the cells before the gap are found, only the shortest gap that lets the rest
+  of the row be found counts, even if rewriting it would change nothing.
+- The right side has a bare `...` at the same place. The gap's cells aren't changed, but count as
+  cells of the match.
+- A row has at most one gap, which is neither its first cell nor its last.
+
+bench/heist.rules is a game with all three.
+
 ## The order of a turn
 
 1. The players get the input as their intention.
@@ -101,6 +143,8 @@ The right side changes only the layers that the cell names, on either side.
    - One try finds every match that would change something. It takes them in **reading order**, skips
      any that shares a cell with one that it has taken, and rewrites those it took all at once. A
      match that was skipped can be found again by a later try.
+   - With several rows, a try does nothing unless every condition is found. Its matches then go in
+     the reading order of the **first changing row's first cell, and then of the second's**.
 3. Objects move by one cell, and all intentions are dropped.
    - If several on a layer aim at one cell, the one going **up** beats **down**, then **left**, then
      **right**. The losers stay.
@@ -116,7 +160,7 @@ changes after 100,000 rounds ends it as `:out_of_rounds`. Pass `max_rounds` to `
 
 A game can take much more memory than its text or its board. Each mention of a group is written out
 as its members, and each rule has a mask as large as a plane for each of its directions, so 1,000
-rules on 1000 by 1000 take over 0.5 GB.
+rules on 1000 by 1000 take over 0.5 GB. Each further row has a mask too, and a gap has two more.
 
 So `Rules.parse` and `Game.new` each have a limit, `max_bytes`, which is 2,000,000,000 unless you
 pass another. A call that would need more fails with a `TextError` that gives the limit, before it
@@ -148,6 +192,9 @@ direction becomes ANDs and ORs of shifted words, which test 64 places at once, a
 write. A rule about something that's moving only looks at the words where things are. A turn works
 on a copy of the planes, and the words that differ at its end are what's stored for undo.
 
+Gaps, and the places of two changing rows, are gone through one at a time. A try's time still grows
+with the size of the board, and not with the number of pairs of places on it.
+
 A solver plays much the same turn again and again, so after its first 1,000 turns, a Game makes
 *shortcuts*. It runs the rules once, and records which bits they depended on and which they flipped.
 On any board that has those bits in common, the turn is then a few masked comparisons and XORs, and
@@ -164,16 +211,20 @@ seldom reuses them sets them aside. A board of more than 4,096 words doesn't use
 
 These are from bench/main.stet, on one core of a Xeon server, as the best of five runs. They're in
 ns a step, on 8 by 8 and 20 by 15, and include making the shortcuts. The vault has 15 objects and 20
-rules, with belts, keys, pits and a guard.
+rules, with belts, keys, pits and a guard. The heist has a switch whose doors shut again, a
+teleporter, and one or three eyes with a line of sight.
 
 | Game | Depth-first: step and undo | Breadth-first: load, step and undo | The same, with the caller's Set |
 |-|-|-|-|
 | Sokoban | 10, 12 | 25, 44 | 240, 360 |
 | The demo's ice | 10, 12 | 30, 65 | 180, 480 |
 | The vault | 21, 26 | 140, 280 | 480, 1,300 |
+| The heist | 9, 13 | 51, 130 | 100, 500 |
 
-Without shortcuts, a step takes about 100 ns in Sokoban, and 400 to 700 in the vault. On 1000 by
-1000, a step of Sokoban takes 3 µs, and one that pushes 998,000 crates takes 0.02 s.
+Without shortcuts, a step takes about 100 ns in Sokoban, 400 to 700 in the vault, and 400 to 1,100
+in the heist. On 1000 by 1000, a step of Sokoban takes 3 µs, and one that pushes 998,000 crates
+takes 0.02 s. Pairing 499,000 crates with doors takes 0.05 s, and looking from a million eyes 0.07
+s.
 
 **Shortcuts can also cost time.** Making one goes over the whole board, and a player who roams a
 large board keeps needing new ones. This is a random walk of 300,000 moves and undos in Sokoban,
@@ -212,6 +263,11 @@ Proved:
   takes. `objects_at` panics if the cell is off the board.
 - The two shifts that join 64 bits from two words, and split them over two, put every bit in the
   right place. Choosing those words is only tested.
+- In a try with two changing rows, or one that has a gap, a place is only rewritten if none of its
+  cells has been taken, and they're then all taken. Working out which cells a place has is only
+  tested, as is the same rule for other tries.
+- Looking along a gap never passes an edge, or a cell that fails the gap's compiled test. That this
+  test means what the rule says, and making places out of what was seen, are only tested.
 
 Proved with the help of a check at run time:
 
@@ -228,11 +284,14 @@ by playing thousands of made-up games beside a plain cell-by-cell model:
   above.
 - Nothing is lost, copied or carried across an edge by moving, and a line that winds over half a
   million cells moves in good time.
+- Conditions, pairs of places and gaps match as described. No cell is rewritten twice in a try, and
+  an object that's sent across the board isn't lost or copied. A try on a million cells takes good
+  time, whether they're a square or one line.
 - Cancels, loops and wins are noticed.
 - Good text is accepted and means what it says, and bad text is refused at the line with the
   mistake.
 
-Only tested, by measuring the built package on the largest texts, and on 52 shapes of game at and
+Only tested, by measuring the built package on the largest texts, and on 64 shapes of game at and
 below the least limit that accepts each:
 
 - `Rules.parse` and `Game.new` keep to their limit on memory, turns keep to the room that was
@@ -247,6 +306,6 @@ Only tested, by playing made-up and real games both with and without shortcuts:
 
 That a limit never changes play is only tested too, on made-up games that only just fit theirs.
 
-`stet add` still reports one `panic`, 8 guards and 11 loops. The panic is those checks', and all but
-one of the guards are those counters'. That one and the loops are proved, but by claims, which it
+`stet add` still reports one `panic`, 11 guards and 19 loops. The panic is those checks', and seven
+of the guards are those counters'. The other four and the loops are proved, but by claims, which it
 doesn't count.
