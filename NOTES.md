@@ -27,11 +27,9 @@ None.
 - A game can be played on after a win. A turn that changes nothing is `:unchanged` even on a won board.
 - No rule runs when a level is started or loaded, and one that already meets the goal is won.
 - A match has to lie wholly on the board, so `no Wall` doesn't match the space beyond an edge.
-- Whether a row is a condition goes by its words, in any order within a cell. So `[ > A ] -> [ right
-  A ]` and `[ still A ] -> [ A ]` are changing rows, and take their cells, even where they change
-  nothing.
-- A match of two changing rows counts if either place would change, and then takes the cells of
-  both.
+- Whether a row is a condition goes by its words, in any order within a cell. So `[ still A ] -> [ A ]`
+  is a changing row, and takes its cells, though it changes nothing.
+- A match of two changing rows counts if either place would change, and takes the cells of both.
 - A rule whose rows are all conditions, and that doesn't cancel, is accepted and does nothing.
 - A blocked player doesn't cancel the turn: what the rules did still stands.
 - Finding a loop takes some rounds, so a loop that's long for `max_rounds` is `:out_of_rounds`.
