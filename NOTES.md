@@ -1,11 +1,15 @@
 # Notes
 
 ## Open questions
-None.
+- The ticket for `again` doesn't say what ends passes that never come to rest, though rules 2 and 7
+  need something to. For now it's what ends a rule: a loop is `:endless`, and `max_rounds` limits
+  both the passes after the first and each rule's rounds over the whole turn. Should each pass get
+  its own rounds instead? A step could then take `max_rounds` squared, which is hours by default.
 
 ## Rules that must always hold
 1. Two objects on the same layer never share a cell.
-2. A turn that's canceled, or whose rules never settle, leaves the board exactly as it was.
+2. A turn that's canceled, or whose rules or passes never settle, leaves the board exactly as it was
+   before its first pass.
 3. When matches or moves compete, the winner is the one that README.md says, on a board of any size.
 4. Undo gives back exactly the board from before the turn, and stores only the words that changed.
 5. Moving never loses or copies an object, and nothing moves or matches across an edge of the board.
@@ -18,6 +22,9 @@ None.
     in another never loses or copies it.
 12. A line of sight never passes an edge, or a cell that its gap doesn't allow.
 13. A try's time grows with the size of the board, and not with the number of pairs of places on it.
+14. The input is given only once in a turn. Each pass after the first begins with everything still.
+15. A turn's passes are one turn: it has one outcome, one check of the goal, and one undo.
+16. A game with no `again` pays nothing for it, in time or in memory.
 
 ## Other rules that a user would notice
 - The notation is modeled on PuzzleScript's, but doesn't read its files.
@@ -30,9 +37,11 @@ None.
 - Whether a row is a condition goes by its words, in any order within a cell. So `[ still A ] -> [ A ]`
   is a changing row, and takes its cells, though it changes nothing.
 - A match of two changing rows counts if either place would change, and takes the cells of both.
-- A rule whose rows are all conditions, and that doesn't cancel, is accepted and does nothing.
+- A rule whose rows are all conditions, with no `cancel` or `again`, is accepted and does nothing.
+- A pass changed the board only if its objects end up other than they began. Giving an intention
+  isn't a change, and nor is one that the same pass takes back.
 - A blocked player doesn't cancel the turn: what the rules did still stands.
-- Finding a loop takes some rounds, so a loop that's long for `max_rounds` is `:out_of_rounds`.
+- Finding a loop takes some rounds or passes, so one that's long for `max_rounds` is `:out_of_rounds`.
 - A level's rows have to be equally wide. Blank lines, ASCII whitespace around a row and a byte
   order mark are ignored, so those can't be symbols. Other spaces, such as the full-width one, can.
 - If two symbols stand for the same objects, the first is drawn.
