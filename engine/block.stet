@@ -5,7 +5,7 @@ import ./footprint { Footprint }
 import ./grid { Grid }
 import ./layout { Layout, Shape }
 import ./memory { Memory }
-import ./pattern { Chosen, Pass }
+import ./pattern { Chosen, Tried }
 import ./search { Search, are_watched }
 import ./tries { Try, add_tries, all_suit }
 import ./workspace { Workspace }
@@ -71,21 +71,21 @@ inline fn Block.round(
   edit space: Workspace,
   edit chosen: Chosen,
   edit footprint: Footprint,
-) -> Pass {
+) -> Tried {
   proved require @suits(space.shape)
     and chosen.suits(space.shape)
     and footprint.shape == space.shape
 
-  var pass = Pass.no_match
+  var tried = Tried.no_match
   for attempt in @tries {
     match attempt.run(edit space, edit chosen, edit footprint) {
       :no_match => {}
-      :rewrote => pass = :rewrote
+      :rewrote => tried = :rewrote
       :canceled => return :canceled
     }
   }
 
-  pass
+  tried
 }
 
 // Carries on after a first round that changed something.

@@ -7,7 +7,7 @@ import ./grid { Direction, Grid }
 import ./layout { Layout, Shape }
 import ./matches { rewrite_pairs, rewrite_places }
 import ./memory { Memory, added }
-import ./pattern { Chosen, Pass, Pattern }
+import ./pattern { Chosen, Tried, Pattern }
 import ./search { Placement, Search, are_watched }
 import ./workspace { Workspace }
 
@@ -134,7 +134,7 @@ pub fn Distant.run(
   edit space: Workspace,
   edit chosen: Chosen,
   edit footprint: Footprint,
-) -> Pass {
+) -> Tried {
   proved require @suits(space.shape)
     and chosen.suits(space.shape)
     and footprint.shape == space.shape

@@ -27,9 +27,9 @@ pub spec fn Pattern.suits(self, shape: Shape) -> Bool {
     and @writes.suit(shape, @search.fits)
 }
 
-// Room for the matches that a pass chooses.
+// Room for the matches that a try chooses.
 pub type Chosen { anchors: Anchors }
-  // No pass finds what an earlier one chose.
+  // No try finds what an earlier one chose.
   claim @anchors.words.is_empty() and every word in @anchors.plane { word == 0 }
 
 // A plane, after `margin` words of zeros that let a match look back past the top, and a list of its
@@ -53,7 +53,7 @@ pub fn Chosen.new(layout: Layout) -> Chosen {
   Chosen { anchors: Anchors { plane, margin: layout.plane_size } }
 }
 
-pub type Pass = no_match | rewrote | canceled
+pub type Tried = no_match | rewrote | canceled
 
 // Returns none if a match would change nothing.
 pub fn Pattern.compile(
@@ -105,7 +105,7 @@ pub inline fn Pattern.run(
   edit space: Workspace,
   edit chosen: Chosen,
   edit footprint: Footprint,
-) -> Pass {
+) -> Tried {
   proved require @suits(space.shape)
     and chosen.suits(space.shape)
     and footprint.shape == space.shape

@@ -6,7 +6,7 @@ import ./footprint { Footprint }
 import ./grid { Direction, Grid }
 import ./layout { Layout, Shape }
 import ./memory { Memory, added, list }
-import ./pattern { Chosen, Pass, Pattern }
+import ./pattern { Chosen, Tried, Pattern }
 import ./search { Placement, Search, are_watched }
 import ./workspace { Workspace }
 
@@ -111,7 +111,7 @@ pub inline fn Try.run(
   edit space: Workspace,
   edit chosen: Chosen,
   edit footprint: Footprint,
-) -> Pass {
+) -> Tried {
   proved require @suits(space.shape)
     and chosen.suits(space.shape)
     and footprint.shape == space.shape
