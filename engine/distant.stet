@@ -1,4 +1,4 @@
-// A rule that acts at a distance, in one direction.
+// A rule that acts at a distance, or asks for another pass, in one direction.
 import bitset { BitSet }
 import ../language/rule { Rule }
 import ./finder { Finder }
@@ -15,7 +15,7 @@ import ./workspace { Workspace }
 pub type Distant { conditions: List<Search>, sights: List<Finder>, action: Action }
 
 // What's done if all the conditions are found.
-type Action = cancel | rewrite(Pattern) | across_gap(Finder) | pair(Finder, Finder)
+type Action = cancel | again | rewrite(Pattern) | across_gap(Finder) | pair(Finder, Finder)
 
 pub spec fn Distant.suits(self, shape: Shape) -> Bool {
   (every search in @conditions { search.suits(shape) })
@@ -25,7 +25,7 @@ pub spec fn Distant.suits(self, shape: Shape) -> Bool {
 
 spec fn Action.suits(self, shape: Shape) -> Bool {
   match self {
-    :cancel => true
+    :cancel | :again => true
     :rewrite(pattern) => pattern.suits(shape)
     :across_gap(row) => row.suits(shape)
     :pair(first, second) => first.suits(shape) and second.suits(shape) and first.grid == second.grid
@@ -73,7 +73,8 @@ fn Action.compile(
   proved require every row in rule.rows { row.least_size() <= grid.extent(direction) }
   claim if succeeds and result is some(action) { action.suits(layout.shape()) }
 
-  if rule.cancels { return :cancel }
+  if rule.response == :cancel { return :cancel }
+  if rule.response == :again { return :again }
   at = try rule.rows.find_where(row => not row.is_condition)
   row = rule.rows[at]
   if rule.rows[at + 1..].first_where(other => not other.is_condition) is some(second) {
@@ -97,7 +98,7 @@ pub fn Distant.takes_places(self) -> Bool { @action is :across_gap(_) | :pair(_,
 // Whether running it again at once could never do anything more.
 pub fn Distant.is_enough_once(self) -> Bool {
   match @action {
-    :cancel => true
+    :cancel | :again => true
     :rewrite(pattern) => pattern.size == 1
     :across_gap(_) | :pair(_, _) => false
   }
@@ -119,7 +120,7 @@ pub fn Distant.watch(
 
   for at in 0..@sights.size { @sights[at].watch(players, edit watched, edit memory, shape) }
   match edit @action {
-    :cancel => {}
+    :cancel | :again => {}
     :rewrite(pattern) => pattern.watch(players, edit watched, edit memory, shape)
     :across_gap(row) => row.watch(players, edit watched, edit memory, shape)
     :pair(first, second) => {
@@ -143,6 +144,10 @@ pub fn Distant.run(
   if not @sights.all(row => row.is_found(space, edit footprint)) { return :no_match }
   match @action {
     :cancel => :canceled
+    :again => {
+      space.ask_for_pass()
+      :no_match
+    }
     :rewrite(pattern) => pattern.run(edit space, edit chosen, edit footprint)
     :across_gap(row) => if rewrite_places(row, edit space, edit footprint) {
       :rewrote

@@ -28,7 +28,7 @@ fn play(program: Program, board: [u64], input: Input) -> Played {
     }
   }
 
-  stop = program.play(edit space, edit chosen, edit footprint, input, proof_only(board))
+  stop = program.play(edit space, edit chosen, edit footprint, input, board)
   flips = List.filled_by(board.size, index => board[index] ^ space.word(index))
   Played { stop, flips, reads: footprint.reads }
 }

@@ -53,6 +53,7 @@ pub fn Chosen.new(layout: Layout) -> Chosen {
   Chosen { anchors: Anchors { plane, margin: layout.plane_size } }
 }
 
+// A try that only asks for another pass is `no_match`, so it doesn't make its rule repeat.
 pub type Tried = no_match | rewrote | canceled
 
 // Returns none if a match would change nothing.

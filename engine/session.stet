@@ -330,8 +330,7 @@ fn Session.run_rules(edit self, input: Input) -> Outcome {
   proved require @situation == unknown
   claim @did(result, old self)
 
-  stop =
-    @program.play(edit @workspace, edit @chosen, edit @footprint, input, proof_only(@board.words))
+  stop = @program.play(edit @workspace, edit @chosen, edit @footprint, input, @board.words)
   if stop is none { check_turn(@program.layout, @board.words, @workspace) }
   is_changed = stop is none and @board.commit(@workspace)
   if is_changed { @past = proof_only(@past + [old @board.words]) }
@@ -356,8 +355,7 @@ fn Session.make_shortcut(edit self, input: Input) -> Shortcut? {
   @footprint.assume_all(@situations.given)
   gap = @shortcuts.retrace(@board.words, @situations.given, @situation, input, edit @footprint)
   var outcome = Outcome.unchanged, to = @situation, changes = List<Change>()
-  stop =
-    @program.play(edit @workspace, edit @chosen, edit @footprint, input, proof_only(@board.words))
+  stop = @program.play(edit @workspace, edit @chosen, edit @footprint, input, @board.words)
   if stop is some(reason) {
     outcome = turn.outcome_of(reason)
   } else {
@@ -370,7 +368,7 @@ fn Session.make_shortcut(edit self, input: Input) -> Shortcut? {
   if is_allowed and not changes.is_empty() {
     proof admit_those_included(@situations, @situation, @board.words)
     prove @givens.hold_for(next)
-    @workspace.drop_intentions()
+    @workspace.end_pass()
     to = @situations.locate_after(@program, @workspace, edit @footprint)
     @shortcuts.make_room(@situations)
     outcome = if @program.explain_goal(@workspace, edit @footprint) { :won } else { :changed }

@@ -10,7 +10,7 @@ import ./pattern { Chosen, Tried, Pattern }
 import ./search { Placement, Search, are_watched }
 import ./workspace { Workspace }
 
-// The first two are for a rule that's one row of touching cells, as most are.
+// The first two are for a rule that rewrites or cancels with one row of touching cells, as most do.
 pub type Try = rewrite(Pattern) | cancel(Search) | distant(Box<Distant>)
 
 pub spec fn Try.suits(self, shape: Shape) -> Bool {
@@ -66,9 +66,9 @@ fn Try.compile(
   proved require every row in rule.rows { row.least_size() <= grid.extent(direction) }
   claim if succeeds and result is some(attempt) { attempt.suits(layout.shape()) }
 
-  if rule.rows[..] is [row] and row.gap is none {
+  if rule.rows[..] is [row] and row.gap is none and rule.response != :again {
     placement = Placement.new(grid, layout, direction, row.before)
-    if rule.cancels { return :cancel(placement.search(row.before, edit memory)) }
+    if rule.response == :cancel { return :cancel(placement.search(row.before, edit memory)) }
     if row.is_condition { return none }
     return :rewrite(
       try Pattern.compile(placement, row.before, row.after, rule.is_late, edit memory)

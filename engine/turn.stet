@@ -23,7 +23,8 @@ pub type Outcome =
   | canceled
   // A rule went round in a loop, and would never have settled.
   | endless
-  // A rule was still changing the board after `max_rounds` rounds.
+  // A rule was still changing the board after `max_rounds` rounds, or that many further passes
+  // weren't enough.
   | out_of_rounds
 
 pub spec fn Outcome.is_change(self) -> Bool { self is :changed | :won }
@@ -53,6 +54,7 @@ pub type Program {
   early: List<Block>,
   movements: List<Movement>,
   late: List<Block>,
+  has_again: Bool,
   max_rounds: Size,
   goal: List<GoalSearch>,
   // Copies of the searches whose matches are part of a situation.
@@ -101,6 +103,7 @@ pub fn Program.compile(
     early,
     movements,
     late,
+    has_again: definition.blocks.any(rules => rules.any(rule => rule.response == :again)),
     max_rounds,
     goal,
     watched,
@@ -211,13 +214,55 @@ pub fn Program.play(
   edit chosen: Chosen,
   edit footprint: Footprint,
   input: Input,
-  board: ProofOnly<List<u64>>,
+  board: [u64],
 ) -> Stop? {
   // Whatever was played, canceled, undone or loaded before, the rules only see the board.
   proved require space.is_fresh(board)
   proved require space.shape == @layout.shape() == footprint.shape and chosen.suits(space.shape)
 
   if direction_of(input) is some(direction) { @steer(edit space, direction) }
+  if @has_again {
+    return @run_passes(edit space, edit chosen, edit footprint, board)
+  }
+
+  @run_pass(edit space, edit chosen, edit footprint)
+}
+
+// Runs passes until one doesn't ask for another, or doesn't change the board. A footprint needs no
+// more for that, since it already has each bit that a pass flips.
+fn Program.run_passes(
+  self,
+  edit space: Workspace,
+  edit chosen: Chosen,
+  edit footprint: Footprint,
+  board: [u64],
+) -> Stop? {
+  proved require space.start == board
+  proved require space.shape == @layout.shape() == footprint.shape and chosen.suits(space.shape)
+
+  var repeats = 0, before = List<u64>()
+  loop {
+    decreases @max_rounds - repeats
+
+    if @run_pass(edit space, edit chosen, edit footprint) is some(stop) { return stop }
+    if not space.is_pass_wanted { return none }
+    space.end_pass()
+    if space.is_same_as(before, board) { return none }
+    if repeats == @max_rounds { return :out_of_rounds }
+    repeats += 1
+    before = []  // There's only room for one.
+    before = space.landmark()
+  }
+}
+
+inline fn Program.run_pass(
+  self,
+  edit space: Workspace,
+  edit chosen: Chosen,
+  edit footprint: Footprint,
+) -> Stop? {
+  proved require space.shape == @layout.shape() == footprint.shape and chosen.suits(space.shape)
+
   if @settle(@early, edit space, edit chosen, edit footprint) is some(stop) { return stop }
   for movement in @movements { movement.run(edit space, edit footprint) }
   @settle(@late, edit space, edit chosen, edit footprint)

@@ -28,6 +28,8 @@ pub type Workspace {
   pub readonly live: u64 = 0,
   pub readonly active_from: Int = Int.max_value(),
   pub readonly active_to: Int = 0,
+  // Whether a rule has asked for another pass after this one.
+  pub readonly is_pass_wanted: Bool = false,
 }
   claim @words.size == @marks.size + 2 * @margin and @start.size == @object_words <= @marks.size
   claim @margin == @shape.plane_size + row_size
@@ -64,9 +66,16 @@ pub spec fn Workspace.is_fresh(self, board: [u64]) -> Bool {
     and @touched.is_empty()
     and (every at in 0..@words.size { @words[at] == word_or_zero(board, at - @margin) })
     and @changed == 0
+    and @is_at_rest()
+}
+
+// Whether nothing intends to move, and no rule has asked for another pass.
+pub spec fn Workspace.is_at_rest(self) -> Bool {
+  (every at in @margin + @object_words..@words.size { @words[at] == 0 })
     and @live == 0
     and @active_from == Int.max_value()
     and @active_to == 0
+    and not @is_pass_wanted
 }
 
 // The price of the words, their marks, and the list of those that are touched.
@@ -228,12 +237,38 @@ pub fn Workspace.is_at(self, landmark: [u64]) -> Bool {
   true
 }
 
-pub fn Workspace.drop_intentions(edit self) {
-  claim @objects() == (old self).objects()
+// Returns exactly whether the planes are as they were at a landmark of this turn. Words that have
+// only been touched since were then the board's, so an empty landmark stands for the turn's start.
+pub fn Workspace.is_same_as(self, landmark: [u64], board: [u64]) -> Bool {
+  proved require board == @start
+
+  for position, index in @touched {
+    was = landmark.get(position) else if index < board.size { board[index] } else { 0 }
+    if @word(index) != was { return false }
+  }
+
+  true
+}
+
+pub inline fn Workspace.ask_for_pass(edit self) { @is_pass_wanted = true }
+
+// Leaves only the objects. Movement doesn't clear the intentions of those that were blocked, or the
+// cells that were claimed.
+pub fn Workspace.end_pass(edit self) {
+  claim @objects() == (old self).objects() and @is_at_rest()
 
   for index in @touched {
     if index >= @object_words { @words[@margin + index] = 0 }
   }
+
+  @forget_pass()
+}
+
+inline fn Workspace.forget_pass(edit self) {
+  @live = 0
+  @active_from = Int.max_value()
+  @active_to = 0
+  @is_pass_wanted = false
 }
 
 // Gets ready for the next turn: the objects are the board's again, and nothing intends to move.
@@ -253,7 +288,5 @@ pub fn Workspace.reset(edit self, board: [u64]) {
   @start = proof_only(board)
   @touched.clear()
   @changed = 0
-  @live = 0
-  @active_from = Int.max_value()
-  @active_to = 0
+  @forget_pass()
 }

@@ -5,7 +5,7 @@ import ./names {
   Kind, Layer, Mistake, Names, can_share_cell, check_can_be_on, check_layers_differ, message_price,
   mistake,
 }
-import ./rule { Cell, Rule, Term }
+import ./rule { Cell, Rule, Term, check_no_again }
 
 pub const empty_symbol: Char = '.'
 
@@ -118,7 +118,10 @@ fn Definition.add_line(edit self, line: Str, edit memory: Memory) {
       @add_condition([name, other], [], words[1] == "some", edit memory)
     ["goal", ..] => fail mistake("a goal is: all A on B, some A, some A on B, no A, or no A on B")
     _ if line.has('[') => @add_rule(line, edit memory)
-    else => fail mistake("a line can't begin with {words[0]}, unless it's a rule with brackets")
+    else => {
+      check_no_again(line)
+      fail mistake("a line can't begin with {words[0]}, unless it's a rule with brackets")
+    }
   }
 }
 

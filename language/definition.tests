@@ -68,7 +68,7 @@ test "a rule is read into cells, with or without spaces at the brackets" {
   cells = rule.rows[0].before
   expect cells.map(cell => (cell.present.size, cell.absent.size)) == [(2, 0), (0, 0), (0, 1)]
   expect cells[0].present.map(term => term.intention) == [:relative(0), :unstated]
-  expect rule.cancels and not rule.is_late
+  expect rule.response == :cancel and not rule.is_late
 }
 
 test "a row is a condition if its cells have the same names and intentions on both sides" {

@@ -189,5 +189,7 @@ fn Names.declare(edit self, take kind: Kind) {
 
 // The capital keeps a name from being mistaken for a word of the language.
 fn is_name(word: Str) -> Bool {
-  word.get(0) is some('A'..='Z') and word.bytes.all(c => c.is_letter() or c.is_digit() or c == '_')
+  word.get(0) is some('A'..='Z') and word.bytes.all(can_be_in_name)
 }
+
+pub fn can_be_in_name(c: u8) -> Bool { c.is_letter() or c.is_digit() or c == '_' }

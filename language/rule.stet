@@ -1,7 +1,7 @@
 // Reads one rule, such as `[ > Player | Crate ] -> [ > Player | > Crate ]`.
 import ../engine/grid { Direction }
 import ../engine/memory { Memory, Price, added, grown, list }
-import ./names { Kind, Layer, Names, check_layers_differ, mistake }
+import ./names { Kind, Layer, Names, can_be_in_name, check_layers_differ, mistake }
 
 pub type Quarters = Int where 0 <= it < 4
 
@@ -18,7 +18,7 @@ pub data Term { kind: Kind, intention: Intention }
 // The terms in `present` are all on different layers.
 pub data Cell { present: List<Term> = [], absent: List<Kind> = [] }
 
-// One pair of brackets on the left, and its partner on the right. In a rule that cancels, `after`
+// One pair of brackets on the left, and its partner on the right. Unless the rule rewrites, `after`
 // is empty. If there's a `gap`, it's the index of the cell that says what the gap asks for.
 pub data Row { before: List<Cell>, gap: Size?, after: List<Cell> = [], is_condition: Bool = true }
   where before.size > 0, if gap is some(at) { 0 < at < before.size - 1 } else { true }
@@ -26,7 +26,10 @@ pub data Row { before: List<Cell>, gap: Size?, after: List<Cell> = [], is_condit
 // Returns the fewest cells that it can be found in.
 pub fn Row.least_size(self) -> Size { @before.size - Int(@gap is not none) }
 
-pub data Rule { is_late: Bool, cancels: Bool, directions: List<Direction>, rows: List<Row> }
+// What a rule does when its left side is found.
+pub type Response = rewrite | cancel | again
+
+pub data Rule { is_late: Bool, response: Response, directions: List<Direction>, rows: List<Row> }
 
 pub spec fn Cell.is_on(self, layers: [Layer]) -> Bool {
   (every term in @present { term.kind.is_on(layers) })
@@ -78,6 +81,8 @@ pub fn Rule.parse(names: Names, line: Str, edit memory: Memory) -> Rule {
   claim if succeeds { result.is_on(names.layers) }
 
   (left, right) = line.cut_text("->")
+  response = response_named(right?.trim() else "")
+  check_no_again(if response == :again { left } else { line })
   after = (right else fail mistake("a rule needs -> between its two sides")).trim()
   bracket = left.find_or_end('[')
   prefix_count = left[..bracket].words().count()
@@ -87,12 +92,30 @@ pub fn Rule.parse(names: Names, line: Str, edit memory: Memory) -> Rule {
   is_late = prefixes.first() == "late"
   directions = parse_directions(prefixes[Int(is_late)..])
   var rows = parse_left_side(names, left[bracket..], is_late, edit memory)
-  cancels = after == "cancel"
-  if not cancels {
+  if response == :rewrite {
     add_right_side(names, after, is_late, edit rows, edit memory)
   }
 
-  Rule { is_late, cancels, directions, rows }
+  Rule { is_late, response, directions, rows }
+}
+
+table response_named(right_side: Str) -> Response {
+  "cancel" => :cancel
+  "again"  => :again
+  else     => :rewrite
+}
+
+// Refuses the word `again`, even if it touches a bracket. It may be part of a name.
+pub fn check_no_again(text: Str) {
+  var start: Size = 0
+  for end in 0..=text.size {
+    if end < text.size and can_be_in_name(text[end]) { continue }
+    if text.bytes[start..end] == "again".bytes {
+      fail mistake("again has to be the whole right side of a rule, as in: [ Name ] -> again")
+    }
+
+    if end < text.size { start = end + 1 }
+  }
 }
 
 fn parse_left_side(names: Names, side: Str, is_late: Bool, edit memory: Memory) -> List<Row> {

@@ -1,0 +1,147 @@
+// Turns that go on for several passes.
+import gridrules { Game, Input, Rules, default_max_rounds }
+import ./helpers { refusal }
+
+const declarations = """
+  layer Target Belt Pit
+  layer Player Rock Wall
+  group Solid = Player Rock Wall
+  player Player
+  symbol @ = Player
+  symbol R = Rock
+  symbol # = Wall
+  symbol o = Target
+  symbol b = Belt
+  symbol p = Pit
+  symbol * = Rock Target
+  symbol B = Player Belt
+  goal some Rock on Target
+
+  """
+
+const gravity = "[ > Player | Rock ] -> [ > Player | > Rock ]\n[ still Rock ] -> [ down Rock ]\n"
+const until_landed = "late down [ Rock | no Solid ] -> again\n"
+const falling = gravity + until_landed
+const belts = "[ still Player Belt ] -> [ right Player Belt ]\nlate [ Player Belt ] -> again\n"
+
+// A level's rows are separated by slashes.
+fn start(rules: Str, level: Str, max_rounds: Size = default_max_rounds) -> Game {
+  Game.new(Rules.parse(declarations + rules), level.replace("/", "\n"), max_rounds)
+}
+
+fn drawing(game: Game) -> Text { game.draw().replace("\n", "/") }
+
+// Plays a turn, and returns its outcome and the board.
+fn play(edit game: Game, input: Input) -> Text {
+  outcome = game.step(input)
+  "{outcome} {drawing(game)}"
+}
+
+fn after(rules: Str, level: Str, input: Input) -> Text {
+  var game = start(rules, level)
+  play(edit game, input)
+}
+
+test "a rock that's pushed off a ledge lands in the same turn, and one undo takes it all back" {
+  var game = start(falling, "@R../##../##..")
+  expect play(edit game, :right) == "changed .@../##../##R."
+  expect game.undo_depth() == 1 and game.undo_words() == 2
+  expect game.undo() and drawing(game) == "@R../##../##.."
+}
+
+test "the goal is only checked after the last pass" {
+  expect after(falling, "R/./o", :wait) == "won ././*"
+  expect after(falling, "R/o/.", :wait) == "changed ./o/R"
+}
+
+test "a rule asks if it's found when it's tried, and the rest of the pass still runs" {
+  pit = "late [ Rock Pit ] -> [ ]\n"
+  expect after(falling + pit, "R/R/./p", :wait) == "changed ././R/."
+  expect after(gravity + pit + until_landed, "R/R/./p", :wait) == "changed ./././R"
+}
+
+test "the input is only given once, and a pass that changes nothing is the last" {
+  expect after(belts, "@bbb..", :right) == "changed .bbb@."
+  var game = start(belts, "@bb#")
+  expect play(edit game, :right) == "changed .bB#"
+  expect play(edit game, :wait) == "unchanged .bB#"
+}
+
+test "passes that bring the board back leave nothing to undo" {
+  var game = start(belts, ".b@")
+  expect play(edit game, :left) == "unchanged .b@" and not game.undo()
+}
+
+test "a rule that asks can name an intention" {
+  rules = gravity + "[ > Player | Rock ] -> again"
+  expect after(rules, "@R./##./##./##.", :right) == "changed .@./##R/##./##."
+}
+
+test "a rule that asks can have several rows and a gap" {
+  rules = gravity + "late down [ Rock | ... no Solid | Target ] [ Player ] -> again"
+  expect after(rules, "@R/../../.o/..", :wait) == "won @./../../.*/.."
+  expect after(rules, ".R/../../.o/..", :wait) == "changed ../.R/../.o/.."
+}
+
+test "a joined rule can ask in any round, and asking doesn't make a rule repeat" {
+  rules = gravity + "late right [ Belt | ] -> [ | Belt ]\n"
+  asks = "+ late right [ Belt | Wall ] -> again"
+  expect after(rules + asks, "b..#.R/....../....../......", :wait)
+    == "changed ...#.b/....../.....R/......"
+}
+
+test "asking twice is the same as asking once" {
+  rules = gravity + "[ > Player ] -> again\n[ moving Player ] -> again"
+  expect after(rules, "@.R/.../.../...", :right) == "changed .@./.../..R/..."
+}
+
+test "a player who was blocked doesn't try again in a later pass" {
+  rules = falling + "late [ Wall ] -> [ ]"
+  expect after(rules, "@#R/.../...", :right) == "changed @../.../..R"
+}
+
+test "a pass that takes its own change back is the last" {
+  rules = "[ Wall ] -> [ Rock ]\nlate [ Rock ] -> again\nlate [ Rock ] -> [ Wall ]"
+  expect after(rules, "@.#", :right) == "changed .@#"
+  expect after(rules, "@.#", :wait) == "unchanged @.#"
+}
+
+test "a later pass can cancel the whole turn, and its request isn't left for the next" {
+  rules = gravity + "late [ Player Belt ] -> again\nlate [ Rock Pit ] -> cancel"
+  var game = start(rules, ".@bR/..../..../...p")
+  expect play(edit game, :right) == "canceled .@bR/..../..../...p" and game.undo_depth() == 0
+  expect play(edit game, :left) == "changed @.b./...R/..../...p"
+}
+
+test "a turn gets as many further passes as the caller allows" {
+  var enough = start(belts, "@bbb.", max_rounds: 3), short = start(belts, "@bbb.", max_rounds: 2)
+  expect play(edit enough, :right) == "changed .bbb@"
+  expect play(edit short, :right) == "out_of_rounds @bbb." and short.undo_depth() == 0
+}
+
+test "again is refused unless it's the whole right side" {
+  line = each(
+    "[ Rock ] -> [ down Rock ] again",
+    "[ Rock ] -> cancel again",
+    "[ Rock ] -> again cancel",
+    "[ Rock ] -> again again",
+    "[ Rock ] -> again[ Rock ]",
+    "[ Rock ] -> [again]",
+    "[ Rock ] [ Pit ] -> [ Rock ] again",
+    "[ Rock again ] -> again",
+    "again [ Rock ] -> [ ]",
+    "[ Rock ] again",
+    "again",
+  )
+  expect refusal(declarations + line)
+    == "line 14: again has to be the whole right side of a rule, as in: [ Name ] -> again"
+}
+
+test "a late rule that asks still can't name an intention" {
+  expect refusal(declarations + "late [ > Rock ] -> again")
+    == "line 14: a late rule runs after movement, so it can't name an intention"
+}
+
+test "a name or a comment may have again in it" {
+  expect refusal("layer Try_again Again\n[Try_again]->[Again]  // again\n[Again]->again") is none
+}
