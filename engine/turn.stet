@@ -21,7 +21,7 @@ pub type Outcome =
   | unchanged
   // A rule canceled the turn. In this case and those below, the board is as it was.
   | canceled
-  // A rule went round in a loop, and would never have settled.
+  // A rule or the passes went round in a loop, and would never have settled.
   | endless
   // A rule was still changing the board after `max_rounds` rounds, or that many further passes
   // weren't enough.
@@ -240,7 +240,7 @@ fn Program.run_passes(
   proved require space.start == board
   proved require space.shape == @layout.shape() == footprint.shape and chosen.suits(space.shape)
 
-  var repeats = 0, before = List<u64>()
+  var repeats = 0, before = List<u64>(), landmark = List<u64>()
   loop {
     decreases @max_rounds - repeats
 
@@ -248,9 +248,14 @@ fn Program.run_passes(
     if not space.is_pass_wanted { return none }
     space.end_pass()
     if space.is_same_as(before, board) { return none }
+
+    // This finds a loop as a Block does. The turn's start is no landmark, since only the first pass
+    // has the input.
+    if repeats > 1 and space.is_same_as(landmark, board) { return :endless }
     if repeats == @max_rounds { return :out_of_rounds }
+    if repeats.is_power_of_two() { swap(edit landmark, edit before) }
     repeats += 1
-    before = []  // There's only room for one.
+    before = []  // There's only room for two.
     before = space.landmark()
   }
 }

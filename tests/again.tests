@@ -119,6 +119,36 @@ test "a turn gets as many further passes as the caller allows" {
   expect play(edit short, :right) == "out_of_rounds @bbb." and short.undo_depth() == 0
 }
 
+// A rock goes right, and comes back as a wall. Each turns round on a belt.
+const shuttle = """
+  [ still Rock ] -> [ right Rock ]
+  [ still Wall ] -> [ left Wall ]
+  late right [ Rock | Belt ] -> [ Wall | Belt ]
+  late left [ Wall | Belt ] -> [ Rock | Belt ]
+  late [ ] -> again
+  """
+
+test "passes that go round in a loop are endless, and leave no trace" {
+  level = "@.bR{".".repeat(each(1, 2, 3, 300))}b"
+  var game = start(shuttle, level)
+  expect play(edit game, :right) == "endless {level}" and game.undo_depth() == 0
+}
+
+test "a long run of passes isn't taken for a loop" {
+  road = ".".repeat(300)
+  expect after(shuttle, "R{road}b", :wait) == "changed #{road}b"
+}
+
+test "coming back to the board that the turn began with isn't a loop" {
+  rules = "[ still Player ] -> [ right Player ]\nlate [ ] -> again"
+  expect after(rules, ".@...", :left) == "changed ....@"
+}
+
+test "a loop of passes that's too long to find runs out of rounds" {
+  level = [7, 11, 13, 17, 19, 23, 29].map(length => "bR{".".repeat(length)}").join("") + "b"
+  expect after(shuttle, level, :wait) == "out_of_rounds {level}"
+}
+
 test "again is refused unless it's the whole right side" {
   line = each(
     "[ Rock ] -> [ down Rock ] again",
