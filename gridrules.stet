@@ -54,8 +54,9 @@ pub type Game { session: Session, definition: Definition, grid: Grid }
   claim @is_legal(@position())
 
 // Starts a level, which is drawn with the rules' symbols, a row on each line. In one turn, each
-// rule may change the board in up to `max_rounds` rounds. It fails at the last row if the game and
-// the room for its turns would need more than `max_bytes` of memory.
+// rule may change the board in up to `max_rounds` rounds, and up to that many passes may follow the
+// first. It fails at the last row if the game and the room for its turns would need more than
+// `max_bytes` of memory.
 pub fn Game.new(
   rules: Rules,
   drawing: Str,

@@ -16,6 +16,23 @@ pub type Stop = canceled | endless | out_of_rounds
 // Most rules settle in fewer rounds than this, and so pay nothing for the search for loops.
 const first_landmark = 4
 
+// How many more rounds each block may change the board in, during one turn.
+pub type Rounds { limit: Size, left: List<Size> = [] }
+
+// A block only runs once in a pass, so this keeps no count.
+pub inline fn Rounds.for_one_pass(limit: Size) -> Rounds { Rounds { limit } }
+
+// If each pass had its own rounds, a turn could take the square of the limit.
+pub fn Rounds.for_many_passes(limit: Size, block_count: Size) -> Rounds {
+  Rounds { limit, left: List.filled(block_count, limit) }
+}
+
+inline fn Rounds.left_for(self, block: Int) -> Size { @left.get(block) else @limit }
+
+inline fn Rounds.leave(edit self, block: Int, count: Size) {
+  if edit @left.get(block) is some(left) { left = count }
+}
+
 pub type Block { tries: List<Try> }
 
 pub spec fn Block.suits(self, shape: Shape) -> Bool { all_suit(@tries, shape) }
@@ -47,13 +64,14 @@ pub fn Block.watch(
   for at in 0..@tries.size { @tries[at].watch(players, edit watched, edit memory, shape) }
 }
 
-// A round runs each try once. Up to `max_rounds` of them may change something.
+// A round runs each try once. One that changes something is counted under the block's `number`.
 pub inline fn Block.settle(
   self,
   edit space: Workspace,
   edit chosen: Chosen,
   edit footprint: Footprint,
-  max_rounds: Size,
+  edit allowed: Rounds,
+  number: Int,
 ) -> Stop? {
   proved require @suits(space.shape)
     and chosen.suits(space.shape)
@@ -62,7 +80,7 @@ pub inline fn Block.settle(
   match @round(edit space, edit chosen, edit footprint) {
     :no_match => none
     :canceled => :canceled
-    :rewrote => @repeat(edit space, edit chosen, edit footprint, max_rounds)
+    :rewrote => @repeat(edit space, edit chosen, edit footprint, edit allowed, number)
   }
 }
 
@@ -94,12 +112,14 @@ fn Block.repeat(
   edit space: Workspace,
   edit chosen: Chosen,
   edit footprint: Footprint,
-  max_rounds: Size,
+  edit allowed: Rounds,
+  number: Int,
 ) -> Stop? {
   proved require @suits(space.shape)
     and chosen.suits(space.shape)
     and footprint.shape == space.shape
 
+  max_rounds = allowed.left_for(number)
   var rounds = 0, landmark = List<u64>()
   loop {
     decreases max_rounds - rounds
@@ -118,7 +138,10 @@ fn Block.repeat(
     }
 
     match @round(edit space, edit chosen, edit footprint) {
-      :no_match => return none
+      :no_match => {
+        allowed.leave(number, max_rounds - rounds)
+        return none
+      }
       :canceled => return :canceled
       :rewrote => {}
     }

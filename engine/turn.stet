@@ -1,6 +1,6 @@
 // A game that's compiled for one size of level, and the order of a turn.
 import ../language/definition { Definition }
-import ./block { Block, Stop }
+import ./block { Block, Rounds, Stop }
 import ./footprint { Footprint }
 import ./grid { Direction, Grid, Words, max_level_words }
 import ./layout { Layout, Shape, layout_price, live_bit, plane_count }
@@ -225,7 +225,8 @@ pub fn Program.play(
     return @run_passes(edit space, edit chosen, edit footprint, board)
   }
 
-  @run_pass(edit space, edit chosen, edit footprint)
+  var rounds = Rounds.for_one_pass(@max_rounds)
+  @run_pass(edit space, edit chosen, edit footprint, edit rounds)
 }
 
 // Runs passes until one doesn't ask for another, or doesn't change the board. A footprint needs no
@@ -240,11 +241,12 @@ fn Program.run_passes(
   proved require space.start == board
   proved require space.shape == @layout.shape() == footprint.shape and chosen.suits(space.shape)
 
+  var rounds = Rounds.for_many_passes(@max_rounds, @early.size + @late.size)
   var repeats = 0, before = List<u64>(), landmark = List<u64>()
   loop {
     decreases @max_rounds - repeats
 
-    if @run_pass(edit space, edit chosen, edit footprint) is some(stop) { return stop }
+    if @run_pass(edit space, edit chosen, edit footprint, edit rounds) is some(stop) { return stop }
     if not space.is_pass_wanted { return none }
     space.end_pass()
     if space.is_same_as(before, board) { return none }
@@ -265,27 +267,34 @@ inline fn Program.run_pass(
   edit space: Workspace,
   edit chosen: Chosen,
   edit footprint: Footprint,
+  edit rounds: Rounds,
 ) -> Stop? {
   proved require space.shape == @layout.shape() == footprint.shape and chosen.suits(space.shape)
 
-  if @settle(@early, edit space, edit chosen, edit footprint) is some(stop) { return stop }
+  if settle(@early, 0, edit space, edit chosen, edit footprint, edit rounds) is some(stop) {
+    return stop
+  }
+
   for movement in @movements { movement.run(edit space, edit footprint) }
-  @settle(@late, edit space, edit chosen, edit footprint)
+  settle(@late, @early.size, edit space, edit chosen, edit footprint, edit rounds)
 }
 
-inline fn Program.settle(
-  self,
+// The blocks are numbered from `first`.
+inline fn settle(
   blocks: [Block],
+  first: Size,
   edit space: Workspace,
   edit chosen: Chosen,
   edit footprint: Footprint,
+  edit rounds: Rounds,
 ) -> Stop? {
   proved require all_suit(blocks, space.shape)
     and chosen.suits(space.shape)
     and footprint.shape == space.shape
 
-  for block in blocks {
-    if block.settle(edit space, edit chosen, edit footprint, @max_rounds) is some(stop) {
+  for at, block in blocks {
+    if block.settle(edit space, edit chosen, edit footprint, edit rounds, first + at)
+        is some(stop) {
       return stop
     }
   }

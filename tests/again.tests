@@ -119,6 +119,33 @@ test "a turn gets as many further passes as the caller allows" {
   expect play(edit short, :right) == "out_of_rounds @bbb." and short.undo_depth() == 0
 }
 
+test "a turn runs out of passes even if no one rule runs out of rounds" {
+  rules = """
+    [ still Player Belt ] -> [ right Player Belt ]
+    [ still Player Pit ] -> [ right Player Pit ]
+    late [ ] -> again
+    """
+  var enough = start(rules, "@bpbp#", max_rounds: 4), short = start(rules, "@bpbp#", max_rounds: 3)
+  expect enough.step(:right) == :changed and enough.objects_at(4, 0) == ["Pit", "Player"]
+  expect play(edit short, :right) == "out_of_rounds @bpbp#"
+}
+
+test "a rule's rounds are counted over the whole turn, and start afresh in the next" {
+  // A wall crosses the board in each of three passes, in five rounds.
+  rules = """
+    [ Target ] -> [ Target Wall ]
+    {each("", "late")} right [ Wall | no Wall ] -> [ | Wall ]
+    late [ Wall ] -> [ ]
+    """
+  level = "@bb.../o....."
+  var enough = start(belts + rules, level, max_rounds: 15)
+  var short = start(belts + rules, level, max_rounds: 14)
+  for _ in 0..2 {
+    expect play(edit enough, :right) == "changed .bb@../o....." and enough.undo()
+    expect play(edit short, :right) == "out_of_rounds {level}"
+  }
+}
+
 // A rock goes right, and comes back as a wall. Each turns round on a belt.
 const shuttle = """
   [ still Rock ] -> [ right Rock ]
