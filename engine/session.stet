@@ -122,7 +122,7 @@ pub fn session_price(program: Program) -> Price {
 
   // Rules and movement take turns, and each frees what it used.
   rules = landmark_price(layout) + if program.takes_places() { matches_price(layout) } else { 0 }
-  turn = max(rules, vacated_price(layout))
+  turn = max(rules, vacated_price(layout)) + program.passes_price()
   workspace_price(layout) + chosen_price(layout) + footprint + turn + givens_price(program)
 }
 

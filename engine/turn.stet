@@ -4,11 +4,11 @@ import ./block { Block, Rounds, Stop }
 import ./footprint { Footprint }
 import ./grid { Direction, Grid, Words, max_level_words }
 import ./layout { Layout, Shape, layout_price, live_bit, plane_count }
-import ./memory { Memory, added }
+import ./memory { Memory, Price, added, list }
 import ./movement { Movement }
 import ./pattern { Chosen }
 import ./search { Placement, Search, are_watched }
-import ./workspace { Workspace }
+import ./workspace { Workspace, landmark_price }
 
 pub type Input = up | down | left | right | wait
 
@@ -185,6 +185,15 @@ fn compile_goal(
 // Whether any try takes its matches one at a time, and so needs room to keep track of them.
 pub fn Program.takes_places(self) -> Bool {
   @early.any(block => block.takes_places()) or @late.any(block => block.takes_places())
+}
+
+// The price of what `run_passes` keeps from one pass to the next.
+pub fn Program.passes_price(self) -> Price {
+  if @has_again {
+    2 * landmark_price(@layout) + list(@early.size + @late.size, 8)
+  } else {
+    0
+  }
 }
 
 // A game with no goal is never won.

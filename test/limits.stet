@@ -102,6 +102,8 @@ type Shape =
   | row_masks
   | gap_masks
   | pairing_turn
+  | asking_rules
+  | many_passes
 
 // Returns the rules and the level. No turn is stored for undo, since the limit leaves that out.
 fn texts(shape: Shape, n: Int) -> (Text, Text) {
@@ -189,6 +191,17 @@ fn texts(shape: Shape, n: Int) -> (Text, Text) {
       two + "up [ A | ... | A ] [ A | ... | A ] -> [ | ... | ] [ | ... | ]\nlate [ ] -> cancel",
       "a{".".repeat(n / 16)}\n".repeat(2000),
     )
+    :asking_rules => (two + "[ A | B ] -> again\n".repeat(n / 4), level_of(2, 2))
+    :many_passes => {
+      // Each pass touches every plane, and its last four rules take a round each.
+      chain = List.filled_by(59, at => "[ A{at} ] -> [ A{at + 1} ]\n").join("")
+      slow = List.filled_by(4, at => "[ A{62 - at} ] -> [ A{63 - at} ]\n").join("+ ")
+      walker = "layer B\nsymbol b = B\n[ still B ] -> [ down B ]\n[ ] -> again\n"
+      (
+        group_of(64) + "symbol a = A0\n{walker}[ A63 ] -> [ A0 ]\n{chain}{slow}",
+        level_of(n / 64, 1, "b") + level_of(n / 64, 1024, "a"),
+      )
+    }
     :endless_turn => {
       cycle = List.filled_by(63, at => "+ up [ A{at} ] -> [ > A{at + 1} ]\n").join("")
       (

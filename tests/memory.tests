@@ -75,6 +75,17 @@ test "planes of 125 MB are refused under a limit of 100" {
   expect Game.new(rules, level, max_bytes: 100_000_000) fails TextError { line: 1000, .. }
 }
 
+test "only a game that has again pays for the two copies of its planes that passes can need" {
+  objects = "layer {numbered("A# ", 100)}\n"
+  level = "{".".repeat(1000)}\n".repeat(1000)
+  expect Game.new(Rules.parse(objects + "[ A0 ] -> cancel"), level, max_bytes: 75_000_000) succeeds
+  expect Game.new(
+    Rules.parse(objects + "[ A0 ] -> again"),
+    level,
+    max_bytes: 95_000_000,
+  ) fails TextError { line: 1000, .. }
+}
+
 test "Sokoban is played under a limit of 1 MB" {
   sokoban = """
     layer Target
