@@ -2,7 +2,7 @@ import random { Rng }
 import ../language/definition { Definition }
 import ../language/level { Level }
 import ../tests/samples {
-  any_distant_puzzle, any_puzzle, any_world, keep_one_player, puzzle_text, world_text,
+  Style, any_puzzle_in, any_world, keep_one_player, puzzle_text, world_text,
 }
 import ./block { Stop }
 import ./memory { Memory, default_limit }
@@ -53,9 +53,9 @@ fn scramble(edit rng: Rng, level: Level, layout: Layout, kept: [u64]) -> List<u6
 test "a turn goes the same way whatever is outside its footprint" {
   set_time_limit(120s)
   var rng = random.new(1), scrambled = 0
-  is_distant = each(false, true)
+  style = each(Style.all)
   for _ in 0..1500 {
-    puzzle = if is_distant { any_distant_puzzle(edit rng) } else { any_puzzle(edit rng) }
+    puzzle = any_puzzle_in(edit rng, style)
     var world = any_world(edit rng)
     if rng.chance(0.5) { keep_one_player(edit rng, puzzle, edit world) }
     definition = Definition.parse(puzzle_text(puzzle))

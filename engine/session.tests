@@ -3,7 +3,7 @@ import ../language/definition { Definition }
 import ../language/level { Level }
 import ../tests/model { Puzzle, World }
 import ../tests/samples {
-  Padding, any_crowded_rule, any_strip, any_distant_puzzle, any_puzzle, any_wide_padding, any_world,
+  Padding, Style, any_crowded_rule, any_strip, any_puzzle_in, any_wide_padding, any_world,
   in_last_corner, keep_one_player, puzzle_text, world_text,
 }
 import ./memory { Memory, default_limit }
@@ -109,16 +109,16 @@ fn play_made_up(edit rng: Rng, rules: Str, world: World, budget: Budget, moves: 
   pair.fast.hits - pair.fast.misses
 }
 
-fn any_game(edit rng: Rng, is_distant: Bool = false) -> (Puzzle, World) {
-  puzzle = if is_distant { any_distant_puzzle(edit rng) } else { any_puzzle(edit rng) }
+fn any_game(edit rng: Rng, style: Style = :simple) -> (Puzzle, World) {
+  puzzle = any_puzzle_in(edit rng, style)
   var world = any_world(edit rng)
   if rng.chance(0.8) { keep_one_player(edit rng, puzzle, edit world) }
   (puzzle, world)
 }
 
-fn play_made_up_game(seed: Int, is_wide: Bool = false, is_distant: Bool = false) -> Int {
+fn play_made_up_game(seed: Int, is_wide: Bool = false, style: Style = :simple) -> Int {
   var rng = random.new(seed)
-  (puzzle, world) = any_game(edit rng, is_distant)
+  (puzzle, world) = any_game(edit rng, style)
   padding = if is_wide { any_wide_padding(edit rng) } else { Padding {} }
   budget = any_budget(edit rng)
   play_made_up(edit rng, puzzle_text(puzzle, padding), world, budget, 200)
@@ -150,14 +150,29 @@ test "the made-up games with more than 64 objects take shortcuts, and play the s
 
 test "shortcuts don't change how a game that acts at a distance plays" (seed: u64) {
   set_time_limit(120s)
-  _ = play_made_up_game(Int.wrap(seed), is_distant: true)
+  _ = play_made_up_game(Int.wrap(seed), style: :distant)
 }
 
 test "the made-up games that act at a distance take shortcuts, and play the same" {
   set_time_limit(120s)
   var reused = 0
   for seed in 0..600 {
-    reused += play_made_up_game(seed, is_wide: seed % 10 == 0, is_distant: true)
+    reused += play_made_up_game(seed, is_wide: seed % 10 == 0, style: :distant)
+  }
+
+  expect reused > 10_000
+}
+
+test "shortcuts don't change how a game that has again plays" (seed: u64) {
+  set_time_limit(120s)
+  _ = play_made_up_game(Int.wrap(seed), style: :restless)
+}
+
+test "the made-up games that have again take shortcuts, and play the same" {
+  set_time_limit(120s)
+  var reused = 0
+  for seed in 0..600 {
+    reused += play_made_up_game(seed, is_wide: seed % 10 == 0, style: :restless)
   }
 
   expect reused > 10_000

@@ -2,8 +2,8 @@ import gridrules { Game, Input, Outcome, Rules }
 import random
 import ./model { Puzzle, Way, World }
 import ./samples {
-  Padding, any_crowded_rule, any_strip, any_distant_puzzle, any_long_rule, any_puzzle, any_scene,
-  any_wide_padding, any_world, keep_one_player, puzzle_text, world_text,
+  Padding, Style, any_crowded_rule, any_strip, any_distant_puzzle, any_long_rule, any_puzzle,
+  any_puzzle_in, any_scene, any_wide_padding, any_world, keep_one_player, puzzle_text, world_text,
 }
 
 const max_rounds = 24
@@ -38,10 +38,10 @@ fn play_both(
   seed: Int,
   is_warm: Bool = false,
   is_wide: Bool = false,
-  is_distant: Bool = false,
+  style: Style = :simple,
 ) -> List<Outcome> {
   var rng = random.new(seed)
-  puzzle = if is_distant { any_distant_puzzle(edit rng) } else { any_puzzle(edit rng) }
+  puzzle = any_puzzle_in(edit rng, style)
   var world = any_world(edit rng)
   if rng.chance(0.4) { keep_one_player(edit rng, puzzle, edit world) }
   padding = if is_wide {
@@ -141,14 +141,14 @@ test "a game agrees with the model wherever it's played on a large board" {
 
 test "any game that acts at a distance plays as the plain model does" (seed: u64) {
   set_time_limit(120s)
-  _ = play_both(Int.wrap(seed), is_distant: true)
+  _ = play_both(Int.wrap(seed), style: :distant)
 }
 
 test "the made-up games that act at a distance reach every outcome, and agree with the model" {
   set_time_limit(120s)
   var counts = Map<Outcome, Int>()
   for seed in 0..2000 {
-    outcomes = play_both(seed, is_warm: seed < 60, is_wide: seed % 10 == 0, is_distant: true)
+    outcomes = play_both(seed, is_warm: seed < 60, is_wide: seed % 10 == 0, style: :distant)
     for outcome in outcomes { counts.increment(outcome) }
   }
 
@@ -174,4 +174,45 @@ test "places that overlap in every way are paired and taken as they are in the m
   }
 
   expect changed > 1500
+}
+
+test "any game that has again plays as the plain model does" (seed: u64) {
+  set_time_limit(120s)
+  _ = play_both(Int.wrap(seed), style: :restless)
+}
+
+test "the made-up games that have again reach every outcome, and agree with the model" {
+  set_time_limit(120s)
+  var counts = Map<Outcome, Int>()
+  for seed in 0..2000 {
+    outcomes = play_both(seed, is_warm: seed < 60, is_wide: seed % 10 == 0, style: :restless)
+    for outcome in outcomes { counts.increment(outcome) }
+  }
+
+  expect Outcome.all.all(outcome => counts.has(outcome))
+}
+
+test "a game that has again agrees with the model on a large board" {
+  set_time_limit(120s)
+  for seed in 0..40 {
+    var rng = random.new(seed)
+    puzzle = any_puzzle_in(edit rng, :restless)
+    _ = play(edit rng, puzzle, any_scene(edit rng), false)
+  }
+}
+
+test "many of the made-up games that have again play differently without it" {
+  var differing = 0
+  for seed in 0..500 {
+    var rng = random.new(seed)
+    var puzzle = any_puzzle_in(edit rng, :restless)
+    level = world_text(any_world(edit rng))
+    var game = Game.new(Rules.parse(puzzle_text(puzzle)), level, max_rounds)
+    for edit block in puzzle.blocks { block.rules.retain(rule => not rule.asks) }
+    var once = Game.new(Rules.parse(puzzle_text(puzzle)), level, max_rounds)
+    _ = once.step(:right)
+    differing += Int(game.step(:right) is :changed | :won and game.position() != once.position())
+  }
+
+  expect differing > 100
 }

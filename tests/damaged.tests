@@ -9,6 +9,7 @@ const statements = [
   "[ still Load | Target ] -> [ v Barrel Ice | Player ]",
   "late [ Player Target ] [ Ice no Load ] [ Wall ] -> [ Target ] [ Ice Player ] [ Wall ]",
   "[ > Player | ... no Wall | Load ] [ Ice ] -> [ Player | ... | < Load ] [ Crate ]",
+  "late down [ Load | no Wall ] -> again",
   "goal all Target on Load",
   "group Floor = Target Ice",
   "symbol x = Wall Ice",

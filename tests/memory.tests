@@ -2,7 +2,7 @@
 import gridrules { Game, Input, Rules, TextError }
 import random
 import ./helpers { declarations }
-import ./samples { any_distant_puzzle, any_puzzle, any_world, puzzle_text, world_text }
+import ./samples { Style, any_puzzle_in, any_world, puzzle_text, world_text }
 import ./texts { group_of, numbered }
 
 fn message_for(limit: Int) -> Text {
@@ -119,7 +119,7 @@ fn start_tightly(text: Str, level: Str) -> Game {
 
 test "a game that only just fits plays as it does with memory to spare" {
   var rng = random.new(each(0..40))
-  puzzle = if each(false, true) { any_distant_puzzle(edit rng) } else { any_puzzle(edit rng) }
+  puzzle = any_puzzle_in(edit rng, each(Style.all))
   (text, level) = (puzzle_text(puzzle), world_text(any_world(edit rng)))
   var tight = start_tightly(text, level)
   var roomy = Game.new(Rules.parse(text, Size.largest()), level, 24, Size.largest())

@@ -15,9 +15,10 @@ pub data Name { layer: Int, objects: List<Int> }
 pub data Term { name: Name, mark: Mark }
 pub data Cell { terms: List<Term>, without: List<Name> }
 
-// If its rows have no `after`, a rule cancels the turn. `gap` says which cell is one.
+// If its rows have no `after`, a rule cancels the turn, unless it `asks` for another pass. `gap`
+// says which cell is one.
 pub data Row { before: List<Cell>, after: List<Cell>?, gap: Int? = none }
-pub data Rule { ways: List<Way>, rows: List<Row> }
+pub data Rule { ways: List<Way>, rows: List<Row>, asks: Bool = false }
 pub data Block { is_late: Bool, rules: List<Rule> }
 pub type Goal = all_on(Name, Name) | some_on(Name, Name) | no(Name)
 pub data Puzzle { players: List<Name>, blocks: List<Block>, goals: List<Goal> }
@@ -150,9 +151,17 @@ fn World.offer(self, edit taken: Place, places: [read Place]) {
   }
 }
 
+// What's kept through a turn. `rounds` has those in which each block has changed something.
+type Tally { rounds: List<Int>, is_asked: Bool = false, has_looped: Bool = false }
+
 // Tries one rule in one direction, and returns whether it changed anything.
-fn World.apply(edit self, rule: Rule, way: Way) -> Bool {
+fn World.apply(edit self, rule: Rule, way: Way, edit tally: Tally) -> Bool {
   if rule.rows.any(row => row.is_condition() and @places(row, way).is_empty()) { return false }
+  if rule.asks {
+    tally.is_asked = true
+    return false
+  }
+
   if rule.rows[0].after is none { fail Stop.canceled }
   var taken = Place()
   match rule.rows.filter(row => not row.is_condition()).map(row => @places(row, way))[..] {
@@ -171,17 +180,18 @@ fn World.apply(edit self, rule: Rule, way: Way) -> Bool {
   not taken.is_empty()
 }
 
-fn World.settle(edit self, block: Block, max_rounds: Int) {
-  var seen = List<List<Square>>(), has_repeated = false
-  for _ in 0..=max_rounds {
+fn World.settle(edit self, block: Block, number: Int, edit tally: Tally, max_rounds: Int) {
+  var seen = List<List<Square>>(), has_repeated = tally.has_looped
+  while tally.rounds[number] <= max_rounds {
     var has_changed = false
     for rule in block.rules {
       for way in rule.ways {
-        if @apply(rule, way) { has_changed = true }
+        if @apply(rule, way, edit tally) { has_changed = true }
       }
     }
 
     if not has_changed { return }
+    tally.rounds[number] += 1
     if seen.has(@squares) { has_repeated = true }
     seen.push(@squares)
   }
@@ -225,6 +235,27 @@ fn World.moved(self) -> World {
 }
 
 pub fn World.after_turn(self, puzzle: Puzzle, input: Way?, max_rounds: Int) -> World fails Stop {
+  var tally = Tally { rounds: List.filled(puzzle.blocks.size, 0) }
+  var world = copy self, seen = List<World>()
+  for pass in 0..=max_rounds {
+    tally.is_asked = false
+    next = world.after_pass(puzzle, if pass == 0 { input } else { none }, edit tally, max_rounds)
+    if not tally.is_asked or next == world { return next }
+    if seen.has(next) { tally.has_looped = true }
+    seen.push(next)
+    world = next
+  }
+
+  fail Stop.unsettled(tally.has_looped)
+}
+
+fn World.after_pass(
+  self,
+  puzzle: Puzzle,
+  input: Way?,
+  edit tally: Tally,
+  max_rounds: Int,
+) -> World {
   var world = copy self
   for edit square in world.squares {
     for name in puzzle.players {
@@ -232,13 +263,13 @@ pub fn World.after_turn(self, puzzle: Puzzle, input: Way?, max_rounds: Int) -> W
     }
   }
 
-  for block in puzzle.blocks {
-    if not block.is_late { world.settle(block, max_rounds) }
+  for number, block in puzzle.blocks {
+    if not block.is_late { world.settle(block, number, edit tally, max_rounds) }
   }
 
   world = world.moved()
-  for block in puzzle.blocks {
-    if block.is_late { world.settle(block, max_rounds) }
+  for number, block in puzzle.blocks {
+    if block.is_late { world.settle(block, number, edit tally, max_rounds) }
   }
 
   world

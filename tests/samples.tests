@@ -108,6 +108,63 @@ pub fn any_distant_puzzle(edit rng: Rng) -> Puzzle {
   puzzle
 }
 
+// A game in which some things move by themselves, and rules anywhere ask for another pass.
+pub fn any_restless_puzzle(edit rng: Rng) -> Puzzle {
+  var puzzle = if rng.chance(0.3) { any_distant_puzzle(edit rng) } else { any_puzzle(edit rng) }
+  puzzle.blocks.truncate(rng.below(5))
+  for _ in 0..rng.below(3) {
+    put_anywhere(edit rng, edit puzzle, any_drift(edit rng), false)
+  }
+
+  for _ in 0..1 + rng.below(2) {
+    is_late = rng.chance(0.5)
+    rows = List.filled_by([1, 1, 1, 2][rng.below(4)], _ => any_row(edit rng, is_late, true, true))
+    put_anywhere(
+      edit rng,
+      edit puzzle,
+      Rule { ways: any_ways(edit rng), rows, asks: true },
+      is_late,
+    )
+  }
+
+  puzzle
+}
+
+// A rule that sets something moving, perhaps only where it's on something else.
+fn any_drift(edit rng: Rng) -> Rule {
+  layer = rng.below(2)
+  name = any_name(edit rng, layer)
+  var floor = List<Term>()
+  if rng.chance(0.3) {
+    floor.push(Term { name: any_name(edit rng, 1 - layer), mark: :plain })
+  }
+
+  before = Cell { terms: floor + [Term { name, mark: :still }], without: [] }
+  after = Cell { terms: floor + [Term { name, mark: :forward }], without: [] }
+  Rule { ways: [Way.all[rng.below(4)]], rows: [row_of([(before, after)], false)] }
+}
+
+// Adds a rule by itself, or joins it to others.
+fn put_anywhere(edit rng: Rng, edit puzzle: Puzzle, take rule: Rule, is_late: Bool) {
+  at = rng.below(puzzle.blocks.size + 1)
+  if edit puzzle.blocks.get(at) is some(block) and block.is_late == is_late and rng.chance(0.5) {
+    block.rules.insert(rng.below(block.rules.size + 1), rule)
+  } else {
+    puzzle.blocks.insert(at, Block { is_late, rules: [rule] })
+  }
+}
+
+// The kinds of game that a test can ask for.
+pub type Style = simple | distant | restless
+
+pub fn any_puzzle_in(edit rng: Rng, style: Style) -> Puzzle {
+  match style {
+    :simple => any_puzzle(edit rng)
+    :distant => any_distant_puzzle(edit rng)
+    :restless => any_restless_puzzle(edit rng)
+  }
+}
+
 fn any_goal(edit rng: Rng) -> Goal {
   layer = rng.below(2)
   (first, second) = (any_name(edit rng, layer), any_name(edit rng, 1 - layer))
@@ -270,7 +327,7 @@ fn rule_text(rule: Rule) -> Text {
   ways = rule.ways.map(way => way.name).join(" ")
   left = rule.rows.map(row => row_text(row.before, row.gap)).join(" ")
   right = rule.rows.filter_map(row => row.after.map(cells => row_text(cells, row.gap))).join(" ")
-  "{ways} {left} -> {if right.is_empty() { "cancel" } else { right }}\n"
+  "{ways} {left} -> {if rule.asks { "again" } else if right.is_empty() { "cancel" } else { right }}\n"
 }
 
 // A square's symbol is a hex digit, with two bits for each layer.
