@@ -9,6 +9,7 @@ const sokoban: Str = embed "sokoban.rules"
 const ice: Str = embed "../demo/icehouse.rules"
 const vault: Str = embed "vault.rules"
 const heist: Str = embed "heist.rules"
+const rocks: Str = embed "rocks.rules"
 const levels = embed "levels/"
 const moves = [Input.up, Input.down, Input.left, Input.right]
 
@@ -152,7 +153,8 @@ fn time_turn(title: Str, rules: Str, level: Str, input: Input) {
 }
 
 fn main() {
-  for (name, rules) in [("sokoban", sokoban), ("ice", ice), ("vault", vault), ("heist", heist)] {
+  games = [("sokoban", sokoban), ("ice", ice), ("vault", vault), ("heist", heist), ("rocks", rocks)]
+  for (name, rules) in games {
     for size in ["small", "large"] {
       level = level_named("{name}-{size}")
       time_search("depth {name} {size}", rules, level, :depth_first(10_000_000))
@@ -176,4 +178,6 @@ fn main() {
   rows = ["@", "$", "."].map(cell => cell.repeat(1000) + "\n")
   wall_of_crates = rows[0] + rows[1].repeat(998) + rows[2]
   time_turn("unusual: a million cells, pushing 998,000 crates", sokoban, wall_of_crates, :down)
+  ledge = "R".repeat(1000) + "\n" + rows[2].repeat(999)
+  time_turn("unusual: a million cells, dropping 1,000 rocks", rocks, ledge, :wait)
 }

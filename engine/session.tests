@@ -12,6 +12,7 @@ const sokoban: Str = embed "../bench/sokoban.rules"
 const ice: Str = embed "../demo/icehouse.rules"
 const vault: Str = embed "../bench/vault.rules"
 const heist: Str = embed "../bench/heist.rules"
+const rocks: Str = embed "../bench/rocks.rules"
 const levels = embed "../bench/levels/"
 
 // The same level twice. `plain` never warms up, so it runs the rules on every turn.
@@ -240,6 +241,8 @@ test "the benchmark's games play the same with shortcuts" {
     vault
   } else if name.starts_with("heist") {
     heist
+  } else if name.starts_with("rocks") {
+    rocks
   } else {
     sokoban
   }

@@ -5,6 +5,7 @@ import random
 
 const icehouse: Str = embed "../demo/icehouse.rules"
 const sokoban: Str = embed "../bench/sokoban.rules"
+const rocks: Str = embed "../bench/rocks.rules"
 
 fn check(holds: Bool, what: Str) {
   if not holds { panic("it isn't so that {what}") }
@@ -131,6 +132,39 @@ fn act_down_two_columns() {
   )
 }
 
+// Waits for one turn, with the usual number of rounds.
+fn wait_in(edit game: Game, limit: Duration, what: Str) -> Outcome {
+  began = Clock.monotonic()
+  outcome = game.step(:wait)
+  check(Clock.monotonic() - began < limit, "{what} in good time")
+  outcome
+}
+
+fn drop_a_row_of_rocks() {
+  level = block_of("R", 1) + block_of(".", 999)
+  var game = Game.new(Rules.parse(rocks), level)
+  check(wait_in(edit game, 2s, "the rocks fall") == :changed, "falling changes the board")
+  check(game.draw() == (block_of(".", 999) + block_of("R", 1)).trim(), "they all land")
+  check(game.undo_depth() == 1 and game.undo_words() == 32, "only the two rows are stored")
+  check(game.undo() and game.draw() == level.trim(), "one undo takes every pass back")
+}
+
+// The first rock would need half a million passes. The second needs 50,000, in each of which a wall
+// takes as many rounds to cross the board, so with fresh rounds for each pass it would take hours.
+fn give_up_on_a_long_turn() {
+  crossing = """
+    [ Target ] -> [ Target Wall ]
+    down [ Wall | no Solid ] -> [ | Wall ]
+    late [ Wall ] -> [ ]
+    """
+  for rules in ["", crossing] {
+    level = "o.\n.R\n" + "..\n".repeat(if rules.is_empty() { 499_998 } else { 50_000 })
+    var game = Game.new(Rules.parse(rocks + rules), level)
+    check(wait_in(edit game, 30s, "the turn ends") == :out_of_rounds, "it runs out of rounds")
+    check(game.draw() == level.trim() and game.undo_depth() == 0, "it leaves no trace")
+  }
+}
+
 fn main() {
   rules = Rules.parse(icehouse)
   push_a_full_board(rules)
@@ -139,4 +173,6 @@ fn main() {
   act_across_a_square()
   for between in ["", "\n"] { act_along_a_line(between) }
   act_down_two_columns()
+  drop_a_row_of_rocks()
+  give_up_on_a_long_turn()
 }

@@ -1,0 +1,15 @@
+####################
+#@..R....R.....R...#
+#.####..###...###..#
+#.........R........#
+#...R....###...R...#
+#..###........###..#
+#.......R..........#
+#......###....R....#
+#..R.........###...#
+#.###....R.........#
+#.......###....R...#
+#...R.........###..#
+#..###.............#
+#.......o..........#
+####################

@@ -1,0 +1,8 @@
+########
+#@.R...#
+#.##.R.#
+#..R.#.#
+#.##...#
+#....R.#
+#..o.#.#
+########
