@@ -16,22 +16,26 @@ pub type Stop = canceled | endless | out_of_rounds
 // Most rules settle in fewer rounds than this, and so pay nothing for the search for loops.
 const first_landmark = 4
 
-// How many more rounds each block may change the board in, during one turn.
-pub type Rounds { limit: Size, left: List<Size> = [] }
+// What a turn keeps track of: how many more rounds each block may change the board in, and whether
+// a rule has asked for another pass.
+pub type Tally { limit: Size, left: List<Size> = [], is_asked: Bool = false }
 
 // A block only runs once in a pass, so this keeps no count.
-pub inline fn Rounds.for_one_pass(limit: Size) -> Rounds { Rounds { limit } }
+pub inline fn Tally.for_one_pass(limit: Size) -> Tally { Tally { limit } }
 
 // If each pass had its own rounds, a turn could take the square of the limit.
-pub fn Rounds.for_many_passes(limit: Size, block_count: Size) -> Rounds {
-  Rounds { limit, left: List.filled(block_count, limit) }
+pub fn Tally.for_many_passes(limit: Size, block_count: Size) -> Tally {
+  Tally { limit, left: List.filled(block_count, limit) }
 }
 
-inline fn Rounds.left_for(self, block: Int) -> Size { @left.get(block) else @limit }
+inline fn Tally.left_for(self, block: Int) -> Size { @left.get(block) else @limit }
 
-inline fn Rounds.leave(edit self, block: Int, count: Size) {
+inline fn Tally.leave(edit self, block: Int, count: Size) {
   if edit @left.get(block) is some(left) { left = count }
 }
+
+// Returns whether the pass that has just run asked for another, which starts out not having asked.
+pub fn Tally.take_request(edit self) -> Bool { replace(edit @is_asked, false) }
 
 pub type Block { tries: List<Try> }
 
@@ -70,17 +74,17 @@ pub inline fn Block.settle(
   edit space: Workspace,
   edit chosen: Chosen,
   edit footprint: Footprint,
-  edit allowed: Rounds,
+  edit tally: Tally,
   number: Int,
 ) -> Stop? {
   proved require @suits(space.shape)
     and chosen.suits(space.shape)
     and footprint.shape == space.shape
 
-  match @round(edit space, edit chosen, edit footprint) {
-    :no_match => none
+  match @round(edit space, edit chosen, edit footprint, edit tally) {
+    :no_match | :asked => none
     :canceled => :canceled
-    :rewrote => @repeat(edit space, edit chosen, edit footprint, edit allowed, number)
+    :rewrote => @repeat(edit space, edit chosen, edit footprint, edit tally, number)
   }
 }
 
@@ -89,6 +93,7 @@ inline fn Block.round(
   edit space: Workspace,
   edit chosen: Chosen,
   edit footprint: Footprint,
+  edit tally: Tally,
 ) -> Tried {
   proved require @suits(space.shape)
     and chosen.suits(space.shape)
@@ -98,6 +103,7 @@ inline fn Block.round(
   for attempt in @tries {
     match attempt.run(edit space, edit chosen, edit footprint) {
       :no_match => {}
+      :asked => tally.is_asked = true
       :rewrote => tried = :rewrote
       :canceled => return :canceled
     }
@@ -112,14 +118,14 @@ fn Block.repeat(
   edit space: Workspace,
   edit chosen: Chosen,
   edit footprint: Footprint,
-  edit allowed: Rounds,
+  edit tally: Tally,
   number: Int,
 ) -> Stop? {
   proved require @suits(space.shape)
     and chosen.suits(space.shape)
     and footprint.shape == space.shape
 
-  max_rounds = allowed.left_for(number)
+  max_rounds = tally.left_for(number)
   var rounds = 0, landmark = List<u64>()
   loop {
     decreases max_rounds - rounds
@@ -137,9 +143,9 @@ fn Block.repeat(
       }
     }
 
-    match @round(edit space, edit chosen, edit footprint) {
-      :no_match => {
-        allowed.leave(number, max_rounds - rounds)
+    match @round(edit space, edit chosen, edit footprint, edit tally) {
+      :no_match | :asked => {
+        tally.leave(number, max_rounds - rounds)
         return none
       }
       :canceled => return :canceled

@@ -144,10 +144,7 @@ pub fn Distant.run(
   if not @sights.all(row => row.is_found(space, edit footprint)) { return :no_match }
   match @action {
     :cancel => :canceled
-    :again => {
-      space.ask_for_pass()
-      :no_match
-    }
+    :again => :asked
     :rewrite(pattern) => pattern.run(edit space, edit chosen, edit footprint)
     :across_gap(row) => if rewrite_places(row, edit space, edit footprint) {
       :rewrote

@@ -53,8 +53,7 @@ pub fn Chosen.new(layout: Layout) -> Chosen {
   Chosen { anchors: Anchors { plane, margin: layout.plane_size } }
 }
 
-// A try that only asks for another pass is `no_match`, so it doesn't make its rule repeat.
-pub type Tried = no_match | rewrote | canceled
+pub type Tried = no_match | rewrote | canceled | asked
 
 // Returns none if a match would change nothing.
 pub fn Pattern.compile(

@@ -368,7 +368,7 @@ fn Session.make_shortcut(edit self, input: Input) -> Shortcut? {
   if is_allowed and not changes.is_empty() {
     proof admit_those_included(@situations, @situation, @board.words)
     prove @givens.hold_for(next)
-    @workspace.end_pass()
+    @workspace.drop_intentions()
     to = @situations.locate_after(@program, @workspace, edit @footprint)
     @shortcuts.make_room(@situations)
     outcome = if @program.explain_goal(@workspace, edit @footprint) { :won } else { :changed }

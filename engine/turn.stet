@@ -1,6 +1,6 @@
 // A game that's compiled for one size of level, and the order of a turn.
 import ../language/definition { Definition }
-import ./block { Block, Rounds, Stop }
+import ./block { Block, Tally, Stop }
 import ./footprint { Footprint }
 import ./grid { Direction, Grid, Words, max_level_words }
 import ./layout { Layout, Shape, layout_price, live_bit, plane_count }
@@ -217,7 +217,7 @@ pub fn Program.explain_goal(self, space: Workspace, edit footprint: Footprint) -
 
 // Plays a turn in the workspace. Returns none if it ran to its end. A footprint has to take the
 // players' planes as given.
-pub fn Program.play(
+pub inline fn Program.play(
   self,
   edit space: Workspace,
   edit chosen: Chosen,
@@ -234,8 +234,8 @@ pub fn Program.play(
     return @run_passes(edit space, edit chosen, edit footprint, board)
   }
 
-  var rounds = Rounds.for_one_pass(@max_rounds)
-  @run_pass(edit space, edit chosen, edit footprint, edit rounds)
+  var tally = Tally.for_one_pass(@max_rounds)
+  @run_pass(edit space, edit chosen, edit footprint, edit tally)
 }
 
 // Runs passes until one doesn't ask for another, or doesn't change the board. A footprint needs no
@@ -250,14 +250,14 @@ fn Program.run_passes(
   proved require space.start == board
   proved require space.shape == @layout.shape() == footprint.shape and chosen.suits(space.shape)
 
-  var rounds = Rounds.for_many_passes(@max_rounds, @early.size + @late.size)
+  var tally = Tally.for_many_passes(@max_rounds, @early.size + @late.size)
   var repeats = 0, before = List<u64>(), landmark = List<u64>()
   loop {
     decreases @max_rounds - repeats
 
-    if @run_pass(edit space, edit chosen, edit footprint, edit rounds) is some(stop) { return stop }
-    if not space.is_pass_wanted { return none }
-    space.end_pass()
+    if @run_pass(edit space, edit chosen, edit footprint, edit tally) is some(stop) { return stop }
+    if not tally.take_request() { return none }
+    space.drop_intentions()
     if space.is_same_as(before, board) { return none }
 
     // This finds a loop as a Block does. The turn's start is no landmark, since only the first pass
@@ -271,21 +271,21 @@ fn Program.run_passes(
   }
 }
 
-inline fn Program.run_pass(
+fn Program.run_pass(
   self,
   edit space: Workspace,
   edit chosen: Chosen,
   edit footprint: Footprint,
-  edit rounds: Rounds,
+  edit tally: Tally,
 ) -> Stop? {
   proved require space.shape == @layout.shape() == footprint.shape and chosen.suits(space.shape)
 
-  if settle(@early, 0, edit space, edit chosen, edit footprint, edit rounds) is some(stop) {
+  if settle(@early, 0, edit space, edit chosen, edit footprint, edit tally) is some(stop) {
     return stop
   }
 
   for movement in @movements { movement.run(edit space, edit footprint) }
-  settle(@late, @early.size, edit space, edit chosen, edit footprint, edit rounds)
+  settle(@late, @early.size, edit space, edit chosen, edit footprint, edit tally)
 }
 
 // The blocks are numbered from `first`.
@@ -295,15 +295,14 @@ inline fn settle(
   edit space: Workspace,
   edit chosen: Chosen,
   edit footprint: Footprint,
-  edit rounds: Rounds,
+  edit tally: Tally,
 ) -> Stop? {
   proved require all_suit(blocks, space.shape)
     and chosen.suits(space.shape)
     and footprint.shape == space.shape
 
   for at, block in blocks {
-    if block.settle(edit space, edit chosen, edit footprint, edit rounds, first + at)
-        is some(stop) {
+    if block.settle(edit space, edit chosen, edit footprint, edit tally, first + at) is some(stop) {
       return stop
     }
   }

@@ -28,8 +28,6 @@ pub type Workspace {
   pub readonly live: u64 = 0,
   pub readonly active_from: Int = Int.max_value(),
   pub readonly active_to: Int = 0,
-  // Whether a rule has asked for another pass after this one.
-  pub readonly is_pass_wanted: Bool = false,
 }
   claim @words.size == @marks.size + 2 * @margin and @start.size == @object_words <= @marks.size
   claim @margin == @shape.plane_size + row_size
@@ -69,13 +67,12 @@ pub spec fn Workspace.is_fresh(self, board: [u64]) -> Bool {
     and @is_at_rest()
 }
 
-// Whether nothing intends to move, and no rule has asked for another pass.
+// Whether nothing intends to move, or has laid claim to a cell.
 pub spec fn Workspace.is_at_rest(self) -> Bool {
   (every at in @margin + @object_words..@words.size { @words[at] == 0 })
     and @live == 0
     and @active_from == Int.max_value()
     and @active_to == 0
-    and not @is_pass_wanted
 }
 
 // The price of the words, their marks, and the list of those that are touched.
@@ -250,25 +247,22 @@ pub fn Workspace.is_same_as(self, landmark: [u64], board: [u64]) -> Bool {
   true
 }
 
-pub inline fn Workspace.ask_for_pass(edit self) { @is_pass_wanted = true }
-
 // Leaves only the objects. Movement doesn't clear the intentions of those that were blocked, or the
 // cells that were claimed.
-pub fn Workspace.end_pass(edit self) {
+pub fn Workspace.drop_intentions(edit self) {
   claim @objects() == (old self).objects() and @is_at_rest()
 
   for index in @touched {
     if index >= @object_words { @words[@margin + index] = 0 }
   }
 
-  @forget_pass()
+  @forget_activity()
 }
 
-inline fn Workspace.forget_pass(edit self) {
+inline fn Workspace.forget_activity(edit self) {
   @live = 0
   @active_from = Int.max_value()
   @active_to = 0
-  @is_pass_wanted = false
 }
 
 // Gets ready for the next turn: the objects are the board's again, and nothing intends to move.
@@ -288,5 +282,5 @@ pub fn Workspace.reset(edit self, board: [u64]) {
   @start = proof_only(board)
   @touched.clear()
   @changed = 0
-  @forget_pass()
+  @forget_activity()
 }
