@@ -1,6 +1,6 @@
 // A game that's compiled for one size of level, and the order of a turn.
 import ../language/definition { Definition }
-import ./block { Block, Tally, Stop }
+import ./block { Block, Stop, Tally }
 import ./footprint { Footprint }
 import ./grid { Direction, Grid, Words, max_level_words }
 import ./layout { Layout, Shape, layout_price, live_bit, plane_count }
@@ -51,9 +51,10 @@ type GoalSearch { search: Search, is_wanted: Bool }
 pub type Program {
   pub readonly layout: Layout,
   pub readonly players: List<Player>,
-  early: List<Block>,
+  // The late blocks, and then the early ones. A Tally knows each by its place here.
+  blocks: List<Block>,
+  late_count: Size,
   movements: List<Movement>,
-  late: List<Block>,
   has_again: Bool,
   max_rounds: Size,
   goal: List<GoalSearch>,
@@ -61,7 +62,7 @@ pub type Program {
   pub readonly watched: List<Search>,
 }
   claim every player in @players { player.suits(@layout) }
-  claim all_suit(@early, @layout.shape()) and all_suit(@late, @layout.shape())
+  claim all_suit(@blocks, @layout.shape()) and @late_count <= @blocks.size
   claim every movement in @movements { movement.suits(@layout.shape()) }
   claim every part in @goal { part.search.suits_board(@layout.shape()) }
   claim are_watched(@watched, @layout.shape())
@@ -88,8 +89,10 @@ pub fn Program.compile(
   layout = Layout.new(definition, grid)
   var watched = List<Search>()
   goal = compile_goal(definition, grid, layout, edit watched, edit memory)
-  late = compile_blocks(definition, grid, layout, true, edit watched, edit memory)
-  early = compile_blocks(definition, grid, layout, false, edit watched, edit memory)
+  var blocks = List<Block>()
+  add_blocks(definition, grid, layout, true, edit blocks, edit watched, edit memory)
+  late_count = blocks.size
+  add_blocks(definition, grid, layout, false, edit blocks, edit watched, edit memory)
   var movements = List<Movement>()
   for layer in 0..layout.layers.size {
     memory.keep(added(1, 80))
@@ -100,9 +103,9 @@ pub fn Program.compile(
   Program {
     players: compile_players(layout),
     layout,
-    early,
+    blocks,
+    late_count,
     movements,
-    late,
     has_again: definition.blocks.any(rules => rules.any(rule => rule.response == :again)),
     max_rounds,
     goal,
@@ -125,21 +128,23 @@ fn compile_players(layout: Layout) -> List<Player> {
   players
 }
 
-fn compile_blocks(
+fn add_blocks(
   definition: Definition,
   grid: Grid,
   layout: Layout,
   is_late: Bool,
+  edit blocks: List<Block>,
   edit watched: List<Search>,
   edit memory: Memory,
-) -> List<Block> {
+) {
   spec shape = layout.shape()
   proved require definition.is_valid()
     and layout.is_for(definition, grid)
     and are_watched(watched, shape)
-  claim if succeeds { all_suit(result, shape) and are_watched(watched, shape) }
+  proved require all_suit(blocks, shape)
+  claim if succeeds { all_suit(blocks, shape) and are_watched(watched, shape) }
+  claim blocks.size >= old blocks.size
 
-  var blocks = List<Block>()
   for rules in definition.blocks {
     if rules[0].is_late != is_late { continue }
     memory.keep(added(1, 24))
@@ -147,8 +152,6 @@ fn compile_blocks(
     block.watch(layout.players, edit watched, edit memory, proof_only(shape))
     blocks.push(block)
   }
-
-  blocks
 }
 
 fn compile_goal(
@@ -183,17 +186,11 @@ fn compile_goal(
 }
 
 // Whether any try takes its matches one at a time, and so needs room to keep track of them.
-pub fn Program.takes_places(self) -> Bool {
-  @early.any(block => block.takes_places()) or @late.any(block => block.takes_places())
-}
+pub fn Program.takes_places(self) -> Bool { @blocks.any(block => block.takes_places()) }
 
 // The price of what `run_passes` keeps from one pass to the next.
 pub fn Program.passes_price(self) -> Price {
-  if @has_again {
-    2 * landmark_price(@layout) + list(@early.size + @late.size, 8)
-  } else {
-    0
-  }
+  if @has_again { 2 * landmark_price(@layout) + list(@blocks.size, 8) } else { 0 }
 }
 
 // A game with no goal is never won.
@@ -250,7 +247,7 @@ fn Program.run_passes(
   proved require space.start == board
   proved require space.shape == @layout.shape() == footprint.shape and chosen.suits(space.shape)
 
-  var tally = Tally.for_many_passes(@max_rounds, @early.size + @late.size)
+  var tally = Tally.for_many_passes(@max_rounds, @blocks.size)
   var repeats = 0, before = List<u64>(), landmark = List<u64>()
   loop {
     decreases @max_rounds - repeats
@@ -280,12 +277,19 @@ fn Program.run_pass(
 ) -> Stop? {
   proved require space.shape == @layout.shape() == footprint.shape and chosen.suits(space.shape)
 
-  if settle(@early, 0, edit space, edit chosen, edit footprint, edit tally) is some(stop) {
+  if settle(
+    @blocks[@late_count..],
+    @late_count,
+    edit space,
+    edit chosen,
+    edit footprint,
+    edit tally,
+  ) is some(stop) {
     return stop
   }
 
   for movement in @movements { movement.run(edit space, edit footprint) }
-  settle(@late, @early.size, edit space, edit chosen, edit footprint, edit tally)
+  settle(@blocks[..@late_count], 0, edit space, edit chosen, edit footprint, edit tally)
 }
 
 // The blocks are numbered from `first`.
