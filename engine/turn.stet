@@ -226,6 +226,9 @@ pub inline fn Program.play(
   proved require space.is_fresh(board)
   proved require space.shape == @layout.shape() == footprint.shape and chosen.suits(space.shape)
 
+  // The input is given once, however many passes there are.
+  claim Program.steer.calls.size <= 1
+
   if direction_of(input) is some(direction) { @steer(edit space, direction) }
   if @has_again {
     return @run_passes(edit space, edit chosen, edit footprint, board)
@@ -250,6 +253,8 @@ fn Program.run_passes(
   var tally = Tally.for_many_passes(@max_rounds, @blocks.size)
   var repeats = 0, before = List<u64>(), landmark = List<u64>()
   loop {
+    // Each pass after the first begins with everything still.
+    invariant repeats == 0 or space.is_at_rest()
     decreases @max_rounds - repeats
 
     if @run_pass(edit space, edit chosen, edit footprint, edit tally) is some(stop) { return stop }
