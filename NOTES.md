@@ -24,7 +24,7 @@
 13. A try's time grows with the size of the board, and not with the number of pairs of places on it.
 14. The input is given only once in a turn. Each pass after the first begins with everything still.
 15. A turn's passes are one turn: it has one outcome, one check of the goal, and one undo.
-16. A game with no `again` pays nothing for it, in time or in memory.
+16. `again` doesn't slow the steps of a game that doesn't use it.
 
 ## Other rules that a user would notice
 - The notation is modeled on PuzzleScript's, but doesn't read its files.

@@ -73,6 +73,7 @@ before it's used.
 | `goal all A on B` | Also `some A`, `some A on B`, `no A` and `no A on B`. Every goal line has to hold. A and B can't be on one layer, except in `all` if they have an object in common. |
 | `[ A \| B ] -> [ B \| A ]` | A rule. It's a row of cells before and after, and is tried in all four directions. |
 | `[ A \| B ] -> cancel` | Cancels the turn if the left side is found. |
+| `[ A \| B ] -> again` | Asks for another pass if the left side is found (see "The order of a turn"). |
 | `[ A ] [ B ] -> [ A ] [ ]` | Several rows, which are found anywhere on the board (see "Acting at a distance"). |
 | `[ A \| ... \| B ] -> cancel` | A row with a gap of any length (see there too). |
 | `horizontal [ …` | Limits a rule's directions, as do `vertical`, `up`, `down`, `left` and `right`. |
@@ -101,7 +102,7 @@ The right side changes only the layers that the cell names, on either side.
 and each rewrites its partner. They're found anywhere, but all in the direction that's being tried.
 
 - A row is a *condition* if each of its cells has the same names with the same intentions on both
-  sides, leaving aside `no` and what a gap asks for. In a rule that cancels, every row is one. It
+  sides, leaving aside `no` and what a gap asks for. With `cancel` or `again`, every row is one. It
   only has to be found somewhere as the try begins. It takes no cells, so it may overlap any row.
 - The others are *changing* rows, and a rule can have at most two. A match is one place for each,
   and its two places can't share a cell.
@@ -151,10 +152,35 @@ bench/heist.rules is a game with all three.
    - An object moves if that cell is on the board, and is empty on its layer or is being left. So a
      line moves or waits as one. Two objects don't swap, and a closed ring doesn't turn.
 4. The late rules run, as in 2.
-5. If the board changed, the goal is checked.
+5. Steps 2 to 4 are a *pass*. If a rule with `again` asked for another, and this pass changed the
+   board, the turn goes back to 2. There's no input this time, so everything begins still.
+6. If the board differs from the one before the first pass, the goal is checked.
 
-A rule that's found to be going round in a loop ends the turn as `:endless`. One that's still making
-changes after 100,000 rounds ends it as `:out_of_rounds`. Pass `max_rounds` to `Game.new` to change that.
+A rule that's found to be going round in a loop ends the turn as `:endless`, and so do passes that
+are. It ends as `:out_of_rounds` if a rule is still making changes after 100,000 rounds, counted over
+all of the turn's passes, or if 100,000 passes after the first aren't enough. Pass `max_rounds` to
+`Game.new` to change both numbers.
+
+### Going on until things come to rest
+
+An object moves one cell in a pass. With the third of these rules, a rock that's pushed off a ledge
+lands in the same turn. `Solid` is a group of all that's on the rocks' layer, and bench/rocks.rules
+is the whole game.
+
+    [ > Player | Rock ] -> [ > Player | > Rock ]
+    [ still Rock ] -> [ down Rock ]
+    late down [ Rock | no Solid ] -> again
+
+    @R..                  .@..
+    ##..   step(:right)   ##..
+    ##..                  ##R.
+
+- `again` has to be the whole right side. The rule can have directions, intentions, several rows,
+  gaps, `late` and `+`, as any rule can.
+- It asks if its left side is found when it's tried, so its place among the rules matters. It changes
+  nothing itself, and the rest of the pass runs as usual. Asking twice is the same as asking once.
+- The passes are all one turn, and one undo takes them all back. A rock that falls past a target
+  doesn't win. If any pass cancels or never settles, the board is as it was before the first.
 
 ## Text that you don't trust
 
@@ -183,7 +209,8 @@ You still have to limit these yourself:
   turns. Watch `undo_words()`, and call `load` with a copy of the position to forget them.
 - **Shortcuts,** if you keep many Games. They can take some tens of MB in each (see below).
 - **The time of a step.** Each rule can go over the whole board in each of `max_rounds` rounds, and
-  running out of them can take seconds for one rule. Lower `max_rounds`, and keep levels small.
+  running out of them can take seconds for one rule. With `again`, it also goes over the board in
+  each of up to as many passes. Lower `max_rounds`, and keep levels small.
 
 ## How it works, and how fast
 
@@ -212,7 +239,8 @@ seldom reuses them sets them aside. A board of more than 4,096 words doesn't use
 These are from bench/main.stet, on one core of a Xeon server, as the best of five runs. They're in
 ns a step, on 8 by 8 and 20 by 15, and include making the shortcuts. The vault has 15 objects and 20
 rules, with belts, keys, pits and a guard. The heist has a switch whose doors shut again, a
-teleporter, and one or three eyes with a line of sight.
+teleporter, and one or three eyes with a line of sight. The rocks fall until they land, and a
+shortcut does all of a turn's passes at once.
 
 | Game | Depth-first: step and undo | Breadth-first: load, step and undo | The same, with the caller's Set |
 |-|-|-|-|
@@ -220,11 +248,12 @@ teleporter, and one or three eyes with a line of sight.
 | The demo's ice | 10, 12 | 30, 65 | 180, 480 |
 | The vault | 21, 26 | 140, 280 | 480, 1,300 |
 | The heist | 9, 13 | 51, 130 | 100, 500 |
+| The rocks | 9, 10 | 250, 450 | 320, 660 |
 
 Without shortcuts, a step takes about 100 ns in Sokoban, 400 to 700 in the vault, and 400 to 1,100
 in the heist. On 1000 by 1000, a step of Sokoban takes 3 µs, and one that pushes 998,000 crates
 takes 0.02 s. Pairing 499,000 crates with doors takes 0.05 s, and looking from a million eyes 0.07
-s.
+s. Dropping a row of rocks from the top to the bottom, in 999 passes, takes 0.05 s.
 
 **Shortcuts can also cost time.** Making one goes over the whole board, and a player who roams a
 large board keeps needing new ones. This is a random walk of 300,000 moves and undos in Sokoban,
@@ -254,8 +283,11 @@ Proved:
 - `load` accepts a position exactly if it's the level's size, has no two objects of one layer in a
   cell, and has nothing beyond the last cell. It then has that position and nothing to undo. If it
   refuses, nothing changes.
-- Whenever the rules run, the working copy of the planes holds the board and nothing else. No object
-  or intention is left in it by a turn that was played, canceled or undone, or came before a `load`.
+- Whenever the rules start on a turn, the working copy of the planes holds the board and nothing
+  else. No object or intention is left in it by a turn that was played, canceled or undone, or came
+  before a `load`.
+- When the rules play a turn, the input is given at most once, and each pass after the first begins
+  with everything still. Deciding whether another pass follows is only tested.
 - No text makes `Rules.parse` or `Game.new` panic, and a refusal names a line of that text, or line
   1 if it's empty. `undo` and `load` never panic either. That leaves out running out of memory.
 - In every call, each index and sum is in range, and each loop ends. That leaves out three counters
@@ -287,11 +319,12 @@ by playing thousands of made-up games beside a plain cell-by-cell model:
 - Conditions, pairs of places and gaps match as described. No cell is rewritten twice in a try, and
   an object that's sent across the board isn't lost or copied. A try on a million cells takes good
   time, whether they're a square or one line.
-- Cancels, loops and wins are noticed.
+- Another pass follows exactly when one asks for it and changes the board, within `max_rounds`.
+- Cancels, loops and wins are noticed, in a turn of any number of passes.
 - Good text is accepted and means what it says, and bad text is refused at the line with the
   mistake.
 
-Only tested, by measuring the built package on the largest texts, and on 64 shapes of game at and
+Only tested, by measuring the built package on the largest texts, and on 66 shapes of game at and
 below the least limit that accepts each:
 
 - `Rules.parse` and `Game.new` keep to their limit on memory, turns keep to the room that was
@@ -306,6 +339,6 @@ Only tested, by playing made-up and real games both with and without shortcuts:
 
 That a limit never changes play is only tested too, on made-up games that only just fit theirs.
 
-`stet add` still reports one `panic`, 11 guards and 19 loops. The panic is those checks', and seven
-of the guards are those counters'. The other four and the loops are proved, but by claims, which it
+`stet add` still reports one `panic`, 12 guards and 19 loops. The panic is those checks', and seven
+of the guards are those counters'. The other five and the loops are proved, but by claims, which it
 doesn't count.
