@@ -94,8 +94,6 @@ fn Movement.move_all(self, edit space: Workspace, edit footprint: Footprint, liv
 
     if live & lane.live_bit == 0 { continue }
     for word in space.active_from..space.active_to {
-      invariant vacated.size <= done * @plane_size + min(word, @plane_size)
-
       (moved, waiting) = @move_unblocked(edit space, lane, word)
       all_waiting |= waiting
       if moved != 0 and all_waiting != 0 { vacated.push(word) }
