@@ -269,37 +269,39 @@ Another such walk, timed elsewhere, took about twice as long: 750 ns on 128 by 1
 
 ## What's proved, and what's tested
 
-The claims are in gridrules.stet and proved.stet. They hold for any game and level, after any calls,
-and whether or not a turn takes a shortcut.
+The claims about whole calls are in gridrules.stet and proved.stet, and the rest are beside the code.
+They hold for any game and level, after any calls. None covers running out of memory, or says how
+long a call takes.
 
-Proved:
+Proved, whether or not a turn takes a shortcut:
 
-- A turn is reported as changed or won exactly when the position changed. It then adds one turn to
-  undo, which stores each word that it changed once, and no other word.
+- A turn is reported as changed or won exactly when the position changed. Which of the two it's
+  called is only tested.
+- Such a turn adds one turn to undo, which stores each changed word once, and no other word.
 - A turn that's reported as canceled, endless, out of rounds or unchanged leaves the position and
   everything that's stored for undo exactly as they were.
-- `undo` gives back exactly the position and the history from before the last turn. It returns
-  false, and leaves both alone, only if there's none.
+- `undo` gives back exactly the position and the history from before the last turn that changed the
+  board. It returns false, and leaves both alone, only if there's none.
 - `load` accepts a position exactly if it's the level's size, has no two objects of one layer in a
   cell, and has nothing beyond the last cell. It then has that position and nothing to undo. If it
   refuses, nothing changes.
-- Whenever the rules start on a turn, the working copy of the planes holds the board and nothing
-  else. No object or intention is left in it by a turn that was played, canceled or undone, or came
-  before a `load`.
-- When the rules play a turn, the input is given at most once, and each pass after the first begins
-  with everything still. Deciding whether another pass follows is only tested.
 - No text makes `Rules.parse` or `Game.new` panic, and a refusal names a line of that text, or line
-  1 if it's empty. `undo` and `load` never panic either. That leaves out running out of memory.
+  1 if it's empty. `undo` and `load` never panic either.
 - In every call, each index and sum is in range, and each loop ends. That leaves out three counters
-  that would take 2^63 turns to overflow, and running out of memory. It doesn't say how long a call
-  takes. `objects_at` panics if the cell is off the board.
-- The two shifts that join 64 bits from two words, and split them over two, put every bit in the
-  right place. Choosing those words is only tested.
-- In a try with two changing rows, or one that has a gap, a place is only rewritten if none of its
-  cells has been taken, and they're then all taken. Working out which cells a place has is only
-  tested, as is the same rule for other tries.
-- Looking along a gap never passes an edge, or a cell that fails the gap's compiled test. That this
-  test means what the rule says, and making places out of what was seen, are only tested.
+  that would take 2^63 turns to overflow. `objects_at` panics if the cell is off the board.
+
+Proved about running the rules. That a shortcut gives the same answer is only tested.
+
+- The rules start each turn from the board alone. No object or intention is left over from a turn
+  that was played, canceled or undone, or came before a `load`.
+- The input is given at most once in a turn, and each pass after the first begins with everything
+  still. Deciding whether another pass follows is only tested.
+- If a rule changes two rows, or changes a row that has a gap, the places that one try rewrites
+  never overlap. Working out which cells a place covers is only tested, as is overlap in other rules.
+- A line of sight never passes an edge, or a cell that fails the gap's compiled test. That this test
+  means what the rule says, and turning what was seen into matches, are only tested.
+- Reading or writing 64 cells that lie across two words puts every bit in the right place. Choosing
+  those words is only tested.
 
 Proved with the help of a check at run time:
 
@@ -323,6 +325,7 @@ by playing thousands of made-up games beside a plain cell-by-cell model:
 - Cancels, loops and wins are noticed, in a turn of any number of passes.
 - Good text is accepted and means what it says, and bad text is refused at the line with the
   mistake.
+- A level starts as it was drawn, and `draw`, `objects_at` and `plane` show what the position holds.
 
 Only tested, by measuring the built package on the largest texts, and on 66 shapes of game at and
 below the least limit that accepts each:
