@@ -58,3 +58,74 @@ README.md or NOTES.md allows each of these, but each could hurt a user. The game
 - On 1000 by 1000, half a million scattered rocks fall in any direction in about 2 s or less, and a
   solid half of the board slides sideways in 8 s. A loop of about 1,000 passes is found in 0.4 s.
 - 900 to 4,000 rules with `again` on 1000 by 1000 are played or refused within 1.6 GB.
+
+## 2027-01-08, a second look (80cc29e)
+
+Two bugs: a step that takes minutes, and a fault in the demo's game. The package gave no wrong
+answer. The demo's bug above is still open.
+
+### Bug: one rule takes minutes, where the same rule written backward takes seconds or less
+
+Each game is these lines and one rule, with the default `max_rounds`, and the call is `step(:wait)`.
+
+    layer Gem Full
+    layer Player
+    player Player
+    symbol g = Gem
+    symbol @ = Player
+
+The levels are 1000 by 1000, with `@` at the top left. In *stripes*, rows 1, 11, 21 and so on are all
+`g`, and the rest is empty. In *full*, all the other cells are `g`.
+
+| Level | Rule | Outcome | Time |
+|-|-|-|-|
+| stripes | `[ Gem ] [ Player ] -> [ ] [ Player Full ]` | `:changed` | **275 s** |
+| stripes | `[ Player ] [ Gem ] -> [ Player Full ] [ ]` | `:changed` | 2.5 s |
+| full | `[ Gem \| ... \| Player ] -> [ \| ... \| Player ]` | `:changed` | **237 s** |
+| full | `[ Player \| ... \| Gem ] -> [ Player \| ... \| ]` | `:changed` | 0.12 s |
+
+Each pair ends in the same position, so the faster time would do. These are ordinary rules, in which
+the player collects gems, and they settle within the limit. README.md does leave a step's time to the
+caller, but it says that even running out of rounds takes "seconds for one rule". It gives times
+under 0.1 s for pairs and gaps on this size of board, and no hint that the order matters. Smaller
+levels show it too: on 200 by 200, the second pair takes 2 s and 0.002 s.
+
+On *full*, the first rule takes 8 s to be `:out_of_rounds` with `max_rounds` at 50, and 17 s at 100.
+So the default would take hours, which wasn't run. The second rule uses up the default in 7 s. Unlike
+the hour-long step above, none of this needs `again`.
+
+### Bug: in the demo's game, a sliding crate destroys a player
+
+With the level `@$&o`, which has a second player on the ice, `tmp/demo demo/icehouse.rules LEVEL_FILE`
+shows `right` leading to `.@~*`. One player is gone, and the crate has passed through its cell. The
+game's own comment says that a crate slides "until it's off the ice, or hits something", so both
+players should still be there. The package does what the rule says. The demo's own level has one
+player, and isn't affected.
+
+### For the owner to decide
+
+1. **Two matches that give one object different intentions make the turn `:endless`.** With
+   `layer Player Magnet Crate` and `[ Magnet | Crate ] -> [ Magnet | < Crate ]`, take `m$m/@..`, where
+   the crate is between two magnets. `:right` is `:endless`, so the player can't walk away. With one
+   magnet, it's `:changed`. README.md says that a rule repeats until a round "changes nothing", and
+   the second round here ends just as it began. A pass that takes its own change back counts as no
+   change, but a round that does so doesn't. A test has this on purpose ("a loop of intentions alone
+   is endless"). Should such a round settle, or should README.md warn of it?
+
+### What was tried
+
+- A separate project that takes the package by `stet add`, with README.md's example as it's printed.
+- 2,900 made-up games beside another new model, comparing outcomes, positions, wins, undo, loads and
+  drawings once shortcuts had begun. They had up to five layers in play, groups that nest or overlap,
+  `all` within one layer, rules with no spaces at the brackets, and symbols such as `[`, `/`, NUL, a
+  vertical tab, a zero-width space and an emoji. The model doesn't tell `:endless` from
+  `:out_of_rounds`. There was no difference.
+- A breadth-first search of a million positions in each of the benchmark's five games, with every
+  step checked against a fresh Game, and copies of each game played in four tasks at once. There
+  was no difference.
+- Those games on random levels of up to 120 by 120 with up to 20 players, beside a build that makes
+  no shortcuts. The walks ended alike, and shortcuts made none more than about four times as slow.
+- A game with no objects played past 1,000 turns, the largest `max_rounds`, and `draw` with 500
+  objects on a million cells (1.4 s).
+- The demo with a level that's already won, empty, ragged, not UTF-8, or has CR LF or a byte order
+  mark, and with its files missing, swapped or piped in.
