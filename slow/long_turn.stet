@@ -1,0 +1,19 @@
+// Runs out of the default number of rounds on a million cells. Its time limit is for an ordinary
+// build, so it can't be in test/, whose scripts run on a development build.
+//
+//     stet build slow/long_turn.stet -o tmp/long_turn && tmp/long_turn
+import gridrules { Game, Rules }
+import ../test/support/meter { check }
+
+const rocks: Str = embed "../bench/rocks.rules"
+
+// The rock would need half a million passes.
+fn main() {
+  level = "o.\n.R\n" + "..\n".repeat(499_998)
+  var game = Game.new(Rules.parse(rocks), level)
+  began = Clock.monotonic()
+  outcome = game.step(:wait)
+  check(Clock.monotonic() - began < 30s, "the turn ends in good time")
+  check(outcome == :out_of_rounds, "it runs out of rounds")
+  check(game.draw() == level.trim() and game.undo_depth() == 0, "it leaves no trace")
+}
