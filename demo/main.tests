@@ -1,3 +1,4 @@
+import random { Rng }
 import system { FakeDisk, FakeEnv, FakeLog, FakeStdout }
 
 const vault: Str = embed "../bench/vault.rules"
@@ -42,4 +43,80 @@ test "the demo finds a solution that begins by waiting" {
 
 test "one position is counted in the singular" {
   expect run_on(sample_rules, "@#o") == (1, "Looked at 1 position.\n")
+}
+
+// A level of some symbols, with at least one player.
+fn any_level(edit rng: Rng, symbols: Str, width: Int, height: Int) -> Text {
+  var cells = List.filled_by(width * height, _ => symbols[rng.below(symbols.size)])
+  cells[rng.below(cells.size)] = '@'
+  cells.chunks(width).map(row => row.utf8_lossy()).join("\n")
+}
+
+const preferred: List<Input> = [:up, :down, :left, :right, :wait]
+
+// Tries every list of so many inputs that each change the board, in the order that they're
+// preferred.
+fn first_win(edit game: Game, length: Size) -> List<Input>? {
+  if length == 0 {
+    return if game.is_won() { some([]) } else { none }
+  }
+
+  for input in preferred {
+    if game.step(input) is not :changed | :won { continue }
+    found = first_win(edit game, length - 1)
+    expect game.undo()
+    if found is some(rest) { return [input] + rest }
+  }
+
+  none
+}
+
+fn can_win(game: Game) -> Bool {
+  var waiting: List<Game> = [game], seen = Set<List<u64>>()
+  while waiting.pop() is some(reached) {
+    if reached.is_won() { return true }
+    if seen.has(reached.position()) { continue }
+    seen.add(copy reached.position())
+    for input in preferred {
+      var next = copy reached
+      _ = next.step(input)
+      waiting.push(next)
+    }
+  }
+
+  false
+}
+
+// Waiting matters in many levels of this game, since crates only fall while a player is still.
+const shy = """
+  layer Target
+  layer Player Crate Wall
+  player Player
+  symbol @ = Player
+  symbol $ = Crate
+  symbol o = Target
+  symbol # = Wall
+  [ > Player | Crate ] -> [ > Player | > Crate ]
+  [ still Player ] [ Crate ] -> [ still Player ] [ down Crate ]
+  goal some Crate on Target
+  """
+
+test "the solver finds the first of the shortest lists of inputs that win, if any does" {
+  set_time_limit(120s)
+  var rng = random.new(1), unsolvable = 0, with_a_wait = 0
+  for (text, symbols) in [(vault, "..$$o<>____G"), (shy, "....$o#"), (sample_rules, "...$$o~x")] {
+    rules = Rules.parse(text)
+    for _ in 0..300 {
+      var game = Game.new(rules, any_level(edit rng, symbols, 3, 3))
+      found = solver.solve(game).solution
+      expect (found is not none) == can_win(game)
+      unsolvable += Int(found is none)
+      inputs = found else continue
+      for length in 0..inputs.size { expect first_win(edit game, length) is none }
+      expect first_win(edit game, inputs.size) == inputs
+      with_a_wait += Int(inputs.has(:wait))
+    }
+  }
+
+  expect unsolvable > 100 and with_a_wait > 20
 }
