@@ -35,6 +35,8 @@ fn main() {
 ```
 
 demo/ has a breadth-first solver and a game with ice. Give it two files to solve a game of your own.
+It shows a shortest solution, in which `wait` is a move like any other. Among equally short ones, it
+prefers up, down, left, right and then wait, at the first move where they differ.
 
     stet build demo/main.stet -o tmp/demo
     tmp/demo

@@ -17,7 +17,7 @@ fn main() -> u8 {
   }
 
   search = solver.solve(game)
-  Console.print("Looked at {search.positions.with_commas()} positions.")
+  Console.print("Looked at {search.positions.with_noun("position")}.")
   solution = search.solution else return io.report(1, "There's no solution.")
   Console.print("The shortest solution has {solution.size.with_noun("move", "moves")}.")
   replay(game, solution)
