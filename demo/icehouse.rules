@@ -1,6 +1,7 @@
 // Get a crate onto every target. Crates push each other, and slide across ice.
 layer Target Ice Thorn
 layer Player Crate Wall
+group Solid = Player Crate Wall
 player Player
 
 symbol # = Wall
@@ -19,7 +20,7 @@ symbol & = Player Ice
 [ > Crate | Crate ] -> [ > Crate | > Crate ]
 
 // A crate that's pushed onto ice keeps going until it's off the ice, or hits something.
-[ > Crate | Ice no Crate no Wall ] -> [ | Ice > Crate ]
+[ > Crate | Ice no Solid ] -> [ | Ice > Crate ]
 
 // A crate flattens a thorn, and the player won't step on one.
 late [ Crate Thorn ] -> [ Crate ]
