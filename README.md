@@ -141,8 +141,9 @@ bench/heist.rules is a game with all three.
 ## The order of a turn
 
 1. The players get the input as their intention.
-2. The rules run, from top to bottom. Each repeats in *rounds* until one changes nothing.
+2. The rules run, from top to bottom. Each repeats in *rounds* until one rewrites nothing.
    - A round tries the rule **up, down, left and then right**, and then each rule that's joined to it.
+     It counts as a change if any try in it rewrote something, even if a later one put it back.
    - One try finds every match that would change something. It takes them in **reading order**, skips
      any that shares a cell with one that it has taken, and rewrites those it took all at once. A
      match that was skipped can be found again by a later try.
@@ -162,6 +163,16 @@ A rule that's found to be going round in a loop ends the turn as `:endless`, and
 are. It ends as `:out_of_rounds` if a rule is still making changes after 100,000 rounds, counted over
 all of the turn's passes, or if 100,000 passes after the first aren't enough. Pass `max_rounds` to
 `Game.new` to change both numbers.
+
+### Matches that undo each other
+
+With the first of these rules, a crate between two magnets makes every turn `:endless`. In each
+round, one try points it at one magnet and the next at the other, so the rule never settles, though
+its second round ends as it began. The second rule cures that with `still`, which leaves the crate
+to the first magnet that finds it.
+
+    [ Magnet | Crate ] -> [ Magnet | < Crate ]
+    [ Magnet | still Crate ] -> [ Magnet | < Crate ]
 
 ### Going on until things come to rest
 

@@ -92,6 +92,21 @@ test "a loop of intentions alone is endless" {
   expect game.step(:left) == :endless and game.step(:wait) == :unchanged
 }
 
+test "a round that takes its own change back still counts as one, as README.md's magnets show" {
+  magnets = """
+    layer Player Magnet Crate
+    player Player
+    symbol @ = Player
+    symbol m = Magnet
+    symbol $ = Crate
+    [ Magnet | Crate ] -> [ Magnet | < Crate ]
+    """
+  var torn = Game.new(Rules.parse(magnets), "m$m\n@..")
+  var cured = Game.new(Rules.parse(magnets.replace("| Crate", "| still Crate")), "m$m\n@..")
+  expect torn.step(:right) == :endless and rows(torn) == "m$m @.."
+  expect cured.step(:right) == :changed and rows(cured) == "m$m .@."
+}
+
 // A crate goes right, and comes back as a barrel.
 const shuttle = """
   right [ Crate | no Wall ] -> [ | Crate ]
