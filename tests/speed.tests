@@ -1,5 +1,6 @@
 // These set no time limit, since it's stet's own limit on steps that fails a call that's too slow.
 import gridrules { Game, Rules }
+import ./gems { square }
 import ./helpers { refusal }
 import ./texts { group_of, numbered }
 
@@ -60,4 +61,18 @@ test "rules that do nothing are compiled in good time, however large the level" 
   (width, height) = each((1000, 1000), (2, 500_000))
   rules = Rules.parse("layer A\n" + "[ A | ] -> [ A | ]\n".repeat(10_000))
   expect Game.new(rules, "{".".repeat(width)}\n".repeat(height)) succeeds
+}
+
+test "the gems in a player's sight are taken in good time, whichever end the rule begins with" {
+  is_turned = each(false, true)
+  var game = gems.start(each(gems.in_sight), square(600, is_turned, gems.full))
+  expect game.step(:wait) == :changed and game.draw() == square(600, is_turned, gems.out_of_sight)
+}
+
+test "gems anywhere are taken in good time, whichever row the rule begins with" {
+  (rule, is_turned) = (each(gems.anywhere), each(false, true))
+  var game = gems.start(rule, square(600, is_turned, gems.striped))
+  expect game.step(:wait) == :changed and game.draw() == square(600, is_turned, gems.cleared)
+  game = gems.start(rule, square(600, is_turned, gems.full), max_rounds: 1000)
+  expect game.step(:wait) == :out_of_rounds
 }
