@@ -1,5 +1,6 @@
 // These set no time limit, since it's stet's own limit on steps that fails a call that's too slow.
 import gridrules { Game, Rules }
+import random
 import ./gems { square }
 import ./helpers { refusal }
 import ./texts { group_of, numbered }
@@ -74,5 +75,47 @@ test "gems anywhere are taken in good time, whichever row the rule begins with" 
   var game = gems.start(rule, square(600, is_turned, gems.striped))
   expect game.step(:wait) == :changed and game.draw() == square(600, is_turned, gems.cleared)
   game = gems.start(rule, square(600, is_turned, gems.full), max_rounds: 1000)
+  expect game.step(:wait) == :out_of_rounds
+}
+
+// One cell of a row, before and after.
+type Change = (Str, Str)
+
+// Writes a rule, perhaps with its rows in the other order, or with each row backward.
+fn rule_of(take rows: List<List<Change>>, is_swapped: Bool, is_backward: Bool) -> Text {
+  if is_swapped { rows.reverse() }
+  if is_backward {
+    for edit row in rows { row.reverse() }
+  }
+
+  left = rows.map(row => "[ {row.map(cell => cell.0).join(" | ")} ]")
+  right = rows.map(row => "[ {row.map(cell => cell.1).join(" | ")} ]")
+  "{left.join(" ")} -> {right.join(" ")}"
+}
+
+// Each rule needs a player, so a try has few matches, and mustn't spend time on each gem.
+test "any rule about many gems and a few players takes good time, whichever way round it is" {
+  seed = each(0..12)
+  var rng = random.new(seed)
+  gem = [("Gem", ""), ("Gem", "Gem"), ("Gem", "Gem Mark")][rng.below(3)]
+  player = [("Player", "Player"), ("Player", "Player Mark")][rng.below(2)]
+  gap = [("...", "..."), ("... no Full", "...")][rng.below(2)]
+  shapes: List<List<List<Change>>> = [
+    [[gem, gap, player]],
+    [[gem, gem, gap, player]],
+    [[gem], [player]],
+    [[gem, gap, player], [gem]],
+    [[gem, gap, player], [player]],
+    [[gem, gap, gem], [player]],
+  ]
+
+  rule = rule_of(shapes[seed % shapes.size], each(false, true), each(false, true))
+  players = List.filled_by(1 + rng.below(3), _ => (rng.below(1000), rng.below(1000)))
+  level = square(1000, false, (x, y) => if players.has((x, y)) { 'P' } else { 'g' })
+
+  // A spark that leaves each player keeps the rounds going, however soon the rule is done.
+  sparks =
+    "layer Mark\nlayer Spark\nsymbol P = Player Spark\n[ Spark | no Spark ] -> [ Spark | Spark ]"
+  var game = gems.start("{sparks}\n+ {rule}", level, max_rounds: 300)
   expect game.step(:wait) == :out_of_rounds
 }
