@@ -5,6 +5,9 @@
   need something to. For now it's what ends a rule: a loop is `:endless`, and `max_rounds` limits
   both the passes after the first and each rule's rounds over the whole turn. Should each pass get
   its own rounds instead? A step could then take `max_rounds` squared, which is hours by default.
+- Existing callers are to get the same answers, but ruling out lines of sight quickly takes room,
+  which rule 9 has to count. So a game that has a gap needs a little more of `max_bytes` than it did:
+  up to 1.3 MB on a million cells. Does any caller set its limit that closely?
 
 ## Rules that must always hold
 1. Two objects on the same layer never share a cell.
@@ -22,6 +25,7 @@
     in another never loses or copies it.
 12. A line of sight never passes an edge, or a cell that its gap doesn't allow.
 13. A try's time grows with the size of the board, and not with the number of pairs of places on it.
+    An author needn't know which way round to write a rule for it to be fast.
 14. The input is given only once in a turn. Each pass after the first begins with everything still.
 15. A turn's passes are one turn: it has one outcome, one check of the goal, and one undo.
 16. `again` doesn't slow the steps of a game that doesn't use it.

@@ -233,7 +233,10 @@ write. A rule about something that's moving only looks at the words where things
 on a copy of the planes, and the words that differ at its end are what's stored for undo.
 
 Gaps, and the places of two changing rows, are gone through one at a time. A try's time still grows
-with the size of the board, and not with the number of pairs of places on it.
+with the size of the board, and not with the number of pairs of places on it. Pairing stops when
+either row has no place left, and where there are many lines of sight, those that lead to no match
+are ruled out 64 at a time. So either way round, a rule takes the gems in a player's sight on 1000
+by 1000 in about a second or less, and 100,000 gems from all over the board in about as long.
 
 A solver plays much the same turn again and again, so after its first 1,000 turns, a Game makes
 *shortcuts*. It runs the rules once, and records which bits they depended on and which they flipped.
@@ -312,7 +315,8 @@ Proved about running the rules. That a shortcut gives the same answer is only te
 - If a rule changes two rows, or changes a row that has a gap, the places that one try rewrites
   never overlap. Working out which cells a place covers is only tested, as is overlap in other rules.
 - A line of sight never passes an edge, or a cell that fails the gap's compiled test. That this test
-  means what the rule says, and turning what was seen into matches, are only tested.
+  means what the rule says is only tested, as are choosing which lines to look along, and turning
+  what was seen into matches.
 - Reading or writing 64 cells that lie across two words puts every bit in the right place. Choosing
   those words is only tested.
 
@@ -333,14 +337,14 @@ by playing thousands of made-up games beside a plain cell-by-cell model:
   million cells moves in good time.
 - Conditions, pairs of places and gaps match as described. No cell is rewritten twice in a try, and
   an object that's sent across the board isn't lost or copied. A try on a million cells takes good
-  time, whether they're a square or one line.
+  time, whether they're a square or one line, and whichever way round its rule is written.
 - Another pass follows exactly when one asks for it and changes the board, within `max_rounds`.
 - Cancels, loops and wins are noticed, in a turn of any number of passes.
 - Good text is accepted and means what it says, and bad text is refused at the line with the
   mistake.
 - A level starts as it was drawn, and `draw`, `objects_at` and `plane` show what the position holds.
 
-Only tested, by measuring the built package on the largest texts, and on 66 shapes of game at and
+Only tested, by measuring the built package on the largest texts, and on 67 shapes of game at and
 below the least limit that accepts each:
 
 - `Rules.parse` and `Game.new` keep to their limit on memory, turns keep to the room that was

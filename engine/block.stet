@@ -1,6 +1,7 @@
 // A rule, with any that are joined to it, which repeats until it has nothing left to change.
 import bitset { BitSet }
 import ../language/rule { Rule }
+import ./cell_set { Sets }
 import ./footprint { Footprint }
 import ./grid { Grid }
 import ./layout { Layout, Shape }
@@ -51,8 +52,13 @@ pub fn Block.compile(grid: Grid, layout: Layout, rules: [Rule], edit memory: Mem
   block
 }
 
-pub fn Block.takes_places(self) -> Bool {
-  @tries.any(attempt => attempt is :distant(distant) and distant.takes_places())
+pub fn Block.sets_needed(self) -> Sets {
+  var most: Sets = 0
+  for attempt in @tries {
+    if attempt is :distant(distant) { most = max(most, distant.sets_needed()) }
+  }
+
+  most
 }
 
 pub fn Block.watch(

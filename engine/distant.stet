@@ -1,11 +1,12 @@
 // A rule that acts at a distance, or asks for another pass, in one direction.
 import bitset { BitSet }
 import ../language/rule { Rule }
+import ./cell_set { Sets }
 import ./finder { Finder }
 import ./footprint { Footprint }
 import ./grid { Direction, Grid }
 import ./layout { Layout, Shape }
-import ./matches { rewrite_pairs, rewrite_places }
+import ./matches { rewrite_pairs, rewrite_places, sets_to_match }
 import ./memory { Memory, added }
 import ./pattern { Chosen, Tried, Pattern }
 import ./search { Placement, Search, are_watched }
@@ -92,8 +93,16 @@ fn Action.compile(
   :rewrite(try Pattern.compile(placement, row.before, row.after, rule.is_late, edit memory))
 }
 
-// Whether it takes its matches one at a time.
-pub fn Distant.takes_places(self) -> Bool { @action is :across_gap(_) | :pair(_, _) }
+// Returns the most sets of cells that a run can hold at once.
+pub fn Distant.sets_needed(self) -> Sets {
+  for_action = match @action {
+    :cancel | :again | :rewrite(_) => 0
+    :across_gap(row) => sets_to_match + row.sets_to_sweep()
+    :pair(first, second) => sets_to_match + first.sets_to_sweep() + second.sets_to_sweep()
+  }
+
+  max(for_action, @sights.first()?.sets_to_sweep() else 0)
+}
 
 // Whether running it again at once could never do anything more.
 pub fn Distant.is_enough_once(self) -> Bool {

@@ -1,11 +1,11 @@
 // Finds the places of one row, in one direction.
-part sight
+part sight, sweep
 
 import bitset { BitSet }
 import ../language/rule { Row }
-import ./cell_set { CellSet }
+import ./cell_set { CellSet, Sets }
 import ./footprint { Footprint }
-import ./grid { Cells, Direction, Grid }
+import ./grid { Cells, Direction, Grid, bits_from, has_bit, next_bit }
 import ./layout { Layout, Shape }
 import ./memory { Memory, list }
 import ./search { Placement, Search, are_watched }
@@ -28,7 +28,14 @@ spec fn Gap.suits(self, shape: Shape, grid: Grid) -> Bool {
 }
 
 // One place where a row is found. Its cells are `from..to`, as `Grid.number_along` numbers them.
-pub data Place { anchor: Size, tail_anchor: Size?, from: Size, to: Size, changes: Bool }
+pub data Place {
+  anchor: Size,
+  tail_anchor: Size?,
+  gap_size: Size = 0,
+  from: Size,
+  to: Size,
+  changes: Bool,
+}
 
 pub fn Place.overlaps(self, other: Place) -> Bool { @from < other.to and other.from < @to }
 
@@ -37,6 +44,8 @@ pub spec fn Finder.fits(self, place: Place) -> Bool {
   @head.search.fits_at(place.anchor)
     and place.anchor < @grid.cell_count()
     and place.to <= @grid.cell_count()
+    and @has_head_at(place.anchor)
+    and place.gap_size <= @room_after(place.anchor)
     and if @gap is some(gap) {
       place.tail_anchor is some(at) and gap.tail.search.fits_at(at)
     } else {
@@ -97,11 +106,17 @@ pub fn Finder.is_found(self, space: Workspace, edit footprint: Footprint) -> Boo
   gap = @gap else return @head.search.is_found(space, edit footprint)
   if (@head.search.needs | gap.tail.search.needs) & ~space.live != 0 { return false }
   if footprint.is_recording { _ = @head.search.explain(space, edit footprint, []) }
-  var from: Size = 0
+  var from: Size = 0, patience = @patience(footprint)
   while @head.search.next_anchor(space, from) is some(anchor) {
     decreases @grid.cell_count() - from
 
+    if patience < 0 {
+      var places = @survey_by_sweeps(gap, space, edit footprint)
+      return places.first_from(space, 0, false) is not none
+    }
+
     sight = @look(gap, space, anchor)
+    patience -= head_effort + sight.length
     if footprint.is_recording { @explain_sight(gap, space, edit footprint, anchor, sight) }
     if sight.ending == :tail { return true }
     from = anchor + 1
@@ -116,10 +131,14 @@ pub type Places {
   // The cells at which a line of sight came to the tail or was blocked, numbered along the row. The
   // first of them after a head ends its gap, so heads that share a gap needn't each go along it.
   stops: CellSet,
+  // If there's one of these, a head is only looked from when its turn comes.
+  shortlist: Shortlist? = none,
 }
 
 pub spec fn Places.suit(self, shape: Shape) -> Bool {
-  @row.suits(shape) and (@row.gap is none or @stops.size == @row.grid.cell_count())
+  @row.suits(shape)
+    and (@row.gap is none or @stops.size == @row.grid.cell_count())
+    and if @shortlist is some(shortlist) { shortlist.suits(shape) } else { true }
 }
 
 // Gets ready to go through the row's places, and records all that those depend on.
@@ -130,12 +149,14 @@ pub fn Finder.survey(self, space: Workspace, edit footprint: Footprint) -> Place
 
   if footprint.is_recording { @head.explain(space, edit footprint) }
   gap = @gap else return Places { row: self, stops: CellSet.new(0) }
-  var stops = CellSet.new(@grid.cell_count()), from: Size = 0
+  var stops = CellSet.new(@grid.cell_count()), from: Size = 0, patience = @patience(footprint)
   while @head.search.next_anchor(space, from) is some(anchor) {
     decreases @grid.cell_count() - from
 
+    if patience < 0 { return @survey_by_sweeps(gap, space, edit footprint) }
     from = anchor + 1
     sight = @look(gap, space, anchor)
+    patience -= head_effort + sight.length
     if footprint.is_recording { @explain_sight(gap, space, edit footprint, anchor, sight) }
     if sight.ending is :edge | :other_head { continue }
     stop = @cell_after(anchor, sight.length)
@@ -148,20 +169,62 @@ pub fn Finder.survey(self, space: Workspace, edit footprint: Footprint) -> Place
   Places { row: self, stops }
 }
 
-// Returns the first place whose anchor is at or after a cell.
-pub fn Places.first_from(self, space: Workspace, from: Size) -> Place? {
+// Does the same for a row that has too many lines of sight to go along them all.
+fn Finder.survey_by_sweeps(self, gap: Gap, space: Workspace, edit footprint: Footprint) -> Places {
+  from self
+  proved require @suits(space.shape) and gap.suits(space.shape, @grid)
+  proved require footprint.shape == space.shape
+  claim result.suit(space.shape) and identical(result.row, self)
+
+  if footprint.is_recording { gap.explain(space, edit footprint) }
+  shortlist = Shortlist { followed: List.filled(@head.search.plane_size, u64(0)) }
+  Places { row: self, stops: CellSet.new(@grid.cell_count()), shortlist }
+}
+
+// Returns the first place whose anchor is at or after a cell, or the first that would change. It
+// may leave out one that could never be taken.
+pub fn Places.first_from(edit self, space: Workspace, from: Size, must_change: Bool) -> Place? {
   proved require @suit(space.shape)
+  claim @suit(space.shape)
   claim if result is some(place) { @row.fits(place) and place.anchor >= from }
 
   var at = from
-  while @row.head.search.next_anchor(space, at) is some(anchor) {
+  while @next_head(space, at, must_change) is some(anchor) {
     decreases @row.grid.cell_count() - at
 
-    if @place_at(space, anchor) is some(place) { return place }
+    if @place_at(space, anchor) is some(place) and (place.changes or not must_change) {
+      return place
+    }
+
     at = anchor + 1
   }
 
   none
+}
+
+inline fn Places.next_head(edit self, space: Workspace, from: Size, must_change: Bool) -> Size? {
+  proved require @suit(space.shape)
+  claim @suit(space.shape)
+  claim if result is some(anchor) { anchor >= from and @row.head.search.fits_at(anchor) }
+
+  if @row.gap is some(gap) and edit @shortlist is some(shortlist) {
+    anchor = try shortlist.next(@row, gap, space, from, must_change)
+    @row.follow(gap, space, anchor, edit shortlist.followed, edit @stops)
+    anchor
+  } else if @row.gap is none and must_change {
+    @row.head.next_changing(space, from)
+  } else {
+    @row.head.search.next_anchor(space, from)
+  }
+}
+
+// Forgets the heads that end in the gap of a place that's been taken.
+pub fn Places.skip_gap_of(edit self, place: Place, shape: ProofOnly<Shape>) {
+  proved require @suit(shape) and @row.fits(place)
+  claim @suit(shape)
+
+  edit shortlist = @shortlist else return
+  for length in 0..place.gap_size { shortlist.remove(@row.cell_after(place.anchor, length)) }
 }
 
 // Returns none if the rest of the row doesn't follow the head that's anchored there.
@@ -182,6 +245,7 @@ inline fn Places.place_at(self, space: Workspace, anchor: Size) -> Place? {
   Place {
     anchor,
     tail_anchor,
+    gap_size: stop - to,
     from,
     to: grid.number_along(direction, tail_anchor + gap.tail.to_last) + 1,
     changes: changes or gap.tail.would_change(space, tail_anchor),

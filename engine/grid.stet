@@ -126,6 +126,17 @@ pub fn Grid.cells_with_room(self, direction: Direction, behind: Cells, ahead: Ce
   plane
 }
 
+// Returns one word of a plane that leaves out the cells from which a step would wrap around to
+// another row.
+pub inline fn Grid.word_with_room(self, direction: Direction, word: Words) -> u64 {
+  var cells = u64.max_value()
+  if direction.dx == 0 { return cells }
+  edge = if direction.dx < 0 { 0 } else { @width - 1 }
+  for k in (edge - 64 * word).floor_mod(@width)..64 by @width { cells &= ~(u64(1) << k) }
+
+  cells
+}
+
 // Whether all of a plane's cells are in a range.
 pub spec fn is_between(plane: [u64], from: Int, to: Int) -> Bool {
   every word, bits in plane {
@@ -154,6 +165,42 @@ pub fn has_bit(words: [u64], address: Int) -> Bool {
   proved require 0 <= address < 64 * words.size
 
   (words[address >> 6] >> (address & 63)) & 1 == 1
+}
+
+// Returns the first bit that's set, at or after an address.
+pub fn next_bit(words: [u64], from: Int) -> Int? {
+  proved require from >= 0
+  claim if result is some(address) { from <= address < 64 * words.size }
+
+  if from / 64 >= words.size { return none }
+  rest = words[from / 64] >> (from % 64)
+  if rest != 0 { return from + rest.trailing_zeros() }
+  word = try next_occupied(words, from / 64 + 1)
+  64 * word + words[word].trailing_zeros()
+}
+
+// Returns the first word that isn't empty, at or after `from`.
+pub inline fn next_occupied(plane: [u64], from: Size) -> Int? {
+  claim if result is some(word) { from <= word < plane.size and plane[word] != 0 }
+
+  var at = from
+  while at + 16 <= plane.size {
+    var cells: u64 = 0
+    for k in 0..16 { cells |= plane[at + k] }
+    if cells != 0 { break }
+    at += 16
+  }
+
+  for word in at..plane.size {
+    if plane[word] != 0 { return word }
+  }
+
+  none
+}
+
+// Returns the 64 bits of a plane that start at a cell. Those beyond its ends are 0.
+pub inline fn bits_from(plane: [u64], cell: Int) -> u64 {
+  join(plane.get(cell >> 6) else 0, plane.get((cell >> 6) + 1) else 0, cell & 63)
 }
 
 fn clear_bits(edit words: [u64], from: Int, to: Int) {

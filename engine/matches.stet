@@ -2,15 +2,14 @@
 //
 // That comes to the same as rewriting them all at once. A place that has no taken cell is as it was
 // when the try began, and any other is skipped, including one that a rewrite has just made.
-import ./cell_set { CellSet, cell_set_price }
+import ./cell_set { CellSet }
 import ./finder { Finder, Place, Places }
 import ./footprint { Footprint }
-import ./layout { Layout, Shape }
-import ./memory { Price }
+import ./layout { Shape }
 import ./workspace { Workspace }
 
-// The price of the set of cells that a try takes, and of one for each row's Places.
-pub fn matches_price(layout: Layout) -> Price { 3 * cell_set_price(layout.cell_count) }
+// The set of cells that a try takes, and the stops of each row's Places.
+pub const sets_to_match = 3
 
 // The cells of the matches that a try has taken so far.
 type Taken { cells: CellSet }
@@ -19,22 +18,26 @@ spec fn Taken.is_free(self, place: Place) -> Bool {
   every cell in place.from..place.to { not @cells.has(cell) }
 }
 
+spec fn Taken.suits(self, places: Places, shape: Shape) -> Bool {
+  places.suit(shape) and @cells.size == places.row.grid.cell_count()
+}
+
 // Every write goes through here, so no cell is rewritten twice.
-fn Taken.rewrite(edit self, edit space: Workspace, row: Finder, place: Place) {
-  proved require row.suits(space.shape) and row.fits(place) and @cells.size == row.grid.cell_count()
+fn Taken.rewrite(edit self, edit space: Workspace, edit places: Places, place: Place) {
+  proved require @suits(places, space.shape) and places.row.fits(place)
   proved require @is_free(place)
-  claim @cells.size == old @cells.size
+  claim @cells.size == old @cells.size and places.suit(space.shape)
   claim every cell: Int {
     @cells.has(cell) == ((old @cells).has(cell) or place.from <= cell < place.to)
   }
 
   for cell in place.from..place.to { @cells.add(cell) }
-  row.rewrite(edit space, place)
+  places.row.rewrite(edit space, place)
+  places.skip_gap_of(place, space.shape)
 }
 
 // Goes through a row's places in reading order, or just through those that would change something.
 type Queue {
-  places: read Places,
   must_change: Bool,
   // No place that's anchored before this cell is still free.
   next: Size = 0,
@@ -42,23 +45,26 @@ type Queue {
   is_cornered: Bool = false,
 }
 
-spec fn Queue.suits(self, shape: Shape, taken: Taken) -> Bool {
-  @places.suit(shape) and taken.cells.size == @places.row.grid.cell_count()
-}
+fn Queue.is_used_up(self, row: Finder) -> Bool { @next == row.grid.cell_count() }
 
-fn Queue.first_free(self, space: Workspace, taken: Taken, from: Size) -> Place? {
-  proved require @suits(space.shape, taken)
+fn Queue.first_free(
+  self,
+  edit places: Places,
+  space: Workspace,
+  taken: Taken,
+  from: Size,
+) -> Place? {
+  proved require taken.suits(places, space.shape)
+  claim places.suit(space.shape)
   claim if result is some(place) {
-    @places.row.fits(place) and place.anchor >= from and taken.is_free(place)
+    places.row.fits(place) and place.anchor >= from and taken.is_free(place)
   }
 
   var at = from
-  while @places.first_from(space, at) is some(place) {
-    decreases @places.row.grid.cell_count() - at
+  while places.first_from(space, at, @must_change) is some(place) {
+    decreases places.row.grid.cell_count() - at
 
-    if (place.changes or not @must_change) and taken.cells.first_in(place.from, place.to) is none {
-      return place
-    }
+    if taken.cells.first_in(place.from, place.to) is none { return place }
 
     at = place.anchor + 1
   }
@@ -72,23 +78,30 @@ fn Queue.first_free(self, space: Workspace, taken: Taken, from: Size) -> Place? 
 // Each place is only passed over once or twice in all. If a partner is found, the places before it
 // overlap the match, and so are finished with. If none is, all the free places overlap this one.
 // A later place on its line ends no earlier, so if it overlaps the first of them, it overlaps all.
-fn Queue.partner(edit self, space: Workspace, taken: Taken, place: Place) -> Place? {
-  proved require @suits(space.shape, taken)
+fn Queue.partner(
+  edit self,
+  edit places: Places,
+  space: Workspace,
+  taken: Taken,
+  place: Place,
+) -> Place? {
+  proved require taken.suits(places, space.shape)
+  claim places.suit(space.shape)
   claim if result is some(other) {
-    @places.row.fits(other) and taken.is_free(other) and not other.overlaps(place)
+    places.row.fits(other) and taken.is_free(other) and not other.overlaps(place)
   }
 
-  var other = @first_free(space, taken, @next) else {
-    @next = @places.row.grid.cell_count()
+  var other = @first_free(edit places, space, taken, @next) else {
+    @next = places.row.grid.cell_count()
     return none
   }
 
   @next = other.anchor
   while other.overlaps(place) {
-    decreases @places.row.grid.cell_count() - other.anchor
+    decreases places.row.grid.cell_count() - other.anchor
 
     if @is_cornered { return none }
-    other = @first_free(space, taken, other.anchor + 1) else {
+    other = @first_free(edit places, space, taken, other.anchor + 1) else {
       @is_cornered = true
       return none
     }
@@ -103,15 +116,15 @@ pub fn rewrite_places(row: Finder, edit space: Workspace, edit footprint: Footpr
   proved require row.suits(space.shape) and footprint.shape == space.shape
 
   if not row.is_found(space, edit footprint) { return false }
-  places = row.survey(space, edit footprint)
-  queue = Queue { places, must_change: true }
+  var places = row.survey(space, edit footprint)
+  queue = Queue { must_change: true }
   var taken = Taken { cells: CellSet.new(row.grid.cell_count()) }, has_match = false
   var from: Size = 0
-  while queue.first_free(space, taken, from) is some(place) {
+  while queue.first_free(edit places, space, taken, from) is some(place) {
     decreases row.grid.cell_count() - from
 
     from = place.anchor + 1
-    taken.rewrite(edit space, row, place)
+    taken.rewrite(edit space, edit places, place)
     has_match = true
   }
 
@@ -134,24 +147,30 @@ pub fn rewrite_pairs(
     return false
   }
 
-  firsts = first.survey(space, edit footprint)
-  seconds = second.survey(space, edit footprint)
+  var firsts = first.survey(space, edit footprint)
+  var seconds = second.survey(space, edit footprint)
   var taken = Taken { cells: CellSet.new(first.grid.cell_count()) }
   var has_match = false
   var from: Size = 0
-  queue = Queue { places: firsts, must_change: false }
-  var all_others = Queue { places: seconds, must_change: false }
-  var changing_others = Queue { places: seconds, must_change: true }
-  while queue.first_free(space, taken, from) is some(place) {
+  var queue = Queue { must_change: false }
+  var all_others = Queue { must_change: false }
+  var changing_others = Queue { must_change: true }
+  while queue.first_free(edit firsts, space, taken, from) is some(place) {
     decreases first.grid.cell_count() - from
 
     from = place.anchor + 1
 
     // One of a match's two places has to change.
     edit others = if place.changes { all_others } else { changing_others }
-    other = others.partner(space, taken, place) else continue
-    taken.rewrite(edit space, first, place)
-    taken.rewrite(edit space, second, other)
+    other = others.partner(edit seconds, space, taken, place) else {
+      // The first row may have far more places, so those that can't get a partner are left out.
+      if all_others.is_used_up(second) { break }
+      queue.must_change = changing_others.is_used_up(second)
+      continue
+    }
+
+    taken.rewrite(edit space, edit firsts, place)
+    taken.rewrite(edit space, edit seconds, other)
     has_match = true
   }
 

@@ -87,7 +87,7 @@ pub spec fn Placement.end_for(self, cells: [Cell]) -> Int {
 pub type Search {
   // The places for the anchor that keep all of the cells on the board, and zeros to fill a Row.
   pub readonly fits: List<u64>,
-  plane_size: Words,
+  pub readonly plane_size: Words,
   tests: List<Test>,
   // The intention planes that can't be empty if there's a match.
   pub readonly needs: u64,
@@ -414,7 +414,13 @@ pub inline fn Search.is_at(self, space: Workspace, anchor: Int) -> Bool {
   0 <= anchor < 64 * @plane_size and @matches(space, anchor / 64, u64(1) << (anchor % 64)) != 0
 }
 
-inline fn Search.matches(self, space: Workspace, word: Int, among: u64 = u64.max_value()) -> u64 {
+// Returns the anchors of the matches in one word.
+pub inline fn Search.matches(
+  self,
+  space: Workspace,
+  word: Int,
+  among: u64 = u64.max_value(),
+) -> u64 {
   proved require @suits(space.shape) and 0 <= word < @plane_size
   claim result & ~(@fits[word] & among) == 0
 

@@ -5,7 +5,6 @@ import ./footprint { Footprint }
 import ./givens { Givens }
 import ./history { Change, History, leads_to, word_count }
 import ./layout { Layout }
-import ./matches { matches_price }
 import ./memory { Price, bit_set, grown, list }
 import ./movement { vacated_price }
 import ./pattern { Chosen, chosen_price }
@@ -121,7 +120,7 @@ pub fn session_price(program: Program) -> Price {
   footprint = list(layout.object_count, 16)
 
   // Rules and movement take turns, and each frees what it used.
-  rules = landmark_price(layout) + if program.takes_places() { matches_price(layout) } else { 0 }
+  rules = landmark_price(layout) + program.places_price()
   turn = max(rules, vacated_price(layout)) + program.passes_price()
   workspace_price(layout) + chosen_price(layout) + footprint + turn + givens_price(program)
 }

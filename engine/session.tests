@@ -3,8 +3,8 @@ import ../language/definition { Definition }
 import ../language/level { Level }
 import ../tests/model { Puzzle, World }
 import ../tests/samples {
-  Padding, Style, any_crowded_rule, any_strip, any_puzzle_in, any_wide_padding, any_world,
-  in_last_corner, keep_one_player, puzzle_text, world_text,
+  Padding, Style, any_crowd, any_crowded_rule, any_strip, any_puzzle_in, any_wide_padding,
+  any_world, in_last_corner, keep_one_player, puzzle_text, world_text,
 }
 import ./memory { Memory, default_limit }
 
@@ -185,6 +185,15 @@ test "rules whose places overlap in every way play the same with shortcuts" {
     var rng = random.new(seed)
     rules = puzzle_text(any_crowded_rule(edit rng))
     _ = play_made_up(edit rng, rules, any_strip(edit rng), Budget { warm_up: 0 }, 300)
+  }
+}
+
+test "a row with so many lines of sight that a recorded turn sweeps plays the same with shortcuts" {
+  set_time_limit(120s)
+  for seed in 0..60 {
+    var rng = random.new(seed)
+    rules = puzzle_text(any_crowded_rule(edit rng))
+    _ = play_made_up(edit rng, rules, any_crowd(edit rng, 4000), Budget { warm_up: 0 }, 60)
   }
 }
 

@@ -47,6 +47,10 @@ fn Finder.look(self, gap: Gap, space: Workspace, anchor: Int) -> Sight {
     gap.tail.search.is_at(space, gap.tail_anchor(@cell_after(anchor, result.length)))
   }
 
+  claim if result.ending == :other_head {
+    @head.search.fits_at(anchor + result.length * @grid.stride(@direction))
+  }
+
   room = @room_after(anchor)
   for length in 0..room {
     if length > 0 and @head.search.is_at(space, anchor + length * @grid.stride(@direction)) {
@@ -62,6 +66,39 @@ fn Finder.look(self, gap: Gap, space: Workspace, anchor: Int) -> Sight {
   }
 
   Sight { length: room, ending: :edge }
+}
+
+// Looks from a head, and from each that it comes past, and adds the cell at which they all stop.
+fn Finder.follow(
+  self,
+  gap: Gap,
+  space: Workspace,
+  first: Size,
+  edit followed: [u64],
+  edit stops: CellSet,
+) {
+  proved require @suits(space.shape)
+    and gap.suits(space.shape, @grid)
+    and @head.search.fits_at(first)
+  proved require followed.size == space.shape.plane_size and stops.size == @grid.cell_count()
+  claim stops.size == old stops.size
+
+  var anchor: Int = first
+
+  // Each head is at least a cell further along the line.
+  for _ in 0..@grid.extent(@direction) {
+    invariant @head.search.fits_at(anchor)
+
+    if has_bit(followed, anchor) { return }
+    followed[anchor / 64] |= u64(1) << (anchor % 64)
+    sight = @look(gap, space, anchor)
+    if sight.ending is :tail | :blocked {
+      stops.add(@grid.number_along(@direction, @cell_after(anchor, sight.length)))
+    }
+
+    if sight.ending != :other_head { return }
+    anchor += sight.length * @grid.stride(@direction)
+  }
 }
 
 // Records what a line of sight depends on, apart from where the heads are. One that comes to

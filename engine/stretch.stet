@@ -2,7 +2,7 @@
 import bitset { BitSet }
 import ../language/rule { Cell, are_on }
 import ./footprint { Footprint }
-import ./grid { Direction, Grid, is_between }
+import ./grid { Direction, Grid, is_between, join }
 import ./layout { Layout, Shape }
 import ./memory { Memory }
 import ./search { Placement, Search, are_watched, is_on_board }
@@ -91,6 +91,55 @@ pub inline fn Stretch.would_change(self, space: Workspace, anchor: Int) -> Bool 
   @writes.facts.any(write => {
     (space.bits(anchor / 64, write.offset) >> (anchor % 64)) & 1 != u64(write.is_set)
   })
+}
+
+// Returns the anchors in one word at which a rewrite would change something.
+inline fn Stretch.changes(self, space: Workspace, word: Int) -> u64 {
+  proved require @writes.suit(space.shape, @search.fits) and 0 <= word < space.shape.plane_size
+
+  var anchors: u64 = 0
+  for write in @writes.facts {
+    bits = space.bits(word, write.offset)
+    anchors |= if write.is_set { ~bits } else { bits }
+  }
+
+  anchors
+}
+
+// Returns the first anchor of a place that would change, at or after a cell.
+pub fn Stretch.next_changing(self, space: Workspace, from: Size) -> Size? {
+  proved require @search.suits(space.shape) and @writes.suit(space.shape, @search.fits)
+  claim if result is some(anchor) { anchor >= from and @search.fits_at(anchor) }
+
+  var at = from
+  while @search.next_anchor(space, at) is some(anchor) {
+    decreases 64 * @search.plane_size - at
+
+    word = anchor / 64
+    rest = (@search.matches(space, word) & @changes(space, word)) >> (anchor % 64)
+    if rest != 0 { return anchor + rest.trailing_zeros() }
+    at = 64 * (word + 1)
+  }
+
+  none
+}
+
+// Returns which of the 64 cells from one on are the anchors of places, or of those that would
+// change. The cells needn't be on the board.
+pub inline fn Stretch.anchors_from(self, space: Workspace, cell: Int, must_change: Bool) -> u64 {
+  proved require @search.suits(space.shape) and @writes.suit(space.shape, @search.fits)
+
+  low = @anchors_in(space, cell >> 6, must_change)
+  if cell & 63 == 0 { return low }
+  join(low, @anchors_in(space, (cell >> 6) + 1, must_change), cell & 63)
+}
+
+inline fn Stretch.anchors_in(self, space: Workspace, word: Int, must_change: Bool) -> u64 {
+  proved require @search.suits(space.shape) and @writes.suit(space.shape, @search.fits)
+
+  if not 0 <= word < @search.plane_size { return 0 }
+  anchors = @search.matches(space, word)
+  if must_change and anchors != 0 { anchors & @changes(space, word) } else { anchors }
 }
 
 pub fn Stretch.rewrite(self, edit space: Workspace, anchor: Int) {

@@ -1,8 +1,9 @@
 // A game that's compiled for one size of level, and the order of a turn.
 import ../language/definition { Definition }
 import ./block { Block, Stop, Tally }
+import ./cell_set { Sets, cell_set_price }
 import ./footprint { Footprint }
-import ./grid { Direction, Grid, Words, max_level_words }
+import ./grid { Direction, Grid, Words, max_level_words, next_occupied }
 import ./layout { Layout, Shape, layout_price, live_bit, plane_count }
 import ./memory { Memory, Price, added, list }
 import ./movement { Movement }
@@ -185,8 +186,13 @@ fn compile_goal(
   goal
 }
 
-// Whether any try takes its matches one at a time, and so needs room to keep track of them.
-pub fn Program.takes_places(self) -> Bool { @blocks.any(block => block.takes_places()) }
+// The price of the room that a try can need, to keep track of its places.
+pub fn Program.places_price(self) -> Price {
+  var most: Sets = 0
+  for block in @blocks { most = max(most, block.sets_needed()) }
+
+  most * cell_set_price(@layout.cell_count)
+}
 
 // The price of what `run_passes` keeps from one pass to the next.
 pub fn Program.passes_price(self) -> Price {
@@ -334,23 +340,4 @@ fn Program.steer(self, edit space: Workspace, direction: Direction) {
       space.note_intentions(live_bit(player.layer, direction), word * 64, word * 64)
     }
   }
-}
-
-// Returns the first word that isn't empty, at or after `from`.
-inline fn next_occupied(plane: [u64], from: Size) -> Int? {
-  claim if result is some(word) { from <= word < plane.size }
-
-  var at = from
-  while at + 16 <= plane.size {
-    var cells: u64 = 0
-    for k in 0..16 { cells |= plane[at + k] }
-    if cells != 0 { break }
-    at += 16
-  }
-
-  for word in at..plane.size {
-    if plane[word] != 0 { return word }
-  }
-
-  none
 }

@@ -102,6 +102,7 @@ type Shape =
   | row_masks
   | gap_masks
   | pairing_turn
+  | sweeping_turn
   | asking_rules
   | many_passes
 
@@ -190,6 +191,10 @@ fn texts(shape: Shape, n: Int) -> (Text, Text) {
     :pairing_turn => (
       two + "up [ A | ... | A ] [ A | ... | A ] -> [ | ... | ] [ | ... | ]\nlate [ ] -> cancel",
       "a{".".repeat(n / 16)}\n".repeat(2000),
+    )
+    :sweeping_turn => (
+      two + "up [ A | ... | A ] [ A | ... | A ] -> [ | ... | ] [ | ... | ]\nlate [ ] -> cancel",
+      level_of(n / 16, 20, "a") + level_of(n / 16, 2000),
     )
     :asking_rules => (two + "[ A | B ] -> again\n".repeat(n / 4), level_of(2, 2))
     :many_passes => {

@@ -2,8 +2,9 @@ import gridrules { Game, Input, Outcome, Rules }
 import random
 import ./model { Puzzle, Way, World }
 import ./samples {
-  Padding, Style, any_crowded_rule, any_strip, any_distant_puzzle, any_long_rule, any_puzzle,
-  any_puzzle_in, any_scene, any_wide_padding, any_world, keep_one_player, puzzle_text, world_text,
+  Padding, Style, any_crowd, any_crowded_rule, any_strip, any_distant_puzzle, any_long_rule,
+  any_puzzle, any_puzzle_in, any_scene, any_wide_padding, any_world, keep_one_player, puzzle_text,
+  world_text,
 }
 
 const max_rounds = 24
@@ -174,6 +175,16 @@ test "places that overlap in every way are paired and taken as they are in the m
   }
 
   expect changed > 1500
+}
+
+test "a row with very many lines of sight agrees with the model" {
+  set_time_limit(120s)
+  first = 100 * each(0..6)
+  for seed in first..first + 100 {
+    var rng = random.new(seed)
+    puzzle = if seed % 4 == 0 { any_distant_puzzle(edit rng) } else { any_crowded_rule(edit rng) }
+    _ = play(edit rng, puzzle, any_crowd(edit rng, 260), false)
+  }
 }
 
 test "any game that has again plays as the plain model does" (seed: u64) {

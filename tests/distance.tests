@@ -169,6 +169,27 @@ test "a gap's cells are part of the match, and aren't changed" {
   expect after(rule, "EkDk", :wait) == "changed .kD."
 }
 
+// Rows of so many keys that the engine sweeps the board, and doesn't look from each.
+const many_keys = "kkkkk/".repeat(1000)
+
+test "a place that would change is found behind one that wouldn't, among very many" {
+  rule = "left [ Key | ... | Door ] [ Crate ] -> [ Key Eye | ... | Door ] [ Crate Switch ]"
+  expect after("symbol K = Key Eye\n{rule}", "{many_keys}D$Kk*", :wait)
+    == "changed {many_keys}D$KK*"
+}
+
+test "a shortcut notices what's in the way of one line of sight, among very many" {
+  rule = "right [ Key | ... no Crate | Door ] -> cancel"
+  (hidden, seen) = (start(rule, "{many_keys}k$D.."), start(rule, "{many_keys}k.D$."))
+  var game = copy hidden
+  for _ in 0..600 {
+    game.load(hidden.position())
+    expect game.step(:wait) == :unchanged
+    game.load(seen.position())
+    expect game.step(:wait) == :canceled
+  }
+}
+
 test "a rule that takes a crate from one place to another never loses or copies it" {
   rule = each(
     "[ Crate no Switch ] [ Switch no Solid ] -> [ ] [ Switch Crate ]",

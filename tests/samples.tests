@@ -240,6 +240,22 @@ pub fn any_strip(edit rng: Rng) -> World {
   World { width, height, squares }
 }
 
+// A level of about so many squares, most of which have the same pieces. A row that begins with
+// those has so many lines of sight that the engine sweeps the board, and doesn't follow each.
+pub fn any_crowd(edit rng: Rng, size: Int) -> World {
+  short = [1, 2, 3, 5, 8, 17, 31, 63, 64, 65][rng.below(10)]
+  (width, height) = if rng.chance(0.5) { (short, size / short) } else { (size / short, short) }
+  var squares = List<Square>.filled(width * height, [none, none])
+  for layer in 0..2 {
+    (usual, variety) = (rng.below(3 - layer), [0.005, 0.05, 0.4][rng.below(3)])
+    for edit square in squares {
+      square[layer] = Piece { object: if rng.chance(variety) { rng.below(3) } else { usual } }
+    }
+  }
+
+  World { width, height, squares }
+}
+
 // Levels are both sparse and crowded, and their rows both shorter and longer than a word.
 pub fn any_world(edit rng: Rng) -> World {
   width = if rng.chance(0.25) { 62 + rng.below(6) } else { 1 + rng.below(16) }
