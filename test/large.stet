@@ -2,6 +2,7 @@
 // shortcuts.
 import gridrules { Game, Input, Outcome, Rules, default_max_rounds }
 import random
+import ../tests/gems { square }
 
 const icehouse: Str = embed "../demo/icehouse.rules"
 const sokoban: Str = embed "../bench/sokoban.rules"
@@ -171,6 +172,30 @@ fn give_up_on_a_long_turn() {
   }
 }
 
+// Rocks fall into pits of every depth, and come back at the top.
+fn give_up_on_restless_rocks() {
+  rules = Rules.parse("""
+    layer Target Belt Pit
+    layer Player Rock Wall
+    group Solid = Player Rock Wall
+    player Player
+    symbol R = Rock
+    symbol b = Belt
+    symbol p = Pit
+    [ > Player | Rock ] -> [ > Player | > Rock ]
+    [ still Rock ] -> [ down Rock ]
+    late down [ Belt no Solid | ... | Rock Pit ] -> [ Belt Rock | ... | Pit ]
+    late [ Rock ] -> again
+    """)
+  level = square(1000, false, (x, y) => {
+    if y == 0 { 'b' } else if y == 1 { 'R' } else if y == max(x, 3) { 'p' } else { '.' }
+  })
+
+  var game = Game.new(rules, level)
+  check(wait_in(edit game, 1m, "the turn ends") == :out_of_rounds, "it runs out of passes")
+  check(game.draw() == level and not game.undo(), "it leaves no trace")
+}
+
 fn main() {
   rules = Rules.parse(icehouse)
   push_a_full_board(rules)
@@ -181,4 +206,5 @@ fn main() {
   act_down_two_columns()
   drop_a_row_of_rocks()
   give_up_on_a_long_turn()
+  give_up_on_restless_rocks()
 }

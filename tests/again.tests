@@ -130,6 +130,17 @@ test "a turn runs out of passes even if no one rule runs out of rounds" {
   expect play(edit short, :right) == "out_of_rounds @bpbp#"
 }
 
+// A million cells, which are empty but for a rock in one row.
+fn shaft(row: Int) -> Text {
+  List.filled_by(2000, y => (if y == row { "R" } else { "." }) + ".".repeat(499)).join("/")
+}
+
+test "a million cells get 1,000 further passes if the caller doesn't say" {
+  var near = start(falling, shaft(998)), far = start(falling, shaft(997))
+  expect near.step(:wait) == :changed and drawing(near) == shaft(1999)
+  expect far.step(:wait) == :out_of_rounds and drawing(far) == shaft(997)
+}
+
 test "a rule's rounds are counted over the whole turn, and start afresh in the next" {
   // A wall crosses the board in each of three passes, in five rounds.
   rules = """
