@@ -67,6 +67,11 @@ pub fn Game.new(
   claim if fails TextError { line, .. } { 1 <= line <= max(drawing.lines().size, 1) }
   claim if succeeds { result.undo_depth() == 0 }
 
+  // A turn's further passes never go over more than a billion cells in all.
+  claim if succeeds {
+    result.max_passes() * result.width() * result.height() <= 1_000_000_000
+  }
+
   var memory = Memory.new(max_bytes)
   {
     Level { grid, words } = Level.parse(rules.definition, drawing, edit memory)
@@ -154,6 +159,9 @@ pub fn Game.objects_at(self, x: Int, y: Int) -> List<Text> {
 
 // Draws each cell as the first symbol that stands for exactly its objects, or else as "?".
 pub fn Game.draw(self) -> Text { level.draw(@definition, @grid, @position()) }
+
+// The most passes that can follow the first, in one turn.
+pub spec fn Game.max_passes(self) -> Int { @session.max_passes() }
 
 // Whether two games have the same position, and the same turns to undo.
 pub spec fn Game.has_same_history(self, other: Game) -> Bool {

@@ -94,6 +94,7 @@ spec fn lead_up_to(past: [List<u64>], turns: [List<Change>], position: [u64]) ->
 }
 
 pub spec fn Session.layout(self) -> Layout { @program.layout }
+pub spec fn Session.max_passes(self) -> Int { @program.max_rounds }
 
 spec fn turns_of(taken: [Taken], shortcuts: Shortcuts) -> [List<Change>] {
   taken.map(past => shortcuts.turn(past.shortcut))

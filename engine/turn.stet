@@ -57,7 +57,7 @@ pub type Program {
   late_count: Size,
   movements: List<Movement>,
   has_again: Bool,
-  max_rounds: Size,
+  pub readonly max_rounds: Size,
   goal: List<GoalSearch>,
   // Copies of the searches whose matches are part of a situation.
   pub readonly watched: List<Search>,
@@ -234,6 +234,7 @@ pub inline fn Program.play(
 
   // The input is given once, however many passes there are.
   claim Program.steer.calls.size <= 1
+  claim Program.run_pass.calls.size <= 1 + @max_rounds
 
   if direction_of(input) is some(direction) { @steer(edit space, direction) }
   if @has_again {
