@@ -1,24 +1,20 @@
 # Notes
 
 ## Open questions
-- The ticket for `again` doesn't say what ends passes that never come to rest, though rules 2 and 7
-  need something to. For now it's what ends a rule: a loop is `:endless`, and `max_rounds` limits
-  both the passes after the first and each rule's rounds over the whole turn. Should each pass get
-  its own rounds instead? A step could then take `max_rounds` squared, which is hours by default.
 - Existing callers are to get the same answers, but ruling out lines of sight quickly takes room,
   which rule 9 has to count. So a game that has a gap needs a little more of `max_bytes` than it did:
   up to 1.3 MB on a million cells. Does any caller set its limit that closely?
 
 ## Rules that must always hold
 1. Two objects on the same layer never share a cell.
-2. A turn that's canceled, or whose rules or passes never settle, leaves the board exactly as it was
-   before its first pass.
+2. A turn that's canceled, or whose rules or passes never settle, leaves the board and undo exactly
+   as they were before its first pass.
 3. When matches or moves compete, the winner is the one that README.md says, on a board of any size.
 4. Undo gives back exactly the board from before the turn, and stores only the words that changed.
 5. Moving never loses or copies an object, and nothing moves or matches across an edge of the board.
 6. A turn is reported as a win exactly when it changes the board to one that meets the goal.
 7. A mistake in the rules or in a level is refused with its line. No text crashes or hangs the caller.
-8. No answer depends on whether a turn took a shortcut, or on what was played before a `load`.
+8. No answer depends on the machine, on whether a turn took a shortcut, or on what was played before.
 9. No rules or level make `Rules.parse` or `Game.new` use more memory than the limit that it was given.
 10. A limit on memory only decides whether a game is accepted, and never how it plays.
 11. No cell is rewritten twice in one try, so a rule that takes an object from one place and puts it
@@ -45,7 +41,7 @@
 - A pass changed the board only if its objects end up other than they began. Giving an intention
   isn't a change, and nor is one that the same pass takes back.
 - A blocked player doesn't cancel the turn: what the rules did still stands.
-- Finding a loop takes some rounds or passes, so one that's long for `max_rounds` is `:out_of_rounds`.
+- Finding a loop takes some rounds or passes, so one that's long for its limit is `:out_of_rounds`.
 - A level's rows have to be equally wide. Blank lines, ASCII whitespace around a row and a byte
   order mark are ignored, so those can't be symbols. Other spaces, such as the full-width one, can.
 - If two symbols stand for the same objects, the first is drawn.

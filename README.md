@@ -49,6 +49,7 @@ prefers up, down, left, right and then wait, at the first move where they differ
 | `Rules.parse(text)` | Reads a game, or fails with a `TextError` that has a line and a message. |
 | `Game.new(rules, drawing)` | Compiles the rules for a level, which has a row of symbols on each line. It fails with a `TextError` too. |
 | `Rules.parse(text, max_bytes: n)`, `Game.new(rules, drawing, max_bytes: n)` | The same, with a limit on memory other than 2 GB (see "Text that you don't trust"). |
+| `Game.new(rules, drawing, max_rounds: n, max_passes: m)` | The same, with other limits on a turn (see "The limits on a turn"). |
 | `step(input)` | Plays `:up`, `:down`, `:left`, `:right` or `:wait`, and returns the outcome. |
 | `undo()` | Takes back the last turn that changed the board. |
 | `undo_depth()`, `undo_words()` | How many turns and words are stored. A turn takes 8 bytes, and a word at most 16. |
@@ -159,10 +160,25 @@ bench/heist.rules is a game with all three.
    board, the turn goes back to 2. There's no input this time, so everything begins still.
 6. If the board differs from the one before the first pass, the goal is checked.
 
+### The limits on a turn
+
 A rule that's found to be going round in a loop ends the turn as `:endless`, and so do passes that
-are. It ends as `:out_of_rounds` if a rule is still making changes after 100,000 rounds, counted over
-all of the turn's passes, or if 100,000 passes after the first aren't enough. Pass `max_rounds` to
-`Game.new` to change both numbers.
+are. A turn ends as `:out_of_rounds` if it needs more than either of two limits, which you can pass
+to `Game.new`.
+
+| Limit | What it counts | Default |
+|-|-|-|
+| `max_rounds` | The rounds in which one rule makes a change, over all of the turn's passes. | 100,000 |
+| `max_passes` | The passes after the first. It may be 0, or more than `max_rounds`. | The smaller of `max_rounds` and 1,000,000,000 divided by the level's number of cells, rounded down. That's 100,000 for up to 10,000 cells, and 1,000 for 1000 by 1000. |
+
+- **Raise `max_rounds`** if a rule takes many rounds in each of many passes, as when a column of 317
+  rocks falls 317 cells, with each rock setting the next moving. Raise it too for a rule that
+  handles hundreds of thousands of objects one at a time.
+- **Raise `max_passes`** if something has far to go on a large level, since it moves one cell in a
+  pass. On 500 by 2,000, the default lets a rock fall 1,001 cells. The rule that moves it needs a
+  round in each pass too.
+
+Neither is a limit on time. For how long a step can take, see "Text that you don't trust".
 
 ### Matches that undo each other
 
@@ -221,9 +237,18 @@ You still have to limit these yourself:
 - **Undo.** One turn can store 16 bytes for each word of the board, and there's no end to the
   turns. Watch `undo_words()`, and call `load` with a copy of the position to forget them.
 - **Shortcuts,** if you keep many Games. They can take some tens of MB in each (see below).
-- **The time of a step.** Each rule can go over the whole board in each of `max_rounds` rounds, and
-  running out of them can take seconds for one rule. With `again`, it also goes over the board in
-  each of up to as many passes. Lower `max_rounds`, and keep levels small.
+- **The time of a step.** At the default limits, one step on a large level can still take hours.
+  Each rule can go over the whole board in each of `max_rounds` rounds, and once more in each pass.
+  Lower both limits, and keep levels small. These times are for one rule on 1000 by 1000, and
+  shrink with the number of cells. The last two columns are worked out from the first. A turn
+  whose 1,000 passes never rest usually takes a round or two of each rule in each pass.
+
+  | A rule that | One round | 1,000 rounds | 100,000 rounds |
+  |-|-|-|-|
+  | has a few matches | 0.05 ms | 0.05 s | 5 s |
+  | has a few matches, among very many lines of sight | 2 ms | 2 s | 3 minutes |
+  | matches all over the board | 4 ms | 4 s | 7 minutes |
+  | does so with a gap, or with two changing rows | 0.2 s | 3 minutes | 6 hours |
 
 ## How it works, and how fast
 
@@ -236,7 +261,8 @@ Gaps, and the places of two changing rows, are gone through one at a time. A try
 with the size of the board, and not with the number of pairs of places on it. Pairing stops when
 either row has no place left, and where there are many lines of sight, those that lead to no match
 are ruled out 64 at a time. So either way round, a rule takes the gems in a player's sight on 1000
-by 1000 in about a second or less, and 100,000 gems from all over the board in about as long.
+by 1000 in about a second or less, and 100,000 gems from all over the board in about as long. A row
+with a gap can still be some 20 times as fast if it begins with the rarer thing.
 
 A solver plays much the same turn again and again, so after its first 1,000 turns, a Game makes
 *shortcuts*. It runs the rules once, and records which bits they depended on and which they flipped.
@@ -312,6 +338,8 @@ Proved about running the rules. That a shortcut gives the same answer is only te
   that was played, canceled or undone, or came before a `load`.
 - The input is given at most once in a turn, and each pass after the first begins with everything
   still. Deciding whether another pass follows is only tested.
+- No more than `max_passes` passes follow the first. A new game's limit is the one that it was
+  given, or else the default above, at which those passes go over at most a billion cells.
 - If a rule changes two rows, or changes a row that has a gap, the places that one try rewrites
   never overlap. Working out which cells a place covers is only tested, as is overlap in other rules.
 - A line of sight never passes an edge, or a cell that fails the gap's compiled test. That this test
@@ -338,7 +366,8 @@ by playing thousands of made-up games beside a plain cell-by-cell model:
 - Conditions, pairs of places and gaps match as described. No cell is rewritten twice in a try, and
   an object that's sent across the board isn't lost or copied. A try on a million cells takes good
   time, whether they're a square or one line, and whichever way round its rule is written.
-- Another pass follows exactly when one asks for it and changes the board, within `max_rounds`.
+- Another pass follows exactly when one asks for it and changes the board, and a turn that needs
+  more than `max_passes` or `max_rounds` is given up.
 - Cancels, loops and wins are noticed, in a turn of any number of passes.
 - Good text is accepted and means what it says, and bad text is refused at the line with the
   mistake.
@@ -357,7 +386,8 @@ Only tested, by playing made-up and real games both with and without shortcuts:
 - A shortcut gives the same outcome and position as running the rules. The games have up to 4,096
   objects, and boards up to and including those of 4,095, 4,096 and 4,097 words.
 
-That a limit never changes play is only tested too, on made-up games that only just fit theirs.
+That a limit on memory never changes play is only tested too, on made-up games that only just fit
+theirs. So is the demo's solver, against trying every list of inputs on small levels.
 
 `stet add` still reports one `panic`, 12 guards and 19 loops. The panic is those checks', and seven
 of the guards are those counters'. The other five and the loops are proved, but by claims, which it

@@ -47,6 +47,9 @@ pub type BadPosition = positions.BadPosition
 
 pub const default_max_rounds = 100_000
 
+// A pass goes over the whole board, so by default a larger level gets fewer.
+const cells_for_passes = 1_000_000_000
+
 // One level that's being played.
 pub type Game { session: Session, definition: Definition, grid: Grid }
   claim @session.layout().is_for(@definition, @grid)
@@ -54,28 +57,36 @@ pub type Game { session: Session, definition: Definition, grid: Grid }
   claim @is_legal(@position())
 
 // Starts a level, which is drawn with the rules' symbols, a row on each line. In one turn, each
-// rule may change the board in up to `max_rounds` rounds, and up to that many passes may follow the
-// first. It fails at the last row if the game and the room for its turns would need more than
+// rule may change the board in up to `max_rounds` rounds, and up to `max_passes` passes may follow
+// the first. By default that's the smaller of `max_rounds` and a billion divided by the number of
+// cells. It fails at the last row if the game and the room for its turns would need more than
 // `max_bytes` of memory.
 pub fn Game.new(
   rules: Rules,
   drawing: Str,
   max_rounds: Size = default_max_rounds,
   max_bytes: Size = default_max_bytes,
+  max_passes: Size? = none,
 ) -> Game fails TextError {
   claim never panics
   claim if fails TextError { line, .. } { 1 <= line <= max(drawing.lines().size, 1) }
   claim if succeeds { result.undo_depth() == 0 }
 
-  // A turn's further passes never go over more than a billion cells in all.
-  claim if succeeds {
+  // Unless the caller says otherwise, a turn's further passes go over at most a billion cells.
+  claim if succeeds and max_passes is none {
     result.max_passes() * result.width() * result.height() <= 1_000_000_000
+  }
+
+  claim if succeeds {
+    result.max_passes()
+      == (max_passes else min(max_rounds, 1_000_000_000 / (result.width() * result.height())))
   }
 
   var memory = Memory.new(max_bytes)
   {
     Level { grid, words } = Level.parse(rules.definition, drawing, edit memory)
-    program = Program.compile(rules.definition, grid, max_rounds, edit memory)
+    passes = max_passes else min(max_rounds, cells_for_passes / grid.cell_count())
+    program = Program.compile(rules.definition, grid, max_rounds, passes, edit memory)
     memory.keep(session_price(program) + rules.definition.bytes)
     Game { session: Session.new(program, words), definition: rules.definition, grid }
   } catch TooLarge(_) {

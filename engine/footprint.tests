@@ -14,7 +14,7 @@ data Played { stop: Stop?, flips: List<u64>, reads: List<u64> }
 fn compile(definition: Definition, drawing: Str) -> (Level, Program) {
   var memory = Memory.new(default_limit)
   level = Level.parse(definition, drawing, edit memory)
-  program = Program.compile(definition, level.grid, 24, edit memory)
+  program = Program.compile(definition, level.grid, 24, 24, edit memory)
   (level, program)
 }
 

@@ -94,7 +94,7 @@ spec fn lead_up_to(past: [List<u64>], turns: [List<Change>], position: [u64]) ->
 }
 
 pub spec fn Session.layout(self) -> Layout { @program.layout }
-pub spec fn Session.max_passes(self) -> Int { @program.max_rounds }
+pub spec fn Session.max_passes(self) -> Int { @program.max_passes }
 
 spec fn turns_of(taken: [Taken], shortcuts: Shortcuts) -> [List<Change>] {
   taken.map(past => shortcuts.turn(past.shortcut))
@@ -141,7 +141,7 @@ pub fn Session.new(
   budget: Budget = Budget {},
 ) -> Session {
   proved require is_legal(program.layout, words)
-  claim identical(result.layout(), program.layout)
+  claim identical(result.layout(), program.layout) and result.max_passes() == program.max_passes
   claim result.history().position == words and result.history().turns.is_empty()
 
   is_small = words.size <= max_words

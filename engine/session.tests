@@ -22,7 +22,7 @@ fn Pair.new(rules: Str, drawing: Str, budget: Budget) -> Pair {
   definition = Definition.parse(rules)
   var memory = Memory.new(default_limit)
   level = Level.parse(definition, drawing, edit memory)
-  program = Program.compile(definition, level.grid, 24, edit memory)
+  program = Program.compile(definition, level.grid, 24, 24, edit memory)
   Pair {
     fast: Session.new(program, level.words, budget),
     plain: Session.new(program, level.words, Budget { warm_up: Int.max_value() }),

@@ -24,7 +24,7 @@ pub type Outcome =
   | canceled
   // A rule or the passes went round in a loop, and would never have settled.
   | endless
-  // A rule was still changing the board after `max_rounds` rounds, or that many further passes
+  // A rule was still changing the board after `max_rounds` rounds, or `max_passes` further passes
   // weren't enough.
   | out_of_rounds
 
@@ -57,7 +57,9 @@ pub type Program {
   late_count: Size,
   movements: List<Movement>,
   has_again: Bool,
-  pub readonly max_rounds: Size,
+  max_rounds: Size,
+  // How many passes may follow the first.
+  pub readonly max_passes: Size,
   goal: List<GoalSearch>,
   // Copies of the searches whose matches are part of a situation.
   pub readonly watched: List<Search>,
@@ -80,11 +82,14 @@ pub fn Program.compile(
   definition: Definition,
   grid: Grid,
   max_rounds: Size,
+  max_passes: Size,
   edit memory: Memory,
 ) -> Program {
   proved require definition.is_valid()
     and plane_count(definition.names) * grid.plane_size() <= max_level_words
-  claim if succeeds { result.layout.is_for(definition, grid) }
+  claim if succeeds {
+    result.layout.is_for(definition, grid) and result.max_passes == max_passes
+  }
 
   memory.keep(layout_price(definition.names))
   layout = Layout.new(definition, grid)
@@ -109,6 +114,7 @@ pub fn Program.compile(
     movements,
     has_again: definition.blocks.any(rules => rules.any(rule => rule.response == :again)),
     max_rounds,
+    max_passes,
     goal,
     watched,
   }
@@ -234,7 +240,7 @@ pub inline fn Program.play(
 
   // The input is given once, however many passes there are.
   claim Program.steer.calls.size <= 1
-  claim Program.run_pass.calls.size <= 1 + @max_rounds
+  claim Program.run_pass.calls.size <= 1 + @max_passes
 
   if direction_of(input) is some(direction) { @steer(edit space, direction) }
   if @has_again {
@@ -262,7 +268,7 @@ fn Program.run_passes(
   loop {
     // Each pass after the first begins with everything still.
     invariant repeats == 0 or space.is_at_rest()
-    decreases @max_rounds - repeats
+    decreases @max_passes - repeats
 
     if @run_pass(edit space, edit chosen, edit footprint, edit tally) is some(stop) { return stop }
     if not tally.take_request() { return none }
@@ -272,7 +278,7 @@ fn Program.run_passes(
     // This finds a loop as a Block does. The turn's start is no landmark, since only the first pass
     // has the input.
     if repeats > 1 and space.is_same_as(landmark, board) { return :endless }
-    if repeats == @max_rounds { return :out_of_rounds }
+    if repeats == @max_passes { return :out_of_rounds }
     if repeats.is_power_of_two() { swap(edit landmark, edit before) }
     repeats += 1
     before = []  // There's only room for two.

@@ -1,5 +1,5 @@
-// Runs out of the default number of rounds on a million cells. Its time limit is for an ordinary
-// build, so it can't be in test/, whose scripts run on a development build.
+// Runs out of 100,000 passes on a million cells. Its time limit is for an ordinary build, so it
+// can't be in test/, whose scripts run on a development build.
 //
 //     stet build slow/long_turn.stet -o tmp/long_turn && tmp/long_turn
 import gridrules { Game, Rules }
@@ -10,7 +10,7 @@ const rocks: Str = embed "../bench/rocks.rules"
 // The rock would need half a million passes.
 fn main() {
   level = "o.\n.R\n" + "..\n".repeat(499_998)
-  var game = Game.new(Rules.parse(rocks), level)
+  var game = Game.new(Rules.parse(rocks), level, max_passes: 100_000)
   began = Clock.monotonic()
   outcome = game.step(:wait)
   check(Clock.monotonic() - began < 30s, "the turn ends in good time")

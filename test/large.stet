@@ -1,6 +1,6 @@
 // Runs the built package on a million cells, for a million steps, and on the largest board that has
 // shortcuts.
-import gridrules { Game, Input, Outcome, Rules, default_max_rounds }
+import gridrules { Game, Input, Outcome, Rules }
 import random
 import ../tests/gems { square }
 
@@ -153,20 +153,22 @@ fn drop_a_row_of_rocks() {
 // The first rock would need half a million passes. The second needs 50,000, in each of which a wall
 // takes as many rounds to cross the board, so with fresh rounds for each pass it would take hours.
 //
-// The first gets a tenth of the usual rounds, since scripts run on a development build, where a
-// pass over a million cells is about nine times as slow. slow/long_turn.stet gives it all of them.
+// The first is tried at the default limits, and with 10,000 passes. slow/long_turn.stet has
+// 100,000.
 fn give_up_on_a_long_turn() {
   crossing = """
     [ Target ] -> [ Target Wall ]
     down [ Wall | no Solid ] -> [ | Wall ]
     late [ Wall ] -> [ ]
     """
-  for (rules, depth, max_rounds) in [
-    ("", 499_998, default_max_rounds / 10),
-    (crossing, 50_000, default_max_rounds),
-  ] {
+  cases: List<(Str, Size, Size?)> = [
+    ("", 499_998, none),
+    ("", 499_998, 10_000),
+    (crossing, 50_000, none),
+  ]
+  for (rules, depth, max_passes) in cases {
     level = "o.\n.R\n" + "..\n".repeat(depth)
-    var game = Game.new(Rules.parse(rocks + rules), level, max_rounds: max_rounds)
+    var game = Game.new(Rules.parse(rocks + rules), level, max_passes: max_passes)
     check(wait_in(edit game, 30s, "the turn ends") == :out_of_rounds, "it runs out of rounds")
     check(game.draw() == level.trim() and game.undo_depth() == 0, "it leaves no trace")
   }

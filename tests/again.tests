@@ -25,8 +25,18 @@ const falling = gravity + until_landed
 const belts = "[ still Player Belt ] -> [ right Player Belt ]\nlate [ Player Belt ] -> again\n"
 
 // A level's rows are separated by slashes.
-fn start(rules: Str, level: Str, max_rounds: Size = default_max_rounds) -> Game {
-  Game.new(Rules.parse(declarations + rules), level.replace("/", "\n"), max_rounds)
+fn start(
+  rules: Str,
+  level: Str,
+  max_rounds: Size = default_max_rounds,
+  max_passes: Size? = none,
+) -> Game {
+  Game.new(
+    Rules.parse(declarations + rules),
+    level.replace("/", "\n"),
+    max_rounds,
+    max_passes: max_passes,
+  )
 }
 
 fn drawing(game: Game) -> Text { game.draw().replace("\n", "/") }
@@ -128,6 +138,8 @@ test "a turn runs out of passes even if no one rule runs out of rounds" {
   var enough = start(rules, "@bpbp#", max_rounds: 4), short = start(rules, "@bpbp#", max_rounds: 3)
   expect enough.step(:right) == :changed and enough.objects_at(4, 0) == ["Pit", "Player"]
   expect play(edit short, :right) == "out_of_rounds @bpbp#"
+  var raised = start(rules, "@bpbp#", max_rounds: 3, max_passes: 4)
+  expect raised.step(:right) == :changed and raised.position() == enough.position()
 }
 
 // A million cells, which are empty but for a rock in one row.
@@ -139,6 +151,31 @@ test "a million cells get 1,000 further passes if the caller doesn't say" {
   var near = start(falling, shaft(998)), far = start(falling, shaft(997))
   expect near.step(:wait) == :changed and drawing(near) == shaft(1999)
   expect far.step(:wait) == :out_of_rounds and drawing(far) == shaft(997)
+  far = start(falling, shaft(997), max_passes: 1001)
+  expect far.step(:wait) == :changed and drawing(far) == shaft(1999)
+}
+
+fn fall(level: Str, max_passes: Size, max_rounds: Size = default_max_rounds) -> Text {
+  var game = start(falling, level, max_rounds, max_passes)
+  play(edit game, :wait)
+}
+
+test "passes and rounds each have their own limit" {
+  expect fall("R/./././.", max_passes: 3) == "changed ././././R"
+  expect fall("R/./././.", max_passes: 2) == "out_of_rounds R/./././."
+  expect fall("R/./././.", max_passes: 100, max_rounds: 4) == "changed ././././R"
+  expect fall("R/./././.", max_passes: 100, max_rounds: 3) == "out_of_rounds R/./././."
+  expect fall("R/.", max_passes: 0) == "changed ./R"
+  expect fall("R/./.", max_passes: 0) == "out_of_rounds R/./."
+  expect fall("R/./.", max_passes: Size.largest()) == "changed ././R"
+}
+
+test "a turn that runs out of passes leaves the earlier turns to undo" {
+  var game = start(belts, "@.bbb.", max_passes: 2)
+  expect play(edit game, :right) == "changed .@bbb."
+  expect play(edit game, :right) == "out_of_rounds .@bbb."
+  expect game.undo_depth() == 1 and game.undo_words() == 1
+  expect game.undo() and drawing(game) == "@.bbb."
 }
 
 test "a rule's rounds are counted over the whole turn, and start afresh in the next" {

@@ -40,6 +40,7 @@ fn play_both(
   is_warm: Bool = false,
   is_wide: Bool = false,
   style: Style = :simple,
+  max_passes: Size? = none,
 ) -> List<Outcome> {
   var rng = random.new(seed)
   puzzle = any_puzzle_in(edit rng, style)
@@ -51,7 +52,7 @@ fn play_both(
     Padding { between: [0, 15][rng.below(2)] }
   }
 
-  play(edit rng, puzzle, world, is_warm, padding)
+  play(edit rng, puzzle, world, is_warm, padding, max_passes)
 }
 
 // A cell with two objects on one layer has no symbol, so it would be drawn as "?", which the model
@@ -62,10 +63,11 @@ fn play(
   take world: World,
   is_warm: Bool,
   padding: Padding = Padding {},
+  max_passes: Size? = none,
 ) -> List<Outcome> {
   var outcomes = List<Outcome>(), past = List<(World, Int)>()
   rules = Rules.parse(puzzle_text(puzzle, padding))
-  var game = Game.new(rules, world_text(world), max_rounds)
+  var game = Game.new(rules, world_text(world), max_rounds, max_passes: max_passes)
   if is_warm { warm_up(edit game) }
   for _ in 0..if is_warm { 40 } else { 8 } {
     if rng.chance(if is_warm { 0.45 } else { 0.2 }) {
@@ -76,7 +78,7 @@ fn play(
       outcome = game.step(input)
       outcomes.push(outcome)
       {
-        next = world.after_turn(puzzle, Way.from_name(input.name), max_rounds)
+        next = world.after_turn(puzzle, Way.from_name(input.name), max_rounds, max_passes)
         expect outcome
           == if next == world { :unchanged } else if next.is_won(puzzle) { :won } else { :changed }
         if next != world { past.push((world, changed_words(world, next))) }
@@ -201,6 +203,14 @@ test "the made-up games that have again reach every outcome, and agree with the 
   }
 
   expect Outcome.all.all(outcome => counts.has(outcome))
+}
+
+test "a game that's given its own limit on passes agrees with the model" {
+  set_time_limit(120s)
+  max_passes: Size = each(0, 1, 3, 2 * max_rounds)
+  for seed in 0..300 {
+    _ = play_both(seed, is_warm: seed < 20, style: :restless, max_passes: max_passes)
+  }
 }
 
 test "a game that has again agrees with the model on a large board" {

@@ -234,10 +234,17 @@ fn World.moved(self) -> World {
   next
 }
 
-pub fn World.after_turn(self, puzzle: Puzzle, input: Way?, max_rounds: Int) -> World fails Stop {
+pub fn World.after_turn(
+  self,
+  puzzle: Puzzle,
+  input: Way?,
+  max_rounds: Int,
+  max_passes: Int?,
+) -> World fails Stop {
   var tally = Tally { rounds: List.filled(puzzle.blocks.size, 0) }
   var world = copy self, seen = List<World>()
-  for pass in 0..=max_rounds {
+  further = max_passes else min(max_rounds, 1_000_000_000 / @squares.size)
+  for pass in 0..=further {
     tally.is_asked = false
     next = world.after_pass(puzzle, if pass == 0 { input } else { none }, edit tally, max_rounds)
     if not tally.is_asked or next == world { return next }
