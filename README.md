@@ -389,6 +389,6 @@ Only tested, by playing made-up and real games both with and without shortcuts:
 That a limit on memory never changes play is only tested too, on made-up games that only just fit
 theirs. So is the demo's solver, against trying every list of inputs on small levels.
 
-`stet add` still reports one `panic`, 12 guards and 19 loops. The panic is those checks', and seven
-of the guards are those counters'. The other five and the loops are proved, but by claims, which it
+`stet add` still reports one `panic`, 11 guards and 20 loops. The panic is those checks', and seven
+of the guards are those counters'. The other four and the loops are proved, but by claims, which it
 doesn't count.
