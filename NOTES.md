@@ -1,30 +1,25 @@
 # Notes
 
-## Open questions
-- Existing callers are to get the same answers, but ruling out lines of sight quickly takes room,
-  which rule 9 has to count. So a game that has a gap needs a little more of `max_bytes` than it did:
-  up to 1.3 MB on a million cells. Does any caller set its limit that closely?
-
 ## Rules that must always hold
 1. Two objects on the same layer never share a cell.
-2. A turn that's canceled, or whose rules or passes never settle, leaves the board and undo exactly
-   as they were before its first pass.
+2. A turn is one whole, however many passes it has. It gets its input once, so each pass after the
+   first begins with everything still, and it has one outcome, one check of the goal and one undo. If
+   it's canceled, or its rules or passes never settle, the board and undo are exactly as they were
+   before its first pass.
 3. When matches or moves compete, the winner is the one that README.md says, on a board of any size.
 4. Undo gives back exactly the board from before the turn, and stores only the words that changed.
-5. Moving never loses or copies an object, and nothing moves or matches across an edge of the board.
-6. A turn is reported as a win exactly when it changes the board to one that meets the goal.
-7. A mistake in the rules or in a level is refused with its line. No text crashes or hangs the caller.
-8. No answer depends on the machine, on whether a turn took a shortcut, or on what was played before.
-9. No rules or level make `Rules.parse` or `Game.new` use more memory than the limit that it was given.
-10. A limit on memory only decides whether a game is accepted, and never how it plays.
-11. No cell is rewritten twice in one try, so a rule that takes an object from one place and puts it
-    in another never loses or copies it.
-12. A line of sight never passes an edge, or a cell that its gap doesn't allow.
-13. A try's time grows with the size of the board, and not with the number of pairs of places on it.
+5. Moving never loses or copies an object. Nor does a rule that takes one from one place and puts it
+   in another, since no cell is rewritten twice in one try.
+6. Nothing moves or matches across an edge of the board. A line of sight never passes an edge either,
+   or a cell that its gap doesn't allow.
+7. A turn is reported as a win exactly when it changes the board to one that meets the goal.
+8. A mistake in the rules or in a level is refused with its line. No text crashes or hangs the caller.
+9. No answer depends on the machine, on whether a turn took a shortcut, or on what was played before.
+10. No rules or level make `Rules.parse` or `Game.new` use more memory than the limit that it was
+    given, and the room for a turn, with that for its sweeps, counts toward it. The limit only decides
+    whether a game is accepted, and never how it plays.
+11. A try's time grows with the size of the board, and not with the number of pairs of places on it.
     An author needn't know which way round to write a rule for it to be fast.
-14. The input is given only once in a turn. Each pass after the first begins with everything still.
-15. A turn's passes are one turn: it has one outcome, one check of the goal, and one undo.
-16. `again` doesn't slow the steps of a game that doesn't use it.
 
 ## Other rules that a user would notice
 - The notation is modeled on PuzzleScript's, but doesn't read its files.
