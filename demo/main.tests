@@ -1,5 +1,6 @@
 import random { Rng }
 import system { FakeDisk, FakeEnv, FakeLog, FakeStdout }
+import ../tests/helpers { bare }
 
 const vault: Str = embed "../bench/vault.rules"
 
@@ -121,14 +122,8 @@ test "the solver finds the first of the shortest lists of inputs that win, if an
   expect unsolvable > 100 and with_a_wait > 20
 }
 
-fn slide(level: Str) -> Text {
-  var game = Game.new(Rules.parse(sample_rules), level)
-  outcome = game.step(:right)
-  "{outcome} {game.draw()}"
-}
-
 test "a player ends a crate's slide" {
-  expect slide("@$&o") == "changed .@%+" and solution("@$&o") is none
-  expect slide("@$~~&o") == "changed .@~~%+"
-  expect slide("@$~&#o") == "changed .@%&#o"
+  expect bare.after(sample_rules, "@$&o", :right) == "changed .@%+" and solution("@$&o") is none
+  expect bare.after(sample_rules, "@$~~&o", :right) == "changed .@~~%+"
+  expect bare.after(sample_rules, "@$~&#o", :right) == "changed .@%&#o"
 }

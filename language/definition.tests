@@ -1,17 +1,13 @@
 import random
+import ../tests/helpers { Fixture }
 
-const layers = "layer Target\nlayer Player Crate Wall\n"
+const layers = Fixture { declarations: "layer Target\nlayer Player Crate Wall\n" }
 
-// Returns what's wrong with a line that follows the two layers.
-fn refusal(line: Str) -> Text {
-  _ = Definition.parse(layers + line) catch error { return "{error}" }
-  "accepted"
-}
+fn parse(lines: Str) -> Definition { Definition.parse(layers.declarations + lines) }
 
 test "objects are numbered in order, and a group gathers its members once each" {
-  definition = Definition.parse(
-    layers + "group Solid = Wall Crate  // A comment.\n\ngroup Any = Solid Player Wall\nplayer Any"
-  )
+  definition =
+    parse("group Solid = Wall Crate  // A comment.\n\ngroup Any = Solid Player Wall\nplayer Any")
 
   expect definition.names.objects == ["Target", "Player", "Crate", "Wall"]
   expect definition.players == [Kind { name: "Any", layer: 1, objects: [1, 2, 3] }]
@@ -34,33 +30,34 @@ test "a group has just what its members have, whether they're few or many" (seed
 }
 
 test "a symbol is any one character, and stands for objects on different layers" {
-  definition = Definition.parse(layers + "symbol ▣ = Crate Target\nsymbol / = Wall")
+  definition = parse("symbol ▣ = Crate Target\nsymbol / = Wall")
   expect definition.symbols.get('▣') == [0, 2] and definition.symbols.get('/') == [3]
 }
 
 test "a bad declaration is refused, with its line" {
-  expect refusal("layer") == "line 3: a layer needs at least one object"
-  expect refusal("\nlayer Wall") == "line 4: Wall is already declared"
-  expect refusal("layer ice").starts_with("line 3: ice isn't a name")
-  expect refusal("group Mixed = Crate Target") == "line 3: Crate and Target are on different layers"
-  expect refusal("group Empty =") == "line 3: a group needs at least one member"
-  expect refusal("group Solid Wall").starts_with("line 3: write a group as")
-  expect refusal("player Ghost").starts_with("line 3: Ghost isn't an object or a group")
-  expect refusal("player").starts_with("line 3: write the player as")
-  expect refusal("sprite Wall")
+  expect layers.refusal("layer") == "line 3: a layer needs at least one object"
+  expect layers.refusal("\nlayer Wall") == "line 4: Wall is already declared"
+  expect layers.refusal("layer ice").starts_with("line 3: ice isn't a name")
+  expect layers.refusal("group Mixed = Crate Target")
+    == "line 3: Crate and Target are on different layers"
+  expect layers.refusal("group Empty =") == "line 3: a group needs at least one member"
+  expect layers.refusal("group Solid Wall").starts_with("line 3: write a group as")
+  expect layers.refusal("player Ghost").starts_with("line 3: Ghost isn't an object or a group")
+  expect layers.refusal("player").starts_with("line 3: write the player as")
+  expect layers.refusal("sprite Wall")
     == "line 3: a line can't begin with sprite, unless it's a rule with brackets"
 }
 
 test "a bad symbol is refused" {
-  expect refusal("symbol ab = Wall") == "line 3: a symbol is one character, and not ab"
-  expect refusal("symbol . = Wall") == "line 3: the symbol . is already in use"
-  expect refusal("symbol ? = Wall") == "line 3: the symbol ? is already in use"
-  expect refusal("symbol \u{feff} = Wall") == "line 3: a byte order mark can't be a symbol"
-  expect refusal("symbol x = Wall Crate").contains("Wall and Crate are on one layer")
-  expect refusal("group Solid = Wall Crate\nsymbol x = Solid").contains("Solid is a group")
+  expect layers.refusal("symbol ab = Wall") == "line 3: a symbol is one character, and not ab"
+  expect layers.refusal("symbol . = Wall") == "line 3: the symbol . is already in use"
+  expect layers.refusal("symbol ? = Wall") == "line 3: the symbol ? is already in use"
+  expect layers.refusal("symbol \u{feff} = Wall") == "line 3: a byte order mark can't be a symbol"
+  expect layers.refusal("symbol x = Wall Crate").contains("Wall and Crate are on one layer")
+  expect layers.refusal("group Solid = Wall Crate\nsymbol x = Solid").contains("Solid is a group")
 }
 
-fn only_rule(line: Str) -> Rule { Definition.parse(layers + line).blocks[0][0] }
+fn only_rule(line: Str) -> Rule { parse(line).blocks[0][0] }
 
 test "a rule is read into cells, with or without spaces at the brackets" {
   rule = only_rule("[> Player Target||no Wall]->cancel")
@@ -86,16 +83,17 @@ test "a rule's directions are in a fixed order" {
 
 test "a plus joins a rule to the one above" {
   rule = "[ Wall ] -> [ ]\n"
-  expect Definition.parse("{layers}{rule}+{rule}{rule}").blocks.map(block => block.size) == [2, 1]
-  expect refusal("+ {rule}") == "line 3: there's no rule above for + to join"
-  expect refusal("{rule}+ late {rule}") == "line 4: + can't join a late rule and an early one"
+  expect parse("{rule}+{rule}{rule}").blocks.map(block => block.size) == [2, 1]
+  expect layers.refusal("+ {rule}") == "line 3: there's no rule above for + to join"
+  expect layers.refusal("{rule}+ late {rule}")
+    == "line 4: + can't join a late rule and an early one"
 }
 
 test "a rule that can't be read is refused" {
-  expect refusal("[ Wall ]") == "line 3: a rule needs -> between its two sides"
-  expect refusal("sideways [ Wall ] -> [ ]") == "line 3: sideways isn't a direction"
-  expect refusal("[ Wall > ] -> [ ]") == "line 3: > needs a name after it"
-  expect refusal(
+  expect layers.refusal("[ Wall ]") == "line 3: a rule needs -> between its two sides"
+  expect layers.refusal("sideways [ Wall ] -> [ ]") == "line 3: sideways isn't a direction"
+  expect layers.refusal("[ Wall > ] -> [ ]") == "line 3: > needs a name after it"
+  expect layers.refusal(
     each(
       "[ Wall -> [ ]",
       "[ Wall ] x [ Crate ] -> cancel",
@@ -107,12 +105,15 @@ test "a rule that can't be read is refused" {
 }
 
 test "a rule that doesn't say exactly what to write is refused" {
-  expect refusal("[ Player ] -> [ Player Crate ]").contains("Player and Crate are on one layer")
-  expect refusal("[ Player | ] -> [ Player ]").contains("the same number of cells")
-  expect refusal("[ Wall ] [ Crate ] -> [ ]").contains("the same number of rows")
-  expect refusal("[ Wall ] [ Crate | ] -> [ Wall | ] [ ]").contains("the same number of cells")
-  expect refusal("[ Player ] -> [ no Player ]").contains("only for the left side")
-  expect refusal("[ Player ] -> [ moving Player ]").contains("doesn't say which way")
-  expect refusal("late [ Player ] -> [ > Player ]").contains("can't name an intention")
-  expect refusal("group Solid = Wall Crate\n[ Solid | ] -> [ | Solid ]").contains("is a group")
+  expect layers.refusal("[ Player ] -> [ Player Crate ]")
+    .contains("Player and Crate are on one layer")
+  expect layers.refusal("[ Player | ] -> [ Player ]").contains("the same number of cells")
+  expect layers.refusal("[ Wall ] [ Crate ] -> [ ]").contains("the same number of rows")
+  expect layers.refusal("[ Wall ] [ Crate | ] -> [ Wall | ] [ ]")
+    .contains("the same number of cells")
+  expect layers.refusal("[ Player ] -> [ no Player ]").contains("only for the left side")
+  expect layers.refusal("[ Player ] -> [ moving Player ]").contains("doesn't say which way")
+  expect layers.refusal("late [ Player ] -> [ > Player ]").contains("can't name an intention")
+  expect layers.refusal("group Solid = Wall Crate\n[ Solid | ] -> [ | Solid ]")
+    .contains("is a group")
 }

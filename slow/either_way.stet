@@ -2,12 +2,12 @@
 // ordinary build, and on the development build that scripts in test/ run on, it takes minutes.
 //
 //     stet build slow/either_way.stet -o tmp/either_way && tmp/either_way
-import gridrules { Outcome }
+import gridrules { Game, Outcome }
 import ../test/support/meter { check }
 import ../tests/gems { square }
 
 fn wait_once(rule: Str, level: Str, limit: Duration) -> (Outcome, Text) {
-  var game = gems.start(rule, level)
+  var game = Game.new(gems.rules(rule), level)
   began = Clock.monotonic()
   outcome = game.step(:wait)
   took = Clock.monotonic() - began

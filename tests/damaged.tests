@@ -1,6 +1,6 @@
 import gridrules { Game, Input, Rules }
 import random
-import ./helpers { declarations }
+import ./helpers { crates }
 
 const statements = [
   "[ > Player | Load ] -> [ > Player | > Load ]",
@@ -27,7 +27,7 @@ fn damaged_text(edit rng: random.Rng) -> Text {
       .join(" ")
   })
 
-  declarations + lines.join("\n")
+  crates.declarations + lines.join("\n")
 }
 
 test "damaged rules are refused at a line of theirs, or else keep the layers apart" {
@@ -35,7 +35,7 @@ test "damaged rules are refused at a line of theirs, or else keep the layers apa
   for _ in 0..5000 {
     text = damaged_text(edit rng)
     rules = Rules.parse(text) catch error {
-      expect declarations.lines().size < error.line <= text.lines().size
+      expect crates.declarations.lines().size < error.line <= text.lines().size
       continue
     }
 
@@ -54,8 +54,8 @@ test "damaged rules are refused at a line of theirs, or else keep the layers apa
 }
 
 test "no text crashes the readers" (text: Text, drawing: Text) {
-  _ = Rules.parse(declarations + text) catch _ {}
-  var game = Game.new(Rules.parse(declarations), drawing) catch _ { return }
+  _ = Rules.parse(crates.declarations + text) catch _ {}
+  var game = Game.new(Rules.parse(crates.declarations), drawing) catch _ { return }
   _ = game.step(:down)
 }
 
@@ -66,6 +66,6 @@ test "a game needn't have any objects" {
 
 test "a rule that's longer than the level never matches" {
   rule = "[ {"| ".repeat(300)} > Player ] -> cancel"
-  var game = Game.new(Rules.parse(declarations + rule), "P.\n..")
+  var game = Game.new(Rules.parse(crates.declarations + rule), "P.\n..")
   expect game.step(:down) == :changed and game.step(:right) == :changed
 }

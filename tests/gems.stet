@@ -1,5 +1,5 @@
 // Games in which a player collects gems from far away, for checking how long rules take.
-import gridrules { Game, Rules, default_max_rounds }
+import gridrules { Rules }
 
 const declarations = """
   layer Gem Full
@@ -22,9 +22,7 @@ pub const anywhere = [
   "[ Player ] [ Gem ] -> [ Player Full ] [ ]",
 ]
 
-pub fn start(rules: Str, level: Str, max_rounds: Size = default_max_rounds) -> Game {
-  Game.new(Rules.parse(declarations + rules), level, max_rounds)
-}
+pub fn rules(lines: Str) -> Rules { Rules.parse(declarations + lines) }
 
 // Draws a square level, which may be turned half way round.
 pub fn square(side: Int, is_turned: Bool, symbol_at: fn(Int, Int) -> u8) -> Text {

@@ -1,7 +1,7 @@
 import gridrules { Game, Rules }
-import ./helpers { refusal, start }
+import ./helpers { bare, crates }
 
-fn meets(goal: Str, level: Str) -> Bool { start(goal, level).is_won() }
+fn meets(goal: Str, level: Str) -> Bool { crates.start(goal, level).is_won() }
 
 test "all" {
   expect meets("goal all Target on Load", "cC.c") and not meets("goal all Target on Load", "cCtc")
@@ -26,14 +26,17 @@ test "the last cell counts" {
 }
 
 test "a turn wins if it changes the board to one that meets the goal" {
-  var game = start("goal all Player on Target", "P.t")
+  var game = crates.start("goal all Player on Target", "P.t")
   expect game.step(:right) == :changed and game.step(:right) == :won
   expect game.step(:right) == :unchanged and game.is_won()
   expect game.undo() and not game.is_won()
 }
 
 test "a bad goal is refused" {
-  expect start(each("goal all Crate", "goal some Crate on Wall", "goal no Ghost"), "P") fails _
+  expect crates.start(
+    each("goal all Crate", "goal some Crate on Wall", "goal no Ghost"),
+    "P",
+  ) fails _
 }
 
 const one_layer = "layer A B C\ngroup G = A B\nsymbol a = A\nsymbol b = B\n"
@@ -41,7 +44,7 @@ const one_layer = "layer A B C\ngroup G = A B\nsymbol a = A\nsymbol b = B\n"
 test "all A on B is refused if they're on one layer and have no object in common" {
   (name, other) = each(("A", "B"), ("C", "G"))
   message = "{name} and {other} are on one layer, so they can't share a cell"
-  expect refusal("{one_layer}goal {each("all", "some", "no")} {name} on {other}")
+  expect bare.refusal("{one_layer}goal {each("all", "some", "no")} {name} on {other}")
     == "line 5: {message}"
 }
 
@@ -71,7 +74,7 @@ test "all X on Y is accepted exactly if some cell with an X can meet it, and is 
   has_x = cells.map(cell => these.any(object => cell.has(object)))
   has_y = cells.map(cell => those.any(object => cell.has(object)))
   if not List.filled_by(cells.size, n => has_x[n] and has_y[n]).has(true) {
-    expect refusal(rules) == "line 21: X and Y are on one layer, so they can't share a cell"
+    expect bare.refusal(rules) == "line 21: X and Y are on one layer, so they can't share a cell"
     return
   }
 

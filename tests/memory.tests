@@ -1,7 +1,7 @@
 // What a caller sees of the limit on memory. The scripts in test/ measure the memory itself.
 import gridrules { Game, Input, Rules, TextError }
 import random
-import ./helpers { declarations }
+import ./helpers { crates }
 import ./samples { Style, any_puzzle_in, any_world, puzzle_text, world_text }
 import ./texts { group_of, numbered }
 
@@ -40,7 +40,7 @@ test "rules are refused at the first line that doesn't fit" {
 }
 
 test "with no memory to use, even an empty text is refused, at line 1" {
-  text = each("", "\n\n", declarations)
+  text = each("", "\n\n", crates.declarations)
   expect Rules.parse(text, 0) fails TextError { line: 1, .. }
 }
 
@@ -50,7 +50,8 @@ test "a mistake is reported if it comes before the limit is reached" {
 }
 
 test "a level is refused at its last row, whether it's the rows, planes or rules that don't fit" {
-  rules = Rules.parse(declarations + "[ Player | Crate ] -> [ Crate | Player ]\n".repeat(100))
+  rules =
+    Rules.parse(crates.declarations + "[ Player | Crate ] -> [ Crate | Player ]\n".repeat(100))
   level = "\n" + "P{".".repeat(999)}\n\n".repeat(100) + "  \n"
   limit = each(0, 1000, 50_000, 1_000_000)
   _ = Game.new(rules, level, max_bytes: limit) catch error {

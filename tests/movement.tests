@@ -1,54 +1,54 @@
 import gridrules { Game, Input, Rules }
 import random
-import ./helpers { after, rows, start }
+import ./helpers { crates, drawing }
 
 test "the input moves the player" {
-  expect after("", "... .P. ...", :up) == ".P. ... ..."
-  expect after("", "... .P. ...", :down) == "... ... .P."
-  expect after("", "... .P. ...", :left) == "... P.. ..."
-  expect after("", "... .P. ...", :right) == "... ..P ..."
-  expect after("", "... .P. ...", :wait) == "... .P. ..."
+  expect crates.after("", ".../.P./...", :up) == "changed .P./.../..."
+  expect crates.after("", ".../.P./...", :down) == "changed .../.../.P."
+  expect crates.after("", ".../.P./...", :left) == "changed .../P../..."
+  expect crates.after("", ".../.P./...", :right) == "changed .../..P/..."
+  expect crates.after("", ".../.P./...", :wait) == "unchanged .../.P./..."
 }
 
 test "an object is blocked by its own layer, and by no other" {
-  var game = start("", "#PtC")
+  var game = crates.start("", "#PtC")
   expect game.step(:left) == :unchanged
-  expect game.step(:right) == :changed and rows(game) == "#.pC"
-  expect game.step(:right) == :unchanged and rows(game) == "#.pC"
+  expect game.step(:right) == :changed and drawing(game) == "#.pC"
+  expect game.step(:right) == :unchanged and drawing(game) == "#.pC"
 }
 
 test "a cell whose objects have no symbol is drawn as a question mark" {
-  expect after("", "P~", :right) == ".?"
+  expect crates.after("", "P~", :right) == "changed .?"
 }
 
 test "nothing leaves the board, or wraps around to another row" {
-  expect after("", "P", each(Input.all)) == "P"
-  expect after("", ".P ..", each(Input.up, Input.right)) == ".P .."
-  expect after("", ".. P.", each(Input.down, Input.left)) == ".. P."
+  expect crates.after("", "P", each(Input.all)) == "unchanged P"
+  expect crates.after("", ".P/..", each(Input.up, Input.right)) == "unchanged .P/.."
+  expect crates.after("", "../P.", each(Input.down, Input.left)) == "unchanged ../P."
 }
 
 test "a line moves together, or waits together" {
-  expect after("", "PPP.PP#", :right) == ".PPPPP#"
-  expect after("player Load", "P C . B", :up) == "P C B ."
+  expect crates.after("", "PPP.PP#", :right) == "changed .PPPPP#"
+  expect crates.after("player Load", "P/C/./B", :up) == "changed P/C/B/."
 }
 
 test "a player crosses from word to word" {
   width = each(8, 63, 64, 65, 200)
   empty = ".".repeat(width)
-  level = "P{empty[1..]}" + " {empty}".repeat(9)
-  var game = start("", level)
+  level = "P{empty[1..]}" + "/{empty}".repeat(9)
+  var game = crates.start("", level)
   for input in [Input.right, Input.down, Input.left, Input.up] {
     var moves = 0
     while game.step(input) == :changed { moves += 1 }
     expect moves == if input is :right | :left { width - 1 } else { 9 }
   }
 
-  expect rows(game) == level
+  expect drawing(game) == level
 }
 
 test "a line of a million players moves without a pass over the board for each" {
   line = "P".repeat(1_000_000)
-  expect after("", "{line}.", :right) == ".{line}"
+  expect crates.after("", "{line}.", :right) == "changed .{line}"
 }
 
 const belts = """
@@ -100,10 +100,10 @@ test "lines that fill a large board move in good time, however they wind" {
   var game =
     Game.new(Rules.parse(belts), cells.chunks(width).map(row => row.utf8_lossy()).join("\n"))
   expect game.step(:wait) == :changed
-  crates = game.plane("Crate") else panic("Crate is declared")
+  plane = game.plane("Crate") else panic("Crate is declared")
   for n, cell in path {
     is_tail = n == 0 or heads.has(n - 1)
-    expect ((crates[cell / 64] >> (cell % 64)) & 1 == 0) == is_tail
+    expect ((plane[cell / 64] >> (cell % 64)) & 1 == 0) == is_tail
   }
 }
 

@@ -2,7 +2,7 @@
 import gridrules { Game, Rules }
 import random
 import ./gems { square }
-import ./helpers { refusal }
+import ./helpers { bare }
 import ./texts { group_of, numbered }
 
 test "many copies of a large group are read in good time" {
@@ -12,21 +12,22 @@ test "many copies of a large group are read in good time" {
 test "any statement is read in good time, however many layers it names" {
   statement = each("symbol # = $", "[ $ ] -> cancel", "[ $ ] -> [ $ ]", "[ ] -> [ $ ]")
   statements = numbered("{statement}\n", 4).replace("$", numbered("A# ", 40_000))
-  expect refusal(numbered("layer A#\n", 40_000) + statements) is none
+  expect bare.refusal(numbered("layer A#\n", 40_000) + statements) == "accepted"
 }
 
 test "a group is read in good time, however large its members are and however they overlap" {
   nearly_alike = numbered("group H# = G B#\n", 100)
   declarations = group_of(20_000).replace_first("\n", "{numbered("B# ", 100)}\n") + nearly_alike
   members = each(numbered("H# ", 100), "G ".repeat(100), numbered("A# ", 100))
-  expect refusal(declarations + numbered("group X# = {members.repeat(10)}\n", 200)) is none
+  expect bare.refusal(declarations + numbered("group X# = {members.repeat(10)}\n", 200))
+    == "accepted"
 }
 
 test "any statement is read in good time, however large the groups that it names" {
   half = numbered("B# ", 20_000)
   declarations = group_of(20_000).replace_first("\n", "{half}\n") + "group H = {half}A19999\n"
   statement = each("player G", "goal all G on H", "goal no G", "[ G no H ] -> [ > G ]")
-  expect refusal(declarations + "{statement}\n".repeat(200)) is none
+  expect bare.refusal(declarations + "{statement}\n".repeat(200)) == "accepted"
 }
 
 test "a rule of very many rows is read and compiled in good time" {
@@ -66,15 +67,15 @@ test "rules that do nothing are compiled in good time, however large the level" 
 
 test "the gems in a player's sight are taken in good time, whichever end the rule begins with" {
   is_turned = each(false, true)
-  var game = gems.start(each(gems.in_sight), square(600, is_turned, gems.full))
+  var game = Game.new(gems.rules(each(gems.in_sight)), square(600, is_turned, gems.full))
   expect game.step(:wait) == :changed and game.draw() == square(600, is_turned, gems.out_of_sight)
 }
 
 test "gems anywhere are taken in good time, whichever row the rule begins with" {
   (rule, is_turned) = (each(gems.anywhere), each(false, true))
-  var game = gems.start(rule, square(600, is_turned, gems.striped))
+  var game = Game.new(gems.rules(rule), square(600, is_turned, gems.striped))
   expect game.step(:wait) == :changed and game.draw() == square(600, is_turned, gems.cleared)
-  game = gems.start(rule, square(600, is_turned, gems.full), max_rounds: 1000)
+  game = Game.new(gems.rules(rule), square(600, is_turned, gems.full), max_rounds: 1000)
   expect game.step(:wait) == :out_of_rounds
 }
 
@@ -116,6 +117,6 @@ test "any rule about many gems and a few players takes good time, whichever way 
   // A spark that leaves each player keeps the rounds going, however soon the rule is done.
   sparks =
     "layer Mark\nlayer Spark\nsymbol P = Player Spark\n[ Spark | no Spark ] -> [ Spark | Spark ]"
-  var game = gems.start("{sparks}\n+ {rule}", level, max_rounds: 300)
+  var game = Game.new(gems.rules("{sparks}\n+ {rule}"), level, max_rounds: 300)
   expect game.step(:wait) == :out_of_rounds
 }

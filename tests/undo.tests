@@ -1,27 +1,27 @@
 import gridrules { Game, Input }
 import random
-import ./helpers { rows, start }
+import ./helpers { crates, drawing }
 
 test "undo goes back through every board, and stops at the first" (inputs: List<Input>) {
-  var game = start("", "P.#. .P.t #..P"), boards = List<Text>()
+  var game = crates.start("", "P.#./.P.t/#..P"), boards = List<Text>()
   for input in inputs {
-    before = rows(game)
+    before = drawing(game)
     if game.step(input) == :changed { boards.push(before) }
     expect game.undo_depth() == boards.size
   }
 
-  for board in reverse boards { expect game.undo() and rows(game) == board }
-  expect not game.undo() and game.undo_words() == 0 and rows(game) == "P.#. .P.t #..P"
+  for board in reverse boards { expect game.undo() and drawing(game) == board }
+  expect not game.undo() and game.undo_words() == 0 and drawing(game) == "P.#./.P.t/#..P"
 }
 
 test "play goes on from the board that undo gave back" {
-  var game = start("", ".P..")
+  var game = crates.start("", ".P..")
   expect game.step(:right) == :changed and game.undo()
-  expect game.step(:left) == :changed and rows(game) == "P..."
+  expect game.step(:left) == :changed and drawing(game) == "P..."
 }
 
 test "a turn stores only the words that it changed" {
-  var game = start("", "P{".".repeat(63)}" + " {"t".repeat(64)}".repeat(63))
+  var game = crates.start("", "P{".".repeat(63)}" + "/{"t".repeat(64)}".repeat(63))
   expect game.step(:up) == :unchanged and game.undo_words() == 0
   expect game.step(:right) == :changed and game.undo_words() == 1
   expect game.step(:down) == :changed and game.undo_words() == 3
@@ -29,7 +29,7 @@ test "a turn stores only the words that it changed" {
 
 test "a word that's changed and changed back isn't stored" {
   // Each row is a word, and the middle player's place is taken by the one behind.
-  var game = start("", ["P", "P", "."].map(first => first + ".".repeat(63)).join(" "))
+  var game = crates.start("", ["P", "P", "."].map(first => first + ".".repeat(63)).join("/"))
   expect game.step(:down) == :changed and game.undo_words() == 2
 }
 
@@ -57,7 +57,7 @@ test "a turn adds one exact record or none, and undo takes it off, however long 
     late [ Crate Ice | Ice ] -> [ Ice | Crate Ice ]
     goal some Crate on Target
     """
-  var game = start(rules, "P.C.t .B.~~ t.C.."), rng = random.new(each(0..4))
+  var game = crates.start(rules, "P.C.t/.B.~~/t.C.."), rng = random.new(each(0..4))
   for _ in 0..400 {
     for input in Input.all { try_and_take_back(edit game, input) }
     _ = game.step(Input.all[rng.below(4)])
