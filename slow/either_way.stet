@@ -3,16 +3,12 @@
 //
 //     stet build slow/either_way.stet -o tmp/either_way && tmp/either_way
 import gridrules { Game, Outcome }
-import ../test/support/meter { check }
+import ../test/support/checks { check, timed_wait }
 import ../tests/gems { square }
 
-fn wait_once(rule: Str, level: Str, limit: Duration) -> (Outcome, Text) {
+fn collect(rule: Str, level: Str, limit: Duration) -> (Outcome, Text) {
   var game = Game.new(gems.rules(rule), level)
-  began = Clock.monotonic()
-  outcome = game.step(:wait)
-  took = Clock.monotonic() - began
-  Console.print("{rule}: {outcome} in {took.ms()} ms")
-  check(took < limit, "the turn ends in good time")
+  outcome = timed_wait(edit game, limit, rule)
   (outcome, game.draw())
 }
 
@@ -21,7 +17,7 @@ fn main() {
     full = square(1000, is_turned, gems.full)
     for rule in gems.in_sight {
       check(
-        wait_once(rule, full, 10s) == (:changed, square(1000, is_turned, gems.out_of_sight)),
+        collect(rule, full, 10s) == (:changed, square(1000, is_turned, gems.out_of_sight)),
         "just the gems in sight are taken",
       )
     }
@@ -29,10 +25,10 @@ fn main() {
     striped = square(1000, is_turned, gems.striped)
     for rule in gems.anywhere {
       check(
-        wait_once(rule, striped, 10s) == (:changed, square(1000, is_turned, gems.cleared)),
+        collect(rule, striped, 10s) == (:changed, square(1000, is_turned, gems.cleared)),
         "all the gems are taken",
       )
-      check(wait_once(rule, full, 30s) == (:out_of_rounds, full), "a million gems are too many")
+      check(collect(rule, full, 30s) == (:out_of_rounds, full), "a million gems are too many")
     }
   }
 }

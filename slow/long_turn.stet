@@ -3,7 +3,7 @@
 //
 //     stet build slow/long_turn.stet -o tmp/long_turn && tmp/long_turn
 import gridrules { Game, Rules }
-import ../test/support/meter { check }
+import ../test/support/checks { check, timed_wait }
 
 const rocks: Str = embed "../bench/rocks.rules"
 
@@ -11,9 +11,6 @@ const rocks: Str = embed "../bench/rocks.rules"
 fn main() {
   level = "o.\n.R\n" + "..\n".repeat(499_998)
   var game = Game.new(Rules.parse(rocks), level, max_passes: 100_000)
-  began = Clock.monotonic()
-  outcome = game.step(:wait)
-  check(Clock.monotonic() - began < 30s, "the turn ends in good time")
-  check(outcome == :out_of_rounds, "it runs out of rounds")
+  check(timed_wait(edit game, 30s, "a long fall") == :out_of_rounds, "it runs out of rounds")
   check(game.draw() == level.trim() and game.undo_depth() == 0, "it leaves no trace")
 }

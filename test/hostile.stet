@@ -1,7 +1,8 @@
 // Gives the built package up to a megabyte of text that asks for far more than the default limit.
 import gridrules { Game, Rules, TextError }
 import ../tests/texts { group_of, numbered }
-import ./support/meter { check, in_new_process, own_numbers, peak_of, skip_if_unable }
+import ./support/checks { check }
+import ./support/meter { in_new_process, own_numbers, peak_of, skip_if_unable }
 
 const default_limit = 2_000_000_000
 

@@ -3,14 +3,11 @@
 import gridrules { Game, Input, Outcome, Rules }
 import random
 import ../tests/gems { square }
+import ./support/checks { check, timed_wait }
 
 const icehouse: Str = embed "../demo/icehouse.rules"
 const sokoban: Str = embed "../bench/sokoban.rules"
 const rocks: Str = embed "../bench/rocks.rules"
-
-fn check(holds: Bool, what: Str) {
-  if not holds { panic("it isn't so that {what}") }
-}
 
 fn crate_count(game: Game) -> Int {
   (game.plane("Crate") else panic("Crate is declared")).sum(word => word.count_ones())
@@ -71,15 +68,11 @@ const distant = """
 
   """
 
-// Waits for one turn, which may take one round, and returns the outcome and the board.
+// Waits for one turn, which may take one round, and returns the outcome and the board. Going
+// through the pairs of places, even on one line, would take many minutes.
 fn wait_once(rule: Str, level: Str, limit: Duration = 2s) -> (Outcome, Text) {
   var game = Game.new(Rules.parse(distant + rule), level, max_rounds: 1)
-  began = Clock.monotonic()
-  outcome = game.step(:wait)
-  took = Clock.monotonic() - began
-
-  // Going through the pairs of places, even on one line, would take many minutes.
-  check(took < limit, "a try's time grows with the size of the board: {rule}")
+  outcome = timed_wait(edit game, limit, rule)
   (outcome, game.draw())
 }
 
@@ -133,18 +126,10 @@ fn act_down_two_columns() {
   )
 }
 
-// Waits for one turn, which has to end within a time limit.
-fn wait_in(edit game: Game, limit: Duration, what: Str) -> Outcome {
-  began = Clock.monotonic()
-  outcome = game.step(:wait)
-  check(Clock.monotonic() - began < limit, "{what} in good time")
-  outcome
-}
-
 fn drop_a_row_of_rocks() {
   level = block_of("R", 1) + block_of(".", 999)
   var game = Game.new(Rules.parse(rocks), level)
-  check(wait_in(edit game, 2s, "the rocks fall") == :changed, "falling changes the board")
+  check(timed_wait(edit game, 2s, "a row of rocks") == :changed, "falling changes the board")
   check(game.draw() == (block_of(".", 999) + block_of("R", 1)).trim(), "they all land")
   check(game.undo_depth() == 1 and game.undo_words() == 32, "only the two rows are stored")
   check(game.undo() and game.draw() == level.trim(), "one undo takes every pass back")
@@ -169,7 +154,7 @@ fn give_up_on_a_long_turn() {
   for (rules, depth, max_passes) in cases {
     level = "o.\n.R\n" + "..\n".repeat(depth)
     var game = Game.new(Rules.parse(rocks + rules), level, max_passes: max_passes)
-    check(wait_in(edit game, 30s, "the turn ends") == :out_of_rounds, "it runs out of rounds")
+    check(timed_wait(edit game, 30s, "a long fall") == :out_of_rounds, "it runs out of rounds")
     check(game.draw() == level.trim() and game.undo_depth() == 0, "it leaves no trace")
   }
 }
@@ -194,7 +179,7 @@ fn give_up_on_restless_rocks() {
   })
 
   var game = Game.new(rules, level)
-  check(wait_in(edit game, 1m, "the turn ends") == :out_of_rounds, "it runs out of passes")
+  check(timed_wait(edit game, 1m, "restless rocks") == :out_of_rounds, "it runs out of passes")
   check(game.draw() == level and not game.undo(), "it leaves no trace")
 }
 

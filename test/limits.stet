@@ -5,7 +5,8 @@ import gridrules { Game, Rules, TextError }
 import io
 import tasks
 import ../tests/texts { group_of, numbered }
-import ./support/meter { allocated, check, in_new_process, own_numbers, peak_of, skip_if_unable }
+import ./support/checks { check }
+import ./support/meter { allocated, in_new_process, own_numbers, peak_of, skip_if_unable }
 
 // Below this, a measurement is mostly of the allocator's own pages.
 const least_measurable = 4_000_000

@@ -41,9 +41,3 @@ pub fn in_new_process(numbers: [Int], folder: Path = ".") -> Text {
 pub fn own_numbers() -> List<Int> {
   Env.args().map(arg => arg.to_int() else panic("not a number"))
 }
-
-pub fn check(holds: Bool, what: Str) {
-  if holds { return }
-  io.print_error("it isn't so that {what}")
-  panic("a check failed")
-}
