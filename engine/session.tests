@@ -117,9 +117,18 @@ fn any_game(edit rng: Rng, style: Style = :simple) -> (Puzzle, World) {
   (puzzle, world)
 }
 
-fn play_made_up_game(seed: Int, is_wide: Bool = false, style: Style = :simple) -> Int {
+// So many in each ten of a batch's games are *wide*, with more than 64 objects.
+table Batch | style: Style | games: Int | wide_in_ten: Int {
+  simple    | :simple      | 500        | 0
+  wide      | :simple      | 500        | 10
+  distant   | :distant     | 600        | 1
+  restless  | :restless    | 600        | 1
+}
+
+fn play_made_up_game(seed: Int, batch: Batch) -> Int {
   var rng = random.new(seed)
-  (puzzle, world) = any_game(edit rng, style)
+  (puzzle, world) = any_game(edit rng, batch.style)
+  is_wide = seed.floor_mod(10) < batch.wide_in_ten
   padding = if is_wide { any_wide_padding(edit rng) } else { Padding {} }
   budget = any_budget(edit rng)
   play_made_up(edit rng, puzzle_text(puzzle, padding), world, budget, 200)
@@ -127,55 +136,14 @@ fn play_made_up_game(seed: Int, is_wide: Bool = false, style: Style = :simple) -
 
 test "shortcuts don't change how any game plays" (seed: u64) {
   set_time_limit(120s)
-  _ = play_made_up_game(Int.wrap(seed))
+  _ = play_made_up_game(Int.wrap(seed), each(Batch.all))
 }
 
 test "the made-up games take shortcuts, and play the same" {
   set_time_limit(120s)
+  batch = each(Batch.all)
   var reused = 0
-  for seed in 0..500 { reused += play_made_up_game(seed) }
-  expect reused > 10_000
-}
-
-test "shortcuts don't change how a game with more than 64 objects plays" (seed: u64) {
-  set_time_limit(120s)
-  _ = play_made_up_game(Int.wrap(seed), is_wide: true)
-}
-
-test "the made-up games with more than 64 objects take shortcuts, and play the same" {
-  set_time_limit(120s)
-  var reused = 0
-  for seed in 0..500 { reused += play_made_up_game(seed, is_wide: true) }
-  expect reused > 10_000
-}
-
-test "shortcuts don't change how a game that acts at a distance plays" (seed: u64) {
-  set_time_limit(120s)
-  _ = play_made_up_game(Int.wrap(seed), style: :distant)
-}
-
-test "the made-up games that act at a distance take shortcuts, and play the same" {
-  set_time_limit(120s)
-  var reused = 0
-  for seed in 0..600 {
-    reused += play_made_up_game(seed, is_wide: seed % 10 == 0, style: :distant)
-  }
-
-  expect reused > 10_000
-}
-
-test "shortcuts don't change how a game that has again plays" (seed: u64) {
-  set_time_limit(120s)
-  _ = play_made_up_game(Int.wrap(seed), style: :restless)
-}
-
-test "the made-up games that have again take shortcuts, and play the same" {
-  set_time_limit(120s)
-  var reused = 0
-  for seed in 0..600 {
-    reused += play_made_up_game(seed, is_wide: seed % 10 == 0, style: :restless)
-  }
-
+  for seed in 0..batch.games { reused += play_made_up_game(seed, batch) }
   expect reused > 10_000
 }
 

@@ -37,9 +37,9 @@ fn warm_up(edit game: Game) {
 // Plays a made-up game both ways, and returns the outcome of each turn.
 fn play_both(
   seed: Int,
+  style: Style,
   is_warm: Bool = false,
   is_wide: Bool = false,
-  style: Style = :simple,
   max_passes: Size? = none,
 ) -> List<Outcome> {
   var rng = random.new(seed)
@@ -52,12 +52,12 @@ fn play_both(
     Padding { between: [0, 15][rng.below(2)] }
   }
 
-  play(edit rng, puzzle, world, is_warm, padding, max_passes)
+  compare_turns(edit rng, puzzle, world, is_warm, padding, max_passes)
 }
 
 // A cell with two objects on one layer has no symbol, so it would be drawn as "?", which the model
 // never draws.
-fn play(
+fn compare_turns(
   edit rng: random.Rng,
   puzzle: Puzzle,
   take world: World,
@@ -102,68 +102,46 @@ fn play(
 
 test "any game plays as the plain model does" (seed: u64) {
   set_time_limit(120s)
-  _ = play_both(Int.wrap(seed))
+  _ = play_both(Int.wrap(seed), each(Style.all))
+}
+
+// The first `warm` games of a batch are played for long enough to have shortcuts, and so many in
+// each ten are *wide*, with more than 64 objects.
+table Batch | style: Style | games: Int | warm: Int | wide_in_ten: Int {
+  simple    | :simple      | 5000       | 0         | 0
+  warmed_up | :simple      | 100        | 100       | 0
+  wide      | :simple      | 300        | 30        | 10
+  distant   | :distant     | 2000       | 60        | 1
+  restless  | :restless    | 2000       | 60        | 1
 }
 
 test "the made-up games reach every outcome, and agree with the model" {
   set_time_limit(120s)
-  var counts = Map<Outcome, Int>()
-  for seed in 0..5000 {
-    for outcome in play_both(seed) { counts.increment(outcome) }
+  batch = each(Batch.all)
+  var reached = Set<Outcome>()
+  for seed in 0..batch.games {
+    (is_warm, is_wide) = (seed < batch.warm, seed % 10 < batch.wide_in_ten)
+    reached.extend(play_both(seed, batch.style, is_warm, is_wide))
   }
 
-  expect Outcome.all.all(outcome => counts.has(outcome))
-}
-
-test "a game that's been played for long enough to have shortcuts agrees with the model" {
-  set_time_limit(120s)
-  for seed in 0..100 { _ = play_both(seed, is_warm: true) }
-}
-
-test "a game with more than 64 objects agrees with the model" {
-  set_time_limit(120s)
-  for seed in 0..300 { _ = play_both(seed, is_warm: seed < 30, is_wide: true) }
+  expect Outcome.all.all(outcome => reached.has(outcome))
 }
 
 test "the matches of a long rule compete as they do in the model" {
   set_time_limit(120s)
   for seed in 0..400 {
     var rng = random.new(seed)
-    _ = play(edit rng, any_long_rule(edit rng), any_world(edit rng), false)
+    _ = compare_turns(edit rng, any_long_rule(edit rng), any_world(edit rng), false)
   }
 }
 
 test "a game agrees with the model wherever it's played on a large board" {
   set_time_limit(120s)
-  for seed in 0..150 {
+  (style, games) = each<(Style, Int)>((:simple, 150), (:distant, 60), (:restless, 40))
+  for seed in 0..games {
     var rng = random.new(seed)
-    puzzle = any_puzzle(edit rng)
-    _ = play(edit rng, puzzle, any_scene(edit rng), seed % 2 == 0)
-  }
-}
-
-test "any game that acts at a distance plays as the plain model does" (seed: u64) {
-  set_time_limit(120s)
-  _ = play_both(Int.wrap(seed), style: :distant)
-}
-
-test "the made-up games that act at a distance reach every outcome, and agree with the model" {
-  set_time_limit(120s)
-  var counts = Map<Outcome, Int>()
-  for seed in 0..2000 {
-    outcomes = play_both(seed, is_warm: seed < 60, is_wide: seed % 10 == 0, style: :distant)
-    for outcome in outcomes { counts.increment(outcome) }
-  }
-
-  expect Outcome.all.all(outcome => counts.has(outcome))
-}
-
-test "a game that acts at a distance agrees with the model on a large board" {
-  set_time_limit(120s)
-  for seed in 0..60 {
-    var rng = random.new(seed)
-    puzzle = any_distant_puzzle(edit rng)
-    _ = play(edit rng, puzzle, any_scene(edit rng), false)
+    puzzle = any_puzzle_in(edit rng, style)
+    _ = compare_turns(edit rng, puzzle, any_scene(edit rng), style == :simple and seed % 2 == 0)
   }
 }
 
@@ -172,7 +150,7 @@ test "places that overlap in every way are paired and taken as they are in the m
   var changed = 0
   for seed in 0..4000 {
     var rng = random.new(seed)
-    outcomes = play(edit rng, any_crowded_rule(edit rng), any_strip(edit rng), false)
+    outcomes = compare_turns(edit rng, any_crowded_rule(edit rng), any_strip(edit rng), false)
     changed += Int(outcomes.has(:changed))
   }
 
@@ -185,40 +163,15 @@ test "a row with very many lines of sight agrees with the model" {
   for seed in first..first + 100 {
     var rng = random.new(seed)
     puzzle = if seed % 4 == 0 { any_distant_puzzle(edit rng) } else { any_crowded_rule(edit rng) }
-    _ = play(edit rng, puzzle, any_crowd(edit rng, 260), false)
+    _ = compare_turns(edit rng, puzzle, any_crowd(edit rng, 260), false)
   }
-}
-
-test "any game that has again plays as the plain model does" (seed: u64) {
-  set_time_limit(120s)
-  _ = play_both(Int.wrap(seed), style: :restless)
-}
-
-test "the made-up games that have again reach every outcome, and agree with the model" {
-  set_time_limit(120s)
-  var counts = Map<Outcome, Int>()
-  for seed in 0..2000 {
-    outcomes = play_both(seed, is_warm: seed < 60, is_wide: seed % 10 == 0, style: :restless)
-    for outcome in outcomes { counts.increment(outcome) }
-  }
-
-  expect Outcome.all.all(outcome => counts.has(outcome))
 }
 
 test "a game that's given its own limit on passes agrees with the model" {
   set_time_limit(120s)
   max_passes: Size = each(0, 1, 3, 2 * max_rounds)
   for seed in 0..300 {
-    _ = play_both(seed, is_warm: seed < 20, style: :restless, max_passes: max_passes)
-  }
-}
-
-test "a game that has again agrees with the model on a large board" {
-  set_time_limit(120s)
-  for seed in 0..40 {
-    var rng = random.new(seed)
-    puzzle = any_puzzle_in(edit rng, :restless)
-    _ = play(edit rng, puzzle, any_scene(edit rng), false)
+    _ = play_both(seed, style: :restless, is_warm: seed < 20, max_passes: max_passes)
   }
 }
 
