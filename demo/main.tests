@@ -46,6 +46,21 @@ test "one position is counted in the singular" {
   expect run_on(sample_rules, "@#o") == (1, "Looked at 1 position.\n")
 }
 
+test "a level that's already won takes no moves" {
+  printed = "Looked at 1 position.\nThe shortest solution has 0 moves.\n\nstart\n@*\n"
+  expect run_on(sample_rules, "@*") == (0, printed)
+}
+
+test "one argument gets the usage" {
+  var stdout = FakeStdout.new(), log = FakeLog.new()
+  code = with Console = edit stdout, Log = edit log, Env = FakeEnv { arguments: ["rules"] } {
+    main()
+  }
+
+  expect code == 2 and stdout.out.is_empty()
+  expect log.lines == ["usage: demo [RULES_FILE LEVEL_FILE]"]
+}
+
 // A level of some symbols, with at least one player.
 fn any_level(edit rng: Rng, symbols: Str, width: Int, height: Int) -> Text {
   var cells = List.filled_by(width * height, _ => symbols[rng.below(symbols.size)])
