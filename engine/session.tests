@@ -119,10 +119,10 @@ fn any_game(edit rng: Rng, style: Style = :simple) -> (Puzzle, World) {
 
 // So many in each ten of a batch's games are *wide*, with more than 64 objects.
 table Batch | style: Style | games: Int | wide_in_ten: Int {
-  simple    | :simple      | 500        | 0
-  wide      | :simple      | 500        | 10
-  distant   | :distant     | 600        | 1
-  restless  | :restless    | 600        | 1
+  simple    | :simple      | 1300       | 0
+  wide      | :simple      | 1300       | 10
+  distant   | :distant     | 1400       | 1
+  restless  | :restless    | 1400       | 1
 }
 
 fn play_made_up_game(seed: Int, batch: Batch) -> Int {

@@ -108,11 +108,11 @@ test "any game plays as the plain model does" (seed: u64) {
 // The first `warm` games of a batch are played for long enough to have shortcuts, and so many in
 // each ten are *wide*, with more than 64 objects.
 table Batch | style: Style | games: Int | warm: Int | wide_in_ten: Int {
-  simple    | :simple      | 5000       | 0         | 0
+  simple    | :simple      | 5700       | 0         | 0
   warmed_up | :simple      | 100        | 100       | 0
   wide      | :simple      | 300        | 30        | 10
-  distant   | :distant     | 2000       | 60        | 1
-  restless  | :restless    | 2000       | 60        | 1
+  distant   | :distant     | 2700       | 60        | 1
+  restless  | :restless    | 2700       | 60        | 1
 }
 
 test "the made-up games reach every outcome, and agree with the model" {
