@@ -1,9 +1,13 @@
-// Where each plane is: one for each object, and then five for each layer.
+// Where each plane is: one for each object, and then `planes_per_layer` for each layer.
 import bitset { BitSet }
 import ../language/definition { Definition }
 import ../language/names { Layer, Names, partition }
 import ./grid { Cells, Direction, Grid, Offset, Words, bit, max_level_words }
 import ./memory { Price, bit_set, list }
+
+// A layer has a plane for the intentions in each direction, and then one for the cells that are
+// claimed.
+const planes_per_layer = Direction.all.size + 1
 
 pub type Layout {
   pub readonly cell_count: Cells,
@@ -18,7 +22,7 @@ pub type Layout {
   where plane_size > 0,
     64 * (plane_size - 1) < cell_count <= 64 * plane_size,
     layer_of.size == object_count,
-    (object_count + 5 * layers.size) * plane_size <= max_level_words
+    (object_count + planes_per_layer * layers.size) * plane_size <= max_level_words
   claim partition(@layers, @layer_of)
   claim every object: Int {
     if @players.has(object) { object < @object_count }
@@ -33,7 +37,7 @@ pub spec fn Layout.shape(self) -> Shape {
   Shape {
     plane_size: @plane_size,
     board_size: @board_size(),
-    size: (@object_count + 5 * @layers.size) * @plane_size,
+    size: (@object_count + planes_per_layer * @layers.size) * @plane_size,
   }
 }
 
@@ -48,7 +52,9 @@ pub spec fn Shape.has_intention_plane(self, plane: Int) -> Bool {
 // Whether an offset from any word of a plane is within the planes or their margins.
 pub spec fn Shape.reaches(self, offset: Offset) -> Bool { -@plane_size <= offset.words < @size }
 
-pub fn plane_count(names: Names) -> Int { names.objects.size + 5 * names.layers.size }
+pub fn plane_count(names: Names) -> Int {
+  names.objects.size + planes_per_layer * names.layers.size
+}
 
 pub fn layout_price(names: Names) -> Price {
   list(names.layers.size, 16) + list(names.objects.size, 16) + bit_set(names.objects.size)
@@ -85,11 +91,13 @@ pub spec fn Layout.has_grid(self, grid: Grid) -> Bool {
   @cell_count == grid.cell_count() and @plane_size == grid.plane_size()
 }
 
+pub fn Layout.planes_in_all(self) -> Words { @object_count + planes_per_layer * @layers.size }
+
 // Returns the number of words in all the planes.
 pub fn Layout.size(self) -> Words {
   claim result == @shape().size
 
-  (@object_count + 5 * @layers.size) * @plane_size
+  @planes_in_all() * @plane_size
 }
 
 pub spec fn Layout.board_size(self) -> Int { @object_count * @plane_size }
@@ -128,7 +136,7 @@ pub inline fn Layout.intention_plane(self, layer: Int, direction: Direction) -> 
   proved require 0 <= layer < @layers.size
   claim @shape().has_intention_plane(result)
 
-  (@object_count + 5 * layer + Int(direction)) * @plane_size
+  (@object_count + planes_per_layer * layer + Int(direction)) * @plane_size
 }
 
 // The cells that one of a layer's objects has already laid claim to.
@@ -136,7 +144,7 @@ pub fn Layout.taken_plane(self, layer: Int) -> Words {
   proved require 0 <= layer < @layers.size
   claim @shape().has_intention_plane(result)
 
-  (@object_count + 5 * layer + 4) * @plane_size
+  (@object_count + planes_per_layer * layer + Direction.all.size) * @plane_size
 }
 
 // Returns an intention plane's bit in `Workspace.live`. Layers that are 16 apart share their bits,

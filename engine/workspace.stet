@@ -89,13 +89,12 @@ pub fn Workspace.new(layout: Layout, board: [u64]) -> Workspace {
 
   // Nothing looks farther than from one side of the board to the other, and then a row of words.
   margin = layout.plane_size + row_size
-  plane_count = layout.object_count + 5 * layout.layers.size
   var words = List.filled(layout.size() + 2 * margin, u64(0))
   words[margin..margin + board.size].copy_from(board)
   var marks = List<u8>(), touched = List<Int>()
   marks.reserve_exact(layout.size())
   touched.reserve_exact(layout.size())
-  for plane in 0..plane_count { marks.grow_by(layout.plane_size, u8(plane % 64)) }
+  for plane in 0..layout.planes_in_all() { marks.grow_by(layout.plane_size, u8(plane % 64)) }
 
   Workspace {
     words,
