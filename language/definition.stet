@@ -1,11 +1,14 @@
 // Reads the text that defines a game, a line at a time.
-import ../engine/memory { Memory, Price, TooLarge, added, bit_set, default_limit, grown, list }
+import ../engine/memory {
+  Memory, Price, TooLarge, added, bit_set, default_limit, entry_bytes, grown, list, list_bytes,
+  str_bytes, word_bytes,
+}
 import ./lines { Lines }
 import ./names {
-  Kind, Layer, Mistake, Names, can_share_cell, check_can_be_on, check_layers_differ, message_price,
-  mistake,
+  Kind, Layer, Mistake, Names, can_share_cell, check_can_be_on, check_layers_differ, kind_bytes,
+  message_price, mistake,
 }
-import ./rule { Cell, Rule, Term, check_no_again }
+import ./rule { Cell, Rule, Term, cell_bytes, check_no_again, rule_bytes, term_bytes }
 
 pub const empty_symbol: Char = '.'
 
@@ -22,6 +25,8 @@ TextError is Shown {
 // A part of the goal: some cell of the board has to match, or none may.
 pub data Condition { cell: Cell, is_wanted: Bool }
 
+const condition_bytes = cell_bytes + word_bytes
+
 pub data Definition {
   names: Names,
   // The objects that each character of a level stands for, in ascending order.
@@ -34,6 +39,9 @@ pub data Definition {
   // The memory that was counted for all of this, which is enough for a copy.
   bytes: Size = 0,
 }
+
+// One entry of `symbols`. Nothing is added for its key, which is only a Char.
+const symbol_entry_bytes = entry_bytes + list_bytes
 
 // Whether everything that it refers to is declared.
 pub spec fn Definition.is_valid(self) -> Bool {
@@ -60,7 +68,7 @@ pub fn Definition.parse(text: Str, max_bytes: Size = default_limit) -> Definitio
   var memory = Memory.new(max_bytes), lines = Lines.new(text)
   spec count = lines.count
   {
-    memory.keep(grown(1, 56))
+    memory.keep(grown(1, symbol_entry_bytes))
     var definition = Definition { names: Names.new(), symbols: Map() }
     definition.symbols[empty_symbol] = []
     while lines.next() is some(line) {
@@ -88,7 +96,7 @@ fn reading_price(line: Str, names: Names) -> Price {
   var count: Size = 0, longest: Size = 0
   for word in line.words() { (count, longest) = (count + 1, max(longest, word.size)) }
   if count == 0 { return 0 }
-  grown(count, 16) + 2 * bit_set(names.objects.size) + message_price(longest)
+  grown(count, str_bytes) + 2 * bit_set(names.objects.size) + message_price(longest)
 }
 
 fn Definition.add_line(edit self, line: Str, edit memory: Memory) {
@@ -105,7 +113,7 @@ fn Definition.add_line(edit self, line: Str, edit memory: Memory) {
     ["symbol", symbol, "=", ..] => @add_symbol(symbol, words[3..], edit memory)
     ["symbol", ..] => fail mistake("write a symbol as: symbol * = Object Object")
     ["player", name] => {
-      memory.keep(added(1, 56))
+      memory.keep(added(1, kind_bytes))
       @players.push(@names.mention(name, edit memory))
     }
     ["player", ..] => fail mistake("write the player as: player Name")
@@ -131,7 +139,7 @@ fn Definition.add_rule(edit self, line: Str, edit memory: Memory) {
 
   joined = line.trim().strip_prefix("+")
   rule = Rule.parse(@names, joined else line, edit memory)
-  memory.keep(added(1, 56) + added(Int(joined is none), 24))
+  memory.keep(added(1, rule_bytes) + added(Int(joined is none), list_bytes))
   if joined is none {
     @blocks.push([rule])
     return
@@ -153,7 +161,8 @@ fn Definition.add_condition(
   claim @is_valid()
 
   check_layers_differ(present.map(name => @names.kind(name)))
-  memory.keep(added(1, 56) + list(present.size, 64) + list(absent.size, 56))
+  memory.keep(added(1, condition_bytes))
+  memory.keep(list(present.size, term_bytes) + list(absent.size, kind_bytes))
   cell = Cell {
     present: present.map(name => Term {
       kind: @names.mention(name, edit memory),
@@ -178,8 +187,8 @@ fn Definition.add_symbol(edit self, word: Str, names: [Str], edit memory: Memory
   // One at the start of a level would be dropped, and its cell with it.
   if symbol == '\u{feff}' { fail mistake("a byte order mark can't be a symbol") }
 
-  memory.keep(added(1, 56) + grown(names.size, 8))
-  memory.borrow(2 * list(names.size, 8))
+  memory.keep(added(1, symbol_entry_bytes) + grown(names.size, word_bytes))
+  memory.borrow(2 * list(names.size, word_bytes))
   kinds = names.map(name => @names.kind(name))
   check_layers_differ(kinds)
   var objects = List<Size>()

@@ -1,7 +1,7 @@
 // Turns a drawing of a level into a plane for each object, and back.
 import ../engine/grid { Grid, has_bit, max_level_words }
 import ../engine/layout { Layout, layout_price, plane_count }
-import ../engine/memory { Memory, TooLarge, added, grown, list }
+import ../engine/memory { Memory, TooLarge, added, char_bytes, grown, list, str_bytes, word_bytes }
 import ../engine/position { has_object, is_legal, put }
 import ./definition { Definition, TextError, unknown_symbol }
 import ./lines { Lines }
@@ -10,6 +10,8 @@ import ./names { can_share_cell }
 pub data Level { grid: Grid, words: List<u64> }
 
 type Row { line: Int, symbols: Str }
+
+const row_bytes = word_bytes + str_bytes
 
 pub spec fn Level.is_for(self, definition: Definition) -> Bool {
   are_planes(@words, definition, @grid) and every layout: Layout {
@@ -33,8 +35,8 @@ pub fn Level.parse(definition: Definition, drawing: Str, edit memory: Memory) ->
   grid = grid_for(rows[0].symbols.char_count(), rows.size, plane_count(definition.names))
     else fail TooLarge {}
 
-  memory.borrow(layout_price(definition.names) + grown(grid.width, 4))
-  memory.keep(list(definition.names.objects.size * grid.plane_size(), 8))
+  memory.borrow(layout_price(definition.names) + grown(grid.width, char_bytes))
+  memory.keep(list(definition.names.objects.size * grid.plane_size(), word_bytes))
   layout = Layout.new(definition, grid)
   var words = List.filled(layout.object_count * layout.plane_size, u64(0))
   for y, row in rows {
@@ -101,7 +103,7 @@ fn read_rows(definition: Definition, drawing: Str, edit memory: Memory) -> List<
       fail TextError { line: row.line, message }
     }
 
-    memory.borrow(added(1, 24))
+    memory.borrow(added(1, row_bytes))
     rows.push(row)
   }
 

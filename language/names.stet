@@ -1,6 +1,9 @@
 // The objects of a game, the layers that they're on, and the groups that they belong to.
 import bitset { BitSet }
-import ../engine/memory { Memory, Price, added, bit_set, grown, list }
+import ../engine/memory {
+  Memory, Price, added, bit_set, entry_bytes, grown, list, list_bytes, text_price, u8_bytes,
+  word_bytes,
+}
 
 // A mistake in one line of a game's text. The code that reads the whole text adds the line's
 // number.
@@ -16,14 +19,21 @@ fn mismatch(name: Str, other: Str, fault: Str) -> Mistake {
   Mistake { message }
 }
 
+// What a message is allowed for its own wording, besides the word that it quotes.
+const wording_size = 48
+
 // The price of any message about a line.
-pub fn message_price(longest_word: Size) -> Price { grown(longest_word + 48, 1) }
+pub fn message_price(longest_word: Size) -> Price { grown(longest_word + wording_size, u8_bytes) }
 
 // Objects are numbered as they're declared, so a layer's objects are `first..end`.
 pub data Layer { first: Size, end: Size } where first < end
 
+pub const layer_bytes = 2 * word_bytes
+
 // What a name stands for: one object, or a group of objects from one layer, in ascending order.
 pub data Kind { name: Text, layer: Size, objects: List<Size> } where objects.size > 0
+
+pub const kind_bytes = 2 * list_bytes + word_bytes
 
 pub type Names {
   pub readonly objects: List<Text> = [],
@@ -43,6 +53,10 @@ pub type Names {
   claim every name, bits in @dense_groups {
     @kinds.has(name) and every object: Size { bits.has(object) == @kinds[name].objects.has(object) }
   }
+
+// One entry of `kinds`, and one of `dense_groups`.
+const kind_entry_bytes = entry_bytes + list_bytes + kind_bytes
+const dense_entry_bytes = entry_bytes + 2 * list_bytes
 
 // Whether each object is on exactly one of the layers, which is the one in `layer_of`.
 pub spec fn partition(layers: [Layer], layer_of: [Layer]) -> Bool {
@@ -64,8 +78,8 @@ pub fn Names.add_layer(edit self, names: [Str], edit memory: Memory) {
 
   if names.is_empty() { fail mistake("a layer needs at least one object") }
 
-  memory.keep(added(1, 16) + added(names.size, 16 + 24))
-  for name in names { memory.keep(list(name.size, 1) + declaration_price(name, 1)) }
+  memory.keep(added(1, layer_bytes) + added(names.size, layer_bytes + list_bytes))
+  for name in names { memory.keep(text_price(name) + declaration_price(name, 1)) }
 
   layer = Layer { first: @objects.size, end: @objects.size + names.size }
   @layers.push(layer)
@@ -101,10 +115,10 @@ pub fn Names.add_group(edit self, name: Str, members: [Str], edit memory: Memory
   is_dense = bits.key().size < count
   memory.keep(declaration_price(name, count))
   if is_dense {
-    memory.keep(added(1, 80) + list(name.size, 1) + bit_set(64 * bits.key().size))
+    memory.keep(added(1, dense_entry_bytes) + text_price(name) + bit_set(64 * bits.key().size))
   }
 
-  memory.borrow(grown(count, 8))
+  memory.borrow(grown(count, word_bytes))
   var objects = bits.list()
   objects.shrink_to_fit()
   @declare(Kind { name, layer, objects })
@@ -127,7 +141,7 @@ pub fn Names.mention(self, name: Str, edit memory: Memory) -> Kind {
 }
 
 // The price of the name and the objects in a copy.
-pub fn Kind.price(self) -> Price { list(@name.size, 1) + list(@objects.size, 8) }
+pub fn Kind.price(self) -> Price { text_price(@name) + list(@objects.size, word_bytes) }
 
 // Returns the object that a name stands for, where one has to be put on the board.
 pub fn Kind.only_object(self) -> Size {
@@ -172,7 +186,7 @@ pub fn check_can_be_on(kind: Kind, other: Kind) {
 
 // The name is both the Kind's and its key.
 fn declaration_price(name: Str, object_count: Size) -> Price {
-  added(1, 112) + 2 * list(name.size, 1) + list(object_count, 8)
+  added(1, kind_entry_bytes) + 2 * text_price(name) + list(object_count, word_bytes)
 }
 
 fn Names.declare(edit self, take kind: Kind) {

@@ -1,7 +1,9 @@
 // Reads one rule, such as `[ > Player | Crate ] -> [ > Player | > Crate ]`.
 import ../engine/grid { Direction }
-import ../engine/memory { Memory, Price, added, grown, list }
-import ./names { Kind, Layer, Names, can_be_in_name, check_layers_differ, mistake }
+import ../engine/memory {
+  Memory, Price, added, entry_bytes, grown, list, list_bytes, str_bytes, u8_bytes, word_bytes,
+}
+import ./names { Kind, Layer, Names, can_be_in_name, check_layers_differ, kind_bytes, mistake }
 
 pub type Quarters = Int where 0 <= it < 4
 
@@ -15,13 +17,20 @@ pub type Intention =
 
 pub data Term { kind: Kind, intention: Intention }
 
+pub const term_bytes = kind_bytes + word_bytes
+
 // The terms in `present` are all on different layers.
 pub data Cell { present: List<Term> = [], absent: List<Kind> = [] }
+
+pub const cell_bytes = 2 * list_bytes
 
 // One pair of brackets on the left, and its partner on the right. Unless the rule rewrites, `after`
 // is empty. If there's a `gap`, it's the index of the cell that says what the gap asks for.
 pub data Row { before: List<Cell>, gap: Size?, after: List<Cell> = [], is_condition: Bool = true }
   where before.size > 0, if gap is some(at) { 0 < at < before.size - 1 } else { true }
+
+// An optional Int takes two words.
+const row_bytes = 2 * list_bytes + 3 * word_bytes
 
 // Returns the fewest cells that it can be found in.
 pub fn Row.least_size(self) -> Size { @before.size - Int(@gap is not none) }
@@ -30,6 +39,8 @@ pub fn Row.least_size(self) -> Size { @before.size - Int(@gap is not none) }
 pub type Response = rewrite | cancel | again
 
 pub data Rule { is_late: Bool, response: Response, directions: List<Direction>, rows: List<Row> }
+
+pub const rule_bytes = 2 * list_bytes + word_bytes
 
 pub spec fn Cell.is_on(self, layers: [Layer]) -> Bool {
   (every term in @present { term.kind.is_on(layers) })
@@ -65,7 +76,7 @@ pub fn Cell.terms_by_layer(self) -> Map<Size, read Term> {
 }
 
 pub fn Cell.pay_for_copy(self, edit memory: Memory) {
-  memory.borrow(list(@present.size, 64) + list(@absent.size, 56))
+  memory.borrow(list(@present.size, term_bytes) + list(@absent.size, kind_bytes))
   for term in @present { memory.borrow(term.kind.price()) }
   for kind in @absent { memory.borrow(kind.price()) }
 }
@@ -74,7 +85,7 @@ pub fn Cell.pay_for_copy(self, edit memory: Memory) {
 pub fn terms_price(cells: [Cell]) -> Price {
   var most: Size = 0
   for cell in cells { most = max(most, cell.present.size) }
-  grown(most, 48)
+  grown(most, entry_bytes + 2 * word_bytes)
 }
 
 pub fn Rule.parse(names: Names, line: Str, edit memory: Memory) -> Rule {
@@ -86,8 +97,10 @@ pub fn Rule.parse(names: Names, line: Str, edit memory: Memory) -> Rule {
   after = (right else fail mistake("a rule needs -> between its two sides")).trim()
   bracket = left.find_or_end('[')
   prefix_count = left[..bracket].words().count()
-  memory.borrow(grown(prefix_count, 16) + grown(prefix_count, 2))
-  memory.keep(grown(Direction.all.size, 1))
+
+  // Each of those words can stand for two directions.
+  memory.borrow(grown(prefix_count, str_bytes) + grown(prefix_count, 2 * u8_bytes))
+  memory.keep(grown(Direction.all.size, u8_bytes))
   prefixes = left[..bracket].words().list()
   is_late = prefixes.first() == "late"
   directions = parse_directions(prefixes[Int(is_late)..])
@@ -124,7 +137,7 @@ fn parse_left_side(names: Names, side: Str, is_late: Bool, edit memory: Memory) 
   }
 
   count = count_rows(side)
-  memory.keep(list(count, 72))
+  memory.keep(list(count, row_bytes))
   var rows = List<Row>(), rest = side
   rows.reserve_exact(count)
   for _ in 0..count {
@@ -237,8 +250,8 @@ fn parse_cells(names: Names, inside: Str, is_late: Bool, edit memory: Memory) ->
   claim if succeeds { result.size > 0 and are_on(result, names.layers) }
 
   count = inside.split('|').count()
-  memory.borrow(grown(count, 16))
-  memory.keep(list(count, 48))
+  memory.borrow(grown(count, str_bytes))
+  memory.keep(list(count, cell_bytes))
   cells = inside.split('|').list().map(cell => parse_cell(names, cell, edit memory))
   if is_late and cells.any(cell => cell.present.any(term => term.intention != :unstated)) {
     fail mistake("a late rule runs after movement, so it can't name an intention")
@@ -257,8 +270,8 @@ fn parse_cell(names: Names, text: Str, edit memory: Memory) -> Cell {
 
   var cell = Cell {}, words = terms.words()
   while words.next() is some(word) {
-    memory.keep(added(1, 64))
-    memory.borrow(8)
+    memory.keep(added(1, term_bytes))
+    memory.borrow(word_bytes)  // This is for the list that `check_layers_differ` gets.
     intention = intention_named(word)
     if word != "no" and intention == :unstated {
       cell.present.push(Term { kind: names.mention(word, edit memory), intention })
