@@ -5,7 +5,7 @@ import ./cell_set { Sets }
 import ./footprint { Footprint }
 import ./grid { Grid }
 import ./layout { Layout, Shape }
-import ./memory { Memory }
+import ./memory { Memory, list_bytes }
 import ./pattern { Chosen, Tried }
 import ./search { Search, are_watched }
 import ./tries { Try, add_tries, all_suit }
@@ -39,6 +39,8 @@ inline fn Tally.leave(edit self, block: Int, count: Size) {
 pub fn Tally.take_request(edit self) -> Bool { replace(edit @is_asked, false) }
 
 pub type Block { tries: List<Try> }
+
+pub const block_bytes = list_bytes
 
 pub spec fn Block.suits(self, shape: Shape) -> Bool { all_suit(@tries, shape) }
 

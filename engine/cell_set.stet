@@ -1,6 +1,6 @@
 // A set of numbered cells that finds its first one in a range in a few steps, however long that is.
 import ./grid { Cells, bit }
-import ./memory { Price, list }
+import ./memory { Price, list, word_bytes }
 
 // The cells' bits come after a bit for each word, which says whether that word has any that are
 // set. So a run of empty words is skipped by the same search, on a range that's 64 times shorter.
@@ -19,7 +19,7 @@ pub spec fn CellSet.has(self, cell: Int) -> Bool {
 // How many CellSets or planes a try holds at once. A plane is never the larger.
 pub type Sets = Int where 0 <= it <= 16
 
-pub fn cell_set_price(size: Cells) -> Price { list(size / 63 + 1, 8) }
+pub fn cell_set_price(size: Cells) -> Price { list(size / 63 + 1, word_bytes) }
 
 // Makes an empty set, for the cells that are numbered below `size`.
 pub fn CellSet.new(size: Cells) -> CellSet {

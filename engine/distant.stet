@@ -2,21 +2,25 @@
 import bitset { BitSet }
 import ../language/rule { Rule }
 import ./cell_set { Sets }
-import ./finder { Finder }
+import ./finder { Finder, finder_bytes }
 import ./footprint { Footprint }
 import ./grid { Direction, Grid }
 import ./layout { Layout, Shape }
 import ./matches { rewrite_pairs, rewrite_places, sets_to_match }
-import ./memory { Memory, added }
-import ./pattern { Chosen, Tried, Pattern }
-import ./search { Placement, Search, are_watched }
+import ./memory { Memory, added, list_bytes, word_bytes }
+import ./pattern { Chosen, Tried, Pattern, pattern_bytes }
+import ./search { Placement, Search, are_watched, search_bytes }
 import ./workspace { Workspace }
 
 // `sights` are the conditions that have a gap.
 pub type Distant { conditions: List<Search>, sights: List<Finder>, action: Action }
 
+pub const distant_bytes = 2 * list_bytes + action_bytes
+
 // What's done if all the conditions are found.
 type Action = cancel | again | rewrite(Pattern) | across_gap(Finder) | pair(Finder, Finder)
+
+const action_bytes = word_bytes + max(pattern_bytes, 2 * finder_bytes)
 
 pub spec fn Distant.suits(self, shape: Shape) -> Bool {
   (every search in @conditions { search.suits(shape) })
@@ -51,11 +55,11 @@ pub fn Distant.compile(
     if not row.is_condition { continue }
     memory.give_back()
     if row.gap is none {
-      memory.keep(added(1, 112))
+      memory.keep(added(1, search_bytes))
       placement = Placement.new(grid, layout, direction, row.before)
       conditions.push(placement.search(row.before, edit memory))
     } else {
-      memory.keep(added(1, 216))
+      memory.keep(added(1, finder_bytes))
       sights.push(Finder.compile(grid, layout, direction, row, rule.is_late, edit memory))
     }
   }

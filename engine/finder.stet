@@ -7,16 +7,20 @@ import ./cell_set { CellSet, Sets }
 import ./footprint { Footprint }
 import ./grid { Cells, Direction, Grid, bits_from, has_bit, next_bit }
 import ./layout { Layout, Shape }
-import ./memory { Memory, list }
-import ./search { Placement, Search, are_watched }
-import ./stretch { Stretch }
+import ./memory { Memory, boxed, word_bytes }
+import ./search { Placement, Search, are_watched, search_bytes }
+import ./stretch { Stretch, stretch_bytes }
 import ./workspace { Workspace }
 
 // A row's *head* is the cells before its gap, or all of them if it has none.
 pub type Finder { pub readonly grid: Grid, direction: Direction, head: Stretch, gap: Box<Gap>? }
 
+pub const finder_bytes = stretch_bytes + 5 * word_bytes
+
 // What each cell of a gap has to hold, and the *tail*, which is the cells after it.
 type Gap { allowed: Search, tail: Stretch }
+
+const gap_bytes = search_bytes + stretch_bytes
 
 pub spec fn Finder.suits(self, shape: Shape) -> Bool {
   @head.suits(shape, @grid.cell_count())
@@ -71,7 +75,7 @@ pub fn Finder.compile(
   head = Stretch.compile(grid, layout, direction, before[..end], after[..end], is_late, edit memory)
   if row.gap is none { return Finder { grid, direction, head, gap: none } }
 
-  memory.keep(list(2, 144))
+  memory.keep(boxed(gap_bytes))
   asked = before[end..=end]
   allowed = Placement.new(grid, layout, direction, asked).search(asked, edit memory)
   tail = Stretch.compile(

@@ -1,5 +1,6 @@
 // The shape of a level. A *plane* has one bit for each cell, in reading order with no gaps, so the
 // cell at (x, y) is bit `y * width + x`, and an 8 by 8 level takes one word.
+import ./memory { word_bytes }
 
 // Wherever directions compete, they do so in this order.
 pub table Direction | dx: Int | dy: Int {
@@ -218,6 +219,8 @@ pub type Shift = Int where 0 <= it < 64
 
 // A distance in bits, as whole words and a remainder, so that a turn needn't divide it up.
 pub data Offset { words: Int, shift: Shift }
+
+pub const offset_bytes = 2 * word_bytes
 
 pub inline fn Offset.new(bits: Int) -> Offset {
   claim result.bits() == bits

@@ -1,7 +1,7 @@
 // Where each plane is: one for each object, and then `planes_per_layer` for each layer.
 import bitset { BitSet }
 import ../language/definition { Definition }
-import ../language/names { Layer, Names, partition }
+import ../language/names { Layer, Names, layer_bytes, partition }
 import ./grid { Cells, Direction, Grid, Offset, Words, bit, max_level_words }
 import ./memory { Price, bit_set, list }
 
@@ -57,7 +57,9 @@ pub fn plane_count(names: Names) -> Int {
 }
 
 pub fn layout_price(names: Names) -> Price {
-  list(names.layers.size, 16) + list(names.objects.size, 16) + bit_set(names.objects.size)
+  list(names.layers.size, layer_bytes)
+    + list(names.objects.size, layer_bytes)
+    + bit_set(names.objects.size)
 }
 
 pub fn Layout.new(definition: Definition, grid: Grid) -> Layout {

@@ -69,6 +69,9 @@ pub fn list(count: Int, item: ItemSize) -> Price {
   if count == 0 { 0 } else { bytes + min(bytes * 9 / 32, 9 << 20) + 16 }
 }
 
+// The price of a Box.
+pub fn boxed(item: ItemSize) -> Price { list(1, item) }
+
 // The price of a copy of a text.
 pub fn text_price(text: Str) -> Price { list(text.size, u8_bytes) }
 

@@ -1,8 +1,10 @@
 // Carries out the intentions that can be, and leaves the blocked objects where they are.
 import ./footprint { Footprint }
-import ./grid { Direction, Grid, Offset, Words, is_between, join, lands_in, part_lands_in }
+import ./grid {
+  Direction, Grid, Offset, Words, is_between, join, lands_in, offset_bytes, part_lands_in,
+}
 import ./layout { Layout, Shape, live_bit }
-import ./memory { Memory, Price, grown, list }
+import ./memory { Memory, Price, grown, list, list_bytes, word_bytes }
 import ./workspace { Workspace }
 
 // The objects of one layer that intend to go one way.
@@ -14,6 +16,10 @@ type Lane {
   can_leave: List<u64>,
 }
 
+const lane_bytes = offset_bytes + list_bytes + 2 * word_bytes
+
+const lane_count = Direction.all.size
+
 // Layers don't block each other, so each has its own Movement.
 pub type Movement {
   object_planes: List<Words>,
@@ -22,6 +28,9 @@ pub type Movement {
   live_bits: u64,
   plane_size: Words,
 }
+
+// This has a word to spare.
+pub const movement_bytes = 2 * list_bytes + 4 * word_bytes
 
 spec fn Lane.suits(self, shape: Shape) -> Bool {
   shape.has_intention_plane(@plane)
@@ -34,7 +43,7 @@ pub spec fn Movement.suits(self, shape: Shape) -> Bool {
   (every plane in @object_planes { shape.has_object_plane(plane) })
     and shape.has_intention_plane(@taken_plane)
     and @plane_size == shape.plane_size
-    and @lanes.size <= 4
+    and @lanes.size <= lane_count
     and every lane in @lanes { lane.suits(shape) }
 }
 
@@ -43,7 +52,8 @@ pub fn Movement.compile(grid: Grid, layout: Layout, index: Int, edit memory: Mem
   claim if succeeds { result.suits(layout.shape()) }
 
   layer = layout.layers[index]
-  memory.keep(grown(layer.end - layer.first, 8) + list(4, 56) + 4 * list(layout.plane_size, 8))
+  memory.keep(grown(layer.end - layer.first, word_bytes))
+  memory.keep(list(lane_count, lane_bytes) + lane_count * list(layout.plane_size, word_bytes))
   var object_planes = List<Words>(), lanes = List<Lane>(), live_bits: u64 = 0
   for object in layer.first..layer.end { object_planes.push(layout.object_plane(object)) }
 
@@ -66,9 +76,10 @@ pub fn Movement.compile(grid: Grid, layout: Layout, index: Int, edit memory: Mem
   }
 }
 
-// The price of the list of words that `move_all` goes back to.
+// The price of the list of words that `move_all` goes back to. Each lane can list every word, and
+// then two more before `follow` cuts the list down.
 pub fn vacated_price(layout: Layout) -> Price {
-  if layout.layers.is_empty() { 0 } else { grown(4 * layout.plane_size + 8, 8) }
+  if layout.layers.is_empty() { 0 } else { grown(lane_count * (layout.plane_size + 2), word_bytes) }
 }
 
 // Most layers have nothing to move, and this is inlined so that they don't cost a call.
@@ -107,10 +118,10 @@ fn Movement.move_all(self, edit space: Workspace, edit footprint: Footprint, liv
 // only looks next to where something has moved, so a long line doesn't cost a pass for each of its
 // cells.
 fn Movement.follow(self, edit space: Workspace, take vacated: List<Words>) {
-  proved require @suits(space.shape) and vacated.size <= 4 * @plane_size
+  proved require @suits(space.shape) and vacated.size <= lane_count * @plane_size
 
   while vacated.pop() is some(target) {
-    invariant vacated.size <= 4 * @plane_size
+    invariant vacated.size <= lane_count * @plane_size
     decreases (space.intention_total(), vacated.size)
 
     spec total = space.intention_total()
@@ -129,7 +140,7 @@ fn Movement.follow(self, edit space: Workspace, take vacated: List<Words>) {
     }
 
     // Lines that wind through a word list it again and again. Each word once will do as well.
-    if vacated.size > 4 * @plane_size {
+    if vacated.size > lane_count * @plane_size {
       vacated.clear()
       for word in 0..@plane_size { vacated.push(word) }
     }

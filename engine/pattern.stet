@@ -4,10 +4,10 @@ import ../language/rule { Cell }
 import ./footprint { Footprint }
 import ./grid { Cells, Offset, window }
 import ./layout { Layout, Shape }
-import ./memory { Memory, Price, added, grown, list }
-import ./search { Placement, Search, are_watched, is_on_board }
+import ./memory { Memory, Price, added, grown, list, list_bytes, word_bytes }
+import ./search { Placement, Search, are_watched, fact_bytes, is_on_board, search_bytes }
 import ./workspace { Workspace }
-import ./writes { Writes, required_facts }
+import ./writes { Writes, required_facts, writes_bytes }
 
 pub type Pattern {
   search: Search,
@@ -18,6 +18,8 @@ pub type Pattern {
   spacing: Cells,
   shadow: u64,
 }
+
+pub const pattern_bytes = search_bytes + writes_bytes + 3 * word_bytes
 
 // Whether all that it reads and writes at a match is within the planes.
 pub spec fn Pattern.suits(self, shape: Shape) -> Bool {
@@ -43,7 +45,7 @@ spec fn Anchors.suit(self, shape: Shape) -> Bool {
 pub spec fn Chosen.suits(self, shape: Shape) -> Bool { @anchors.suit(shape) }
 
 pub fn chosen_price(layout: Layout) -> Price {
-  list(2 * layout.plane_size + 1, 8) + grown(layout.plane_size, 8)
+  list(2 * layout.plane_size + 1, word_bytes) + grown(layout.plane_size, word_bytes)
 }
 
 pub fn Chosen.new(layout: Layout) -> Chosen {
@@ -74,7 +76,7 @@ pub fn Pattern.compile(
   // A match only counts if it changes a bit. That takes a clause, unless every match does.
   if writes.facts.is_empty() { return none }
   if not writes.facts.any(write => required.has(write.opposite())) {
-    memory.borrow(added(1, 24) + list(writes.facts.size, 32))
+    memory.borrow(added(1, list_bytes) + list(writes.facts.size, fact_bytes))
     clauses.push(writes.facts.map(write => write.opposite()))
   }
 

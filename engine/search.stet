@@ -9,17 +9,22 @@ import ../language/names { Kind }
 import ../language/rule { Cell, Intention, are_on }
 import ./footprint { Footprint }
 import ./grid {
-  Cells, Direction, Grid, Offset, Row, Words, bit, is_between, occupied_words, row_size, windows,
+  Cells, Direction, Grid, Offset, Row, Words, bit, is_between, occupied_words, offset_bytes,
+  row_size, windows,
 }
 import ./layout { Layout, Shape, live_bit }
-import ./memory { Memory, Price, added, list }
+import ./memory { Memory, Price, added, list, list_bytes, word_bytes }
 import ./workspace { Workspace }
 
 // Says that a bit is set or clear. The offset is for a match that's anchored at cell 0.
 pub data Fact { plane: Words, offset: Offset, is_set: Bool }
 
+pub const fact_bytes = offset_bytes + 2 * word_bytes
+
 // A fact, as part of a flat list of clauses. `flip` is all ones if the bit has to be clear.
 type Test { plane: Words, offset: Offset, flip: u64, ends_clause: Bool }
+
+const test_bytes = offset_bytes + 3 * word_bytes
 
 // Returns the anchors in a word for which the fact holds.
 inline fn Test.holds(self, space: Workspace, word: Int) -> u64 {
@@ -99,6 +104,8 @@ pub type Search {
   // Its bit in a set of watched searches, or 0 if it isn't one.
   pub readonly watch_bit: u64 = 0,
 }
+
+pub const search_bytes = 3 * list_bytes + 5 * word_bytes
 
 pub spec fn Search.suits(self, shape: Shape) -> Bool {
   @plane_size == shape.plane_size
@@ -217,17 +224,19 @@ pub fn Placement.clauses(self, cells: [Cell], edit memory: Memory) -> List<List<
 }
 
 // A clause is in its own list, and then in that of all the clauses.
-fn clause_price(facts: Size) -> Price { list(facts, 32) + added(2, 24) }
+fn clause_price(facts: Size) -> Price { list(facts, fact_bytes) + added(2, list_bytes) }
 
 // Each absent fact is in a list of them, and then has a clause to itself.
-fn absence_price(facts: Size) -> Price { added(facts, 32 + 24) + facts * list(1, 32) }
+fn absence_price(facts: Size) -> Price {
+  added(facts, fact_bytes + list_bytes) + facts * list(1, fact_bytes)
+}
 
 fn intention_price(intention: Intention) -> Price {
   match intention {
     :unstated => 0
     :still => absence_price(Direction.all.size)
-    :moving => list(Direction.all.size, 32) + added(1, 24)
-    :toward(_) | :relative(_) => added(1, 32 + 24)
+    :moving => list(Direction.all.size, fact_bytes) + added(1, list_bytes)
+    :toward(_) | :relative(_) => added(1, fact_bytes + list_bytes)
   }
 }
 
@@ -294,7 +303,7 @@ pub fn Search.compile(
     invariant every check in tests { shape.reaches(check.offset) and check.plane < shape.size }
     invariant not is_plain or every check in tests { shape.has_object_plane(check.offset.words) }
 
-    memory.keep(added(clause.size, 40))
+    memory.keep(added(clause.size, test_bytes))
     for index, fact in clause {
       flip = if fact.is_set { 0 } else { u64.max_value() }
       tests.push(Test {
@@ -311,11 +320,13 @@ pub fn Search.compile(
   }
 
   for cell in cells {
-    for term in cell.present { memory.keep(added(1, 24) + list(term.kind.objects.size, 8)) }
+    for term in cell.present {
+      memory.keep(added(1, list_bytes) + list(term.kind.objects.size, word_bytes))
+    }
   }
 
-  memory.borrow(list(placement.layout.plane_size, 8))
-  memory.keep(list(placement.layout.plane_size + row_size - 1, 8))
+  memory.borrow(list(placement.layout.plane_size, word_bytes))
+  memory.keep(list(placement.layout.plane_size + row_size - 1, word_bytes))
   ahead = placement.size - 1 - placement.anchor
   var fits = placement.grid.cells_with_room(placement.direction, placement.anchor, ahead)
   fits.reserve_exact(row_size - 1)
@@ -346,8 +357,9 @@ pub fn Search.watch(
   claim @fits == old @fits and @suits_board(shape) == (old self).suits_board(shape)
 
   if watched.size >= 64 or not @looks_everywhere(players) { return }
-  memory.keep(added(1, 112) + list(@fits.size, 8) + list(@tests.size, 40) + list(@kinds.size, 24))
-  for objects in @kinds { memory.keep(list(objects.size, 8)) }
+  memory.keep(added(1, search_bytes) + list(@fits.size, word_bytes))
+  memory.keep(list(@tests.size, test_bytes) + list(@kinds.size, list_bytes))
+  for objects in @kinds { memory.keep(list(objects.size, word_bytes)) }
   @watch_bit = u64(1) << watched.size
   watched.push(self)
 }

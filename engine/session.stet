@@ -1,11 +1,12 @@
 // One level that's being played. A turn takes a shortcut if it has one. Otherwise the rules are
 // run, and a shortcut is made of what they did.
+import ../language/names { layer_bytes }
 import ./board { Board }
 import ./footprint { Footprint }
 import ./givens { Givens }
 import ./history { Change, History, leads_to, word_count }
 import ./layout { Layout }
-import ./memory { Price, bit_set, grown, list }
+import ./memory { Price, bit_set, grown, list, u16_bytes, u8_bytes, word_bytes }
 import ./movement { vacated_price }
 import ./pattern { Chosen, chosen_price }
 import ./position { BadPosition, Difference, agree, check, check_changes, check_turn, is_legal }
@@ -118,7 +119,7 @@ pub spec fn Session.did(self, outcome: Outcome, earlier: Session) -> Bool {
 // work in. That leaves out the turns that are stored for undo, and shortcuts.
 pub fn session_price(program: Program) -> Price {
   layout = program.layout
-  footprint = list(layout.object_count, 16)
+  footprint = list(layout.object_count, layer_bytes)
 
   // Rules and movement take turns, and each frees what it used.
   rules = landmark_price(layout) + program.places_price()
@@ -126,13 +127,22 @@ pub fn session_price(program: Program) -> Price {
   workspace_price(layout) + chosen_price(layout) + footprint + turn + givens_price(program)
 }
 
+// Enough for the few short lists that Situations and Shortcuts start with.
+const empty_tables_price = 256
+
 // The price of the Givens, and of Situations and Shortcuts that are empty.
 fn givens_price(program: Program) -> Price {
   layout = program.layout
-  (words, players, empty) = (layout.object_count * layout.plane_size, program.players.size, 256)
-  if words > max_words { return empty }
-  tracked = grown(players, 8) + grown(players * layout.plane_size, 2) + bit_set(layout.object_count)
-  empty + 3 * list(words, 8) + list(words, 1) + tracked
+  (words, players) = (layout.object_count * layout.plane_size, program.players.size)
+  if words > max_words { return empty_tables_price }
+
+  // Givens has `start`, `fixed` and `tracked`, and Situations has `given` and `tracked_words`.
+  for_givens = 2 * list(words, word_bytes) + grown(players, word_bytes)
+  for_situations = list(words, word_bytes) + grown(players * layout.plane_size, u16_bytes)
+
+  // `Situations.new` marks the words and the objects that are tracked.
+  for_marks = list(words, u8_bytes) + bit_set(layout.object_count)
+  empty_tables_price + for_givens + for_situations + for_marks
 }
 
 pub fn Session.new(

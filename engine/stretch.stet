@@ -4,10 +4,10 @@ import ../language/rule { Cell, are_on }
 import ./footprint { Footprint }
 import ./grid { Direction, Grid, is_between, join }
 import ./layout { Layout, Shape }
-import ./memory { Memory }
-import ./search { Placement, Search, are_watched, is_on_board }
+import ./memory { Memory, word_bytes }
+import ./search { Placement, Search, are_watched, is_on_board, search_bytes }
 import ./workspace { Workspace }
-import ./writes { Writes, required_facts }
+import ./writes { Writes, required_facts, writes_bytes }
 
 // Unlike a Pattern's, its search also finds the places where the writes would change nothing.
 pub type Stretch {
@@ -17,6 +17,8 @@ pub type Stretch {
   pub readonly to_first: Int,
   pub readonly to_last: Int,
 }
+
+pub const stretch_bytes = search_bytes + writes_bytes + 2 * word_bytes
 
 pub spec fn Stretch.suits(self, shape: Shape, cell_count: Int) -> Bool {
   (lowest, highest) = (min(@to_first, @to_last), max(@to_first, @to_last))

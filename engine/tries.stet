@@ -1,17 +1,20 @@
 // One rule in one direction.
 import bitset { BitSet }
 import ../language/rule { Rule }
-import ./distant { Distant }
+import ./distant { Distant, distant_bytes }
 import ./footprint { Footprint }
 import ./grid { Direction, Grid }
 import ./layout { Layout, Shape }
-import ./memory { Memory, added, list }
-import ./pattern { Chosen, Tried, Pattern }
+import ./memory { Memory, added, boxed, word_bytes }
+import ./pattern { Chosen, Tried, Pattern, pattern_bytes }
 import ./search { Placement, Search, are_watched }
 import ./workspace { Workspace }
 
 // The first two are for a rule that rewrites or cancels with one row of touching cells, as most do.
 pub type Try = rewrite(Pattern) | cancel(Search) | distant(Box<Distant>)
+
+// A word says which case it is, and a Pattern is the largest.
+const try_bytes = word_bytes + pattern_bytes
 
 pub spec fn Try.suits(self, shape: Shape) -> Bool {
   match self {
@@ -47,7 +50,7 @@ pub fn add_tries(
 
     // A rule about single cells is often the same in every direction, and once is then enough.
     if attempt.is_enough_once() and tries[earlier..].last() == attempt { continue }
-    trial.keep(added(1, 192))
+    trial.keep(added(1, try_bytes))
     tries.push(attempt)
     memory = trial
     memory.give_back()
@@ -76,7 +79,7 @@ fn Try.compile(
   }
 
   distant = try Distant.compile(grid, layout, rule, direction, edit memory)
-  memory.keep(list(2, 244))
+  memory.keep(boxed(distant_bytes))
   :distant(Box.of(distant))
 }
 

@@ -1,14 +1,14 @@
 // A game that's compiled for one size of level, and the order of a turn.
 import ../language/definition { Definition }
-import ./block { Block, Stop, Tally }
+import ./block { Block, Stop, Tally, block_bytes }
 import ./cell_set { Sets, cell_set_price }
 import ./footprint { Footprint }
 import ./grid { Direction, Grid, Words, max_level_words, next_occupied }
 import ./layout { Layout, Shape, layout_price, live_bit, plane_count }
-import ./memory { Memory, Price, added, list }
-import ./movement { Movement }
+import ./memory { Memory, Price, added, list, word_bytes }
+import ./movement { Movement, movement_bytes }
 import ./pattern { Chosen }
-import ./search { Placement, Search, are_watched }
+import ./search { Placement, Search, are_watched, search_bytes }
 import ./workspace { Workspace, landmark_price }
 
 pub type Input = up | down | left | right | wait
@@ -47,7 +47,12 @@ pub table outcome_of(stop: Stop) -> Outcome {
 // An object that the input moves.
 pub data Player { plane: Words, layer: Size }
 
+const player_bytes = 2 * word_bytes
+
 type GoalSearch { search: Search, is_wanted: Bool }
+
+// This has a word to spare.
+const goal_search_bytes = search_bytes + 2 * word_bytes
 
 pub type Program {
   pub readonly layout: Layout,
@@ -101,11 +106,11 @@ pub fn Program.compile(
   add_blocks(definition, grid, layout, false, edit blocks, edit watched, edit memory)
   var movements = List<Movement>()
   for layer in 0..layout.layers.size {
-    memory.keep(added(1, 80))
+    memory.keep(added(1, movement_bytes))
     movements.push(Movement.compile(grid, layout, layer, edit memory))
   }
 
-  memory.keep(added(layout.players.count(), 16))
+  memory.keep(added(layout.players.count(), player_bytes))
   Program {
     players: compile_players(layout),
     layout,
@@ -154,7 +159,7 @@ fn add_blocks(
 
   for rules in definition.blocks {
     if rules[0].is_late != is_late { continue }
-    memory.keep(added(1, 24))
+    memory.keep(added(1, block_bytes))
     var block = Block.compile(grid, layout, rules, edit memory)
     block.watch(layout.players, edit watched, edit memory, proof_only(shape))
     blocks.push(block)
@@ -178,7 +183,7 @@ fn compile_goal(
 
   var goal = List<GoalSearch>()
   for condition in definition.goal {
-    memory.keep(added(1, 128))
+    memory.keep(added(1, goal_search_bytes))
     condition.cell.pay_for_copy(edit memory)
     cells = [condition.cell]
     placement = Placement.new(grid, layout, :right, cells)
@@ -202,7 +207,7 @@ pub fn Program.places_price(self) -> Price {
 
 // The price of what `run_passes` keeps from one pass to the next.
 pub fn Program.passes_price(self) -> Price {
-  if @has_again { 2 * landmark_price(@layout) + list(@blocks.size, 8) } else { 0 }
+  if @has_again { 2 * landmark_price(@layout) + list(@blocks.size, word_bytes) } else { 0 }
 }
 
 // A game with no goal is never won.

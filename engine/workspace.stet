@@ -4,7 +4,7 @@
 import ./grid { Offset, lands_in, row_size, split, window }
 import ./history { Change, are_separate, flip_all, leads_to }
 import ./layout { Layout, Shape }
-import ./memory { Price, list }
+import ./memory { Price, list, u8_bytes, word_bytes }
 
 const touched_mark: u8 = 0x80
 
@@ -75,13 +75,14 @@ pub spec fn Workspace.is_at_rest(self) -> Bool {
     and @active_to == 0
 }
 
-// The price of the words, their marks, and the list of those that are touched.
 pub fn workspace_price(layout: Layout) -> Price {
-  size = layout.size()
-  list(size + 2 * (layout.plane_size + row_size), 8) + list(size, 1) + list(size, 8)
+  words = list(layout.size() + 2 * (layout.plane_size + row_size), word_bytes)
+  marks = list(layout.size(), u8_bytes)
+  touched = list(layout.size(), word_bytes)
+  words + marks + touched
 }
 
-pub fn landmark_price(layout: Layout) -> Price { list(layout.size(), 8) }
+pub fn landmark_price(layout: Layout) -> Price { list(layout.size(), word_bytes) }
 
 pub fn Workspace.new(layout: Layout, board: [u64]) -> Workspace {
   proved require board.size == layout.board_size()

@@ -2,8 +2,8 @@
 import ../language/rule { Cell, Term, are_on, terms_price }
 import ./grid { Direction, is_between, part_lands_in }
 import ./layout { Shape }
-import ./memory { Memory, added }
-import ./search { Fact, Placement, is_on_board }
+import ./memory { Memory, added, entry_bytes, list_bytes, word_bytes }
+import ./search { Fact, Placement, fact_bytes, is_on_board }
 import ./workspace { Workspace }
 
 pub type Writes {
@@ -13,6 +13,8 @@ pub type Writes {
   gives_from: Int,
   gives_to: Int,
 }
+
+pub const writes_bytes = list_bytes + 3 * word_bytes
 
 // Whether they stay within the planes, from any anchor that's in `fits`.
 pub spec fn Writes.suit(self, shape: Shape, fits: [u64]) -> Bool {
@@ -50,7 +52,7 @@ pub fn Writes.compile(
 
     add_writes(placement, index, before[index], cell, is_late, edit facts, edit memory)
     if placement.named_intentions(after[index..=index]) == 0 { continue }
-    memory.borrow(added(1, 8))
+    memory.borrow(added(1, word_bytes))
     given.push(placement.distance(index))
   }
 
@@ -68,7 +70,7 @@ pub fn required_facts(clauses: [List<Fact>], edit memory: Memory) -> Set<Fact> {
   var required = Set<Fact>()
   for clause in clauses {
     if clause.size != 1 or required.has(clause[0]) { continue }
-    memory.borrow(added(1, 64))
+    memory.borrow(added(1, entry_bytes + fact_bytes))
     required.add(clause[0])
   }
 
@@ -98,7 +100,7 @@ fn add_writes(
     if now?.kind != was?.kind {
       placed = now?.kind.objects[0]
       if was is some(term) {
-        memory.keep(added(term.kind.objects.size + Int(placed is not none), 32))
+        memory.keep(added(term.kind.objects.size + Int(placed is not none), fact_bytes))
         for object in term.kind.objects {
           if object != placed { writes.push(placement.object_fact(index, object, false)) }
         }
@@ -106,7 +108,7 @@ fn add_writes(
         if placed is some(object) { writes.push(placement.object_fact(index, object, true)) }
       } else {
         layer = placement.layout.layers[layer_index]
-        memory.keep(added(layer.end - layer.first, 32))
+        memory.keep(added(layer.end - layer.first, fact_bytes))
         for object in layer.first..layer.end {
           writes.push(placement.object_fact(index, object, object == placed))
         }
@@ -115,7 +117,7 @@ fn add_writes(
 
     if not is_late and not keeps_intention(was, now) {
       heading = if now is some(term) { placement.heading(term.intention) } else { none }
-      memory.keep(added(Direction.all.size, 32))
+      memory.keep(added(Direction.all.size, fact_bytes))
       writes.append(placement.intention_facts(index, layer_index, heading))
     }
   }
