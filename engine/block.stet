@@ -2,14 +2,13 @@
 import bitset { BitSet }
 import ../language/rule { Rule }
 import ./cell_set { Sets }
-import ./footprint { Footprint }
 import ./grid { Grid }
 import ./layout { Layout, Shape }
 import ./memory { Memory, list_bytes }
-import ./pattern { Chosen, Tried }
+import ./pattern { Tried }
+import ./scratch { Scratch }
 import ./search { Search, are_watched }
 import ./tries { Try, add_tries, all_suit }
-import ./workspace { Workspace }
 
 // Why a turn was given up.
 pub type Stop = canceled | endless | out_of_rounds
@@ -77,39 +76,22 @@ pub fn Block.watch(
 }
 
 // A round runs each try once. One that changes something is counted under the block's `number`.
-pub inline fn Block.settle(
-  self,
-  edit space: Workspace,
-  edit chosen: Chosen,
-  edit footprint: Footprint,
-  edit tally: Tally,
-  number: Int,
-) -> Stop? {
-  proved require @suits(space.shape)
-    and chosen.suits(space.shape)
-    and footprint.shape == space.shape
+pub inline fn Block.settle(self, edit scratch: Scratch, edit tally: Tally, number: Int) -> Stop? {
+  proved require @suits(scratch.space.shape) and scratch.is_valid()
 
-  match @round(edit space, edit chosen, edit footprint, edit tally) {
+  match @round(edit scratch, edit tally) {
     :no_match | :asked => none
     :canceled => :canceled
-    :rewrote => @repeat(edit space, edit chosen, edit footprint, edit tally, number)
+    :rewrote => @repeat(edit scratch, edit tally, number)
   }
 }
 
-inline fn Block.round(
-  self,
-  edit space: Workspace,
-  edit chosen: Chosen,
-  edit footprint: Footprint,
-  edit tally: Tally,
-) -> Tried {
-  proved require @suits(space.shape)
-    and chosen.suits(space.shape)
-    and footprint.shape == space.shape
+inline fn Block.round(self, edit scratch: Scratch, edit tally: Tally) -> Tried {
+  proved require @suits(scratch.space.shape) and scratch.is_valid()
 
   var tried = Tried.no_match
   for attempt in @tries {
-    match attempt.run(edit space, edit chosen, edit footprint) {
+    match attempt.run(edit scratch) {
       :no_match => {}
       :asked => tally.is_asked = true
       :rewrote => tried = :rewrote
@@ -121,17 +103,8 @@ inline fn Block.round(
 }
 
 // Carries on after a first round that changed something.
-fn Block.repeat(
-  self,
-  edit space: Workspace,
-  edit chosen: Chosen,
-  edit footprint: Footprint,
-  edit tally: Tally,
-  number: Int,
-) -> Stop? {
-  proved require @suits(space.shape)
-    and chosen.suits(space.shape)
-    and footprint.shape == space.shape
+fn Block.repeat(self, edit scratch: Scratch, edit tally: Tally, number: Int) -> Stop? {
+  proved require @suits(scratch.space.shape) and scratch.is_valid()
 
   max_rounds = tally.left_for(number)
   var rounds = 0, landmark = List<u64>()
@@ -144,14 +117,14 @@ fn Block.repeat(
     // This is Brent's algorithm. The landmarks get farther apart, so a loop of any length comes
     // back to one of them.
     if rounds >= first_landmark {
-      if space.is_at(landmark) { return :endless }
+      if scratch.space.is_at(landmark) { return :endless }
       if rounds.is_power_of_two() {
         landmark = []  // There's only room for one.
-        landmark = space.landmark()
+        landmark = scratch.space.landmark()
       }
     }
 
-    match @round(edit space, edit chosen, edit footprint, edit tally) {
+    match @round(edit scratch, edit tally) {
       :no_match | :asked => {
         tally.leave(number, max_rounds - rounds)
         return none

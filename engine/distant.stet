@@ -3,14 +3,13 @@ import bitset { BitSet }
 import ../language/rule { Rule }
 import ./cell_set { Sets }
 import ./finder { Finder, finder_bytes }
-import ./footprint { Footprint }
 import ./grid { Direction, Grid }
 import ./layout { Layout, Shape }
 import ./matches { rewrite_pairs, rewrite_places, sets_to_match }
 import ./memory { Memory, added, list_bytes, word_bytes }
-import ./pattern { Chosen, Tried, Pattern, pattern_bytes }
+import ./pattern { Tried, Pattern, pattern_bytes }
+import ./scratch { Scratch }
 import ./search { Placement, Search, are_watched, search_bytes }
-import ./workspace { Workspace }
 
 // `sights` are the conditions that have a gap.
 pub type Distant { conditions: List<Search>, sights: List<Finder>, action: Action }
@@ -143,28 +142,32 @@ pub fn Distant.watch(
   }
 }
 
-pub fn Distant.run(
-  self,
-  edit space: Workspace,
-  edit chosen: Chosen,
-  edit footprint: Footprint,
-) -> Tried {
-  proved require @suits(space.shape)
-    and chosen.suits(space.shape)
-    and footprint.shape == space.shape
+pub fn Distant.run(self, edit scratch: Scratch) -> Tried {
+  proved require @suits(scratch.space.shape) and scratch.is_valid()
 
-  if not @conditions.all(search => search.is_found(space, edit footprint)) { return :no_match }
-  if not @sights.all(row => row.is_found(space, edit footprint)) { return :no_match }
+  if not @conditions.all(search => search.is_found(scratch.space, edit scratch.footprint)) {
+    return :no_match
+  }
+
+  if not @sights.all(row => row.is_found(scratch.space, edit scratch.footprint)) {
+    return :no_match
+  }
+
   match @action {
     :cancel => :canceled
     :again => :asked
-    :rewrite(pattern) => pattern.run(edit space, edit chosen, edit footprint)
-    :across_gap(row) => if rewrite_places(row, edit space, edit footprint) {
+    :rewrite(pattern) => pattern.run(edit scratch)
+    :across_gap(row) => if rewrite_places(row, edit scratch.space, edit scratch.footprint) {
       :rewrote
     } else {
       :no_match
     }
-    :pair(first, second) => if rewrite_pairs(first, second, edit space, edit footprint) {
+    :pair(first, second) => if rewrite_pairs(
+      first,
+      second,
+      edit scratch.space,
+      edit scratch.footprint,
+    ) {
       :rewrote
     } else {
       :no_match

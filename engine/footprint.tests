@@ -6,7 +6,7 @@ import ../tests/samples {
 }
 import ./block { Stop }
 import ./memory { Memory, default_limit }
-import ./pattern { Chosen }
+import ./scratch { Scratch }
 import ./turn { Input, Program }
 
 data Played { stop: Stop?, flips: List<u64>, reads: List<u64> }
@@ -19,18 +19,17 @@ fn compile(definition: Definition, drawing: Str) -> (Level, Program) {
 }
 
 fn play(program: Program, board: [u64], input: Input) -> Played {
-  var space = Workspace.new(program.layout, board), footprint = Footprint.new(program.layout)
-  var chosen = Chosen.new(program.layout)
-  footprint.begin(space)
+  var scratch = Scratch.new(program.layout, board)
+  scratch.footprint.begin(scratch.space)
   for player in program.players {
     for word in 0..program.layout.plane_size {
-      footprint.assume(player.plane + word, u64.max_value())
+      scratch.footprint.assume(player.plane + word, u64.max_value())
     }
   }
 
-  stop = program.play(edit space, edit chosen, edit footprint, input, board)
-  flips = List.filled_by(board.size, index => board[index] ^ space.word(index))
-  Played { stop, flips, reads: footprint.reads }
+  stop = program.play(edit scratch, input, board)
+  flips = List.filled_by(board.size, index => board[index] ^ scratch.space.word(index))
+  Played { stop, flips, reads: scratch.footprint.reads }
 }
 
 // Puts other objects in a board's cells, wherever that leaves the bits in `kept` as they are.

@@ -5,6 +5,7 @@ import ./footprint { Footprint }
 import ./grid { Cells, Offset, window }
 import ./layout { Layout, Shape }
 import ./memory { Memory, Price, added, grown, list, list_bytes, word_bytes }
+import ./scratch { Scratch }
 import ./search { Placement, Search, are_watched, fact_bytes, is_on_board, search_bytes }
 import ./workspace { Workspace }
 import ./writes { Writes, required_facts, writes_bytes }
@@ -102,22 +103,18 @@ pub fn Pattern.watch(
 }
 
 // Finds the matches on the board as it is, and then rewrites them all at once.
-pub inline fn Pattern.run(
-  self,
-  edit space: Workspace,
-  edit chosen: Chosen,
-  edit footprint: Footprint,
-) -> Tried {
-  proved require @suits(space.shape)
-    and chosen.suits(space.shape)
-    and footprint.shape == space.shape
+pub inline fn Pattern.run(self, edit scratch: Scratch) -> Tried {
+  proved require @suits(scratch.space.shape) and scratch.is_valid()
 
-  if @search.needs & ~space.live != 0 { return :no_match }
-  if footprint.is_recording and not @explain(space, edit footprint) { return :no_match }
-  (from, to) = @search.words(space)
-  (word, matches) = @search.next_matches(space, from, to)
+  if @search.needs & ~scratch.space.live != 0 { return :no_match }
+  if scratch.footprint.is_recording and not @explain(scratch.space, edit scratch.footprint) {
+    return :no_match
+  }
+
+  (from, to) = @search.words(scratch.space)
+  (word, matches) = @search.next_matches(scratch.space, from, to)
   if matches == 0 { return :no_match }
-  @rewrite_all(edit space, edit chosen.anchors, word, matches, to)
+  @rewrite_all(edit scratch.space, edit scratch.chosen.anchors, word, matches, to)
   :rewrote
 }
 

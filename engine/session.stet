@@ -2,18 +2,18 @@
 // run, and a shortcut is made of what they did.
 import ../language/names { layer_bytes }
 import ./board { Board }
-import ./footprint { Footprint }
 import ./givens { Givens }
 import ./history { Change, History, leads_to, word_count }
 import ./layout { Layout }
 import ./memory { Price, bit_set, grown, list, u16_bytes, u8_bytes, word_bytes }
 import ./movement { vacated_price }
-import ./pattern { Chosen, chosen_price }
+import ./pattern { chosen_price }
 import ./position { BadPosition, Difference, agree, check, check_changes, check_turn, is_legal }
+import ./scratch { Scratch }
 import ./shortcuts { Effect, Setting, Shortcut, Shortcuts, taken_safely }
 import ./situations { Situation, Situations, admit_those_included, max_words, unknown }
 import ./turn { Input, Outcome, Program }
-import ./workspace { Workspace, landmark_price, workspace_price }
+import ./workspace { landmark_price, workspace_price }
 
 // This is small enough for shortcuts and situations to be numbered in 32 bits.
 pub type Amount = Int where 0 <= it <= 1 << 30
@@ -53,9 +53,7 @@ pub type Session {
   givens: Givens,
   situations: Situations,
   program: Program,
-  workspace: Workspace,
-  chosen: Chosen,
-  footprint: Footprint,
+  scratch: Scratch,
 }
   // The board is legal, and so is each that undo can go back to.
   claim is_legal(@program.layout, @board.words)
@@ -63,9 +61,10 @@ pub type Session {
   claim @past.size == @board.turns().size + @taken.size
   claim lead_up_to(@past, @history().turns, @board.words)
   // Whether a turn ran to its end, was given up or was undone, it leaves nothing for the next.
-  claim @workspace.is_fresh(@workspace.start) and @workspace.start.size == @board.words.size
-  claim not @footprint.is_recording
-  claim if @situation == unknown { @workspace.start == @board.words and @taken.is_empty() }
+  claim @scratch.space.is_fresh(@scratch.space.start)
+    and @scratch.space.start.size == @board.words.size
+  claim not @scratch.footprint.is_recording
+  claim if @situation == unknown { @scratch.space.start == @board.words and @taken.is_empty() }
   // The board is in the situation that it's filed under, and undo will keep that so.
   claim @situation == unknown or @situations.includes(@situation, @board.words)
   claim every at, step in @taken {
@@ -77,8 +76,7 @@ pub type Session {
   claim if @pause > 0 or @board.words.size > max_words { @situation == unknown }
   claim 0 <= @misses <= @budget.trial + 1
   // The parts were made for each other.
-  claim @workspace.shape == @program.layout.shape() == @footprint.shape
-  claim @chosen.suits(@workspace.shape) and @givens.suit(@program.layout)
+  claim @scratch.suits(@program.layout.shape()) and @givens.suit(@program.layout)
   claim @givens.start.size == if @board.words.size <= max_words { @board.words.size } else { 0 }
   claim @situations.are_for(@givens) and @situations.watch(@program)
   claim identical(@shortcuts.setting, Setting.of(@program.layout, @situations))
@@ -162,9 +160,7 @@ pub fn Session.new(
     next_pause: 8 * budget.trial,
     budget,
     givens,
-    workspace: Workspace.new(program.layout, words),
-    chosen: Chosen.new(program.layout),
-    footprint: Footprint.new(program.layout),
+    scratch: Scratch.new(program.layout, words),
     shortcuts: Shortcuts.new(proof_only(Setting.of(program.layout, situations))),
     situations,
     board: Board.new(words),
@@ -241,7 +237,7 @@ fn Session.undo_slowly(edit self) -> Bool {
   }
 
   @forget_situation()
-  if not @board.undo(edit @workspace) { return false }
+  if not @board.undo(edit @scratch.space) { return false }
   prove @board.words == @past[@past.size - 1]
   @past = proof_only(@past[..@past.size - 1])
   true
@@ -269,7 +265,7 @@ pub fn Session.load(edit self, position: [u64]) fails BadPosition {
   @past = proof_only([])
   @taken.clear()
   @taken_words = 0
-  if @situation == unknown { @workspace.load(position) }
+  if @situation == unknown { @scratch.space.load(position) }
 }
 
 // Looks up a position, given how it differs from the board.
@@ -281,8 +277,8 @@ inline fn Session.situation_of(edit self, position: [u64], difference: Differenc
   if difference.has_fixed_bit { return unknown }
   var matching = @situations.matching(@situation)
   if difference.planes & @situations.inputs != 0 {
-    @workspace.load(position)
-    matching = @situations.survey(@program, @workspace, matching, difference.planes)
+    @scratch.space.load(position)
+    matching = @situations.survey(@program, @scratch.space, matching, difference.planes)
   }
 
   @situations.find(position, matching)
@@ -301,7 +297,7 @@ fn Session.step_slowly(edit self, input: Input) -> Outcome {
   if @shortcuts.bytes() + @situations.bytes() > @budget.bytes { @forget_shortcuts() }
   if @situation == unknown {
     @check_givens()
-    @situation = @situations.locate(@program, @workspace)
+    @situation = @situations.locate(@program, @scratch.space)
     @shortcuts.make_room(@situations)
   }
 
@@ -312,7 +308,7 @@ fn Session.step_slowly(edit self, input: Input) -> Outcome {
   if @make_shortcut(input) is some(made) {
     @misses += 1
     outcome = @take_shortcut(made)
-    if @givens.sample(@program.layout, @footprint) { @forget_shortcuts() }
+    if @givens.sample(@program.layout, @scratch.footprint) { @forget_shortcuts() }
     return outcome
   }
 
@@ -340,11 +336,11 @@ fn Session.run_rules(edit self, input: Input) -> Outcome {
   proved require @situation == unknown
   claim @did(result, old self)
 
-  stop = @program.play(edit @workspace, edit @chosen, edit @footprint, input, @board.words)
-  if stop is none { check_turn(@program.layout, @board.words, @workspace) }
-  is_changed = stop is none and @board.commit(@workspace)
+  stop = @program.play(edit @scratch, input, @board.words)
+  if stop is none { check_turn(@program.layout, @board.words, @scratch.space) }
+  is_changed = stop is none and @board.commit(@scratch.space)
   if is_changed { @past = proof_only(@past + [old @board.words]) }
-  @workspace.reset(@board.words)
+  @scratch.space.reset(@board.words)
   if stop is some(reason) { return turn.outcome_of(reason) }
   if not is_changed { :unchanged } else if @is_won() { :won } else { :changed }
 }
@@ -356,39 +352,49 @@ fn Session.make_shortcut(edit self, input: Input) -> Shortcut? {
     and not @shortcuts.has_one_for(@board.words, @situation, input)
   proved require @shortcuts.bytes() <= @budget.bytes and @situations.have_room_for(1)
   claim @history() == (old self).history()
-  claim @footprint.has_begun()
+  claim @scratch.footprint.has_begun()
   claim if result is some(made) { @shortcuts.suits(made, @board.words) }
 
-  @workspace.load(@board.words)
-  @footprint.begin(@workspace)
-  @footprint.assume_matching(@situations.watched, @situations.matching(@situation))
-  @footprint.assume_all(@situations.given)
-  gap = @shortcuts.retrace(@board.words, @situations.given, @situation, input, edit @footprint)
+  @scratch.space.load(@board.words)
+  @scratch.footprint.begin(@scratch.space)
+  @scratch.footprint.assume_matching(@situations.watched, @situations.matching(@situation))
+  @scratch.footprint.assume_all(@situations.given)
+  gap = @shortcuts.retrace(
+    @board.words,
+    @situations.given,
+    @situation,
+    input,
+    edit @scratch.footprint,
+  )
   var outcome = Outcome.unchanged, to = @situation, changes = List<Change>()
-  stop = @program.play(edit @workspace, edit @chosen, edit @footprint, input, @board.words)
+  stop = @program.play(edit @scratch, input, @board.words)
   if stop is some(reason) {
     outcome = turn.outcome_of(reason)
   } else {
-    check_turn(@program.layout, @board.words, @workspace)
-    @workspace.list_changes(@board.words, edit changes)
+    check_turn(@program.layout, @board.words, @scratch.space)
+    @scratch.space.list_changes(@board.words, edit changes)
   }
 
-  spec next = @workspace.objects()
+  spec next = @scratch.space.objects()
   is_allowed = @givens.allow(changes)
   if is_allowed and not changes.is_empty() {
     proof admit_those_included(@situations, @situation, @board.words)
     prove @givens.hold_for(next)
-    @workspace.drop_intentions()
-    to = @situations.locate_after(@program, @workspace, edit @footprint)
+    @scratch.space.drop_intentions()
+    to = @situations.locate_after(@program, @scratch.space, edit @scratch.footprint)
     @shortcuts.make_room(@situations)
-    outcome = if @program.explain_goal(@workspace, edit @footprint) { :won } else { :changed }
+    outcome = if @program.explain_goal(@scratch.space, edit @scratch.footprint) {
+      :won
+    } else {
+      :changed
+    }
   }
 
-  @footprint.end()
-  @workspace.reset(@board.words)
+  @scratch.footprint.end()
+  @scratch.space.reset(@board.words)
   if not is_allowed { return none }
   effect = Effect { outcome, changes, to }
-  @shortcuts.add(@program.layout, gap, @board.words, @footprint, effect, proof_only(next))
+  @shortcuts.add(@program.layout, gap, @board.words, @scratch.footprint, effect, proof_only(next))
 }
 
 // Making a shortcut costs a few turns, so a game that keeps needing new ones is better off without.
@@ -438,6 +444,6 @@ fn Session.forget_situation(edit self) {
   claim @history() == (old self).history()
   claim @situation == unknown
 
-  if @situation != unknown { @workspace.load(@board.words) }
+  if @situation != unknown { @scratch.space.load(@board.words) }
   @situation = unknown
 }

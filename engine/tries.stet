@@ -2,13 +2,12 @@
 import bitset { BitSet }
 import ../language/rule { Rule }
 import ./distant { Distant, distant_bytes }
-import ./footprint { Footprint }
 import ./grid { Direction, Grid }
 import ./layout { Layout, Shape }
 import ./memory { Memory, added, boxed, word_bytes }
-import ./pattern { Chosen, Tried, Pattern, pattern_bytes }
+import ./pattern { Tried, Pattern, pattern_bytes }
+import ./scratch { Scratch }
 import ./search { Placement, Search, are_watched }
-import ./workspace { Workspace }
 
 // The first two are for a rule that rewrites or cancels with one row of touching cells, as most do.
 pub type Try = rewrite(Pattern) | cancel(Search) | distant(Box<Distant>)
@@ -109,19 +108,16 @@ pub fn Try.watch(
   }
 }
 
-pub inline fn Try.run(
-  self,
-  edit space: Workspace,
-  edit chosen: Chosen,
-  edit footprint: Footprint,
-) -> Tried {
-  proved require @suits(space.shape)
-    and chosen.suits(space.shape)
-    and footprint.shape == space.shape
+pub inline fn Try.run(self, edit scratch: Scratch) -> Tried {
+  proved require @suits(scratch.space.shape) and scratch.is_valid()
 
   match self {
-    :rewrite(pattern) => pattern.run(edit space, edit chosen, edit footprint)
-    :cancel(search) => if search.is_found(space, edit footprint) { :canceled } else { :no_match }
-    :distant(distant) => distant.run(edit space, edit chosen, edit footprint)
+    :rewrite(pattern) => pattern.run(edit scratch)
+    :cancel(search) => if search.is_found(scratch.space, edit scratch.footprint) {
+      :canceled
+    } else {
+      :no_match
+    }
+    :distant(distant) => distant.run(edit scratch)
   }
 }

@@ -7,7 +7,7 @@ import ./grid { Direction, Grid, Words, max_level_words, next_occupied }
 import ./layout { Layout, Shape, layout_price, live_bit, plane_count }
 import ./memory { Memory, Price, added, list, word_bytes }
 import ./movement { Movement, movement_bytes }
-import ./pattern { Chosen }
+import ./scratch { Scratch }
 import ./search { Placement, Search, are_watched, search_bytes }
 import ./workspace { Workspace, landmark_price }
 
@@ -231,107 +231,68 @@ pub fn Program.explain_goal(self, space: Workspace, edit footprint: Footprint) -
 
 // Plays a turn in the workspace. Returns none if it ran to its end. A footprint has to take the
 // players' planes as given.
-pub inline fn Program.play(
-  self,
-  edit space: Workspace,
-  edit chosen: Chosen,
-  edit footprint: Footprint,
-  input: Input,
-  board: [u64],
-) -> Stop? {
+pub inline fn Program.play(self, edit scratch: Scratch, input: Input, board: [u64]) -> Stop? {
   // Whatever was played, canceled, undone or loaded before, the rules only see the board.
-  proved require space.is_fresh(board)
-  proved require space.shape == @layout.shape() == footprint.shape and chosen.suits(space.shape)
+  proved require scratch.space.is_fresh(board)
+  proved require scratch.suits(@layout.shape())
 
   // The input is given once, however many passes there are.
   claim Program.steer.calls.size <= 1
   claim Program.run_pass.calls.size <= 1 + @max_passes
 
-  if direction_of(input) is some(direction) { @steer(edit space, direction) }
-  if @has_again {
-    return @run_passes(edit space, edit chosen, edit footprint, board)
-  }
+  if direction_of(input) is some(direction) { @steer(edit scratch.space, direction) }
+  if @has_again { return @run_passes(edit scratch, board) }
 
   var tally = Tally.for_one_pass(@max_rounds)
-  @run_pass(edit space, edit chosen, edit footprint, edit tally)
+  @run_pass(edit scratch, edit tally)
 }
 
 // Runs passes until one doesn't ask for another, or doesn't change the board. A footprint needs no
 // more for that, since it already has each bit that a pass flips.
-fn Program.run_passes(
-  self,
-  edit space: Workspace,
-  edit chosen: Chosen,
-  edit footprint: Footprint,
-  board: [u64],
-) -> Stop? {
-  proved require space.start == board
-  proved require space.shape == @layout.shape() == footprint.shape and chosen.suits(space.shape)
+fn Program.run_passes(self, edit scratch: Scratch, board: [u64]) -> Stop? {
+  proved require scratch.space.start == board
+  proved require scratch.suits(@layout.shape())
 
   var tally = Tally.for_many_passes(@max_rounds, @blocks.size)
   var repeats = 0, before = List<u64>(), landmark = List<u64>()
   loop {
     // Each pass after the first begins with everything still.
-    invariant repeats == 0 or space.is_at_rest()
+    invariant repeats == 0 or scratch.space.is_at_rest()
     decreases @max_passes - repeats
 
-    if @run_pass(edit space, edit chosen, edit footprint, edit tally) is some(stop) { return stop }
+    if @run_pass(edit scratch, edit tally) is some(stop) { return stop }
     if not tally.take_request() { return none }
-    space.drop_intentions()
-    if space.is_same_as(before, board) { return none }
+    scratch.space.drop_intentions()
+    if scratch.space.is_same_as(before, board) { return none }
 
     // This finds a loop as a Block does. The turn's start is no landmark, since only the first pass
     // has the input.
-    if repeats > 1 and space.is_same_as(landmark, board) { return :endless }
+    if repeats > 1 and scratch.space.is_same_as(landmark, board) { return :endless }
     if repeats == @max_passes { return :out_of_rounds }
     if repeats.is_power_of_two() { swap(edit landmark, edit before) }
     repeats += 1
     before = []  // There's only room for two.
-    before = space.landmark()
+    before = scratch.space.landmark()
   }
 }
 
-fn Program.run_pass(
-  self,
-  edit space: Workspace,
-  edit chosen: Chosen,
-  edit footprint: Footprint,
-  edit tally: Tally,
-) -> Stop? {
-  proved require space.shape == @layout.shape() == footprint.shape and chosen.suits(space.shape)
+fn Program.run_pass(self, edit scratch: Scratch, edit tally: Tally) -> Stop? {
+  proved require scratch.suits(@layout.shape())
 
-  if settle(
-    @blocks[@late_count..],
-    @late_count,
-    edit space,
-    edit chosen,
-    edit footprint,
-    edit tally,
-  ) is some(stop) {
+  if settle(@blocks[@late_count..], @late_count, edit scratch, edit tally) is some(stop) {
     return stop
   }
 
-  for movement in @movements { movement.run(edit space, edit footprint) }
-  settle(@blocks[..@late_count], 0, edit space, edit chosen, edit footprint, edit tally)
+  for movement in @movements { movement.run(edit scratch.space, edit scratch.footprint) }
+  settle(@blocks[..@late_count], 0, edit scratch, edit tally)
 }
 
 // The blocks are numbered from `first`.
-inline fn settle(
-  blocks: [Block],
-  first: Size,
-  edit space: Workspace,
-  edit chosen: Chosen,
-  edit footprint: Footprint,
-  edit tally: Tally,
-) -> Stop? {
-  proved require all_suit(blocks, space.shape)
-    and chosen.suits(space.shape)
-    and footprint.shape == space.shape
+inline fn settle(blocks: [Block], first: Size, edit scratch: Scratch, edit tally: Tally) -> Stop? {
+  proved require all_suit(blocks, scratch.space.shape) and scratch.is_valid()
 
   for at, block in blocks {
-    if block.settle(edit space, edit chosen, edit footprint, edit tally, first + at) is some(stop) {
-      return stop
-    }
+    if block.settle(edit scratch, edit tally, first + at) is some(stop) { return stop }
   }
 
   none
