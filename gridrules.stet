@@ -12,8 +12,9 @@ import ./engine/grid { Grid, bit }
 import ./engine/history { differences, stores_its_differences }
 import ./engine/memory { Memory, TooLarge, default_limit }
 import ./engine/position as positions
+import ./engine/program { Program }
 import ./engine/session { Session, session_price }
-import ./engine/turn { Program }
+import ./engine/turn
 import ./language/definition { Definition, too_large }
 import ./language/level { Level }
 

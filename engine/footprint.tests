@@ -6,8 +6,9 @@ import ../tests/samples {
 }
 import ./block { Stop }
 import ./memory { Memory, default_limit }
+import ./program { Program }
 import ./scratch { Scratch }
-import ./turn { Input, Program }
+import ./turn { Input }
 
 data Played { stop: Stop?, flips: List<u64>, reads: List<u64> }
 
@@ -27,7 +28,7 @@ fn play(program: Program, board: [u64], input: Input) -> Played {
     }
   }
 
-  stop = program.play(edit scratch, input, board)
+  stop = turn.play(program, edit scratch, input, board)
   flips = List.filled_by(board.size, index => board[index] ^ scratch.space.word(index))
   Played { stop, flips, reads: scratch.footprint.reads }
 }

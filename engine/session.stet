@@ -9,10 +9,11 @@ import ./memory { Price, bit_set, grown, list, u16_bytes, u8_bytes, word_bytes }
 import ./movement { vacated_price }
 import ./pattern { chosen_price }
 import ./position { BadPosition, Difference, agree, check, check_changes, check_turn, is_legal }
+import ./program { Program }
 import ./scratch { Scratch }
 import ./shortcuts { Effect, Setting, Shortcut, Shortcuts, taken_safely }
 import ./situations { Situation, Situations, admit_those_included, max_words, unknown }
-import ./turn { Input, Outcome, Program }
+import ./turn { Input, Outcome, passes_price }
 import ./workspace { landmark_price, workspace_price }
 
 // This is small enough for shortcuts and situations to be numbered in 32 bits.
@@ -121,7 +122,7 @@ pub fn session_price(program: Program) -> Price {
 
   // Rules and movement take turns, and each frees what it used.
   rules = landmark_price(layout) + program.places_price()
-  turn = max(rules, vacated_price(layout)) + program.passes_price()
+  turn = max(rules, vacated_price(layout)) + passes_price(program)
   workspace_price(layout) + chosen_price(layout) + footprint + turn + givens_price(program)
 }
 
@@ -336,7 +337,7 @@ fn Session.run_rules(edit self, input: Input) -> Outcome {
   proved require @situation == unknown
   claim @did(result, old self)
 
-  stop = @program.play(edit @scratch, input, @board.words)
+  stop = turn.play(@program, edit @scratch, input, @board.words)
   if stop is none { check_turn(@program.layout, @board.words, @scratch.space) }
   is_changed = stop is none and @board.commit(@scratch.space)
   if is_changed { @past = proof_only(@past + [old @board.words]) }
@@ -367,7 +368,7 @@ fn Session.make_shortcut(edit self, input: Input) -> Shortcut? {
     edit @scratch.footprint,
   )
   var outcome = Outcome.unchanged, to = @situation, changes = List<Change>()
-  stop = @program.play(edit @scratch, input, @board.words)
+  stop = turn.play(@program, edit @scratch, input, @board.words)
   if stop is some(reason) {
     outcome = turn.outcome_of(reason)
   } else {

@@ -8,7 +8,7 @@ import ./footprint { Footprint }
 import ./givens { Givens }
 import ./grid { bit, fewer_ones, has_bit, has_each_bit }
 import ./position { agree, agree_through, covers }
-import ./turn { Program }
+import ./program { Program }
 import ./workspace { Workspace }
 
 // The most words that a board may have, if it's to have situations and shortcuts. They keep an
