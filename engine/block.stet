@@ -8,6 +8,7 @@ import ./memory { Memory, list_bytes }
 import ./pattern { Tried }
 import ./scratch { Scratch }
 import ./search { Search, are_watched }
+import ./tally { Tally }
 import ./tries { Try, add_tries, all_suit }
 
 // Why a turn was given up.
@@ -15,27 +16,6 @@ pub type Stop = canceled | endless | out_of_rounds
 
 // Most rules settle in fewer rounds than this, and so pay nothing for the search for loops.
 const first_landmark = 4
-
-// What a turn keeps track of: how many more rounds each block may change the board in, and whether
-// a rule has asked for another pass.
-pub type Tally { limit: Size, left: List<Size> = [], is_asked: Bool = false }
-
-// A block only runs once in a pass, so this keeps no count.
-pub inline fn Tally.for_one_pass(limit: Size) -> Tally { Tally { limit } }
-
-// If each pass had its own rounds, a turn could take the square of the limit.
-pub fn Tally.for_many_passes(limit: Size, block_count: Size) -> Tally {
-  Tally { limit, left: List.filled(block_count, limit) }
-}
-
-inline fn Tally.left_for(self, block: Int) -> Size { @left.get(block) else @limit }
-
-inline fn Tally.leave(edit self, block: Int, count: Size) {
-  if edit @left.get(block) is some(left) { left = count }
-}
-
-// Returns whether the pass that has just run asked for another, which starts out not having asked.
-pub fn Tally.take_request(edit self) -> Bool { replace(edit @is_asked, false) }
 
 pub type Block { tries: List<Try> }
 
@@ -76,8 +56,8 @@ pub fn Block.watch(
 }
 
 // A round runs each try once. One that changes something is counted under the block's `number`.
-pub inline fn Block.settle(self, edit scratch: Scratch, edit tally: Tally, number: Int) -> Stop? {
-  proved require @suits(scratch.space.shape) and scratch.is_valid()
+pub inline fn Block.settle(self, edit scratch: Scratch, edit tally: Tally, number: Size) -> Stop? {
+  proved require @suits(scratch.space.shape) and scratch.is_valid() and number < tally.block_count
 
   match @round(edit scratch, edit tally) {
     :no_match | :asked => none
@@ -93,7 +73,7 @@ inline fn Block.round(self, edit scratch: Scratch, edit tally: Tally) -> Tried {
   for attempt in @tries {
     match attempt.run(edit scratch) {
       :no_match => {}
-      :asked => tally.is_asked = true
+      :asked => tally.ask()
       :rewrote => tried = :rewrote
       :canceled => return :canceled
     }
@@ -103,10 +83,10 @@ inline fn Block.round(self, edit scratch: Scratch, edit tally: Tally) -> Tried {
 }
 
 // Carries on after a first round that changed something.
-fn Block.repeat(self, edit scratch: Scratch, edit tally: Tally, number: Int) -> Stop? {
-  proved require @suits(scratch.space.shape) and scratch.is_valid()
+fn Block.repeat(self, edit scratch: Scratch, edit tally: Tally, number: Size) -> Stop? {
+  proved require @suits(scratch.space.shape) and scratch.is_valid() and number < tally.block_count
 
-  max_rounds = tally.left_for(number)
+  max_rounds = tally.rounds_left(number)
   var rounds = 0, landmark = List<u64>()
   loop {
     decreases max_rounds - rounds
@@ -126,7 +106,7 @@ fn Block.repeat(self, edit scratch: Scratch, edit tally: Tally, number: Int) -> 
 
     match @round(edit scratch, edit tally) {
       :no_match | :asked => {
-        tally.leave(number, max_rounds - rounds)
+        tally.set_rounds_left(number, max_rounds - rounds)
         return none
       }
       :canceled => return :canceled

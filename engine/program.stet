@@ -23,10 +23,10 @@ const goal_search_bytes = search_bytes + 2 * word_bytes
 pub type Program {
   pub readonly layout: Layout,
   pub readonly players: List<Player>,
-  // The late blocks, and then the early ones. A Tally knows each by its place here.
-  pub readonly blocks: List<Block>,
-  pub readonly late_count: Size,
+  // The three parts of a pass, in the order that they run.
+  pub readonly early: List<Block>,
   pub readonly movements: List<Movement>,
+  pub readonly late: List<Block>,
   pub readonly has_again: Bool,
   pub readonly max_rounds: Size,
   // How many passes may follow the first.
@@ -36,7 +36,7 @@ pub type Program {
   pub readonly watched: List<Search>,
 }
   claim every player in @players { player.suits(@layout) }
-  claim all_suit(@blocks, @layout.shape()) and @late_count <= @blocks.size
+  claim all_suit(@early, @layout.shape()) and all_suit(@late, @layout.shape())
   claim every movement in @movements { movement.suits(@layout.shape()) }
   claim every part in @goal { part.search.suits_board(@layout.shape()) }
   claim are_watched(@watched, @layout.shape())
@@ -64,12 +64,13 @@ pub fn Program.compile(
 
   memory.keep(layout_price(definition.names))
   layout = Layout.new(definition, grid)
+
+  // Keep this order. It decides which searches get the 64 places in `watched`, and so a large
+  // game's speed, and when the most memory is in use, and so which games fit a limit.
   var watched = List<Search>()
   goal = compile_goal(definition, grid, layout, edit watched, edit memory)
-  var blocks = List<Block>()
-  add_blocks(definition, grid, layout, true, edit blocks, edit watched, edit memory)
-  late_count = blocks.size
-  add_blocks(definition, grid, layout, false, edit blocks, edit watched, edit memory)
+  late = compile_blocks(definition, grid, layout, is_late: true, edit watched, edit memory)
+  early = compile_blocks(definition, grid, layout, is_late: false, edit watched, edit memory)
   var movements = List<Movement>()
   for layer in 0..layout.layers.size {
     memory.keep(added(1, movement_bytes))
@@ -80,9 +81,9 @@ pub fn Program.compile(
   Program {
     players: compile_players(layout),
     layout,
-    blocks,
-    late_count,
+    early,
     movements,
+    late,
     has_again: definition.blocks.any(rules => rules.any(rule => rule.response == :again)),
     max_rounds,
     max_passes,
@@ -106,23 +107,21 @@ fn compile_players(layout: Layout) -> List<Player> {
   players
 }
 
-fn add_blocks(
+fn compile_blocks(
   definition: Definition,
   grid: Grid,
   layout: Layout,
   is_late: Bool,
-  edit blocks: List<Block>,
   edit watched: List<Search>,
   edit memory: Memory,
-) {
+) -> List<Block> {
   spec shape = layout.shape()
   proved require definition.is_valid()
     and layout.is_for(definition, grid)
     and are_watched(watched, shape)
-  proved require all_suit(blocks, shape)
-  claim if succeeds { all_suit(blocks, shape) and are_watched(watched, shape) }
-  claim blocks.size >= old blocks.size
+  claim if succeeds { all_suit(result, shape) and are_watched(watched, shape) }
 
+  var blocks = List<Block>()
   for rules in definition.blocks {
     if rules[0].is_late != is_late { continue }
     memory.keep(added(1, block_bytes))
@@ -130,6 +129,8 @@ fn add_blocks(
     block.watch(layout.players, edit watched, edit memory, proof_only(shape))
     blocks.push(block)
   }
+
+  blocks
 }
 
 fn compile_goal(
@@ -163,10 +164,13 @@ fn compile_goal(
   goal
 }
 
+pub inline fn Program.block_count(self) -> Size { @early.size + @late.size }
+
 // The price of the room that a try can need, to keep track of its places.
 pub fn Program.places_price(self) -> Price {
   var most: Sets = 0
-  for block in @blocks { most = max(most, block.sets_needed()) }
+  for block in @early { most = max(most, block.sets_needed()) }
+  for block in @late { most = max(most, block.sets_needed()) }
 
   most * cell_set_price(@layout.cell_count)
 }

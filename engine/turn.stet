@@ -1,10 +1,11 @@
 // The order of a turn, as README.md gives it.
-import ./block { Block, Stop, Tally }
+import ./block { Block, Stop }
 import ./grid { Direction, next_occupied }
 import ./layout { live_bit }
 import ./memory { Price, list, word_bytes }
 import ./program { Program, all_suit }
 import ./scratch { Scratch }
+import ./tally { Tally }
 import ./workspace { Workspace, landmark_price }
 
 pub type Input = up | down | left | right | wait
@@ -54,7 +55,7 @@ pub inline fn play(program: Program, edit scratch: Scratch, input: Input, board:
   if direction_of(input) is some(direction) { steer(program, edit scratch.space, direction) }
   if program.has_again { return run_passes(program, edit scratch, board) }
 
-  var tally = Tally.for_one_pass(program.max_rounds)
+  var tally = Tally.for_one_pass(program.max_rounds, program.block_count())
   run_pass(program, edit scratch, edit tally)
 }
 
@@ -64,7 +65,7 @@ fn run_passes(program: Program, edit scratch: Scratch, board: [u64]) -> Stop? {
   proved require scratch.space.start == board
   proved require scratch.suits(program.layout.shape())
 
-  var tally = Tally.for_many_passes(program.max_rounds, program.blocks.size)
+  var tally = Tally.for_many_passes(program.max_rounds, program.block_count())
   var repeats = 0, before = List<u64>(), landmark = List<u64>()
   loop {
     // Each pass after the first begins with everything still.
@@ -90,7 +91,7 @@ fn run_passes(program: Program, edit scratch: Scratch, board: [u64]) -> Stop? {
 // The price of what `run_passes` keeps from one pass to the next.
 pub fn passes_price(program: Program) -> Price {
   if program.has_again {
-    2 * landmark_price(program.layout) + list(program.blocks.size, word_bytes)
+    2 * landmark_price(program.layout) + list(program.block_count(), word_bytes)
   } else {
     0
   }
@@ -98,19 +99,17 @@ pub fn passes_price(program: Program) -> Price {
 
 fn run_pass(program: Program, edit scratch: Scratch, edit tally: Tally) -> Stop? {
   proved require scratch.suits(program.layout.shape())
+  proved require tally.block_count == program.block_count()
 
-  if settle(program.blocks[program.late_count..], program.late_count, edit scratch, edit tally)
-      is some(stop) {
-    return stop
-  }
-
+  if settle(program.early, 0, edit scratch, edit tally) is some(stop) { return stop }
   for movement in program.movements { movement.run(edit scratch.space, edit scratch.footprint) }
-  settle(program.blocks[..program.late_count], 0, edit scratch, edit tally)
+  settle(program.late, program.early.size, edit scratch, edit tally)
 }
 
-// The blocks are numbered from `first`.
+// Runs some blocks, which the tally numbers from `first`.
 inline fn settle(blocks: [Block], first: Size, edit scratch: Scratch, edit tally: Tally) -> Stop? {
   proved require all_suit(blocks, scratch.space.shape) and scratch.is_valid()
+  proved require first + blocks.size <= tally.block_count
 
   for at, block in blocks {
     if block.settle(edit scratch, edit tally, first + at) is some(stop) { return stop }
