@@ -4,6 +4,7 @@ import ../language/rule { Rule }
 import ./cell_set { Sets }
 import ./grid { Grid }
 import ./layout { Layout, Shape }
+import ./loops { LoopFinder }
 import ./memory { Memory, list_bytes }
 import ./pattern { Tried }
 import ./scratch { Scratch }
@@ -87,22 +88,20 @@ fn Block.repeat(self, edit scratch: Scratch, edit tally: Tally, number: Size) ->
   proved require @suits(scratch.space.shape) and scratch.is_valid() and number < tally.block_count
 
   max_rounds = tally.rounds_left(number)
-  var rounds = 0, landmark = List<u64>()
+  var rounds = 0, finder = LoopFinder.new(first_landmark)
   loop {
     decreases max_rounds - rounds
 
     if rounds == max_rounds { return :out_of_rounds }
     rounds += 1
 
-    // This is Brent's algorithm. The landmarks get farther apart, so a loop of any length comes
-    // back to one of them.
-    if rounds >= first_landmark {
-      if scratch.space.is_at(landmark) { return :endless }
-      if rounds.is_power_of_two() {
-        landmark = []  // There's only room for one.
-        landmark = scratch.space.landmark()
-      }
-    }
+    // The exact test that passes use would find some loops sooner, and so change their outcomes.
+    has_looped = finder.has_looped(
+      rounds,
+      is_back_at: landmark => scratch.space.has_same_planes_and_touched_words(landmark),
+      next_landmark: () => scratch.space.snapshot(),
+    )
+    if has_looped { return :endless }
 
     match @round(edit scratch, edit tally) {
       :no_match | :asked => {

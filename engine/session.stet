@@ -14,7 +14,7 @@ import ./scratch { Scratch }
 import ./shortcuts { Effect, Setting, Shortcut, Shortcuts, taken_safely }
 import ./situations { Situation, Situations, admit_those_included, max_words, unknown }
 import ./turn { Input, Outcome, passes_price }
-import ./workspace { landmark_price, workspace_price }
+import ./workspace { snapshot_price, workspace_price }
 
 // This is small enough for shortcuts and situations to be numbered in 32 bits.
 pub type Amount = Int where 0 <= it <= 1 << 30
@@ -121,7 +121,7 @@ pub fn session_price(program: Program) -> Price {
   footprint = list(layout.object_count, layer_bytes)
 
   // Rules and movement take turns, and each frees what it used.
-  rules = landmark_price(layout) + program.places_price()
+  rules = snapshot_price(layout) + program.places_price()
   turn = max(rules, vacated_price(layout)) + passes_price(program)
   workspace_price(layout) + chosen_price(layout) + footprint + turn + givens_price(program)
 }

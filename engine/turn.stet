@@ -2,11 +2,12 @@
 import ./block { Block, Stop }
 import ./grid { Direction, next_occupied }
 import ./layout { live_bit }
+import ./loops { LoopFinder }
 import ./memory { Price, list, word_bytes }
 import ./program { Program, all_suit }
 import ./scratch { Scratch }
 import ./tally { Tally }
-import ./workspace { Workspace, landmark_price }
+import ./workspace { Snapshot, Workspace, snapshot_price }
 
 pub type Input = up | down | left | right | wait
 
@@ -66,7 +67,10 @@ fn run_passes(program: Program, edit scratch: Scratch, board: [u64]) -> Stop? {
   proved require scratch.suits(program.layout.shape())
 
   var tally = Tally.for_many_passes(program.max_rounds, program.block_count())
-  var repeats = 0, before = List<u64>(), landmark = List<u64>()
+  var repeats = 0, before: Snapshot = []
+
+  // The turn's start is no landmark, since only the first pass has the input.
+  var finder = LoopFinder.new(first: 1)
   loop {
     // Each pass after the first begins with everything still.
     invariant repeats == 0 or scratch.space.is_at_rest()
@@ -75,23 +79,26 @@ fn run_passes(program: Program, edit scratch: Scratch, board: [u64]) -> Stop? {
     if run_pass(program, edit scratch, edit tally) is some(stop) { return stop }
     if not tally.take_request() { return none }
     scratch.space.drop_intentions()
-    if scratch.space.is_same_as(before, board) { return none }
+    if scratch.space.has_same_planes(before, board) { return none }
 
-    // This finds a loop as a Block does. The turn's start is no landmark, since only the first pass
-    // has the input.
-    if repeats > 1 and scratch.space.is_same_as(landmark, board) { return :endless }
+    // A landmark is the planes from before a pass, since those after it are the next `before`.
+    has_looped = finder.has_looped(
+      repeats,
+      is_back_at: landmark => scratch.space.has_same_planes(landmark, board),
+      next_landmark: () => replace(edit before, []),
+    )
+    if has_looped { return :endless }
     if repeats == program.max_passes { return :out_of_rounds }
-    if repeats.is_power_of_two() { swap(edit landmark, edit before) }
     repeats += 1
     before = []  // There's only room for two.
-    before = scratch.space.landmark()
+    before = scratch.space.snapshot()
   }
 }
 
 // The price of what `run_passes` keeps from one pass to the next.
 pub fn passes_price(program: Program) -> Price {
   if program.has_again {
-    2 * landmark_price(program.layout) + list(program.block_count(), word_bytes)
+    2 * snapshot_price(program.layout) + list(program.block_count(), word_bytes)
   } else {
     0
   }

@@ -82,8 +82,6 @@ pub fn workspace_price(layout: Layout) -> Price {
   words + marks + touched
 }
 
-pub fn landmark_price(layout: Layout) -> Price { list(layout.size(), word_bytes) }
-
 pub fn Workspace.new(layout: Layout, board: [u64]) -> Workspace {
   proved require board.size == layout.board_size()
   claim result.is_fresh(board) and result.shape == layout.shape()
@@ -219,29 +217,32 @@ pub inline fn Workspace.note_intentions(edit self, planes: u64, first_cell: Int,
   @active_to = max(@active_to, (last_cell >> 6) + 1)
 }
 
-// Returns enough to recognize this state later in the turn. Words that weren't touched can't
-// differ.
-pub fn Workspace.landmark(self) -> List<u64> { @touched.map(index => @word(index)) }
+// Enough to recognize the planes later in the same turn, which is the value of each word that had
+// been touched. The others were as the turn began, so an empty one stands for its start.
+pub type Snapshot = List<u64>
 
-// Returns true only if the planes are as they were at the landmark. It also returns false if more
-// words have been touched since, which in a loop soon stops happening.
-pub fn Workspace.is_at(self, landmark: [u64]) -> Bool {
-  if landmark.size != @touched.size { return false }
+pub fn snapshot_price(layout: Layout) -> Price { list(layout.size(), word_bytes) }
+
+pub fn Workspace.snapshot(self) -> Snapshot { @touched.map(index => @word(index)) }
+
+// Returns exactly whether the planes are as they were at a snapshot.
+pub fn Workspace.has_same_planes(self, snapshot: Snapshot, board: [u64]) -> Bool {
+  proved require board == @start
+
   for position, index in @touched {
-    if @word(index) != landmark[position] { return false }
+    was = snapshot.get(position) else if index < board.size { board[index] } else { 0 }
+    if @word(index) != was { return false }
   }
 
   true
 }
 
-// Returns exactly whether the planes are as they were at a landmark of this turn. Words that have
-// only been touched since were then the board's, so an empty landmark stands for the turn's start.
-pub fn Workspace.is_same_as(self, landmark: [u64], board: [u64]) -> Bool {
-  proved require board == @start
-
+// Unlike that, this is false if another word has been touched since, even if it was put back. In a
+// loop that soon stops happening.
+pub fn Workspace.has_same_planes_and_touched_words(self, snapshot: Snapshot) -> Bool {
+  if snapshot.size != @touched.size { return false }
   for position, index in @touched {
-    was = landmark.get(position) else if index < board.size { board[index] } else { 0 }
-    if @word(index) != was { return false }
+    if @word(index) != snapshot[position] { return false }
   }
 
   true
