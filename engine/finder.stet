@@ -110,23 +110,14 @@ pub fn Finder.is_found(self, space: Workspace, edit footprint: Footprint) -> Boo
   gap = @gap else return @head.search.is_found(space, edit footprint)
   if (@head.search.needs | gap.tail.search.needs) & ~space.live != 0 { return false }
   if footprint.is_recording { _ = @head.search.explain(space, edit footprint, []) }
-  var from: Size = 0, patience = @patience(footprint)
-  while @head.search.next_anchor(space, from) is some(anchor) {
-    decreases @grid.cell_count() - from
-
-    if patience < 0 {
+  match @scan(gap, space, edit footprint, (_, sight, edit _footprint) => sight.ending == :tail) {
+    :had_enough => true
+    :saw_all => false
+    :lost_patience => {
       var places = @survey_by_sweeps(gap, space, edit footprint)
-      return places.first_from(space, 0, false) is not none
+      places.first_from(space, 0, false) is not none
     }
-
-    sight = @look(gap, space, anchor)
-    patience -= head_effort + sight.length
-    if footprint.is_recording { @explain_sight(gap, space, edit footprint, anchor, sight) }
-    if sight.ending == :tail { return true }
-    from = anchor + 1
   }
-
-  false
 }
 
 // A row's places, as they are when a try begins.
@@ -153,23 +144,17 @@ pub fn Finder.survey(self, space: Workspace, edit footprint: Footprint) -> Place
 
   if footprint.is_recording { @head.explain(space, edit footprint) }
   gap = @gap else return Places { row: self, stops: CellSet.new(0) }
-  var stops = CellSet.new(@grid.cell_count()), from: Size = 0, patience = @patience(footprint)
-  while @head.search.next_anchor(space, from) is some(anchor) {
-    decreases @grid.cell_count() - from
-
-    if patience < 0 { return @survey_by_sweeps(gap, space, edit footprint) }
-    from = anchor + 1
-    sight = @look(gap, space, anchor)
-    patience -= head_effort + sight.length
-    if footprint.is_recording { @explain_sight(gap, space, edit footprint, anchor, sight) }
-    if sight.ending is :edge | :other_head { continue }
-    stop = @cell_after(anchor, sight.length)
-    stops.add(@grid.number_along(@direction, stop))
-    if footprint.is_recording and sight.ending == :tail {
-      gap.tail.explain_writes(space, edit footprint, gap.tail_anchor(stop))
+  var stops = CellSet.new(@grid.cell_count())
+  scanned = @scan(gap, space, edit footprint, (anchor, sight, edit reads) => {
+    @add_stop(anchor, sight, edit stops)
+    if reads.is_recording and sight.ending == :tail {
+      gap.tail.explain_writes(space, edit reads, gap.tail_anchor(@cell_after(anchor, sight.length)))
     }
-  }
 
+    false
+  })
+
+  if scanned == :lost_patience { return @survey_by_sweeps(gap, space, edit footprint) }
   Places { row: self, stops }
 }
 

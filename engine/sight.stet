@@ -68,6 +68,46 @@ fn Finder.look(self, gap: Gap, space: Workspace, anchor: Int) -> Sight {
   Sight { length: room, ending: :edge }
 }
 
+// Why a scan ended. One that lost patience has left the rest to sweeps.
+type Scanned = saw_all | had_enough | lost_patience
+
+// Looks from each head in reading order, and records what that depends on. `is_enough` gets each
+// head's anchor and what it saw, and returns whether to stop there.
+inline fn Finder.scan(
+  self,
+  gap: Gap,
+  space: Workspace,
+  edit footprint: Footprint,
+  is_enough: fn(Size, Sight, edit Footprint) -> Bool,
+) -> Scanned {
+  proved require @suits(space.shape) and gap.suits(space.shape, @grid)
+  proved require footprint.shape == space.shape
+
+  var from: Size = 0, patience = @patience(footprint)
+  while @head.search.next_anchor(space, from) is some(anchor) {
+    decreases @grid.cell_count() - from
+
+    if patience < 0 { return :lost_patience }
+    sight = @look(gap, space, anchor)
+    patience -= head_effort + sight.length
+    if footprint.is_recording { @explain_sight(gap, space, edit footprint, anchor, sight) }
+    if is_enough(anchor, sight, edit footprint) { return :had_enough }
+    from = anchor + 1
+  }
+
+  :saw_all
+}
+
+// Adds the cell at which a line of sight came to the tail or was blocked, if it did either.
+inline fn Finder.add_stop(self, anchor: Int, sight: Sight, edit stops: CellSet) {
+  proved require @has_head_at(anchor) and stops.size == @grid.cell_count()
+  proved require sight.ending == :edge or sight.length < @room_after(anchor)
+
+  if sight.ending is :tail | :blocked {
+    stops.add(@grid.number_along(@direction, @cell_after(anchor, sight.length)))
+  }
+}
+
 // Looks from a head, and from each that it comes past, and adds the cell at which they all stop.
 fn Finder.follow(
   self,
@@ -92,10 +132,7 @@ fn Finder.follow(
     if has_bit(followed, anchor) { return }
     followed[anchor / 64] |= u64(1) << (anchor % 64)
     sight = @look(gap, space, anchor)
-    if sight.ending is :tail | :blocked {
-      stops.add(@grid.number_along(@direction, @cell_after(anchor, sight.length)))
-    }
-
+    @add_stop(anchor, sight, edit stops)
     if sight.ending != :other_head { return }
     anchor += sight.length * @grid.stride(@direction)
   }
