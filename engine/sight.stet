@@ -99,7 +99,7 @@ inline fn Finder.scan(
 }
 
 // Adds the cell at which a line of sight came to the tail or was blocked, if it did either.
-inline fn Finder.add_stop(self, anchor: Int, sight: Sight, edit stops: CellSet) {
+inline fn Finder.add_stop(self, anchor: Int, sight: Sight, edit stops: Stops) {
   proved require @has_head_at(anchor) and stops.size == @grid.cell_count()
   proved require sight.ending == :edge or sight.length < @room_after(anchor)
 
@@ -115,7 +115,7 @@ fn Finder.follow(
   space: Workspace,
   first: Size,
   edit followed: [u64],
-  edit stops: CellSet,
+  edit stops: Stops,
 ) {
   proved require @suits(space.shape)
     and gap.suits(space.shape, @grid)
