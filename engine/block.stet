@@ -1,12 +1,12 @@
 // A rule, with any that are joined to it, which repeats until it has nothing left to change.
 import bitset { BitSet }
 import ../language/rule { Rule }
-import ./cell_set { Sets }
 import ./grid { Grid }
 import ./layout { Layout, Shape }
 import ./loops { LoopFinder }
 import ./memory { Memory, list_bytes }
 import ./pattern { Tried }
+import ./room { Sets }
 import ./scratch { Scratch }
 import ./search { Search, are_watched }
 import ./tally { Tally }

@@ -16,9 +16,6 @@ pub spec fn CellSet.has(self, cell: Int) -> Bool {
   0 <= cell < @size and is_set(@words, @words.size + cell)
 }
 
-// How many CellSets or planes a try holds at once. A plane is never the larger.
-pub type Sets = Int where 0 <= it <= 16
-
 pub fn cell_set_price(size: Cells) -> Price { list(size / 63 + 1, word_bytes) }
 
 // Makes an empty set, for the cells that are numbered below `size`.

@@ -1,13 +1,13 @@
 // A rule that acts at a distance, or asks for another pass, in one direction.
 import bitset { BitSet }
 import ../language/rule { Rule }
-import ./cell_set { Sets }
 import ./finder { Finder, finder_bytes }
 import ./grid { Direction, Grid }
 import ./layout { Layout, Shape }
-import ./matches { rewrite_pairs, rewrite_places, sets_to_match }
+import ./matches { rewrite_pairs, rewrite_places }
 import ./memory { Memory, added, list_bytes, word_bytes }
 import ./pattern { Tried, Pattern, pattern_bytes }
+import ./room { Sets, sets_to_find, sets_to_rewrite }
 import ./scratch { Scratch }
 import ./search { Placement, Search, are_watched, search_bytes }
 
@@ -96,15 +96,16 @@ fn Action.compile(
   :rewrite(try Pattern.compile(placement, row.before, row.after, rule.is_late, edit memory))
 }
 
-// Returns the most sets of cells that a run can hold at once.
+// Returns the most sets of cells that a run can hold at once. Each condition frees its own before
+// the next is looked for, or the action runs.
 pub fn Distant.sets_needed(self) -> Sets {
   for_action = match @action {
     :cancel | :again | :rewrite(_) => 0
-    :across_gap(row) => sets_to_match + row.sets_to_sweep()
-    :pair(first, second) => sets_to_match + first.sets_to_sweep() + second.sets_to_sweep()
+    :across_gap(_) => sets_to_rewrite(1)
+    :pair(first, second) => sets_to_rewrite(Int(first.has_gap()) + Int(second.has_gap()))
   }
 
-  max(for_action, @sights.first()?.sets_to_sweep() else 0)
+  max(for_action, if @sights.is_empty() { 0 } else { sets_to_find })
 }
 
 // Whether running it again at once could never do anything more.

@@ -1,9 +1,10 @@
-// Finds the places of one row, in one direction.
+// Finds the places of one row, in one direction. The sets and planes that it works in are paid for
+// in room.stet.
 part places, sight, sweep
 
 import bitset { BitSet }
 import ../language/rule { Row }
-import ./cell_set { CellSet, Sets }
+import ./cell_set { CellSet }
 import ./footprint { Footprint }
 import ./grid { Cells, Direction, Grid, bits_from, has_bit, next_bit }
 import ./layout { Layout, Shape }
@@ -89,6 +90,8 @@ pub fn Finder.compile(
   )
   Finder { grid, direction, head, gap: Box.of(Gap { allowed, tail }) }
 }
+
+pub fn Finder.has_gap(self) -> Bool { @gap is not none }
 
 pub fn Finder.watch(
   edit self,

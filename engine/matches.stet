@@ -8,9 +8,6 @@ import ./footprint { Footprint }
 import ./layout { Shape }
 import ./workspace { Workspace }
 
-// The set of cells that a try takes, and the stops of each row's Places.
-pub const sets_to_match = 3
-
 // The cells of the matches that a try has taken so far.
 type Taken { cells: CellSet }
 

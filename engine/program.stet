@@ -1,12 +1,12 @@
 // A game that's compiled for one size of level. turn.stet plays it.
 import ../language/definition { Definition }
 import ./block { Block, block_bytes }
-import ./cell_set { Sets, cell_set_price }
 import ./footprint { Footprint }
 import ./grid { Grid, Words, max_level_words }
 import ./layout { Layout, Shape, layout_price, plane_count }
 import ./memory { Memory, Price, added, word_bytes }
 import ./movement { Movement, movement_bytes }
+import ./room { Sets, sets_price }
 import ./search { Placement, Search, are_watched, search_bytes }
 import ./workspace { Workspace }
 
@@ -172,7 +172,7 @@ pub fn Program.places_price(self) -> Price {
   for block in @early { most = max(most, block.sets_needed()) }
   for block in @late { most = max(most, block.sets_needed()) }
 
-  most * cell_set_price(@layout.cell_count)
+  sets_price(most, @layout.cell_count)
 }
 
 // A game with no goal is never won.

@@ -11,12 +11,6 @@ inline fn Finder.patience(self, footprint: Footprint) -> Int {
   (2048 + 8 * @grid.plane_size()) * if footprint.is_recording { 16 } else { 1 }
 }
 
-// A Shortlist has three planes, and a sweep works in another. A condition has no use for one of the
-// three, which leaves room for its stops.
-pub fn Finder.sets_to_sweep(self) -> Sets {
-  if @gap is none { 0 } else { 4 }
-}
-
 // Records what a sweep depends on, apart from where the heads are.
 fn Gap.explain(self, space: Workspace, edit footprint: Footprint) {
   proved require @allowed.suits(space.shape) and footprint.records(space)
