@@ -15,7 +15,7 @@ pub fn Search.explain(self, space: Workspace, edit footprint: Footprint, writes:
   (first, to) = @words(space)
   var has_match = false, from = first
 
-  // Each pass gets at least a word further.
+  // Each time round, this gets at least a word further.
   for _ in first..to {
     if from >= to { break }
     (word, suspects) = if @plane_size == 1 {
@@ -111,31 +111,33 @@ simd fn Search.next_suspects(
   anywhere = @anywhere(footprint)
   var word = from
   while word < to {
-    var found = @fits_row(word), clause = [u64(0); row_size], come_true = [anywhere; row_size]
+    var found = @fits_vector(word)
+    var clause = [u64(0); vector_size]
+    var come_true = [anywhere; vector_size]
     for check in @tests {
-      invariant every k in 0..row_size { word + k < @plane_size or found[k] == 0 }
+      invariant every k in 0..vector_size { word + k < @plane_size or found[k] == 0 }
 
       now = windows(space.words, space.margin + word, check.offset)
       start = windows(footprint.start, space.margin + word, check.offset)
       known = windows(footprint.known, space.margin + word, check.offset)
-      for k in 0..row_size {
+      for k in 0..vector_size {
         clause[k] |= (now[k] ^ check.flip) | ~known[k]
         come_true[k] |= (now[k] ^ check.flip) & (now[k] ^ start[k])
       }
 
       if check.ends_clause {
-        for k in 0..row_size { (found[k], clause[k]) = (found[k] & clause[k], 0) }
+        for k in 0..vector_size { (found[k], clause[k]) = (found[k] & clause[k], 0) }
         if occupied_words(found) == 0 { break }
       }
     }
 
-    for k in 0..row_size { found[k] &= come_true[k] }
+    for k in 0..vector_size { found[k] &= come_true[k] }
     words = occupied_words(found)
     if words != 0 {
       return (word + words.trailing_zeros(), found[words.trailing_zeros()])
     }
 
-    word += row_size
+    word += vector_size
   }
 
   (to, 0)

@@ -5,7 +5,7 @@
 // always are. An object's bit has to be read before it's written, so one that isn't known still has
 // the value that it started with.
 import ../language/names { Layer }
-import ./grid { Offset, Words, row_size, split, window }
+import ./grid { Offset, Words, vector_size, split, window }
 import ./layout { Layout, Shape }
 import ./workspace { Workspace }
 
@@ -29,7 +29,7 @@ pub type Footprint {
   pub readonly read_order: List<Size> = [],
 }
   claim @plane_size == @shape.plane_size
-    and @margin == @plane_size + row_size
+    and @margin == @plane_size + vector_size
     and 0 <= @spare_bits < 64
   claim @layer_of.size * @plane_size == @shape.board_size
     and every layer in @layer_of { layer.end <= @layer_of.size }
@@ -57,7 +57,7 @@ pub fn Footprint.new(layout: Layout) -> Footprint {
   Footprint {
     shape: proof_only(layout.shape()),
     plane_size: layout.plane_size,
-    margin: layout.plane_size + row_size,
+    margin: layout.plane_size + vector_size,
     spare_bits: 64 * layout.plane_size - layout.cell_count,
     layer_of: layout.layer_of,
   }

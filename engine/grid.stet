@@ -238,25 +238,25 @@ pub inline fn window(words: [u64], word: Int, offset: Offset) -> u64 {
 }
 
 // A search looks at this many words at once, in a vector.
-pub const row_size = 8
+pub const vector_size = 8
 
-pub type Row = [u64; row_size]
+pub type Vector = [u64; vector_size]
 
-// Returns the windows for a row of words.
-pub inline fn windows(words: [u64], word: Int, offset: Offset) -> Row {
-  proved require 0 <= word + offset.words < words.size - row_size
+// Returns the windows for a vector of words.
+pub inline fn windows(words: [u64], word: Int, offset: Offset) -> Vector {
+  proved require 0 <= word + offset.words < words.size - vector_size
 
-  near = words[word + offset.words..][..row_size + 1]
-  var row = [u64(0); row_size]
-  for k in 0..row_size { row[k] = join(near[k], near[k + 1], offset.shift) }
-  row
+  near = words[word + offset.words..][..vector_size + 1]
+  var vector = [u64(0); vector_size]
+  for k in 0..vector_size { vector[k] = join(near[k], near[k + 1], offset.shift) }
+  vector
 }
 
-// Returns a bit for each word of a row that isn't 0.
-pub inline fn occupied_words(row: Row) -> u8 {
+// Returns a bit for each word of a vector that isn't 0.
+pub inline fn occupied_words(vector: Vector) -> u8 {
   var words: u8 = 0
-  for k in 0..row_size {
-    words |= if row[k] != 0 { u8(1) << k } else { 0 }
+  for k in 0..vector_size {
+    words |= if vector[k] != 0 { u8(1) << k } else { 0 }
   }
 
   words

@@ -142,7 +142,7 @@ pub inline fn Layout.intention_plane(self, layer: Int, direction: Direction) -> 
 }
 
 // The cells that one of a layer's objects has already laid claim to.
-pub fn Layout.taken_plane(self, layer: Int) -> Words {
+pub fn Layout.claimed_plane(self, layer: Int) -> Words {
   proved require 0 <= layer < @layers.size
   claim @shape().has_intention_plane(result)
 

@@ -9,18 +9,18 @@ import ./layout { Shape }
 import ./workspace { Workspace }
 
 // The cells of the matches that a try has taken so far.
-type Taken { cells: CellSet }
+type TakenCells { cells: CellSet }
 
-spec fn Taken.is_free(self, place: Place) -> Bool {
+spec fn TakenCells.is_free(self, place: Place) -> Bool {
   every cell in place.from..place.to { not @cells.has(cell) }
 }
 
-spec fn Taken.suits(self, places: Places, shape: Shape) -> Bool {
+spec fn TakenCells.suits(self, places: Places, shape: Shape) -> Bool {
   places.suit(shape) and @cells.size == places.row.grid.cell_count()
 }
 
 // Every write goes through here, so no cell is rewritten twice.
-fn Taken.rewrite(edit self, edit space: Workspace, edit places: Places, place: Place) {
+fn TakenCells.rewrite(edit self, edit space: Workspace, edit places: Places, place: Place) {
   proved require @suits(places, space.shape) and places.row.fits(place)
   proved require @is_free(place)
   claim @cells.size == old @cells.size and places.suit(space.shape)
@@ -48,7 +48,7 @@ fn Queue.first_free(
   self,
   edit places: Places,
   space: Workspace,
-  taken: Taken,
+  taken: TakenCells,
   from: Size,
 ) -> Place? {
   proved require taken.suits(places, space.shape)
@@ -79,7 +79,7 @@ fn Queue.partner(
   edit self,
   edit places: Places,
   space: Workspace,
-  taken: Taken,
+  taken: TakenCells,
   place: Place,
 ) -> Place? {
   proved require taken.suits(places, space.shape)
@@ -115,7 +115,7 @@ pub fn rewrite_places(row: Finder, edit space: Workspace, edit footprint: Footpr
   if not row.is_found(space, edit footprint) { return false }
   var places = row.survey(space, edit footprint)
   queue = Queue { must_change: true }
-  var taken = Taken { cells: CellSet.new(row.grid.cell_count()) }, has_match = false
+  var taken = TakenCells { cells: CellSet.new(row.grid.cell_count()) }, has_match = false
   var from: Size = 0
   while queue.first_free(edit places, space, taken, from) is some(place) {
     decreases row.grid.cell_count() - from
@@ -146,7 +146,7 @@ pub fn rewrite_pairs(
 
   var firsts = first.survey(space, edit footprint)
   var seconds = second.survey(space, edit footprint)
-  var taken = Taken { cells: CellSet.new(first.grid.cell_count()) }
+  var taken = TakenCells { cells: CellSet.new(first.grid.cell_count()) }
   var has_match = false
   var from: Size = 0
   var queue = Queue { must_change: false }

@@ -23,7 +23,7 @@ const lane_count = Direction.all.size
 // Layers don't block each other, so each has its own Movement.
 pub type Movement {
   object_planes: List<Words>,
-  taken_plane: Words,
+  claimed_plane: Words,
   lanes: List<Lane>,
   live_bits: u64,
   plane_size: Words,
@@ -41,7 +41,7 @@ spec fn Lane.suits(self, shape: Shape) -> Bool {
 
 pub spec fn Movement.suits(self, shape: Shape) -> Bool {
   (every plane in @object_planes { shape.has_object_plane(plane) })
-    and shape.has_intention_plane(@taken_plane)
+    and shape.has_intention_plane(@claimed_plane)
     and @plane_size == shape.plane_size
     and @lanes.size <= lane_count
     and every lane in @lanes { lane.suits(shape) }
@@ -69,7 +69,7 @@ pub fn Movement.compile(grid: Grid, layout: Layout, index: Int, edit memory: Mem
 
   Movement {
     object_planes,
-    taken_plane: layout.taken_plane(index),
+    claimed_plane: layout.claimed_plane(index),
     lanes,
     live_bits,
     plane_size: layout.plane_size,
@@ -115,8 +115,8 @@ fn Movement.move_all(self, edit space: Workspace, edit footprint: Footprint, liv
 }
 
 // Moves those that were waiting for a cell in one of some words, and then those behind them. It
-// only looks next to where something has moved, so a long line doesn't cost a pass for each of its
-// cells.
+// only looks next to where something has moved, so the board isn't gone over again for each cell of
+// a long line.
 fn Movement.follow(self, edit space: Workspace, take vacated: List<Words>) {
   proved require @suits(space.shape) and vacated.size <= lane_count * @plane_size
 
@@ -197,8 +197,12 @@ fn Movement.stop_losers(self, edit space: Workspace) {
       movers = space.word(lane.plane + word) & lane.can_leave[word]
       if movers == 0 { continue }
       proof stays_on_board(lane, space.shape, word, movers)
-      space.write_word(lane.plane + word, movers & space.bits(@taken_plane + word, lane.stride), 0)
-      space.write_bits(@taken_plane + word, lane.stride, movers, true)
+      space.write_word(
+        lane.plane + word,
+        movers & space.bits(@claimed_plane + word, lane.stride),
+        0,
+      )
+      space.write_bits(@claimed_plane + word, lane.stride, movers, true)
     }
   }
 }

@@ -149,15 +149,15 @@ fn compile_goal(
   }
 
   var goal = List<GoalSearch>()
-  for condition in definition.goal {
+  for part in definition.goal {
     memory.keep(added(1, goal_search_bytes))
-    condition.cell.pay_for_copy(edit memory)
-    cells = [condition.cell]
+    part.cell.pay_for_copy(edit memory)
+    cells = [part.cell]
     placement = Placement.new(grid, layout, :right, cells)
     var search =
       Search.compile(placement, cells, placement.clauses(cells, edit memory), edit memory)
     search.watch(layout.players, edit watched, edit memory, proof_only(shape))
-    goal.push(GoalSearch { search, is_wanted: condition.is_wanted })
+    goal.push(GoalSearch { search, is_wanted: part.is_wanted })
     memory.give_back()
   }
 

@@ -9,8 +9,8 @@ import ../language/names { Kind }
 import ../language/rule { Cell, Intention, are_on }
 import ./footprint { Footprint }
 import ./grid {
-  Cells, Direction, Grid, Offset, Row, Words, bit, is_between, occupied_words, offset_bytes,
-  row_size, windows,
+  Cells, Direction, Grid, Offset, Vector, Words, bit, is_between, occupied_words, offset_bytes,
+  vector_size, windows,
 }
 import ./layout { Layout, Shape, live_bit }
 import ./memory { Memory, Price, added, list, list_bytes, word_bytes }
@@ -90,7 +90,7 @@ pub spec fn Placement.end_for(self, cells: [Cell]) -> Int {
 }
 
 pub type Search {
-  // The places for the anchor that keep all of the cells on the board, and zeros to fill a Row.
+  // The places for the anchor that keep all of the cells on the board, and zeros to fill a Vector.
   pub readonly fits: List<u64>,
   pub readonly plane_size: Words,
   tests: List<Test>,
@@ -109,7 +109,7 @@ pub const search_bytes = 3 * list_bytes + 5 * word_bytes
 
 pub spec fn Search.suits(self, shape: Shape) -> Bool {
   @plane_size == shape.plane_size
-    and @fits.size == @plane_size + row_size - 1
+    and @fits.size == @plane_size + vector_size - 1
     and (every word in @plane_size..@fits.size { @fits[word] == 0 })
     and every check in @tests { shape.reaches(check.offset) and check.plane < shape.size }
 }
@@ -326,11 +326,11 @@ pub fn Search.compile(
   }
 
   memory.borrow(list(placement.layout.plane_size, word_bytes))
-  memory.keep(list(placement.layout.plane_size + row_size - 1, word_bytes))
+  memory.keep(list(placement.layout.plane_size + vector_size - 1, word_bytes))
   ahead = placement.size - 1 - placement.anchor
   var fits = placement.grid.cells_with_room(placement.direction, placement.anchor, ahead)
-  fits.reserve_exact(row_size - 1)
-  fits.grow_by(row_size - 1, 0)
+  fits.reserve_exact(vector_size - 1)
+  fits.grow_by(vector_size - 1, 0)
   Search {
     fits,
     plane_size: placement.layout.plane_size,
@@ -469,19 +469,20 @@ inline fn Search.matches_in_one_word(self, space: Workspace) -> u64 {
   found
 }
 
-// Does the same tests on a row of words at once, and returns the first word that passes, or `to`.
+// Does the same tests on a vector of words at once, and returns the first word that passes, or
+// `to`.
 simd fn Search.next_word(self, space: Workspace, from: Int, to: Int) -> Int {
   proved require @suits(space.shape) and 0 <= from <= to <= @plane_size
   claim result >= from
 
   var word = from
   while word < to {
-    var found = @fits_row(word), clause = [u64(0); row_size], words: u8 = 0xff
+    var found = @fits_vector(word), clause = [u64(0); vector_size], words: u8 = 0xff
     for check in @tests {
       bits = windows(space.words, space.margin + word, check.offset)
-      for k in 0..row_size { clause[k] |= bits[k] ^ check.flip }
+      for k in 0..vector_size { clause[k] |= bits[k] ^ check.flip }
       if check.ends_clause {
-        for k in 0..row_size { (found[k], clause[k]) = (found[k] & clause[k], 0) }
+        for k in 0..vector_size { (found[k], clause[k]) = (found[k] & clause[k], 0) }
         words = occupied_words(found)
         if words == 0 { break }
       }
@@ -489,20 +490,20 @@ simd fn Search.next_word(self, space: Workspace, from: Int, to: Int) -> Int {
 
     if @tests.is_empty() { words = occupied_words(found) }
     if words != 0 { return word + words.trailing_zeros() }
-    word += row_size
+    word += vector_size
   }
 
   to
 }
 
-inline fn Search.fits_row(self, word: Int) -> Row {
-  proved require 0 <= word <= @fits.size - row_size
-  claim every k in 0..row_size { result[k] == @fits[word + k] }
+inline fn Search.fits_vector(self, word: Int) -> Vector {
+  proved require 0 <= word <= @fits.size - vector_size
+  claim every k in 0..vector_size { result[k] == @fits[word + k] }
 
-  fits = @fits[word..][..row_size]
-  var row = [u64(0); row_size]
-  for k in 0..row_size { row[k] = fits[k] }
-  row
+  fits = @fits[word..][..vector_size]
+  var vector = [u64(0); vector_size]
+  for k in 0..vector_size { vector[k] = fits[k] }
+  vector
 }
 
 pub inline fn Search.has_match(self, space: Workspace) -> Bool {

@@ -31,7 +31,7 @@ pub data Budget {
 
 // A turn that took a shortcut, which already has the words that it changed. It's undone by flipping
 // them again.
-type Taken { shortcut: Shortcut, from: Situation }
+type RecentTurn { shortcut: Shortcut, from: Situation }
 
 pub type Session {
   // Where the board is, for looking up shortcuts. While this is `unknown`, and only then, the
@@ -40,8 +40,8 @@ pub type Session {
   board: Board,
   shortcuts: Shortcuts,
   // The latest turns that can be undone, which come after the board's own.
-  taken: List<Taken> = [],
-  taken_words: Int = 0,
+  recent: List<RecentTurn> = [],
+  recent_words: Int = 0,
   // The position before each turn that can be undone.
   past: ProofOnly<List<List<u64>>> = proof_only([]),
   // The turns in this trial that took a shortcut, and those of them that had to make it first.
@@ -59,20 +59,20 @@ pub type Session {
   // The board is legal, and so is each that undo can go back to.
   claim is_legal(@program.layout, @board.words)
   claim every position in @past { is_legal(@program.layout, position) }
-  claim @past.size == @board.turns().size + @taken.size
+  claim @past.size == @board.turns().size + @recent.size
   claim lead_up_to(@past, @history().turns, @board.words)
   // Whether a turn ran to its end, was given up or was undone, it leaves nothing for the next.
   claim @scratch.space.is_fresh(@scratch.space.start)
     and @scratch.space.start.size == @board.words.size
   claim not @scratch.footprint.is_recording
-  claim if @situation == unknown { @scratch.space.start == @board.words and @taken.is_empty() }
+  claim if @situation == unknown { @scratch.space.start == @board.words and @recent.is_empty() }
   // The board is in the situation that it's filed under, and undo will keep that so.
   claim @situation == unknown or @situations.includes(@situation, @board.words)
-  claim every at, step in @taken {
+  claim every at, step in @recent {
     @situations.includes(step.from, @past[@board.turns().size + at])
   }
-  claim every step in @taken { @shortcuts.changes_board(step.shortcut) }
-  claim @taken_words == word_count(turns_of(@taken, @shortcuts))
+  claim every step in @recent { @shortcuts.changes_board(step.shortcut) }
+  claim @recent_words == word_count(turns_of(@recent, @shortcuts))
   // Shortcuts are only taken when they're wanted.
   claim if @pause > 0 or @board.words.size > max_words { @situation == unknown }
   claim 0 <= @misses <= @budget.trial + 1
@@ -84,7 +84,7 @@ pub type Session {
 
 // The history is the same whichever of its turns took shortcuts.
 pub spec fn Session.history(self) -> History {
-  History { position: @board.words, turns: @board.turns() + turns_of(@taken, @shortcuts) }
+  History { position: @board.words, turns: @board.turns() + turns_of(@recent, @shortcuts) }
 }
 
 spec fn lead_up_to(past: [List<u64>], turns: [List<Change>], position: [u64]) -> Bool {
@@ -96,13 +96,13 @@ spec fn lead_up_to(past: [List<u64>], turns: [List<Change>], position: [u64]) ->
 pub spec fn Session.layout(self) -> Layout { @program.layout }
 pub spec fn Session.max_passes(self) -> Int { @program.max_passes }
 
-spec fn turns_of(taken: [Taken], shortcuts: Shortcuts) -> [List<Change>] {
-  taken.map(past => shortcuts.turn(past.shortcut))
+spec fn turns_of(recent: [RecentTurn], shortcuts: Shortcuts) -> [List<Change>] {
+  recent.map(past => shortcuts.turn(past.shortcut))
 }
 
-proof fn few_words(taken: [Taken], shortcuts: Shortcuts) {
-  require every past in taken { shortcuts.changes_board(past.shortcut) }
-  claim 0 <= word_count(turns_of(taken, shortcuts)) <= max_words * taken.size
+proof fn few_words(recent: [RecentTurn], shortcuts: Shortcuts) {
+  require every past in recent { shortcuts.changes_board(past.shortcut) }
+  claim 0 <= word_count(turns_of(recent, shortcuts)) <= max_words * recent.size
 }
 
 // Whether an outcome is the truth about what a turn did to the history.
@@ -174,13 +174,13 @@ pub inline fn Session.position(self) -> [u64] { @board.words }
 pub fn Session.turn_count(self) -> Int {
   claim result == @history().turns.size
 
-  @board.turn_count() + @taken.size
+  @board.turn_count() + @recent.size
 }
 
 pub fn Session.change_count(self) -> Int {
   claim result == word_count(@history().turns)
 
-  @board.change_count() + @taken_words
+  @board.change_count() + @recent_words
 }
 
 pub fn Session.is_won(self) -> Bool { @program.is_won(@board.words) }
@@ -202,9 +202,9 @@ inline fn Session.take_shortcut(edit self, shortcut: Shortcut) -> Outcome {
   @hits += 1
   if outcome is :changed | :won {
     from = replace(edit @situation, @shortcuts.destination(shortcut))
-    proof few_words(@taken, @shortcuts)
-    @taken_words += @shortcuts.apply(shortcut, edit @board)
-    @taken.push(Taken { shortcut, from })
+    proof few_words(@recent, @shortcuts)
+    @recent_words += @shortcuts.apply(shortcut, edit @board)
+    @recent.push(RecentTurn { shortcut, from })
     @past = proof_only(@past + [old @board.words])
     proof taken_safely(@shortcuts, shortcut, old @board.words, @board.words)
   }
@@ -220,8 +220,8 @@ pub fn Session.undo(edit self) -> Bool {
     @history() == (old self).history()
   }
 
-  last = @taken.pop() else return @undo_slowly()
-  @taken_words -= @shortcuts.apply(last.shortcut, edit @board)
+  last = @recent.pop() else return @undo_slowly()
+  @recent_words -= @shortcuts.apply(last.shortcut, edit @board)
   @situation = last.from
   prove @board.words == @past[@past.size - 1]
   @past = proof_only(@past[..@past.size - 1])
@@ -229,7 +229,7 @@ pub fn Session.undo(edit self) -> Bool {
 }
 
 fn Session.undo_slowly(edit self) -> Bool {
-  proved require @taken.is_empty()
+  proved require @recent.is_empty()
   claim result == ((old self).history().turns.size > 0)
   claim if result {
     (old self).history().follows(@history())
@@ -264,8 +264,8 @@ pub fn Session.load(edit self, position: [u64]) fails BadPosition {
 
   @board.restart(position)
   @past = proof_only([])
-  @taken.clear()
-  @taken_words = 0
+  @recent.clear()
+  @recent_words = 0
   if @situation == unknown { @scratch.space.load(position) }
 }
 
@@ -360,13 +360,8 @@ fn Session.make_shortcut(edit self, input: Input) -> Shortcut? {
   @scratch.footprint.begin(@scratch.space)
   @scratch.footprint.assume_matching(@situations.watched, @situations.matching(@situation))
   @scratch.footprint.assume_all(@situations.given)
-  gap = @shortcuts.retrace(
-    @board.words,
-    @situations.given,
-    @situation,
-    input,
-    edit @scratch.footprint,
-  )
+  vacancy =
+    @shortcuts.retrace(@board.words, @situations.given, @situation, input, edit @scratch.footprint)
   var outcome = Outcome.unchanged, to = @situation, changes = List<Change>()
   stop = turn.play(@program, edit @scratch, input, @board.words)
   if stop is some(reason) {
@@ -395,7 +390,14 @@ fn Session.make_shortcut(edit self, input: Input) -> Shortcut? {
   @scratch.space.reset(@board.words)
   if not is_allowed { return none }
   effect = Effect { outcome, changes, to }
-  @shortcuts.add(@program.layout, gap, @board.words, @scratch.footprint, effect, proof_only(next))
+  @shortcuts.add(
+    @program.layout,
+    vacancy,
+    @board.words,
+    @scratch.footprint,
+    effect,
+    proof_only(next),
+  )
 }
 
 // Making a shortcut costs a few turns, so a game that keeps needing new ones is better off without.
@@ -429,19 +431,19 @@ fn Session.set_shortcuts_aside(edit self) {
   claim @history() == (old self).history()
   claim @situation == unknown
 
-  for at, past in @taken {
-    invariant @board.turns() == (old @board).turns() + turns_of(@taken[..at], @shortcuts)
+  for at, past in @recent {
+    invariant @board.turns() == (old @board).turns() + turns_of(@recent[..at], @shortcuts)
 
     @board.record(@shortcuts.changes(past.shortcut))
   }
 
-  @taken.clear()
-  @taken_words = 0
+  @recent.clear()
+  @recent_words = 0
   @forget_situation()
 }
 
 fn Session.forget_situation(edit self) {
-  proved require @taken.is_empty()
+  proved require @recent.is_empty()
   claim @history() == (old self).history()
   claim @situation == unknown
 

@@ -38,8 +38,9 @@ pub data Effect { outcome: Outcome, changes: List<Change>, to: Situation }
 // Where a board fell off a tree: at the root, which has no run yet, or at a check.
 type Exit = root(Size) | check(Size)
 
-// `shown` has the bits that are the same on each board that falls off a tree at that exit.
-pub type Gap { exit: Exit, shown: List<u64> }
+// Where a tree has room for a new shortcut. `shown` has the bits that are the same on each board
+// that falls off the tree at that exit.
+pub type Vacancy { exit: Exit, shown: List<u64> }
 
 // What the trees were made for, which is all that they need to know of the Situations.
 pub spec data Setting { layout: Layout, given: List<u64>, samples: List<List<u64>> }
@@ -228,20 +229,20 @@ pub fn Shortcuts.retrace(
   situation: Situation,
   input: Input,
   edit footprint: Footprint,
-) -> Gap {
+) -> Vacancy {
   proved require footprint.is_recording and footprint.shape.board_size == board.size
   proved require given == @setting.given and @setting.includes(situation, board)
   proved require not @has_one_for(board, situation, input)
   claim @falls_into(result, board)
 
-  var gap = Gap { exit: :root(root(situation, input)), shown: copy given }
+  var vacancy = Vacancy { exit: :root(root(situation, input)), shown: copy given }
   var at = Int(@roots[root(situation, input)])
   while at != nowhere {
-    invariant covers(gap.shown, given) and not comes_to_head(@nodes, board, at)
+    invariant covers(vacancy.shown, given) and not comes_to_head(@nodes, board, at)
     invariant if at == nowhere {
-      @falls_into(gap, board)
+      @falls_into(vacancy, board)
     } else {
-      0 <= at < @nodes.size and @visitors[at].include(board) and @visitors[at].mask == gap.shown
+      0 <= at < @nodes.size and @visitors[at].include(board) and @visitors[at].mask == vacancy.shown
     }
 
     decreases nowhere - at
@@ -249,9 +250,9 @@ pub fn Shortcuts.retrace(
     node = @nodes[at]
     passes = check_passes(node.bits, node.flag, board[node.index])
     footprint.assume(node.index, bits_shown(node.bits, passes))
-    proof covers_more(gap.shown, given, node.index, bits_shown(node.bits, passes))
-    gap.shown[node.index] |= bits_shown(node.bits, passes)
-    gap.exit = :check(at)
+    proof covers_more(vacancy.shown, given, node.index, bits_shown(node.bits, passes))
+    vacancy.shown[node.index] |= bits_shown(node.bits, passes)
+    vacancy.exit = :check(at)
     next = if passes { at + 1 } else { Int(node.link) }
     proof if next != nowhere {
       is_sent(@visitors[at], node.index, node.bits, node.flag, passes, @visitors[next], board)
@@ -260,14 +261,15 @@ pub fn Shortcuts.retrace(
     at = next
   }
 
-  gap
+  vacancy
 }
 
-// Adds a turn that was played on a board, in the gap that `retrace` found. `next` is where it led.
+// Adds a turn that was played on a board, in the vacancy that `retrace` found. `next` is where it
+// led.
 pub fn Shortcuts.add(
   edit self,
   layout: Layout,
-  take gap: Gap,
+  take vacancy: Vacancy,
   board: [u64],
   footprint: Footprint,
   effect: Effect,
@@ -275,7 +277,7 @@ pub fn Shortcuts.add(
 ) -> Shortcut {
   proved require identical(layout, @setting.layout)
     and is_legal(layout, board)
-    and @falls_into(gap, board)
+    and @falls_into(vacancy, board)
   proved require if effect.outcome.is_change() {
     is_turn(effect.changes, board.size)
       and leads_to(board, effect.changes, next)
@@ -293,12 +295,12 @@ pub fn Shortcuts.add(
     }
   }
 
-  match gap.exit {
+  match vacancy.exit {
     :root(at) => @roots[at] = u32(@nodes.size)
     :check(at) => @nodes[at].link = u32(@nodes.size)
   }
 
-  var shown = take gap.shown
+  var shown = take vacancy.shown
   @visitors = proof_only(@visitors + [Visitors { board, mask: shown }])
   spec linked = @nodes
   spec entered = @visitors

@@ -1,7 +1,7 @@
 // The planes that a turn works on. They're a copy of the board, followed by the intentions, so a
 // turn that's given up never touches the board itself. A turn that takes a shortcut doesn't use
 // them.
-import ./grid { Offset, lands_in, row_size, split, window }
+import ./grid { Offset, lands_in, vector_size, split, window }
 import ./history { Change, are_separate, flip_all, leads_to }
 import ./layout { Layout, Shape }
 import ./memory { Price, list, u8_bytes, word_bytes }
@@ -30,7 +30,7 @@ pub type Workspace {
   pub readonly active_to: Int = 0,
 }
   claim @words.size == @marks.size + 2 * @margin and @start.size == @object_words <= @marks.size
-  claim @margin == @shape.plane_size + row_size
+  claim @margin == @shape.plane_size + vector_size
     and @object_words == @shape.board_size
     and @marks.size == @shape.size
   claim 0 <= @active_from and 0 <= @active_to <= @shape.plane_size
@@ -76,7 +76,7 @@ pub spec fn Workspace.is_at_rest(self) -> Bool {
 }
 
 pub fn workspace_price(layout: Layout) -> Price {
-  words = list(layout.size() + 2 * (layout.plane_size + row_size), word_bytes)
+  words = list(layout.size() + 2 * (layout.plane_size + vector_size), word_bytes)
   marks = list(layout.size(), u8_bytes)
   touched = list(layout.size(), word_bytes)
   words + marks + touched
@@ -86,8 +86,8 @@ pub fn Workspace.new(layout: Layout, board: [u64]) -> Workspace {
   proved require board.size == layout.board_size()
   claim result.is_fresh(board) and result.shape == layout.shape()
 
-  // Nothing looks farther than from one side of the board to the other, and then a row of words.
-  margin = layout.plane_size + row_size
+  // Nothing looks farther than from one side of the board to the other, and then a vector.
+  margin = layout.plane_size + vector_size
   var words = List.filled(layout.size() + 2 * margin, u64(0))
   words[margin..margin + board.size].copy_from(board)
   var marks = List<u8>(), touched = List<Int>()

@@ -23,9 +23,9 @@ TextError is Shown {
 }
 
 // A part of the goal: some cell of the board has to match, or none may.
-pub data Condition { cell: Cell, is_wanted: Bool }
+pub data GoalPart { cell: Cell, is_wanted: Bool }
 
-const condition_bytes = cell_bytes + word_bytes
+const goal_part_bytes = cell_bytes + word_bytes
 
 pub data Definition {
   names: Names,
@@ -35,7 +35,7 @@ pub data Definition {
   players: List<Kind> = [],
   // A block is a rule and those that are joined to it by "+". They're all late, or none is.
   blocks: List<List<Rule>> = [],
-  goal: List<Condition> = [],
+  goal: List<GoalPart> = [],
   // The memory that was counted for all of this, which is enough for a copy.
   bytes: Size = 0,
 }
@@ -48,9 +48,7 @@ pub spec fn Definition.is_valid(self) -> Bool {
   (every _, objects in @symbols { can_share_cell(objects, @names.layer_of) })
     and (every kind in @players { kind.is_on(@names.layers) })
     and (every block in @blocks { is_block(block, @names.layers) })
-    and every condition in @goal {
-      condition.cell.is_on(@names.layers) and condition.cell.is_at_rest()
-    }
+    and every part in @goal { part.cell.is_on(@names.layers) and part.cell.is_at_rest() }
 }
 
 pub spec fn is_block(rules: [Rule], layers: [Layer]) -> Bool {
@@ -119,11 +117,11 @@ fn Definition.add_line(edit self, line: Str, edit memory: Memory) {
     ["player", ..] => fail mistake("write the player as: player Name")
     ["goal", "all", name, "on", other] => {
       check_can_be_on(@names.kind(name), @names.kind(other))
-      @add_condition([name], [other], false, edit memory)
+      @add_goal_part([name], [other], false, edit memory)
     }
-    ["goal", "some" | "no", name] => @add_condition([name], [], words[1] == "some", edit memory)
+    ["goal", "some" | "no", name] => @add_goal_part([name], [], words[1] == "some", edit memory)
     ["goal", "some" | "no", name, "on", other] =>
-      @add_condition([name, other], [], words[1] == "some", edit memory)
+      @add_goal_part([name, other], [], words[1] == "some", edit memory)
     ["goal", ..] => fail mistake("a goal is: all A on B, some A, some A on B, no A, or no A on B")
     _ if line.has('[') => @add_rule(line, edit memory)
     else => {
@@ -150,7 +148,7 @@ fn Definition.add_rule(edit self, line: Str, edit memory: Memory) {
   block.push(rule)
 }
 
-fn Definition.add_condition(
+fn Definition.add_goal_part(
   edit self,
   present: [Str],
   absent: [Str],
@@ -161,7 +159,7 @@ fn Definition.add_condition(
   claim @is_valid()
 
   check_layers_differ(present.map(name => @names.kind(name)))
-  memory.keep(added(1, condition_bytes))
+  memory.keep(added(1, goal_part_bytes))
   memory.keep(list(present.size, term_bytes) + list(absent.size, kind_bytes))
   cell = Cell {
     present: present.map(name => Term {
@@ -171,7 +169,7 @@ fn Definition.add_condition(
     absent: absent.map(name => @names.mention(name, edit memory)),
   }
 
-  @goal.push(Condition { cell, is_wanted })
+  @goal.push(GoalPart { cell, is_wanted })
 }
 
 fn Definition.add_symbol(edit self, word: Str, names: [Str], edit memory: Memory) {

@@ -9,9 +9,9 @@ import ./names { can_share_cell }
 
 pub data Level { grid: Grid, words: List<u64> }
 
-type Row { line: Int, symbols: Str }
+type LevelRow { line: Int, symbols: Str }
 
-const row_bytes = word_bytes + str_bytes
+const level_row_bytes = word_bytes + str_bytes
 
 pub spec fn Level.is_for(self, definition: Definition) -> Bool {
   are_planes(@words, definition, @grid) and every layout: Layout {
@@ -84,18 +84,18 @@ fn grid_for(width: Size, height: Size, planes: Int) -> Grid? {
 }
 
 // Returns one or more rows of equal width. Blank lines and indentation are left out.
-fn read_rows(definition: Definition, drawing: Str, edit memory: Memory) -> List<Row>
+fn read_rows(definition: Definition, drawing: Str, edit memory: Memory) -> List<LevelRow>
     fails TextError | TooLarge {
   claim if succeeds { result.size > 0 and are_rows(result, drawing.lines().size) }
   claim if fails TextError { line, .. } { 1 <= line <= max(drawing.lines().size, 1) }
 
-  var rows = List<Row>(), lines = Lines.new(drawing), first_width = 0
+  var rows = List<LevelRow>(), lines = Lines.new(drawing), first_width = 0
   spec count = lines.count
   while lines.next() is some(line) {
     decreases count - lines.number
 
     if not is_row(definition, line) { continue }
-    row = Row { line: lines.number, symbols: line.trim() }
+    row = LevelRow { line: lines.number, symbols: line.trim() }
     width = row.symbols.char_count()
     if rows.is_empty() { first_width = width }
     if width != first_width {
@@ -103,7 +103,7 @@ fn read_rows(definition: Definition, drawing: Str, edit memory: Memory) -> List<
       fail TextError { line: row.line, message }
     }
 
-    memory.borrow(added(1, row_bytes))
+    memory.borrow(added(1, level_row_bytes))
     rows.push(row)
   }
 
@@ -134,7 +134,7 @@ pub fn last_row(definition: Definition, drawing: Str) -> Int {
   last
 }
 
-spec fn are_rows(rows: [Row], line_count: Int) -> Bool {
+spec fn are_rows(rows: [LevelRow], line_count: Int) -> Bool {
   every row in rows {
     row.symbols.char_count() == rows[0].symbols.char_count() and 1 <= row.line <= line_count
   }

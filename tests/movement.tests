@@ -46,7 +46,7 @@ test "a player crosses from word to word" {
   expect drawing(game) == level
 }
 
-test "a line of a million players moves without a pass over the board for each" {
+test "a line of a million players moves without going over the board for each" {
   line = "P".repeat(1_000_000)
   expect crates.after("", "{line}.", :right) == "changed .{line}"
 }

@@ -159,18 +159,24 @@ spec fn comes_to_head(nodes: [Node], board: [u64], at: Int) -> Bool {
   next > at and comes_to_head(nodes, board, next)
 }
 
-pub spec fn Shortcuts.falls_into(self, gap: Gap, board: [u64]) -> Bool {
-  covers(gap.shown, @setting.given) and board.size == gap.shown.size and match gap.exit {
-    :root(at) => at < @roots.size
-      and gap.shown == @setting.given
-      and @setting.includes(at / Input.all.size, board)
-    :check(at) => at < @nodes.size
-      and @nodes[at].index < flip_mark
-      and sends(@visitors[at], @nodes[at].index, @nodes[at].bits, @nodes[at].flag, false, Visitors {
-        board,
-        mask: gap.shown,
-      })
-  }
+pub spec fn Shortcuts.falls_into(self, vacancy: Vacancy, board: [u64]) -> Bool {
+  covers(vacancy.shown, @setting.given)
+    and board.size == vacancy.shown.size
+    and match vacancy.exit {
+      :root(at) => at < @roots.size
+        and vacancy.shown == @setting.given
+        and @setting.includes(at / Input.all.size, board)
+      :check(at) => at < @nodes.size
+        and @nodes[at].index < flip_mark
+        and sends(
+          @visitors[at],
+          @nodes[at].index,
+          @nodes[at].bits,
+          @nodes[at].flag,
+          false,
+          Visitors { board, mask: vacancy.shown },
+        )
+    }
 }
 
 // Whether a run is being added, whose next node will be visited by the boards that agree with one.
