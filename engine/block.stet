@@ -37,7 +37,7 @@ pub fn Block.compile(grid: Grid, layout: Layout, rules: [Rule], edit memory: Mem
 pub fn Block.sets_needed(self) -> Sets {
   var most: Sets = 0
   for attempt in @tries {
-    if attempt is :distant(distant) { most = max(most, distant.sets_needed()) }
+    if attempt is :general(general) { most = max(most, general.sets_needed()) }
   }
 
   most

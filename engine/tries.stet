@@ -1,7 +1,7 @@
 // One rule in one direction.
 import bitset { BitSet }
 import ../language/rule { Rule }
-import ./distant { Distant, distant_bytes }
+import ./general_try { GeneralTry, general_try_bytes }
 import ./grid { Direction, Grid }
 import ./layout { Layout, Shape }
 import ./memory { Memory, added, boxed, word_bytes }
@@ -9,17 +9,18 @@ import ./pattern { Tried, Pattern, pattern_bytes }
 import ./scratch { Scratch }
 import ./search { Placement, Search, are_watched }
 
-// The first two are for a rule that rewrites or cancels with one row of touching cells, as most do.
-pub type Try = rewrite(Pattern) | cancel(Search) | distant(Box<Distant>)
+// A *plain* rule rewrites or cancels with one row of touching cells, as most do. A GeneralTry could
+// do the same, but these two cases are kept for speed: they run inline, with no Box and no lists.
+pub type Try = plain_rewrite(Pattern) | plain_cancel(Search) | general(Box<GeneralTry>)
 
 // A word says which case it is, and a Pattern is the largest.
 const try_bytes = word_bytes + pattern_bytes
 
 pub spec fn Try.suits(self, shape: Shape) -> Bool {
   match self {
-    :rewrite(pattern) => pattern.suits(shape)
-    :cancel(search) => search.suits(shape)
-    :distant(distant) => distant.suits(shape)
+    :plain_rewrite(pattern) => pattern.suits(shape)
+    :plain_cancel(search) => search.suits(shape)
+    :general(general) => general.suits(shape)
   }
 }
 
@@ -70,24 +71,27 @@ fn Try.compile(
 
   if rule.rows[..] is [row] and row.gap is none and rule.response != :again {
     placement = Placement.new(grid, layout, direction, row.before)
-    if rule.response == :cancel { return :cancel(placement.search(row.before, edit memory)) }
+    if rule.response == :cancel {
+      return :plain_cancel(placement.search(row.before, edit memory))
+    }
+
     if row.is_condition { return none }
-    return :rewrite(
+    return :plain_rewrite(
       try Pattern.compile(placement, row.before, row.after, rule.is_late, edit memory)
     )
   }
 
-  distant = try Distant.compile(grid, layout, rule, direction, edit memory)
-  memory.keep(boxed(distant_bytes))
-  :distant(Box.of(distant))
+  general = try GeneralTry.compile(grid, layout, rule, direction, edit memory)
+  memory.keep(boxed(general_try_bytes))
+  :general(Box.of(general))
 }
 
 // Whether running it again at once could never do anything more.
 fn Try.is_enough_once(self) -> Bool {
   match self {
-    :rewrite(pattern) => pattern.size == 1
-    :cancel(_) => true
-    :distant(distant) => distant.is_enough_once()
+    :plain_rewrite(pattern) => pattern.size == 1
+    :plain_cancel(_) => true
+    :general(general) => general.is_enough_once()
   }
 }
 
@@ -102,9 +106,9 @@ pub fn Try.watch(
   claim @suits(shape) and are_watched(watched, shape)
 
   match edit self {
-    :rewrite(pattern) => pattern.watch(players, edit watched, edit memory, shape)
-    :cancel(search) => search.watch(players, edit watched, edit memory, shape)
-    :distant(distant) => distant.watch(players, edit watched, edit memory, shape)
+    :plain_rewrite(pattern) => pattern.watch(players, edit watched, edit memory, shape)
+    :plain_cancel(search) => search.watch(players, edit watched, edit memory, shape)
+    :general(general) => general.watch(players, edit watched, edit memory, shape)
   }
 }
 
@@ -112,12 +116,12 @@ pub inline fn Try.run(self, edit scratch: Scratch) -> Tried {
   proved require @suits(scratch.space.shape) and scratch.is_valid()
 
   match self {
-    :rewrite(pattern) => pattern.run(edit scratch)
-    :cancel(search) => if search.is_found(scratch.space, edit scratch.footprint) {
+    :plain_rewrite(pattern) => pattern.run(edit scratch)
+    :plain_cancel(search) => if search.is_found(scratch.space, edit scratch.footprint) {
       :canceled
     } else {
       :no_match
     }
-    :distant(distant) => distant.run(edit scratch)
+    :general(general) => general.run(edit scratch)
   }
 }

@@ -1,4 +1,5 @@
-// A rule that acts at a distance, or asks for another pass, in one direction.
+// Any rule in one direction, as some conditions and an action. It's used for the rules that Try has
+// no plain case for: those with several rows, a gap or `again`.
 import bitset { BitSet }
 import ../language/rule { Rule }
 import ./finder { Finder, finder_bytes }
@@ -12,16 +13,17 @@ import ./scratch { Scratch }
 import ./search { Placement, Search, are_watched, search_bytes }
 
 // `sights` are the conditions that have a gap.
-pub type Distant { conditions: List<Search>, sights: List<Finder>, action: Action }
+pub type GeneralTry { conditions: List<Search>, sights: List<Finder>, action: Action }
 
-pub const distant_bytes = 2 * list_bytes + action_bytes
+pub const general_try_bytes = 2 * list_bytes + action_bytes
 
-// What's done if all the conditions are found.
+// What's done if all the conditions are found. `cancel` and `rewrite` do what Try's plain cases do,
+// for a rule that has more to find first, such as a switch that opens doors.
 type Action = cancel | again | rewrite(Pattern) | across_gap(Finder) | pair(Finder, Finder)
 
 const action_bytes = word_bytes + max(pattern_bytes, 2 * finder_bytes)
 
-pub spec fn Distant.suits(self, shape: Shape) -> Bool {
+pub spec fn GeneralTry.suits(self, shape: Shape) -> Bool {
   (every search in @conditions { search.suits(shape) })
     and (every row in @sights { row.suits(shape) })
     and @action.suits(shape)
@@ -37,16 +39,16 @@ spec fn Action.suits(self, shape: Shape) -> Bool {
 }
 
 // Returns none if it could never do anything.
-pub fn Distant.compile(
+pub fn GeneralTry.compile(
   grid: Grid,
   layout: Layout,
   rule: Rule,
   direction: Direction,
   edit memory: Memory,
-) -> Distant? {
+) -> GeneralTry? {
   proved require layout.has_grid(grid) and rule.is_on(layout.layers)
   proved require every row in rule.rows { row.least_size() <= grid.extent(direction) }
-  claim if succeeds and result is some(distant) { distant.suits(layout.shape()) }
+  claim if succeeds and result is some(general) { general.suits(layout.shape()) }
 
   action = try Action.compile(grid, layout, rule, direction, edit memory)
   var conditions = List<Search>(), sights = List<Finder>()
@@ -63,7 +65,7 @@ pub fn Distant.compile(
     }
   }
 
-  Distant { conditions, sights, action }
+  GeneralTry { conditions, sights, action }
 }
 
 fn Action.compile(
@@ -98,7 +100,7 @@ fn Action.compile(
 
 // Returns the most sets of cells that a run can hold at once. Each condition frees its own before
 // the next is looked for, or the action runs.
-pub fn Distant.sets_needed(self) -> Sets {
+pub fn GeneralTry.sets_needed(self) -> Sets {
   for_action = match @action {
     :cancel | :again | :rewrite(_) => 0
     :across_gap(_) => sets_to_rewrite(1)
@@ -109,7 +111,7 @@ pub fn Distant.sets_needed(self) -> Sets {
 }
 
 // Whether running it again at once could never do anything more.
-pub fn Distant.is_enough_once(self) -> Bool {
+pub fn GeneralTry.is_enough_once(self) -> Bool {
   match @action {
     :cancel | :again => true
     :rewrite(pattern) => pattern.size == 1
@@ -117,7 +119,7 @@ pub fn Distant.is_enough_once(self) -> Bool {
   }
 }
 
-pub fn Distant.watch(
+pub fn GeneralTry.watch(
   edit self,
   players: BitSet,
   edit watched: List<Search>,
@@ -143,7 +145,7 @@ pub fn Distant.watch(
   }
 }
 
-pub fn Distant.run(self, edit scratch: Scratch) -> Tried {
+pub fn GeneralTry.run(self, edit scratch: Scratch) -> Tried {
   proved require @suits(scratch.space.shape) and scratch.is_valid()
 
   if not @conditions.all(search => search.is_found(scratch.space, edit scratch.footprint)) {
