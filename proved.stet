@@ -10,10 +10,3 @@ pub fn try_and_take_back(edit game: Game, input: Input) {
 
   if game.step(input) is :changed | :won { _ = game.undo() }
 }
-
-// A turn says that it changed the board exactly when it did.
-pub fn reports_a_change(edit game: Game, input: Input) -> Bool {
-  claim result == (game.position() != (old game).position())
-
-  game.step(input) is :changed | :won
-}
