@@ -117,7 +117,7 @@ where the left side is found is a *match*, and the rule rewrites it to look like
 | `[ A \| B ] -> cancel` | If the left side is found, the turn is canceled, and the board stays as it was. |
 | `[ A \| B ] -> again` | If the left side is found, the turn goes on (see "Going on until things come to rest"). |
 | `[ A ] [ B ] -> [ A ] [ ]` | Several rows are found anywhere on the board (see "Acting at a distance"). |
-| `[ A \| ... \| B ] -> cancel` | Any number of cells may lie between the A and the B (see there too). |
+| `[ A \| ... \| B ] -> cancel` | A *gap* of any number of cells may lie between the A and the B (see there too). |
 | `horizontal [ …` | The rule only has these directions. You can also write `vertical`, `up`, `down`, `left` and `right`. |
 | `late [ …` | The rule runs after things have moved, and can't name intentions. `late` goes before any direction. |
 | `+ [ …` | A rule repeats until it has nothing left to rewrite. `+` *joins* it to the one above, so that they repeat together. |
@@ -424,8 +424,8 @@ That a limit on memory never changes play is only tested too, on made-up games t
 theirs. So is the demo's solver, against trying every list of inputs on small levels.
 
 `stet add` lists the places where a package might panic or never finish. For this one it reports one
-`panic`, 11 *guards*, which are checks at run time, and 20 loops. The panic is that of the checks
-above, and seven of the guards are on the three counters. The other four and the loops are proved,
+`panic`, 12 *guards*, which are checks at run time, and 19 loops. The panic is that of the checks
+above, and seven of the guards are on the three counters. The other five and the loops are proved,
 but by claims, which it doesn't count.
 
 ## How it works
